@@ -1,0 +1,84 @@
+// The vouchers, and the one way to take data from them.
+import json { Json }
+import ./units { Balance, Day, Kilobytes }
+
+// A voucher can be used up to and including its last day.
+pub data Voucher { key id: Int, name: Text, left: Balance, last_day: Day }
+Voucher is Json
+
+// The part of a payment that one voucher made.
+pub data Draw { voucher_name: Text, last_day: Day, amount: Balance }
+
+// The vouchers are kept in the order in which they expire.
+pub type Wallet { pub readonly vouchers: List<Voucher> }
+  claim every later in 0..@vouchers.size {
+    every earlier in 0..later { @vouchers[earlier].last_day <= @vouchers[later].last_day }
+  }
+
+pub fn Wallet.new(vouchers: [Voucher]) -> Wallet {
+  claim is_permutation(result.vouchers, vouchers)
+
+  Wallet { vouchers: vouchers.sorted_by(voucher => voucher.last_day) }
+}
+
+pub fn Voucher.usable_on(self, day: Day) -> Balance {
+  if day <= @last_day { @left } else { 0 }
+}
+
+pub fn Wallet.usable_on(self, day: Day) -> Kilobytes {
+  @vouchers.sum(voucher => voucher.usable_on(day))
+}
+
+// Says that the only change from `before` to `after` is that data was spent on this day, and by the
+// rules.
+pub spec fn is_fairly_spent(before: [Voucher], after: [Voucher], day: Day) -> Bool {
+  after.size == before.size and every i in 0..before.size {
+    after[i] == Voucher { ..before[i], left: after[i].left }
+      and after[i].left <= before[i].left
+      and if after[i].left < before[i].left {
+        // The voucher hadn't expired, and each valid one that expires sooner has been emptied.
+        day <= before[i].last_day and every other in after {
+          if day <= other.last_day < before[i].last_day { other.left == 0 }
+        }
+      }
+  }
+}
+
+// Takes data from the vouchers that are valid on the day, beginning with the soonest to expire.
+pub fn Wallet.spend(edit self, amount: Kilobytes, day: Day) -> List<Draw> {
+  require amount <= @usable_on(day)
+  claim is_fairly_spent(old @vouchers, @vouchers, day)
+  claim every earlier: Day {
+    if earlier <= day {
+      @usable_on(earlier) == (old self).usable_on(earlier) - amount
+    }
+  }
+
+  claim result.sum(draw => draw.amount) == amount
+  claim every draw in result { day <= draw.last_day }
+
+  spec before = @vouchers
+  var owed = amount, draws = List<Draw>()
+  for at in 0..@vouchers.size {
+    invariant is_fairly_spent(before, @vouchers, day)
+    invariant every i in at..before.size { @vouchers[i] == before[i] }
+    invariant owed == 0 or every i in 0..at { @vouchers[i].usable_on(day) == 0 }
+    invariant owed <= before[at..].sum(voucher => voucher.usable_on(day))
+    invariant draws.sum(draw => draw.amount) == amount - owed
+    invariant every earlier: Day {
+      if earlier <= day {
+        @vouchers.sum(voucher => voucher.usable_on(earlier))
+          == before.sum(voucher => voucher.usable_on(earlier)) - amount + owed
+      }
+    }
+
+    edit voucher = @vouchers[at]
+    share = min(owed, voucher.usable_on(day))
+    if share == 0 { continue }
+    voucher.left -= share
+    owed -= share
+    draws.push(Draw { voucher_name: voucher.name, last_day: voucher.last_day, amount: share })
+  }
+
+  draws
+}
