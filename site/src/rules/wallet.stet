@@ -25,7 +25,14 @@ pub fn Voucher.usable_on(self, day: Day) -> Balance {
   if day <= @last_day { @left } else { 0 }
 }
 
+// The data on the vouchers that last until this date.
+pub spec fn lasting(vouchers: [Voucher], date: Day) -> Int {
+  vouchers.sum(voucher => if date <= voucher.last_day { voucher.left } else { 0 })
+}
+
 pub fn Wallet.usable_on(self, day: Day) -> Kilobytes {
+  claim result == lasting(@vouchers, day)
+
   @vouchers.sum(voucher => voucher.usable_on(day))
 }
 
@@ -48,10 +55,9 @@ pub spec fn is_fairly_spent(before: [Voucher], after: [Voucher], day: Day) -> Bo
 pub fn Wallet.spend(edit self, amount: Kilobytes, day: Day) -> List<Draw> {
   require amount <= @usable_on(day)
   claim is_fairly_spent(old @vouchers, @vouchers, day)
-  claim every earlier: Day {
-    if earlier <= day {
-      @usable_on(earlier) == (old self).usable_on(earlier) - amount
-    }
+  claim every date: Day {
+    spent = lasting(old @vouchers, date) - lasting(@vouchers, date)
+    if date <= day { spent == amount } else { spent >= 0 }
   }
 
   claim result.sum(draw => draw.amount) == amount
@@ -65,11 +71,9 @@ pub fn Wallet.spend(edit self, amount: Kilobytes, day: Day) -> List<Draw> {
     invariant owed == 0 or every i in 0..at { @vouchers[i].usable_on(day) == 0 }
     invariant owed <= before[at..].sum(voucher => voucher.usable_on(day))
     invariant draws.sum(draw => draw.amount) == amount - owed
-    invariant every earlier: Day {
-      if earlier <= day {
-        @vouchers.sum(voucher => voucher.usable_on(earlier))
-          == before.sum(voucher => voucher.usable_on(earlier)) - amount + owed
-      }
+    invariant every date: Day {
+      spent = lasting(before, date) - lasting(@vouchers, date)
+      if date <= day { spent == amount - owed } else { spent >= 0 }
     }
 
     edit voucher = @vouchers[at]

@@ -1,0 +1,21 @@
+// The calls that the seafarer has promised.
+import json { Json }
+import ./units { Day }
+
+pub type CallKind = video | voice
+
+// No call lasts longer than a day.
+pub const max_minutes = 1440
+pub type Minutes = Int where 1 <= it <= max_minutes
+
+pub data Call {
+  key id: Int,
+  person: Text,
+  kind: CallKind,
+  day: Day,
+  minutes: Minutes,
+  is_made: Bool = false,
+}
+
+Call is Json
+CallKind is Json

@@ -1,0 +1,52 @@
+// The messages from home, and where each one stands.
+import json { Json }
+import ./units { Day, Weight }
+
+// `shrinks_by` is a rough guess at how many times smaller the smaller version is.
+pub table MessageKind | label: Str   | shrinks_by: Int {
+  photo               | "Photos"     | 8
+  voice_note          | "Voice note" | 3
+  video               | "Video"      | 5
+}
+
+pub type Version = full | smaller
+
+// A message has exactly one of these, so there's no way for it to be in none.
+pub type Status =
+  | waiting
+  | scheduled(version: Version, day: Day)
+  | downloaded(version: Version, day: Day)
+  | skipped
+
+pub data Message {
+  key id: Int,
+  sender: Text,
+  title: Text,
+  kind: MessageKind,
+  full_size: Weight,
+  smaller_size: Weight,
+  status: Status = :waiting,
+} where @smaller_size <= @full_size
+
+Message is Json
+
+pub fn Message.size(self, version: Version) -> Weight {
+  match version {
+    :full => @full_size
+    :smaller => @smaller_size
+  }
+}
+
+// Says whether the message is still to be downloaded.
+pub fn Message.is_queued(self) -> Bool { @status is :waiting | :scheduled(_, _) }
+
+// Guesses the size of the smaller version, rounding up to a tenth of a megabyte.
+pub fn guess_smaller_size(kind: MessageKind, full_size: Weight) -> Weight {
+  claim result <= full_size
+
+  min(full_size, full_size.ceil_div(kind.shrinks_by * 100) * 100)
+}
+
+expect guess_smaller_size(:video, 120_000) == 24_000
+expect guess_smaller_size(:photo, 3000) == 400
+expect guess_smaller_size(:voice_note, 40) == 40

@@ -1,0 +1,133 @@
+// Plays the voyage forward, a day at a time, to see which voucher pays for what, which calls would
+// run short, and what would be left to expire.
+import ./call { Call, Minutes }
+import ./message { Message, Version }
+import ./units { Day, Kilobytes, Weight }
+import ./voyage { Voyage }
+import ./wallet { Draw, Wallet, is_fairly_spent, lasting }
+
+pub type Purpose = download(Message, Version) | call(Call)
+
+// Something that will use data. A call can be cut short, so each of its minutes is a piece. Part of
+// a download is no use, so that's all one piece.
+pub data Need { purpose: Purpose, day: Day, pieces: Minutes, piece_size: Weight }
+
+// A need, and how much of it the vouchers can pay for.
+pub data Step { need: Need, covered: Int, draws: List<Draw> } where 0 <= @covered <= @need.pieces
+
+pub data Plan { steps: List<Step>, left_over: Wallet }
+
+pub fn Step.paid(self) -> Int { @draws.sum(draw => draw.amount) }
+
+pub fn Step.missing(self) -> Int { @need.pieces - @covered }
+
+// Plans the promised calls and the scheduled downloads. On any one day the downloads go first, so
+// that the plan shows the worst that they could do to that day's call.
+pub fn Plan.new(voyage: Voyage, today: Day) -> Plan {
+  claim every step in result.steps { step.need.day >= today and is_paid_in_time(step) }
+
+  // What's planned from any date onward fits in the vouchers that last until that date.
+  claim every date: Day {
+    paid_from(result.steps, date) <= lasting(voyage.vouchers, date)
+  }
+
+  // No scheduled message and no promised call is left out.
+  claim every message in voyage.messages {
+    if message.status is :scheduled(version, _) {
+      any step in result.steps { step.need.purpose == :download(message, version) }
+    }
+  }
+
+  claim every call in voyage.calls {
+    call.is_made or any step in result.steps { step.need.purpose == :call(call) }
+  }
+
+  pay_in_order(Wallet(voyage.vouchers), download_needs(voyage, today) + call_needs(voyage, today))
+}
+
+// Plans the calls alone. What this gives to each call is the data that's reserved for it.
+pub fn reservations(voyage: Voyage, today: Day) -> Plan {
+  pay_in_order(Wallet(voyage.vouchers), call_needs(voyage, today))
+}
+
+// A call or a download whose day has passed is still owed, so it's planned for today.
+fn call_needs(voyage: Voyage, today: Day) -> List<Need> {
+  voyage.promised_calls().map(call => Need {
+    purpose: :call(call),
+    day: max(call.day, today),
+    pieces: call.minutes,
+    piece_size: voyage.rates.of(call.kind),
+  })
+}
+
+fn download_needs(voyage: Voyage, today: Day) -> List<Need> {
+  voyage.messages.filter_map(message => download_need(message, today))
+}
+
+fn download_need(message: Message, today: Day) -> Need? {
+  :scheduled(version, day) = message.status else return none
+  Need {
+    purpose: :download(message, version),
+    day: max(day, today),
+    pieces: 1,
+    piece_size: message.size(version),
+  }
+}
+
+fn pay_in_order(wallet: Wallet, needs: [Need]) -> Plan {
+  claim is_permutation(result.steps.map(step => step.need), needs)
+  claim every step in result.steps { is_paid_in_time(step) }
+  claim every date: Day {
+    paid_from(result.steps, date) <= lasting(wallet.vouchers, date)
+  }
+
+  in_order = needs.sorted_by(need => need.day)
+  var left_over = wallet, steps = List<Step>()
+  for at, need in in_order {
+    invariant steps.map(step => step.need) == in_order[..at]
+    invariant every date: Day {
+      paid_from(steps, date) + lasting(left_over.vouchers, date) <= lasting(wallet.vouchers, date)
+    }
+
+    steps.push(pay(edit left_over, need))
+  }
+
+  Plan { steps, left_over }
+}
+
+pub spec fn paid_from(steps: [Step], date: Day) -> Int {
+  steps.sum(step => if step.need.day >= date { step.covered * step.need.piece_size } else { 0 })
+}
+
+// Says that the vouchers paid for just what's covered, and that none of them had expired.
+pub spec fn is_paid_in_time(step: Step) -> Bool {
+  step.paid() == step.covered * step.need.piece_size
+    and every draw in step.draws { step.need.day <= draw.last_day }
+}
+
+fn pay(edit wallet: Wallet, need: Need) -> Step {
+  claim result.need == need and is_paid_in_time(result)
+  claim is_fairly_spent(old wallet.vouchers, wallet.vouchers, need.day)
+  claim every date: Day {
+    lasting(wallet.vouchers, date) + paid_from([result], date) <= lasting(old wallet.vouchers, date)
+  }
+
+  covered = min(need.pieces, wallet.usable_on(need.day) / need.piece_size)
+  Step { need, covered, draws: wallet.spend(covered * need.piece_size, need.day) }
+}
+
+pub fn Step.is_call(self, id: Int) -> Bool { @need.purpose is :call(call) and call.id == id }
+
+pub fn Step.is_download(self, id: Int) -> Bool {
+  @need.purpose is :download(message, _) and message.id == id
+}
+
+// The minutes of a promised call that there's no data for.
+pub fn Plan.missing_minutes(self, call_id: Int) -> Int {
+  @steps.sum(step => if step.is_call(call_id) { step.missing() } else { 0 })
+}
+
+// Says whether a message is scheduled for a day on which there's too little data for it.
+pub fn Plan.is_stranded(self, message_id: Int) -> Bool {
+  @steps.any(step => step.is_download(message_id) and step.covered == 0)
+}
