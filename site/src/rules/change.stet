@@ -1,0 +1,155 @@
+// Each thing that the seafarer can do to his voyage.
+import ./call { Call, CallKind, Minutes }
+import ./message { Message, Status, Version }
+import ./units { Day, Kilobytes }
+import ./voyage { Rates, Voyage }
+import ./wallet { Voucher, Wallet, is_fairly_spent, lasting }
+
+// What to do about a message that's still in the queue.
+pub type Choice = wait | skip | schedule(version: Version, day: Day)
+pub data Decision { message_id: Int, choice: Choice }
+
+pub data CallMade { call_id: Int, minutes: Minutes, day: Day, is_on_wifi: Bool = false }
+
+// A `put` adds its record, or replaces the one with the same id.
+pub type Change =
+  | set_route(port: Text, port_day: Day, rates: Rates)
+  | price_in(CallKind)
+  | put_voucher(Voucher)
+  | remove_voucher(id: Int)
+  | put_call(Call)
+  | cancel_call(id: Int)
+  | make_call(CallMade)
+  | put_message(Message)
+  | decide(List<Decision>)
+  | download(id: Int, version: Version)
+  | download_on_wifi(ids: List<Int>)
+  | requeue(id: Int)
+  | clear_finished
+
+// A change is out of date if it has been made already, as by a second click or in another tab.
+pub type Refusal = not_enough_data | out_of_date
+
+// Returns the voyage as it would be after the change.
+pub fn apply(voyage: Voyage, change: Change, today: Day) -> Voyage fails Refusal {
+  // A message that's still to be downloaded never leaves the list.
+  claim if succeeds {
+    every message in voyage.messages {
+      not message.is_queued() or any kept in result.messages { kept.id == message.id }
+    }
+  }
+
+  // Data only leaves a voucher for a download or a call, or when he edits the voucher himself.
+  claim if succeeds {
+    match change {
+      :put_voucher(_) | :remove_voucher(_) => true
+      :download(id, version) => any message in voyage.messages {
+        message.id == id
+          and is_charged(voyage.vouchers, result.vouchers, message.size(version), today)
+      }
+      :make_call(made) if not made.is_on_wifi => any call in voyage.calls {
+        cost = made.minutes * voyage.rates.of(call.kind)
+        call.id == made.call_id and is_charged(voyage.vouchers, result.vouchers, cost, made.day)
+      }
+      else => result.vouchers == voyage.vouchers
+    }
+  }
+
+  var next = voyage
+  match change {
+    :set_route(port, port_day, rates) => next = Voyage { ..voyage, port, port_day, rates }
+    :price_in(kind) => next.priced_in = kind
+    :put_voucher(voucher) => put_voucher(edit next.vouchers, voucher)
+    :remove_voucher(id) => next.vouchers.retain(voucher => voucher.id != id)
+    :put_call(call) => put_call(edit next.calls, call)
+    :cancel_call(id) => next.calls.retain(call => call.id != id)
+    :make_call(made) => make_call(edit next, made)
+    :put_message(message) => put_message(edit next.messages, message)
+    :decide(decisions) => next.messages = voyage.messages.map(it => decided(it, decisions))
+    :download(id, version) => download(edit next, id, version, today)
+    :download_on_wifi(ids) => next.messages = voyage.messages.map(it => got_on_wifi(it, ids, today))
+    :requeue(id) => next.messages = voyage.messages.map(it => requeued(it, id))
+    :clear_finished => next.messages.retain(message => message.is_queued())
+  }
+
+  next
+}
+
+// Says that exactly this amount was taken from the vouchers, by the wallet's rules.
+spec fn is_charged(before: [Voucher], after: [Voucher], amount: Int, day: Day) -> Bool {
+  is_fairly_spent(Wallet(before).vouchers, after, day)
+    and lasting(after, day) == lasting(before, day) - amount
+}
+
+fn charge(edit vouchers: List<Voucher>, amount: Kilobytes, day: Day) {
+  claim fails == (amount > lasting(old vouchers, day))
+  claim if succeeds { is_charged(old vouchers, vouchers, amount, day) }
+
+  var wallet = Wallet(vouchers)
+  if amount > wallet.usable_on(day) { fail Refusal.not_enough_data }
+  _ = wallet.spend(amount, day)
+  vouchers = wallet.vouchers
+}
+
+fn download(edit voyage: Voyage, id: Int, version: Version, today: Day) {
+  at = voyage.messages.find_where(it => it.id == id and it.is_queued())
+    else fail Refusal.out_of_date
+  charge(edit voyage.vouchers, voyage.messages[at].size(version), today)
+  voyage.messages[at].status = :downloaded(version, today)
+}
+
+fn make_call(edit voyage: Voyage, made: CallMade) {
+  at = voyage.calls.find_where(it => it.id == made.call_id and not it.is_made)
+    else fail Refusal.out_of_date
+
+  if not made.is_on_wifi {
+    charge(edit voyage.vouchers, made.minutes * voyage.rates.of(voyage.calls[at].kind), made.day)
+  }
+
+  voyage.calls[at] = Call {
+    ..voyage.calls[at],
+    minutes: made.minutes,
+    day: made.day,
+    is_made: true,
+  }
+}
+
+fn put_voucher(edit vouchers: List<Voucher>, voucher: Voucher) {
+  at = vouchers.find_where(it => it.id == voucher.id) else return vouchers.push(voucher)
+  vouchers[at] = voucher
+}
+
+fn put_call(edit calls: List<Call>, call: Call) {
+  at = calls.find_where(it => it.id == call.id) else return calls.push(call)
+  if calls[at].is_made { fail Refusal.out_of_date }
+  calls[at] = call
+}
+
+// Editing a message doesn't change where it stands.
+fn put_message(edit messages: List<Message>, message: Message) {
+  at = messages.find_where(it => it.id == message.id) else return messages.push(message)
+  messages[at] = Message { ..message, status: messages[at].status }
+}
+
+fn decided(message: Message, decisions: [Decision]) -> Message {
+  if not message.is_queued() { return message }
+  decision = decisions.first_where(it => it.message_id == message.id) else return message
+  status: Status = match decision.choice {
+    :wait => :waiting
+    :skip => :skipped
+    :schedule(version, day) => :scheduled(version, day)
+  }
+
+  Message { ..message, status }
+}
+
+fn got_on_wifi(message: Message, ids: [Int], today: Day) -> Message {
+  if not (ids.has(message.id) and message.is_queued()) { return message }
+  Message { ..message, status: :downloaded(:full, today) }
+}
+
+// Data that a download used isn't given back, since it really was spent.
+fn requeued(message: Message, id: Int) -> Message {
+  if message.id != id or message.is_queued() { return message }
+  Message { ..message, status: :waiting }
+}

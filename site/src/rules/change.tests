@@ -1,0 +1,61 @@
+import ./fixtures { video, video_call, voucher, voyage_of }
+
+fn at_sea() -> Voyage {
+  voyage_of(
+    [voucher(1, 300, 12), voucher(2, 40, 4)],
+    [video_call(1, 20, 3)],
+    [video(1, 100), video(2, 500), video(3, 10, status: :skipped)],
+  )
+}
+
+fn Voyage.after(self, change: Change, today: Day) -> Voyage { apply(self, change, today) }
+
+fn balances(voyage: Voyage) -> List<(Int, Int)> {
+  voyage.vouchers.map(it => (it.id, it.left / 1000)).sorted()
+}
+
+test "a download is charged for its version, to the voucher that expires soonest" {
+  expect balances(at_sea().after(:download(1, :smaller), 0)) == [(1, 300), (2, 20)]
+  expect balances(at_sea().after(:download(1, :full), 4)) == [(1, 240), (2, 0)]
+  expect balances(at_sea().after(:download(1, :full), 5)) == [(1, 200), (2, 40)]
+}
+
+test "a download is never charged twice, or for more than there is" {
+  once = at_sea().after(:download(1, :full), 0)
+  expect once.messages[0].status == :downloaded(:full, 0)
+  expect once.after(:download(1, :full), 0) fails Refusal.out_of_date
+  expect once.after(:download(2, :full), 0) fails Refusal.not_enough_data
+}
+
+test "a call is charged for the minutes that it took, on the day that it was made" {
+  made = CallMade { call_id: 1, minutes: 12, day: 3 }
+  voyage = at_sea().after(:make_call(made), 6)
+  expect balances(voyage) == [(1, 280), (2, 0)]
+  expect voyage.promised_calls().is_empty()
+  expect voyage.after(:make_call(made), 6) fails Refusal.out_of_date
+  expect voyage.after(:put_call(video_call(1, 5, 8)), 6) fails Refusal.out_of_date
+}
+
+test "Wi-Fi costs nothing, and leaves a skipped message skipped" {
+  voyage = at_sea()
+    .after(:download_on_wifi([2, 3]), 14)
+    .after(:make_call(CallMade { call_id: 1, minutes: 90, day: 3, is_on_wifi: true }), 14)
+
+  expect balances(voyage) == [(1, 300), (2, 40)]
+  expect voyage.messages.map(it => it.status) == [:waiting, :downloaded(:full, 14), :skipped]
+}
+
+test "a late decision or edit doesn't bring back a message that's been downloaded" {
+  voyage = at_sea()
+    .after(:download(1, :full), 0)
+    .after(:decide([Decision { message_id: 1, choice: :schedule(:full, 2) }]), 0)
+    .after(:put_message(video(1, 90)), 0)
+
+  expect voyage.messages[0].status == :downloaded(:full, 0)
+  expect voyage.after(:requeue(1), 0).messages[0].status == :waiting
+}
+
+test "clearing leaves what's still to be downloaded" {
+  voyage = at_sea().after(:download(1, :full), 0).after(:clear_finished, 0)
+  expect voyage.messages.map(it => it.id) == [2]
+}
