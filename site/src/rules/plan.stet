@@ -131,3 +131,10 @@ pub fn Plan.missing_minutes(self, call_id: Int) -> Int {
 pub fn Plan.is_stranded(self, message_id: Int) -> Bool {
   @steps.any(step => step.is_download(message_id) and step.covered == 0)
 }
+
+pub fn Plan.stranded(self) -> List<Message> {
+  @steps.filter_map(step => {
+    :download(message, _) = step.need.purpose else return none
+    if step.covered == 0 { some(message) } else { none }
+  })
+}

@@ -1,0 +1,88 @@
+import ./change { CallMade, Change, Decision, apply }
+import ./fixtures { Sketch, video, video_call, voucher, voyage_of }
+import ./voyage { Rates }
+
+// The calls need 150 MB of the 200.
+fn at_sea() -> Logbook {
+  Logbook(
+    voyage_of(
+      [voucher(1, 200, 12)],
+      [video_call(1, 10, 3), video_call(2, 20, 9)],
+      [video(1, 50), video(2, 51), video(3, 180)],
+    )
+  )
+}
+
+fn Logbook.warning_for(self, change: Change) -> Warning {
+  Warning(@voyage, apply(@voyage, change, 0), 0)
+}
+
+fn Logbook.cuts(self, change: Change) -> List<Text> {
+  @warning_for(change).cuts.map(cut => "{cut.call.person} loses {cut.lost}, keeps {cut.left}")
+}
+
+fn Logbook.accept(edit self, change: Change) {
+  @record(apply(@voyage, change, 0), 0, @warning_for(change))
+}
+
+fn schedule(id: Int, day: Day) -> Change {
+  :decide([Decision { message_id: id, choice: :schedule(:full, day) }])
+}
+
+test "the last spare megabyte needs no warning, and the next one names the call" {
+  expect at_sea().warning_for(:download(1, :full)).is_empty()
+  expect at_sea().cuts(:download(2, :full)) == ["person 2 loses 1, keeps 19"]
+}
+
+test "every call that loses is named" {
+  expect at_sea().cuts(:download(3, :full))
+    == ["person 1 loses 6, keeps 4", "person 2 loses 20, keeps 0"]
+}
+
+test "there's a warning when a download is scheduled, and again when it takes the data" {
+  var book = at_sea()
+  expect book.cuts(schedule(2, 1)) == ["person 2 loses 1, keeps 19"]
+  book.accept(schedule(2, 1))
+  expect book.cuts(:download(2, :full)) == ["person 2 loses 1, keeps 19"]
+}
+
+test "a long call, a new call, a dearer rate and a smaller voucher all warn too" {
+  long_call = CallMade { call_id: 1, minutes: 25, day: 0 }
+  expect at_sea().cuts(:make_call(long_call)) == ["person 2 loses 5, keeps 15"]
+  expect at_sea().cuts(:put_call(video_call(3, 12, 1))) == ["person 2 loses 2, keeps 18"]
+  expect at_sea().cuts(:set_route("Santos", 14, Rates { video: 8000 }))
+    == ["person 2 loses 5, keeps 15"]
+  expect at_sea().cuts(:put_voucher(voucher(1, 200, 8))) == ["person 2 loses 20, keeps 0"]
+}
+
+test "a download that crowds out a later one says so" {
+  var book = at_sea()
+  book.accept(schedule(1, 10))
+  expect book.warning_for(schedule(2, 10)).stranded.map(it => it.id) == [2]
+  expect book.warning_for(:download(2, :smaller)).stranded.map(it => it.id) == [1]
+}
+
+test "accepting one warning doesn't let a worse change through" {
+  var book = at_sea()
+  mild = book.warning_for(:download(2, :full))
+  expect book.record(apply(book.voyage, :download(3, :full), 0), 0, mild) fails Warning { .. }
+  expect book == at_sea()
+}
+
+// Says whether there's any way at all to pay for every call in full, without using the planner.
+fn could_keep_every_promise(voyage: Voyage) -> Bool {
+  every date in 0..=5 {
+    voyage.calls.filter(call => call.day >= date).sum(call => call.minutes * 5000)
+      <= voyage.vouchers.filter(it => it.last_day >= date).sum(it => it.left)
+  }
+}
+
+test "downloads that pass with no warning never break a promise" (sketch: Sketch) {
+  var book = Logbook(sketch.voyage())
+  if not could_keep_every_promise(book.voyage) { return }
+  for message in sketch.voyage().messages {
+    next = apply(book.voyage, :download(message.id, :full), 0) catch _ { continue }
+    book.record(next, 0, Warning {}) catch _ { continue }
+    expect could_keep_every_promise(book.voyage)
+  }
+}

@@ -1,0 +1,52 @@
+// Works out what a change would cost the promised calls and the planned downloads.
+import ./call { Call }
+import ./message { Message }
+import ./plan { Plan, reservations }
+import ./units { Day }
+import ./voyage { Voyage }
+
+// A call that would lose minutes, and how many it would have left.
+pub data Cut { call: Call, lost: Int, left: Int }
+
+// A stranded message is one that's scheduled, and would no longer have the data.
+pub data Warning { cuts: List<Cut> = [], stranded: List<Message> = [] }
+
+pub fn Warning.is_empty(self) -> Bool { @cuts.is_empty() and @stranded.is_empty() }
+
+pub fn Warning.names(self, call: Call) -> Bool { @cuts.any(cut => cut.call == call) }
+
+// Says that a call is worse off, either in the data that's reserved for it or in the plan. Both
+// count, because a download that was planned earlier takes the reserved data only when it's made.
+pub spec fn is_worse_off(call: Call, before: Voyage, after: Voyage, today: Day) -> Bool {
+  reservations(after, today).missing_minutes(call.id)
+      > reservations(before, today).missing_minutes(call.id)
+    or Plan(after, today).missing_minutes(call.id) > Plan(before, today).missing_minutes(call.id)
+}
+
+pub fn Warning.new(before: Voyage, after: Voyage, today: Day) -> Warning {
+  claim every call in after.calls {
+    if not call.is_made and is_worse_off(call, before, after, today) { result.names(call) }
+  }
+
+  claim every cut in result.cuts { is_worse_off(cut.call, before, after, today) }
+
+  (old_plan, new_plan) = (Plan(before, today), Plan(after, today))
+  (old_reserve, new_reserve) = (reservations(before, today), reservations(after, today))
+  cuts = after.promised_calls()
+    .map(call => Cut {
+      call,
+      lost: max(
+        minutes_lost(call, old_plan, new_plan),
+        minutes_lost(call, old_reserve, new_reserve),
+      ),
+      left: call.minutes - new_plan.missing_minutes(call.id),
+    })
+    .filter(cut => cut.lost > 0)
+
+  stranded = new_plan.stranded().filter(message => not old_plan.is_stranded(message.id))
+  Warning { cuts, stranded }
+}
+
+fn minutes_lost(call: Call, before: Plan, after: Plan) -> Int {
+  after.missing_minutes(call.id) - before.missing_minutes(call.id)
+}
