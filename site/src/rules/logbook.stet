@@ -1,5 +1,6 @@
 // The gate that every change to a voyage has to pass.
 import json { Json }
+import ./plan { reservations }
 import ./units { Day }
 import ./voyage { Voyage }
 import ./warning { Warning, is_worse_off }
@@ -20,6 +21,11 @@ pub fn Logbook.record(edit self, next: Voyage, today: Day, accepted: Warning) fa
     every call in next.calls {
       if not call.is_made and is_worse_off(call, old @voyage, next, today) { accepted.names(call) }
     }
+  }
+
+  // If the calls had all their data, and he's accepted no cut, then they can all still be made.
+  claim if succeeds and accepted.cuts.is_empty() and reservations(old @voyage, today).is_whole() {
+    next.can_keep_promises(today)
   }
 
   claim if succeeds { @voyage == next } else { identical(self, old self) }

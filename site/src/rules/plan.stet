@@ -47,11 +47,31 @@ pub fn Plan.new(voyage: Voyage, today: Day) -> Plan {
 
 // Plans the calls alone. What this gives to each call is the data that's reserved for it.
 pub fn reservations(voyage: Voyage, today: Day) -> Plan {
-  pay_in_order(Wallet(voyage.vouchers), call_needs(voyage, today))
+  claim if voyage.calls.all(call => call.is_made or result.missing_minutes(call.id) == 0) {
+    voyage.can_keep_promises(today)
+  }
+
+  needs = call_needs(voyage, today)
+  plan = pay_in_order(Wallet(voyage.vouchers), needs)
+  prove every step in plan.steps {
+    any call in voyage.calls { not call.is_made and step.is_call(call.id) }
+  }
+
+  prove every step in plan.steps {
+    every id: Int {
+      if step.is_call(id) { step.missing() <= plan.missing_minutes(id) }
+    }
+  }
+
+  plan
 }
 
 // A call or a download whose day has passed is still owed, so it's planned for today.
 fn call_needs(voyage: Voyage, today: Day) -> List<Need> {
+  claim every date: Day {
+    needed_from(result, date) == voyage.promised_from(date, today)
+  }
+
   voyage.promised_calls().map(call => Need {
     purpose: :call(call),
     day: max(call.day, today),
@@ -77,6 +97,10 @@ fn download_need(message: Message, today: Day) -> Need? {
 fn pay_in_order(wallet: Wallet, needs: [Need]) -> Plan {
   claim is_permutation(result.steps.map(step => step.need), needs)
   claim every step in result.steps { is_paid_in_time(step) }
+  claim if result.is_whole() {
+    every date: Day { needed_from(needs, date) <= lasting(wallet.vouchers, date) }
+  }
+
   claim every date: Day {
     paid_from(result.steps, date) <= lasting(wallet.vouchers, date)
   }
@@ -93,6 +117,10 @@ fn pay_in_order(wallet: Wallet, needs: [Need]) -> Plan {
   }
 
   Plan { steps, left_over }
+}
+
+spec fn needed_from(needs: [Need], date: Day) -> Int {
+  needs.sum(need => if need.day >= date { need.pieces * need.piece_size } else { 0 })
 }
 
 pub spec fn paid_from(steps: [Step], date: Day) -> Int {
@@ -121,6 +149,9 @@ pub fn Step.is_call(self, id: Int) -> Bool { @need.purpose is :call(call) and ca
 pub fn Step.is_download(self, id: Int) -> Bool {
   @need.purpose is :download(message, _) and message.id == id
 }
+
+// Says whether everything in the plan is paid for in full.
+pub fn Plan.is_whole(self) -> Bool { @steps.all(step => step.missing() == 0) }
 
 // The minutes of a promised call that there's no data for.
 pub fn Plan.missing_minutes(self, call_id: Int) -> Int {

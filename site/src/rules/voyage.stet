@@ -3,7 +3,7 @@ import json { Json }
 import ./call { Call, CallKind }
 import ./message { Message }
 import ./units { Day, Weight }
-import ./wallet { Voucher }
+import ./wallet { Voucher, lasting }
 
 // The data that a minute of each kind of call uses.
 pub data Rates { video: Weight = 5000, voice: Weight = 500 }
@@ -32,3 +32,16 @@ pub fn Voyage.message(self, id: Int) -> read Message? {
 }
 
 pub fn Voyage.promised_calls(self) -> List<Call> { @calls.filter(call => not call.is_made) }
+
+// The data that the promised calls need from this date onward.
+pub spec fn Voyage.promised_from(self, date: Day, today: Day) -> Int {
+  @calls.sum(call => {
+    is_due = not call.is_made and max(call.day, today) >= date
+    if is_due { call.minutes * @rates.of(call.kind) } else { 0 }
+  })
+}
+
+// Says that there's data for every promised call, in terms that owe nothing to the planner.
+pub spec fn Voyage.can_keep_promises(self, today: Day) -> Bool {
+  every date: Day { @promised_from(date, today) <= lasting(@vouchers, date) }
+}
