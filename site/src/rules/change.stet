@@ -65,7 +65,7 @@ pub fn apply(voyage: Voyage, change: Change, today: Day) -> Voyage fails Refusal
     :cancel_call(id) => next.calls.retain(call => call.id != id)
     :make_call(made) => make_call(edit next, made)
     :put_message(message) => put_message(edit next.messages, message)
-    :decide(decisions) => next.messages = voyage.messages.map(it => decided(it, decisions))
+    :decide(decisions) => next = with_decisions(voyage, decisions)
     :download(id, version) => download(edit next, id, version, today)
     :download_on_wifi(ids) => next.messages = voyage.messages.map(it => got_on_wifi(it, ids, today))
     :requeue(id) => next.messages = voyage.messages.map(it => requeued(it, id))
@@ -129,6 +129,10 @@ fn put_call(edit calls: List<Call>, call: Call) {
 fn put_message(edit messages: List<Message>, message: Message) {
   at = messages.find_where(it => it.id == message.id) else return messages.push(message)
   messages[at] = Message { ..message, status: messages[at].status }
+}
+
+pub fn with_decisions(take voyage: Voyage, decisions: [Decision]) -> Voyage {
+  Voyage { ..voyage, messages: voyage.messages.map(message => decided(message, decisions)) }
 }
 
 fn decided(message: Message, decisions: [Decision]) -> Message {

@@ -1,0 +1,65 @@
+import ./fixtures { Sketch, video, video_call, voucher, voyage_of }
+import ./plan { reservations }
+
+expect price_in_seconds(48_000, 5000) == 576
+expect price_in_seconds(1, 5000) == 1
+
+test "a choice fits, costs a call, or is too big, counting what's scheduled already" {
+  voyage = voyage_of(
+    [voucher(1, 200, 12)],
+    [video_call(1, 20, 9)],
+    [video(1, 30, status: :scheduled(:full, 2)), video(2, 80), video(3, 400)],
+  )
+
+  outcome = outcome_of(voyage, voyage.messages[1], :full, 0)
+  expect outcome is :costs(warning) and warning.cuts.map(cut => cut.lost) == [2]
+  expect outcome_of(voyage, voyage.messages[1], :smaller, 0) == :fits
+  expect outcome_of(voyage, voyage.messages[2], :full, 0) == :too_big
+  expect outcome_of(voyage, voyage.messages[0], :full, 0) == :fits
+}
+
+fn days_booked(voyage: Voyage) -> List<Day> {
+  picks = voyage.messages.map(it => (it.id, Version.full))
+  book(voyage, picks, 0)
+    .filter_map(it => if it.choice is :schedule(_, day) { some(day) } else { none })
+}
+
+test "downloads are spread out, but use up the first voucher before it expires" {
+  messages = List.filled_by(6, id => video(id, 10))
+  expect days_booked(voyage_of([voucher(1, 500, 20)], [], messages)) == [0, 1, 2, 3, 4, 5]
+  expect days_booked(voyage_of([voucher(1, 500, 20), voucher(2, 40, 1)], [], messages))
+    == [0, 1, 0, 1, 2, 3]
+}
+
+test "in port, a download is for today" {
+  expect best_day(voyage_of([voucher(1, 500, 20)], [], [video(1, 10)]), 1, :full, 15) == 15
+}
+
+test "a choice that's said to fit is booked with no warning" (sketch: Sketch) {
+  voyage = sketch.voyage()
+  for message in voyage.messages {
+    if message.status != :waiting or outcome_of(voyage, message, :full, 0) != :fits { continue }
+    booked = with_decisions(voyage, book(voyage, [(message.id, :full)], 0))
+    expect Warning(voyage, booked, 0).is_empty()
+  }
+}
+
+test "the large download gives way to a call, and the small ones stay" {
+  messages = [
+    video(1, 90, status: :scheduled(:full, 1)),
+    video(2, 20, status: :scheduled(:full, 2)),
+    video(3, 30, status: :scheduled(:full, 3)),
+  ]
+
+  voyage = voyage_of([voucher(1, 200, 12)], [video_call(1, 20, 9)], messages)
+  expect in_the_way_of_calls(voyage, 0).map(it => it.id) == [1]
+}
+
+test "once what's in the way waits, each call has all that's reserved for it" (sketch: Sketch) {
+  voyage = sketch.voyage()
+  waits = in_the_way_of_calls(voyage, 0).map(it => Decision { message_id: it.id, choice: :wait })
+  plan = Plan(with_decisions(voyage, waits), 0)
+  for call in voyage.calls {
+    expect plan.missing_minutes(call.id) <= reservations(voyage, 0).missing_minutes(call.id)
+  }
+}
