@@ -39,7 +39,7 @@ pub fn best_day(voyage: Voyage, message_id: Int, version: Version, today: Day) -
   var best = today, fewest = other_downloads(ideal, message_id, today)
   for day in today + 1..voyage.port_day {
     if fewest == 0 { break }
-    later = Plan(with_choice(voyage, message_id, :schedule(version, day)), today)
+    later = Plan(with_choice(copy voyage, message_id, :schedule(version, day)), today)
     if not ends_the_same(voyage, ideal, later) { break }
     others = other_downloads(later, message_id, day)
     if others < fewest { (best, fewest) = (day, others) }
