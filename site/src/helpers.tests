@@ -1,0 +1,20 @@
+// Page tests start on Monday 1 March, with the sample voyage. It has 750 MB, of which the calls
+// need 345 and the scheduled downloads 47.4, so 357.6 is spare.
+import test_tabs { BrowserTab, css, in_row }
+
+// `choice` is "full", "smaller" or "wait".
+pub fn choose(tab: BrowserTab, title: Str, choice: Str) {
+  tab.click(css("[aria-label='What to do with {title}'] .{choice}"))
+}
+
+// The lines of a choice's button.
+pub fn choice_text(tab: BrowserTab, title: Str, choice: Str) -> List<Text> {
+  tab.texts(css("[aria-label='What to do with {title}'] .{choice} > span"))
+}
+
+pub fn status_of(tab: BrowserTab, title: Str) -> Text {
+  tab.texts(in_row(title, css(".message .badge"))).join(", ")
+}
+
+// The title and the detail of the question that's being asked.
+pub fn question(tab: BrowserTab) -> Text { tab.texts(css("dialog.confirm :is(h2, p)")).join(" ") }

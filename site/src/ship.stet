@@ -1,0 +1,77 @@
+// The page's state: the saved logbook, today's date, and the one path by which they change.
+import locale
+import storage
+import time
+import widgets/dialog
+import widgets/toasts
+import ./rules/change { Change, Refusal, apply }
+import ./rules/logbook { Logbook }
+import ./rules/plan { Plan }
+import ./rules/units { Day }
+import ./rules/warning { Warning }
+import ./sample { sample_voyage }
+import ./words
+
+var device_day = read_calendar()
+live saved = storage.slot("logbook", Logbook(sample_voyage(@device_day), sample_day: @device_day))
+
+pub live voyage = @saved.value.voyage
+pub live today = @saved.value.sample_day else @device_day
+pub live plan = Plan(@voyage, @today)
+
+fn read_calendar() -> Day {
+  now = Clock.now()
+  (locale.local_date(now) else time.date(now)).day_number()
+}
+
+task follow_calendar {
+  loop {
+    await sleep(30s)
+    @device_day = read_calendar()
+  }
+}
+
+// Makes a change, once he's accepted any warning that it calls for. Returns whether it was made.
+pub fn make(change: Change) -> ignorable Bool {
+  var accepted = Warning {}
+
+  // The warning is worked out again after each answer, in case things changed while he read it.
+  loop {
+    warning = try_change(change, accepted) catch refusal {
+      toasts.show(explain(refusal), kind: :error)
+      return false
+    }
+
+    accepted = warning else return true
+    if not await accepts(accepted) { return false }
+  }
+}
+
+// Returns the warning that stopped the change, if there was one.
+fn try_change(change: Change, accepted: Warning) -> Warning? {
+  // A phone that has just woken may still have yesterday's date.
+  @device_day = read_calendar()
+  day = @today
+  @saved.change(
+    book => book.record(apply(book.voyage, change, day), day, accepted)
+  ) catch Warning(warning) {
+    return warning
+  }
+
+  none
+}
+
+fn accepts(warning: Warning) -> Bool {
+  await dialog.confirm(
+    words.warning_title(warning),
+    detail: words.warning_lines(warning, @today).join("\n"),
+    accept: "Go ahead anyway",
+    decline: if warning.cuts.is_empty() { "Keep my plan" } else { "Keep my promise" },
+    is_destructive: true,
+  )
+}
+
+table explain(refusal: Refusal) -> Str {
+  :not_enough_data => "Your vouchers don’t have enough data for that."
+  :out_of_date     => "That’s been done already."
+}

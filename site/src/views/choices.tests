@@ -1,0 +1,55 @@
+import test_tabs { css, open_tab }
+import ../helpers { choice_text, choose, question, status_of }
+
+with test_tabs
+
+test "each choice shows its size, its price and what it would cost the calls" {
+  tab = open_tab("/")
+  expect choice_text(tab, "Recognition Day", "full")
+    == ["Full size 420 MB", "84 min of video", "Cuts 13 min with Bea"]
+  expect choice_text(tab, "Recognition Day", "smaller")
+    == ["Smaller 84 MB", "17 min of video", "From spare data"]
+  expect choice_text(tab, "Recognition Day", "wait") == ["Wait", "0 min lost", "Free in Santos"]
+  expect choice_text(tab, "Fiesta karaoke", "full")[2] == "Not enough data"
+  expect tab.count(css(".choice:disabled")) == 1
+}
+
+test "a choice is saved, and changes what the others would cost" {
+  tab = open_tab("/")
+  choose(tab, "Miggy’s first steps", "full")
+  tab.reload()
+  expect status_of(tab, "Miggy’s first steps") == "Scheduled on Wed 3 Mar"
+
+  // 280 MB is 108.4 more than the 171.6 that's now spare.
+  expect choice_text(tab, "Fiesta karaoke", "smaller")[2] == "Cuts 22 min with Bea"
+  choose(tab, "Miggy’s first steps", "wait")
+  expect choice_text(tab, "Fiesta karaoke", "smaller")[2] == "From spare data"
+}
+
+test "a choice that cuts a call waits for an answer to a warning that names it" {
+  tab = open_tab("/")
+  choose(tab, "Recognition Day", "full")
+  expect question(tab)
+    == "Cut your call with Bea short? Your call with Bea on Fri 12 Mar would "
+      + "lose 13 min. That leaves 32 of the 45 min that you promised."
+
+  tab.click("Keep my promise")
+  expect status_of(tab, "Recognition Day") == "Waiting"
+  choose(tab, "Recognition Day", "full")
+  tab.press("escape")
+  expect status_of(tab, "Recognition Day") == "Waiting"
+  choose(tab, "Recognition Day", "full")
+  tab.click("Go ahead anyway")
+  expect status_of(tab, "Recognition Day").starts_with("Scheduled")
+}
+
+test "if another tab makes things worse while a warning is open, he's asked again" {
+  (tab, other) = (open_tab("/"), open_tab("/"))
+  choose(tab, "Recognition Day", "full")
+  choose(other, "Miggy’s first steps", "smaller")
+  tab.click("Go ahead anyway")
+  expect question(tab).contains("would lose 19 min")
+  tab.click("Keep my promise")
+  expect status_of(tab, "Recognition Day") == "Waiting"
+  expect status_of(tab, "Miggy’s first steps").starts_with("Scheduled")
+}

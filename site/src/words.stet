@@ -1,0 +1,75 @@
+// How sizes, days and warnings are put into words.
+import locale
+import time
+import ./rules/message { Version }
+import ./rules/units { Day }
+import ./rules/warning { Warning }
+
+// Every size that can be entered is a whole number of tenths of a megabyte, so this is exact.
+pub fn size(kilobytes: Int) -> Text {
+  (whole, tenths) = (kilobytes / 1000, kilobytes % 1000 / 100)
+  if tenths == 0 { "{whole.with_commas()} MB" } else { "{whole.with_commas()}.{tenths} MB" }
+}
+
+// A price is rounded up to whole minutes, unless it's less than one.
+pub fn price(seconds: Int) -> Text {
+  if seconds < 60 { "{seconds} sec" } else { "{seconds.ceil_div(60).with_commas()} min" }
+}
+
+pub table version_name(version: Version) -> Str {
+  :full    => "Full size"
+  :smaller => "Smaller"
+}
+
+const weekdays: List<Text> = ["Mon", "Tue", "Wed", "Thu", "Fri", "Sat", "Sun"]
+
+// Day 0 was a Thursday.
+pub fn weekday(day: Day) -> Text { weekdays[(day + 3).floor_mod(7)] }
+
+pub fn date(day: Day) -> Text {
+  calendar = time.Date.from_day_number(day)
+  "{weekday(day)} {calendar.day} {time.month_names[calendar.month - 1][..3]}"
+}
+
+// Names a day at the start of a line.
+pub fn day_name(day: Day, today: Day) -> Text {
+  match day - today {
+    -1 => "Yesterday"
+    0 => "Today"
+    1 => "Tomorrow"
+    else => date(day)
+  }
+}
+
+// Names a day in the middle of a sentence.
+pub fn when(day: Day, today: Day) -> Text {
+  if (day - today).abs() <= 1 { day_name(day, today).lower_ascii() } else { "on {date(day)}" }
+}
+
+pub fn calls_with(people: [Text]) -> Text {
+  "your {if people.size == 1 { "call" } else { "calls" }} with {locale.list(people)}"
+}
+
+pub fn warning_title(warning: Warning) -> Text {
+  if warning.cuts.is_empty() { return "Leave a planned download without data?" }
+  "Cut {calls_with(warning.cuts.map(cut => cut.call.person))} short?"
+}
+
+pub fn warning_lines(warning: Warning, today: Day) -> List<Text> {
+  cuts = warning.cuts.map(cut => {
+    call = cut.call
+    "Your call with {call.person} {when(call.day, today)} would lose {cut.lost} min. "
+      + "That leaves {cut.left} of the {call.minutes} min that you promised."
+  })
+
+  cuts + warning.stranded.map(it => "There wouldn’t be enough data for “{it.title}”.")
+}
+
+// Says in a few words what a warning is about.
+pub fn cost(warning: Warning) -> Text {
+  if warning.cuts.is_empty() {
+    return "Crowds out {locale.list(warning.stranded.map(it => "“{it.title}”"))}"
+  }
+
+  "Cuts {locale.list(warning.cuts.map(cut => "{cut.lost} min with {cut.call.person}"))}"
+}

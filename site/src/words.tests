@@ -1,0 +1,6 @@
+expect size(0) == "0 MB" and size(800) == "0.8 MB" and size(1_400_500) == "1,400.5 MB"
+expect price(59) == "59 sec" and price(60) == "1 min" and price(61) == "2 min"
+
+// Day 20,827 was Saturday, 9 January 2027.
+expect date(20_827) == "Sat 9 Jan"
+expect when(20_828, 20_827) == "tomorrow" and when(20_829, 20_827) == "on Mon 11 Jan"
