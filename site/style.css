@@ -45,3 +45,7 @@ body, .shell { background: var(--paper); }
 .names small { display: block; color: var(--muted-foreground); }
 
 dialog.confirm p { white-space: pre-line; }
+
+@media (min-width: 60rem) {
+  .deck { grid-template-columns: minmax(0, 3fr) minmax(0, 2fr); }
+}

@@ -3,12 +3,13 @@ import icons { Icon }
 import widgets/dialog
 import widgets/toasts
 import ./views/queue { Queue }
+import ./views/schedule { Schedule }
 
 view Page() {
   <div class="shell">
     <header><span class="brand"><Icon name={icons.ship}/>"Download Now or in Port"</span></header>
     <main>
-      <div class="deck"><Queue/></div>
+      <div class="deck"><Queue/><Schedule/></div>
     </main>
     <dialog.ConfirmDialog/>
     <toasts.ToastList/>

@@ -18,3 +18,11 @@ pub fn status_of(tab: BrowserTab, title: Str) -> Text {
 
 // The title and the detail of the question that's being asked.
 pub fn question(tab: BrowserTab) -> Text { tab.texts(css("dialog.confirm :is(h2, p)")).join(" ") }
+
+pub fn download(tab: BrowserTab, title: Str) {
+  tab.click(css("#messages [aria-label='Download now: {title}']"))
+}
+
+pub fn plan_for(tab: BrowserTab, day: Str) -> List<Text> {
+  tab.texts(css("[data-day='{day}'] .names > *"))
+}

@@ -3,6 +3,7 @@ import locale
 import time
 import ./rules/message { Version }
 import ./rules/units { Day }
+import ./rules/wallet { Draw }
 import ./rules/warning { Warning }
 
 // Every size that can be entered is a whole number of tenths of a megabyte, so this is exact.
@@ -14,6 +15,10 @@ pub fn size(kilobytes: Int) -> Text {
 // A price is rounded up to whole minutes, unless it's less than one.
 pub fn price(seconds: Int) -> Text {
   if seconds < 60 { "{seconds} sec" } else { "{seconds.ceil_div(60).with_commas()} min" }
+}
+
+pub fn draws(parts: [Draw]) -> Text {
+  parts.map(draw => "{size(draw.amount)} from {draw.voucher_name}").join(" + ")
 }
 
 pub table version_name(version: Version) -> Str {

@@ -1,9 +1,11 @@
 // The messages from home.
 import icons { Icon }
-import ../rules/message { Message, MessageKind }
+import ../rules/message { Message }
 import ../ship
 import ../words
+import ./booking { Booking }
 import ./choices { Choices }
+import ./emblems { message_icon }
 
 pub view Queue() {
   <section id="messages" aria-labelledby="messages-title">
@@ -13,6 +15,9 @@ pub view Queue() {
         <li class="message panel">
           <Heading message={message}/>
           <Choices message={message}/>
+          if message.status is :scheduled(version, day) {
+            <Booking message={message} version={version} day={day}/>
+          }
         </li>
       }
     </ul>
@@ -21,7 +26,7 @@ pub view Queue() {
 
 view Heading(message: Message) {
   <div class="heading">
-    <span class="emblem {message.kind.name}"><Icon name={kind_icon(message.kind)}/></span>
+    <span class="emblem {message.kind.name}"><Icon name={message_icon(message.kind)}/></span>
     <div class="names">
       <h3>{message.title}</h3>
       <small>"{message.kind.label} from {message.sender}"</small>
@@ -35,12 +40,4 @@ view Heading(message: Message) {
       :skipped => <span class="badge">"Skipped"</span>
     }
   </div>
-}
-
-pub fn kind_icon(kind: MessageKind) -> icons.Drawing {
-  match kind {
-    :photo => icons.image
-    :voice_note => icons.mic
-    :video => icons.clapperboard
-  }
 }

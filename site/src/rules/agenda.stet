@@ -1,0 +1,28 @@
+// Lays a plan out by day.
+import ./plan { Plan, Step }
+import ./second_chance { expiring }
+import ./units { Day }
+import ./voyage { Voyage }
+import ./wallet { Voucher }
+
+// `expiring` has the vouchers that end on this day, with what would be left on them.
+pub data AgendaDay { key day: Day, steps: List<Step>, expiring: List<Voucher> }
+
+// Today, the day in port, and each day between or after on which something happens.
+pub fn agenda(voyage: Voyage, plan: Plan, today: Day) -> List<AgendaDay> {
+  claim every step in plan.steps {
+    any entry in result { entry.day == step.need.day and entry.steps.has(step) }
+  }
+
+  unused = expiring(voyage, plan, today)
+  var days = Set.of(plan.steps.map(step => step.need.day))
+  for voucher in unused { days.add(voucher.last_day) }
+  days.add(today)
+  days.add(max(today, voyage.port_day))
+
+  days.keys().sorted().map(day => AgendaDay {
+    day,
+    steps: plan.steps.filter(step => step.need.day == day),
+    expiring: unused.filter(voucher => voucher.last_day == day),
+  })
+}

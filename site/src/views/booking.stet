@@ -1,0 +1,63 @@
+// The controls of a message that's been scheduled.
+import icons { Icon }
+import widgets/toasts
+import ../rules/change { Decision }
+import ../rules/message { Message, Version }
+import ../rules/units { Day }
+import ../ship
+import ../words
+
+// The list of days stops here, so that a far-off port doesn't make it endless.
+const max_days_listed = 60
+
+pub view Booking(message: Message, version: Version, day: Day) {
+  live due = max(day, ship.today)
+
+  <div class="booking">
+    <select
+      aria-label="Day for {message.title}"
+      value={@due}
+      on.change={await move(message.id, version, value)}
+    >
+      for option in days_to_choose(@due) {
+        <option value={option}>{words.day_name(option, ship.today)}</option>
+      }
+    </select>
+    <DownloadButton message={message} version={version}/>
+  </div>
+}
+
+fn days_to_choose(due: Day) -> List<Day> {
+  end = ship.voyage.port_day.clamp(ship.today + 1, ship.today + max_days_listed)
+  var days = List<Day>()
+  for day in ship.today..end { days.push(day) }
+  if not days.has(due) { days.push(due) }
+  days
+}
+
+fn move(message_id: Int, version: Version, day: Day) {
+  await ship.make(:decide([Decision { message_id, choice: :schedule(version, day) }]))
+}
+
+// The page can't fetch the message itself. He presses this first, so that any warning comes before
+// the data is spent, and then opens the message in his chat app.
+pub view DownloadButton(message: Message, version: Version, ...button) {
+  <button
+    class="small"
+    aria-label="Download now: {message.title}"
+    on.click={download(message, version)}
+    ...
+  >
+    <Icon name={icons.download}/>
+    "Download now"
+  </button>
+}
+
+action download(message: Message, version: Version) {
+  skip if running
+
+  if await ship.make(:download(message.id, version)) {
+    size = words.size(message.size(version))
+    toasts.show("Counted {size}. Now open “{message.title}” in your chat app.", kind: :success)
+  }
+}

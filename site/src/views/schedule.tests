@@ -1,0 +1,70 @@
+import test_tabs { css, open_tab }
+import ../helpers { choose, download, plan_for, question, status_of }
+
+with test_tabs
+
+test "the plan says which voucher pays for what on each day, and what would expire" {
+  tab = open_tab("/")
+  expect tab.texts(css(".day h3")) == [
+    "Today Mon 1 Mar", "Tomorrow Tue 2 Mar", "Wed 3 Mar", "Thu 4 Mar", "Fri 5 Mar", "Sun 7 Mar",
+    "Tue 9 Mar", "Fri 12 Mar", "Mon 15 Mar",
+  ]
+  expect plan_for(tab, "Today")
+    == ["Kumusta ka na, anak?", "Full size · 2.4 MB from Crew allowance"]
+  expect plan_for(tab, "Wed 3 Mar") == ["Call Liza, 20 min", "100 MB from Crew allowance"]
+  expect plan_for(tab, "Thu 4 Mar")[..2]
+    == ["59.6 MB would expire unused", "Last day of Crew allowance"]
+  expect plan_for(tab, "Fri 5 Mar") == ["Sunday lunch", "Smaller · 7 MB from Mission card"]
+  expect plan_for(tab, "Tue 9 Mar")[0] == "223 MB would expire unused"
+  expect plan_for(tab, "Fri 12 Mar") == ["Call Bea, 45 min", "225 MB from Slop chest card"]
+  expect plan_for(tab, "Mon 15 Mar")
+    == ["Wi-Fi in Santos", "4 waiting messages, 2,012 MB at full size"]
+}
+
+test "a download empties one voucher before it touches the next" {
+  tab = open_tab("/")
+  choose(tab, "Miggy’s first steps", "full")
+  expect plan_for(tab, "Wed 3 Mar") == [
+    "Miggy’s first steps",
+    "Full size · 159.6 MB from Crew allowance + 26.4 MB from Mission card",
+    "Call Liza, 20 min",
+    "100 MB from Mission card",
+  ]
+}
+
+test "downloading takes a message off the plan, and its data off the voucher" {
+  tab = open_tab("/")
+  tab.click(css("#plan [aria-label='Download now: Kumusta ka na, anak?']"))
+  expect tab.is_visible("Counted 2.4 MB. Now open “Kumusta ka na, anak?” in your chat app.")
+  expect tab.is_visible("Nothing to download today.")
+  expect plan_for(tab, "Thu 4 Mar")[0] == "59.6 MB would expire unused"
+}
+
+test "a download that was allowed to cut a call says so in the plan, and asks again when it's made" {
+  tab = open_tab("/")
+  choose(tab, "Recognition Day", "full")
+  tab.click("Go ahead anyway")
+  expect tab.texts(css("#plan .problem")).has("Cuts 13 min with Bea")
+  expect plan_for(tab, "Fri 12 Mar").has("There’s only data for 32 min.")
+
+  // By itself it takes 15 MB more than the 405 that isn't reserved.
+  download(tab, "Recognition Day")
+  expect question(tab).contains("Your call with Bea on Fri 12 Mar would lose 3 min.")
+  tab.click("Keep my promise")
+  expect status_of(tab, "Recognition Day").starts_with("Scheduled")
+}
+
+test "a download can be moved, but not onto a call's data without a warning" {
+  tab = open_tab("/")
+  choose(tab, "Miggy’s first steps", "full")
+  tab.type("Day for Miggy’s first steps", "Mon 8 Mar")
+  expect plan_for(tab, "Mon 8 Mar")
+    == ["Miggy’s first steps", "Full size · 186 MB from Mission card"]
+
+  // By Wednesday, only the last voucher is left, and Bea's call needs 225 MB of its 300.
+  tab.type("Day for Miggy’s first steps", "Wed 10 Mar")
+  expect question(tab).contains("Bea on Fri 12 Mar would lose 23 min")
+  tab.click("Keep my promise")
+  expect status_of(tab, "Miggy’s first steps") == "Scheduled on Mon 8 Mar"
+  expect tab.value("Day for Miggy’s first steps") == "20885"
+}
