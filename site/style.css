@@ -44,7 +44,28 @@ body, .shell { background: var(--paper); }
 .names { flex: 1; min-width: 0; overflow-wrap: anywhere; }
 .names small { display: block; color: var(--muted-foreground); }
 
+.rows { margin: 0; padding-block: 0.25rem; list-style: none; }
+.rows > li { display: flex; align-items: center; gap: 0.75rem; margin: 0; padding-block: 0.75rem; }
+.rows > li + li { border-top: 1px solid var(--border); }
+.rows > .over .emblem { background: var(--secondary); color: var(--muted-foreground); }
+.rows b { font-weight: 600; }
+.emblem.voucher { background: var(--selected); color: var(--primary-text); }
+
+.blank { margin: 0; padding: 1.5rem; border: 1.5px dashed var(--border); border-radius: 0.9rem; color: var(--muted-foreground); text-align: center; }
+
+.meter { display: flex; height: 0.5rem; margin-block: 0.35rem; overflow: hidden; border-radius: 1rem; background: var(--accent); }
+.meter > span { transition: flex-grow 0.3s; }
+.fill-calls { background: var(--calls); }
+.fill-downloads { background: var(--downloads); }
+.fill-spare { background: var(--spare); }
+
+/* The stripes tell it from the other fills without relying on color. */
+.fill-expiring { background: repeating-linear-gradient(135deg, var(--expiring) 0 5px, color-mix(in srgb, var(--expiring) 65%, transparent) 5px 8px); }
+
 dialog.confirm p { white-space: pre-line; }
+.form-dialog form { margin-top: 1rem; }
+.form-dialog .pair { display: grid; grid-template-columns: repeat(auto-fit, minmax(9rem, 1fr)); align-items: start; gap: 1rem; }
+.form-dialog .remove { margin-inline-end: auto; }
 
 @media (min-width: 60rem) {
   .deck { grid-template-columns: minmax(0, 3fr) minmax(0, 2fr); }

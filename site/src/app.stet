@@ -4,12 +4,13 @@ import widgets/dialog
 import widgets/toasts
 import ./views/queue { Queue }
 import ./views/schedule { Schedule }
+import ./views/vouchers { Vouchers }
 
 view Page() {
   <div class="shell">
     <header><span class="brand"><Icon name={icons.ship}/>"Download Now or in Port"</span></header>
     <main>
-      <div class="deck"><Queue/><Schedule/></div>
+      <div class="deck"><Queue/><Schedule/><Vouchers/></div>
     </main>
     <dialog.ConfirmDialog/>
     <toasts.ToastList/>

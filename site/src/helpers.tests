@@ -26,3 +26,11 @@ pub fn download(tab: BrowserTab, title: Str) {
 pub fn plan_for(tab: BrowserTab, day: Str) -> List<Text> {
   tab.texts(css("[data-day='{day}'] .names > *"))
 }
+
+pub fn enter_voucher(tab: BrowserTab, name: Str, size: Str, last_day: Str) {
+  tab.click("Add voucher")
+  tab.type("Name", name)
+  tab.type("Data left", size)
+  tab.type("Last day it works", last_day)
+  tab.click("Save voucher")
+}

@@ -7,7 +7,7 @@ pub data Voucher { key id: Int, name: Text, left: Balance, last_day: Day }
 Voucher is Json
 
 // The part of a payment that one voucher made.
-pub data Draw { voucher_name: Text, last_day: Day, amount: Balance }
+pub data Draw { voucher_id: Int, voucher_name: Text, last_day: Day, amount: Balance }
 
 // The vouchers are kept in the order in which they expire.
 pub type Wallet { pub readonly vouchers: List<Voucher> }
@@ -81,7 +81,12 @@ pub fn Wallet.spend(edit self, amount: Kilobytes, day: Day) -> List<Draw> {
     if share == 0 { continue }
     voucher.left -= share
     owed -= share
-    draws.push(Draw { voucher_name: voucher.name, last_day: voucher.last_day, amount: share })
+    draws.push(Draw {
+      voucher_id: voucher.id,
+      voucher_name: voucher.name,
+      last_day: voucher.last_day,
+      amount: share,
+    })
   }
 
   draws

@@ -1,0 +1,31 @@
+// Reads a size as a chat app or a provider writes it, such as "48", "350 kB" or "1.5 GB". Sizes are
+// kept in whole tenths of a megabyte.
+import ./rules/units { Balance, Weight, max_size }
+
+type Number = Decimal(3)
+
+// Each unit has its size in kilobytes.
+const suffixes: List<(Text, Int)> = [("kb", 1), ("mb", 1000), ("gb", 1_000_000)]
+
+// A size is rounded up and a balance down, so that rounding never makes the plan too hopeful.
+pub fn read_weight(typed: Str) -> Weight? {
+  Weight.of((try read_bytes(typed)).ceil_div(100_000) * 100)
+}
+
+pub fn read_balance(typed: Str) -> Balance? { Balance.of((try read_bytes(typed)) / 100_000 * 100) }
+
+fn read_bytes(typed: Str) -> Int? {
+  text = typed.trim().lower_ascii()
+  (unit, kilobytes) = suffixes.first_where(((name, _)) => text.ends_with(name)) else ("", 1000)
+  digits = text[..text.size - unit.size].trim()
+  if not has_only_thousands_commas(digits) { return none }
+  thousandths = (try Number.read(digits.replace(",", ""))).units
+  if not (0 <= thousandths <= max_size * 1000) { return none }
+  thousandths * kilobytes
+}
+
+// "1,5" may mean one and a half, so it mustn't be read as fifteen.
+fn has_only_thousands_commas(number: Str) -> Bool {
+  (whole, fraction) = number.cut('.')
+  whole.split(',').list()[1..].all(group => group.size == 3) and not (fraction else "").has(',')
+}

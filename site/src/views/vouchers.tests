@@ -1,0 +1,60 @@
+import test_tabs { css, open_tab }
+import ../helpers { enter_voucher, plan_for, question }
+
+with test_tabs
+
+test "each voucher says what it's for" {
+  tab = open_tab("/")
+  expect tab.texts(css("#vouchers small")) == [
+    "200 MB left · ends on Thu 4 Mar",
+    "100 MB for calls · 40.4 MB for downloads · 59.6 MB would expire",
+    "250 MB left · ends on Tue 9 Mar",
+    "20 MB for calls · 7 MB for downloads · 223 MB would expire",
+    "300 MB left · ends on Fri 26 Mar",
+    "225 MB for calls · 75 MB spare",
+  ]
+}
+
+test "a new voucher that expires sooner is listed first and used first" {
+  tab = open_tab("/")
+  enter_voucher(tab, " Gift ", "1,000.09", "2027-03-02")
+  expect tab.texts(css("#vouchers b"))[0] == "Gift"
+  expect tab.texts(css("#vouchers small"))[0] == "1,000 MB left · ends tomorrow"
+  expect plan_for(tab, "Tomorrow")[1] == "Full size · 38 MB from Gift"
+  expect plan_for(tab, "Wed 3 Mar")[1] == "100 MB from Crew allowance"
+}
+
+test "a voucher that has already expired pays for nothing" {
+  tab = open_tab("/")
+  enter_voucher(tab, "Old", "900", "2027-02-28")
+  expect tab.texts(css("#vouchers small"))[0] == "Ended yesterday, with 900 MB unused"
+  expect plan_for(tab, "Today")[1] == "Full size · 2.4 MB from Crew allowance"
+}
+
+test "a form with a mistake stays open, and saves nothing" {
+  entry = each(
+    ("  ", "5", "2027-03-09"),
+    ("A", "-5", "2027-03-09"),
+    ("A", "lots", "2027-03-09"),
+    ("A", "5", ""),
+  )
+  tab = open_tab("/")
+  enter_voucher(tab, entry.0, entry.1, entry.2)
+  tab.click("Cancel")
+  expect tab.count(css("#vouchers li")) == 3
+}
+
+test "lowering or removing a voucher that a call needs gives a warning, and declining keeps the form" {
+  tab = open_tab("/")
+  tab.click("Edit Slop chest card")
+  tab.type("Data left", "200")
+  tab.click("Save voucher")
+  expect question(tab).contains("Bea on Fri 12 Mar would lose 5 min")
+  tab.click("Keep my promise")
+  expect tab.value("Data left").starts_with("200")
+  tab.click("Remove")
+  expect question(tab).contains("Bea on Fri 12 Mar would lose 45 min")
+  tab.click("Go ahead anyway")
+  expect tab.texts(css("#vouchers b")) == ["Crew allowance", "Mission card"]
+  expect not tab.is_visible("Save voucher")
+}
