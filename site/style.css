@@ -43,12 +43,14 @@ body, .shell { background: var(--paper); }
 .emblem svg { width: 1.2rem; height: 1.2rem; }
 .names { flex: 1; min-width: 0; overflow-wrap: anywhere; }
 .names small { display: block; color: var(--muted-foreground); }
+.names .problem { color: var(--destructive); font-weight: 600; }
 
 .rows { margin: 0; padding-block: 0.25rem; list-style: none; }
 .rows > li { display: flex; align-items: center; gap: 0.75rem; margin: 0; padding-block: 0.75rem; }
 .rows > li + li { border-top: 1px solid var(--border); }
 .rows > .over .emblem { background: var(--secondary); color: var(--muted-foreground); }
 .rows b { font-weight: 600; }
+.emblem.call { background: var(--warning-soft); color: var(--warning); }
 .emblem.voucher { background: var(--selected); color: var(--primary-text); }
 
 .blank { margin: 0; padding: 1.5rem; border: 1.5px dashed var(--border); border-radius: 0.9rem; color: var(--muted-foreground); text-align: center; }

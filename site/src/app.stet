@@ -2,6 +2,7 @@
 import icons { Icon }
 import widgets/dialog
 import widgets/toasts
+import ./views/calls { Calls }
 import ./views/queue { Queue }
 import ./views/schedule { Schedule }
 import ./views/vouchers { Vouchers }
@@ -10,7 +11,7 @@ view Page() {
   <div class="shell">
     <header><span class="brand"><Icon name={icons.ship}/>"Download Now or in Port"</span></header>
     <main>
-      <div class="deck"><Queue/><Schedule/><Vouchers/></div>
+      <div class="deck"><Queue/><Schedule/><Calls/><Vouchers/></div>
     </main>
     <dialog.ConfirmDialog/>
     <toasts.ToastList/>

@@ -34,3 +34,16 @@ pub fn enter_voucher(tab: BrowserTab, name: Str, size: Str, last_day: Str) {
   tab.type("Last day it works", last_day)
   tab.click("Save voucher")
 }
+
+pub fn enter_call(tab: BrowserTab, person: Str, day: Str, minutes: Str) {
+  tab.click("Add call")
+  tab.type("With", person)
+  tab.type("Day", day)
+  tab.type("Minutes", minutes)
+  tab.click("Save call")
+}
+
+// What's left on each voucher that hasn't expired.
+pub fn balances(tab: BrowserTab) -> List<Text> {
+  tab.texts(css("#vouchers li:not(.over) b + small")).map(line => "{line.cut_text(" left").0}")
+}

@@ -6,7 +6,7 @@ pub type CallKind = video | voice
 
 // No call lasts longer than a day.
 pub const max_minutes = 1440
-pub type Minutes = Int where 1 <= it <= max_minutes
+pub type Minutes = Int where 1 <= it <= max_minutes, "Enter 1 to 1,440 minutes."
 
 pub data Call {
   key id: Int,

@@ -8,7 +8,6 @@
 
 .entry { display: flex; align-items: start; gap: 0.65rem; }
 .entry b { font-weight: 600; font-size: 0.9375rem; }
-.entry small.problem { color: var(--destructive); font-weight: 600; }
 
 .dot { display: grid; flex: none; place-items: center; width: 1.75rem; height: 1.75rem; border-radius: 50%; color: #0b2536; }
 .dot :global(svg) { width: 0.95rem; height: 0.95rem; }

@@ -8,6 +8,7 @@ import ../rules/plan { Step }
 import ../ship
 import ../words
 import ./booking { DownloadButton }
+import ./calls { CallMadeButton }
 import ./emblems { call_icon, message_icon }
 
 pub view Schedule() {
@@ -91,6 +92,7 @@ view CallRow(step: Step, call: Call) {
         <small>"It was promised for {words.date(call.day)}, and its data is still reserved."</small>
       }
     </div>
+    if step.need.day == ship.today { <CallMadeButton call={call} class="primary"/> }
   </div>
 }
 

@@ -1,0 +1,67 @@
+import test_tabs { css, open_tab }
+import ../helpers { balances, enter_call, plan_for, question }
+
+with test_tabs
+
+test "each call shows the data that's reserved for it" {
+  tab = open_tab("/")
+  expect tab.texts(css("#calls .names > :is(b, small)")) == [
+    "Liza", "Wed 3 Mar · 20 min of video", "100 MB reserved",
+    "Nanay", "Sun 7 Mar · 40 min of voice", "20 MB reserved",
+    "Bea", "Fri 12 Mar · 45 min of video", "225 MB reserved",
+  ]
+}
+
+test "a new call that takes another's data names the one that loses" {
+  tab = open_tab("/")
+  enter_call(tab, "Tatay", "2027-03-10", "20")
+  expect question(tab).starts_with("Cut your call with Bea short?")
+  tab.click("Go ahead anyway")
+  expect tab.texts(css("#calls b")) == ["Liza", "Nanay", "Tatay", "Bea"]
+  expect tab.texts(css("#calls .problem")) == ["Data for only 40 of 45 min"]
+}
+
+test "a call can't be promised for the past, or for no time at all" {
+  (day, minutes) = each(("2027-02-28", "10"), ("2027-03-05", "0"), ("2027-03-05", "ten"))
+  tab = open_tab("/")
+  enter_call(tab, "Tatay", day, minutes)
+  tab.click("Cancel")
+  expect tab.count(css("#calls li")) == 3
+}
+
+test "changing a call to voice frees its data, and so does removing it" {
+  tab = open_tab("/")
+  tab.click("Edit call with Liza")
+  tab.type("Kind", "Voice")
+  expect tab.texts(css(".data-use")) == ["That’s 10 MB, at 0.5 MB a minute."]
+  tab.click("Save call")
+  expect plan_for(tab, "Thu 4 Mar")[0] == "149.6 MB would expire unused"
+  tab.click("Edit call with Liza")
+  tab.click("Remove")
+  expect plan_for(tab, "Thu 4 Mar")[0] == "159.6 MB would expire unused"
+}
+
+test "a call that was made is charged for its real length" {
+  tab = open_tab("/")
+  tab.click("I called Liza")
+  tab.type("Minutes you talked", "42")
+  tab.click("Count this call")
+  expect balances(tab) == ["0 MB", "240 MB", "300 MB"]
+  expect tab.is_visible("You talked for 42 min today.")
+}
+
+test "a call that ran long warns about the next, and one on Wi-Fi costs nothing" {
+  tab = open_tab("/")
+  tab.click("I called Liza")
+  tab.type("Minutes you talked", "151")
+  tab.click("Count this call")
+  expect tab.is_visible("Your vouchers don’t have enough data for that.")
+  tab.type("Minutes you talked", "110")
+  tab.click("Count this call")
+  expect question(tab).contains("Your call with Bea")
+  tab.click("Keep my promise")
+  tab.click("It was on free Wi-Fi")
+  tab.click("Count this call")
+  expect balances(tab) == ["200 MB", "250 MB", "300 MB"]
+  expect tab.is_visible("You talked for 110 min today.")
+}
