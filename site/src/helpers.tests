@@ -47,3 +47,16 @@ pub fn enter_call(tab: BrowserTab, person: Str, day: Str, minutes: Str) {
 pub fn balances(tab: BrowserTab) -> List<Text> {
   tab.texts(css("#vouchers li:not(.over) b + small")).map(line => "{line.cut_text(" left").0}")
 }
+
+// Fills in the message form, which has to be open, and saves it.
+pub fn enter_message(tab: BrowserTab, title: Str, size: Str) {
+  tab.type("What is it?", title)
+  tab.type("From", "Tatay")
+  tab.type("Full size", size)
+  tab.click("Save message")
+}
+
+pub fn pick_from_menu(tab: BrowserTab, title: Str, item: Str) {
+  tab.click("More for {title}")
+  tab.click(item)
+}

@@ -1,6 +1,6 @@
 // Each thing that the seafarer can do to his voyage.
 import ./call { Call, CallKind, Minutes }
-import ./message { Message, Status, Version }
+import ./message { Message, Shelf, Status, Version, shelf_for }
 import ./units { Day, Kilobytes }
 import ./voyage { Rates, Voyage }
 import ./wallet { Voucher, Wallet, is_fairly_spent, lasting }
@@ -25,7 +25,7 @@ pub type Change =
   | download(id: Int, version: Version)
   | download_on_wifi(ids: List<Int>)
   | requeue(id: Int)
-  | clear_finished
+  | clear(Shelf)
 
 // A change is out of date if it has been made already, as by a second click or in another tab.
 pub type Refusal = not_enough_data | out_of_date
@@ -69,7 +69,7 @@ pub fn apply(voyage: Voyage, change: Change, today: Day) -> Voyage fails Refusal
     :download(id, version) => download(edit next, id, version, today)
     :download_on_wifi(ids) => next.messages = voyage.messages.map(it => got_on_wifi(it, ids, today))
     :requeue(id) => next.messages = voyage.messages.map(it => requeued(it, id))
-    :clear_finished => next.messages.retain(message => message.is_queued())
+    :clear(shelf) => next.messages.retain(it => it.is_queued() or shelf_for(it.status) != shelf)
   }
 
   next

@@ -55,7 +55,8 @@ test "a late decision or edit doesn't bring back a message that's been downloade
   expect voyage.after(:requeue(1), 0).messages[0].status == :waiting
 }
 
-test "clearing leaves what's still to be downloaded" {
-  voyage = at_sea().after(:download(1, :full), 0).after(:clear_finished, 0)
-  expect voyage.messages.map(it => it.id) == [2]
+test "clearing empties one shelf, and never the queue" {
+  voyage = at_sea().after(:download(1, :full), 0)
+  expect voyage.after(:clear(:downloaded), 0).messages.map(it => it.id) == [2, 3]
+  expect voyage.after(:clear(:queue), 0) == voyage
 }

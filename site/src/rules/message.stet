@@ -40,6 +40,27 @@ pub fn Message.size(self, version: Version) -> Weight {
 // Says whether the message is still to be downloaded.
 pub fn Message.is_queued(self) -> Bool { @status is :waiting | :scheduled(_, _) }
 
+// The lists that the page shows.
+pub type Shelf = queue | downloaded | skipped
+
+pub table shelf_for(status: Status) -> Shelf {
+  :waiting          => :queue
+  :scheduled(_, _)  => :queue
+  :downloaded(_, _) => :downloaded
+  :skipped          => :skipped
+}
+
+pub fn on_shelf(messages: [Message], shelf: Shelf) -> List<Message> {
+  messages.filter(message => shelf_for(message.status) == shelf)
+}
+
+pub proof fn every_message_is_on_one_shelf(messages: [Message]) {
+  claim messages.size
+    == on_shelf(messages, :queue).size
+      + on_shelf(messages, :downloaded).size
+      + on_shelf(messages, :skipped).size
+}
+
 // Guesses the size of the smaller version, rounding up to a tenth of a megabyte.
 pub fn guess_smaller_size(kind: MessageKind, full_size: Weight) -> Weight {
   claim result <= full_size

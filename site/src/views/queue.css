@@ -1,9 +1,5 @@
-.messages { display: grid; gap: 0.75rem; margin: 0; padding: 0; list-style: none; }
-.message { display: grid; grid-template-columns: minmax(0, 1fr); gap: 0.75rem; margin: 0; }
+.messages { display: grid; grid-template-columns: minmax(0, 1fr); gap: 0.75rem; margin: 0; padding: 0; list-style: none; }
 
-.heading { display: flex; align-items: center; gap: 0.75rem; }
-.heading h3 { font: 600 1.0625rem/1.25 var(--font-sans); }
-
-.emblem.photo { background: var(--tint-2); color: var(--ink-2); }
-.emblem.voice_note { background: var(--tint-4); color: var(--ink-4); }
-.emblem.video { background: var(--tint-6); color: var(--ink-6); }
+.tools { display: flex; flex-wrap: wrap; align-items: center; justify-content: space-between; gap: 0.5rem 1rem; margin-bottom: 0.75rem; }
+.tools p { margin: 0; }
+.pricing { display: flex; align-items: center; gap: 0.5rem; font-size: 0.875rem; color: var(--muted-foreground); }

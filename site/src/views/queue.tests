@@ -1,0 +1,40 @@
+import test_tabs { css, open_tab, role }
+import ../helpers { balances, choice_text, choose, download, pick_from_menu, status_of }
+
+with test_tabs
+
+test "every message is on one shelf, and can be put back in the queue" {
+  tab = open_tab("/")
+  expect tab.texts(role(:tab)) == ["Queue (7)", "Downloaded (1)", "Skipped (1)"]
+  expect tab.texts(css(".tally")) == ["4 waiting, 3 scheduled"]
+
+  pick_from_menu(tab, "Fiesta karaoke", "Skip it")
+  pick_from_menu(tab, "Recognition Day", "I got it on Wi-Fi")
+  download(tab, "Sunday lunch")
+  expect tab.texts(role(:tab)) == ["Queue (4)", "Downloaded (3)", "Skipped (2)"]
+  expect balances(tab) == ["193 MB", "250 MB", "300 MB"]
+
+  tab.click("Downloaded (3)")
+  expect status_of(tab, "Sunday lunch") == "Smaller, downloaded today"
+  tab.click("Put back Sunday lunch")
+  tab.click("Skipped (2)")
+  tab.click("Put back Fiesta karaoke")
+  tab.click("Queue (6)")
+  expect tab.texts(css(".tally")) == ["4 waiting, 2 scheduled"]
+  expect balances(tab) == ["193 MB", "250 MB", "300 MB"]
+}
+
+test "clearing one shelf leaves the others" {
+  tab = open_tab("/")
+  tab.click("Downloaded (1)")
+  tab.click("Clear this list")
+  expect tab.texts(role(:tab)) == ["Queue (7)", "Downloaded (0)", "Skipped (1)"]
+  expect tab.is_visible("Nothing has been downloaded yet.")
+}
+
+test "prices can be in voice minutes, but a cut is still in the call's own minutes" {
+  tab = open_tab("/")
+  tab.click("voice")
+  expect choice_text(tab, "Recognition Day", "full")
+    == ["Full size 420 MB", "840 min of voice", "Cuts 13 min with Bea"]
+}
