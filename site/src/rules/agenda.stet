@@ -15,12 +15,11 @@ pub fn agenda(voyage: Voyage, plan: Plan, today: Day) -> List<AgendaDay> {
   }
 
   unused = expiring(voyage, plan, today)
-  var days = Set.of(plan.steps.map(step => step.need.day))
-  for voucher in unused { days.add(voucher.last_day) }
-  days.add(today)
-  days.add(max(today, voyage.port_day))
+  landmarks = unused.map(voucher => voucher.last_day) + [today, max(today, voyage.port_day)]
+  days = Set.of(plan.steps.map(step => step.need.day) + landmarks).keys().sorted()
+  prove every step in plan.steps { days.has(step.need.day) }
 
-  days.keys().sorted().map(day => AgendaDay {
+  days.map(day => AgendaDay {
     day,
     steps: plan.steps.filter(step => step.need.day == day),
     expiring: unused.filter(voucher => voucher.last_day == day),
