@@ -2,7 +2,9 @@
 import icons { Icon }
 import widgets/dialog
 import widgets/toasts
+import widgets/tooltips
 import ./views/calls { Calls }
+import ./views/overview { Overview }
 import ./views/queue { Queue }
 import ./views/schedule { Schedule }
 import ./views/vouchers { Vouchers }
@@ -11,9 +13,11 @@ view Page() {
   <div class="shell">
     <header><span class="brand"><Icon name={icons.ship}/>"Download Now or in Port"</span></header>
     <main>
+      <Overview/>
       <div class="deck"><Queue/><Schedule/><Calls/><Vouchers/></div>
     </main>
     <dialog.ConfirmDialog/>
     <toasts.ToastList/>
+    <tooltips.Tooltips delay={100ms}/>
   </div>
 }

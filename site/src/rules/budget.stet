@@ -1,5 +1,6 @@
 // Adds up what the data is for.
 import ./plan { Plan, Step }
+import ./units { Day }
 import ./wallet { Voucher }
 
 // Spare data is what the plan leaves over. The part of it that would expire is counted separately.
@@ -17,6 +18,18 @@ pub fn split_of_voucher(id: Int, plan: Plan, unused: [Voucher]) -> Split {
     downloads: plan.steps.filter(step => not is_for_call(step)).sum(step => drawn_from(step, id)),
     expiring,
     lasting: left_on(plan.left_over.vouchers, id) - expiring,
+  }
+}
+
+// The data that will be on hand at the start of a day.
+pub fn split_on(day: Day, plan: Plan, unused: [Voucher]) -> Split {
+  ahead = plan.steps.filter(step => step.need.day >= day)
+  expiring = unused.sum(voucher => voucher.usable_on(day))
+  Split {
+    calls: ahead.filter(is_for_call).sum(step => step.paid()),
+    downloads: ahead.filter(step => not is_for_call(step)).sum(step => step.paid()),
+    expiring,
+    lasting: plan.left_over.usable_on(day) - expiring,
   }
 }
 

@@ -1,0 +1,63 @@
+// A chart of the data on hand each morning, which falls like a tide as it's used or expires.
+import icons { Icon }
+import time
+import ../rules/budget { Split, split_on }
+import ../rules/second_chance { expiring }
+import ../rules/units { Day }
+import ../ship
+import ../words
+import ./emblems { call_icon }
+
+// The chart runs to the day in port, within these limits.
+const min_days_ahead = 6
+const max_days_ahead = 20
+
+pub view Waterline() {
+  live unused = expiring(ship.voyage, ship.plan, ship.today)
+  live days_ahead = (ship.voyage.port_day - ship.today).clamp(min_days_ahead, max_days_ahead)
+  live tallest = split_on(ship.today, ship.plan, @unused).total()
+
+  <figure class="waterline">
+    <figcaption>"Data on hand each morning"</figcaption>
+    <ol>
+      for day in ship.today..=ship.today + @days_ahead {
+        <Column day={day} split={split_on(day, ship.plan, @unused)} tallest={@tallest}/>
+      }
+    </ol>
+  </figure>
+}
+
+view Column(day: Day, split: Split, tallest: Int) {
+  live calls = ship.voyage.promised_calls().filter(call => max(call.day, ship.today) == day)
+  live description = describe(day, split, @calls.map(call => call.person))
+  live percent = if tallest == 0 { 0 } else { split.total() * 100 / tallest }
+
+  <li class.today={day == ship.today} data-tip={@description} aria-label={@description}>
+    <div class="tank">
+      <span class="float">
+        if day == ship.today {
+          <Icon name={icons.ship}/>
+        } else if day == ship.voyage.port_day {
+          <Icon name={icons.anchor}/>
+        }
+      </span>
+      <div class="water" style.height="{@percent}%">
+        <span class="fill-spare" style.flex-grow={split.lasting}></span>
+        <span class="fill-expiring" style.flex-grow={split.expiring}></span>
+        <span class="fill-downloads" style.flex-grow={split.downloads}></span>
+        <span class="fill-calls" style.flex-grow={split.calls}></span>
+      </div>
+    </div>
+    <span class="weekday">{words.weekday(day)[..1]}</span>
+    <span class="number-of-day">{time.Date.from_day_number(day).day}</span>
+    <span class="call" class.short={@calls.any(call => ship.plan.missing_minutes(call.id) > 0)}>
+      if @calls.first() is some(call) { <Icon name={call_icon(call.kind)}/> }
+    </span>
+  </li>
+}
+
+fn describe(day: Day, split: Split, people: [Text]) -> Text {
+  on_hand =
+    "{words.date(day)}: {words.size(split.total())}, with {words.size(split.calls)} for calls."
+  if people.is_empty() { on_hand } else { "{on_hand} It’s the day of {words.calls_with(people)}." }
+}
