@@ -20,15 +20,30 @@ body, .shell { background: var(--paper); }
 
 .deck {
   display: grid;
-  gap: 2rem;
+  grid-template-columns: minmax(0, 1fr);
+  gap: 1.5rem 2rem;
   max-width: 76rem;
   margin-inline: auto;
-  padding: 1.75rem clamp(0.75rem, 3vw, 2rem) 3rem;
+  padding: 1.25rem clamp(0.75rem, 3vw, 2rem) 3rem;
 }
 
 .deck section { display: grid; grid-template-columns: minmax(0, 1fr); align-content: start; gap: 0.75rem; scroll-margin-top: 4.5rem; }
 .deck section > header { display: flex; align-items: center; justify-content: space-between; gap: 0.75rem; min-height: 2.25rem; }
-.deck h2 { font-size: 1.45rem; }
+.deck section > header > button { background: var(--card); box-shadow: 0 0 0 1px var(--border); }
+h2 { font-family: var(--font-heading); }
+.deck section > header h2 { margin: 0; font-size: 1.5rem; }
+.side-deck { display: grid; grid-template-columns: minmax(0, 1fr); align-content: start; gap: 2rem; }
+
+.notices { display: grid; grid-column: 1 / -1; gap: 0.6rem; }
+.notices:not(:has(*)) { display: none; }
+.notice { display: flex; flex-wrap: wrap; align-items: center; gap: 0.6rem 0.75rem; padding-block: 0.7rem; }
+.notice .names { flex-basis: 14rem; }
+.notice b { font-weight: 600; }
+.notice .emblem { background: var(--selected); color: var(--primary-text); }
+.notice.short { border-color: var(--destructive); }
+.notice.short .emblem { background: var(--destructive-soft); color: var(--destructive); }
+.notice.expiry { border-color: var(--expiring); }
+.notice.expiry .emblem { background: var(--expiring); color: #0b2536; }
 
 .panel {
   padding: 1rem;
@@ -42,6 +57,7 @@ body, .shell { background: var(--paper); }
 .emblem { display: grid; flex: none; place-items: center; width: 2.5rem; height: 2.5rem; border-radius: 0.7rem; }
 .emblem svg { width: 1.2rem; height: 1.2rem; }
 .names { flex: 1; min-width: 0; overflow-wrap: anywhere; }
+.names h3 { margin: 0; }
 .names small { display: block; color: var(--muted-foreground); }
 .names .problem { color: var(--destructive); font-weight: 600; }
 

@@ -4,6 +4,7 @@ import widgets/dialog
 import widgets/toasts
 import widgets/tooltips
 import ./views/calls { Calls }
+import ./views/notices { Notices }
 import ./views/overview { Overview }
 import ./views/queue { Queue }
 import ./views/schedule { Schedule }
@@ -14,7 +15,11 @@ view Page() {
     <header><span class="brand"><Icon name={icons.ship}/>"Download Now or in Port"</span></header>
     <main>
       <Overview/>
-      <div class="deck"><Queue/><Schedule/><Calls/><Vouchers/></div>
+      <div class="deck">
+        <Notices/>
+        <Queue/>
+        <div class="side-deck"><Schedule/><Calls/><Vouchers/></div>
+      </div>
     </main>
     <dialog.ConfirmDialog/>
     <toasts.ToastList/>

@@ -7,6 +7,7 @@ import widgets/toasts
 import ./rules/change { Change, Refusal, apply }
 import ./rules/logbook { Logbook }
 import ./rules/plan { Plan }
+import ./rules/second_chance
 import ./rules/units { Day }
 import ./rules/warning { Warning }
 import ./sample { sample_voyage }
@@ -18,6 +19,8 @@ live saved = storage.slot("logbook", Logbook(sample_voyage(@device_day), sample_
 pub live voyage = @saved.value.voyage
 pub live today = @saved.value.sample_day else @device_day
 pub live plan = Plan(@voyage, @today)
+pub live unused = second_chance.expiring(@voyage, @plan, @today)
+pub live offers = second_chance.offers(@voyage, @plan, @today)
 
 fn read_calendar() -> Day {
   now = Clock.now()

@@ -51,6 +51,14 @@ pub fn when(day: Day, today: Day) -> Text {
   if (day - today).abs() <= 1 { day_name(day, today).lower_ascii() } else { "on {date(day)}" }
 }
 
+pub fn deadline(day: Day, today: Day) -> Text {
+  match day - today {
+    0 => "today"
+    1 => "by tomorrow"
+    else => "by {date(day)}"
+  }
+}
+
 pub fn calls_with(people: [Text]) -> Text {
   "your {if people.size == 1 { "call" } else { "calls" }} with {locale.list(people)}"
 }

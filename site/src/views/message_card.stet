@@ -36,7 +36,11 @@ pub view MessageCard(message: Message, on.correct) {
 }
 
 view StatusBadge(message: Message) {
+  live is_back =
+    ship.offers.any(it => it.pick.message.id == message.id and it.is_urgent(ship.today))
+
   match message.status {
+    :waiting if @is_back => <span class="badge warning">"Back from waiting"</span>
     :waiting => <span class="badge">"Waiting"</span>
     :scheduled(_, day) => <span class="badge primary">
       "Scheduled {words.when(max(day, ship.today), ship.today)}"

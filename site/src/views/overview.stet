@@ -1,12 +1,11 @@
 // The top of the page: how far it is to port, and what the data on hand is for.
 import ../rules/budget { split_on }
-import ../rules/second_chance { expiring }
 import ../ship
 import ../words
 import ./waterline { Waterline }
 
 pub view Overview() {
-  live split = split_on(ship.today, ship.plan, expiring(ship.voyage, ship.plan, ship.today))
+  live split = split_on(ship.today, ship.plan, ship.unused)
 
   <section class="overview dark" aria-label="Overview">
     <div class="inner">

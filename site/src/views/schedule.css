@@ -2,7 +2,7 @@
 
 .day { display: grid; grid-template-columns: minmax(0, 1fr); gap: 0.6rem; margin: 0; padding-block: 0.85rem; }
 .day + .day { border-top: 1px dashed var(--border); }
-.day h3 { font: 600 1rem/1.2 var(--font-heading); }
+.day h3 { margin: 0; font: 600 1rem/1.2 var(--font-heading); }
 .day h3 small { margin-inline-start: 0.3rem; font: 400 0.8125rem var(--font-sans); color: var(--muted-foreground); }
 .today h3 { font-size: 1.2rem; color: var(--primary-text); }
 

@@ -10,6 +10,7 @@ import ../words
 import ./booking { DownloadButton }
 import ./calls { CallMadeButton }
 import ./emblems { call_icon, message_icon }
+import ./offers { OfferList }
 
 pub view Schedule() {
   <section id="plan" aria-labelledby="plan-title">
@@ -22,6 +23,7 @@ pub view Schedule() {
 
 view DayEntry(entry: AgendaDay) {
   live is_today = entry.day == ship.today
+  live offers = ship.offers.filter(offer => offer.deadline == entry.day)
   live is_port = entry.day == max(ship.today, ship.voyage.port_day)
 
   <li class="day" class.today={@is_today} data-day={words.day_name(entry.day, ship.today)}>
@@ -49,6 +51,7 @@ view DayEntry(entry: AgendaDay) {
         </div>
       </div>
     }
+    if not @offers.is_empty() { <OfferList offers={@offers}/> }
     if @is_port {
       <PortRow/>
     } else if @is_today and entry.steps.is_empty() {

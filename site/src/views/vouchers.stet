@@ -1,7 +1,6 @@
 // The vouchers, in the order in which they'll be used.
 import icons { Icon }
 import ../rules/budget { Split, split_of_voucher }
-import ../rules/second_chance { expiring }
 import ../rules/wallet { Voucher, Wallet }
 import ../ship
 import ../words
@@ -40,7 +39,7 @@ pub view Vouchers() {
 
 view VoucherRow(voucher: Voucher) {
   live is_expired = voucher.last_day < ship.today
-  live split = split_of_voucher(voucher.id, ship.plan, expiring(ship.voyage, ship.plan, ship.today))
+  live split = split_of_voucher(voucher.id, ship.plan, ship.unused)
 
   <li class.over={@is_expired}>
     <span class="emblem voucher"><Icon name={icons.ticket}/></span>

@@ -2,7 +2,6 @@
 import icons { Icon }
 import time
 import ../rules/budget { Split, split_on }
-import ../rules/second_chance { expiring }
 import ../rules/units { Day }
 import ../ship
 import ../words
@@ -13,15 +12,14 @@ const min_days_ahead = 6
 const max_days_ahead = 20
 
 pub view Waterline() {
-  live unused = expiring(ship.voyage, ship.plan, ship.today)
   live days_ahead = (ship.voyage.port_day - ship.today).clamp(min_days_ahead, max_days_ahead)
-  live tallest = split_on(ship.today, ship.plan, @unused).total()
+  live tallest = split_on(ship.today, ship.plan, ship.unused).total()
 
   <figure class="waterline">
     <figcaption>"Data on hand each morning"</figcaption>
     <ol>
       for day in ship.today..=ship.today + @days_ahead {
-        <Column day={day} split={split_on(day, ship.plan, @unused)} tallest={@tallest}/>
+        <Column day={day} split={split_on(day, ship.plan, ship.unused)} tallest={@tallest}/>
       }
     </ol>
   </figure>

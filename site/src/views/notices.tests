@@ -1,0 +1,30 @@
+import test_tabs { css, open_tab }
+import ../helpers { choose, enter_call, status_of }
+
+with test_tabs
+
+test "a call that's been cut stays on show until the calls are put first" {
+  tab = open_tab("/")
+  expect tab.count(css(".notice.short")) == 0
+  choose(tab, "Recognition Day", "full")
+  tab.click("Go ahead anyway")
+  expect tab.texts(css(".notice.short .names > *")) == [
+    "Your call with Bea on Fri 12 Mar has data for only 32 of its 45 min.",
+    "It would help to let “Recognition Day” wait.",
+  ]
+
+  tab.click("Put my calls first")
+  expect status_of(tab, "Recognition Day") == "Waiting"
+  expect status_of(tab, "The new roof") == "Scheduled tomorrow"
+  expect tab.count(css(".notice.short")) == 0
+}
+
+test "downloads aren't blamed for a call that comes after the vouchers have ended" {
+  tab = open_tab("/")
+  enter_call(tab, "Tatay", "2027-03-27", "10")
+  tab.click("Go ahead anyway")
+  expect tab.texts(css(".notice.short .names > *")) == [
+    "Your call with Tatay on Sat 27 Mar has data for only 0 of its 10 min.",
+    "Add a voucher, or make the call shorter, sooner or voice only.",
+  ]
+}

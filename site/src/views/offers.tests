@@ -1,0 +1,41 @@
+import test_tabs { BrowserTab, css, open_tab }
+import ../helpers { enter_voucher, pick_from_menu, plan_for, status_of }
+
+with test_tabs
+
+fn offers_on(tab: BrowserTab, day: Str) -> List<Text> {
+  tab.texts(css("[data-day='{day}'] .offer"))
+}
+
+test "waiting messages come back under the expiry that would pay for them" {
+  tab = open_tab("/")
+  expect offers_on(tab, "Thu 4 Mar")
+    == ["Spelling bee practice (full size, 6 MB)", "Miggy’s first steps (full size, 186 MB)"]
+  expect offers_on(tab, "Tue 9 Mar") == ["Recognition Day (smaller, 84 MB)"]
+  tab.click("Schedule Spelling bee practice (full size, 6 MB)")
+  expect status_of(tab, "Spelling bee practice") == "Scheduled on Wed 3 Mar"
+  expect plan_for(tab, "Thu 4 Mar")[0] == "53.6 MB would expire unused"
+}
+
+test "a skipped message doesn't come back" {
+  tab = open_tab("/")
+  pick_from_menu(tab, "Miggy’s first steps", "Skip it")
+  expect tab.texts(css(".offer"))
+    == ["Spelling bee practice (full size, 6 MB)", "Recognition Day (smaller, 84 MB)"]
+}
+
+test "an expiry that's near is announced, and its messages can be scheduled together" {
+  tab = open_tab("/")
+  expect tab.count(css(".notice.expiry")) == 0
+  enter_voucher(tab, "Gift", "12.4", "2027-03-01")
+  expect tab.texts(css(".notice.expiry .names > *")) == [
+    "10 MB of Gift is lost unless you use it today.",
+    "Back from waiting: Spelling bee practice (full size, 6 MB); Miggy’s first steps (full size, 186 MB).",
+  ]
+  expect status_of(tab, "Miggy’s first steps") == "Back from waiting"
+
+  tab.click("Schedule them")
+  expect status_of(tab, "Spelling bee practice") == "Scheduled today"
+  expect status_of(tab, "Miggy’s first steps") == "Scheduled today"
+  expect tab.count(css(".notice")) == tab.count(css(".notice.sample"))
+}
