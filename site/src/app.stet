@@ -9,10 +9,11 @@ import ./views/overview { Overview }
 import ./views/queue { Queue }
 import ./views/schedule { Schedule }
 import ./views/vouchers { Vouchers }
+import ./views/voyage_form { VoyageEditor, edit_voyage }
 
 view Page() {
   <div class="shell">
-    <header><span class="brand"><Icon name={icons.ship}/>"Download Now or in Port"</span></header>
+    <TopBar/>
     <main>
       <Overview/>
       <div class="deck">
@@ -21,8 +22,31 @@ view Page() {
         <div class="side-deck"><Schedule/><Calls/><Vouchers/></div>
       </div>
     </main>
+    <VoyageEditor/>
     <dialog.ConfirmDialog/>
     <toasts.ToastList/>
     <tooltips.Tooltips delay={100ms}/>
   </div>
+}
+
+view TopBar() {
+  <header>
+    <span class="brand"><Icon name={icons.ship}/>"Download Now or in Port"</span>
+    <nav aria-label="Sections">
+      <a href="#messages"><Icon name={icons.inbox}/>"Messages"</a>
+      <a href="#plan"><Icon name={icons.calendar_days}/>"Plan"</a>
+      <a href="#calls"><Icon name={icons.phone}/>"Calls"</a>
+      <a href="#vouchers"><Icon name={icons.ticket}/>"Vouchers"</a>
+    </nav>
+    <div class="row">
+      <button
+        class="ghost icon"
+        aria-label="Voyage settings"
+        data-tip="Voyage settings"
+        on.click={edit_voyage()}
+      >
+        <Icon name={icons.settings_2}/>
+      </button>
+    </div>
+  </header>
 }

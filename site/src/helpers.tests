@@ -60,3 +60,14 @@ pub fn pick_from_menu(tab: BrowserTab, title: Str, item: Str) {
   tab.click("More for {title}")
   tab.click(item)
 }
+
+pub fn set_sail(tab: BrowserTab, port: Str, day: Str) {
+  tab.click("Start my own")
+  tab.type("Next port", port)
+  tab.type("Day you arrive", day)
+  tab.click("Save voyage")
+}
+
+pub fn sail(tab: BrowserTab, days: Int) {
+  for _ in 0..days { tab.click("Sail on a day") }
+}

@@ -1,11 +1,14 @@
 // The voyage that a first visit shows, so that there's something to try before anything is typed.
 import ./rules/call { Call }
+import ./rules/logbook { Logbook }
 import ./rules/message { Message, MessageKind, Status }
 import ./rules/units { Day, Weight }
 import ./rules/voyage { Voyage }
 import ./rules/wallet { Voucher }
 
-pub fn sample_voyage(today: Day) -> Voyage {
+pub fn sample_logbook(today: Day) -> Logbook { Logbook(sample_voyage(today), sample_day: today) }
+
+fn sample_voyage(today: Day) -> Voyage {
   Voyage {
     port: "Santos",
     port_day: today + 14,

@@ -9,14 +9,16 @@ import ./rules/logbook { Logbook }
 import ./rules/plan { Plan }
 import ./rules/second_chance
 import ./rules/units { Day }
+import ./rules/voyage { Voyage }
 import ./rules/warning { Warning }
-import ./sample { sample_voyage }
+import ./sample { sample_logbook }
 import ./words
 
 var device_day = read_calendar()
-live saved = storage.slot("logbook", Logbook(sample_voyage(@device_day), sample_day: @device_day))
+live saved = storage.slot("logbook", sample_logbook(@device_day))
 
 pub live voyage = @saved.value.voyage
+pub live is_sample = @saved.value.sample_day is not none
 pub live today = @saved.value.sample_day else @device_day
 pub live plan = Plan(@voyage, @today)
 pub live unused = second_chance.expiring(@voyage, @plan, @today)
@@ -77,4 +79,24 @@ fn accepts(warning: Warning) -> Bool {
 table explain(refusal: Refusal) -> Str {
   :not_enough_data => "Your vouchers don’t have enough data for that."
   :out_of_date     => "That’s been done already."
+}
+
+pub fn sail_a_day() { @saved.change(book => book.sail_a_day()) }
+
+// If another tab has left the sample already, its voyage is kept.
+pub fn leave_sample(first: Voyage) {
+  @saved.change(book => if book.sample_day is not none { book = Logbook(first) })
+}
+
+pub fn start_over() -> Bool {
+  is_sure = await dialog.confirm(
+    "Erase this voyage?",
+    detail: "Its vouchers, calls and messages go for good, and the sample comes back.",
+    accept: "Erase it",
+    decline: "Keep it",
+    is_destructive: true,
+  )
+
+  if is_sure { @saved.set(sample_logbook(@device_day)) }
+  is_sure
 }

@@ -6,10 +6,13 @@ import ../rules/call { Call }
 import ../rules/change { Decision }
 import ../ship
 import ../words
+import ./guidance { NextStep, PortNotice, SampleNotice }
 import ./offers { ExpiryNotice }
 
 pub view Notices() {
   <div class="notices">
+    if ship.is_sample { <SampleNotice/> } else { <NextStep/> }
+    if ship.today >= ship.voyage.port_day { <PortNotice/> }
     <ShortCallNotice/>
     <ExpiryNotice/>
   </div>

@@ -37,5 +37,5 @@ test "an expiry that's near is announced, and its messages can be scheduled toge
   tab.click("Schedule them")
   expect status_of(tab, "Spelling bee practice") == "Scheduled today"
   expect status_of(tab, "Miggy’s first steps") == "Scheduled today"
-  expect tab.count(css(".notice")) == tab.count(css(".notice.sample"))
+  expect tab.count(css(".notice.expiry")) == 0
 }
