@@ -1,8 +1,10 @@
 // A queue of family messages that helps a seafarer spend his data and still keep his calls.
 import icons { Icon }
+import site
 import widgets/dialog
 import widgets/toasts
 import widgets/tooltips
+import ./ship
 import ./views/calls { Calls }
 import ./views/notices { Notices }
 import ./views/overview { Overview }
@@ -10,6 +12,9 @@ import ./views/queue { Queue }
 import ./views/schedule { Schedule }
 import ./views/vouchers { Vouchers }
 import ./views/voyage_form { VoyageEditor, edit_voyage }
+
+// Once it has loaded, the page opens with no connection, so planning costs no data.
+const config = site.Config { base: "./", offline: site.Offline {} }
 
 view Page() {
   <div class="shell">
@@ -39,6 +44,15 @@ view TopBar() {
       <a href="#vouchers"><Icon name={icons.ticket}/>"Vouchers"</a>
     </nav>
     <div class="row">
+      <button
+        class="ghost"
+        aria-label="Undo"
+        disabled={not ship.can_undo}
+        on.click={await ship.undo_last()}
+      >
+        <Icon name={icons.undo_2}/>
+        <span class="wide-only">"Undo"</span>
+      </button>
       <button
         class="ghost icon"
         aria-label="Voyage settings"

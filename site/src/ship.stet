@@ -2,6 +2,7 @@
 import locale
 import storage
 import time
+import extra/undo
 import widgets/dialog
 import widgets/toasts
 import ./rules/change { Change, Refusal, apply }
@@ -14,9 +15,20 @@ import ./rules/warning { Warning }
 import ./sample { sample_logbook }
 import ./words
 
-var device_day = read_calendar()
-live saved = storage.slot("logbook", sample_logbook(@device_day))
+type Request = change(Change) | undo
 
+var history = undo.History<Voyage>.new(max_steps: 50)
+var device_day = read_calendar()
+
+live saved = storage.slot(
+  "logbook",
+  sample_logbook(@device_day),
+  area: :unsent,
+  on.outside_change: @history.clear(),
+)
+
+pub live can_undo = @history.can_undo()
+pub live is_unreadable = @saved.is_unreadable
 pub live voyage = @saved.value.voyage
 pub live is_sample = @saved.value.sample_day is not none
 pub live today = @saved.value.sample_day else @device_day
@@ -37,12 +49,19 @@ task follow_calendar {
 }
 
 // Makes a change, once he's accepted any warning that it calls for. Returns whether it was made.
-pub fn make(change: Change) -> ignorable Bool {
+pub fn make(change: Change) -> ignorable Bool { await carry_out(:change(change)) }
+
+// Undoing can cost a call too, as when it takes back a voucher, so it passes the same gate.
+pub fn undo_last() {
+  if await carry_out(:undo) { toasts.show("Your last change is undone.") }
+}
+
+fn carry_out(request: Request) -> Bool {
   var accepted = Warning {}
 
   // The warning is worked out again after each answer, in case things changed while he read it.
   loop {
-    warning = try_change(change, accepted) catch refusal {
+    warning = attempt(request, accepted) catch refusal {
       toasts.show(explain(refusal), kind: :error)
       return false
     }
@@ -52,17 +71,22 @@ pub fn make(change: Change) -> ignorable Bool {
   }
 }
 
-// Returns the warning that stopped the change, if there was one.
-fn try_change(change: Change, accepted: Warning) -> Warning? {
-  // A phone that has just woken may still have yesterday's date.
+// Returns the warning that stopped the request, if there was one.
+fn attempt(request: Request, accepted: Warning) -> Warning? {
+  // A phone that has just woken may still have yesterday's date, or not have heard from another
+  // tab.
   @device_day = read_calendar()
-  day = @today
-  @saved.change(
-    book => book.record(apply(book.voyage, change, day), day, accepted)
-  ) catch Warning(warning) {
-    return warning
+  @saved.read_again()
+
+  var next = copy @voyage, steps = @history
+  match request {
+    :change(change) => steps.change(edit next, it => it = apply(it, change, @today))
+    :undo => if not steps.undo(edit next) { fail Refusal.out_of_date }
   }
 
+  day = @today
+  @saved.change(book => book.record(next, day, accepted)) catch warning { return warning }
+  @history = steps
   none
 }
 
@@ -83,9 +107,13 @@ table explain(refusal: Refusal) -> Str {
 
 pub fn sail_a_day() { @saved.change(book => book.sail_a_day()) }
 
-// If another tab has left the sample already, its voyage is kept.
 pub fn leave_sample(first: Voyage) {
-  @saved.change(book => if book.sample_day is not none { book = Logbook(first) })
+  @saved.read_again()
+  if not @is_sample {
+    return toasts.show("You’ve already started a voyage in another tab.")
+  }
+
+  replace_logbook(Logbook(first))
 }
 
 pub fn start_over() -> Bool {
@@ -97,6 +125,11 @@ pub fn start_over() -> Bool {
     is_destructive: true,
   )
 
-  if is_sure { @saved.set(sample_logbook(@device_day)) }
+  if is_sure { replace_logbook(sample_logbook(@device_day)) }
   is_sure
+}
+
+fn replace_logbook(book: Logbook) {
+  @saved.set(book)
+  @history.clear()
 }

@@ -11,6 +11,11 @@ import ./offers { ExpiryNotice }
 
 pub view Notices() {
   <div class="notices">
+    if ship.is_unreadable {
+      <p class="alert danger" role="alert">
+        "Your saved voyage couldn’t be read, so this is the sample."
+      </p>
+    }
     if ship.is_sample { <SampleNotice/> } else { <NextStep/> }
     if ship.today >= ship.voyage.port_day { <PortNotice/> }
     <ShortCallNotice/>
