@@ -4,6 +4,7 @@ import site
 import widgets/dialog
 import widgets/toasts
 import widgets/tooltips
+import ./rules/logbook { Logbook }
 import ./ship
 import ./views/calls { Calls }
 import ./views/notices { Notices }
@@ -12,6 +13,11 @@ import ./views/queue { Queue }
 import ./views/schedule { Schedule }
 import ./views/vouchers { Vouchers }
 import ./views/voyage_form { VoyageEditor, edit_voyage }
+
+// No handler can accept a warning for him. It only counts if he's said yes to that very one.
+claim before Logbook.record(_, _, _, accepted) {
+  accepted.is_empty() or ship.accepts(accepted) returned true
+}
 
 // Once it has loaded, the page opens with no connection, so planning costs no data.
 const config = site.Config { base: "./", offline: site.Offline {} }

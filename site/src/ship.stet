@@ -57,17 +57,19 @@ pub fn undo_last() {
 }
 
 fn carry_out(request: Request) -> Bool {
-  var accepted = Warning {}
+  (await ask_until_done(request)) catch refusal {
+    toasts.show(explain(refusal), kind: :error)
+    false
+  }
+}
 
-  // The warning is worked out again after each answer, in case things changed while he read it.
+// The warning is worked out again after each answer, in case things changed while he read it.
+fn ask_until_done(request: Request) -> Bool {
+  var obstacle = attempt(request, Warning {})
   loop {
-    warning = attempt(request, accepted) catch refusal {
-      toasts.show(explain(refusal), kind: :error)
-      return false
-    }
-
-    accepted = warning else return true
-    if not await accepts(accepted) { return false }
+    warning = obstacle else return true
+    if not await accepts(warning) { return false }
+    obstacle = attempt(request, warning)
   }
 }
 
@@ -90,7 +92,9 @@ fn attempt(request: Request, accepted: Warning) -> Warning? {
   none
 }
 
-fn accepts(warning: Warning) -> Bool {
+pub fn accepts(warning: Warning) -> Bool {
+  claim if result { dialog.confirm returned true }
+
   await dialog.confirm(
     words.warning_title(warning),
     detail: words.warning_lines(warning, @today).join("\n"),
