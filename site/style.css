@@ -1,11 +1,12 @@
 @import "stet/look";
 
-@palette { color: #0b7285 }
+@palette { color: #0b7285; gray: cool }
 
 /* The fonts are the device's own, since every kilobyte costs something at sea. */
 :root {
   --font-heading: "Iowan Old Style", Charter, "Palatino Linotype", Georgia, serif;
-  --paper: light-dark(#f6f2e9, #0d161d);
+  --paper: light-dark(#f6f2e9, #0b151c);
+  --panel: light-dark(#fff, #13212b);
 
   /* Each use of data has one color, wherever it's shown. */
   --calls: #f2b134;
@@ -15,6 +16,7 @@
 }
 
 body, .shell { background: var(--paper); }
+h2 { font-family: var(--font-heading); }
 
 .shell > main { display: block; max-width: none; padding: 0; }
 
@@ -27,16 +29,43 @@ body, .shell { background: var(--paper); }
   padding: 1.25rem clamp(0.75rem, 3vw, 2rem) 3rem;
 }
 
-.deck section { display: grid; grid-template-columns: minmax(0, 1fr); align-content: start; gap: 0.75rem; scroll-margin-top: 4.5rem; }
-.deck section > header { display: flex; align-items: center; justify-content: space-between; gap: 0.75rem; min-height: 2.25rem; }
-.deck section > header > button { background: var(--card); box-shadow: 0 0 0 1px var(--border); }
-h2 { font-family: var(--font-heading); }
+.deck section {
+  display: grid;
+  grid-template-columns: minmax(0, 1fr);
+  align-content: start;
+  gap: 0.75rem;
+  scroll-margin-top: 0.5rem;
+}
+
+.deck section > header {
+  display: flex;
+  align-items: center;
+  justify-content: space-between;
+  gap: 0.75rem;
+  min-height: 2.25rem;
+}
+
+.deck section > header > button { background: var(--panel); box-shadow: 0 0 0 1px var(--border); }
 .deck section > header h2 { margin: 0; font-size: 1.5rem; }
-.side-deck { display: grid; grid-template-columns: minmax(0, 1fr); align-content: start; gap: 2rem; }
+
+.side-deck {
+  display: grid;
+  grid-template-columns: minmax(0, 1fr);
+  align-content: start;
+  gap: 2rem;
+}
 
 .notices { display: grid; grid-column: 1 / -1; gap: 0.6rem; }
 .notices:not(:has(*)) { display: none; }
-.notice { display: flex; flex-wrap: wrap; align-items: center; gap: 0.6rem 0.75rem; padding-block: 0.7rem; }
+
+.notice {
+  display: flex;
+  flex-wrap: wrap;
+  align-items: center;
+  gap: 0.6rem 0.75rem;
+  padding-block: 0.7rem;
+}
+
 .notice .names { flex-basis: 14rem; }
 .notice b { font-weight: 600; }
 .notice .emblem { background: var(--selected); color: var(--primary-text); }
@@ -49,12 +78,20 @@ h2 { font-family: var(--font-heading); }
   padding: 1rem;
   border: 1px solid var(--border);
   border-radius: 0.9rem;
-  background: var(--card);
+  background: var(--panel);
   box-shadow: 0 1px 2px rgb(20 40 60 / 0.05);
 }
 
 /* A row begins with an emblem, and then its title with a line of detail under it. */
-.emblem { display: grid; flex: none; place-items: center; width: 2.5rem; height: 2.5rem; border-radius: 0.7rem; }
+.emblem {
+  display: grid;
+  flex: none;
+  place-items: center;
+  width: 2.5rem;
+  height: 2.5rem;
+  border-radius: 0.7rem;
+}
+
 .emblem svg { width: 1.2rem; height: 1.2rem; }
 .names { flex: 1; min-width: 0; overflow-wrap: anywhere; }
 .names h3 { margin: 0; }
@@ -69,21 +106,49 @@ h2 { font-family: var(--font-heading); }
 .emblem.call { background: var(--warning-soft); color: var(--warning); }
 .emblem.voucher { background: var(--selected); color: var(--primary-text); }
 
-.blank { margin: 0; padding: 1.5rem; border: 1.5px dashed var(--border); border-radius: 0.9rem; color: var(--muted-foreground); text-align: center; }
+.blank {
+  margin: 0;
+  padding: 1.5rem;
+  border: 1.5px dashed color-mix(in srgb, var(--input) 50%, transparent);
+  border-radius: 0.9rem;
+  color: var(--muted-foreground);
+  text-align: center;
+}
 
-.meter { display: flex; height: 0.5rem; margin-block: 0.35rem; overflow: hidden; border-radius: 1rem; background: var(--accent); }
+.meter {
+  display: flex;
+  height: 0.5rem;
+  margin-block: 0.35rem;
+  overflow: hidden;
+  border-radius: 1rem;
+  background: var(--accent);
+}
+
 .meter > span { transition: flex-grow 0.3s; }
 .fill-calls { background: var(--calls); }
 .fill-downloads { background: var(--downloads); }
 .fill-spare { background: var(--spare); }
 
 /* The stripes tell it from the other fills without relying on color. */
-.fill-expiring { background: repeating-linear-gradient(135deg, var(--expiring) 0 5px, color-mix(in srgb, var(--expiring) 65%, transparent) 5px 8px); }
+.fill-expiring {
+  background: repeating-linear-gradient(135deg, var(--expiring) 0 5px, color-mix(in srgb, var(--expiring) 65%, transparent) 5px 8px);
+}
 
 dialog.confirm p { white-space: pre-line; }
 .form-dialog form { margin-top: 1rem; }
-.form-dialog .pair { display: grid; grid-template-columns: repeat(auto-fit, minmax(9rem, 1fr)); align-items: start; gap: 1rem; }
+
+.form-dialog .pair {
+  display: grid;
+  grid-template-columns: repeat(auto-fit, minmax(9rem, 1fr));
+  align-items: start;
+  gap: 1rem;
+}
+
 .form-dialog .remove { margin-inline-end: auto; }
+
+@media (max-width: 26rem) {
+  .rows .emblem { display: none; }
+}
 
 @media (min-width: 60rem) {
   .deck { grid-template-columns: minmax(0, 3fr) minmax(0, 2fr); }

@@ -75,8 +75,7 @@ fn ask_until_done(request: Request) -> Bool {
 
 // Returns the warning that stopped the request, if there was one.
 fn attempt(request: Request, accepted: Warning) -> Warning? {
-  // A phone that has just woken may still have yesterday's date, or not have heard from another
-  // tab.
+  // A page that has just woken may have yesterday's date, or have missed another tab's save.
   @device_day = read_calendar()
   @saved.read_again()
 
@@ -99,7 +98,7 @@ pub fn accepts(warning: Warning) -> Bool {
     words.warning_title(warning),
     detail: words.warning_lines(warning, @today).join("\n"),
     accept: "Go ahead anyway",
-    decline: if warning.cuts.is_empty() { "Keep my plan" } else { "Keep my promise" },
+    decline: "Go back",
     is_destructive: true,
   )
 }

@@ -23,7 +23,7 @@ test "an undo that would cut a call gives the warning, and can be declined" {
   tab.click("Put my calls first")
   tab.click("Undo")
   expect question(tab).starts_with("Cut your call with Bea short?")
-  tab.click("Keep my promise")
+  tab.click("Go back")
   expect status_of(tab, "Recognition Day") == "Waiting"
   tab.click("Undo")
   tab.click("Go ahead anyway")

@@ -84,5 +84,5 @@ pub fn cost(warning: Warning) -> Text {
     return "Crowds out {locale.list(warning.stranded.map(it => "“{it.title}”"))}"
   }
 
-  "Cuts {locale.list(warning.cuts.map(cut => "{cut.lost} min with {cut.call.person}"))}"
+  "Takes {locale.list(warning.cuts.map(cut => "{cut.lost} min from {cut.call.person}"))}"
 }

@@ -27,9 +27,8 @@ pub fn Rates.of(self, kind: CallKind) -> Weight {
   }
 }
 
-pub fn Voyage.message(self, id: Int) -> read Message? {
-  @messages.first_where(message => message.id == id)
-}
+// The data in a minute of the kind of call that prices are shown in.
+pub fn Voyage.price_rate(self) -> Weight { @rates.of(@priced_in) }
 
 pub fn Voyage.promised_calls(self) -> List<Call> { @calls.filter(call => not call.is_made) }
 

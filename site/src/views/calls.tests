@@ -59,7 +59,7 @@ test "a call that ran long warns about the next, and one on Wi-Fi costs nothing"
   tab.type("Minutes you talked", "110")
   tab.click("Count this call")
   expect question(tab).contains("Your call with Bea")
-  tab.click("Keep my promise")
+  tab.click("Go back")
   tab.click("It was on free Wi-Fi")
   tab.click("Count this call")
   expect balances(tab) == ["200 MB", "250 MB", "300 MB"]

@@ -20,19 +20,49 @@
 }
 
 .choice:hover:enabled { border-color: var(--input); }
+/* A spinner would make the card jump while a warning is open. */
+.choice::before { display: none; }
+
 .choice:disabled { border-style: dashed; opacity: 0.7; }
 
-.choice[aria-pressed="true"]:enabled { border-color: var(--downloads); background: var(--selected); }
+.choice[aria-pressed="true"]:enabled {
+  border-color: var(--downloads);
+  background: var(--selected);
+}
+
 .choice.wait[aria-pressed="true"] { border-color: var(--input); background: var(--secondary); }
-.choice.harmful[aria-pressed="true"] { border-color: var(--destructive); background: var(--destructive-soft); }
+
+.choice.harmful[aria-pressed="true"] {
+  border-color: var(--destructive);
+  background: var(--destructive-soft);
+}
 
 .what { font-weight: 600; font-size: 0.875rem; }
-.what small { font-weight: 400; font-size: inherit; color: var(--muted-foreground); white-space: nowrap; }
+
+.what small {
+  font-weight: 400;
+  font-size: inherit;
+  color: var(--muted-foreground);
+  white-space: nowrap;
+}
 
 .price { font-size: 0.8125rem; color: var(--muted-foreground); }
-.price b { font: 600 1.3rem/1.3 var(--font-heading); color: var(--foreground); white-space: nowrap; }
 
-.outcome { display: flex; gap: 0.3rem; font-size: 0.8125rem; line-height: 1.3; color: var(--muted-foreground); overflow-wrap: anywhere; }
+.price b {
+  font: 600 1.3rem/1.3 var(--font-heading);
+  color: var(--foreground);
+  white-space: nowrap;
+}
+
+.outcome {
+  display: flex;
+  gap: 0.3rem;
+  font-size: 0.8125rem;
+  line-height: 1.3;
+  color: var(--muted-foreground);
+  overflow-wrap: anywhere;
+}
+
 .outcome :global(svg) { flex: none; width: 0.9rem; height: 1.05rem; }
 .outcome.safe { color: var(--success); }
 .harmful .outcome { color: var(--destructive); font-weight: 600; }

@@ -16,7 +16,7 @@ pub view Choices(message: Message) {
       on.click={await ship.make(:decide([Decision { message_id: message.id, choice: :wait }]))}
     >
       <span class="what">"Wait"</span>
-      <span class="price"><b>"0 min"</b>" lost"</span>
+      <span class="price"><b>"0 min"</b>" of calling"</span>
       <span class="outcome"><Icon name={icons.anchor}/>"Free in {ship.voyage.port}"</span>
     </button>
   </div>
@@ -25,8 +25,7 @@ pub view Choices(message: Message) {
 view VersionChoice(message: Message, version: Version) {
   live is_chosen = message.status is :scheduled(chosen, _) and chosen == version
   live outcome = outcome_of(ship.voyage, message, version, ship.today)
-  live seconds =
-    price_in_seconds(message.size(version), ship.voyage.rates.of(ship.voyage.priced_in))
+  live seconds = price_in_seconds(message.size(version), ship.voyage.price_rate())
 
   <button
     class="choice plain {version.name}"
@@ -42,7 +41,7 @@ view VersionChoice(message: Message, version: Version) {
     <span class="what">
       "{words.version_name(version)} " <small>{words.size(message.size(version))}</small>
     </span>
-    <span class="price"><b>{words.price(@seconds)}</b>" of {ship.voyage.priced_in.name}"</span>
+    <span class="price"><b>{words.price(@seconds)}</b>" of calling"</span>
     <OutcomeNote outcome={@outcome}/>
   </button>
 }

@@ -6,10 +6,11 @@ with test_tabs
 test "each choice shows its size, its price and what it would cost the calls" {
   tab = open_tab("/")
   expect choice_text(tab, "Recognition Day", "full")
-    == ["Full size 420 MB", "84 min of video", "Cuts 13 min with Bea"]
+    == ["Full size 420 MB", "84 min of calling", "Takes 13 min from Bea"]
   expect choice_text(tab, "Recognition Day", "smaller")
-    == ["Smaller 84 MB", "17 min of video", "From spare data"]
-  expect choice_text(tab, "Recognition Day", "wait") == ["Wait", "0 min lost", "Free in Santos"]
+    == ["Smaller 84 MB", "17 min of calling", "From spare data"]
+  expect choice_text(tab, "Recognition Day", "wait")
+    == ["Wait", "0 min of calling", "Free in Santos"]
   expect choice_text(tab, "Fiesta karaoke", "full")[2] == "Not enough data"
   expect tab.count(css(".choice:disabled")) == 1
 }
@@ -21,7 +22,7 @@ test "a choice is saved, and changes what the others would cost" {
   expect status_of(tab, "Miggy’s first steps") == "Scheduled on Wed 3 Mar"
 
   // 280 MB is 108.4 more than the 171.6 that's now spare.
-  expect choice_text(tab, "Fiesta karaoke", "smaller")[2] == "Cuts 22 min with Bea"
+  expect choice_text(tab, "Fiesta karaoke", "smaller")[2] == "Takes 22 min from Bea"
   choose(tab, "Miggy’s first steps", "wait")
   expect choice_text(tab, "Fiesta karaoke", "smaller")[2] == "From spare data"
 }
@@ -33,7 +34,7 @@ test "a choice that cuts a call waits for an answer to a warning that names it" 
     == "Cut your call with Bea short? Your call with Bea on Fri 12 Mar would "
       + "lose 13 min. That leaves 32 of the 45 min that you promised."
 
-  tab.click("Keep my promise")
+  tab.click("Go back")
   expect status_of(tab, "Recognition Day") == "Waiting"
   choose(tab, "Recognition Day", "full")
   tab.press("escape")
@@ -49,7 +50,7 @@ test "if another tab makes things worse while a warning is open, he's asked agai
   choose(other, "Miggy’s first steps", "smaller")
   tab.click("Go ahead anyway")
   expect question(tab).contains("would lose 19 min")
-  tab.click("Keep my promise")
+  tab.click("Go back")
   expect status_of(tab, "Recognition Day") == "Waiting"
   expect status_of(tab, "Miggy’s first steps").starts_with("Scheduled")
 }

@@ -6,4 +6,4 @@
 .emblem.photo { background: var(--tint-2); color: var(--ink-2); }
 .emblem.voice_note { background: var(--tint-4); color: var(--ink-4); }
 .emblem.video { background: var(--tint-6); color: var(--ink-6); }
-.heading .badge { margin-inline-start: 0.25rem; }
+.heading .names small { display: flex; flex-wrap: wrap; align-items: center; gap: 0.1rem 0.5rem; }

@@ -17,7 +17,7 @@ pub view MessageCard(message: Message, on.correct) {
       <div class="names">
         <h3>{message.title}</h3>
         <small>
-          "{message.kind.label} from {message.sender} " <StatusBadge message={message}/>
+          "{message.kind.label} from {message.sender}" <StatusBadge message={message}/>
         </small>
       </div>
       if message.is_queued() {

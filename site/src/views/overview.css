@@ -19,10 +19,25 @@
 }
 
 .date { margin: 0; color: #a9c9dc; }
-h1 { margin: 0.1rem 0 1.1rem; font-size: clamp(2rem, 4vw, 2.75rem); line-height: 1.1; overflow-wrap: anywhere; }
+
+h1 {
+  margin: 0.1rem 0 1.1rem;
+  font-size: clamp(2rem, 4vw, 2.75rem);
+  line-height: 1.1;
+  overflow-wrap: anywhere;
+}
 
 dl { display: grid; grid-template-columns: 1fr 1fr; gap: 0.9rem 1rem; margin: 0; }
-dt { display: flex; align-items: center; gap: 0.4rem; font-size: 0.8125rem; font-weight: 400; color: #c9dce8; }
+
+dt {
+  display: flex;
+  align-items: center;
+  gap: 0.4rem;
+  font-size: 0.8125rem;
+  font-weight: 400;
+  color: #c9dce8;
+}
+
 dd { margin: 0; }
 .key { flex: none; width: 0.7rem; height: 0.7rem; border-radius: 0.2rem; }
 .amount { font: 600 1.4rem/1.3 var(--font-heading); }

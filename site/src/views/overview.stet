@@ -77,6 +77,5 @@ fn downloads_note() -> Text {
 
 // Only whole minutes count, as they do for a call.
 fn worth(spare: Int) -> Text {
-  kind = ship.voyage.priced_in
-  "{(spare / ship.voyage.rates.of(kind)).with_commas()} min of {kind.name}"
+  "{(spare / ship.voyage.price_rate()).with_commas()} min of {ship.voyage.priced_in.name} calls"
 }

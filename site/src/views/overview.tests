@@ -11,7 +11,7 @@ test "the figures add up to the data on hand" {
   expect tab.is_visible("Mon 1 Mar · 750 MB on hand")
   expect tab.texts(css(".overview dd")) == [
     "345 MB", "All 105 min covered", "47.4 MB", "3 messages",
-    "282.6 MB", "56 min of video", "75 MB", "15 min of video",
+    "282.6 MB", "56 min of video calls", "75 MB", "15 min of video calls",
   ]
 
   choose(tab, "Recognition Day", "full")

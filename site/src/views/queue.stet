@@ -76,15 +76,15 @@ view QueueTools() {
 
   <p class="muted tally">"{@waiting} waiting, {@shown.size - @waiting} scheduled"</p>
   <div class="pricing">
-    "Price in minutes of"
-    <div class="segmented" role="group" aria-label="Price in minutes of">
+    "Priced in"
+    <div class="segmented" role="group" aria-label="Priced in">
       for kind in CallKind.all {
         <button
           class="small"
           aria-pressed={kind == ship.voyage.priced_in}
           on.click={await ship.make(:price_in(kind))}
         >
-          {kind.name}
+          "{kind.name} calls"
         </button>
       }
     </div>

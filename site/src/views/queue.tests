@@ -34,7 +34,7 @@ test "clearing one shelf leaves the others" {
 
 test "prices can be in voice minutes, but a cut is still in the call's own minutes" {
   tab = open_tab("/")
-  tab.click("voice")
+  tab.click("voice calls")
   expect choice_text(tab, "Recognition Day", "full")
-    == ["Full size 420 MB", "840 min of voice", "Cuts 13 min with Bea"]
+    == ["Full size 420 MB", "840 min of calling", "Takes 13 min from Bea"]
 }

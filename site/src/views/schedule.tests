@@ -44,13 +44,13 @@ test "a download that was allowed to cut a call says so in the plan, and asks ag
   tab = open_tab("/")
   choose(tab, "Recognition Day", "full")
   tab.click("Go ahead anyway")
-  expect tab.texts(css("#plan .problem")).has("Cuts 13 min with Bea")
+  expect tab.texts(css("#plan .problem")).has("Takes 13 min from Bea")
   expect plan_for(tab, "Fri 12 Mar").has("There’s only data for 32 min.")
 
   // By itself it takes 15 MB more than the 405 that isn't reserved.
   download(tab, "Recognition Day")
   expect question(tab).contains("Your call with Bea on Fri 12 Mar would lose 3 min.")
-  tab.click("Keep my promise")
+  tab.click("Go back")
   expect status_of(tab, "Recognition Day").starts_with("Scheduled")
 }
 
@@ -64,7 +64,7 @@ test "a download can be moved, but not onto a call's data without a warning" {
   // By Wednesday, only the last voucher is left, and Bea's call needs 225 MB of its 300.
   tab.type("Day for Miggy’s first steps", "Wed 10 Mar")
   expect question(tab).contains("Bea on Fri 12 Mar would lose 23 min")
-  tab.click("Keep my promise")
+  tab.click("Go back")
   expect status_of(tab, "Miggy’s first steps") == "Scheduled on Mon 8 Mar"
   expect tab.value("Day for Miggy’s first steps") == "20885"
 }

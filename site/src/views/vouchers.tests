@@ -50,7 +50,7 @@ test "lowering or removing a voucher that a call needs gives a warning, and decl
   tab.type("Data left", "200")
   tab.click("Save voucher")
   expect question(tab).contains("Bea on Fri 12 Mar would lose 5 min")
-  tab.click("Keep my promise")
+  tab.click("Go back")
   expect tab.value("Data left").starts_with("200")
   tab.click("Remove")
   expect question(tab).contains("Bea on Fri 12 Mar would lose 45 min")

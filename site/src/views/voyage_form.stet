@@ -53,18 +53,18 @@ view VoyageForm(voyage: Voyage?) {
         <NameField label="Next port" text={edit @port} placeholder="Rotterdam"/>
         <label>"Day you arrive" <input required type="date" value={edit @port_date}/></label>
         <SizeField
-          label="A minute of video uses"
+          label="Video, per minute"
           text={edit @video}
           is_wrong={@has_tried and read_weight(@video) is none}
         />
         <SizeField
-          label="A minute of voice uses"
+          label="Voice, per minute"
           text={edit @voice}
           is_wrong={@has_tried and read_weight(@voice) is none}
         />
       </div>
       <small class="muted">
-        "Apps differ. To find your own rates, compare your balance before and after a call."
+        "Calls use more data in some apps than others. To find your rates, compare your balance before and after a call."
         if voyage is none {
           " The sample goes when you save, with any changes that you made to it."
         }

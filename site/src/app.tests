@@ -1,0 +1,16 @@
+import test_tabs { css, open_tab }
+import ./helpers { enter_call, enter_message, enter_voucher }
+
+with test_tabs
+
+test "the page fits a small phone, even with long names and large sizes" {
+  tab = open_tab("/")
+  tab.resize(340, 700)
+  long = "W".repeat(60)
+  enter_voucher(tab, long, "900 GB", "2027-03-02")
+  enter_call(tab, long, "2027-03-01", "1440")
+  tab.click("Add message")
+  enter_message(tab, long, "899 GB")
+  expect tab.count(css(".notice.expiry")) == 1
+  expect not tab.overflows_horizontally(css("html"))
+}
