@@ -36,19 +36,22 @@ pub fn date(day: Day) -> Text {
   "{weekday(day)} {calendar.day} {time.month_names[calendar.month - 1][..3]}"
 }
 
-// Names a day at the start of a line.
+// Names a day at the start of a line. A far-off one has its year, so that a slip in that shows.
 pub fn day_name(day: Day, today: Day) -> Text {
   match day - today {
     -1 => "Yesterday"
     0 => "Today"
     1 => "Tomorrow"
-    else => date(day)
+    else => if (day - today).abs() <= 180 { date(day) } else { "{date(day)} {year(day)}" }
   }
 }
 
+fn year(day: Day) -> Int { time.Date.from_day_number(day).year }
+
 // Names a day in the middle of a sentence.
 pub fn when(day: Day, today: Day) -> Text {
-  if (day - today).abs() <= 1 { day_name(day, today).lower_ascii() } else { "on {date(day)}" }
+  name = day_name(day, today)
+  if (day - today).abs() <= 1 { name.lower_ascii() } else { "on {name}" }
 }
 
 pub fn deadline(day: Day, today: Day) -> Text {

@@ -4,3 +4,4 @@ expect price(59) == "59 sec" and price(60) == "1 min" and price(61) == "2 min"
 // Day 20,827 was Saturday, 9 January 2027.
 expect date(20_827) == "Sat 9 Jan"
 expect when(20_828, 20_827) == "tomorrow" and when(20_829, 20_827) == "on Mon 11 Jan"
+expect when(20_827 + 365, 20_827) == "on Sun 9 Jan 2028"

@@ -59,5 +59,8 @@ action download(message: Message, version: Version) {
   if await ship.make(:download(message.id, version)) {
     size = words.size(message.size(version))
     toasts.show("Counted {size}. Now open “{message.title}” in your chat app.", kind: :success)
+
+    // The next message's button has moved under the pointer, where a double click would hit it.
+    await sleep(400ms)
   }
 }

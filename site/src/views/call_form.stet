@@ -67,10 +67,11 @@ pub view CallForm(call: Call?, on.close) {
   </FormDialog>
 }
 
-// A call that's overdue may have been made on its day and not noted, so that's the day it suggests.
+// The day starts as today even for an overdue call. Guessing an earlier one could charge a voucher
+// that has since expired, and leave him counting on data that he's spent.
 pub view CallMadeForm(call: Call, on.close) {
   var minutes: Minutes? = call.minutes
-  var date: time.Date? = to_date(min(call.day, ship.today))
+  var date: time.Date? = to_date(ship.today)
   var is_on_wifi = false
 
   fn save() {

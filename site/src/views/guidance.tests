@@ -51,12 +51,14 @@ test "a download that's put off past its voucher can't take a call's data unanno
   expect question(tab).starts_with("Cut your call with Bea short?")
 }
 
-test "a call that wasn't noted keeps its data, and is charged to its own day" {
+test "a call that wasn't noted keeps its data, and is charged to the day that he gives" {
   tab = open_tab("/")
   sail(tab, 4)
   expect plan_for(tab, "Today")
     .has("It was promised for Wed 3 Mar, and its data is still reserved.")
   tab.click(css("#plan [aria-label='I called Liza']"))
+  expect tab.value("Day") == "2027-03-05"
+  tab.type("Day", "2027-03-03")
   tab.click("Count this call")
   expect tab.is_visible("Ended yesterday, with 100 MB unused")
   expect balances(tab) == ["250 MB", "300 MB"]

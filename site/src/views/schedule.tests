@@ -1,5 +1,5 @@
-import test_tabs { css, open_tab }
-import ../helpers { choose, download, plan_for, question, status_of }
+import test_tabs { css, open_tab, wait }
+import ../helpers { balances, choose, download, plan_for, question, status_of }
 
 with test_tabs
 
@@ -40,7 +40,17 @@ test "downloading takes a message off the plan, and its data off the voucher" {
   expect plan_for(tab, "Thu 4 Mar")[0] == "59.6 MB would expire unused"
 }
 
-test "a download that was allowed to cut a call says so in the plan, and asks again when it's made" {
+test "a double click doesn't download the next message too" {
+  tab = open_tab("/")
+  download(tab, "Kumusta ka na, anak?")
+  download(tab, "The new roof")
+  expect balances(tab)[0] == "197.6 MB"
+  wait(1s)
+  download(tab, "The new roof")
+  expect balances(tab)[0] == "159.6 MB"
+}
+
+test "a download that cuts a call says so in the plan, and asks again when it's made" {
   tab = open_tab("/")
   choose(tab, "Recognition Day", "full")
   tab.click("Go ahead anyway")

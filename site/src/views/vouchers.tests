@@ -44,7 +44,7 @@ test "a form with a mistake stays open, and saves nothing" {
   expect tab.count(css("#vouchers li")) == 3
 }
 
-test "lowering or removing a voucher that a call needs gives a warning, and declining keeps the form" {
+test "lowering or removing a call's voucher gives a warning, and going back keeps the form" {
   tab = open_tab("/")
   tab.click("Edit Slop chest card")
   tab.type("Data left", "200")
