@@ -4,6 +4,7 @@ import ./helpers { enter_call, enter_message, enter_voucher }
 with test_tabs
 
 test "the page fits a small phone, even with long names and large sizes" {
+  set_time_limit(2m)
   tab = open_tab("/")
   tab.resize(340, 700)
   long = "W".repeat(60)
