@@ -1,4 +1,4 @@
-import test_tabs { open_tab }
+import test_tabs { open_blank_tab, open_tab }
 import ./helpers { balances, choose, download, enter_voucher, question, set_sail, status_of }
 
 with test_tabs
@@ -73,4 +73,12 @@ test "a run of random clicks and typing doesn't make the page panic" {
   set_time_limit(2m)
   tab = open_tab("/")
   tab.run_random_steps(80)
+}
+
+test "today is the date where the ship is" {
+  tab = open_blank_tab()
+  (zone, date) = each(("Pacific/Pago_Pago", "Sun 28 Feb"), ("Pacific/Kiritimati", "Mon 1 Mar"))
+  tab.set_time_zone(zone)
+  tab.visit("/")
+  expect tab.is_visible("{date} · 750 MB on hand")
 }

@@ -23,6 +23,11 @@ test "a message can draw on two expiring vouchers, if it's in time for the first
   expect described(voyage, 0) == ["video 1 full by day 4", "video 2 full by day 8"]
 }
 
+test "a message that just empties one voucher leaves the next message to the next voucher" {
+  voyage = voyage_of([voucher(1, 30, 4), voucher(2, 90, 8)], [], [video(1, 30), video(2, 70)])
+  expect described(voyage, 0) == ["video 1 full by day 4", "video 2 full by day 8"]
+}
+
 test "data that outlasts the voyage is only offered when its date is near" {
   voyage = voyage_of([voucher(1, 100, 20)], [], [video(1, 30)])
   expect described(voyage, 17) == []

@@ -1,6 +1,7 @@
 import test_tabs { BrowserTab, css, open_tab, role, wait }
 import ../helpers {
   balances, choose, enter_call, enter_message, enter_voucher, plan_for, question, sail, set_sail,
+  status_of,
 }
 
 with test_tabs
@@ -32,6 +33,8 @@ test "his own voyage follows the calendar, and a voucher stops at midnight" {
   wait(24h)
   expect tab.texts(css("h1")) == ["9 days to Durban"]
   expect plan_for(tab, "Today") == ["Harvest", "There isn’t 25 MB left on this day."]
+  expect status_of(tab, "Harvest") == "Scheduled today"
+  expect tab.texts(css(".overview dd"))[2..4] == ["0 MB", "0 messages"]
   tab.click("Download now: Harvest")
   expect tab.is_visible("Your vouchers don’t have enough data for that.")
   expect tab.is_visible("Ended yesterday, with 100 MB unused")

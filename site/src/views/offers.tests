@@ -1,5 +1,5 @@
 import test_tabs { BrowserTab, css, open_tab }
-import ../helpers { enter_voucher, pick_from_menu, plan_for, status_of }
+import ../helpers { enter_voucher, pick_from_menu, plan_for, sail, status_of }
 
 with test_tabs
 
@@ -38,4 +38,10 @@ test "an expiry that's near is announced, and its messages can be scheduled toge
   expect status_of(tab, "Spelling bee practice") == "Scheduled today"
   expect status_of(tab, "Miggy’s first steps") == "Scheduled today"
   expect tab.count(css(".notice.expiry")) == 0
+}
+
+test "the announcement comes two days before the voucher's last day" {
+  tab = open_tab("/")
+  sail(tab, 1)
+  expect tab.is_visible("59.6 MB of Crew allowance is lost unless you use it by Thu 4 Mar.")
 }

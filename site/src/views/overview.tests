@@ -24,6 +24,7 @@ test "the figures add up to the data on hand" {
 test "the chart falls as data is used, and as vouchers expire" {
   tab = open_tab("/")
   expect tab.count(css(".waterline li")) == 15
+  expect tab.count(css(".waterline .float svg")) == 2 and tab.count(css("{column(15)} svg")) == 1
   labels = [1, 3, 4, 5, 10, 15].map(n => tab.attribute(css(column(n)), "aria-label") else "")
   expect labels == [
     "Mon 1 Mar: 750 MB, with 345 MB for calls.",

@@ -58,3 +58,18 @@ test "lowering or removing a call's voucher gives a warning, and going back keep
   expect tab.texts(css("#vouchers b")) == ["Crew allowance", "Mission card"]
   expect not tab.is_visible("Save voucher")
 }
+
+test "a voucher is still in use on its last day" {
+  tab = open_tab("/")
+  enter_voucher(tab, "Gift", "10", "2027-03-01")
+  expect tab.texts(css("#vouchers small"))[0] == "10 MB left · ends today"
+}
+
+test "a voucher's bar is drawn to scale" {
+  tab = open_tab("/")
+  bar = "#vouchers li:first-child .meter"
+  whole = tab.bounding_box(css(bar)).width
+  for (fill, share) in [("calls", 0.5), ("downloads", 0.202), ("expiring", 0.298)] {
+    expect (tab.bounding_box(css("{bar} .fill-{fill}")).width / whole - share).abs() < 0.01
+  }
+}
