@@ -53,6 +53,8 @@ pub fn reservations(voyage: Voyage, today: Day) -> Plan {
 
   needs = call_needs(voyage, today)
   plan = pay_in_order(Wallet(voyage.vouchers), needs)
+
+  // Each step is some promised call's, so if no call misses a minute then no step does.
   prove every step in plan.steps {
     any call in voyage.calls { not call.is_made and step.is_call(call.id) }
   }
@@ -123,6 +125,7 @@ spec fn needed_from(needs: [Need], date: Day) -> Int {
   needs.sum(need => if need.day >= date { need.pieces * need.piece_size } else { 0 })
 }
 
+// The data that the plan uses from this date onward.
 pub spec fn paid_from(steps: [Step], date: Day) -> Int {
   steps.sum(step => if step.need.day >= date { step.covered * step.need.piece_size } else { 0 })
 }

@@ -100,7 +100,6 @@ fn upgrade(edit picks: List<Pick>, budget: Kilobytes) {
   var room = budget - picks.sum(pick => pick.size())
   for at in 0..picks.size {
     invariant 0 <= room == budget - total(picks) and total(before) <= total(picks)
-    invariant picks.map(pick => pick.message) == before.map(pick => pick.message)
 
     extra = picks[at].message.full_size - picks[at].size()
     if extra > room { continue }

@@ -66,6 +66,7 @@ pub fn Wallet.spend(edit self, amount: Kilobytes, day: Day) -> List<Draw> {
   spec before = @vouchers
   var owed = amount, draws = List<Draw>()
   for at in 0..@vouchers.size {
+    // The rules hold all along, because a voucher is only reached once those before it are empty.
     invariant is_fairly_spent(before, @vouchers, day)
     invariant every i in at..before.size { @vouchers[i] == before[i] }
     invariant owed == 0 or every i in 0..at { @vouchers[i].usable_on(day) == 0 }
