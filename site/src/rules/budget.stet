@@ -3,12 +3,10 @@ import ./plan { Plan, Step }
 import ./units { Day }
 import ./wallet { Voucher }
 
-// Spare data is what the plan leaves over. The part of it that would expire is counted separately.
+// What the plan leaves over is spare, and is either `expiring` or `lasting`.
 pub data Split { calls: Int, downloads: Int, expiring: Int, lasting: Int }
 
-pub fn Split.spare(self) -> Int { @expiring + @lasting }
-
-pub fn Split.total(self) -> Int { @calls + @downloads + @spare() }
+pub fn Split.total(self) -> Int { @calls + @downloads + @expiring + @lasting }
 
 // What the plan does with one voucher. `unused` is the list of those that would expire.
 pub fn split_of_voucher(id: Int, plan: Plan, unused: [Voucher]) -> Split {

@@ -1,9 +1,11 @@
 // Small voyages for the rules' tests. Sizes here are in megabytes, and a minute of video is 5.
 import ./call { Call, Minutes }
 import ./message { Message, Status }
-import ./units { Day, megabytes }
+import ./units { Day }
 import ./voyage { Voyage }
 import ./wallet { Voucher }
+
+fn megabytes(count: Int) -> Int { count * 1000 }
 
 pub fn voucher(id: Int, size: Int, last_day: Day) -> Voucher {
   Voucher { id, name: "voucher {id}", left: megabytes(size), last_day }

@@ -2,7 +2,7 @@
 // run short, and what would be left to expire.
 import ./call { Call, Minutes }
 import ./message { Message, Version }
-import ./units { Day, Kilobytes, Weight }
+import ./units { Day, Weight }
 import ./voyage { Voyage }
 import ./wallet { Draw, Wallet, is_fairly_spent, lasting }
 

@@ -15,5 +15,3 @@ pub type Balance = Int where 0 <= it <= max_size
 
 // The size of a message, or of a minute of calling.
 pub type Weight = Int where 1 <= it <= max_size
-
-pub fn megabytes(count: Int) -> Int { count * 1000 }

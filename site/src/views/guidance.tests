@@ -1,4 +1,4 @@
-import test_tabs { BrowserTab, css, open_tab, role, wait }
+import test_tabs { css, open_tab, role, wait }
 import ../helpers {
   balances, choose, enter_call, enter_message, enter_voucher, plan_for, question, sail, set_sail,
   status_of,

@@ -1,4 +1,4 @@
-import test_tabs { css, open_tab, role }
+import test_tabs { css, open_tab }
 import ../helpers { choice_text, enter_message, pick_from_menu, question, status_of }
 
 with test_tabs

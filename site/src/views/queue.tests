@@ -1,5 +1,5 @@
 import test_tabs { css, open_tab, role }
-import ../helpers { balances, choice_text, choose, download, pick_from_menu, status_of }
+import ../helpers { balances, choice_text, download, pick_from_menu, status_of }
 
 with test_tabs
 
