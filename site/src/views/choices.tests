@@ -1,5 +1,5 @@
 import test_tabs { css, open_tab }
-import ../helpers { choice_text, choose, question, status_of }
+import ../helpers { choice_text, choose, enter_message, question, status_of }
 
 with test_tabs
 
@@ -53,4 +53,18 @@ test "if another tab makes things worse while a warning is open, he's asked agai
   tab.click("Go back")
   expect status_of(tab, "Recognition Day") == "Waiting"
   expect status_of(tab, "Miggy’s first steps").starts_with("Scheduled")
+}
+
+test "a choice that would leave a later download without data says which" {
+  tab = open_tab("/")
+  choose(tab, "Miggy’s first steps", "smaller")
+  tab.type("Day for Miggy’s first steps", "Sat 13 Mar")
+
+  // This leaves 15 MB on the last voucher after Bea's call.
+  tab.click("Add message")
+  enter_message(tab, "Harvest", "342.6")
+  expect choice_text(tab, "Harvest", "full")[2] == "Crowds out “Miggy’s first steps”"
+  choose(tab, "Harvest", "full")
+  expect question(tab)
+    == "Leave a planned download without data? There wouldn’t be enough data for “Miggy’s first steps”."
 }

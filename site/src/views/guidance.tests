@@ -57,8 +57,7 @@ test "a download that's put off past its voucher can't take a call's data unanno
 test "a call that wasn't noted keeps its data, and is charged to the day that he gives" {
   tab = open_tab("/")
   sail(tab, 4)
-  expect plan_for(tab, "Today")
-    .has("It was promised for Wed 3 Mar, and its data is still reserved.")
+  expect plan_for(tab, "Today").has("It was promised for Wed 3 Mar, and is still owed.")
   tab.click(css("#plan [aria-label='I called Liza']"))
   expect tab.value("Day") == "2027-03-05"
   tab.type("Day", "2027-03-03")

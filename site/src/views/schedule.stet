@@ -92,7 +92,7 @@ view CallRow(step: Step, call: Call) {
         <small class="problem">"There’s only data for {step.covered} min."</small>
       }
       if call.day < ship.today {
-        <small>"It was promised for {words.date(call.day)}, and its data is still reserved."</small>
+        <small>"It was promised for {words.date(call.day)}, and is still owed."</small>
       }
     </div>
     if step.need.day == ship.today { <CallMadeButton call={call} class="primary"/> }
