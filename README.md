@@ -24,15 +24,16 @@ when your provider shows something else.
 
 ## The rules, and what's proved
 
-The proofs are about the code in site/src/rules/, and about calls that return.
+Nearly all the claims are in site/src/rules/. They say nothing about code that panics.
 
 **Data reserved for a promised call is never spent without a warning naming that call.**
 - It's proved that a change is refused if it leaves a call short of more minutes than before, unless
   a warning that names that call has been accepted. That goes for Undo too, and for edits to
   vouchers, calls and rates. It's also proved that the page only accepts a warning after a yes in
-  its dialog. The dialog's words are only tested.
+  its dialog. The planner counts those minutes, and its count and the dialog's words are only tested.
 - It's proved that if the calls had all their data, and no cut is accepted, then after the change
-  the vouchers still hold enough for every call on its date.
+  the vouchers still hold enough for every call on its date. This doesn't rely on the
+  planner's count for the changed voyage.
 - Time passing can make a call short with no change to warn of. A notice then names the call for as
   long as that lasts, which is only tested.
 
@@ -64,7 +65,7 @@ connection was tried by hand, and has no test.
 - A minute of video uses 5 MB and one of voice 0.5 MB, until he sets his own rates. A gigabyte is
   1,000 MB. Sizes are rounded up to a tenth of a megabyte, and balances down.
 - A voucher works through the whole of its last day. Calls get whole minutes, earliest call first.
-- Downloads are spread out so that most days bring something, but never so late that data is wasted.
+- Downloads are spread out so that most days bring something, but never so late that more expires.
 - He may cut a call, after the warning. He's warned again when the download takes the reserved data.
 - A call or a download whose day has passed moves to today, and a call keeps its reservation.
 - Messages that come back are offered, and not scheduled for him. They show in the plan at once, and
