@@ -68,7 +68,7 @@ fn ask_until_done(request: Request) -> Bool {
   var obstacle = attempt(request, Warning {})
   loop {
     warning = obstacle else return true
-    if not await accepts(warning) { return false }
+    if not await accepts(warning, @today) { return false }
     obstacle = attempt(request, warning)
   }
 }
@@ -91,12 +91,18 @@ fn attempt(request: Request, accepted: Warning) -> Warning? {
   none
 }
 
-pub fn accepts(warning: Warning) -> Bool {
-  claim if result { dialog.confirm returned true }
+pub fn accepts(warning: Warning, today: Day) -> Bool {
+  // He's said yes, to a question that names each call that would lose minutes.
+  claim if result {
+    any dialog.confirm(title, detail, _, _, _) returned true {
+      words.warning_title(warning) returned title
+        and every cut in warning.cuts { words.names_cut(detail, cut, today) }
+    }
+  }
 
   await dialog.confirm(
     words.warning_title(warning),
-    detail: words.warning_lines(warning, @today).join("\n"),
+    detail: words.warning_detail(warning, today),
     accept: "Go ahead anyway",
     decline: "Go back",
     is_destructive: true,

@@ -4,7 +4,7 @@ import time
 import ./rules/message { Version }
 import ./rules/units { Day }
 import ./rules/wallet { Draw }
-import ./rules/warning { Warning }
+import ./rules/warning { Cut, Warning }
 
 // Every size that can be entered is a whole number of tenths of a megabyte, so this is exact.
 pub fn size(kilobytes: Int) -> Text {
@@ -67,18 +67,30 @@ pub fn calls_with(people: [Text]) -> Text {
 }
 
 pub fn warning_title(warning: Warning) -> Text {
+  // It's the browser that joins the names into a list.
+  claim warning.cuts.is_empty() or any locale.list(names, _) returned listed {
+    result.contains(listed) and names == warning.cuts.map(cut => cut.call.person)
+  }
+
   if warning.cuts.is_empty() { return "Leave a planned download without data?" }
   "Cut {calls_with(warning.cuts.map(cut => cut.call.person))} short?"
 }
 
-pub fn warning_lines(warning: Warning, today: Day) -> List<Text> {
+// The person and the day tell one call from another.
+pub spec fn names_cut(text: Str, cut: Cut, today: Day) -> Bool {
+  text.contains("{cut.call.person} {when(cut.call.day, today)} would lose {cut.lost} min")
+}
+
+pub fn warning_detail(warning: Warning, today: Day) -> Text {
+  claim every cut in warning.cuts { names_cut(result, cut, today) }
+
   cuts = warning.cuts.map(cut => {
     call = cut.call
     "Your call with {call.person} {when(call.day, today)} would lose {cut.lost} min. "
       + "That leaves {cut.left} of the {call.minutes} min that you promised."
   })
 
-  cuts + warning.stranded.map(it => "There wouldn’t be enough data for “{it.title}”.")
+  (cuts + warning.stranded.map(it => "There wouldn’t be enough data for “{it.title}”.")).join("\n")
 }
 
 // Says in a few words what a warning is about.

@@ -68,3 +68,27 @@ test "a choice that would leave a later download without data says which" {
   expect question(tab)
     == "Leave a planned download without data? There wouldn’t be enough data for “Miggy’s first steps”."
 }
+
+test "a warning names every call that would lose minutes, and each download that's crowded out" {
+  tab = open_tab("/")
+  tab.click("Add message")
+  enter_message(tab, "Wedding", "690")
+  choose(tab, "Wedding", "full")
+
+  // This leaves 57.6 MB after today's voice note, and 19.6 after tomorrow's photos.
+  expect question(tab)
+    == [
+      "Cut your calls with Liza, Nanay, and Bea short?",
+      "Your call with Liza on Wed 3 Mar would lose 17 min.",
+      "That leaves 3 of the 20 min that you promised.",
+      "Your call with Nanay on Sun 7 Mar would lose 31 min.",
+      "That leaves 9 of the 40 min that you promised.",
+      "Your call with Bea on Fri 12 Mar would lose 45 min.",
+      "That leaves 0 of the 45 min that you promised.",
+      "There wouldn’t be enough data for “Sunday lunch”.",
+    ].join(" ")
+
+  tab.click("Go back")
+  expect choice_text(tab, "Wedding", "full")[2]
+    == "Takes 17 min from Liza, 31 min from Nanay, and 45 min from Bea"
+}

@@ -1,5 +1,5 @@
 import test_tabs { css, open_tab }
-import ../helpers { choose, enter_call, status_of }
+import ../helpers { choose, enter_call, enter_message, status_of }
 
 with test_tabs
 
@@ -26,5 +26,18 @@ test "downloads aren't blamed for a call that comes after the vouchers have ende
   expect tab.texts(css(".notice.short .names > *")) == [
     "Your call with Tatay on Sat 27 Mar has data for only 0 of its 10 min.",
     "Add a voucher, or make the call shorter, sooner or voice only.",
+  ]
+}
+
+test "the notice names every call that's short" {
+  tab = open_tab("/")
+  tab.click("Add message")
+  enter_message(tab, "Wedding", "690")
+  choose(tab, "Wedding", "full")
+  tab.click("Go ahead anyway")
+  expect tab.texts(css(".notice.short b")) == [
+    "Your call with Liza on Wed 3 Mar has data for only 3 of its 20 min. "
+      + "Your call with Nanay on Sun 7 Mar has data for only 9 of its 40 min. "
+      + "Your call with Bea on Fri 12 Mar has data for only 0 of its 45 min.",
   ]
 }
