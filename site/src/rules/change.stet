@@ -1,9 +1,10 @@
 // Each thing that the seafarer can do to his voyage.
 import ./call { Call, CallKind, Minutes }
+import ./change_spec { calls_follow, is_about, is_charged, settings_follow, vouchers_follow }
 import ./message { Message, Shelf, Status, Version, shelf_for }
 import ./units { Day, Kilobytes }
 import ./voyage { Rates, Voyage }
-import ./wallet { Voucher, Wallet, is_fairly_spent, lasting }
+import ./wallet { Voucher, Wallet, lasting }
 
 // What to do about a message that's still in the queue.
 pub type Choice = wait | skip | schedule(version: Version, day: Day)
@@ -39,21 +40,14 @@ pub fn apply(voyage: Voyage, change: Change, today: Day) -> Voyage fails Refusal
     }
   }
 
-  // Data only leaves a voucher for a download or a call, or when he edits the voucher himself.
+  // A promised call stays as it was, unless the change is about that very call.
   claim if succeeds {
-    match change {
-      :put_voucher(_) | :remove_voucher(_) => true
-      :download(id, version) => any message in voyage.messages {
-        message.id == id
-          and is_charged(voyage.vouchers, result.vouchers, message.size(version), today)
-      }
-      :make_call(made) if not made.is_on_wifi => any call in voyage.calls {
-        cost = made.minutes * voyage.rates.of(call.kind)
-        call.id == made.call_id and is_charged(voyage.vouchers, result.vouchers, cost, made.day)
-      }
-      else => result.vouchers == voyage.vouchers
-    }
+    every call in voyage.calls { is_about(change, call) or result.calls.has(call) }
   }
+
+  claim if succeeds { calls_follow(change, voyage.calls, result.calls) }
+  claim if succeeds { vouchers_follow(change, voyage, result.vouchers, today) }
+  claim if succeeds { settings_follow(change, voyage, result) }
 
   var next = voyage
   match change {
@@ -73,12 +67,6 @@ pub fn apply(voyage: Voyage, change: Change, today: Day) -> Voyage fails Refusal
   }
 
   next
-}
-
-// Says that exactly this amount was taken from the vouchers, by the wallet's rules.
-spec fn is_charged(before: [Voucher], after: [Voucher], amount: Int, day: Day) -> Bool {
-  is_fairly_spent(Wallet(before).vouchers, after, day)
-    and lasting(after, day) == lasting(before, day) - amount
 }
 
 fn charge(edit vouchers: List<Voucher>, amount: Kilobytes, day: Day) {

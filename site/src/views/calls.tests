@@ -1,4 +1,4 @@
-import test_tabs { css, open_tab }
+import test_tabs { css, in_row, open_tab }
 import ../helpers { balances, enter_call, plan_for, question }
 
 with test_tabs
@@ -64,4 +64,25 @@ test "a call that ran long warns about the next, and one on Wi-Fi costs nothing"
   tab.click("Count this call")
   expect balances(tab) == ["200 MB", "250 MB", "300 MB"]
   expect tab.is_visible("You talked for 110 min today.")
+}
+
+test "removing, editing or counting a call leaves another with the same person" {
+  tab = open_tab("/")
+  enter_call(tab, "Liza", "2027-03-04", "5")
+  enter_call(tab, "Liza", "2027-03-05", "6")
+  enter_call(tab, "Liza", "2027-03-06", "7")
+  tab.click(in_row("Thu 4 Mar · 5 min of video", "Edit call with Liza"))
+  tab.click("Remove")
+  tab.click(in_row("Fri 5 Mar · 6 min of video", "Edit call with Liza"))
+  tab.type("Minutes", "8")
+  tab.click("Save call")
+  tab.click(in_row("Sat 6 Mar · 7 min of video", "I called Liza"))
+  tab.click("Count this call")
+  expect tab.texts(css("#calls b + small")) == [
+    "Wed 3 Mar · 20 min of video",
+    "Fri 5 Mar · 8 min of video",
+    "Sun 7 Mar · 40 min of voice",
+    "Fri 12 Mar · 45 min of video",
+    "You talked for 7 min today.",
+  ]
 }

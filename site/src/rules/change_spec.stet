@@ -1,0 +1,66 @@
+// What each change may do to the calls, the vouchers and the messages. `apply` is proved to do just
+// this. None of it uses that function's helpers, so a slip in one of those can't be in here too.
+import ./call { Call }
+import ./change { Change }
+import ./units { Day }
+import ./voyage { Voyage }
+import ./wallet { Voucher, Wallet, is_fairly_spent, lasting }
+
+// Says that he's editing, removing or counting this very call.
+pub spec fn is_about(change: Change, call: Call) -> Bool {
+  match change {
+    :put_call(edited) => edited.id == call.id
+    :cancel_call(id) => id == call.id
+    :make_call(made) => made.call_id == call.id
+    else => false
+  }
+}
+
+pub spec fn calls_follow(change: Change, before: [Call], after: [Call]) -> Bool {
+  others = before.filter(call => not is_about(change, call))
+  match change {
+    :put_call(call) => after.has(call) and after.filter(it => it.id != call.id) == others
+    :cancel_call(_) => after == others
+    :make_call(made) => after.size == before.size and any at in 0..before.size {
+      call = before[at]
+      counted = Call { ..call, minutes: made.minutes, day: made.day, is_made: true }
+      call.id == made.call_id and not call.is_made and after == before.with_item_at(at, counted)
+    }
+    else => after == before
+  }
+}
+
+// Data only leaves a voucher for a download or a call, or when he edits that voucher himself.
+pub spec fn vouchers_follow(change: Change, voyage: Voyage, after: [Voucher], today: Day) -> Bool {
+  before = voyage.vouchers
+  match change {
+    :put_voucher(voucher) => after.has(voucher)
+      and after.filter(it => it.id != voucher.id) == before.filter(it => it.id != voucher.id)
+    :remove_voucher(id) => after == before.filter(it => it.id != id)
+    :download(id, version) => any message in voyage.messages {
+      message.id == id and is_charged(before, after, message.size(version), today)
+    }
+    :make_call(made) if not made.is_on_wifi => any call in voyage.calls {
+      cost = made.minutes * voyage.rates.of(call.kind)
+      call.id == made.call_id and is_charged(before, after, cost, made.day)
+    }
+    else => after == before
+  }
+}
+
+// Says that exactly this amount was taken from the vouchers, by the wallet's rules.
+pub spec fn is_charged(before: [Voucher], after: [Voucher], amount: Int, day: Day) -> Bool {
+  is_fairly_spent(Wallet(before).vouchers, after, day)
+    and lasting(after, day) == lasting(before, day) - amount
+}
+
+pub spec fn settings_follow(change: Change, before: Voyage, after: Voyage) -> Bool {
+  route = if change is :set_route(port, port_day, rates) {
+    (port, port_day, rates)
+  } else {
+    (before.port, before.port_day, before.rates)
+  }
+
+  (after.port, after.port_day, after.rates) == route
+    and after.priced_in == if change is :price_in(kind) { kind } else { before.priced_in }
+}
