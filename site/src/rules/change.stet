@@ -1,6 +1,9 @@
 // Each thing that the seafarer can do to his voyage.
 import ./call { Call, CallKind, Minutes }
-import ./change_spec { calls_follow, is_about, is_charged, settings_follow, vouchers_follow }
+import ./change_spec {
+  calls_follow, is_about, is_charged, is_owed, is_skip_of, may_refuse, messages_follow,
+  settings_follow, vouchers_follow,
+}
 import ./message { Message, Shelf, Status, Version, shelf_for }
 import ./units { Day, Kilobytes }
 import ./voyage { Rates, Voyage }
@@ -36,7 +39,16 @@ pub fn apply(voyage: Voyage, change: Change, today: Day) -> Voyage fails Refusal
   // A message that's still to be downloaded never leaves the list.
   claim if succeeds {
     every message in voyage.messages {
-      not message.is_queued() or any kept in result.messages { kept.id == message.id }
+      not is_owed(message) or any kept in result.messages { kept.id == message.id }
+    }
+  }
+
+  // A message is only skipped if it was already, or if he asks for that.
+  claim if succeeds {
+    every message in result.messages {
+      message.status != :skipped
+        or is_skip_of(change, message)
+        or any was in voyage.messages { was.id == message.id and was.status == :skipped }
     }
   }
 
@@ -47,7 +59,12 @@ pub fn apply(voyage: Voyage, change: Change, today: Day) -> Voyage fails Refusal
 
   claim if succeeds { calls_follow(change, voyage.calls, result.calls) }
   claim if succeeds { vouchers_follow(change, voyage, result.vouchers, today) }
+  claim if succeeds {
+    messages_follow(change, voyage.messages, result.messages, today)
+  }
+
   claim if succeeds { settings_follow(change, voyage, result) }
+  claim if fails { may_refuse(change, voyage, today) }
 
   var next = voyage
   match change {

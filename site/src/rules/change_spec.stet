@@ -2,6 +2,7 @@
 // this. None of it uses that function's helpers, so a slip in one of those can't be in here too.
 import ./call { Call }
 import ./change { Change }
+import ./message { Message, Status }
 import ./units { Day }
 import ./voyage { Voyage }
 import ./wallet { Voucher, Wallet, is_fairly_spent, lasting }
@@ -63,4 +64,75 @@ pub spec fn settings_follow(change: Change, before: Voyage, after: Voyage) -> Bo
 
   (after.port, after.port_day, after.rates) == route
     and after.priced_in == if change is :price_in(kind) { kind } else { before.priced_in }
+}
+
+pub spec fn messages_follow(
+  change: Change,
+  before: [Message],
+  after: [Message],
+  today: Day,
+) -> Bool {
+  match change {
+    :put_message(entered) => if before.find_where(it => it.id == entered.id) is some(at) {
+      after == before.with_item_at(at, Message { ..entered, status: before[at].status })
+    } else {
+      after == before + [entered]
+    }
+    :download(id, version) => any at in 0..before.size {
+      message = before[at]
+      downloaded = Message { ..message, status: :downloaded(version, today) }
+      message.id == id and is_owed(message) and after == before.with_item_at(at, downloaded)
+    }
+    :clear(:downloaded) => after == before.filter(it => it.status is not :downloaded(_, _))
+    :clear(:skipped) => after == before.filter(it => it.status != :skipped)
+    else => after == before.map(it => Message { ..it, status: status_after(change, it, today) })
+  }
+}
+
+spec fn status_after(change: Change, message: Message, today: Day) -> Status {
+  match change {
+    :decide(decisions) if is_owed(message) => {
+      match decisions.first_where(it => it.message_id == message.id)?.choice {
+        some(:wait) => :waiting
+        some(:skip) => :skipped
+        some(:schedule(version, day)) => :scheduled(version, day)
+        none => message.status
+      }
+    }
+    :download_on_wifi(ids) if is_owed(message) and ids.has(message.id) => :downloaded(:full, today)
+    :requeue(id) if id == message.id and not is_owed(message) => :waiting
+    else => message.status
+  }
+}
+
+// Says that a message is still to be downloaded.
+pub spec fn is_owed(message: Message) -> Bool {
+  message.status is not :downloaded(_, _) and message.status != :skipped
+}
+
+// Says that he chose to skip this very message, or entered it as skipped.
+pub spec fn is_skip_of(change: Change, message: Message) -> Bool {
+  match change {
+    :decide(decisions) => decisions.any(it => it.message_id == message.id and it.choice == :skip)
+    :put_message(entered) => entered == message
+    else => false
+  }
+}
+
+// The only reasons for which a change is refused.
+pub spec fn may_refuse(change: Change, voyage: Voyage, today: Day) -> Bool {
+  match change {
+    :download(id, version) => {
+      found = voyage.messages.first_where(it => it.id == id and is_owed(it)) else return true
+      found.size(version) > lasting(voyage.vouchers, today)
+    }
+    :make_call(made) => {
+      found =
+        voyage.calls.first_where(it => it.id == made.call_id and not it.is_made) else return true
+      not made.is_on_wifi
+        and made.minutes * voyage.rates.of(found.kind) > lasting(voyage.vouchers, made.day)
+    }
+    :put_call(edited) => voyage.calls.any(call => call.id == edited.id and call.is_made)
+    else => false
+  }
 }

@@ -31,6 +31,8 @@ pub data Message {
 Message is Json
 
 pub fn Message.size(self, version: Version) -> Weight {
+  claim result == if version == :full { @full_size } else { @smaller_size }
+
   match version {
     :full => @full_size
     :smaller => @smaller_size
@@ -51,6 +53,14 @@ pub table shelf_for(status: Status) -> Shelf {
 }
 
 pub fn on_shelf(messages: [Message], shelf: Shelf) -> List<Message> {
+  claim every message in messages {
+    result.has(message) == match shelf {
+      :queue => message.status is :waiting | :scheduled(_, _)
+      :downloaded => message.status is :downloaded(_, _)
+      :skipped => message.status == :skipped
+    }
+  }
+
   messages.filter(message => shelf_for(message.status) == shelf)
 }
 

@@ -21,6 +21,8 @@ pub data Voyage {
 Voyage is Json
 
 pub fn Rates.of(self, kind: CallKind) -> Weight {
+  claim result == if kind == :video { @video } else { @voice }
+
   match kind {
     :video => @video
     :voice => @voice
