@@ -4,7 +4,7 @@ import ./call { Call, Minutes }
 import ./message { Message, Version }
 import ./units { Day, Weight }
 import ./voyage { Voyage }
-import ./wallet { Draw, Wallet, is_fairly_spent, lasting }
+import ./wallet { Draw, Voucher, Wallet, drawn_from, held_on, is_fairly_spent, lasting }
 
 pub type Purpose = download(Message, Version) | call(Call)
 
@@ -30,6 +30,9 @@ pub fn Plan.new(voyage: Voyage, today: Day) -> Plan {
   claim every date: Day {
     paid_from(result.steps, date) <= lasting(voyage.vouchers, date)
   }
+
+  claim is_true_to(result.steps, voyage.vouchers, result.left_over.vouchers)
+  claim uses_soonest_first(result.steps, voyage.vouchers)
 
   // No scheduled message and no promised call is left out.
   claim every message in voyage.messages {
@@ -107,6 +110,9 @@ fn pay_in_order(wallet: Wallet, needs: [Need]) -> Plan {
     paid_from(result.steps, date) <= lasting(wallet.vouchers, date)
   }
 
+  claim is_true_to(result.steps, wallet.vouchers, result.left_over.vouchers)
+  claim uses_soonest_first(result.steps, wallet.vouchers)
+
   in_order = needs.sorted_by(need => need.day)
   var left_over = wallet, steps = List<Step>()
   for at, need in in_order {
@@ -114,6 +120,9 @@ fn pay_in_order(wallet: Wallet, needs: [Need]) -> Plan {
     invariant every date: Day {
       paid_from(steps, date) + lasting(left_over.vouchers, date) <= lasting(wallet.vouchers, date)
     }
+
+    invariant is_true_to(steps, wallet.vouchers, left_over.vouchers)
+    invariant uses_soonest_first(steps, wallet.vouchers)
 
     steps.push(pay(edit left_over, need))
   }
@@ -134,6 +143,30 @@ pub spec fn paid_from(steps: [Step], date: Day) -> Int {
 pub spec fn is_paid_in_time(step: Step) -> Bool {
   step.paid() == step.covered * step.need.piece_size
     and every draw in step.draws { step.need.day <= draw.last_day }
+}
+
+spec fn drawn_by(steps: [Step], voucher: Voucher) -> Int {
+  steps.sum(step => drawn_from(step.draws, voucher))
+}
+
+// Says that what's left over on each voucher is what it held, less the draws that name it.
+pub spec fn is_true_to(steps: [Step], vouchers: [Voucher], left_over: [Voucher]) -> Bool {
+  every voucher: Voucher {
+    held_on(left_over, voucher) == held_on(vouchers, voucher) - drawn_by(steps, voucher)
+  }
+}
+
+// Says that a step only draws on a voucher once each valid one that expires sooner is used up.
+spec fn uses_soonest_first(steps: [Step], vouchers: [Voucher]) -> Bool {
+  every at in 0..steps.size {
+    every draw in steps[at].draws {
+      every sooner: Voucher {
+        if steps[at].need.day <= sooner.last_day < draw.last_day {
+          drawn_by(steps[..=at], sooner) == held_on(vouchers, sooner)
+        }
+      }
+    }
+  }
 }
 
 fn pay(edit wallet: Wallet, need: Need) -> Step {

@@ -51,6 +51,24 @@ pub spec fn is_fairly_spent(before: [Voucher], after: [Voucher], day: Day) -> Bo
   }
 }
 
+// Says that a draw has this voucher's id, name and date.
+pub spec fn Draw.is_from(self, voucher: Voucher) -> Bool {
+  @voucher_id == voucher.id and @voucher_name == voucher.name and @last_day == voucher.last_day
+}
+
+// What the draws say was taken from a voucher.
+pub spec fn drawn_from(draws: [Draw], voucher: Voucher) -> Int {
+  draws.sum(draw => if draw.is_from(voucher) { draw.amount } else { 0 })
+}
+
+// What's on a voucher, in an earlier or a later list of them. It's 0 if the list hasn't got it.
+pub spec fn held_on(vouchers: [Voucher], voucher: Voucher) -> Int {
+  vouchers.sum(it => {
+    is_same = it.id == voucher.id and it.name == voucher.name and it.last_day == voucher.last_day
+    if is_same { it.left } else { 0 }
+  })
+}
+
 // Takes data from the vouchers that are valid on the day, beginning with the soonest to expire.
 pub fn Wallet.spend(edit self, amount: Kilobytes, day: Day) -> List<Draw> {
   require amount <= @usable_on(day)
@@ -62,6 +80,17 @@ pub fn Wallet.spend(edit self, amount: Kilobytes, day: Day) -> List<Draw> {
 
   claim result.sum(draw => draw.amount) == amount
   claim every draw in result { day <= draw.last_day }
+
+  // The draws name the vouchers that really paid, and say what each of them lost.
+  claim every voucher: Voucher {
+    drawn_from(result, voucher) == held_on(old @vouchers, voucher) - held_on(@vouchers, voucher)
+  }
+
+  claim every draw in result {
+    draw.amount > 0 and every other in @vouchers {
+      if day <= other.last_day < draw.last_day { other.left == 0 }
+    }
+  }
 
   spec before = @vouchers
   var owed = amount, draws = List<Draw>()
@@ -75,6 +104,10 @@ pub fn Wallet.spend(edit self, amount: Kilobytes, day: Day) -> List<Draw> {
     invariant every date: Day {
       spent = lasting(before, date) - lasting(@vouchers, date)
       if date <= day { spent == amount - owed } else { spent >= 0 }
+    }
+
+    invariant every one: Voucher {
+      drawn_from(draws, one) == held_on(before, one) - held_on(@vouchers, one)
     }
 
     edit voucher = @vouchers[at]
