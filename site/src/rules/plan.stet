@@ -2,9 +2,13 @@
 // run short, and what would be left to expire.
 import ./call { Call, Minutes }
 import ./message { Message, Version }
+import ./plan_spec {
+  covers_all_it_can, is_as_listed, is_in_order, is_paid_in_time, is_true_to, needed_from, paid_from,
+  soonest_first_extends, whole_steps_pay_their_needs, uses_soonest_first,
+}
 import ./units { Day, Weight }
 import ./voyage { Voyage }
-import ./wallet { Draw, Voucher, Wallet, drawn_from, held_on, is_fairly_spent, lasting }
+import ./wallet { Draw, Wallet, drawn_lasting, is_fairly_spent, lasting }
 
 pub type Purpose = download(Message, Version) | call(Call)
 
@@ -33,6 +37,13 @@ pub fn Plan.new(voyage: Voyage, today: Day) -> Plan {
 
   claim is_true_to(result.steps, voyage.vouchers, result.left_over.vouchers)
   claim uses_soonest_first(result.steps, voyage.vouchers)
+  claim is_in_order(result.steps) and covers_all_it_can(result.steps, voyage.vouchers)
+
+  // Nothing is planned that he didn't list, or at another size, or twice.
+  claim every step in result.steps { is_as_listed(step.need, voyage, today) }
+  claim result.steps.size
+    == voyage.messages.count(message => message.status is :scheduled(_, _))
+      + voyage.calls.count(call => not call.is_made)
 
   // No scheduled message and no promised call is left out.
   claim every message in voyage.messages {
@@ -53,6 +64,13 @@ pub fn reservations(voyage: Voyage, today: Day) -> Plan {
   claim if voyage.calls.all(call => call.is_made or result.missing_minutes(call.id) == 0) {
     voyage.can_keep_promises(today)
   }
+
+  // No download comes ahead of a call here.
+  claim every step in result.steps {
+    step.need.purpose is :call(_) and is_as_listed(step.need, voyage, today)
+  }
+
+  claim is_in_order(result.steps) and covers_all_it_can(result.steps, voyage.vouchers)
 
   needs = call_needs(voyage, today)
   plan = pay_in_order(Wallet(voyage.vouchers), needs)
@@ -112,6 +130,7 @@ fn pay_in_order(wallet: Wallet, needs: [Need]) -> Plan {
 
   claim is_true_to(result.steps, wallet.vouchers, result.left_over.vouchers)
   claim uses_soonest_first(result.steps, wallet.vouchers)
+  claim is_in_order(result.steps) and covers_all_it_can(result.steps, wallet.vouchers)
 
   in_order = needs.sorted_by(need => need.day)
   var left_over = wallet, steps = List<Step>()
@@ -123,54 +142,25 @@ fn pay_in_order(wallet: Wallet, needs: [Need]) -> Plan {
 
     invariant is_true_to(steps, wallet.vouchers, left_over.vouchers)
     invariant uses_soonest_first(steps, wallet.vouchers)
+    invariant covers_all_it_can(steps, wallet.vouchers)
+    invariant every date: Day {
+      steps.sum(it => drawn_lasting(it.draws, date))
+        == lasting(wallet.vouchers, date) - lasting(left_over.vouchers, date)
+    }
 
-    steps.push(pay(edit left_over, need))
+    step = pay(edit left_over, need)
+    proof soonest_first_extends(steps, step, wallet.vouchers, left_over.vouchers)
+    steps.push(step)
   }
+
+  proof whole_steps_pay_their_needs(steps)
 
   Plan { steps, left_over }
 }
 
-spec fn needed_from(needs: [Need], date: Day) -> Int {
-  needs.sum(need => if need.day >= date { need.pieces * need.piece_size } else { 0 })
-}
-
-// The data that the plan uses from this date onward.
-pub spec fn paid_from(steps: [Step], date: Day) -> Int {
-  steps.sum(step => if step.need.day >= date { step.covered * step.need.piece_size } else { 0 })
-}
-
-// Says that the vouchers paid for just what's covered, and that none of them had expired.
-pub spec fn is_paid_in_time(step: Step) -> Bool {
-  step.paid() == step.covered * step.need.piece_size
-    and every draw in step.draws { step.need.day <= draw.last_day }
-}
-
-spec fn drawn_by(steps: [Step], voucher: Voucher) -> Int {
-  steps.sum(step => drawn_from(step.draws, voucher))
-}
-
-// Says that what's left over on each voucher is what it held, less the draws that name it.
-pub spec fn is_true_to(steps: [Step], vouchers: [Voucher], left_over: [Voucher]) -> Bool {
-  every voucher: Voucher {
-    held_on(left_over, voucher) == held_on(vouchers, voucher) - drawn_by(steps, voucher)
-  }
-}
-
-// Says that a step only draws on a voucher once each valid one that expires sooner is used up.
-spec fn uses_soonest_first(steps: [Step], vouchers: [Voucher]) -> Bool {
-  every at in 0..steps.size {
-    every draw in steps[at].draws {
-      every sooner: Voucher {
-        if steps[at].need.day <= sooner.last_day < draw.last_day {
-          drawn_by(steps[..=at], sooner) == held_on(vouchers, sooner)
-        }
-      }
-    }
-  }
-}
-
 fn pay(edit wallet: Wallet, need: Need) -> Step {
   claim result.need == need and is_paid_in_time(result)
+  claim result.covered == need.pieces or lasting(wallet.vouchers, need.day) < need.piece_size
   claim is_fairly_spent(old wallet.vouchers, wallet.vouchers, need.day)
   claim every date: Day {
     lasting(wallet.vouchers, date) + paid_from([result], date) <= lasting(old wallet.vouchers, date)

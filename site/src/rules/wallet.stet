@@ -61,6 +61,11 @@ pub spec fn drawn_from(draws: [Draw], voucher: Voucher) -> Int {
   draws.sum(draw => if draw.is_from(voucher) { draw.amount } else { 0 })
 }
 
+// What the draws took from the vouchers that last until this date.
+pub spec fn drawn_lasting(draws: [Draw], date: Day) -> Int {
+  draws.sum(draw => if date <= draw.last_day { draw.amount } else { 0 })
+}
+
 // What's on a voucher, in an earlier or a later list of them. It's 0 if the list hasn't got it.
 pub spec fn held_on(vouchers: [Voucher], voucher: Voucher) -> Int {
   vouchers.sum(it => {
@@ -86,6 +91,10 @@ pub fn Wallet.spend(edit self, amount: Kilobytes, day: Day) -> List<Draw> {
     drawn_from(result, voucher) == held_on(old @vouchers, voucher) - held_on(@vouchers, voucher)
   }
 
+  claim every date: Day {
+    drawn_lasting(result, date) == lasting(old @vouchers, date) - lasting(@vouchers, date)
+  }
+
   claim every draw in result {
     draw.amount > 0 and every other in @vouchers {
       if day <= other.last_day < draw.last_day { other.left == 0 }
@@ -108,6 +117,10 @@ pub fn Wallet.spend(edit self, amount: Kilobytes, day: Day) -> List<Draw> {
 
     invariant every one: Voucher {
       drawn_from(draws, one) == held_on(before, one) - held_on(@vouchers, one)
+    }
+
+    invariant every date: Day {
+      drawn_lasting(draws, date) == lasting(before, date) - lasting(@vouchers, date)
     }
 
     edit voucher = @vouchers[at]
