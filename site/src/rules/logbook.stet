@@ -23,8 +23,8 @@ pub fn Logbook.record(edit self, next: Voyage, today: Day, accepted: Warning) fa
     }
   }
 
-  // If the calls had all their data, and he's accepted no cut, then they can all still be made.
-  claim if succeeds and accepted.cuts.is_empty() and reservations(old @voyage, today).is_whole() {
+  // If the calls could all be made, and he's accepted no cut, then they still can.
+  claim if succeeds and accepted.cuts.is_empty() and (old @voyage).can_keep_promises(today) {
     next.can_keep_promises(today)
   }
 

@@ -3,12 +3,12 @@
 import ./call { Call, Minutes }
 import ./message { Message, Version }
 import ./plan_spec {
-  covers_all_it_can, is_as_listed, is_in_order, is_paid_in_time, is_true_to, needed_from, paid_from,
-  soonest_first_extends, whole_steps_pay_their_needs, uses_soonest_first,
+  a_payment_keeps_it_sound, could_pay, is_as_listed, is_in_order, is_paid_in_time, is_payment,
+  is_sound, needed_from, paid_from, paying_first_spoils_nothing, whole_steps_pay_their_needs,
 }
 import ./units { Day, Weight }
 import ./voyage { Voyage }
-import ./wallet { Draw, Wallet, drawn_lasting, is_fairly_spent, lasting }
+import ./wallet { Draw, Wallet, is_fairly_spent, lasting }
 
 pub type Purpose = download(Message, Version) | call(Call)
 
@@ -35,9 +35,8 @@ pub fn Plan.new(voyage: Voyage, today: Day) -> Plan {
     paid_from(result.steps, date) <= lasting(voyage.vouchers, date)
   }
 
-  claim is_true_to(result.steps, voyage.vouchers, result.left_over.vouchers)
-  claim uses_soonest_first(result.steps, voyage.vouchers)
-  claim is_in_order(result.steps) and covers_all_it_can(result.steps, voyage.vouchers)
+  claim is_sound(result.steps, voyage.vouchers, result.left_over.vouchers)
+  claim is_in_order(result.steps)
 
   // Nothing is planned that he didn't list, or at another size, or twice.
   claim every step in result.steps { is_as_listed(step.need, voyage, today) }
@@ -65,12 +64,18 @@ pub fn reservations(voyage: Voyage, today: Day) -> Plan {
     voyage.can_keep_promises(today)
   }
 
+  // A call is only short if no choice of vouchers would pay for them all.
+  claim if voyage.can_keep_promises(today) {
+    every id: Int { result.missing_minutes(id) == 0 }
+  }
+
   // No download comes ahead of a call here.
   claim every step in result.steps {
     step.need.purpose is :call(_) and is_as_listed(step.need, voyage, today)
   }
 
-  claim is_in_order(result.steps) and covers_all_it_can(result.steps, voyage.vouchers)
+  claim is_sound(result.steps, voyage.vouchers, result.left_over.vouchers)
+  claim is_in_order(result.steps)
 
   needs = call_needs(voyage, today)
   plan = pay_in_order(Wallet(voyage.vouchers), needs)
@@ -118,38 +123,31 @@ fn download_need(message: Message, today: Day) -> Need? {
 }
 
 fn pay_in_order(wallet: Wallet, needs: [Need]) -> Plan {
-  claim is_permutation(result.steps.map(step => step.need), needs)
+  claim is_permutation(result.steps.map(step => step.need), needs) and is_in_order(result.steps)
   claim every step in result.steps { is_paid_in_time(step) }
-  claim if result.is_whole() {
-    every date: Day { needed_from(needs, date) <= lasting(wallet.vouchers, date) }
-  }
-
+  claim is_sound(result.steps, wallet.vouchers, result.left_over.vouchers)
+  claim result.is_whole() == could_pay(wallet.vouchers, needs)
   claim every date: Day {
     paid_from(result.steps, date) <= lasting(wallet.vouchers, date)
   }
-
-  claim is_true_to(result.steps, wallet.vouchers, result.left_over.vouchers)
-  claim uses_soonest_first(result.steps, wallet.vouchers)
-  claim is_in_order(result.steps) and covers_all_it_can(result.steps, wallet.vouchers)
 
   in_order = needs.sorted_by(need => need.day)
   var left_over = wallet, steps = List<Step>()
   for at, need in in_order {
     invariant steps.map(step => step.need) == in_order[..at]
+    invariant is_sound(steps, wallet.vouchers, left_over.vouchers)
     invariant every date: Day {
       paid_from(steps, date) + lasting(left_over.vouchers, date) <= lasting(wallet.vouchers, date)
     }
 
-    invariant is_true_to(steps, wallet.vouchers, left_over.vouchers)
-    invariant uses_soonest_first(steps, wallet.vouchers)
-    invariant covers_all_it_can(steps, wallet.vouchers)
-    invariant every date: Day {
-      steps.sum(it => drawn_lasting(it.draws, date))
-        == lasting(wallet.vouchers, date) - lasting(left_over.vouchers, date)
+    invariant if could_pay(wallet.vouchers, needs) {
+      could_pay(left_over.vouchers, in_order[at..]) and steps.all(step => step.missing() == 0)
     }
 
+    spec before = left_over.vouchers
     step = pay(edit left_over, need)
-    proof soonest_first_extends(steps, step, wallet.vouchers, left_over.vouchers)
+    proof a_payment_keeps_it_sound(steps, step, wallet.vouchers, before, left_over.vouchers)
+    proof paying_first_spoils_nothing(in_order[at..], step, before, left_over.vouchers)
     steps.push(step)
   }
 
@@ -160,8 +158,8 @@ fn pay_in_order(wallet: Wallet, needs: [Need]) -> Plan {
 
 fn pay(edit wallet: Wallet, need: Need) -> Step {
   claim result.need == need and is_paid_in_time(result)
-  claim result.covered == need.pieces or lasting(wallet.vouchers, need.day) < need.piece_size
   claim is_fairly_spent(old wallet.vouchers, wallet.vouchers, need.day)
+  claim is_payment(result, old wallet.vouchers, wallet.vouchers)
   claim every date: Day {
     lasting(wallet.vouchers, date) + paid_from([result], date) <= lasting(old wallet.vouchers, date)
   }

@@ -2,7 +2,9 @@
 import ./plan { Need, Step }
 import ./units { Day }
 import ./voyage { Voyage }
-import ./wallet { Voucher, drawn_from, drawn_lasting, held_on, lasting }
+import ./wallet {
+  Voucher, are_drawn, drawn_from, drawn_lasting, held_on, is_taken_soonest_first, lasting,
+}
 
 // Says that a need is one of the voyage's, with the day and the size that he chose for it.
 pub spec fn is_as_listed(need: Need, voyage: Voyage, today: Day) -> Bool {
@@ -28,6 +30,12 @@ pub spec fn needed_from(needs: [Need], date: Day) -> Int {
   needs.sum(need => if need.day >= date { need.pieces * need.piece_size } else { 0 })
 }
 
+// Says that some choice of vouchers would pay for every need in full. By Hall's theorem, that's so
+// just when what's needed from each date onward fits in the vouchers that last until then.
+pub spec fn could_pay(vouchers: [Voucher], needs: [Need]) -> Bool {
+  every date: Day { needed_from(needs, date) <= lasting(vouchers, date) }
+}
+
 // The data that the plan uses from this date onward.
 pub spec fn paid_from(steps: [Step], date: Day) -> Int {
   steps.sum(step => if step.need.day >= date { step.covered * step.need.piece_size } else { 0 })
@@ -44,14 +52,21 @@ spec fn drawn_by(steps: [Step], voucher: Voucher) -> Int {
 }
 
 // Says that what's left over on each voucher is what it held, less the draws that name it.
-pub spec fn is_true_to(steps: [Step], vouchers: [Voucher], left_over: [Voucher]) -> Bool {
-  every voucher: Voucher {
+spec fn is_true_to(steps: [Step], vouchers: [Voucher], left_over: [Voucher]) -> Bool {
+  (every voucher: Voucher {
     held_on(left_over, voucher) == held_on(vouchers, voucher) - drawn_by(steps, voucher)
-  }
+  })
+    and every date: Day {
+      lasting(left_over, date) == on_hand_after(steps, vouchers, date)
+    }
+}
+
+spec fn on_hand_after(steps: [Step], vouchers: [Voucher], date: Day) -> Int {
+  lasting(vouchers, date) - steps.sum(step => drawn_lasting(step.draws, date))
 }
 
 // Says that a step only draws on a voucher once each valid one that expires sooner is used up.
-pub spec fn uses_soonest_first(steps: [Step], vouchers: [Voucher]) -> Bool {
+spec fn uses_soonest_first(steps: [Step], vouchers: [Voucher]) -> Bool {
   every at in 0..steps.size {
     every draw in steps[at].draws {
       every sooner: Voucher {
@@ -64,35 +79,72 @@ pub spec fn uses_soonest_first(steps: [Step], vouchers: [Voucher]) -> Bool {
 }
 
 // Says that a step is only short if what's then on hand wouldn't pay for one more piece.
-pub spec fn covers_all_it_can(steps: [Step], vouchers: [Voucher]) -> Bool {
+spec fn covers_all_it_can(steps: [Step], vouchers: [Voucher]) -> Bool {
   every at in 0..steps.size {
     need = steps[at].need
-    on_hand =
-      lasting(vouchers, need.day) - steps[..=at].sum(it => drawn_lasting(it.draws, need.day))
-    steps[at].covered == need.pieces or on_hand < need.piece_size
+    steps[at].covered == need.pieces
+      or on_hand_after(steps[..=at], vouchers, need.day) < need.piece_size
   }
 }
 
-pub proof fn soonest_first_extends(
+// Says that these steps spend the vouchers by the rules, and leave just `left_over`.
+pub spec fn is_sound(steps: [Step], vouchers: [Voucher], left_over: [Voucher]) -> Bool {
+  opaque
+
+  is_true_to(steps, vouchers, left_over)
+    and uses_soonest_first(steps, vouchers)
+    and covers_all_it_can(steps, vouchers)
+}
+
+// Says that one step took the vouchers from `before` to `after`, and covered all that it could.
+pub spec fn is_payment(step: Step, before: [Voucher], after: [Voucher]) -> Bool {
+  opaque
+
+  need = step.need
+  is_taken_soonest_first(before, after, step.covered * need.piece_size, need.day)
+    and are_drawn(step.draws, before, after, need.day)
+    and (step.covered == need.pieces or lasting(after, need.day) < need.piece_size)
+}
+
+pub proof fn a_payment_keeps_it_sound(
   steps: [Step],
   step: Step,
   vouchers: [Voucher],
-  left: [Voucher],
+  before: [Voucher],
+  after: [Voucher],
 ) {
-  require uses_soonest_first(steps, vouchers), is_true_to(steps + [step], vouchers, left)
-  require every draw in step.draws {
-    every other in left {
-      if step.need.day <= other.last_day < draw.last_day { other.left == 0 }
-    }
-  }
-
-  claim uses_soonest_first(steps + [step], vouchers)
+  require is_sound(steps, vouchers, before), is_payment(step, before, after)
+  claim is_sound(steps + [step], vouchers, after)
 
   prove every at in 0..steps.size { (steps + [step])[..=at] == steps[..=at] }
   prove (steps + [step])[..=steps.size] == steps + [step]
+  prove is_true_to(steps + [step], vouchers, after)
   prove every draw in step.draws {
     every sooner: Voucher {
-      if step.need.day <= sooner.last_day < draw.last_day { held_on(left, sooner) == 0 }
+      if step.need.day <= sooner.last_day < draw.last_day { held_on(after, sooner) == 0 }
+    }
+  }
+
+  prove uses_soonest_first(steps + [step], vouchers)
+  prove covers_all_it_can(steps + [step], vouchers)
+}
+
+// Paying for the earliest need, with the vouchers that expire soonest, leaves enough for the rest.
+pub proof fn paying_first_spoils_nothing(
+  needs: [Need],
+  step: Step,
+  before: [Voucher],
+  after: [Voucher],
+) {
+  require needs.size > 0, needs[0] == step.need, is_payment(step, before, after)
+  require every need in needs { step.need.day <= need.day }
+  claim if could_pay(before, needs) { step.missing() == 0 and could_pay(after, needs[1..]) }
+
+  if could_pay(before, needs) {
+    prove step.need.pieces * step.need.piece_size <= lasting(before, step.need.day)
+    prove step.covered == step.need.pieces
+    prove every date: Day {
+      needed_from(needs[1..], date) <= needed_from(needs[1..], step.need.day)
     }
   }
 }

@@ -51,6 +51,44 @@ pub spec fn is_fairly_spent(before: [Voucher], after: [Voucher], day: Day) -> Bo
   }
 }
 
+// The same, by totals. The data that lasts until a later date is only touched once there's no
+// other.
+pub spec fn is_taken_soonest_first(
+  before: [Voucher],
+  after: [Voucher],
+  amount: Int,
+  day: Day,
+) -> Bool {
+  every date: Day {
+    lasting(after, date)
+      == if date <= day {
+        lasting(before, date) - amount
+      } else {
+        min(lasting(before, date), lasting(before, day) - amount)
+      }
+  }
+}
+
+proof fn later_data_is_spent_last(before: [Voucher], after: [Voucher], day: Day, date: Day) {
+  require is_fairly_spent(before, after, day), day < date
+  claim lasting(after, date) == min(lasting(before, date), lasting(after, day))
+
+  prove lasting(after, date) <= lasting(before, date)
+  prove lasting(after, date) <= lasting(after, day)
+
+  if (any i in 0..before.size {
+    date <= before[i].last_day and after[i].left < before[i].left
+  }) {
+    prove every other in after {
+      if day <= other.last_day < date { other.left == 0 }
+    }
+
+    prove lasting(after, date) == lasting(after, day)
+  } else {
+    prove lasting(after, date) == lasting(before, date)
+  }
+}
+
 // Says that a draw has this voucher's id, name and date.
 pub spec fn Draw.is_from(self, voucher: Voucher) -> Bool {
   @voucher_id == voucher.id and @voucher_name == voucher.name and @last_day == voucher.last_day
@@ -74,32 +112,29 @@ pub spec fn held_on(vouchers: [Voucher], voucher: Voucher) -> Int {
   })
 }
 
+// Says that the draws name the vouchers that really paid, with what each of them lost.
+pub spec fn are_drawn(draws: [Draw], before: [Voucher], after: [Voucher], day: Day) -> Bool {
+  (every voucher: Voucher {
+    drawn_from(draws, voucher) == held_on(before, voucher) - held_on(after, voucher)
+  })
+    and (every date: Day {
+      drawn_lasting(draws, date) == lasting(before, date) - lasting(after, date)
+    })
+    and every draw in draws {
+      draw.amount > 0 and every other in after {
+        if day <= other.last_day < draw.last_day { other.left == 0 }
+      }
+    }
+}
+
 // Takes data from the vouchers that are valid on the day, beginning with the soonest to expire.
 pub fn Wallet.spend(edit self, amount: Kilobytes, day: Day) -> List<Draw> {
   require amount <= @usable_on(day)
   claim is_fairly_spent(old @vouchers, @vouchers, day)
-  claim every date: Day {
-    spent = lasting(old @vouchers, date) - lasting(@vouchers, date)
-    if date <= day { spent == amount } else { spent >= 0 }
-  }
-
+  claim is_taken_soonest_first(old @vouchers, @vouchers, amount, day)
   claim result.sum(draw => draw.amount) == amount
   claim every draw in result { day <= draw.last_day }
-
-  // The draws name the vouchers that really paid, and say what each of them lost.
-  claim every voucher: Voucher {
-    drawn_from(result, voucher) == held_on(old @vouchers, voucher) - held_on(@vouchers, voucher)
-  }
-
-  claim every date: Day {
-    drawn_lasting(result, date) == lasting(old @vouchers, date) - lasting(@vouchers, date)
-  }
-
-  claim every draw in result {
-    draw.amount > 0 and every other in @vouchers {
-      if day <= other.last_day < draw.last_day { other.left == 0 }
-    }
-  }
+  claim are_drawn(result, old @vouchers, @vouchers, day)
 
   spec before = @vouchers
   var owed = amount, draws = List<Draw>()
@@ -134,6 +169,14 @@ pub fn Wallet.spend(edit self, amount: Kilobytes, day: Day) -> List<Draw> {
       last_day: voucher.last_day,
       amount: share,
     })
+  }
+
+  prove every date: Day {
+    if day < date {
+      lasting(@vouchers, date) == min(lasting(before, date), lasting(@vouchers, day))
+    }
+  } by {
+    later_data_is_spent_last(before, @vouchers, day, date)
   }
 
   draws
