@@ -1,10 +1,13 @@
 // A queue of family messages that helps a seafarer spend his data and still keep his calls.
 import icons { Icon }
 import site
+import extra/undo
 import widgets/dialog
 import widgets/toasts
 import widgets/tooltips
 import ./rules/logbook { Logbook }
+import ./rules/voyage { Voyage }
+import ./sample
 import ./ship
 import ./views/calls { Calls }
 import ./views/notices { Notices }
@@ -14,9 +17,22 @@ import ./views/schedule { Schedule }
 import ./views/vouchers { Vouchers }
 import ./views/voyage_form { VoyageEditor, edit_voyage }
 
+// No handler can go around the logbook's gate, by saving elsewhere or making a logbook of its own.
+claim never uses Storage.set except [ship.save]
+claim never uses Logbook.new except [sample.sample_logbook]
+
 // No handler can accept a warning for him. It only counts if he's said yes to that very one.
-claim before Logbook.record(_, _, _, accepted) {
-  accepted.is_empty() or ship.accepts(accepted) returned true
+claim before Logbook.enter(_, _, _, accepted) {
+  accepted.cuts.is_empty() and accepted.stranded.is_empty() or ship.accepts(accepted) returned true
+}
+
+// A voyage is only erased if he's agreed to that, and only replaced by one that Undo gave back.
+claim before Logbook.enter(_, entry, _, _) {
+  match entry {
+    :start_over(_) => ship.agrees_to_erase returned true
+    :go_back(earlier) => any undo.History<Voyage>.undo(_, given) returned true { given == earlier }
+    else => true
+  }
 }
 
 // Once it has loaded, the page opens with no connection, so planning costs no data.

@@ -5,12 +5,12 @@ import time
 import extra/undo
 import widgets/dialog
 import widgets/toasts
-import ./rules/change { Change, Refusal, apply }
-import ./rules/logbook { Logbook }
+import ./rules/change { Change, Refusal }
+import ./rules/logbook { Entry, Logbook }
 import ./rules/plan { Plan }
 import ./rules/second_chance
 import ./rules/units { Day }
-import ./rules/voyage { Voyage }
+import ./rules/voyage { Rates, Voyage }
 import ./rules/warning { Warning }
 import ./sample { sample_logbook }
 import ./words
@@ -31,7 +31,7 @@ pub live can_undo = @history.can_undo()
 pub live is_unreadable = @saved.is_unreadable
 pub live voyage = @saved.value.voyage
 pub live is_sample = @saved.value.sample_day is not none
-pub live today = @saved.value.sample_day else @device_day
+pub live today = @saved.value.today(@device_day)
 pub live plan = Plan(@voyage, @today)
 pub live unused = second_chance.expiring(@voyage, @plan, @today)
 pub live offers = second_chance.offers(@voyage, @plan, @today)
@@ -75,20 +75,38 @@ fn ask_until_done(request: Request) -> Bool {
 
 // Returns the warning that stopped the request, if there was one.
 fn attempt(request: Request, accepted: Warning) -> Warning? {
-  // A page that has just woken may have yesterday's date, or have missed another tab's save.
-  @device_day = read_calendar()
+  // A page that has just woken may have missed another tab's save, which would end its history.
   @saved.read_again()
 
-  var next = copy @voyage, steps = @history
-  match request {
-    :change(change) => steps.change(edit next, it => it = apply(it, change, @today))
-    :undo => if not steps.undo(edit next) { fail Refusal.out_of_date }
+  before = copy @voyage
+  var steps = @history
+  entry: Entry = match request {
+    :change(change) => :change(change)
+    :undo => {
+      var earlier = copy before
+      if not steps.undo(edit earlier) { fail Refusal.out_of_date }
+      :go_back(earlier)
+    }
   }
 
-  day = @today
-  @saved.change(book => book.record(next, day, accepted)) catch warning { return warning }
+  save(entry, accepted) catch Warning(warning) { return warning }
+  if request is :change(_) and @voyage != before { steps.record(before) }
   @history = steps
   none
+}
+
+// Only this may write to storage, as app.stet claims.
+pub fn save(entry: Entry, accepted: Warning) {
+  // A page that has just woken may have yesterday's date, so the calendar is read anew each time.
+  claim if succeeds {
+    any Logbook.enter(_, entered, day, _) returned _ {
+      entered == entry and read_calendar returned day
+    }
+  }
+
+  day = read_calendar()
+  @device_day = day
+  @saved.change(book => book.enter(entry, day, accepted))
 }
 
 pub fn accepts(warning: Warning, today: Day) -> Bool {
@@ -112,33 +130,34 @@ pub fn accepts(warning: Warning, today: Day) -> Bool {
 table explain(refusal: Refusal) -> Str {
   :not_enough_data => "Your vouchers don’t have enough data for that."
   :out_of_date     => "That’s been done already."
+  :already_started => "You’ve already started a voyage in another tab."
 }
 
-pub fn sail_a_day() { @saved.change(book => book.sail_a_day()) }
+pub fn sail_a_day() { save(:sail_a_day, Warning {}) }
 
-pub fn leave_sample(first: Voyage) {
-  @saved.read_again()
-  if not @is_sample {
-    return toasts.show("You’ve already started a voyage in another tab.")
+pub fn leave_sample(port: Str, port_day: Day, rates: Rates) {
+  save(:leave_sample(port, port_day, rates), Warning {}) catch Refusal(refusal) {
+    return toasts.show(explain(refusal))
   }
 
-  replace_logbook(Logbook(first))
+  @history.clear()
 }
 
 pub fn start_over() -> Bool {
-  is_sure = await dialog.confirm(
+  if not await agrees_to_erase() { return false }
+  save(:start_over(sample_logbook(@device_day)), Warning {})
+  @history.clear()
+  true
+}
+
+pub fn agrees_to_erase() -> Bool {
+  claim if result { dialog.confirm returned true }
+
+  await dialog.confirm(
     "Erase this voyage?",
     detail: "Its vouchers, calls and messages go for good, and the sample comes back.",
     accept: "Erase it",
     decline: "Keep it",
     is_destructive: true,
   )
-
-  if is_sure { replace_logbook(sample_logbook(@device_day)) }
-  is_sure
-}
-
-fn replace_logbook(book: Logbook) {
-  @saved.set(book)
-  @history.clear()
 }

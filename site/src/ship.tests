@@ -1,5 +1,8 @@
-import test_tabs { open_blank_tab, open_tab }
-import ./helpers { balances, choose, download, enter_voucher, question, set_sail, status_of }
+import test_tabs { BrowserTab, css, open_blank_tab, open_tab, wait }
+import ./helpers {
+  balances, choose, download, enter_call, enter_message, enter_voucher, pick_from_menu, question,
+  set_sail, status_of,
+}
 
 with test_tabs
 
@@ -81,4 +84,93 @@ test "today is the date where the ship is" {
   tab.set_time_zone(zone)
   tab.visit("/")
   expect tab.is_visible("{date} · 750 MB on hand")
+}
+
+test "undo doesn't erase a save that this tab hasn't heard of" {
+  (tab, other) = (open_tab("/"), open_tab("/", browser: "phone"))
+  enter_voucher(other, "Gift", "10", "2027-03-02")
+  choose(tab, "Fiesta karaoke", "smaller")
+  tab.store(:unsent, "logbook", other.stored(:unsent, "logbook"), is_heard: false)
+  tab.click("Undo")
+  expect balances(tab) == ["10 MB", "200 MB", "250 MB", "300 MB"] and tab.is_disabled("Undo")
+}
+
+test "a choice that changes nothing, or that he goes back on, isn't a step to undo" {
+  tab = open_tab("/")
+  choose(tab, "Fiesta karaoke", "wait")
+  choose(tab, "Recognition Day", "full")
+  tab.click("Go back")
+  expect tab.is_disabled("Undo")
+}
+
+test "starting over can't be undone into a mix of two voyages" {
+  tab = open_tab("/")
+  set_sail(tab, "Durban", "2027-03-11")
+  enter_voucher(tab, "Card", "100", "2027-03-20")
+  tab.click("Voyage settings")
+  tab.click("Start over")
+  tab.click("Erase it")
+  expect tab.is_disabled("Undo")
+}
+
+test "a stale Sail on a day doesn't move the date of a voyage that another tab has begun" {
+  (tab, other) = (open_tab("/"), open_tab("/", browser: "phone"))
+  set_sail(other, "Durban", "2027-03-11")
+  tab.store(:unsent, "logbook", other.stored(:unsent, "logbook"), is_heard: false)
+  tab.click("Sail on a day")
+  expect tab.texts(css("h1")) == ["10 days to Durban"]
+}
+
+// His own voyage, with one voucher that ends on the first day and one that lasts.
+fn on_a_last_day() -> BrowserTab {
+  tab = open_tab("/")
+  set_sail(tab, "Durban", "2027-03-11")
+  enter_voucher(tab, "Ending", "100", "2027-03-01")
+  enter_voucher(tab, "Lasting", "60", "2027-03-20")
+  tab.click("Add message")
+  enter_message(tab, "Harvest", "25")
+  choose(tab, "Harvest", "full")
+
+  // The page looks at the calendar every 30 s from when it loads, so its next look after midnight
+  // is now some 15 s late.
+  wait(15s)
+  tab.reload()
+  tab
+}
+
+// Until that look, it's like a page that slept through midnight.
+fn wait_until_just_after_midnight(tab: BrowserTab) {
+  wait(15h - 14s)
+  expect tab.texts(css("h1")) == ["10 days to Durban"]
+}
+
+test "a page that still shows yesterday doesn't charge the voucher that ended then" {
+  tab = on_a_last_day()
+  wait_until_just_after_midnight(tab)
+  download(tab, "Harvest")
+  expect tab.is_visible("Ended yesterday, with 100 MB unused")
+  expect balances(tab) == ["35 MB"]
+}
+
+test "a page that still shows yesterday warns of what a download takes from a call today" {
+  tab = on_a_last_day()
+  enter_call(tab, "Nanay", "2027-03-05", "12")
+  wait_until_just_after_midnight(tab)
+  download(tab, "Harvest")
+  expect question(tab).contains("Your call with Nanay on Fri 5 Mar would lose 5 min.")
+}
+
+test "a warning that's accepted after midnight is worked out again for the new day" {
+  tab = on_a_last_day()
+  enter_call(tab, "Nanay", "2027-03-05", "12")
+  pick_from_menu(tab, "Harvest", "Edit")
+  tab.type("Full size", "110")
+  tab.click("Save message")
+  tab.click("Go ahead anyway")
+  download(tab, "Harvest")
+  expect question(tab).contains("would lose 2 min")
+  wait_until_just_after_midnight(tab)
+  tab.click("Go ahead anyway")
+  expect tab.is_visible("Your vouchers don’t have enough data for that.")
+  expect balances(tab) == ["60 MB"]
 }

@@ -32,7 +32,7 @@ pub type Change =
   | clear(Shelf)
 
 // A change is out of date if it has been made already, as by a second click or in another tab.
-pub type Refusal = not_enough_data | out_of_date
+pub type Refusal = not_enough_data | out_of_date | already_started
 
 // Returns the voyage as it would be after the change.
 pub fn apply(voyage: Voyage, change: Change, today: Day) -> Voyage fails Refusal {

@@ -1,43 +1,111 @@
 // The gate that every change to a voyage has to pass.
 import json { Json }
-import ./plan { reservations }
+import ./change { Change, Refusal, apply }
+import ./change_spec { is_about }
 import ./units { Day }
-import ./voyage { Voyage }
+import ./voyage { Rates, Voyage }
 import ./warning { Warning, is_worse_off }
 
-// Other files can't write `voyage`, so they can only change it through `record`. The sample voyage
+// Other files can't write `voyage`, so they can only change it through `enter`. The sample voyage
 // keeps a date of its own, so that it can be sailed a day at a time.
 pub type Logbook { pub readonly voyage: Voyage, pub readonly sample_day: Day? }
 pub Logbook is Json
+
+// All that can happen to a logbook.
+pub type Entry =
+  | change(Change)
+  | go_back(earlier: Voyage)
+  | sail_a_day
+  | leave_sample(port: Text, port_day: Day, rates: Rates)
+  | start_over(fresh: Logbook)
 
 pub fn Logbook.new(voyage: Voyage, sample_day: Day? = none) -> Logbook {
   Logbook { voyage, sample_day }
 }
 
+pub fn Logbook.today(self, device_day: Day) -> Day { @sample_day else device_day }
+
+pub fn Logbook.enter(edit self, entry: Entry, device_day: Day, accepted: Warning)
+    fails Warning | Refusal {
+  claim if succeeds {
+    is_entered(entry, old self, self, device_day, accepted)
+  } else {
+    identical(self, old self)
+  }
+
+  // A change that `apply` allows goes through, unless there's a warning that he hasn't accepted.
+  claim if entry is :change(change)
+      and apply(old @voyage, change, old @today(device_day)) returns next {
+    succeeds == is_cleared(Warning(old @voyage, next, old @today(device_day)), accepted)
+  }
+
+  today = @today(device_day)
+  match entry {
+    :change(change) => @record(apply(@voyage, change, today), today, accepted)
+    :go_back(earlier) => @record(earlier, today, accepted)
+    :sail_a_day => if @sample_day is not none { @sample_day = Day.of(today + 1) else today }
+    :leave_sample(port, port_day, rates) => {
+      if @sample_day is none { fail Refusal.already_started }
+      (@voyage, @sample_day) = (Voyage { port, port_day, rates }, none)
+    }
+    :start_over(fresh) => self = fresh
+  }
+}
+
+// What an entry may do to the logbook. Only starting over can take his own voyage off the device's
+// date.
+spec fn is_entered(
+  entry: Entry,
+  before: Logbook,
+  after: Logbook,
+  device_day: Day,
+  accepted: Warning,
+) -> Bool {
+  today = before.sample_day else device_day
+  passes_gate = after.sample_day == before.sample_day
+    and is_warned_of(before.voyage, after.voyage, today, accepted)
+  match entry {
+    :change(change) => passes_gate
+      and (apply(before.voyage, change, today) returns after.voyage)
+      and every call in before.voyage.calls {
+        is_about(change, call) or after.voyage.calls.has(call)
+      }
+    :go_back(earlier) => passes_gate and after.voyage == earlier
+    :sail_a_day =>
+      after.voyage == before.voyage and (before.sample_day is not none or after.sample_day is none)
+    :leave_sample(port, port_day, rates) => before.sample_day is not none
+      and after.sample_day is none
+      and after.voyage == Voyage { port, port_day, rates }
+    :start_over(fresh) => after == fresh
+  }
+}
+
+// Says that he's accepted a warning that names each call that's worse off. And if the calls could
+// all be made, and he's accepted no cut, then they still can. That part owes nothing to the
+// planner.
+spec fn is_warned_of(before: Voyage, after: Voyage, today: Day, accepted: Warning) -> Bool {
+  (every call in after.calls {
+    if not call.is_made and is_worse_off(call, before, after, today) {
+      accepted.cuts.any(cut => cut.call == call)
+    }
+  })
+    and if accepted.cuts.is_empty() and before.can_keep_promises(today) {
+      after.can_keep_promises(today)
+    }
+}
+
+spec fn is_cleared(warning: Warning, accepted: Warning) -> Bool {
+  warning == Warning {} or warning == accepted
+}
+
 // Replaces the voyage with `next`. If that calls for a warning, it fails with the warning, unless
 // that's the very one that the seafarer has accepted.
-pub fn Logbook.record(edit self, next: Voyage, today: Day, accepted: Warning) fails Warning {
-  claim if succeeds {
-    every call in next.calls {
-      if not call.is_made and is_worse_off(call, old @voyage, next, today) { accepted.names(call) }
-    }
-  }
-
-  // If the calls could all be made, and he's accepted no cut, then they still can.
-  claim if succeeds and accepted.cuts.is_empty() and (old @voyage).can_keep_promises(today) {
-    next.can_keep_promises(today)
-  }
-
+fn Logbook.record(edit self, next: Voyage, today: Day, accepted: Warning) fails Warning {
+  claim if succeeds { is_warned_of(old @voyage, next, today, accepted) }
   claim if succeeds { @voyage == next } else { identical(self, old self) }
-  claim if accepted == Warning(old @voyage, next, today) { succeeds }
+  claim succeeds == is_cleared(Warning(old @voyage, next, today), accepted)
 
   warning = Warning(@voyage, next, today)
   if not warning.is_empty() and warning != accepted { fail warning }
   @voyage = next
-}
-
-pub fn Logbook.sail_a_day(edit self) {
-  claim @voyage == old @voyage
-
-  if @sample_day is some(day) { @sample_day = Day.of(day + 1) else day }
 }

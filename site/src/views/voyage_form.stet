@@ -36,7 +36,7 @@ view VoyageForm(voyage: Voyage?) {
     (name, port_day) = (@port.trim(), date.day_number())
     rates = Rates { video: video_rate, voice: voice_rate }
     if voyage is none {
-      ship.leave_sample(Voyage { port: name, port_day, rates })
+      ship.leave_sample(name, port_day, rates)
     } else if not await ship.make(:set_route(name, port_day, rates)) {
       return
     }
