@@ -41,10 +41,12 @@ fn read_calendar() -> Day {
   (locale.local_date(now) else time.date(now)).day_number()
 }
 
+pub fn catch_up_with_calendar() { @device_day = read_calendar() }
+
 task follow_calendar {
   loop {
     await sleep(30s)
-    @device_day = read_calendar()
+    catch_up_with_calendar()
   }
 }
 

@@ -174,3 +174,14 @@ test "a warning that's accepted after midnight is worked out again for the new d
   expect tab.is_visible("Your vouchers don’t have enough data for that.")
   expect balances(tab) == ["60 MB"]
 }
+
+test "a call that's counted on a page that still shows yesterday is dated today" {
+  tab = on_a_last_day()
+  enter_call(tab, "Nanay", "2027-03-02", "4")
+  wait_until_just_after_midnight(tab)
+  tab.click(css("#calls [aria-label='I called Nanay']"))
+  expect tab.value("Day") == "2027-03-02"
+  tab.click("Count this call")
+  expect tab.is_visible("Ended yesterday, with 100 MB unused")
+  expect balances(tab) == ["40 MB"]
+}

@@ -12,6 +12,12 @@ var editing = Editing.nothing
 
 pub fn promise_call() { @editing = :new }
 
+// The form offers today as the day to charge, and a page that has just woken may have yesterday's.
+fn count_call(call: Call) {
+  ship.catch_up_with_calendar()
+  @editing = :made(call)
+}
+
 pub view Calls() {
   <section id="calls" aria-labelledby="calls-title">
     <header>
@@ -77,7 +83,7 @@ view Cover(call: Call) {
 }
 
 pub view CallMadeButton(call: Call, ...button) {
-  <button class="small" aria-label="I called {call.person}" on.click={@editing = :made(call)} ...>
+  <button class="small" aria-label="I called {call.person}" on.click={count_call(call)} ...>
     "I called"
   </button>
 }
