@@ -29,7 +29,7 @@ claim before Logbook.enter(_, _, _, accepted) {
 // A voyage is only erased if he's agreed to that, and only replaced by one that Undo gave back.
 claim before Logbook.enter(_, entry, _, _) {
   match entry {
-    :start_over(_) => ship.agrees_to_erase returned true
+    :start_over(_, _) => ship.agrees_to_erase returned true
     :go_back(earlier) => any undo.History<Voyage>.undo(_, given) returned true { given == earlier }
     else => true
   }

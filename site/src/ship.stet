@@ -138,18 +138,22 @@ table explain(refusal: Refusal) -> Str {
 pub fn sail_a_day() { save(:sail_a_day, Warning {}) }
 
 pub fn leave_sample(port: Str, port_day: Day, rates: Rates) {
-  save(:leave_sample(port, port_day, rates), Warning {}) catch Refusal(refusal) {
-    return toasts.show(explain(refusal))
-  }
-
-  @history.clear()
+  begin_anew(:leave_sample(port, port_day, rates))
 }
 
 pub fn start_over() -> Bool {
-  if not await agrees_to_erase() { return false }
-  save(:start_over(sample_logbook(@device_day)), Warning {})
+  was_sample = copy @is_sample
+  is_sure = await agrees_to_erase()
+  if is_sure {
+    begin_anew(:start_over(sample_logbook(@device_day), was_sample))
+  }
+
+  is_sure
+}
+
+fn begin_anew(entry: Entry) {
+  save(entry, Warning {}) catch Refusal(refusal) { return toasts.show(explain(refusal)) }
   @history.clear()
-  true
 }
 
 pub fn agrees_to_erase() -> Bool {

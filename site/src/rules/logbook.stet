@@ -17,7 +17,7 @@ pub type Entry =
   | go_back(earlier: Voyage)
   | sail_a_day
   | leave_sample(port: Text, port_day: Day, rates: Rates)
-  | start_over(fresh: Logbook)
+  | start_over(fresh: Logbook, was_sample: Bool)
 
 pub fn Logbook.new(voyage: Voyage, sample_day: Day? = none) -> Logbook {
   Logbook { voyage, sample_day }
@@ -48,7 +48,11 @@ pub fn Logbook.enter(edit self, entry: Entry, device_day: Day, accepted: Warning
       if @sample_day is none { fail Refusal.already_started }
       (@voyage, @sample_day) = (Voyage { port, port_day, rates }, none)
     }
-    :start_over(fresh) => self = fresh
+    :start_over(fresh, was_sample) => {
+      // A yes to erasing the sample doesn't cover a voyage that another tab has begun since.
+      if was_sample and @sample_day is none { fail Refusal.already_started }
+      self = fresh
+    }
   }
 }
 
@@ -76,7 +80,8 @@ spec fn is_entered(
     :leave_sample(port, port_day, rates) => before.sample_day is not none
       and after.sample_day is none
       and after.voyage == Voyage { port, port_day, rates }
-    :start_over(fresh) => after == fresh
+    :start_over(fresh, was_sample) =>
+      after == fresh and not (was_sample and before.sample_day is none)
   }
 }
 

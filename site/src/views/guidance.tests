@@ -105,3 +105,14 @@ test "starting over asks first" {
   tab.click("Erase it")
   expect tab.texts(css("h1")) == ["14 days to Santos"]
 }
+
+test "a yes to erasing the sample doesn't erase a voyage that another tab has begun since" {
+  (tab, other) = (open_tab("/"), open_tab("/"))
+  tab.click("Voyage settings")
+  tab.click("Start over")
+  set_sail(other, "Durban", "2027-03-11")
+  enter_voucher(other, "Card", "100", "2027-03-20")
+  tab.click("Erase it")
+  expect balances(other) == ["100 MB"]
+  expect tab.is_visible("You’ve already started a voyage in another tab.")
+}
