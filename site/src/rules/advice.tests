@@ -36,11 +36,14 @@ test "in port, a download is for today" {
 }
 
 test "a choice that's said to fit is booked with no warning" (sketch: Sketch) {
-  voyage = sketch.voyage()
+  (voyage, today) = (sketch.voyage(), sketch.today)
   for message in voyage.messages {
-    if message.status != :waiting or outcome_of(voyage, message, :full, 0) != :fits { continue }
-    booked = with_decisions(voyage, book(voyage, [(message.id, :full)], 0))
-    expect Warning(voyage, booked, 0).is_empty()
+    for version in Version.all {
+      outcome = outcome_of(voyage, message, version, today)
+      if message.status != :waiting or outcome != :fits { continue }
+      booked = with_decisions(voyage, book(voyage, [(message.id, version)], today))
+      expect Warning(voyage, booked, today).is_empty()
+    }
   }
 }
 
@@ -56,10 +59,11 @@ test "the large download gives way to a call, and the small ones stay" {
 }
 
 test "once what's in the way waits, each call has all that's reserved for it" (sketch: Sketch) {
-  voyage = sketch.voyage()
-  waits = in_the_way_of_calls(voyage, 0).map(it => Decision { message_id: it.id, choice: :wait })
-  plan = Plan(with_decisions(voyage, waits), 0)
+  (voyage, today) = (sketch.voyage(), sketch.today)
+  waits =
+    in_the_way_of_calls(voyage, today).map(it => Decision { message_id: it.id, choice: :wait })
+  plan = Plan(with_decisions(voyage, waits), today)
   for call in voyage.calls {
-    expect plan.missing_minutes(call.id) <= reservations(voyage, 0).missing_minutes(call.id)
+    expect plan.missing_minutes(call.id) <= reservations(voyage, today).missing_minutes(call.id)
   }
 }

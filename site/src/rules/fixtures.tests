@@ -1,8 +1,8 @@
 // Small voyages for the rules' tests. Sizes here are in megabytes, and a minute of video is 5.
-import ./call { Call, Minutes }
+import ./call { Call, CallKind, Minutes }
 import ./message { Message, Status }
 import ./units { Day }
-import ./voyage { Voyage }
+import ./voyage { Rates, Voyage }
 import ./wallet { Voucher }
 
 fn megabytes(count: Int) -> Int { count * 1000 }
@@ -33,25 +33,49 @@ pub fn voyage_of(vouchers: [Voucher], calls: [Call], messages: [Message]) -> Voy
   Voyage { port: "Santos", port_day: 14, vouchers, calls, messages }
 }
 
-type SmallDay = Int where 0 <= it <= 5
-type SmallSize = Int where 1 <= it <= 40
-type SmallMinutes = Int where 1 <= it <= 6
+pub type SmallDay = Int where 0 <= it <= 5
+pub type SmallSize = Int where 1 <= it <= 40
+pub type SmallMinutes = Int where 1 <= it <= 6
 
-// Generated tests draw these. The ranges are narrow so that dates tie and data runs out.
+type Today = Int where 0 <= it <= 2
+type Standing = waiting | scheduled(SmallDay) | scheduled_smaller(SmallDay) | downloaded | skipped
+type Promise = video | voice | made
+
+// Generated tests draw these. The ranges are narrow so that dates tie and data runs out. Some of it
+// can be in the past, and a minute of voice is 2 MB so that it matters too.
 pub data Sketch {
+  today: Today,
   vouchers: List<(SmallSize, SmallDay)>,
-  calls: List<(SmallMinutes, SmallDay)>,
-  messages: List<(SmallSize, SmallDay?)>,
+  calls: List<(SmallMinutes, SmallDay, Promise)>,
+  messages: List<(SmallSize, Standing)>,
 }
 
 pub fn Sketch.voyage(self) -> Voyage {
-  var voyage = Voyage { port: "Santos", port_day: 5 }
+  var voyage = Voyage { port: "Santos", port_day: 5, rates: Rates { voice: 2000 } }
   for id, (size, last_day) in @vouchers { voyage.vouchers.push(voucher(id, size * 2, last_day)) }
-  for id, (minutes, day) in @calls { voyage.calls.push(video_call(id, minutes, day)) }
-  for id, (size, booked) in @messages {
-    status = if booked is some(day) { Status.scheduled(:full, day) } else { Status.waiting }
-    voyage.messages.push(video(id, size, status: status))
+  for id, (minutes, day, promise) in @calls {
+    kind = if promise == :voice { CallKind.voice } else { CallKind.video }
+    voyage.calls.push(Call { id, person: "Liza", kind, day, minutes, is_made: promise == :made })
+  }
+
+  for id, (size, standing) in @messages {
+    voyage.messages.push(video(id, size, status: status_for(standing)))
   }
 
   voyage
+}
+
+table status_for(standing: Standing) -> Status {
+  :waiting                => :waiting
+  :scheduled(day)         => :scheduled(:full, day)
+  :scheduled_smaller(day) => :scheduled(:smaller, day)
+  :downloaded             => :downloaded(:full, 0)
+  :skipped                => :skipped
+}
+
+// What the promised calls need from this date onward.
+pub fn promised_from(voyage: Voyage, date: Day, today: Day) -> Int {
+  voyage.calls
+    .filter(call => not call.is_made and max(call.day, today) >= date)
+    .sum(call => call.minutes * voyage.rates.of(call.kind))
 }

@@ -1,5 +1,5 @@
 import ./change { CallMade, Change, Decision, apply }
-import ./fixtures { Sketch, video, video_call, voucher, voyage_of }
+import ./fixtures { Sketch, promised_from, video, video_call, voucher, voyage_of }
 import ./voyage { Rates }
 
 // The calls need 150 MB of the 200.
@@ -70,19 +70,19 @@ test "accepting one warning doesn't let a worse change through" {
 }
 
 // Says whether there's any way at all to pay for every call in full, without using the planner.
-fn could_keep_every_promise(voyage: Voyage) -> Bool {
-  every date in 0..=5 {
-    voyage.calls.filter(call => call.day >= date).sum(call => call.minutes * 5000)
+fn could_keep_every_promise(voyage: Voyage, today: Day) -> Bool {
+  every date in today..=5 {
+    promised_from(voyage, date, today)
       <= voyage.vouchers.filter(it => it.last_day >= date).sum(it => it.left)
   }
 }
 
 test "downloads that pass with no warning never break a promise" (sketch: Sketch) {
   var book = Logbook(sketch.voyage())
-  if not could_keep_every_promise(book.voyage) { return }
+  if not could_keep_every_promise(book.voyage, sketch.today) { return }
   for message in sketch.voyage().messages {
-    next = apply(book.voyage, :download(message.id, :full), 0) catch _ { continue }
-    book.record(next, 0, Warning {}) catch _ { continue }
-    expect could_keep_every_promise(book.voyage)
+    next = apply(book.voyage, :download(message.id, :full), sketch.today) catch _ { continue }
+    book.record(next, sketch.today, Warning {}) catch _ { continue }
+    expect could_keep_every_promise(book.voyage, sketch.today)
   }
 }

@@ -1,4 +1,4 @@
-import ./fixtures { Sketch, video, video_call, voucher, voyage_of }
+import ./fixtures { Sketch, promised_from, video, video_call, voucher, voyage_of }
 
 fn described(plan: Plan) -> List<Text> {
   plan.steps.map(step => {
@@ -48,18 +48,20 @@ test "what's overdue moves to today, and can't use the voucher that expired mean
 
 // By Hall's theorem, there's some way to pay for everything just when, for each date, what's needed
 // from then on fits in the vouchers that last that long.
-fn could_pay_for_all(voyage: Voyage) -> Bool {
-  every date in 0..=5 {
-    calls = voyage.calls.filter(call => call.day >= date).sum(call => call.minutes * 5000)
-    downloads = voyage.messages
-      .filter(message => message.status is :scheduled(_, day) and day >= date)
-      .sum(message => message.full_size)
+fn could_pay_for_all(voyage: Voyage, today: Day) -> Bool {
+  every date in today..=5 {
+    downloads = voyage.messages.sum(message => match message.status {
+      :scheduled(version, day) if max(day, today) >= date => message.size(version)
+      else => 0
+    })
 
-    calls + downloads <= voyage.vouchers.filter(it => it.last_day >= date).sum(it => it.left)
+    promised_from(voyage, date, today) + downloads
+      <= voyage.vouchers.filter(it => it.last_day >= date).sum(it => it.left)
   }
 }
 
 test "the plan runs short only if no choice of vouchers would do" (sketch: Sketch) {
-  voyage = sketch.voyage()
-  expect Plan(voyage, 0).steps.all(step => step.missing() == 0) == could_pay_for_all(voyage)
+  (voyage, today) = (sketch.voyage(), sketch.today)
+  expect Plan(voyage, today).steps.all(step => step.missing() == 0)
+    == could_pay_for_all(voyage, today)
 }

@@ -35,12 +35,14 @@ test "data that outlasts the voyage is only offered when its date is near" {
   expect described(voyage, 21) == []
 }
 
-fn unused(voyage: Voyage) -> Int { expiring(voyage, Plan(voyage, 0), 0).sum(it => it.left) }
+fn unused(voyage: Voyage, today: Day) -> Int {
+  expiring(voyage, Plan(voyage, today), today).sum(it => it.left)
+}
 
 test "taking the offers uses only data that would have expired" (sketch: Sketch) {
-  voyage = sketch.voyage()
-  picks = offers(voyage, Plan(voyage, 0), 0).map(it => it.pick)
-  taken = with_decisions(voyage, book(voyage, picks.map(it => (it.message.id, it.version)), 0))
-  expect Warning(voyage, taken, 0).is_empty()
-  expect unused(taken) == unused(voyage) - picks.sum(it => it.size())
+  (voyage, today) = (sketch.voyage(), sketch.today)
+  picks = offers(voyage, Plan(voyage, today), today).map(it => it.pick)
+  taken = with_decisions(voyage, book(voyage, picks.map(it => (it.message.id, it.version)), today))
+  expect Warning(voyage, taken, today).is_empty()
+  expect unused(taken, today) == unused(voyage, today) - picks.sum(it => it.size())
 }
