@@ -1,0 +1,110 @@
+// Compares the planner's minutes and the warnings with a slow model, which hands out data a crumb
+// at a time. It's written from README.md, and has to stay clear of the planner and the wallet.
+import ./change { CallMade, Change, Decision, apply }
+import ./fixtures { Sketch, SmallDay, SmallMinutes, SmallSize, video, video_call, voucher }
+import ./message { Version }
+import ./voyage { Rates }
+
+// Every size in a sketch is a whole number of these.
+const crumb = 200
+
+data Model { missing: Map<Int, Int> = Map(), stranded: List<Int> = [] }
+
+fn Model.new(voyage: Voyage, today: Day, has_downloads: Bool) -> Model {
+  // Each crumb is the last day on which it can be used, and the soonest are at the end.
+  var crumbs = voyage.vouchers.flat_map(it => List.filled(it.left / crumb, it.last_day))
+  crumbs.sort_by(last_day => -last_day)
+  var model = Model {}
+  for day in today..=5 {
+    crumbs.retain(last_day => last_day >= day)
+    for message in voyage.messages {
+      :scheduled(version, booked) = message.status else continue
+      if not has_downloads or max(booked, today) != day { continue }
+      if not use(edit crumbs, message.size(version)) { model.stranded.push(message.id) }
+    }
+
+    for call in voyage.calls {
+      if call.is_made or max(call.day, today) != day { continue }
+      for _ in 0..call.minutes {
+        if not use(edit crumbs, voyage.rates.of(call.kind)) {
+          model.missing.get_or_insert(call.id, 0) += 1
+        }
+      }
+    }
+  }
+
+  model
+}
+
+fn use(edit crumbs: List<Day>, size: Int) -> Bool {
+  if crumbs.size < size / crumb { return false }
+  crumbs.truncate(crumbs.size - size / crumb)
+  true
+}
+
+fn Model.short(self, call: Call) -> Int { @missing.get(call.id) else 0 }
+
+fn expect_modeled_warning(before: Voyage, after: Voyage, today: Day) {
+  (old_plan, new_plan) = (Model(before, today, true), Model(after, today, true))
+  (old_reserve, new_reserve) = (Model(before, today, false), Model(after, today, false))
+  plan = Plan(after, today)
+  var cuts = List<Cut>()
+  for call in after.calls {
+    expect plan.missing_minutes(call.id) == new_plan.short(call)
+    lost = max(
+      new_plan.short(call) - old_plan.short(call),
+      new_reserve.short(call) - old_reserve.short(call),
+    )
+
+    if lost > 0 {
+      cuts.push(Cut { call, lost, left: call.minutes - new_plan.short(call) })
+    }
+  }
+
+  warning = Warning(before, after, today)
+  expect warning.cuts == cuts
+  expect warning.stranded.map(it => it.id)
+    == new_plan.stranded.filter(id => not old_plan.stranded.has(id))
+}
+
+type Id = Int where 0 <= it <= 3
+
+type Move =
+  | put_voucher(Id, SmallSize, SmallDay)
+  | remove_voucher(Id)
+  | put_call(Id, SmallMinutes, SmallDay)
+  | cancel_call(Id)
+  | make_call(Id, SmallMinutes)
+  | put_message(Id, SmallSize)
+  | schedule(Id, Version, SmallDay)
+  | wait(Id)
+  | download(Id, Version)
+  | set_video_rate(SmallMinutes)
+
+type Moves = List<Move> where it.size <= 8
+
+table change_for(move: Move, today: Day) -> Change {
+  :put_voucher(id, size, last_day) | _ => :put_voucher(voucher(id, size, last_day))
+  :remove_voucher(id)              | _ => :remove_voucher(id)
+  :put_call(id, minutes, day)      | _ => :put_call(video_call(id, minutes, day))
+  :cancel_call(id)                 | _ => :cancel_call(id)
+  :make_call(id, minutes)          | _ => :make_call(CallMade { call_id: id, minutes, day: today })
+  :put_message(id, size)           | _ => :put_message(video(id, size))
+  :schedule(id, version, day)      | _ => :decide([Decision { message_id: id, choice: :schedule(version, day) }])
+  :wait(id)                        | _ => :decide([Decision { message_id: id, choice: :wait }])
+  :download(id, version)           | _ => :download(id, version)
+  :set_video_rate(size)            | _ => :set_route("Santos", 5, Rates { video: size * 1000, voice: 2000 })
+}
+
+test "each change and each undo gets the warning that the model gives" (
+  sketch: Sketch,
+  moves: Moves,
+) {
+  var voyage = sketch.voyage()
+  for move in moves {
+    next = apply(voyage, change_for(move, sketch.today), sketch.today) catch _ { continue }
+    expect_modeled_warning(voyage, next, sketch.today)
+    expect_modeled_warning(next, voyage, sketch.today)
+    voyage = next
+  }
+}
