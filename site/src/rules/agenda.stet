@@ -14,10 +14,24 @@ pub fn agenda(voyage: Voyage, plan: Plan, today: Day) -> List<AgendaDay> {
     any entry in result { entry.day == step.need.day and entry.steps.has(step) }
   }
 
+  // Each day comes once, in order, and has only its own steps.
+  claim every at in 1..result.size { result[at - 1].day < result[at].day }
+  claim every entry in result {
+    entry.steps == plan.steps.filter(step => step.need.day == entry.day)
+  }
+
+  // Each expiry has a day, for its offers to show under.
+  claim every voucher in expiring(voyage, plan, today) {
+    any entry in result {
+      entry.day == voucher.last_day and entry.expiring.has(voucher)
+    }
+  }
+
   unused = expiring(voyage, plan, today)
   landmarks = unused.map(voucher => voucher.last_day) + [today, max(today, voyage.port_day)]
   days = Set.of(plan.steps.map(step => step.need.day) + landmarks).keys().sorted()
   prove every step in plan.steps { days.has(step.need.day) }
+  prove every voucher in unused { days.has(voucher.last_day) }
 
   days.map(day => AgendaDay {
     day,

@@ -179,6 +179,11 @@ pub fn Plan.is_whole(self) -> Bool { @steps.all(step => step.missing() == 0) }
 
 // The minutes of a promised call that there's no data for.
 pub fn Plan.missing_minutes(self, call_id: Int) -> Int {
+  claim result
+    == @steps
+      .filter(step => step.need.purpose is :call(call) and call.id == call_id)
+      .sum(step => step.need.pieces - step.covered)
+
   @steps.sum(step => if step.is_call(call_id) { step.missing() } else { 0 })
 }
 

@@ -13,13 +13,22 @@ pub data Pick { message: Message, version: Version }
 // A waiting message, and the last day on which the expiring data could pay for it.
 pub data Offer { pick: Pick, deadline: Day }
 
-pub fn Pick.size(self) -> Int { @message.size(@version) }
+pub fn Pick.size(self) -> Int {
+  claim result == if @version == :full { @message.full_size } else { @message.smaller_size }
+
+  @message.size(@version)
+}
 
 pub fn Offer.is_urgent(self, today: Day) -> Bool { @deadline <= today + days_of_notice }
 
 // The vouchers that would expire with data on them, soonest first. One that outlasts the voyage is
 // left out until its date is near, since the next voyage may need it.
 pub fn expiring(voyage: Voyage, plan: Plan, today: Day) -> List<Voucher> {
+  claim result == plan.left_over.vouchers.filter(voucher => {
+    days_left = voucher.last_day - today
+    voucher.left > 0 and days_left >= 0 and (voucher.last_day <= voyage.port_day or days_left <= 2)
+  })
+
   horizon = max(voyage.port_day, today + days_of_notice)
   plan.left_over.vouchers.filter(
     voucher => voucher.left > 0 and today <= voucher.last_day <= horizon
@@ -31,6 +40,11 @@ pub fn expiring(voyage: Voyage, plan: Plan, today: Day) -> List<Voucher> {
 pub fn offers(voyage: Voyage, plan: Plan, today: Day) -> List<Offer> {
   spec budget = expiring(voyage, plan, today).sum(voucher => voucher.left)
   claim fills(result.map(offer => offer.pick), voyage.messages, budget)
+
+  // Each is offered under the date of a voucher that's expiring.
+  claim every offer in result {
+    any voucher in expiring(voyage, plan, today) { voucher.last_day == offer.deadline }
+  }
 
   unused = expiring(voyage, plan, today)
   room = unused.sum(voucher => voucher.left)
