@@ -98,7 +98,7 @@ fn attempt(request: Request, accepted: Warning) -> Warning? {
 }
 
 // Only this may write to storage, as app.stet claims.
-pub fn save(entry: Entry, accepted: Warning) {
+fn save(entry: Entry, accepted: Warning) {
   // A page that has just woken may have yesterday's date, so the calendar is read anew each time.
   claim if succeeds {
     any Logbook.enter(_, entered, day, _) returned _ {
@@ -111,7 +111,7 @@ pub fn save(entry: Entry, accepted: Warning) {
   @saved.change(book => book.enter(entry, day, accepted))
 }
 
-pub fn accepts(warning: Warning, today: Day) -> Bool {
+fn accepts(warning: Warning, today: Day) -> Bool {
   // He's said yes, to a question that names each call that would lose minutes.
   claim if result {
     any dialog.confirm(title, detail, _, _, _) returned true {
@@ -156,7 +156,7 @@ fn begin_anew(entry: Entry) {
   @history.clear()
 }
 
-pub fn agrees_to_erase() -> Bool {
+fn agrees_to_erase() -> Bool {
   claim if result { dialog.confirm returned true }
 
   await dialog.confirm(
