@@ -72,6 +72,27 @@ test "he's told if what was saved can't be read" {
   expect tab.is_visible("Your saved voyage couldn’t be read, so this is the sample.")
 }
 
+test "starting anew keeps a copy of what couldn't be read" {
+  tab = open_tab("/")
+  tab.store(:unsent, "logbook", "\{broken")
+  tab.reload()
+  set_sail(tab, "Durban", "2027-03-11")
+  expect tab.texts(css("h1")) == ["10 days to Durban"]
+  expect tab.stored(:unsent, "logbook.unread") == "\{broken"
+}
+
+test "he's told if the device is full, and his changes are saved once there's room" {
+  tab = open_tab("/")
+  tab.set_storage_full(true)
+  set_sail(tab, "Durban", "2027-03-11")
+  enter_voucher(tab, "Card", "100", "2027-03-20")
+  expect tab.has_text(css("body"), "Your changes couldn't be saved on this device.")
+  tab.set_storage_full(false)
+  enter_voucher(tab, "Gift", "50", "2027-03-21")
+  tab.reload()
+  expect balances(tab) == ["100 MB", "50 MB"]
+}
+
 test "a run of random clicks and typing doesn't make the page panic" {
   set_time_limit(2m)
   tab = open_tab("/")

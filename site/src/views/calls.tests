@@ -1,5 +1,5 @@
 import test_tabs { css, in_row, open_tab }
-import ../helpers { balances, enter_call, plan_for, question }
+import ../helpers { balances, enter_call, plan_for, question, sail }
 
 with test_tabs
 
@@ -85,4 +85,24 @@ test "removing, editing or counting a call leaves another with the same person" 
     "Fri 12 Mar · 45 min of video",
     "You talked for 7 min today.",
   ]
+}
+
+test "saving a call as it is changes nothing, even once it's overdue" {
+  tab = open_tab("/")
+  sail(tab, each(1, 7))
+  saved = tab.stored(:unsent, "logbook")
+  tab.click("Edit call with Nanay")
+  tab.click("Save call")
+  expect not tab.is_visible("Save call") and tab.stored(:unsent, "logbook") == saved
+}
+
+test "a call can't be counted for a day to come, which would pass over the soonest voucher" {
+  tab = open_tab("/")
+  tab.click("I called Nanay")
+  tab.type("Day", "2027-03-07")
+  tab.click("Count this call")
+  expect balances(tab) == ["200 MB", "250 MB", "300 MB"]
+  tab.type("Day", "2027-03-01")
+  tab.click("Count this call")
+  expect balances(tab) == ["180 MB", "250 MB", "300 MB"]
 }

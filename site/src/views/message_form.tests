@@ -46,3 +46,10 @@ test "correcting a scheduled message keeps its day, and warns if it now cuts a c
   expect status_of(tab, "The new roof") == "Scheduled tomorrow"
   expect choice_text(tab, "The new roof", "smaller")[0] == "Smaller 4.5 MB"
 }
+
+test "saving a message as it is changes nothing" {
+  tab = open_tab("/")
+  pick_from_menu(tab, each("Miggy’s first steps", "Kumusta ka na, anak?", "Sunday lunch"), "Edit")
+  tab.click("Save message")
+  expect not tab.is_visible("Save message") and tab.is_disabled("Undo")
+}

@@ -37,6 +37,7 @@ test "an expiry that's near is announced, and its messages can be scheduled toge
   tab.click("Schedule them")
   expect status_of(tab, "Spelling bee practice") == "Scheduled today"
   expect status_of(tab, "Miggy’s first steps") == "Scheduled today"
+  expect status_of(tab, "Recognition Day") == "Waiting"
   expect tab.count(css(".notice.expiry")) == 0
 }
 
@@ -44,4 +45,11 @@ test "the announcement comes two days before the voucher's last day" {
   tab = open_tab("/")
   sail(tab, 1)
   expect tab.is_visible("59.6 MB of Crew allowance is lost unless you use it by Thu 4 Mar.")
+}
+
+test "an offer of the smaller version schedules just that" {
+  tab = open_tab("/")
+  tab.click("Schedule Recognition Day (smaller, 84 MB)")
+  expect plan_for(tab, "Wed 3 Mar")[..2]
+    == ["Recognition Day", "Smaller · 84 MB from Crew allowance"]
 }

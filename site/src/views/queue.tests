@@ -38,3 +38,23 @@ test "prices can be in voice minutes, but a cut is still in the call's own minut
   expect choice_text(tab, "Recognition Day", "full")
     == ["Full size 420 MB", "840 min of calling", "Takes 13 min from Bea"]
 }
+
+test "a message's menu moves only that message" {
+  (item, goes_to) = each(("Skip it", "Skipped (2)"), ("I got it on Wi-Fi", "Downloaded (2)"))
+  tab = open_tab("/")
+  pick_from_menu(tab, "Spelling bee practice", "Edit")
+  tab.type("Kind", "Video")
+  tab.click("Save message")
+
+  // It now has the same sender and kind as Recognition Day.
+  pick_from_menu(tab, "Spelling bee practice", item)
+  tab.click(goes_to)
+  expect tab.texts(css(".message h3"))[0] == "Spelling bee practice"
+}
+
+test "clearing the skipped messages leaves those that were downloaded" {
+  tab = open_tab("/")
+  tab.click("Skipped (1)")
+  tab.click("Clear this list")
+  expect tab.texts(role(:tab)) == ["Queue (7)", "Downloaded (1)", "Skipped (0)"]
+}

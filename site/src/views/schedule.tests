@@ -78,3 +78,20 @@ test "a download can be moved, but not onto a call's data without a warning" {
   expect status_of(tab, "Miggy’s first steps") == "Scheduled on Mon 8 Mar"
   expect tab.value("Day for Miggy’s first steps") == "20885"
 }
+
+test "the plan's own button is charged for the version that was chosen" {
+  tab = open_tab("/")
+  tab.type("Day for Sunday lunch", "Today")
+  tab.click(css("#plan [aria-label='Download now: Sunday lunch']"))
+  expect balances(tab) == ["193 MB", "250 MB", "300 MB"]
+}
+
+test "a download that's left beyond an earlier arrival still shows its own day" {
+  tab = open_tab("/")
+  tab.click("Voyage settings")
+  tab.type("Day you arrive", "2027-03-03")
+  tab.click("Save voyage")
+  expect tab.texts(css("[aria-label='Day for Sunday lunch'] option"))
+    == ["Today", "Tomorrow", "Fri 5 Mar"]
+  expect plan_for(tab, "Fri 5 Mar")[0] == "Sunday lunch"
+}

@@ -1,5 +1,5 @@
 import test_tabs { css, open_tab }
-import ../helpers { enter_voucher, plan_for, question }
+import ../helpers { download, enter_voucher, plan_for, question }
 
 with test_tabs
 
@@ -72,4 +72,14 @@ test "a voucher's bar is drawn to scale" {
   for (fill, share) in [("calls", 0.5), ("downloads", 0.202), ("expiring", 0.298)] {
     expect (tab.bounding_box(css("{bar} .fill-{fill}")).width / whole - share).abs() < 0.01
   }
+}
+
+test "saving a voucher as it is changes nothing" {
+  tab = open_tab("/")
+  download(tab, "Kumusta ka na, anak?")
+  saved = tab.stored(:unsent, "logbook")
+  tab.click("Edit Crew allowance")
+  expect tab.value("Last day it works") == "2027-03-04" and tab.value("Data left") == "197.6 MB"
+  tab.click("Save voucher")
+  expect not tab.is_visible("Save voucher") and tab.stored(:unsent, "logbook") == saved
 }

@@ -24,3 +24,17 @@ test "a rate of nothing is refused, and one that the vouchers can't bear gives a
   tab.click("Save voyage")
   expect question(tab).contains("Bea on Fri 12 Mar would lose 15 min")
 }
+
+test "a new voyage has the rates that he gave, and saving it as it is changes nothing" {
+  tab = open_tab("/")
+  tab.click("Start my own")
+  tab.type("Next port", "Durban")
+  tab.type("Day you arrive", "2027-03-11")
+  tab.type("Video, per minute", "8")
+  tab.type("Voice, per minute", "0.7")
+  tab.click("Save voyage")
+  tab.click("Voyage settings")
+  expect tab.value("Video, per minute") == "8 MB" and tab.value("Voice, per minute") == "0.7 MB"
+  tab.click("Save voyage")
+  expect not tab.is_visible("Save voyage") and tab.is_disabled("Undo")
+}
