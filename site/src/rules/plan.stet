@@ -135,11 +135,14 @@ fn pay_in_order(wallet: Wallet, needs: [Need]) -> Plan {
   var left_over = wallet, steps = List<Step>()
   for at, need in in_order {
     invariant steps.map(step => step.need) == in_order[..at]
+
+    // The steps so far account for all that has left the wallet.
     invariant is_sound(steps, wallet.vouchers, left_over.vouchers)
     invariant every date: Day {
       paid_from(steps, date) + lasting(left_over.vouchers, date) <= lasting(wallet.vouchers, date)
     }
 
+    // If everything could be paid for at the start, then all that's still to come can be.
     invariant if could_pay(wallet.vouchers, needs) {
       could_pay(left_over.vouchers, in_order[at..]) and steps.all(step => step.missing() == 0)
     }

@@ -117,16 +117,11 @@ pub proof fn a_payment_keeps_it_sound(
   claim is_sound(steps + [step], vouchers, after)
 
   prove every at in 0..steps.size { (steps + [step])[..=at] == steps[..=at] }
-  prove (steps + [step])[..=steps.size] == steps + [step]
-  prove is_true_to(steps + [step], vouchers, after)
   prove every draw in step.draws {
     every sooner: Voucher {
       if step.need.day <= sooner.last_day < draw.last_day { held_on(after, sooner) == 0 }
     }
   }
-
-  prove uses_soonest_first(steps + [step], vouchers)
-  prove covers_all_it_can(steps + [step], vouchers)
 }
 
 // Paying for the earliest need, with the vouchers that expire soonest, leaves enough for the rest.
@@ -142,7 +137,9 @@ pub proof fn paying_first_spoils_nothing(
 
   if could_pay(before, needs) {
     prove step.need.pieces * step.need.piece_size <= lasting(before, step.need.day)
-    prove step.covered == step.need.pieces
+
+    // If a later date's data was touched, then all that's left lasts until that date, and the rest
+    // of the needs fit in that.
     prove every date: Day {
       needed_from(needs[1..], date) <= needed_from(needs[1..], step.need.day)
     }

@@ -72,21 +72,6 @@ pub spec fn is_taken_soonest_first(
 proof fn later_data_is_spent_last(before: [Voucher], after: [Voucher], day: Day, date: Day) {
   require is_fairly_spent(before, after, day), day < date
   claim lasting(after, date) == min(lasting(before, date), lasting(after, day))
-
-  prove lasting(after, date) <= lasting(before, date)
-  prove lasting(after, date) <= lasting(after, day)
-
-  if (any i in 0..before.size {
-    date <= before[i].last_day and after[i].left < before[i].left
-  }) {
-    prove every other in after {
-      if day <= other.last_day < date { other.left == 0 }
-    }
-
-    prove lasting(after, date) == lasting(after, day)
-  } else {
-    prove lasting(after, date) == lasting(before, date)
-  }
 }
 
 // Says that a draw has this voucher's id, name and date.
@@ -141,21 +126,12 @@ pub fn Wallet.spend(edit self, amount: Kilobytes, day: Day) -> List<Draw> {
   for at in 0..@vouchers.size {
     // The rules hold all along, because a voucher is only reached once those before it are empty.
     invariant is_fairly_spent(before, @vouchers, day)
-    invariant every i in at..before.size { @vouchers[i] == before[i] }
     invariant owed == 0 or every i in 0..at { @vouchers[i].usable_on(day) == 0 }
     invariant owed <= before[at..].sum(voucher => voucher.usable_on(day))
     invariant draws.sum(draw => draw.amount) == amount - owed
     invariant every date: Day {
       spent = lasting(before, date) - lasting(@vouchers, date)
       if date <= day { spent == amount - owed } else { spent >= 0 }
-    }
-
-    invariant every one: Voucher {
-      drawn_from(draws, one) == held_on(before, one) - held_on(@vouchers, one)
-    }
-
-    invariant every date: Day {
-      drawn_lasting(draws, date) == lasting(before, date) - lasting(@vouchers, date)
     }
 
     edit voucher = @vouchers[at]
