@@ -20,7 +20,9 @@ pub spec fn is_about(change: Change, call: Call) -> Bool {
 pub spec fn calls_follow(change: Change, before: [Call], after: [Call]) -> Bool {
   others = before.filter(call => not is_about(change, call))
   match change {
-    :put_call(call) => after.has(call) and after.filter(it => it.id != call.id) == others
+    :put_call(call) => after.has(call)
+      and after.filter(it => it.id != call.id) == others
+      and after.size == before.size + if before.any(it => it.id == call.id) { 0 } else { 1 }
     :cancel_call(_) => after == others
     :make_call(made) => after.size == before.size and any at in 0..before.size {
       call = before[at]
@@ -37,6 +39,7 @@ pub spec fn vouchers_follow(change: Change, voyage: Voyage, after: [Voucher], to
   match change {
     :put_voucher(voucher) => after.has(voucher)
       and after.filter(it => it.id != voucher.id) == before.filter(it => it.id != voucher.id)
+      and after.size == before.size + if before.any(it => it.id == voucher.id) { 0 } else { 1 }
     :remove_voucher(id) => after == before.filter(it => it.id != id)
     :download(id, version) => any message in voyage.messages {
       message.id == id and is_charged(before, after, message.size(version), today)
