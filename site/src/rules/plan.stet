@@ -38,6 +38,9 @@ pub fn Plan.new(voyage: Voyage, today: Day) -> Plan {
   claim is_sound(result.steps, voyage.vouchers, result.left_over.vouchers)
   claim is_in_order(result.steps)
 
+  // It runs short just when no choice of vouchers would do.
+  claim result.is_whole() == could_pay(voyage.vouchers, result.steps.map(step => step.need))
+
   // Nothing is planned that he didn't list, or at another size, or twice.
   claim every step in result.steps { is_as_listed(step.need, voyage, today) }
   claim result.steps.size
