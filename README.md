@@ -24,38 +24,62 @@ when your provider shows something else.
 
 ## The rules, and what's proved
 
-Nearly all the claims are in site/src/rules/. They say nothing about code that panics.
+The claims are in site/src/rules/, except for those on what the page saves and asks, which are in
+app.stet, ship.stet and words.stet. They say nothing about code that panics.
 
 **Data reserved for a promised call is never spent without a warning naming that call.**
 - It's proved that a change is refused if it leaves a call short of more minutes than before, unless
   a warning that names that call has been accepted. That goes for Undo too, and for edits to
-  vouchers, calls and rates. It's also proved that the page only accepts a warning after a yes in
-  its dialog. The planner counts those minutes, and its count and the dialog's words are only tested.
-- It's proved that if the calls had all their data, and no cut is accepted, then after the change
-  the vouchers still hold enough for every call on its date. This doesn't rely on the
-  planner's count for the changed voyage.
+  vouchers, calls and rates. Calls get their minutes in order of their days, and it's proved that one
+  is only short if the data then on hand wouldn't pay for another minute.
+- It's proved that if the vouchers held enough for every call on its date, and no cut is accepted,
+  then they still do after the change. This doesn't rely on the planner.
+- It's proved that a call stays as it was, unless he edits, removes or counts that very call, uses
+  Undo, or replaces the whole voyage.
+- It's proved that the page only accepts a warning after a yes in its dialog, whose text has the
+  person and the minutes lost for each of the warning's calls. The title has the browser's list of
+  those people. How a day is worded, the figures for minutes lost and left, and the warning about a
+  download that's crowded out are only tested. The last two are compared with a slow model.
 - Time passing can make a call short with no change to warn of. A notice then names the call for as
   long as that lasts, which is only tested.
 
 **The voucher that expires soonest is used first, and never after its date.**
 - That's proved for each payment, whether it's real or planned. So is that a download or a call is
-  charged exactly its size, and that the plan never counts on data that will have expired.
-- It's only tested that the plan runs short just when no other choice of vouchers would do, and that
-  "today" is the device's date.
+  charged exactly its size, and that no other change takes data, except editing or removing that
+  voucher. Undo brings back the earlier balances.
+- It's proved that the plan counts each scheduled download at the size that he chose, and each
+  promised call at its full length, and nothing else. The vouchers that it names for each are the
+  ones that pay, with the right amounts. It runs short just when no choice of vouchers would do.
+- It's proved that the calendar is read anew for each change, and that a download on his own voyage
+  is charged on that day. That it's the device's local date is only tested. A call is charged on
+  the day that he gives, and it's only tested that its form starts at today and refuses a later day.
 
 **Every message is downloaded, scheduled, waiting or deliberately skipped.**
-- A message's type allows nothing else. It's proved that each is on exactly one of the page's three
-  lists, that every scheduled one is in the plan by day, and that no change removes one that's still
-  to be downloaded. Undoing its entry and starting over are the two ways to do that.
-- It's only tested that a message isn't skipped unless he asks.
+- A message's type allows nothing else. It's proved that each is on just the one of the page's three
+  lists that its status calls for, and that every scheduled one is in the plan, under its day.
+- It's proved that a change only moves the messages that it names, and only skips one if it asks for
+  that. It's also proved that no change removes one that's still to be downloaded. Undoing its
+  entry, starting over and leaving the sample are the only ways to do that.
 
 **Waiting messages come back when data would otherwise expire.**
-- It's proved that those which come back are waiting, that together they fit in the data that was
-  found to be expiring, and that one is only left out if even its smaller version wouldn't fit.
-  Finding that data is only tested, as is that taking the offers costs no call anything.
+- It's proved that the data counted as expiring is what the plan leaves on the vouchers that end by
+  port, or within two days. It's proved that the messages which come back are waiting, that together
+  they fit in that data, and that one is only left out if even its smaller version wouldn't fit.
+- Which expiry each is offered under is only tested, as is that taking the offers costs no call
+  anything.
 
-It's proved that a price in seconds is the size divided by the rate, rounded up. Everything that's
-drawn, the choice of days, the forms, saving and two tabs at once are only tested. Opening with no
+**Nothing goes around these rules.**
+- The compiler checks that only `save`, in ship.stet, writes to storage. It's proved that `save`
+  passes each entry through the logbook's gate. No claim can see inside the storage library, so that
+  its three lines save the gate's answer, and nothing else, is only tested.
+- It's proved that his own voyage is only erased after a yes to starting over, and that Undo only
+  brings back what its history gave. That the history holds the right steps is only tested.
+- It's proved that a change isn't refused without cause: too little data, a message or a call that's
+  been dealt with already, or a warning that he hasn't accepted.
+
+It's proved that a price in seconds is the size divided by the rate, rounded up. The proofs begin at
+the change that a form or a button asks for, so that it asks for the right one is only tested. So are
+everything that's drawn, the choice of days, a full device and two tabs at once. Opening with no
 connection was tried by hand, and has no test.
 
 ## Where the brief was silent
@@ -78,6 +102,7 @@ connection was tried by hand, and has no test.
 | In site/src/ | |
 |-|-|
 | rules/ | Plain types and functions, with their claims. Begin with wallet, plan and logbook |
+| rules/*_spec.stet | The words in which the claims on changes and plans are written, and their lemmas |
 | ship.stet | The saved state, and the one path by which it changes |
 | views/ | The parts of the page, with their page tests |
 
