@@ -116,3 +116,17 @@ test "a yes to erasing the sample doesn't erase a voyage that another tab has be
   expect balances(other) == ["100 MB"]
   expect tab.is_visible("You’ve already started a voyage in another tab.")
 }
+
+test "a yes to erasing one voyage doesn't erase the next, which another tab has begun since" {
+  (tab, other) = (open_tab("/"), open_tab("/"))
+  set_sail(tab, "Durban", "2027-03-11")
+  for each_tab in [tab, other] {
+    each_tab.click("Voyage settings")
+    each_tab.click("Start over")
+  }
+
+  other.click("Erase it")
+  set_sail(other, "Tema", "2027-03-16")
+  tab.click("Erase it")
+  expect other.texts(css("h1")) == ["15 days to Tema"]
+}

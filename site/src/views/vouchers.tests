@@ -1,5 +1,5 @@
 import test_tabs { css, open_tab }
-import ../helpers { download, enter_voucher, plan_for, question }
+import ../helpers { balances, download, enter_voucher, plan_for, question }
 
 with test_tabs
 
@@ -82,4 +82,13 @@ test "saving a voucher as it is changes nothing" {
   expect tab.value("Last day it works") == "2027-03-04" and tab.value("Data left") == "197.6 MB"
   tab.click("Save voucher")
   expect not tab.is_visible("Save voucher") and tab.stored(:unsent, "logbook") == saved
+}
+
+test "a form that was left open doesn't put back the data that another tab has spent" {
+  (tab, other) = (open_tab("/"), open_tab("/"))
+  tab.click("Edit Crew allowance")
+  download(other, "The new roof")
+  tab.type("Name", "Crew card")
+  tab.click("Save voucher")
+  expect balances(other) == ["162 MB", "250 MB", "300 MB"]
 }
