@@ -10,7 +10,7 @@ import ./rules/logbook { Entry, Logbook }
 import ./rules/plan { Plan }
 import ./rules/second_chance
 import ./rules/units { Day }
-import ./rules/voyage { Rates, Voyage }
+import ./rules/voyage { Route, Voyage }
 import ./rules/warning { Warning }
 import ./sample { sample_logbook }
 import ./words
@@ -137,16 +137,14 @@ table explain(refusal: Refusal) -> Str {
 
 pub fn sail_a_day() { save(:sail_a_day, Warning {}) }
 
-pub fn leave_sample(port: Str, port_day: Day, rates: Rates) {
-  begin_anew(:leave_sample(port, port_day, rates))
+pub fn leave_sample(route: Route) {
+  begin_anew(:leave_sample(route.port, route.port_day, route.rates))
 }
 
 pub fn start_over() -> Bool {
-  was_sample = copy @is_sample
+  seen = copy @saved.value
   is_sure = await agrees_to_erase()
-  if is_sure {
-    begin_anew(:start_over(sample_logbook(@device_day), was_sample))
-  }
+  if is_sure { begin_anew(:start_over(sample_logbook(@device_day), seen)) }
 
   is_sure
 }

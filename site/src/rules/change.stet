@@ -1,12 +1,12 @@
 // Each thing that the seafarer can do to his voyage.
 import ./call { Call, CallKind, Minutes }
 import ./change_spec {
-  calls_follow, is_about, is_charged, is_owed, is_skip_of, may_refuse, messages_follow,
+  calls_follow, is_about, is_as_seen, is_charged, is_owed, is_skip_of, may_refuse, messages_follow,
   settings_follow, vouchers_follow,
 }
 import ./message { Message, Shelf, Status, Version, shelf_for }
 import ./units { Day, Kilobytes }
-import ./voyage { Rates, Voyage }
+import ./voyage { Route, Voyage }
 import ./wallet { Voucher, Wallet, lasting }
 
 // What to do about a message that's still in the queue.
@@ -15,16 +15,17 @@ pub data Decision { message_id: Int, choice: Choice }
 
 pub data CallMade { call_id: Int, minutes: Minutes, day: Day, is_on_wifi: Bool = false }
 
-// A `put` adds its record, or replaces the one with the same id.
+// A `put` adds its record, or replaces the one with the same id. `seen` is the record as it was
+// when its form was opened, and is none for a new one.
 pub type Change =
-  | set_route(port: Text, port_day: Day, rates: Rates)
+  | set_route(route: Route, seen: Route)
   | price_in(CallKind)
-  | put_voucher(Voucher)
-  | remove_voucher(id: Int)
-  | put_call(Call)
-  | cancel_call(id: Int)
+  | put_voucher(voucher: Voucher, seen: Voucher?)
+  | remove_voucher(seen: Voucher)
+  | put_call(call: Call, seen: Call?)
+  | cancel_call(seen: Call)
   | make_call(CallMade)
-  | put_message(Message)
+  | put_message(message: Message, seen: Message?)
   | decide(List<Decision>)
   | download(id: Int, version: Version)
   | download_on_wifi(ids: List<Int>)
@@ -57,6 +58,9 @@ pub fn apply(voyage: Voyage, change: Change, today: Day) -> Voyage fails Refusal
     every call in voyage.calls { is_about(change, call) or result.calls.has(call) }
   }
 
+  // A form never overwrites, removes or brings back a record that has changed since it was opened.
+  claim if succeeds { is_as_seen(change, voyage) }
+
   claim if succeeds { calls_follow(change, voyage.calls, result.calls) }
   claim if succeeds { vouchers_follow(change, voyage, result.vouchers, today) }
   claim if succeeds {
@@ -68,14 +72,19 @@ pub fn apply(voyage: Voyage, change: Change, today: Day) -> Voyage fails Refusal
 
   var next = voyage
   match change {
-    :set_route(port, port_day, rates) => next = Voyage { ..voyage, port, port_day, rates }
+    :set_route(Route { port, port_day, rates }, _) => next = Voyage {
+      ..voyage,
+      port,
+      port_day,
+      rates,
+    }
     :price_in(kind) => next.priced_in = kind
-    :put_voucher(voucher) => put_voucher(edit next.vouchers, voucher)
-    :remove_voucher(id) => next.vouchers.retain(voucher => voucher.id != id)
-    :put_call(call) => put_call(edit next.calls, call)
-    :cancel_call(id) => next.calls.retain(call => call.id != id)
+    :put_voucher(voucher, _) => put_voucher(edit next.vouchers, voucher)
+    :remove_voucher(seen) => next.vouchers.retain(voucher => voucher.id != seen.id)
+    :put_call(call, _) => put_call(edit next.calls, call)
+    :cancel_call(seen) => next.calls.retain(call => call.id != seen.id)
     :make_call(made) => make_call(edit next, made)
-    :put_message(message) => put_message(edit next.messages, message)
+    :put_message(message, _) => put_message(edit next.messages, message)
     :decide(decisions) => next = with_decisions(voyage, decisions)
     :download(id, version) => download(edit next, id, version, today)
     :download_on_wifi(ids) => next.messages = voyage.messages.map(it => got_on_wifi(it, ids, today))

@@ -33,7 +33,7 @@ test "a call is charged for the minutes that it took, on the day that it was mad
   expect balances(voyage) == [(1, 280), (2, 0)]
   expect voyage.promised_calls().is_empty()
   expect voyage.after(:make_call(made), 6) fails Refusal.out_of_date
-  expect voyage.after(:put_call(video_call(1, 5, 8)), 6) fails Refusal.out_of_date
+  expect voyage.after(:put_call(video_call(1, 5, 8), voyage.calls[0]), 6) fails Refusal.out_of_date
 }
 
 test "Wi-Fi costs nothing, and leaves a skipped message skipped" {
@@ -49,7 +49,7 @@ test "a late decision or edit doesn't bring back a message that's been downloade
   voyage = at_sea()
     .after(:download(1, :full), 0)
     .after(:decide([Decision { message_id: 1, choice: :schedule(:full, 2) }]), 0)
-    .after(:put_message(video(1, 90)), 0)
+    .after(:put_message(video(1, 90), video(1, 100)), 0)
 
   expect voyage.messages[0].status == :downloaded(:full, 0)
   expect voyage.after(:requeue(1), 0).messages[0].status == :waiting

@@ -10,17 +10,39 @@ import ./wallet { Voucher, Wallet, is_fairly_spent, lasting }
 // Says that he's editing, removing or counting this very call.
 pub spec fn is_about(change: Change, call: Call) -> Bool {
   match change {
-    :put_call(edited) => edited.id == call.id
-    :cancel_call(id) => id == call.id
+    :put_call(edited, _) => edited.id == call.id
+    :cancel_call(seen) => seen.id == call.id
     :make_call(made) => made.call_id == call.id
     else => false
+  }
+}
+
+// Says that the record which a form would replace or remove is still the one that it showed. A
+// message's form doesn't show where the message stands, and leaves that alone.
+pub spec fn is_as_seen(change: Change, voyage: Voyage) -> Bool {
+  match change {
+    :set_route(_, seen) =>
+      (seen.port, seen.port_day, seen.rates) == (voyage.port, voyage.port_day, voyage.rates)
+    :put_voucher(voucher, seen) => voyage.vouchers.first_where(it => it.id == voucher.id) == seen
+    :remove_voucher(seen) => voyage.vouchers.has(seen)
+    :put_call(call, seen) => voyage.calls.first_where(it => it.id == call.id) == seen
+    :cancel_call(seen) => voyage.calls.has(seen)
+    :put_message(message, seen) => match (
+      voyage.messages.first_where(it => it.id == message.id),
+      seen,
+    ) {
+      (some(current), some(shown)) => current == Message { ..shown, status: current.status }
+      (none, none) => true
+      else => false
+    }
+    else => true
   }
 }
 
 pub spec fn calls_follow(change: Change, before: [Call], after: [Call]) -> Bool {
   others = before.filter(call => not is_about(change, call))
   match change {
-    :put_call(call) => after.has(call)
+    :put_call(call, _) => after.has(call)
       and after.filter(it => it.id != call.id) == others
       and after.size == before.size + if before.any(it => it.id == call.id) { 0 } else { 1 }
     :cancel_call(_) => after == others
@@ -37,10 +59,10 @@ pub spec fn calls_follow(change: Change, before: [Call], after: [Call]) -> Bool 
 pub spec fn vouchers_follow(change: Change, voyage: Voyage, after: [Voucher], today: Day) -> Bool {
   before = voyage.vouchers
   match change {
-    :put_voucher(voucher) => after.has(voucher)
+    :put_voucher(voucher, _) => after.has(voucher)
       and after.filter(it => it.id != voucher.id) == before.filter(it => it.id != voucher.id)
       and after.size == before.size + if before.any(it => it.id == voucher.id) { 0 } else { 1 }
-    :remove_voucher(id) => after == before.filter(it => it.id != id)
+    :remove_voucher(seen) => after == before.filter(it => it.id != seen.id)
     :download(id, version) => any message in voyage.messages {
       message.id == id and is_charged(before, after, message.size(version), today)
     }
@@ -59,8 +81,8 @@ pub spec fn is_charged(before: [Voucher], after: [Voucher], amount: Int, day: Da
 }
 
 pub spec fn settings_follow(change: Change, before: Voyage, after: Voyage) -> Bool {
-  route = if change is :set_route(port, port_day, rates) {
-    (port, port_day, rates)
+  route = if change is :set_route(entered, _) {
+    (entered.port, entered.port_day, entered.rates)
   } else {
     (before.port, before.port_day, before.rates)
   }
@@ -76,7 +98,7 @@ pub spec fn messages_follow(
   today: Day,
 ) -> Bool {
   match change {
-    :put_message(entered) => if before.find_where(it => it.id == entered.id) is some(at) {
+    :put_message(entered, _) => if before.find_where(it => it.id == entered.id) is some(at) {
       after == before.with_item_at(at, Message { ..entered, status: before[at].status })
     } else {
       after == before + [entered]
@@ -117,13 +139,14 @@ pub spec fn is_owed(message: Message) -> Bool {
 pub spec fn is_skip_of(change: Change, message: Message) -> Bool {
   match change {
     :decide(decisions) => decisions.any(it => it.message_id == message.id and it.choice == :skip)
-    :put_message(entered) => entered == message
+    :put_message(entered, _) => entered == message
     else => false
   }
 }
 
 // The only reasons for which a change is refused.
 pub spec fn may_refuse(change: Change, voyage: Voyage, today: Day) -> Bool {
+  if not is_as_seen(change, voyage) { return true }
   match change {
     :download(id, version) => {
       found = voyage.messages.first_where(it => it.id == id and is_owed(it)) else return true
@@ -135,7 +158,7 @@ pub spec fn may_refuse(change: Change, voyage: Voyage, today: Day) -> Bool {
       not made.is_on_wifi
         and made.minutes * voyage.rates.of(found.kind) > lasting(voyage.vouchers, made.day)
     }
-    :put_call(edited) => voyage.calls.any(call => call.id == edited.id and call.is_made)
+    :put_call(edited, _) => voyage.calls.any(call => call.id == edited.id and call.is_made)
     else => false
   }
 }

@@ -17,7 +17,7 @@ pub type Entry =
   | go_back(earlier: Voyage)
   | sail_a_day
   | leave_sample(port: Text, port_day: Day, rates: Rates)
-  | start_over(fresh: Logbook, was_sample: Bool)
+  | start_over(fresh: Logbook, seen: Logbook)
 
 pub fn Logbook.new(voyage: Voyage, sample_day: Day? = none) -> Logbook {
   Logbook { voyage, sample_day }
@@ -48,16 +48,16 @@ pub fn Logbook.enter(edit self, entry: Entry, device_day: Day, accepted: Warning
       if @sample_day is none { fail Refusal.already_started }
       (@voyage, @sample_day) = (Voyage { port, port_day, rates }, none)
     }
-    :start_over(fresh, was_sample) => {
+    :start_over(fresh, seen) => {
       // A yes to erasing the sample doesn't cover a voyage that another tab has begun since.
-      if was_sample and @sample_day is none { fail Refusal.already_started }
+      if seen.sample_day is not none and @sample_day is none { fail Refusal.already_started }
       self = fresh
     }
   }
 }
 
 // What an entry may do to the logbook. Only starting over can take his own voyage off the device's
-// date.
+// date, and only if it's still as it was when he was asked.
 spec fn is_entered(
   entry: Entry,
   before: Logbook,
@@ -80,8 +80,7 @@ spec fn is_entered(
     :leave_sample(port, port_day, rates) => before.sample_day is not none
       and after.sample_day is none
       and after.voyage == Voyage { port, port_day, rates }
-    :start_over(fresh, was_sample) =>
-      after == fresh and not (was_sample and before.sample_day is none)
+    :start_over(fresh, seen) => after == fresh and (before == seen or before.sample_day is not none)
   }
 }
 

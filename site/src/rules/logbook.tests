@@ -1,6 +1,6 @@
 import ./change { CallMade, Change, Decision, apply }
 import ./fixtures { Sketch, promised_from, video, video_call, voucher, voyage_of }
-import ./voyage { Rates }
+import ./voyage { Rates, Route }
 
 // The calls need 150 MB of the 200.
 fn at_sea() -> Logbook {
@@ -49,10 +49,12 @@ test "there's a warning when a download is scheduled, and again when it takes th
 test "a long call, a new call, a dearer rate and a smaller voucher all warn too" {
   long_call = CallMade { call_id: 1, minutes: 25, day: 0 }
   expect at_sea().cuts(:make_call(long_call)) == ["person 2 loses 5, keeps 15"]
-  expect at_sea().cuts(:put_call(video_call(3, 12, 1))) == ["person 2 loses 2, keeps 18"]
-  expect at_sea().cuts(:set_route("Santos", 14, Rates { video: 8000 }))
+  expect at_sea().cuts(:put_call(video_call(3, 12, 1), none)) == ["person 2 loses 2, keeps 18"]
+  route = at_sea().voyage.route()
+  expect at_sea().cuts(:set_route(Route { ..route, rates: Rates { video: 8000 } }, route))
     == ["person 2 loses 5, keeps 15"]
-  expect at_sea().cuts(:put_voucher(voucher(1, 200, 8))) == ["person 2 loses 20, keeps 0"]
+  expect at_sea().cuts(:put_voucher(voucher(1, 200, 8), voucher(1, 200, 12)))
+    == ["person 2 loses 20, keeps 0"]
 }
 
 test "a download that crowds out a later one says so" {

@@ -8,6 +8,9 @@ import ./wallet { Voucher, lasting }
 // The data that a minute of each kind of call uses.
 pub data Rates { video: Weight = 5000, voice: Weight = 500 }
 
+// What the voyage's own form sets.
+pub data Route { port: Text, port_day: Day, rates: Rates }
+
 pub data Voyage {
   port: Text,
   port_day: Day,
@@ -28,6 +31,8 @@ pub fn Rates.of(self, kind: CallKind) -> Weight {
     :voice => @voice
   }
 }
+
+pub fn Voyage.route(self) -> Route { Route { port: @port, port_day: @port_day, rates: @rates } }
 
 // The data in a minute of the kind of call that prices are shown in.
 pub fn Voyage.price_rate(self) -> Weight { @rates.of(@priced_in) }

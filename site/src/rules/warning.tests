@@ -3,7 +3,7 @@
 import ./change { CallMade, Change, Decision, apply }
 import ./fixtures { Sketch, SmallDay, SmallMinutes, SmallSize, video, video_call, voucher }
 import ./message { Version }
-import ./voyage { Rates }
+import ./voyage { Rates, Route }
 
 // Every size in a sketch is a whole number of these.
 const crumb = 200
@@ -83,17 +83,27 @@ type Move =
 
 type Moves = List<Move> where it.size <= 8
 
-table change_for(move: Move, today: Day) -> Change {
-  :put_voucher(id, size, last_day) | _ => :put_voucher(voucher(id, size, last_day))
-  :remove_voucher(id)              | _ => :remove_voucher(id)
-  :put_call(id, minutes, day)      | _ => :put_call(video_call(id, minutes, day))
-  :cancel_call(id)                 | _ => :cancel_call(id)
-  :make_call(id, minutes)          | _ => :make_call(CallMade { call_id: id, minutes, day: today })
-  :put_message(id, size)           | _ => :put_message(video(id, size))
-  :schedule(id, version, day)      | _ => :decide([Decision { message_id: id, choice: :schedule(version, day) }])
-  :wait(id)                        | _ => :decide([Decision { message_id: id, choice: :wait }])
-  :download(id, version)           | _ => :download(id, version)
-  :set_video_rate(size)            | _ => :set_route("Santos", 5, Rates { video: size * 1000, voice: 2000 })
+// It's none if there's nothing with that id to remove.
+fn change_for(move: Move, voyage: Voyage, today: Day) -> Change? {
+  match move {
+    :put_voucher(id, size, last_day) =>
+      :put_voucher(voucher(id, size, last_day), voyage.vouchers.first_where(it => it.id == id))
+    :remove_voucher(id) => :remove_voucher(try voyage.vouchers.first_where(it => it.id == id))
+    :put_call(id, minutes, day) =>
+      :put_call(video_call(id, minutes, day), voyage.calls.first_where(it => it.id == id))
+    :cancel_call(id) => :cancel_call(try voyage.calls.first_where(it => it.id == id))
+    :make_call(id, minutes) => :make_call(CallMade { call_id: id, minutes, day: today })
+    :put_message(id, size) =>
+      :put_message(video(id, size), voyage.messages.first_where(it => it.id == id))
+    :schedule(id, version, day) =>
+      :decide([Decision { message_id: id, choice: :schedule(version, day) }])
+    :wait(id) => :decide([Decision { message_id: id, choice: :wait }])
+    :download(id, version) => :download(id, version)
+    :set_video_rate(size) => {
+      route = voyage.route()
+      :set_route(Route { ..route, rates: Rates { video: size * 1000, voice: 2000 } }, route)
+    }
+  }
 }
 
 test "each change and each undo gets the warning that the model gives" (
@@ -102,7 +112,8 @@ test "each change and each undo gets the warning that the model gives" (
 ) {
   var voyage = sketch.voyage()
   for move in moves {
-    next = apply(voyage, change_for(move, sketch.today), sketch.today) catch _ { continue }
+    change = change_for(move, voyage, sketch.today) else continue
+    next = apply(voyage, change, sketch.today) catch _ { continue }
     expect_modeled_warning(voyage, next, sketch.today)
     expect_modeled_warning(next, voyage, sketch.today)
     voyage = next

@@ -23,7 +23,7 @@ pub view CallForm(call: Call?, on.close) {
       minutes: length,
     }
 
-    if await ship.make(:put_call(saved)) { await on.close() }
+    if await ship.make(:put_call(saved, call)) { await on.close() }
   }
 
   <FormDialog
@@ -53,11 +53,11 @@ pub view CallForm(call: Call?, on.close) {
       </div>
       <DataUse minutes={@minutes} kind={@kind}/>
       <FormButtons submit="Save call" on.cancel={on.close()}>
-        if call is not none {
+        if call is some(seen) {
           <button
             type="button"
             class="ghost danger remove"
-            on.click={if await ship.make(:cancel_call(@id)) { await on.close() }}
+            on.click={if await ship.make(:cancel_call(seen)) { await on.close() }}
           >
             "Remove"
           </button>

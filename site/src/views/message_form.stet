@@ -34,7 +34,7 @@ pub view MessageForm(message: Message?, on.close) {
       smaller_size: part,
     }
 
-    if not await ship.make(:put_message(saved)) { return }
+    if not await ship.make(:put_message(saved, message)) { return }
     if @wants_another { start_another() } else { await on.close() }
   }
 

@@ -17,7 +17,7 @@ pub view VoucherForm(voucher: Voucher?, on.close) {
     @has_tried = true
     (some(amount), some(date)) = (read_balance(@left), @last_day) else return
     saved = Voucher { id: @id, name: @name.trim(), left: amount, last_day: date.day_number() }
-    if await ship.make(:put_voucher(saved)) { await on.close() }
+    if await ship.make(:put_voucher(saved, voucher)) { await on.close() }
   }
 
   <FormDialog
@@ -37,11 +37,11 @@ pub view VoucherForm(voucher: Voucher?, on.close) {
       </div>
       <small class="muted">"If your provider shows another balance later, correct it here."</small>
       <FormButtons submit="Save voucher" on.cancel={on.close()}>
-        if voucher is not none {
+        if voucher is some(seen) {
           <button
             type="button"
             class="ghost danger remove"
-            on.click={if await ship.make(:remove_voucher(@id)) { await on.close() }}
+            on.click={if await ship.make(:remove_voucher(seen)) { await on.close() }}
           >
             "Remove"
           </button>

@@ -1,51 +1,51 @@
 // Sets the next port and what calls use, either for a new voyage or for the one under way.
 import time
-import ../rules/voyage { Rates, Voyage }
+import ../rules/voyage { Rates, Route }
 import ../ship
 import ../typed_size { read_weight }
 import ../words
 import ./form { FormButtons, FormDialog, NameField, SizeField, to_date }
 
-type Editing = nothing | new | current
+type Editing = nothing | new | current(Route)
 
 var editing = Editing.nothing
 
 pub fn start_voyage() { @editing = :new }
 
-pub fn edit_voyage() { @editing = :current }
+pub fn edit_voyage() { @editing = :current(ship.voyage.route()) }
 
 pub view VoyageEditor() {
   match @editing {
     :nothing => {}
-    :new => <VoyageForm voyage={none} key={0}/>
-    :current => <VoyageForm voyage={ship.voyage} key={1}/>
+    :new => <VoyageForm route={none} key={0}/>
+    :current(route) => <VoyageForm route={route} key={1}/>
   }
 }
 
-view VoyageForm(voyage: Voyage?) {
-  var port = voyage?.port else ""
-  var port_date: time.Date? = voyage.map(it => to_date(it.port_day))
-  var video = words.size((voyage?.rates else Rates {}).video)
-  var voice = words.size((voyage?.rates else Rates {}).voice)
+view VoyageForm(route: Route?) {
+  var port = route?.port else ""
+  var port_date: time.Date? = route.map(it => to_date(it.port_day))
+  var video = words.size((route?.rates else Rates {}).video)
+  var voice = words.size((route?.rates else Rates {}).voice)
   var has_tried = false
 
   fn save() {
     @has_tried = true
     (some(date), some(video_rate), some(voice_rate)) =
       (@port_date, read_weight(@video), read_weight(@voice)) else return
-    (name, port_day) = (@port.trim(), date.day_number())
     rates = Rates { video: video_rate, voice: voice_rate }
-    if voyage is none {
-      ship.leave_sample(name, port_day, rates)
-    } else if not await ship.make(:set_route(name, port_day, rates)) {
-      return
+    saved = Route { port: @port.trim(), port_day: date.day_number(), rates }
+    if route is some(seen) {
+      if not await ship.make(:set_route(saved, seen)) { return }
+    } else {
+      ship.leave_sample(saved)
     }
 
     @editing = :nothing
   }
 
   <FormDialog
-    title={if voyage is none { "Start your voyage" } else { "Your voyage" }}
+    title={if route is none { "Start your voyage" } else { "Your voyage" }}
     on.close={@editing = :nothing}
   >
     <form on.submit={await save()}>
@@ -65,12 +65,12 @@ view VoyageForm(voyage: Voyage?) {
       </div>
       <small class="muted">
         "Calls use more data in some apps than others. To find your rates, compare your balance before and after a call."
-        if voyage is none {
+        if route is none {
           " The sample goes when you save, with any changes that you made to it."
         }
       </small>
       <FormButtons submit="Save voyage" on.cancel={@editing = :nothing}>
-        if voyage is not none {
+        if route is not none {
           <button
             type="button"
             class="ghost danger remove"
