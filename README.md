@@ -74,8 +74,12 @@ app.stet, ship.stet and words.stet. They say nothing about code that panics.
   its three lines save the gate's answer, and nothing else, is only tested.
 - It's proved that his own voyage is only erased after a yes to starting over, and that Undo only
   brings back what its history gave. That the history holds the right steps is only tested.
+- An edit, a removal and a start over each carry what he saw when he began it. It's proved that one
+  is refused if that has changed since, as in another tab, except that the sample can always be
+  erased. That each form passes on what it really showed is only tested.
 - It's proved that a change isn't refused without cause: too little data, a message or a call that's
-  been dealt with already, or a warning that he hasn't accepted.
+  been dealt with already, a record that has changed since he saw it, or a warning that he hasn't
+  accepted.
 
 It's proved that a price in seconds is the size divided by the rate, rounded up. The proofs begin at
 the change that a form or a button asks for, so that it asks for the right one is only tested. So are

@@ -33,7 +33,7 @@ pub type Change =
   | clear(Shelf)
 
 // A change is out of date if it has been made already, as by a second click or in another tab.
-pub type Refusal = not_enough_data | out_of_date | already_started
+pub type Refusal = not_enough_data | out_of_date | already_started | changed_since_seen
 
 // Returns the voyage as it would be after the change.
 pub fn apply(voyage: Voyage, change: Change, today: Day) -> Voyage fails Refusal {
@@ -70,13 +70,11 @@ pub fn apply(voyage: Voyage, change: Change, today: Day) -> Voyage fails Refusal
   claim if succeeds { settings_follow(change, voyage, result) }
   claim if fails { may_refuse(change, voyage, today) }
 
+  if is_stale(change, voyage) { fail Refusal.changed_since_seen }
   var next = voyage
   match change {
-    :set_route(Route { port, port_day, rates }, _) => next = Voyage {
-      ..voyage,
-      port,
-      port_day,
-      rates,
+    :set_route(route, _) => {
+      next = Voyage { ..voyage, port: route.port, port_day: route.port_day, rates: route.rates }
     }
     :price_in(kind) => next.priced_in = kind
     :put_voucher(voucher, _) => put_voucher(edit next.vouchers, voucher)
@@ -94,6 +92,30 @@ pub fn apply(voyage: Voyage, change: Change, today: Day) -> Voyage fails Refusal
 
   next
 }
+
+// A form holds every field of its record, so saving a stale one would undo another tab's work.
+fn is_stale(change: Change, voyage: Voyage) -> Bool {
+  match change {
+    :set_route(_, seen) => voyage.route() != seen
+    :put_voucher(voucher, seen) => voyage.vouchers.first_where(it => it.id == voucher.id) != seen
+    :remove_voucher(seen) => not voyage.vouchers.has(seen)
+    :put_call(call, seen) => voyage.calls.first_where(it => it.id == call.id) != seen
+    :cancel_call(seen) => not voyage.calls.has(seen)
+    :put_message(message, seen) => {
+      current = voyage.messages.first_where(it => it.id == message.id)
+      current.map(as_entered) != seen.map(as_entered)
+    }
+    :price_in(_)
+      | :make_call(_)
+      | :decide(_)
+      | :download(_, _)
+      | :download_on_wifi(_)
+      | :requeue(_)
+      | :clear(_) => false
+  }
+}
+
+fn as_entered(message: Message) -> Message { Message { ..message, status: :waiting } }
 
 fn charge(edit vouchers: List<Voucher>, amount: Kilobytes, day: Day) {
   claim fails == (amount > lasting(old vouchers, day))

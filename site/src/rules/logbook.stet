@@ -49,8 +49,15 @@ pub fn Logbook.enter(edit self, entry: Entry, device_day: Day, accepted: Warning
       (@voyage, @sample_day) = (Voyage { port, port_day, rates }, none)
     }
     :start_over(fresh, seen) => {
-      // A yes to erasing the sample doesn't cover a voyage that another tab has begun since.
-      if seen.sample_day is not none and @sample_day is none { fail Refusal.already_started }
+      // His yes doesn't cover a voyage that another tab has begun or changed since he was asked.
+      if @sample_day is none and self != seen {
+        fail if seen.sample_day is none {
+          Refusal.changed_since_seen
+        } else {
+          Refusal.already_started
+        }
+      }
+
       self = fresh
     }
   }

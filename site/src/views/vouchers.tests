@@ -91,4 +91,11 @@ test "a form that was left open doesn't put back the data that another tab has s
   tab.type("Name", "Crew card")
   tab.click("Save voucher")
   expect balances(other) == ["162 MB", "250 MB", "300 MB"]
+  expect tab.is_visible("That has changed since you opened it. Open it again to see what’s new.")
+
+  tab.click("Cancel")
+  tab.click("Edit Crew allowance")
+  tab.type("Name", "Crew card")
+  tab.click("Save voucher")
+  expect other.is_visible("Crew card") and balances(other) == ["162 MB", "250 MB", "300 MB"]
 }
