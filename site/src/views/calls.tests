@@ -106,3 +106,19 @@ test "a call can't be counted for a day to come, which would pass over the soone
   tab.click("Count this call")
   expect balances(tab) == ["180 MB", "250 MB", "300 MB"]
 }
+
+test "a call that's overdue keeps its data from a later one that was entered first" {
+  tab = open_tab("/")
+  enter_call(tab, "Tatay", "2027-03-11", "60")
+  tab.click("Go ahead anyway")
+  for person in ["Liza", "Nanay"] {
+    tab.click("I called {person}")
+    tab.click("Count this call")
+  }
+
+  // Tatay's call needs all of the last voucher, so Bea's on the next day has nothing.
+  sail(tab, 11)
+  tab.click(css("#calls [aria-label='I called Bea']"))
+  tab.click("Count this call")
+  expect question(tab).contains("Your call with Tatay yesterday would lose 45 min.")
+}
