@@ -3,8 +3,9 @@
 import ./call { Call, Minutes }
 import ./message { Message, Version }
 import ./plan_spec {
-  a_payment_keeps_it_sound, could_pay, is_as_listed, is_in_order, is_paid_in_time, is_payment,
-  is_sound, needed_from, paid_from, paying_first_spoils_nothing, whole_steps_pay_their_needs,
+  a_payment_keeps_it_sound, calls_take_turns, could_pay, is_as_listed, is_in_order, is_paid_in_time,
+  is_payment, is_sound, needed_from, paid_from, paying_first_spoils_nothing,
+  whole_steps_pay_their_needs,
 }
 import ./units { Day, Weight }
 import ./voyage { Voyage }
@@ -37,6 +38,7 @@ pub fn Plan.new(voyage: Voyage, today: Day) -> Plan {
 
   claim is_sound(result.steps, voyage.vouchers, result.left_over.vouchers)
   claim is_in_order(result.steps)
+  claim calls_take_turns(result.steps)
 
   // It runs short just when no choice of vouchers would do.
   claim result.is_whole() == could_pay(voyage.vouchers, result.steps.map(step => step.need))
@@ -79,6 +81,7 @@ pub fn reservations(voyage: Voyage, today: Day) -> Plan {
 
   claim is_sound(result.steps, voyage.vouchers, result.left_over.vouchers)
   claim is_in_order(result.steps)
+  claim calls_take_turns(result.steps)
 
   needs = call_needs(voyage, today)
   plan = pay_in_order(Wallet(voyage.vouchers), needs)

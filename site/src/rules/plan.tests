@@ -65,3 +65,12 @@ test "the plan runs short only if no choice of vouchers would do" (sketch: Sketc
   expect Plan(voyage, today).steps.all(step => step.missing() == 0)
     == could_pay_for_all(voyage, today)
 }
+
+test "a night on which no voucher ends leaves each call what's reserved for it" (sketch: Sketch) {
+  (voyage, today) = (sketch.voyage(), sketch.today)
+  if voyage.vouchers.any(it => it.last_day == today) { return }
+  (evening, morning) = (reservations(voyage, today), reservations(voyage, today + 1))
+  for call in voyage.calls {
+    expect morning.missing_minutes(call.id) == evening.missing_minutes(call.id)
+  }
+}

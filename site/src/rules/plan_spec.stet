@@ -26,6 +26,19 @@ pub spec fn is_in_order(steps: [Step]) -> Bool {
   }
 }
 
+// Says that the calls are paid for in the order of the days for which they were promised, even once
+// those days have passed.
+pub spec fn calls_take_turns(steps: [Step]) -> Bool {
+  every later in 0..steps.size {
+    every earlier in 0..later {
+      if steps[earlier].need.purpose is :call(first)
+          and steps[later].need.purpose is :call(second) {
+        first.day <= second.day
+      }
+    }
+  }
+}
+
 pub spec fn needed_from(needs: [Need], date: Day) -> Int {
   needs.sum(need => if need.day >= date { need.pieces * need.piece_size } else { 0 })
 }

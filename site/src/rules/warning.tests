@@ -23,7 +23,7 @@ fn Model.new(voyage: Voyage, today: Day, has_downloads: Bool) -> Model {
       if not use(edit crumbs, message.size(version)) { model.stranded.push(message.id) }
     }
 
-    for call in voyage.calls {
+    for call in voyage.calls.sorted_by(it => it.day) {
       if call.is_made or max(call.day, today) != day { continue }
       for _ in 0..call.minutes {
         if not use(edit crumbs, voyage.rates.of(call.kind)) {
