@@ -128,8 +128,23 @@ fn download_need(message: Message, today: Day) -> Need? {
   }
 }
 
+// Orders the needs of one day. An overdue call was promised first, so it goes ahead of today's.
+fn Need.turn(self) -> Int {
+  match @purpose {
+    :download(_, _) => Int.min_value()
+    :call(call) => call.day
+  }
+}
+
 fn pay_in_order(wallet: Wallet, needs: [Need]) -> Plan {
   claim is_permutation(result.steps.map(step => step.need), needs) and is_in_order(result.steps)
+  claim every later in 0..result.steps.size {
+    every earlier in 0..later {
+      (first, second) = (result.steps[earlier].need, result.steps[later].need)
+      first.day < second.day or first.turn() <= second.turn()
+    }
+  }
+
   claim every step in result.steps { is_paid_in_time(step) }
   claim is_sound(result.steps, wallet.vouchers, result.left_over.vouchers)
   claim result.is_whole() == could_pay(wallet.vouchers, needs)
@@ -137,7 +152,7 @@ fn pay_in_order(wallet: Wallet, needs: [Need]) -> Plan {
     paid_from(result.steps, date) <= lasting(wallet.vouchers, date)
   }
 
-  in_order = needs.sorted_by(need => need.day)
+  in_order = needs.sorted_by(need => (need.day, need.turn()))
   var left_over = wallet, steps = List<Step>()
   for at, need in in_order {
     invariant steps.map(step => step.need) == in_order[..at]
