@@ -122,3 +122,19 @@ test "a call that's overdue keeps its data from a later one that was entered fir
   tab.click("Count this call")
   expect question(tab).contains("Your call with Tatay yesterday would lose 45 min.")
 }
+
+test "a call that's short already isn't moved off its data with no warning" {
+  tab = open_tab("/")
+  tab.click("Edit Slop chest card")
+  tab.type("Data left", "160")
+  tab.click("Save voucher")
+  tab.click("Go ahead anyway")
+  expect tab.texts(css("#calls .problem")) == ["Data for only 32 of 45 min"]
+
+  // The last voucher ends the day before.
+  tab.click("Edit call with Bea")
+  tab.type("Day", "2027-03-27")
+  tab.type("Minutes", "10")
+  tab.click("Save call")
+  expect question(tab).contains("Bea on Sat 27 Mar would lose 10 min. That leaves 0 of the 10 min")
+}
