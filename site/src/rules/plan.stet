@@ -211,6 +211,16 @@ pub fn Plan.missing_minutes(self, call_id: Int) -> Int {
   @steps.sum(step => if step.is_call(call_id) { step.missing() } else { 0 })
 }
 
+// The minutes of a promised call that there's data for.
+pub fn Plan.covered_minutes(self, call_id: Int) -> Int {
+  claim result
+    == @steps
+      .filter(step => step.need.purpose is :call(call) and call.id == call_id)
+      .sum(step => step.covered)
+
+  @steps.sum(step => if step.is_call(call_id) { step.covered } else { 0 })
+}
+
 // Says whether a message is scheduled for a day on which there's too little data for it.
 pub fn Plan.is_stranded(self, message_id: Int) -> Bool {
   @steps.any(step => step.is_download(message_id) and step.covered == 0)

@@ -18,9 +18,16 @@ pub fn Warning.names(self, call: Call) -> Bool { @cuts.any(cut => cut.call == ca
 // Says that a call is worse off, either in the data that's reserved for it or in the plan. Both
 // count, because a download that was planned earlier takes the reserved data only when it's made.
 pub spec fn is_worse_off(call: Call, before: Voyage, after: Voyage, today: Day) -> Bool {
-  reservations(after, today).missing_minutes(call.id)
-      > reservations(before, today).missing_minutes(call.id)
-    or Plan(after, today).missing_minutes(call.id) > Plan(before, today).missing_minutes(call.id)
+  gets_less(call, reservations(before, today), reservations(after, today))
+    or gets_less(call, Plan(before, today), Plan(after, today))
+}
+
+// Says that a call is short, and either misses more minutes than it did or has data for fewer.
+// Those only differ if its length has been changed.
+spec fn gets_less(call: Call, before: Plan, after: Plan) -> Bool {
+  missing = after.missing_minutes(call.id)
+  missing > before.missing_minutes(call.id)
+    or (missing > 0 and call.minutes - missing < before.covered_minutes(call.id))
 }
 
 pub fn Warning.new(before: Voyage, after: Voyage, today: Day) -> Warning {

@@ -8,7 +8,7 @@ import ./voyage { Rates, Route }
 // Every size in a sketch is a whole number of these.
 const crumb = 200
 
-data Model { missing: Map<Int, Int> = Map(), stranded: List<Int> = [] }
+data Model { missing: Map<Int, Int> = Map(), paid: Map<Int, Int> = Map(), stranded: List<Int> = [] }
 
 fn Model.new(voyage: Voyage, today: Day, has_downloads: Bool) -> Model {
   // Each crumb is the last day on which it can be used, and the soonest are at the end.
@@ -26,7 +26,9 @@ fn Model.new(voyage: Voyage, today: Day, has_downloads: Bool) -> Model {
     for call in voyage.calls.sorted_by(it => it.day) {
       if call.is_made or max(call.day, today) != day { continue }
       for _ in 0..call.minutes {
-        if not use(edit crumbs, voyage.rates.of(call.kind)) {
+        if use(edit crumbs, voyage.rates.of(call.kind)) {
+          model.paid.get_or_insert(call.id, 0) += 1
+        } else {
           model.missing.get_or_insert(call.id, 0) += 1
         }
       }
@@ -44,6 +46,15 @@ fn use(edit crumbs: List<Day>, size: Int) -> Bool {
 
 fn Model.short(self, call: Call) -> Int { @missing.get(call.id) else 0 }
 
+// The minutes that a call had data for, still wants and no longer gets. If it has been made longer,
+// the extra minutes count too.
+fn Model.lost(self, call: Call, before: Model) -> Int {
+  had = before.paid.get(call.id) else 0
+  has_extra_minutes = call.minutes > had + before.short(call)
+  if has_extra_minutes { return @short(call) - before.short(call) }
+  min(had, call.minutes) - (call.minutes - @short(call))
+}
+
 fn expect_modeled_warning(before: Voyage, after: Voyage, today: Day) {
   (old_plan, new_plan) = (Model(before, today, true), Model(after, today, true))
   (old_reserve, new_reserve) = (Model(before, today, false), Model(after, today, false))
@@ -51,11 +62,7 @@ fn expect_modeled_warning(before: Voyage, after: Voyage, today: Day) {
   var cuts = List<Cut>()
   for call in after.calls {
     expect plan.missing_minutes(call.id) == new_plan.short(call)
-    lost = max(
-      new_plan.short(call) - old_plan.short(call),
-      new_reserve.short(call) - old_reserve.short(call),
-    )
-
+    lost = max(new_plan.lost(call, old_plan), new_reserve.lost(call, old_reserve))
     if lost > 0 {
       cuts.push(Cut { call, lost, left: call.minutes - new_plan.short(call) })
     }
