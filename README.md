@@ -28,11 +28,11 @@ The claims are in site/src/rules/, except for those on what the page saves and a
 app.stet, ship.stet and words.stet. They say nothing about code that panics.
 
 **Data reserved for a promised call is never spent without a warning naming that call.**
-- It's proved that a change is refused if it leaves a call short of more minutes than before, unless
-  a warning that names that call has been accepted. That goes for Undo too, and for edits to
-  vouchers, calls and rates. It's proved that calls get their minutes in order of the days for which
-  they were promised, overdue or not, and that one is only short if the data then on hand wouldn't
-  pay for another minute.
+- It's proved that a change is refused if it leaves a call short, with more minutes missing or fewer
+  paid for than before, unless a warning that names that call has been accepted. That goes for Undo
+  too, and for edits to vouchers, calls and rates.
+- It's proved that calls get their minutes in order of the days for which they were promised, overdue
+  or not, and that one is only short if the data then on hand wouldn't pay for another minute.
 - It's proved that if the vouchers held enough for every call on its date, and no cut is accepted,
   then they still do after the change. This doesn't rely on the planner.
 - It's proved that a call stays as it was, unless he edits, removes or counts that very call, uses

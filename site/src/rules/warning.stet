@@ -55,5 +55,7 @@ pub fn Warning.new(before: Voyage, after: Voyage, today: Day) -> Warning {
 }
 
 fn minutes_lost(call: Call, before: Plan, after: Plan) -> Int {
-  after.missing_minutes(call.id) - before.missing_minutes(call.id)
+  // If the call has been shortened, the minutes that he gave up don't count as missing before.
+  beyond_its_data = max(0, call.minutes - before.covered_minutes(call.id))
+  after.missing_minutes(call.id) - min(before.missing_minutes(call.id), beyond_its_data)
 }
