@@ -1,3 +1,4 @@
+import ./call { Call }
 import ./change { CallMade, Change, Decision, apply }
 import ./fixtures { Sketch, promised_from, video, video_call, voucher, voyage_of }
 import ./voyage { Rates, Route }
@@ -87,4 +88,13 @@ test "downloads that pass with no warning never break a promise" (sketch: Sketch
     book.record(next, sketch.today, Warning {}) catch _ { continue }
     expect could_keep_every_promise(book.voyage, sketch.today)
   }
+}
+
+test "a warning doesn't say that a call loses all its minutes and keeps them too" {
+  // The scheduled download costs the video call a minute, whose change would pay for the voice
+  // call.
+  calls = [video_call(1, 2, 1), Call { ..video_call(2, 2, 2), kind: :voice }]
+  messages = [video(1, 2, status: :scheduled(:full, 1)), video(2, 1)]
+  book = Logbook(voyage_of([voucher(1, 11, 12)], calls, messages))
+  expect book.cuts(:download(2, :full)) == ["person 2 loses 2, keeps 0"]
 }
