@@ -37,6 +37,14 @@ pub fn Warning.new(before: Voyage, after: Voyage, today: Day) -> Warning {
 
   claim every cut in result.cuts { is_worse_off(cut.call, before, after, today) }
 
+  // He's never told that a call keeps a minute that it loses, or that there may be no data for.
+  claim every cut in result.cuts {
+    gone = cut.call.minutes - cut.left
+    0 < cut.lost <= gone
+      and Plan(after, today).missing_minutes(cut.call.id) <= gone
+      and reservations(after, today).missing_minutes(cut.call.id) <= gone
+  }
+
   (old_plan, new_plan) = (Plan(before, today), Plan(after, today))
   (old_reserve, new_reserve) = (reservations(before, today), reservations(after, today))
   cuts = after.promised_calls()

@@ -64,7 +64,11 @@ fn expect_modeled_warning(before: Voyage, after: Voyage, today: Day) {
     expect plan.missing_minutes(call.id) == new_plan.short(call)
     lost = max(new_plan.lost(call, old_plan), new_reserve.lost(call, old_reserve))
     if lost > 0 {
-      cuts.push(Cut { call, lost, left: call.minutes - new_plan.short(call) })
+      cuts.push(Cut {
+        call,
+        lost,
+        left: min(new_plan.paid.get(call.id) else 0, new_reserve.paid.get(call.id) else 0),
+      })
     }
   }
 
