@@ -39,8 +39,9 @@ app.stet, ship.stet and words.stet. They say nothing about code that panics.
   Undo, or replaces the whole voyage.
 - It's proved that the page only accepts a warning after a yes in its dialog, whose text has the
   person and the minutes lost for each of the warning's calls. The title has the browser's list of
-  those people. How a day is worded, the figures for minutes lost and left, and the warning about a
-  download that's crowded out are only tested. The last two are compared with a slow model.
+  those people. It's proved that the minutes said to be left all have data, and that none of them is
+  also counted as lost. How a day is worded, the exact figures, and the warning about a download
+  that's crowded out are only tested. The last two are compared with a slow model.
 - Time passing can make a call short with no change to warn of. A notice then names the call for as
   long as that lasts, which is only tested.
 

@@ -203,6 +203,7 @@ pub fn Plan.is_whole(self) -> Bool { @steps.all(step => step.missing() == 0) }
 
 // The minutes of a promised call that there's no data for.
 pub fn Plan.missing_minutes(self, call_id: Int) -> Int {
+  claim result >= 0
   claim result
     == @steps
       .filter(step => step.need.purpose is :call(call) and call.id == call_id)

@@ -54,7 +54,8 @@ pub fn Warning.new(before: Voyage, after: Voyage, today: Day) -> Warning {
         minutes_lost(call, old_plan, new_plan),
         minutes_lost(call, old_reserve, new_reserve),
       ),
-      left: call.minutes - new_plan.missing_minutes(call.id),
+      left: call.minutes
+        - max(new_plan.missing_minutes(call.id), new_reserve.missing_minutes(call.id)),
     })
     .filter(cut => cut.lost > 0)
 
