@@ -1,5 +1,5 @@
 import test_tabs { css, open_tab }
-import ../helpers { choice_text, choose, enter_message, question, status_of }
+import ../helpers { choice_text, choose, enter_call, enter_message, question, status_of }
 
 with test_tabs
 
@@ -91,4 +91,19 @@ test "a warning names every call that would lose minutes, and each download that
   tab.click("Go back")
   expect choice_text(tab, "Wedding", "full")[2]
     == "Takes 17 min from Liza, 31 min from Nanay, and 45 min from Bea"
+}
+
+test "someone with two calls that would be cut is named once, and each call has its line" {
+  tab = open_tab("/")
+  enter_call(tab, "Bea", "2027-03-13", "10")
+  expect choice_text(tab, "Recognition Day", "full")[2] == "Takes 23 min from Bea"
+  choose(tab, "Recognition Day", "full")
+  expect question(tab)
+    == [
+      "Cut your calls with Bea short?",
+      "Your call with Bea on Fri 12 Mar would lose 13 min.",
+      "That leaves 32 of the 45 min that you promised.",
+      "Your call with Bea on Sat 13 Mar would lose 10 min.",
+      "That leaves 0 of the 10 min that you promised.",
+    ].join(" ")
 }
