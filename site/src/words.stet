@@ -66,10 +66,15 @@ pub fn calls_with(people: [Text]) -> Text {
   "your {if people.size == 1 { "call" } else { "calls" }} with {locale.list(people)}"
 }
 
+spec fn has_each_once(names: [Text], people: [Text]) -> Bool {
+  (every person in people { names.has(person) })
+    and every at, name in names { people.has(name) and not names[..at].has(name) }
+}
+
 pub fn warning_title(warning: Warning) -> Text {
   // It's the browser that joins the names into a list.
   claim warning.cuts.is_empty() or any locale.list(names, _) returned listed {
-    result.contains(listed) and names == warning.cuts.map(cut => cut.call.person)
+    result.contains(listed) and has_each_once(names, warning.cuts.map(cut => cut.call.person))
   }
 
   if warning.cuts.is_empty() { return "Leave a planned download without data?" }
