@@ -62,8 +62,9 @@ pub fn deadline(day: Day, today: Day) -> Text {
   }
 }
 
+// `people` has a name for each call, so one may come twice.
 pub fn calls_with(people: [Text]) -> Text {
-  "your {if people.size == 1 { "call" } else { "calls" }} with {locale.list(people)}"
+  "your {if people.size == 1 { "call" } else { "calls" }} with {locale.list(Set.of(people).keys())}"
 }
 
 spec fn has_each_once(names: [Text], people: [Text]) -> Bool {
@@ -104,5 +105,7 @@ pub fn cost(warning: Warning) -> Text {
     return "Crowds out {locale.list(warning.stranded.map(it => "“{it.title}”"))}"
   }
 
-  "Takes {locale.list(warning.cuts.map(cut => "{cut.lost} min from {cut.call.person}"))}"
+  var losses = Map<Text, Int>()
+  for cut in warning.cuts { losses.get_or_insert(cut.call.person, 0) += cut.lost }
+  "Takes {locale.list(losses.map((person, lost) => "{lost} min from {person}"))}"
 }
