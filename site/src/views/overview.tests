@@ -1,5 +1,5 @@
-import test_tabs { BrowserTab, css, open_tab }
-import ../helpers { choose }
+import test_tabs { BrowserTab, css, open_tab, role, wait }
+import ../helpers { choose, sail }
 
 with test_tabs
 
@@ -44,4 +44,26 @@ test "the chart is drawn to scale" {
   expect (height(tab, "{column(1)} .fill-calls") / full - 345.0 / 750.0).abs() < 0.01
   expect (height(tab, "{column(1)} .fill-expiring") / full - 282.6 / 750.0).abs() < 0.01
   expect (height(tab, "{column(10)} .water") / full - 300.0 / 750.0).abs() < 0.01
+}
+
+fn tip_after(tab: BrowserTab, key: Str) -> List<Text> {
+  tab.press(key)
+  wait(1s)
+  tab.texts(role(:tooltip))
+}
+
+test "each day's figures can be read with the keyboard, and the chart is one stop for Tab" {
+  tab = open_tab("/")
+  tab.focus("Voyage settings")
+  expect tip_after(tab, "tab") == ["Mon 1 Mar: 750 MB, with 345 MB for calls."]
+  expect tip_after(tab, "right") == ["Tue 2 Mar: 747.6 MB, with 345 MB for calls."]
+  expect tip_after(tab, "end") == ["Mon 15 Mar: 75 MB, with 0 MB for calls."]
+  expect tip_after(tab, "left") == ["Sun 14 Mar: 75 MB, with 0 MB for calls."]
+  tab.press("tab")
+  expect tab.is_focused("Sail on a day")
+
+  // The chart is now too short to have the column that he left.
+  sail(tab, 3)
+  tab.focus("Voyage settings")
+  expect tip_after(tab, "tab") == ["Mon 15 Mar: 75 MB, with 0 MB for calls."]
 }
