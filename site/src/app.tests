@@ -15,3 +15,10 @@ test "the page fits a small phone, even with long names and large sizes" {
   expect tab.count(css(".notice.expiry")) == 1
   expect not tab.overflows_horizontally(css("html"))
 }
+
+test "whatever has a tooltip can take the focus" {
+  tab = open_tab("/")
+  expect tab.count(css("[data-tip]")) > 0
+  expect tab.count(css(":is([data-tip], [title]):not(button, a[href], input, select, [tabindex])"))
+    == 0
+}
