@@ -1,6 +1,7 @@
 // A chart of the data on hand each morning, which falls like a tide as it's used or expires.
 import icons { Icon }
 import time
+import widgets/list_keys
 import ../rules/budget { Split, split_on }
 import ../rules/units { Day }
 import ../ship
@@ -15,22 +16,34 @@ pub view Waterline() {
   live days_ahead = (ship.voyage.port_day - ship.today).clamp(min_days_ahead, max_days_ahead)
   live tallest = split_on(ship.today, ship.plan, ship.unused).total()
 
+  // Tab stops at just one column, and the arrow keys go from there to the others.
+  var last_focused: Size = 0
+  live tab_stop = min(@last_focused, @days_ahead)
+
+  fn follow_key(key: Str) -> Bool {
+    move = list_keys.move_for(key, :row) else return false
+    at = list_keys.item_after(move, @tab_stop, @days_ahead + 1, :stop, _ => true) else return false
+    Window.focus("waterline-{at}")
+    true
+  }
+
   <figure class="waterline">
     <figcaption>"Data on hand each morning"</figcaption>
-    <ol>
+    <ol on.keydown={if follow_key(event.key) { event.prevent_default() }}>
       for day in ship.today..=ship.today + @days_ahead {
-        <Column day={day} split={split_on(day, ship.plan, ship.unused)} tallest={@tallest}/>
+        at = day - ship.today
+        <Column day={day} split={split_on(day, ship.plan, ship.unused)} tallest={@tallest} id="waterline-{at}" tabindex={if at == @tab_stop { 0 } else { -1 }} on.focus={@last_focused = at}/>
       }
     </ol>
   </figure>
 }
 
-view Column(day: Day, split: Split, tallest: Int) {
+view Column(day: Day, split: Split, tallest: Int, ...li) {
   live calls = ship.voyage.promised_calls().filter(call => max(call.day, ship.today) == day)
   live description = describe(day, split, @calls.map(call => call.person))
   live percent = if tallest == 0 { 0 } else { split.total() * 100 / tallest }
 
-  <li class.today={day == ship.today} data-tip={@description} aria-label={@description}>
+  <li class.today={day == ship.today} data-tip={@description} aria-label={@description} ...>
     <div class="tank">
       <span class="float">
         if day == ship.today {
