@@ -10,6 +10,11 @@ test "what isn't clearly a size is refused" {
   expect read_weight(typed) == none and read_balance(typed) == none
 }
 
+test "a decimal comma isn't read as a thousands comma" {
+  typed = each("0,500 GB", ",500", "00,250", "1234,567 kB")
+  expect read_weight(typed) == none and read_balance(typed) == none
+}
+
 test "no text makes it panic" (typed: Text) { _ = read_weight(typed) }
 
 test "a size reads back as the page writes it" (size: Balance) {
