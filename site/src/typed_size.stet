@@ -24,8 +24,10 @@ fn read_bytes(typed: Str) -> Int? {
   thousandths * kilobytes
 }
 
-// "1,5" may mean one and a half, so it mustn't be read as fifteen.
+// "1,5" and "0,500" may have a decimal comma, so they mustn't be read as 15 and 500.
 fn has_only_thousands_commas(number: Str) -> Bool {
+  if not number.has(',') { return true }
   (whole, fraction) = number.cut('.')
-  whole.split(',').list()[1..].all(group => group.size == 3) and not (fraction else "").has(',')
+  value = whole.replace(",", "").to_int() else return false
+  whole == value.with_commas() and not (fraction else "").has(',')
 }
