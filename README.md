@@ -85,8 +85,8 @@ app.stet, ship.stet and words.stet. They say nothing about code that panics.
 
 It's proved that a price in seconds is the size divided by the rate, rounded up. The proofs begin at
 the change that a form or a button asks for, so that it asks for the right one is only tested. So are
-everything that's drawn, the choice of days, a full device and two tabs at once. Opening with no
-connection was tried by hand, and has no test.
+everything that's drawn, the choice of days, a full device, two tabs at once and opening with no
+connection.
 
 ## Where the brief was silent
 

@@ -206,3 +206,13 @@ test "a call that's counted on a page that still shows yesterday is dated today"
   expect tab.is_visible("Ended yesterday, with 100 MB unused")
   expect balances(tab) == ["40 MB"]
 }
+
+test "once the page has loaded, it opens and keeps count with no connection" {
+  tab = open_tab("/")
+  enter_voucher(tab, "Gift", "10", "2027-03-02")
+  tab.set_network(:offline)
+  tab.reload()
+  download(tab, "Sunday lunch")
+  tab.reload()
+  expect balances(tab) == ["3 MB", "200 MB", "250 MB", "300 MB"]
+}
