@@ -32,7 +32,14 @@ pub view Waterline() {
     <ol on.keydown={if follow_key(event.key) { event.prevent_default() }}>
       for day in ship.today..=ship.today + @days_ahead {
         at = day - ship.today
-        <Column day={day} split={split_on(day, ship.plan, ship.unused)} tallest={@tallest} id="waterline-{at}" tabindex={if at == @tab_stop { 0 } else { -1 }} on.focus={@last_focused = at}/>
+        <Column
+          day={day}
+          split={split_on(day, ship.plan, ship.unused)}
+          tallest={@tallest}
+          id="waterline-{at}"
+          tabindex={if at == @tab_stop { 0 } else { -1 }}
+          on.focus={@last_focused = at}
+        />
       }
     </ol>
   </figure>
