@@ -20,19 +20,34 @@ fn open_form(tab: BrowserTab, form: Form) {
   }
 }
 
+fn edit_in(tab: BrowserTab, form: Form, value: Str) {
+  open_form(tab, form)
+  tab.type(form.field, value)
+  tab.click(form.button)
+}
+
 test "a form that was left open is saved just if its own record hasn't changed since" {
+  set_time_limit(2m)
   (form, other_form) = (each(Form.all), each(Form.all))
   (tab, other) = (open_tab("/"), open_tab("/"))
   open_form(tab, form)
-  open_form(other, other_form)
-  other.type(other_form.field, "4")
-  other.click(other_form.button)
+  edit_in(other, other_form, "4")
   saved = tab.stored(:unsent, "logbook")
   tab.type(form.field, "3")
   tab.click(form.button)
   is_stale = form == other_form
   expect (tab.stored(:unsent, "logbook") == saved) == is_stale
   expect tab.is_visible(form.button) == is_stale
+}
+
+test "a form that was left open doesn't remove a record that has changed since" {
+  form = each(Form.voucher, Form.call)
+  (tab, other) = (open_tab("/"), open_tab("/"))
+  open_form(tab, form)
+  edit_in(other, form, "4")
+  saved = tab.stored(:unsent, "logbook")
+  tab.click("Remove")
+  expect tab.stored(:unsent, "logbook") == saved and question(tab) == ""
 }
 
 test "a form that was left open on the sample puts nothing into his own voyage" {
