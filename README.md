@@ -12,6 +12,24 @@ browser, and a release opens without a connection once it has loaded.
     stet prove          # proves the claims
     stet release        # writes the site to site/dist
 
+## Open questions for the owner
+
+The brief doesn't settle these. Each can cost him data or a call, and no claim rules it out.
+
+1. **Should a missed call keep its place?** It moves to today and stays first in line. Once its own
+   voucher has ended, it takes a later call's data. A standing notice names that call, but there's no
+   question, either then or when the missed call is counted. It could go last in line instead.
+2. **How far back may a call be dated?** Any past day is taken, so that he can count a call late. A
+   slip in the month or the year charges a voucher that has ended, and leaves the page with more data
+   than he has. It could ask before it charges such a voucher.
+3. **Should a guessed size count as a real one?** If he leaves the smaller version blank, the guess is
+   shown and charged with nothing to mark it. A larger file takes data that the page still counts on.
+   It could mark the guess, or ask for the real size at **Download now**.
+4. **Should Undo give back data that was spent long ago?** It does for as long as the tab stays open,
+   without saying which change it took back, and there's no Redo. It could name the change first.
+5. **Whose midnight ends a voucher?** It's the device's, which may be hours after the provider's, and
+   setting the ship's clock back over midnight revives a voucher. Each could have a time zone.
+
 ## Using it
 
 The first visit shows a sample voyage, which you can sail a day at a time. Press **Start my own**,
@@ -98,6 +116,7 @@ connection.
 - Downloads are spread out so that most days bring something, but never so late that more expires.
 - He may cut a call, after the warning. He's warned again when the download takes the reserved data.
 - A call or a download whose day has passed moves to today, and a call keeps its reservation.
+- A form isn't saved if its record has changed in another tab. He has to open it again.
 - Messages that come back are offered, and not scheduled for him. They show in the plan at once, and
   at the top of the page from two days before the expiry. A voucher that outlasts the voyage only
   counts as expiring from then.
