@@ -12,24 +12,6 @@ browser, and a release opens without a connection once it has loaded.
     stet prove          # proves the claims
     stet release        # writes the site to site/dist
 
-## Open questions for the owner
-
-The brief doesn't settle these. Each can cost him data or a call, and no claim rules it out.
-
-1. **Should a missed call keep its place?** It moves to today and stays first in line. Once its own
-   voucher has ended, it takes a later call's data. A standing notice names that call, but there's no
-   question, either then or when the missed call is counted. It could go last in line instead.
-2. **How far back may a call be dated?** Any past day is taken, so that he can count a call late. A
-   slip in the month or the year charges a voucher that has ended, and leaves the page with more data
-   than he has. It could ask before it charges such a voucher.
-3. **Should a guessed size count as a real one?** If he leaves the smaller version blank, the guess is
-   shown and charged with nothing to mark it. A larger file takes data that the page still counts on.
-   It could mark the guess, or ask for the real size at **Download now**.
-4. **Should Undo give back data that was spent long ago?** It does for as long as the tab stays open,
-   without saying which change it took back, and there's no Redo. It could name the change first.
-5. **Whose midnight ends a voucher?** It's the device's, which may be hours after the provider's, and
-   setting the ship's clock back over midnight revives a voucher. Each could have a time zone.
-
 ## Using it
 
 The first visit shows a sample voyage, which you can sail a day at a time. Press **Start my own**,
@@ -39,6 +21,26 @@ then open it in your chat app. After a call, press **I called**.
 
 The page only keeps count. It can't fetch a message or read your real balance, so correct a voucher
 when your provider shows something else.
+
+## What the page asks first
+
+These are the owner's answers to what the brief left open. Going back from a question changes
+nothing, and a call or a download on free Wi-Fi raises none of them.
+
+1. **A missed call,** which is one that's still owed after its day, keeps its place in line, but is
+   priced against the voyage with that call removed. Its row in the plan says what it takes from other
+   calls. Counting it for a later day than was promised, or for more minutes, gives the usual warning
+   for each call that would then have fewer minutes than with it removed.
+2. **A call can be counted for any past day.** If a voucher that has ended would pay for any of it,
+   he's asked first, with that voucher's name and the day with its year.
+3. **A smaller size is a guess** when it equals the page's own guess, whoever entered it. Its choice
+   and its row in the plan say "about". **Download now** asks for the real size, which can't be above
+   the full size. That's the one that's warned about, charged and kept, and one Undo takes it all back.
+4. **Undo** asks before it takes back a download or a call that a voucher paid for, naming the message
+   or the person, and the amount. There's no Redo.
+5. **A voucher ends at the device's midnight.** The page has no time zones, so it may count on a voucher
+   for some hours after the provider has ended it, and setting the clock back over midnight revives
+   one. The voucher's form says to enter the day before if the provider's day ends earlier.
 
 ## The rules, and what's proved
 
@@ -110,6 +112,8 @@ connection.
 
 - A price is in minutes of video calling, or of voice if he prefers. Under it is what the choice
   really takes from the promised calls, which is nothing while there's spare data.
+- A version that he hasn't chosen says "Not enough data" only if today's vouchers hold less than its
+  size. If only other downloads block it, it's unavailable too, but says that it fits if they wait.
 - A minute of video uses 5 MB and one of voice 0.5 MB, until he sets his own rates. A gigabyte is
   1,000 MB. Sizes are rounded up to a tenth of a megabyte, and balances down.
 - A voucher works through the whole of its last day. Calls get whole minutes, earliest call first.
