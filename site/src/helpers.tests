@@ -1,6 +1,6 @@
 // Page tests start on Monday 1 March, with the sample voyage. It has 750 MB, of which the calls
 // need 345 and the scheduled downloads 47.4, so 357.6 is spare.
-import test_tabs { BrowserTab, css, in_row }
+import test_tabs { BrowserTab, css, in_row, open_tab }
 
 // `choice` is "full", "smaller" or "wait".
 pub fn choose(tab: BrowserTab, title: Str, choice: Str) {
@@ -70,4 +70,19 @@ pub fn set_sail(tab: BrowserTab, port: Str, day: Str) {
 
 pub fn sail(tab: BrowserTab, days: Int) {
   for _ in 0..days { tab.click("Sail on a day") }
+}
+
+// A voyage of his own, with port on 15 March. Each voucher has a name, a size and a last day.
+pub fn at_sea(vouchers: [(Str, Str, Str)]) -> BrowserTab {
+  tab = open_tab("/")
+  set_sail(tab, "Durban", "2027-03-15")
+  for (name, size, last_day) in vouchers { enter_voucher(tab, name, size, last_day) }
+  tab
+}
+
+pub fn add_video(tab: BrowserTab, title: Str, size: Str, smaller: Str = "") {
+  tab.click("Add message")
+  tab.type("Kind", "Video")
+  tab.type("Smaller version", smaller)
+  enter_message(tab, title, size)
 }

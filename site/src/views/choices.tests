@@ -1,5 +1,7 @@
 import test_tabs { css, open_tab }
-import ../helpers { choice_text, choose, enter_call, enter_message, question, status_of }
+import ../helpers {
+  add_video, at_sea, choice_text, choose, enter_call, enter_message, question, status_of,
+}
 
 with test_tabs
 
@@ -106,4 +108,28 @@ test "someone with two calls that would be cut is named once, and each call has 
       "Your call with Bea on Sat 13 Mar would lose 10 min.",
       "That leaves 0 of the 10 min that you promised.",
     ].join(" ")
+}
+
+test "a version that only today's other downloads block doesn't say that there's too little data" {
+  (size, note) = each(
+    ("60", "Fits if today’s other downloads wait"),
+    ("100", "Fits if today’s other downloads wait"),
+    ("101", "Not enough data"),
+  )
+
+  tab = at_sea([("B", "100", "2027-03-20")])
+  add_video(tab, "Roof", "80")
+  choose(tab, "Roof", "full")
+  add_video(tab, "Play", size)
+  expect status_of(tab, "Roof") == "Scheduled today"
+  expect choice_text(tab, "Play", "full")[2] == note
+  expect tab.is_disabled(css("[aria-label='What to do with Play'] .full"))
+}
+
+test "a version that's listed ahead of today's other download crowds that out" {
+  tab = at_sea([("B", "100", "2027-03-20")])
+  add_video(tab, "Play", "60")
+  add_video(tab, "Roof", "80")
+  choose(tab, "Roof", "full")
+  expect choice_text(tab, "Play", "full")[2] == "Crowds out “Roof”"
 }
