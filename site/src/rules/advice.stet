@@ -4,6 +4,7 @@ import ./message { Message, Version }
 import ./plan { Plan }
 import ./units { Balance, Day, Weight }
 import ./voyage { Voyage }
+import ./wallet { lasting }
 import ./warning { Warning }
 
 pub type Outcome = fits | costs(Warning) | too_big
@@ -18,6 +19,12 @@ pub fn price_in_seconds(size: Balance, per_minute: Weight) -> Int {
 // What would come of taking this version of a message, compared with leaving it to wait. Unless it
 // has a day already it's tried today, since no later day can have more data.
 pub fn outcome_of(voyage: Voyage, message: Message, version: Version, today: Day) -> Outcome {
+  // He's never told that there's too little data for a choice that today's vouchers could pay for.
+  spec is_chosen = message.status is :scheduled(picked, _) and picked == version
+  claim if result == :too_big and not is_chosen {
+    lasting(voyage.vouchers, today) < message.size(version)
+  }
+
   day = if message.status is :scheduled(chosen, booked) and chosen == version {
     booked
   } else {

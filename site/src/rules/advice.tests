@@ -1,3 +1,4 @@
+import ./change { Refusal, apply }
 import ./fixtures { Sketch, video, video_call, voucher, voyage_of }
 import ./plan { reservations }
 
@@ -16,6 +17,20 @@ test "a choice fits, costs a call, or is too big, counting what's scheduled alre
   expect outcome_of(voyage, voyage.messages[1], :smaller, 0) == :fits
   expect outcome_of(voyage, voyage.messages[2], :full, 0) == :too_big
   expect outcome_of(voyage, voyage.messages[0], :full, 0) == :fits
+}
+
+test "a choice is too big just if it couldn't be downloaded right now" (sketch: Sketch) {
+  (voyage, today) = (sketch.voyage(), sketch.today)
+  for message in voyage.messages.filter(it => it.is_queued()) {
+    for version in Version.all {
+      if message.status is :scheduled(chosen, _) and chosen == version { continue }
+      if outcome_of(voyage, message, version, today) == :too_big {
+        expect apply(voyage, :download(message.id, version), today) fails Refusal.not_enough_data
+      } else {
+        expect apply(voyage, :download(message.id, version), today) succeeds
+      }
+    }
+  }
 }
 
 fn days_booked(voyage: Voyage) -> List<Day> {
