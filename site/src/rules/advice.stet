@@ -4,10 +4,11 @@ import ./message { Message, Version }
 import ./plan { Plan }
 import ./units { Balance, Day, Weight }
 import ./voyage { Voyage }
-import ./wallet { lasting }
+import ./wallet { Wallet, lasting }
 import ./warning { Warning }
 
-pub type Outcome = fits | costs(Warning) | too_big
+// A choice is `blocked` if it would fit, but today's other downloads take the data first.
+pub type Outcome = fits | costs(Warning) | blocked | too_big
 
 // The price of some data, in seconds of calling. It's rounded up, so it's never understated.
 pub fn price_in_seconds(size: Balance, per_minute: Weight) -> Int {
@@ -20,20 +21,22 @@ pub fn price_in_seconds(size: Balance, per_minute: Weight) -> Int {
 // has a day already it's tried today, since no later day can have more data.
 pub fn outcome_of(voyage: Voyage, message: Message, version: Version, today: Day) -> Outcome {
   // He's never told that there's too little data for a choice that today's vouchers could pay for.
-  spec is_chosen = message.status is :scheduled(picked, _) and picked == version
-  claim if result == :too_big and not is_chosen {
-    lasting(voyage.vouchers, today) < message.size(version)
+  spec is_held = message.size(version) <= lasting(voyage.vouchers, today)
+  claim if result == :too_big and is_held {
+    message.status is :scheduled(chosen, _) and chosen == version
   }
 
-  day = if message.status is :scheduled(chosen, booked) and chosen == version {
-    booked
-  } else {
-    today
-  }
+  claim if result == :blocked { is_held }
 
+  is_chosen = message.is_scheduled_as(version)
+  day = if is_chosen and message.status is :scheduled(_, booked) { booked } else { today }
   taken = with_choice(voyage, message.id, :schedule(version, day))
   warning = Warning(with_choice(voyage, message.id, :wait), taken, today)
-  if warning.stranded.any(it => it.id == message.id) { return :too_big }
+  if warning.stranded.any(it => it.id == message.id) {
+    fits_alone = message.size(version) <= Wallet(voyage.vouchers).usable_on(today)
+    return if fits_alone and not is_chosen { :blocked } else { :too_big }
+  }
+
   if warning.is_empty() { :fits } else { :costs(warning) }
 }
 

@@ -23,12 +23,27 @@ test "a choice is too big just if it couldn't be downloaded right now" (sketch: 
   (voyage, today) = (sketch.voyage(), sketch.today)
   for message in voyage.messages.filter(it => it.is_queued()) {
     for version in Version.all {
-      if message.status is :scheduled(chosen, _) and chosen == version { continue }
+      if message.is_scheduled_as(version) { continue }
       if outcome_of(voyage, message, version, today) == :too_big {
         expect apply(voyage, :download(message.id, version), today) fails Refusal.not_enough_data
       } else {
         expect apply(voyage, :download(message.id, version), today) succeeds
       }
+    }
+  }
+}
+
+test "a choice that's blocked is on offer once today's other downloads wait" (sketch: Sketch) {
+  (voyage, today) = (sketch.voyage(), sketch.today)
+  waits = voyage.messages
+    .filter(it => it.status is :scheduled(_, day) and day <= today)
+    .map(it => Decision { message_id: it.id, choice: :wait })
+
+  cleared = with_decisions(voyage, waits)
+  for at, message in voyage.messages {
+    for version in Version.all {
+      if outcome_of(voyage, message, version, today) != :blocked { continue }
+      expect outcome_of(cleared, cleared.messages[at], version, today) is :fits | :costs(_)
     }
   }
 }

@@ -42,6 +42,10 @@ pub fn Message.size(self, version: Version) -> Weight {
 // Says whether the message is still to be downloaded.
 pub fn Message.is_queued(self) -> Bool { @status is :waiting | :scheduled(_, _) }
 
+pub fn Message.is_scheduled_as(self, version: Version) -> Bool {
+  @status is :scheduled(chosen, _) and chosen == version
+}
+
 // The lists that the page shows.
 pub type Shelf = queue | downloaded | skipped
 

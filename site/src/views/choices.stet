@@ -23,7 +23,7 @@ pub view Choices(message: Message) {
 }
 
 view VersionChoice(message: Message, version: Version) {
-  live is_chosen = message.status is :scheduled(chosen, _) and chosen == version
+  live is_chosen = message.is_scheduled_as(version)
   live outcome = outcome_of(ship.voyage, message, version, ship.today)
   live seconds = price_in_seconds(message.size(version), ship.voyage.price_rate())
 
@@ -31,7 +31,7 @@ view VersionChoice(message: Message, version: Version) {
     class="choice plain {version.name}"
     class.harmful={@outcome is :costs(_)}
     aria-pressed={@is_chosen}
-    disabled={@outcome == :too_big and not @is_chosen}
+    disabled={(@outcome is :blocked | :too_big) and not @is_chosen}
     on.click={
       if not @is_chosen {
         await ship.make(:decide(book(ship.voyage, [(message.id, version)], ship.today)))
@@ -49,6 +49,9 @@ view VersionChoice(message: Message, version: Version) {
 view OutcomeNote(outcome: Outcome) {
   match outcome {
     :fits => <span class="outcome safe"><Icon name={icons.check}/>"From spare data"</span>
+    :blocked => <span class="outcome">
+      <Icon name={icons.ban}/>"Fits if today’s other downloads wait"
+    </span>
     :too_big => <span class="outcome"><Icon name={icons.ban}/>"Not enough data"</span>
     :costs(warning) => <span class="outcome">
       <Icon name={icons.triangle_alert}/>{words.cost(warning)}
