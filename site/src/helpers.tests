@@ -86,3 +86,10 @@ pub fn add_video(tab: BrowserTab, title: Str, size: Str, smaller: Str = "") {
   tab.type("Smaller version", smaller)
   enter_message(tab, title, size)
 }
+
+// The line under each voucher's name, whether it has ended or not.
+pub fn voucher_lines(tab: BrowserTab) -> List<Text> { tab.texts(css("#vouchers b + small")) }
+
+pub fn open_count_form(tab: BrowserTab, person: Str) {
+  tab.click(css("#calls [aria-label='I called {person}']"))
+}
