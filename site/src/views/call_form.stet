@@ -74,8 +74,15 @@ pub view CallMadeForm(call: Call, on.close) {
   var date: time.Date? = to_date(ship.today)
   var is_on_wifi = false
 
-  fn save() {
-    (some(day), some(length)) = (@date, @minutes) else return
+  fn count() -> Bool {
+    // The call is counted just as he filled it in, whatever was promised.
+    spec given = (old @minutes, (old @date).map(it => it.day_number()), old @is_on_wifi)
+    claim not result or any ship.make(change) returned true {
+      change is :make_call(counted)
+        and (some(counted.minutes), some(counted.day), counted.is_on_wifi) == given
+    }
+
+    (some(day), some(length)) = (@date, @minutes) else return false
     made = CallMade {
       call_id: call.id,
       minutes: length,
@@ -83,11 +90,11 @@ pub view CallMadeForm(call: Call, on.close) {
       is_on_wifi: @is_on_wifi,
     }
 
-    if await ship.make(:make_call(made)) { await on.close() }
+    await ship.make(:make_call(made))
   }
 
   <FormDialog title="Your call with {call.person}" on.close={on.close()}>
-    <form on.submit={await save()}>
+    <form on.submit={if await count() { await on.close() }}>
       <div class="pair">
         <label>
           "Minutes you talked" <input required inputmode="numeric" value={edit @minutes}/>
