@@ -1,4 +1,5 @@
 // Prices each choice, and proposes days. Whatever is proposed still has to pass the logbook's gate.
+import ./call { Call }
 import ./change { Choice, Decision, with_decisions }
 import ./message { Message, Version }
 import ./plan { Plan }
@@ -38,6 +39,13 @@ pub fn outcome_of(voyage: Voyage, message: Message, version: Version, today: Day
   }
 
   if warning.is_empty() { :fits } else { :costs(warning) }
+}
+
+// What a missed call takes from the other calls, by keeping its place in line.
+pub fn cost_of_missed(voyage: Voyage, call: Call, today: Day) -> Warning? {
+  if not call.is_missed(today) { return none }
+  cuts = Warning(voyage.without_call(call.id), voyage, today).cuts.filter(it => it.call != call)
+  if cuts.is_empty() { none } else { Warning { cuts } }
 }
 
 // Spreads the downloads out, so that there's something from home on as many days as can be. A

@@ -19,3 +19,5 @@ pub data Call {
 
 Call is Json
 CallKind is Json
+
+pub fn Call.is_missed(self, today: Day) -> Bool { not @is_made and @day < today }

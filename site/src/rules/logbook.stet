@@ -36,13 +36,17 @@ pub fn Logbook.enter(edit self, entry: Entry, device_day: Day, accepted: Warning
   // A change that `apply` allows goes through, unless there's a warning that he hasn't accepted.
   claim if entry is :change(change)
       and apply(old @voyage, change, old @today(device_day)) returns next {
-    succeeds == is_cleared(Warning(old @voyage, next, old @today(device_day)), accepted)
+    warning = Warning.of_change(change, old @voyage, next, old @today(device_day))
+    succeeds == is_cleared(warning, accepted)
   }
 
   today = @today(device_day)
   match entry {
-    :change(change) => @record(apply(@voyage, change, today), today, accepted)
-    :go_back(earlier) => @record(earlier, today, accepted)
+    :change(change) => {
+      next = apply(@voyage, change, today)
+      @record(next, Warning.of_change(change, @voyage, next, today), accepted)
+    }
+    :go_back(earlier) => @record(earlier, Warning(@voyage, earlier, today), accepted)
     :sail_a_day => if @sample_day is not none { @sample_day = Day.of(today + 1) else today }
     :leave_sample(port, port_day, rates) => {
       if @sample_day is none { fail Refusal.already_started }
@@ -111,12 +115,10 @@ spec fn is_cleared(warning: Warning, accepted: Warning) -> Bool {
 
 // Replaces the voyage with `next`. If that calls for a warning, it fails with the warning, unless
 // that's the very one that the seafarer has accepted.
-fn Logbook.record(edit self, next: Voyage, today: Day, accepted: Warning) fails Warning {
-  claim if succeeds { is_warned_of(old @voyage, next, today, accepted) }
+fn Logbook.record(edit self, next: Voyage, warning: Warning, accepted: Warning) fails Warning {
   claim if succeeds { @voyage == next } else { identical(self, old self) }
-  claim succeeds == is_cleared(Warning(old @voyage, next, today), accepted)
+  claim succeeds == is_cleared(warning, accepted)
 
-  warning = Warning(@voyage, next, today)
   if not warning.is_empty() and warning != accepted { fail warning }
   @voyage = next
 }

@@ -15,16 +15,14 @@ fn at_sea() -> Logbook {
 }
 
 fn Logbook.warning_for(self, change: Change) -> Warning {
-  Warning(@voyage, apply(@voyage, change, 0), 0)
+  Warning.of_change(change, @voyage, apply(@voyage, change, 0), 0)
 }
 
 fn Logbook.cuts(self, change: Change) -> List<Text> {
   @warning_for(change).cuts.map(cut => "{cut.call.person} loses {cut.lost}, keeps {cut.left}")
 }
 
-fn Logbook.accept(edit self, change: Change) {
-  @record(apply(@voyage, change, 0), 0, @warning_for(change))
-}
+fn Logbook.accept(edit self, change: Change) { @enter(:change(change), 0, @warning_for(change)) }
 
 fn schedule(id: Int, day: Day) -> Change {
   :decide([Decision { message_id: id, choice: :schedule(:full, day) }])
@@ -68,7 +66,7 @@ test "a download that crowds out a later one says so" {
 test "accepting one warning doesn't let a worse change through" {
   var book = at_sea()
   mild = book.warning_for(:download(2, :full))
-  expect book.record(apply(book.voyage, :download(3, :full), 0), 0, mild) fails Warning { .. }
+  expect book.enter(:change(:download(3, :full)), 0, mild) fails Warning { .. }
   expect book == at_sea()
 }
 
@@ -84,8 +82,7 @@ test "downloads that pass with no warning never break a promise" (sketch: Sketch
   var book = Logbook(sketch.voyage())
   if not could_keep_every_promise(book.voyage, sketch.today) { return }
   for message in sketch.voyage().messages {
-    next = apply(book.voyage, :download(message.id, :full), sketch.today) catch _ { continue }
-    book.record(next, sketch.today, Warning {}) catch _ { continue }
+    book.enter(:change(:download(message.id, :full)), sketch.today, Warning {}) catch _ { continue }
     expect could_keep_every_promise(book.voyage, sketch.today)
   }
 }

@@ -39,6 +39,10 @@ pub fn Voyage.price_rate(self) -> Weight { @rates.of(@priced_in) }
 
 pub fn Voyage.promised_calls(self) -> List<Call> { @calls.filter(call => not call.is_made) }
 
+pub fn Voyage.without_call(self, id: Int) -> Voyage {
+  Voyage { ..self, calls: @calls.filter(call => call.id != id) }
+}
+
 // The data that the promised calls need from this date onward.
 pub spec fn Voyage.promised_from(self, date: Day, today: Day) -> Int {
   @calls.sum(call => {

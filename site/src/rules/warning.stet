@@ -1,5 +1,6 @@
 // Works out what a change would cost the promised calls and the planned downloads.
 import ./call { Call }
+import ./change { CallMade, Change }
 import ./message { Message }
 import ./plan { Plan, reservations }
 import ./units { Day }
@@ -61,6 +62,31 @@ pub fn Warning.new(before: Voyage, after: Voyage, today: Day) -> Warning {
 
   stranded = new_plan.stranded().filter(message => not old_plan.is_stranded(message.id))
   Warning { cuts, stranded }
+}
+
+// The whole warning for a change that takes the voyage from `before` to `after`.
+pub fn Warning.of_change(change: Change, before: Voyage, after: Voyage, today: Day) -> Warning {
+  var warning = Warning(before, after, today)
+  :make_call(made) = change else return warning
+
+  // A missed call may hold another's data already, so that counting it seems to cost nothing.
+  if before.calls.any(call => is_late_or_long(call, made, today)) {
+    without_it = Warning(before.without_call(made.call_id), after, today)
+    warning.cuts = deepest_cuts(after.calls, warning.cuts + without_it.cuts)
+  }
+
+  warning
+}
+
+// A call that turns out to have been made as promised only uses what was reserved for it then.
+fn is_late_or_long(call: Call, made: CallMade, today: Day) -> Bool {
+  call.id == made.call_id
+    and call.is_missed(today)
+    and (made.day > call.day or made.minutes > call.minutes)
+}
+
+fn deepest_cuts(calls: [Call], cuts: [Cut]) -> List<Cut> {
+  calls.filter_map(call => cuts.filter(cut => cut.call == call).max_by(cut => cut.lost))
 }
 
 fn minutes_lost(call: Call, before: Plan, after: Plan) -> Int {

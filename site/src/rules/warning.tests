@@ -55,14 +55,20 @@ fn Model.lost(self, call: Call, before: Model) -> Int {
   min(had, call.minutes) - (call.minutes - @short(call))
 }
 
-fn expect_modeled_warning(before: Voyage, after: Voyage, today: Day) {
+// `baseline` is a second voyage against which the calls' minutes are compared.
+fn expect_modeled(warning: Warning, before: Voyage, baseline: Voyage, after: Voyage, today: Day) {
   (old_plan, new_plan) = (Model(before, today, true), Model(after, today, true))
   (old_reserve, new_reserve) = (Model(before, today, false), Model(after, today, false))
+  (base_plan, base_reserve) = (Model(baseline, today, true), Model(baseline, today, false))
   plan = Plan(after, today)
   var cuts = List<Cut>()
   for call in after.calls {
     expect plan.missing_minutes(call.id) == new_plan.short(call)
-    lost = max(new_plan.lost(call, old_plan), new_reserve.lost(call, old_reserve))
+    lost = max(
+      max(new_plan.lost(call, old_plan), new_reserve.lost(call, old_reserve)),
+      max(new_plan.lost(call, base_plan), new_reserve.lost(call, base_reserve)),
+    )
+
     if lost > 0 {
       cuts.push(Cut {
         call,
@@ -72,10 +78,22 @@ fn expect_modeled_warning(before: Voyage, after: Voyage, today: Day) {
     }
   }
 
-  warning = Warning(before, after, today)
   expect warning.cuts == cuts
   expect warning.stranded.map(it => it.id)
     == new_plan.stranded.filter(id => not old_plan.stranded.has(id))
+}
+
+// A missed call is priced against the voyage without it, unless it was made as promised.
+fn baseline_for(change: Change, voyage: Voyage, today: Day) -> Voyage {
+  var baseline = voyage
+  if change is :make_call(made) {
+    baseline.calls.retain(call => {
+      is_as_promised = made.day <= call.day and made.minutes <= call.minutes
+      call.id != made.call_id or today <= call.day or is_as_promised
+    })
+  }
+
+  baseline
 }
 
 type Id = Int where 0 <= it <= 3
@@ -85,7 +103,7 @@ type Move =
   | remove_voucher(Id)
   | put_call(Id, SmallMinutes, SmallDay)
   | cancel_call(Id)
-  | make_call(Id, SmallMinutes)
+  | make_call(Id, SmallMinutes, SmallDay)
   | put_message(Id, SmallSize)
   | schedule(Id, Version, SmallDay)
   | wait(Id)
@@ -103,7 +121,8 @@ fn change_for(move: Move, voyage: Voyage, today: Day) -> Change? {
     :put_call(id, minutes, day) =>
       :put_call(video_call(id, minutes, day), voyage.calls.first_where(it => it.id == id))
     :cancel_call(id) => :cancel_call(try voyage.calls.first_where(it => it.id == id))
-    :make_call(id, minutes) => :make_call(CallMade { call_id: id, minutes, day: today })
+    :make_call(id, minutes, day) =>
+      :make_call(CallMade { call_id: id, minutes, day: min(day, today) })
     :put_message(id, size) =>
       :put_message(video(id, size), voyage.messages.first_where(it => it.id == id))
     :schedule(id, version, day) =>
@@ -117,6 +136,15 @@ fn change_for(move: Move, voyage: Voyage, today: Day) -> Change? {
   }
 }
 
+// Checks the warnings for a change and for undoing it. It's none if the change is refused.
+fn modeled_change(voyage: Voyage, change: Change, today: Day) -> Voyage? {
+  next = apply(voyage, change, today) catch _ { return none }
+  warning = Warning.of_change(change, voyage, next, today)
+  expect_modeled(warning, voyage, baseline_for(change, voyage, today), next, today)
+  expect_modeled(Warning(next, voyage, today), next, next, voyage, today)
+  next
+}
+
 test "each change and each undo gets the warning that the model gives" (
   sketch: Sketch,
   moves: Moves,
@@ -124,9 +152,18 @@ test "each change and each undo gets the warning that the model gives" (
   var voyage = sketch.voyage()
   for move in moves {
     change = change_for(move, voyage, sketch.today) else continue
-    next = apply(voyage, change, sketch.today) catch _ { continue }
-    expect_modeled_warning(voyage, next, sketch.today)
-    expect_modeled_warning(next, voyage, sketch.today)
-    voyage = next
+    voyage = modeled_change(voyage, change, sketch.today) else continue
+  }
+}
+
+// Few runs of moves count a missed call that has another behind it.
+test "counting a missed call gets the warning that the model gives" (
+  sketch: Sketch,
+  minutes: SmallMinutes,
+) {
+  (voyage, today) = (sketch.voyage(), sketch.today)
+  call = voyage.calls.first_where(it => not it.is_made and it.day < today) else return
+  for day in 0..=today {
+    _ = modeled_change(voyage, :make_call(CallMade { call_id: call.id, minutes, day }), today)
   }
 }

@@ -1,6 +1,8 @@
 // Counting a call late, or for a day that has passed.
-import test_tabs { BrowserTab, wait }
-import ../helpers { at_sea, enter_call, open_count_form, plan_for, question, voucher_lines }
+import test_tabs { BrowserTab, css, open_tab, wait }
+import ../helpers {
+  at_sea, balances, enter_call, open_count_form, plan_for, question, voucher_lines,
+}
 
 with test_tabs
 
@@ -10,8 +12,9 @@ fn after_missing_liza(on_b: Str) -> BrowserTab {
   tab = at_sea([("A", "100", "2027-03-02"), ("B", on_b, "2027-03-20")])
   enter_call(tab, "Liza", "2027-03-02", "20")
   enter_call(tab, "Bea", "2027-03-10", "20")
+  tab.close()
   wait(48h)
-  tab
+  open_tab("/")
 }
 
 test "a missed call that's counted for today is charged today, and not on the day promised" {
@@ -25,4 +28,69 @@ test "a missed call that's counted for today is charged today, and not on the da
   expect voucher_lines(tab)
     == ["Ended yesterday, with 100 MB unused", "200 MB left · ends on Sat 20 Mar"]
   expect tab.is_visible("You talked for 20 min today.")
+}
+
+fn count_liza(tab: BrowserTab, minutes: Str, day: Str) {
+  open_count_form(tab, "Liza")
+  tab.type("Minutes you talked", minutes)
+  tab.type("Day", day)
+  tab.click("Count this call")
+}
+
+test "a missed call's row says what it takes from other calls, but not what it lacks itself" {
+  (on_b, problems) = each(
+    ("100", "Takes 20 min from Bea"),
+    ("160", "Takes 8 min from Bea"),
+    ("50", "There’s only data for 10 min. Takes 10 min from Bea"),
+  )
+
+  tab = after_missing_liza("300")
+  tab.click("Edit B")
+  tab.type("Data left", on_b)
+  tab.click("Save voucher")
+  tab.click("Go ahead anyway")
+  expect tab.texts(css("[data-day='Today'] .problem")).join(" ") == problems
+}
+
+test "counting a missed call warns of what another would have had without it" {
+  (minutes, left, on_b) = each((20, 0, "0 MB"), (8, 12, "60 MB"))
+  tab = after_missing_liza("100")
+  expect plan_for(tab, "Today").has("Takes 20 min from Bea")
+  count_liza(tab, "{minutes}", "2027-03-03")
+  expect question(tab)
+    == "Cut your call with Bea short? Your call with Bea on Wed 10 Mar would lose {minutes} min. "
+      + "That leaves {left} of the 20 min that you promised."
+
+  tab.click("Go back")
+  expect balances(tab) == ["100 MB"]
+  tab.click("Count this call")
+  tab.click("Go ahead anyway")
+  expect balances(tab) == [on_b]
+}
+
+test "a missed call that was on free Wi-Fi raises no question, whatever its day" {
+  tab = after_missing_liza("100")
+  open_count_form(tab, "Liza")
+  tab.type("Day", each("2027-03-03", "2027-03-02"))
+  tab.click("It was on free Wi-Fi")
+  tab.click("Count this call")
+  expect question(tab) == "" and balances(tab) == ["100 MB"]
+  expect tab.is_visible("All 20 min covered")
+}
+
+test "a call that was made on its day, but ran into another's data, names that call" {
+  tab = after_missing_liza("100")
+  count_liza(tab, "30", "2027-03-02")
+  expect question(tab).contains("Bea on Wed 10 Mar would lose 10 min. That leaves 10 of the 20")
+}
+
+test "a call isn't priced before it's missed, or once it turns out to have been made as promised" {
+  tab = at_sea([("B", "100", "2027-03-20")])
+  enter_call(tab, "Liza", "2027-03-01", "20")
+  enter_call(tab, "Bea", "2027-03-10", "20")
+  tab.click("Go ahead anyway")
+  expect plan_for(tab, "Today") == ["Call Liza, 20 min", "100 MB from B"]
+  wait(24h)
+  count_liza(tab, "20", "2027-03-01")
+  expect question(tab) == "" and balances(tab) == ["0 MB"]
 }

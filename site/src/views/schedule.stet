@@ -1,6 +1,6 @@
 // The plan, a day at a time.
 import icons { Icon }
-import ../rules/advice { outcome_of }
+import ../rules/advice { cost_of_missed, outcome_of }
 import ../rules/agenda { AgendaDay, agenda }
 import ../rules/call { Call }
 import ../rules/message { Message, Version }
@@ -83,6 +83,8 @@ view DownloadRow(step: Step, message: Message, version: Version) {
 }
 
 view CallRow(step: Step, call: Call) {
+  live cost = cost_of_missed(ship.voyage, call, ship.today)
+
   <div class="entry call">
     <span class="dot"><Icon name={call_icon(call.kind)}/></span>
     <div class="names">
@@ -91,9 +93,10 @@ view CallRow(step: Step, call: Call) {
       if step.missing() > 0 {
         <small class="problem">"There’s only data for {step.covered} min."</small>
       }
-      if call.day < ship.today {
+      if call.is_missed(ship.today) {
         <small>"It was promised for {words.date(call.day)}, and is still owed."</small>
       }
+      if @cost is some(warning) { <small class="problem">{words.cost(warning)}</small> }
     </div>
     if step.need.day == ship.today { <CallMadeButton call={call} class="primary"/> }
   </div>
