@@ -7,6 +7,7 @@ import widgets/toasts
 import widgets/tooltips
 import ./rules/logbook { Logbook }
 import ./rules/voyage { Voyage }
+import ./rules/warning { Warning }
 import ./sample
 import ./ship
 import ./views/calls { Calls }
@@ -23,7 +24,7 @@ claim never uses Logbook.new except [sample.sample_logbook]
 
 // No handler can accept a warning for him. It only counts if he's said yes to that very one.
 claim before Logbook.enter(_, _, _, accepted) {
-  accepted.cuts.is_empty() and accepted.stranded.is_empty() or ship.accepts(accepted) returned true
+  accepted == Warning {} or ship.accepts(accepted) returned true
 }
 
 // A voyage is only erased if he's agreed to that, and only replaced by one that Undo gave back.

@@ -207,6 +207,15 @@ test "a call that's counted on a page that still shows yesterday is dated today"
   expect balances(tab) == ["40 MB"]
 }
 
+test "a call's form that's left open over midnight asks about the voucher that ended then" {
+  tab = on_a_last_day()
+  enter_call(tab, "Nanay", "2027-03-01", "4")
+  tab.click(css("#calls [aria-label='I called Nanay']"))
+  wait_until_just_after_midnight(tab)
+  tab.click("Count this call")
+  expect question(tab).contains("Ending has ended, but would pay for this call on Mon 1 Mar 2027.")
+}
+
 test "once the page has loaded, it opens and keeps count with no connection" {
   tab = open_tab("/")
   enter_voucher(tab, "Gift", "10", "2027-03-02")

@@ -36,17 +36,20 @@ pub fn date(day: Day) -> Text {
   "{weekday(day)} {calendar.day} {time.month_names[calendar.month - 1][..3]}"
 }
 
+// A date field takes "27" for the year 0027, which mustn't pass for 2027.
+pub fn date_with_year(day: Day) -> Text {
+  "{date(day)} {time.Date.from_day_number(day).year.zero_pad(4)}"
+}
+
 // Names a day at the start of a line. A far-off one has its year, so that a slip in that shows.
 pub fn day_name(day: Day, today: Day) -> Text {
   match day - today {
     -1 => "Yesterday"
     0 => "Today"
     1 => "Tomorrow"
-    else => if (day - today).abs() <= 180 { date(day) } else { "{date(day)} {year(day)}" }
+    else => if (day - today).abs() <= 180 { date(day) } else { date_with_year(day) }
   }
 }
-
-fn year(day: Day) -> Int { time.Date.from_day_number(day).year }
 
 // Names a day in the middle of a sentence.
 pub fn when(day: Day, today: Day) -> Text {
@@ -78,8 +81,12 @@ pub fn warning_title(warning: Warning) -> Text {
     result.contains(listed) and has_each_once(names, warning.cuts.map(cut => cut.call.person))
   }
 
-  if warning.cuts.is_empty() { return "Leave a planned download without data?" }
-  "Cut {calls_with(warning.cuts.map(cut => cut.call.person))} short?"
+  if not warning.cuts.is_empty() {
+    return "Cut {calls_with(warning.cuts.map(cut => cut.call.person))} short?"
+  }
+
+  if not warning.backdated.is_empty() { return "Charge a voucher that has ended?" }
+  "Leave a planned download without data?"
 }
 
 // The person and the day tell one call from another.
@@ -96,7 +103,12 @@ pub fn warning_detail(warning: Warning, today: Day) -> Text {
       + "That leaves {cut.left} of the {call.minutes} min that you promised."
   })
 
-  (cuts + warning.stranded.map(it => "There wouldn’t be enough data for “{it.title}”.")).join("\n")
+  backdated = warning.backdated.map(it => {
+    "Your voucher {it.voucher.name} has ended, but would pay for this call on {date_with_year(it.day)}."
+  })
+
+  stranded = warning.stranded.map(it => "There wouldn’t be enough data for “{it.title}”.")
+  (backdated + cuts + stranded).join("\n")
 }
 
 // Says in a few words what a warning is about.

@@ -5,3 +5,4 @@ expect price(59) == "59 sec" and price(60) == "1 min" and price(61) == "2 min"
 expect date(20_827) == "Sat 9 Jan"
 expect when(20_828, 20_827) == "tomorrow" and when(20_829, 20_827) == "on Mon 11 Jan"
 expect when(20_827 + 365, 20_827) == "on Sun 9 Jan 2028"
+expect date_with_year(20_827) == "Sat 9 Jan 2027" and date_with_year(-709_658).ends_with(" 0027")

@@ -5,14 +5,24 @@ import ./message { Message }
 import ./plan { Plan, reservations }
 import ./units { Day }
 import ./voyage { Voyage }
+import ./wallet { Voucher, Wallet }
 
 // A call that would lose minutes, and how many it would have left.
 pub data Cut { call: Call, lost: Int, left: Int }
 
-// A stranded message is one that's scheduled, and would no longer have the data.
-pub data Warning { cuts: List<Cut> = [], stranded: List<Message> = [] }
+// A voucher that has ended, and would pay for some of a call that's counted for this earlier day.
+pub data Backdated { voucher: Voucher, day: Day }
 
-pub fn Warning.is_empty(self) -> Bool { @cuts.is_empty() and @stranded.is_empty() }
+// A stranded message is one that's scheduled, and would no longer have the data.
+pub data Warning {
+  cuts: List<Cut> = [],
+  stranded: List<Message> = [],
+  backdated: List<Backdated> = [],
+}
+
+pub fn Warning.is_empty(self) -> Bool {
+  @cuts.is_empty() and @stranded.is_empty() and @backdated.is_empty()
+}
 
 pub fn Warning.names(self, call: Call) -> Bool { @cuts.any(cut => cut.call == call) }
 
@@ -68,6 +78,10 @@ pub fn Warning.new(before: Voyage, after: Voyage, today: Day) -> Warning {
 pub fn Warning.of_change(change: Change, before: Voyage, after: Voyage, today: Day) -> Warning {
   var warning = Warning(before, after, today)
   :make_call(made) = change else return warning
+  if made.is_on_wifi { return warning }
+  warning.backdated = charged(before.vouchers, after.vouchers)
+    .filter(voucher => voucher.last_day < today)
+    .map(voucher => Backdated { voucher, day: made.day })
 
   // A missed call may hold another's data already, so that counting it seems to cost nothing.
   if before.calls.any(call => is_late_or_long(call, made, today)) {
@@ -76,6 +90,16 @@ pub fn Warning.of_change(change: Change, before: Voyage, after: Voyage, today: D
   }
 
   warning
+}
+
+// The vouchers that paid for something. A payment leaves them in the wallet's order.
+fn charged(before: [Voucher], after: [Voucher]) -> List<Voucher> {
+  var payers = List<Voucher>()
+  for at, voucher in Wallet(before).vouchers {
+    if after[at].left < voucher.left { payers.push(voucher) }
+  }
+
+  payers
 }
 
 // A call that turns out to have been made as promised only uses what was reserved for it then.

@@ -96,6 +96,19 @@ fn baseline_for(change: Change, voyage: Voyage, today: Day) -> Voyage {
   baseline
 }
 
+// The ids of the vouchers that have ended, and would give a crumb to a call that's being counted.
+fn ended_payers(change: Change, voyage: Voyage, today: Day) -> List<Int> {
+  :make_call(made) = change else return []
+  call = voyage.calls.first_where(it => it.id == made.call_id) else panic("it was counted")
+  crumbs = voyage.vouchers
+    .filter(it => it.last_day >= made.day)
+    .sorted_by(it => it.last_day)
+    .flat_map(it => List.filled(it.left / crumb, (it.id, it.last_day)))
+
+  used = crumbs[..made.minutes * voyage.rates.of(call.kind) / crumb]
+  Set.of(used.filter(it => it.1 < today).map(it => it.0)).keys().sorted()
+}
+
 type Id = Int where 0 <= it <= 3
 
 type Move =
@@ -141,6 +154,7 @@ fn modeled_change(voyage: Voyage, change: Change, today: Day) -> Voyage? {
   next = apply(voyage, change, today) catch _ { return none }
   warning = Warning.of_change(change, voyage, next, today)
   expect_modeled(warning, voyage, baseline_for(change, voyage, today), next, today)
+  expect warning.backdated.map(it => it.voucher.id).sorted() == ended_payers(change, voyage, today)
   expect_modeled(Warning(next, voyage, today), next, next, voyage, today)
   next
 }

@@ -1,7 +1,7 @@
 // Counting a call late, or for a day that has passed.
 import test_tabs { BrowserTab, css, open_tab, wait }
 import ../helpers {
-  at_sea, balances, enter_call, open_count_form, plan_for, question, voucher_lines,
+  at_sea, balances, enter_call, enter_voucher, open_count_form, plan_for, question, voucher_lines,
 }
 
 with test_tabs
@@ -12,6 +12,11 @@ fn after_missing_liza(on_b: Str) -> BrowserTab {
   tab = at_sea([("A", "100", "2027-03-02"), ("B", on_b, "2027-03-20")])
   enter_call(tab, "Liza", "2027-03-02", "20")
   enter_call(tab, "Bea", "2027-03-10", "20")
+  two_days_on(tab)
+}
+
+// A closed page has no timers to run, which makes the wait quick.
+fn two_days_on(tab: BrowserTab) -> BrowserTab {
   tab.close()
   wait(48h)
   open_tab("/")
@@ -93,4 +98,51 @@ test "a call isn't priced before it's missed, or once it turns out to have been 
   wait(24h)
   count_liza(tab, "20", "2027-03-01")
   expect question(tab) == "" and balances(tab) == ["0 MB"]
+}
+
+test "a call that's counted late asks before it charges the voucher that has ended since" {
+  tab = after_missing_liza("100")
+  count_liza(tab, "20", "2027-03-02")
+  expect question(tab)
+    == "Charge a voucher that has ended? "
+      + "Your voucher A has ended, but would pay for this call on Tue 2 Mar 2027."
+
+  tab.click("Go ahead anyway")
+  expect voucher_lines(tab)
+    == ["Ended yesterday, with 0 MB unused", "100 MB left · ends on Sat 20 Mar"]
+  expect tab.is_visible("All 20 min covered")
+}
+
+test "a slip in the year is shown to him, and costs nothing once it's corrected" {
+  first = at_sea([("A", "100", "2027-03-02"), ("B", "200", "2027-03-20")])
+  enter_call(first, "Liza", "2027-03-03", "20")
+  tab = two_days_on(first)
+  saved = tab.stored(:unsent, "logbook")
+  count_liza(tab, "20", "2026-03-03")
+  expect question(tab)
+    .ends_with("Your voucher A has ended, but would pay for this call on Tue 3 Mar 2026.")
+  tab.click("Go back")
+  expect tab.stored(:unsent, "logbook") == saved
+
+  tab.type("Day", "2027-03-03")
+  tab.click("Count this call")
+  expect question(tab) == ""
+  expect voucher_lines(tab)
+    == ["Ended yesterday, with 100 MB unused", "100 MB left · ends on Sat 20 Mar"]
+}
+
+test "one question names each ended voucher that would pay, and no other, with any cut" {
+  tab = after_missing_liza("100")
+  enter_voucher(tab, "Empty", "0", "2027-03-01")
+  enter_voucher(tab, "Gift", "10", "2027-03-01")
+  enter_voucher(tab, "Old", "500", "2027-02-28")
+  count_liza(tab, "30", "2027-03-01")
+  expect question(tab)
+    == [
+      "Cut your call with Bea short?",
+      "Your voucher Gift has ended, but would pay for this call on Mon 1 Mar 2027.",
+      "Your voucher A has ended, but would pay for this call on Mon 1 Mar 2027.",
+      "Your call with Bea on Wed 10 Mar would lose 8 min.",
+      "That leaves 12 of the 20 min that you promised.",
+    ].join(" ")
 }

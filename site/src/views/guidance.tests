@@ -62,6 +62,7 @@ test "a call that wasn't noted keeps its data, and is charged to the day that he
   expect tab.value("Day") == "2027-03-05"
   tab.type("Day", "2027-03-03")
   tab.click("Count this call")
+  tab.click("Go ahead anyway")
   expect tab.is_visible("Ended yesterday, with 100 MB unused")
   expect balances(tab) == ["250 MB", "300 MB"]
 }
