@@ -53,7 +53,7 @@ task follow_calendar {
 // Makes a change, once he's accepted any warning that it calls for. Returns whether it was made.
 pub fn make(change: Change) -> ignorable Bool { await carry_out(:change(change)) }
 
-// Undoing can cost a call too, as when it takes back a voucher, so it passes the same gate.
+// Undoing can cost a call too, or give back data that's spent, so it passes the same gate.
 pub fn undo_last() {
   if await carry_out(:undo) { toasts.show("Your last change is undone.") }
 }

@@ -13,10 +13,58 @@ test "undo takes back one change at a time, and gives the data back" {
   download(tab, "Miggy’s first steps")
   expect balances(tab)[0] == "169 MB"
   tab.click("Undo")
+  tab.click("Go ahead anyway")
   expect balances(tab)[0] == "200 MB"
   expect status_of(tab, "Miggy’s first steps").starts_with("Scheduled")
   tab.click("Undo")
   expect status_of(tab, "Miggy’s first steps") == "Waiting" and tab.is_disabled("Undo")
+}
+
+test "undo names the download or the call whose data it would give back, and can be declined" {
+  tab = open_tab("/")
+  tab.click("I called Liza")
+  tab.type("Minutes you talked", "42")
+  tab.click("Count this call")
+  download(tab, "Sunday lunch")
+  tab.click("Undo")
+  expect question(tab)
+    == "Undo something that used data? "
+      + "This takes back your download of “Sunday lunch”, and counts its 7 MB as unspent."
+
+  tab.click("Go back")
+  expect balances(tab) == ["0 MB", "233 MB", "300 MB"]
+  tab.click("Undo")
+  tab.click("Go ahead anyway")
+  tab.click("Undo")
+  expect question(tab).ends_with("your call with Liza, and counts its 210 MB as unspent.")
+  tab.click("Go ahead anyway")
+  expect balances(tab) == ["200 MB", "250 MB", "300 MB"] and tab.is_disabled("Undo")
+}
+
+test "undo doesn't ask about what was on Wi-Fi, or about a voucher that he corrected" {
+  tab = open_tab("/")
+  pick_from_menu(tab, "Recognition Day", "I got it on Wi-Fi")
+  tab.click("I called Nanay")
+  tab.click("It was on free Wi-Fi")
+  tab.click("Count this call")
+  tab.click("Edit Mission card")
+  tab.type("Data left", "100")
+  tab.click("Save voucher")
+  for _ in 0..3 {
+    tab.click("Undo")
+    expect question(tab) == ""
+  }
+
+  expect balances(tab) == ["200 MB", "250 MB", "300 MB"] and tab.is_disabled("Undo")
+}
+
+test "a yes to undoing a download doesn't undo what another tab has done since" {
+  (tab, other) = (open_tab("/"), open_tab("/"))
+  download(tab, "Sunday lunch")
+  tab.click("Undo")
+  download(other, "The new roof")
+  tab.click("Go ahead anyway")
+  expect balances(tab) == ["155 MB", "250 MB", "300 MB"]
 }
 
 test "an undo that would cut a call gives the warning, and can be declined" {
@@ -62,6 +110,7 @@ test "a change is made to what's saved, even if this tab hasn't heard of it" {
   download(tab, "Sunday lunch")
   expect balances(tab) == ["3 MB", "200 MB", "250 MB", "300 MB"]
   tab.click("Undo")
+  tab.click("Go ahead anyway")
   expect balances(tab)[0] == "10 MB" and tab.is_disabled("Undo")
 }
 

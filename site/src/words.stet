@@ -4,7 +4,7 @@ import time
 import ./rules/message { Version }
 import ./rules/units { Day }
 import ./rules/wallet { Draw }
-import ./rules/warning { Cut, Warning }
+import ./rules/warning { Cut, Refund, Warning }
 
 // Every size that can be entered is a whole number of tenths of a megabyte, so this is exact.
 pub fn size(kilobytes: Int) -> Text {
@@ -86,6 +86,7 @@ pub fn warning_title(warning: Warning) -> Text {
   }
 
   if not warning.backdated.is_empty() { return "Charge a voucher that has ended?" }
+  if warning.refund is not none { return "Undo something that used data?" }
   "Leave a planned download without data?"
 }
 
@@ -108,7 +109,17 @@ pub fn warning_detail(warning: Warning, today: Day) -> Text {
   })
 
   stranded = warning.stranded.map(it => "There wouldn’t be enough data for “{it.title}”.")
-  (backdated + cuts + stranded).join("\n")
+  refund: List<Text> = if warning.refund is some(it) { [undoing(it)] } else { [] }
+  (refund + backdated + cuts + stranded).join("\n")
+}
+
+fn undoing(refund: Refund) -> Text {
+  what = match refund.purpose {
+    :download(message, _) => "download of “{message.title}”"
+    :call(call) => "call with {call.person}"
+  }
+
+  "This takes back your {what}, and counts its {size(refund.amount)} as unspent."
 }
 
 // Says in a few words what a warning is about.

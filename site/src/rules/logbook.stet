@@ -46,7 +46,7 @@ pub fn Logbook.enter(edit self, entry: Entry, device_day: Day, accepted: Warning
       next = apply(@voyage, change, today)
       @record(next, Warning.of_change(change, @voyage, next, today), accepted)
     }
-    :go_back(earlier) => @record(earlier, Warning(@voyage, earlier, today), accepted)
+    :go_back(earlier) => @record(earlier, Warning.of_undo(@voyage, earlier, today), accepted)
     :sail_a_day => if @sample_day is not none { @sample_day = Day.of(today + 1) else today }
     :leave_sample(port, port_day, rates) => {
       if @sample_day is none { fail Refusal.already_started }

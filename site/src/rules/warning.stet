@@ -2,7 +2,7 @@
 import ./call { Call }
 import ./change { CallMade, Change }
 import ./message { Message }
-import ./plan { Plan, reservations }
+import ./plan { Plan, Purpose, reservations }
 import ./units { Day }
 import ./voyage { Voyage }
 import ./wallet { Voucher, Wallet }
@@ -13,15 +13,19 @@ pub data Cut { call: Call, lost: Int, left: Int }
 // A voucher that has ended, and would pay for some of a call that's counted for this earlier day.
 pub data Backdated { voucher: Voucher, day: Day }
 
+// A download or a call that Undo would take back, and the data that the vouchers paid for it.
+pub data Refund { purpose: Purpose, amount: Int }
+
 // A stranded message is one that's scheduled, and would no longer have the data.
 pub data Warning {
   cuts: List<Cut> = [],
   stranded: List<Message> = [],
   backdated: List<Backdated> = [],
+  refund: Refund? = none,
 }
 
 pub fn Warning.is_empty(self) -> Bool {
-  @cuts.is_empty() and @stranded.is_empty() and @backdated.is_empty()
+  @cuts.is_empty() and @stranded.is_empty() and @backdated.is_empty() and @refund is none
 }
 
 pub fn Warning.names(self, call: Call) -> Bool { @cuts.any(cut => cut.call == call) }
@@ -111,6 +115,34 @@ fn is_late_or_long(call: Call, made: CallMade, today: Day) -> Bool {
 
 fn deepest_cuts(calls: [Call], cuts: [Cut]) -> List<Cut> {
   calls.filter_map(call => cuts.filter(cut => cut.call == call).max_by(cut => cut.lost))
+}
+
+// The whole warning for undoing the one change that led from `earlier` to `now`.
+pub fn Warning.of_undo(now: Voyage, earlier: Voyage, today: Day) -> Warning {
+  var warning = Warning(now, earlier, today)
+  amount = earlier.vouchers.sum(it => it.left) - now.vouchers.sum(it => it.left)
+  if amount > 0 and done_since(earlier, now) is some(purpose) {
+    warning.refund = Refund { purpose, amount }
+  }
+
+  warning
+}
+
+// The download or the call that's been made since `earlier`. Making one leaves it in its place.
+fn done_since(earlier: Voyage, now: Voyage) -> Purpose? {
+  for at, message in now.messages {
+    was_queued = earlier.messages.get(at) is some(was) and was.is_queued()
+    if was_queued and message.status is :downloaded(version, _) {
+      return :download(message, version)
+    }
+  }
+
+  for at, call in now.calls {
+    was_owed = earlier.calls.get(at) is some(was) and not was.is_made
+    if was_owed and call.is_made { return :call(call) }
+  }
+
+  none
 }
 
 fn minutes_lost(call: Call, before: Plan, after: Plan) -> Int {

@@ -109,6 +109,21 @@ fn ended_payers(change: Change, voyage: Voyage, today: Day) -> List<Int> {
   Set.of(used.filter(it => it.1 < today).map(it => it.0)).keys().sorted()
 }
 
+// What undoing a change gives back, by the record that it left in `next`.
+fn refund_for(change: Change, next: Voyage) -> Refund? {
+  match change {
+    :download(id, version) => {
+      message = try next.messages.first_where(it => it.id == id)
+      Refund { purpose: :download(message, version), amount: message.size(version) }
+    }
+    :make_call(made) => {
+      call = try next.calls.first_where(it => it.id == made.call_id)
+      Refund { purpose: :call(call), amount: made.minutes * next.rates.of(call.kind) }
+    }
+    else => none
+  }
+}
+
 type Id = Int where 0 <= it <= 3
 
 type Move =
@@ -155,7 +170,9 @@ fn modeled_change(voyage: Voyage, change: Change, today: Day) -> Voyage? {
   warning = Warning.of_change(change, voyage, next, today)
   expect_modeled(warning, voyage, baseline_for(change, voyage, today), next, today)
   expect warning.backdated.map(it => it.voucher.id).sorted() == ended_payers(change, voyage, today)
-  expect_modeled(Warning(next, voyage, today), next, next, voyage, today)
+  undoing = Warning.of_undo(next, voyage, today)
+  expect_modeled(undoing, next, next, voyage, today)
+  expect undoing.refund == refund_for(change, next)
   next
 }
 

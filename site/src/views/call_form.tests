@@ -146,3 +146,11 @@ test "one question names each ended voucher that would pay, and no other, with a
       "That leaves 12 of the 20 min that you promised.",
     ].join(" ")
 }
+
+test "undoing a call asks, even if the voucher that paid for it has ended" {
+  tab = after_missing_liza("300")
+  count_liza(tab, "20", "2027-03-02")
+  tab.click("Go ahead anyway")
+  tab.click("Undo")
+  expect question(tab).ends_with("your call with Liza, and counts its 100 MB as unspent.")
+}
