@@ -1,7 +1,7 @@
 // How sizes, days and warnings are put into words.
 import locale
 import time
-import ./rules/message { Version }
+import ./rules/message { Message, Version }
 import ./rules/units { Day }
 import ./rules/wallet { Draw }
 import ./rules/warning { Cut, Refund, Warning }
@@ -10,6 +10,11 @@ import ./rules/warning { Cut, Refund, Warning }
 pub fn size(kilobytes: Int) -> Text {
   (whole, tenths) = (kilobytes / 1000, kilobytes % 1000 / 100)
   if tenths == 0 { "{whole.with_commas()} MB" } else { "{whole.with_commas()}.{tenths} MB" }
+}
+
+pub fn size_of(message: Message, version: Version) -> Text {
+  figure = size(message.size(version))
+  if message.is_guess(version) { "about {figure}" } else { figure }
 }
 
 // A price is rounded up to whole minutes, unless it's less than one.

@@ -82,6 +82,11 @@ pub fn guess_smaller_size(kind: MessageKind, full_size: Weight) -> Weight {
   min(full_size, full_size.ceil_div(kind.shrinks_by * 100) * 100)
 }
 
+// Nothing records who entered a size, so any that equals the page's guess counts as one.
+pub fn Message.is_guess(self, version: Version) -> Bool {
+  version == :smaller and @smaller_size == guess_smaller_size(@kind, @full_size)
+}
+
 expect guess_smaller_size(:video, 120_000) == 24_000
 expect guess_smaller_size(:photo, 3000) == 400
 expect guess_smaller_size(:voice_note, 40) == 40

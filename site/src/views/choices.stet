@@ -39,7 +39,7 @@ view VersionChoice(message: Message, version: Version) {
     }
   >
     <span class="what">
-      "{words.version_name(version)} " <small>{words.size(message.size(version))}</small>
+      "{words.version_name(version)} " <small>{words.size_of(message, version)}</small>
     </span>
     <span class="price"><b>{words.price(@seconds)}</b>" of calling"</span>
     <OutcomeNote outcome={@outcome}/>

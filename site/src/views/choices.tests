@@ -10,7 +10,7 @@ test "each choice shows its size, its price and what it would cost the calls" {
   expect choice_text(tab, "Recognition Day", "full")
     == ["Full size 420 MB", "84 min of calling", "Takes 13 min from Bea"]
   expect choice_text(tab, "Recognition Day", "smaller")
-    == ["Smaller 84 MB", "17 min of calling", "From spare data"]
+    == ["Smaller about 84 MB", "17 min of calling", "From spare data"]
   expect choice_text(tab, "Recognition Day", "wait")
     == ["Wait", "0 min of calling", "Free in Santos"]
   expect choice_text(tab, "Fiesta karaoke", "full")[2] == "Not enough data"

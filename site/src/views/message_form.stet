@@ -96,6 +96,5 @@ pub view MessageForm(message: Message?, on.close) {
 
 // A guess is left blank, so that it follows the full size if that's corrected.
 fn typed_smaller_size(message: Message) -> Text {
-  is_guess = message.smaller_size == guess_smaller_size(message.kind, message.full_size)
-  if is_guess { "" } else { words.size(message.smaller_size) }
+  if message.is_guess(:smaller) { "" } else { words.size(message.smaller_size) }
 }

@@ -9,7 +9,7 @@ test "a new message waits, with a guess at its smaller size" {
   enter_message(tab, "Harvest", "0.12 GB")
   expect status_of(tab, "Harvest") == "Waiting"
   expect choice_text(tab, "Harvest", "full")[..2] == ["Full size 120 MB", "24 min of calling"]
-  expect choice_text(tab, "Harvest", "smaller")[..2] == ["Smaller 15 MB", "3 min of calling"]
+  expect choice_text(tab, "Harvest", "smaller")[..2] == ["Smaller about 15 MB", "3 min of calling"]
   expect not tab.is_visible("Save message")
 }
 

@@ -51,5 +51,5 @@ test "an offer of the smaller version schedules just that" {
   tab = open_tab("/")
   tab.click("Schedule Recognition Day (smaller, 84 MB)")
   expect plan_for(tab, "Wed 3 Mar")[..2]
-    == ["Recognition Day", "Smaller · 84 MB from Crew allowance"]
+    == ["Recognition Day", "Smaller · about 84 MB from Crew allowance"]
 }

@@ -69,10 +69,10 @@ view DownloadRow(step: Step, message: Message, version: Version) {
       <b>{message.title}</b>
       if step.covered == 0 {
         <small class="problem">
-          "There isn’t {words.size(message.size(version))} left on this day."
+          "There isn’t {words.size_of(message, version)} left on this day."
         </small>
       } else {
-        <small>"{words.version_name(version)} · {words.draws(step.draws)}"</small>
+        <small>"{words.version_name(version)} · {payment(step, message, version)}"</small>
       }
       if @outcome is :costs(warning) { <small class="problem">{words.cost(warning)}</small> }
     </div>
@@ -80,6 +80,12 @@ view DownloadRow(step: Step, message: Message, version: Version) {
       <DownloadButton message={message} version={version} class="primary"/>
     }
   </div>
+}
+
+fn payment(step: Step, message: Message, version: Version) -> Text {
+  draws = words.draws(step.draws)
+  if not message.is_guess(version) { return draws }
+  if step.draws.size == 1 { "about {draws}" } else { "{words.size_of(message, version)}: {draws}" }
 }
 
 view CallRow(step: Step, call: Call) {

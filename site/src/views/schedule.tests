@@ -1,5 +1,7 @@
 import test_tabs { css, open_tab, wait }
-import ../helpers { balances, choose, download, plan_for, question, status_of }
+import ../helpers {
+  add_video, at_sea, balances, choose, download, enter_voucher, plan_for, question, status_of,
+}
 
 with test_tabs
 
@@ -94,4 +96,17 @@ test "a download that's left beyond an earlier arrival still shows its own day" 
   expect tab.texts(css("[aria-label='Day for Sunday lunch'] option"))
     == ["Today", "Tomorrow", "Fri 5 Mar"]
   expect plan_for(tab, "Fri 5 Mar")[0] == "Sunday lunch"
+}
+
+test "a guess is marked as one, whether one voucher pays for it, or two, or none" {
+  tab = at_sea([("B", "130", "2027-03-20")])
+  add_video(tab, "Play", "120")
+  choose(tab, "Play", "smaller")
+  expect plan_for(tab, "Today") == ["Play", "Smaller · about 24 MB from B"]
+  enter_voucher(tab, "A", "10", "2027-03-19")
+  expect plan_for(tab, "Today")[1] == "Smaller · about 24 MB: 10 MB from A + 14 MB from B"
+  tab.click("Edit B")
+  tab.click("Remove")
+  tab.click("Go ahead anyway")
+  expect plan_for(tab, "Today")[1] == "There isn’t about 24 MB left on this day."
 }
