@@ -10,6 +10,7 @@ import ./rules/voyage { Voyage }
 import ./rules/warning { Warning }
 import ./sample
 import ./ship
+import ./views/booking { SizeQuestion }
 import ./views/calls { Calls }
 import ./views/notices { Notices }
 import ./views/overview { Overview }
@@ -51,6 +52,7 @@ view Page() {
       </div>
     </main>
     <VoyageEditor/>
+    <SizeQuestion/>
     <dialog.ConfirmDialog/>
     <toasts.ToastList/>
     <tooltips.Tooltips delay={100ms}/>

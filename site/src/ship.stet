@@ -131,6 +131,7 @@ fn accepts(warning: Warning, today: Day) -> Bool {
 
 table explain(refusal: Refusal) -> Str {
   :not_enough_data    => "Your vouchers don’t have enough data for that."
+  :only_a_guess       => "That size is only a guess. Press Download now again to give the real one."
   :out_of_date        => "That’s been done already."
   :already_started    => "You’ve already started a voyage in another tab."
   :changed_since_seen => "That has changed since you opened it. Open it again to see what’s new."

@@ -1,5 +1,5 @@
 import ./change { Refusal, apply }
-import ./fixtures { Sketch, video, video_call, voucher, voyage_of }
+import ./fixtures { Sketch, download_of, video, video_call, voucher, voyage_of }
 import ./plan { reservations }
 
 expect price_in_seconds(48_000, 5000) == 576
@@ -25,9 +25,9 @@ test "a choice is too big just if it couldn't be downloaded right now" (sketch: 
     for version in Version.all {
       if message.is_scheduled_as(version) { continue }
       if outcome_of(voyage, message, version, today) == :too_big {
-        expect apply(voyage, :download(message.id, version), today) fails Refusal.not_enough_data
+        expect apply(voyage, download_of(message, version), today) fails Refusal.not_enough_data
       } else {
-        expect apply(voyage, :download(message.id, version), today) succeeds
+        expect apply(voyage, download_of(message, version), today) succeeds
       }
     }
   }

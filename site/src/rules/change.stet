@@ -5,7 +5,7 @@ import ./change_spec {
   settings_follow, vouchers_follow,
 }
 import ./message { Message, Shelf, Status, Version, shelf_for }
-import ./units { Day, Kilobytes }
+import ./units { Day, Kilobytes, Weight }
 import ./voyage { Route, Voyage }
 import ./wallet { Voucher, Wallet, lasting }
 
@@ -14,6 +14,9 @@ pub type Choice = wait | skip | schedule(version: Version, day: Day)
 pub data Decision { message_id: Int, choice: Choice }
 
 pub data CallMade { call_id: Int, minutes: Minutes, day: Day, is_on_wifi: Bool = false }
+
+// The real size of a smaller version, for a message that had only a guess when he was asked.
+pub data Measured { seen: Message, size: Weight } where @size <= @seen.full_size
 
 // A `put` adds its record, or replaces the one with the same id. `seen` is the record as it was
 // when its form was opened, and is none for a new one.
@@ -28,12 +31,13 @@ pub type Change =
   | put_message(message: Message, seen: Message?)
   | decide(List<Decision>)
   | download(id: Int, version: Version)
+  | download_measured(Measured)
   | download_on_wifi(ids: List<Int>)
   | requeue(id: Int)
   | clear(Shelf)
 
 // A change is out of date if it has been made already, as by a second click or in another tab.
-pub type Refusal = not_enough_data | out_of_date | already_started | changed_since_seen
+pub type Refusal = not_enough_data | only_a_guess | out_of_date | already_started | changed_since_seen
 
 // Returns the voyage as it would be after the change.
 pub fn apply(voyage: Voyage, change: Change, today: Day) -> Voyage fails Refusal {
@@ -85,6 +89,7 @@ pub fn apply(voyage: Voyage, change: Change, today: Day) -> Voyage fails Refusal
     :put_message(message, _) => put_message(edit next.messages, message)
     :decide(decisions) => next = with_decisions(voyage, decisions)
     :download(id, version) => download(edit next, id, version, today)
+    :download_measured(measured) => download_measured(edit next, measured, today)
     :download_on_wifi(ids) => next.messages = voyage.messages.map(it => got_on_wifi(it, ids, today))
     :requeue(id) => next.messages = voyage.messages.map(it => requeued(it, id))
     :clear(shelf) => next.messages.retain(it => it.is_queued() or shelf_for(it.status) != shelf)
@@ -105,6 +110,8 @@ fn is_stale(change: Change, voyage: Voyage) -> Bool {
       current = voyage.messages.first_where(it => it.id == message.id)
       current.map(as_entered) != seen.map(as_entered)
     }
+    :download_measured(measured) =>
+      not voyage.messages.any(it => as_entered(it) == as_entered(measured.seen))
     :price_in(_)
       | :make_call(_)
       | :decide(_)
@@ -130,8 +137,20 @@ fn charge(edit vouchers: List<Voucher>, amount: Kilobytes, day: Day) {
 fn download(edit voyage: Voyage, id: Int, version: Version, today: Day) {
   at = voyage.messages.find_where(it => it.id == id and it.is_queued())
     else fail Refusal.out_of_date
+  if voyage.messages[at].is_guess(version) { fail Refusal.only_a_guess }
   charge(edit voyage.vouchers, voyage.messages[at].size(version), today)
   voyage.messages[at].status = :downloaded(version, today)
+}
+
+fn download_measured(edit voyage: Voyage, measured: Measured, today: Day) {
+  at = voyage.messages.find_where(it => as_entered(it) == as_entered(measured.seen) and it.is_queued())
+    else fail Refusal.out_of_date
+  charge(edit voyage.vouchers, measured.size, today)
+  voyage.messages[at] = Message {
+    ..measured.seen,
+    smaller_size: measured.size,
+    status: :downloaded(:smaller, today),
+  }
 }
 
 fn make_call(edit voyage: Voyage, made: CallMade) {

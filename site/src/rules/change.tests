@@ -15,9 +15,21 @@ fn balances(voyage: Voyage) -> List<(Int, Int)> {
 }
 
 test "a download is charged for its version, to the voucher that expires soonest" {
-  expect balances(at_sea().after(:download(1, :smaller), 0)) == [(1, 300), (2, 20)]
+  known = at_sea().after(:put_message(Message { ..video(1, 100), kind: :photo }, video(1, 100)), 0)
+  expect balances(known.after(:download(1, :smaller), 0)) == [(1, 300), (2, 20)]
   expect balances(at_sea().after(:download(1, :full), 4)) == [(1, 240), (2, 0)]
   expect balances(at_sea().after(:download(1, :full), 5)) == [(1, 200), (2, 40)]
+}
+
+test "a guess is never charged, and the size that he gives is charged once and kept" {
+  expect at_sea().after(:download(1, :smaller), 0) fails Refusal.only_a_guess
+  measured = Change.download_measured(Measured { seen: video(1, 100), size: 45_000 })
+  voyage = at_sea().after(measured, 0)
+  expect balances(voyage) == [(1, 295), (2, 0)]
+  expect voyage.messages[0]
+    == Message { ..video(1, 100), smaller_size: 45_000, status: :downloaded(:smaller, 0) }
+  expect voyage.after(measured, 0) fails Refusal.changed_since_seen
+  expect at_sea().after(:download(1, :full), 0).after(measured, 0) fails Refusal.out_of_date
 }
 
 test "a download is never charged twice, or for more than there is" {

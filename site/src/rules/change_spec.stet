@@ -31,12 +31,17 @@ pub spec fn is_as_seen(change: Change, voyage: Voyage) -> Bool {
       voyage.messages.first_where(it => it.id == message.id),
       seen,
     ) {
-      (some(current), some(shown)) => current == Message { ..shown, status: current.status }
+      (some(current), some(shown)) => is_shown_as(current, shown)
       (none, none) => true
       else => false
     }
+    :download_measured(measured) => voyage.messages.any(it => is_shown_as(it, measured.seen))
     else => true
   }
+}
+
+spec fn is_shown_as(current: Message, shown: Message) -> Bool {
+  current == Message { ..shown, status: current.status }
 }
 
 pub spec fn calls_follow(change: Change, before: [Call], after: [Call]) -> Bool {
@@ -66,6 +71,7 @@ pub spec fn vouchers_follow(change: Change, voyage: Voyage, after: [Voucher], to
     :download(id, version) => any message in voyage.messages {
       message.id == id and is_charged(before, after, message.size(version), today)
     }
+    :download_measured(measured) => is_charged(before, after, measured.size, today)
     :make_call(made) if not made.is_on_wifi => any call in voyage.calls {
       cost = made.minutes * voyage.rates.of(call.kind)
       call.id == made.call_id and is_charged(before, after, cost, made.day)
@@ -107,6 +113,17 @@ pub spec fn messages_follow(
       message = before[at]
       downloaded = Message { ..message, status: :downloaded(version, today) }
       message.id == id and is_owed(message) and after == before.with_item_at(at, downloaded)
+    }
+    :download_measured(measured) => any at in 0..before.size {
+      downloaded = Message {
+        ..measured.seen,
+        smaller_size: measured.size,
+        status: :downloaded(:smaller, today),
+      }
+
+      is_shown_as(before[at], measured.seen)
+        and is_owed(before[at])
+        and after == before.with_item_at(at, downloaded)
     }
     :clear(:downloaded) => after == before.filter(it => it.status is not :downloaded(_, _))
     :clear(:skipped) => after == before.filter(it => it.status != :skipped)
@@ -150,8 +167,10 @@ pub spec fn may_refuse(change: Change, voyage: Voyage, today: Day) -> Bool {
   match change {
     :download(id, version) => {
       found = voyage.messages.first_where(it => it.id == id and is_owed(it)) else return true
-      found.size(version) > lasting(voyage.vouchers, today)
+      found.is_guess(version) or found.size(version) > lasting(voyage.vouchers, today)
     }
+    :download_measured(measured) => measured.size > lasting(voyage.vouchers, today)
+      or not voyage.messages.any(it => is_shown_as(it, measured.seen) and is_owed(it))
     :make_call(made) => {
       found =
         voyage.calls.first_where(it => it.id == made.call_id and not it.is_made) else return true

@@ -1,6 +1,7 @@
 // Small voyages for the rules' tests. Sizes here are in megabytes, and a minute of video is 5.
 import ./call { Call, CallKind, Minutes }
-import ./message { Message, Status }
+import ./change { Change, Measured }
+import ./message { Message, Status, Version }
 import ./units { Day }
 import ./voyage { Rates, Voyage }
 import ./wallet { Voucher }
@@ -15,7 +16,7 @@ pub fn video_call(id: Int, minutes: Minutes, day: Day) -> Call {
   Call { id, person: "person {id}", kind: :video, day, minutes }
 }
 
-// Its smaller version is a fifth of the size.
+// Its smaller version is a fifth of the size, which is what the page would guess.
 pub fn video(id: Int, size: Int, status: Status = :waiting) -> Message {
   Message {
     id,
@@ -26,6 +27,12 @@ pub fn video(id: Int, size: Int, status: Status = :waiting) -> Message {
     smaller_size: megabytes(size) / 5,
     status,
   }
+}
+
+// What Download now asks for, if any guess turns out to be right.
+pub fn download_of(message: Message, version: Version) -> Change {
+  if not message.is_guess(version) { return :download(message.id, version) }
+  :download_measured(Measured { seen: message, size: message.smaller_size })
 }
 
 // The ship reaches port on day 14.

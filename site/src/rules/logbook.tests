@@ -1,6 +1,6 @@
 import ./call { Call }
 import ./change { CallMade, Change, Decision, apply }
-import ./fixtures { Sketch, promised_from, video, video_call, voucher, voyage_of }
+import ./fixtures { Sketch, download_of, promised_from, video, video_call, voucher, voyage_of }
 import ./voyage { Rates, Route }
 
 // The calls need 150 MB of the 200.
@@ -60,7 +60,7 @@ test "a download that crowds out a later one says so" {
   var book = at_sea()
   book.accept(schedule(1, 10))
   expect book.warning_for(schedule(2, 10)).stranded.map(it => it.id) == [2]
-  expect book.warning_for(:download(2, :smaller)).stranded.map(it => it.id) == [1]
+  expect book.warning_for(download_of(video(2, 51), :smaller)).stranded.map(it => it.id) == [1]
 }
 
 test "accepting one warning doesn't let a worse change through" {

@@ -1,7 +1,7 @@
 // Compares the planner's minutes and the warnings with a slow model, which hands out data a crumb
 // at a time. It's written from README.md, and has to stay clear of the planner and the wallet.
-import ./change { CallMade, Change, Decision, apply }
-import ./fixtures { Sketch, SmallDay, SmallMinutes, SmallSize, video, video_call, voucher }
+import ./change { CallMade, Change, Decision, Measured, apply }
+import ./fixtures { Sketch, SmallDay, SmallMinutes, SmallSize, download_of, video, video_call, voucher }
 import ./message { Version }
 import ./voyage { Rates, Route }
 
@@ -116,6 +116,10 @@ fn refund_for(change: Change, next: Voyage) -> Refund? {
       message = try next.messages.first_where(it => it.id == id)
       Refund { purpose: :download(message, version), amount: message.size(version) }
     }
+    :download_measured(measured) => {
+      message = try next.messages.first_where(it => it.id == measured.seen.id)
+      Refund { purpose: :download(message, :smaller), amount: measured.size }
+    }
     :make_call(made) => {
       call = try next.calls.first_where(it => it.id == made.call_id)
       Refund { purpose: :call(call), amount: made.minutes * next.rates.of(call.kind) }
@@ -136,11 +140,12 @@ type Move =
   | schedule(Id, Version, SmallDay)
   | wait(Id)
   | download(Id, Version)
+  | download_measured(Id, SmallSize)
   | set_video_rate(SmallMinutes)
 
 type Moves = List<Move> where it.size <= 8
 
-// It's none if there's nothing with that id to remove.
+// It's none if there's nothing with that id to remove or download.
 fn change_for(move: Move, voyage: Voyage, today: Day) -> Change? {
   match move {
     :put_voucher(id, size, last_day) =>
@@ -156,7 +161,12 @@ fn change_for(move: Move, voyage: Voyage, today: Day) -> Change? {
     :schedule(id, version, day) =>
       :decide([Decision { message_id: id, choice: :schedule(version, day) }])
     :wait(id) => :decide([Decision { message_id: id, choice: :wait }])
-    :download(id, version) => :download(id, version)
+    :download(id, version) =>
+      download_of(try voyage.messages.first_where(it => it.id == id), version)
+    :download_measured(id, size) => {
+      seen = try voyage.messages.first_where(it => it.id == id)
+      :download_measured(Measured { seen, size: min(size * 1000, seen.full_size) })
+    }
     :set_video_rate(size) => {
       route = voyage.route()
       :set_route(Route { ..route, rates: Rates { video: size * 1000, voice: 2000 } }, route)

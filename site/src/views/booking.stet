@@ -1,14 +1,18 @@
 // The controls of a message that's been scheduled.
 import icons { Icon }
 import widgets/toasts
-import ../rules/change { Decision }
+import ../rules/change { Change, Decision }
 import ../rules/message { Message, Version }
 import ../rules/units { Day }
 import ../ship
 import ../words
+import ./size_form { SizeForm }
 
 // The list of days stops here, so that a far-off port doesn't make it endless.
 const max_days_listed = 60
+
+// The message whose real size he's being asked for.
+var measuring: Message? = none
 
 pub view Booking(message: Message, version: Version, day: Day) {
   live due = max(day, ship.today)
@@ -45,7 +49,13 @@ pub view DownloadButton(message: Message, version: Version, ...button) {
   <button
     class="small"
     aria-label="Download now: {message.title}"
-    on.click={download(message, version)}
+    on.click={
+      if message.is_guess(version) {
+        @measuring = message
+      } else {
+        download(:download(message.id, version), message.title, message.size(version))
+      }
+    }
     ...
   >
     <Icon name={icons.download}/>
@@ -53,12 +63,24 @@ pub view DownloadButton(message: Message, version: Version, ...button) {
   </button>
 }
 
-action download(message: Message, version: Version) {
+// The page draws this once, since a message can have two buttons, and either can go at any time.
+pub view SizeQuestion() {
+  if @measuring is some(message) {
+    <SizeForm
+      message={message}
+      key={message.id}
+      on.measure={download(:download_measured(value), message.title, value.size)}
+      on.close={@measuring = none}
+    />
+  }
+}
+
+action download(change: Change, title: Text, size: Int) {
   skip if running
 
-  if await ship.make(:download(message.id, version)) {
-    size = words.size(message.size(version))
-    toasts.show("Counted {size}. Now open “{message.title}” in your chat app.", kind: :success)
+  if await ship.make(change) {
+    @measuring = none
+    toasts.show("Counted {words.size(size)}. Now open “{title}” in your chat app.", kind: :success)
 
     // The next message's button has moved under the pointer, where a double click would hit it.
     await sleep(400ms)
