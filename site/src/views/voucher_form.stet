@@ -35,7 +35,10 @@ pub view VoucherForm(voucher: Voucher?, on.close) {
         />
         <label>"Last day it works" <input required type="date" value={edit @last_day}/></label>
       </div>
-      <small class="muted">"If your provider shows another balance later, correct it here."</small>
+      <small class="muted">
+        "If your provider’s day ends earlier than the ship’s, enter the day before. "
+        "If your provider shows another balance later, correct it here."
+      </small>
       <FormButtons submit="Save voucher" on.cancel={on.close()}>
         if voucher is some(seen) {
           <button

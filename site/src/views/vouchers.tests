@@ -65,6 +65,12 @@ test "a voucher is still in use on its last day" {
   expect tab.texts(css("#vouchers small"))[0] == "10 MB left · ends today"
 }
 
+test "the form says what to enter if the provider's midnight comes first" {
+  tab = open_tab("/")
+  tab.click(each("Add voucher", "Edit Mission card"))
+  expect tab.has_text(css("dialog"), "day ends earlier than the ship’s, enter the day before.")
+}
+
 test "a voucher's bar is drawn to scale" {
   tab = open_tab("/")
   bar = "#vouchers li:first-child .meter"
