@@ -29,8 +29,8 @@ nothing, and a call or a download on free Wi-Fi raises none of them.
 
 1. **A missed call,** which is one that's still owed after its day, keeps its place in line, but is
    priced against the voyage with that call removed. Its row in the plan says what it takes from other
-   calls. Counting it for a later day than was promised, or for more minutes, gives the usual warning
-   for each call that would then have fewer minutes than with it removed.
+   calls. Counting it, for whichever day, gives the usual warning for each call that would then have
+   fewer minutes than with it removed.
 2. **A call can be counted for any past day.** If a voucher that has ended would pay for any of it,
    he's asked first, with that voucher's name and the day with its year.
 3. **A smaller size is a guess** when it equals the page's own guess, whoever entered it. Its choice

@@ -1,6 +1,6 @@
 // Works out what a change would cost the promised calls and the planned downloads.
 import ./call { Call }
-import ./change { CallMade, Change }
+import ./change { Change }
 import ./message { Message }
 import ./plan { Plan, Purpose, reservations }
 import ./units { Day }
@@ -88,7 +88,7 @@ pub fn Warning.of_change(change: Change, before: Voyage, after: Voyage, today: D
     .map(voucher => Backdated { voucher, day: made.day })
 
   // A missed call may hold another's data already, so that counting it seems to cost nothing.
-  if before.calls.any(call => is_late_or_long(call, made, today)) {
+  if before.calls.any(call => call.id == made.call_id and call.is_missed(today)) {
     without_it = Warning(before.without_call(made.call_id), after, today)
     warning.cuts = deepest_cuts(after.calls, warning.cuts + without_it.cuts)
   }
@@ -104,13 +104,6 @@ fn charged(before: [Voucher], after: [Voucher]) -> List<Voucher> {
   }
 
   payers
-}
-
-// A call that turns out to have been made as promised only uses what was reserved for it then.
-fn is_late_or_long(call: Call, made: CallMade, today: Day) -> Bool {
-  call.id == made.call_id
-    and call.is_missed(today)
-    and (made.day > call.day or made.minutes > call.minutes)
 }
 
 fn deepest_cuts(calls: [Call], cuts: [Cut]) -> List<Cut> {

@@ -1,7 +1,9 @@
 // Compares the planner's minutes and the warnings with a slow model, which hands out data a crumb
 // at a time. It's written from README.md, and has to stay clear of the planner and the wallet.
 import ./change { CallMade, Change, Decision, Measured, apply }
-import ./fixtures { Sketch, SmallDay, SmallMinutes, SmallSize, download_of, video, video_call, voucher }
+import ./fixtures {
+  Sketch, SmallDay, SmallMinutes, SmallSize, download_of, video, video_call, voucher,
+}
 import ./message { Version }
 import ./voyage { Rates, Route }
 
@@ -83,14 +85,11 @@ fn expect_modeled(warning: Warning, before: Voyage, baseline: Voyage, after: Voy
     == new_plan.stranded.filter(id => not old_plan.stranded.has(id))
 }
 
-// A missed call is priced against the voyage without it, unless it was made as promised.
+// A missed call is priced against the voyage without it.
 fn baseline_for(change: Change, voyage: Voyage, today: Day) -> Voyage {
   var baseline = voyage
   if change is :make_call(made) {
-    baseline.calls.retain(call => {
-      is_as_promised = made.day <= call.day and made.minutes <= call.minutes
-      call.id != made.call_id or today <= call.day or is_as_promised
-    })
+    baseline.calls.retain(call => call.id != made.call_id or today <= call.day)
   }
 
   baseline

@@ -89,13 +89,21 @@ test "a call that was made on its day, but ran into another's data, names that c
   expect question(tab).contains("Bea on Wed 10 Mar would lose 10 min. That leaves 10 of the 20")
 }
 
-test "a call isn't priced before it's missed, or once it turns out to have been made as promised" {
+test "a call that was made as promised names the call that pays, if its own voucher can't" {
+  tab = after_missing_liza("100")
+  tab.click("Edit A")
+  tab.type("Data left", "0")
+  tab.click("Save voucher")
+  count_liza(tab, "20", "2027-03-02")
+  expect question(tab).contains("Bea on Wed 10 Mar would lose 20 min. That leaves 0 of the 20")
+}
+
+test "a call isn't priced against the others on its own day" {
   tab = at_sea([("B", "100", "2027-03-20")])
   enter_call(tab, "Liza", "2027-03-01", "20")
   enter_call(tab, "Bea", "2027-03-10", "20")
   tab.click("Go ahead anyway")
   expect plan_for(tab, "Today") == ["Call Liza, 20 min", "100 MB from B"]
-  wait(24h)
   count_liza(tab, "20", "2027-03-01")
   expect question(tab) == "" and balances(tab) == ["0 MB"]
 }
