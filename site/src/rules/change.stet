@@ -37,7 +37,12 @@ pub type Change =
   | clear(Shelf)
 
 // A change is out of date if it has been made already, as by a second click or in another tab.
-pub type Refusal = not_enough_data | only_a_guess | out_of_date | already_started | changed_since_seen
+pub type Refusal =
+  | not_enough_data
+  | only_a_guess
+  | out_of_date
+  | already_started
+  | changed_since_seen
 
 // Returns the voyage as it would be after the change.
 pub fn apply(voyage: Voyage, change: Change, today: Day) -> Voyage fails Refusal {
@@ -143,8 +148,9 @@ fn download(edit voyage: Voyage, id: Int, version: Version, today: Day) {
 }
 
 fn download_measured(edit voyage: Voyage, measured: Measured, today: Day) {
-  at = voyage.messages.find_where(it => as_entered(it) == as_entered(measured.seen) and it.is_queued())
-    else fail Refusal.out_of_date
+  at = voyage.messages.find_where(
+    it => as_entered(it) == as_entered(measured.seen) and it.is_queued()
+  ) else fail Refusal.out_of_date
   charge(edit voyage.vouchers, measured.size, today)
   voyage.messages[at] = Message {
     ..measured.seen,

@@ -4,7 +4,8 @@ import ./change { Change, Refusal, apply }
 import ./change_spec { is_about }
 import ./units { Day }
 import ./voyage { Rates, Voyage }
-import ./warning { Warning, is_worse_off }
+import ./warning { Warning }
+import ./warning_spec { is_warned_of, names_ended_payers, prices_missed_call }
 
 // Other files can't write `voyage`, so they can only change it through `enter`. The sample voyage
 // keeps a date of its own, so that it can be sailed a day at a time.
@@ -82,6 +83,8 @@ spec fn is_entered(
   match entry {
     :change(change) => passes_gate
       and (apply(before.voyage, change, today) returns after.voyage)
+      and prices_missed_call(change, before.voyage, after.voyage, today, accepted)
+      and names_ended_payers(change, before.voyage, after.voyage, today, accepted)
       and every call in before.voyage.calls {
         is_about(change, call) or after.voyage.calls.has(call)
       }
@@ -93,20 +96,6 @@ spec fn is_entered(
       and after.voyage == Voyage { port, port_day, rates }
     :start_over(fresh, seen) => after == fresh and (before == seen or before.sample_day is not none)
   }
-}
-
-// Says that he's accepted a warning that names each call that's worse off. And if the calls could
-// all be made, and he's accepted no cut, then they still can. That part owes nothing to the
-// planner.
-spec fn is_warned_of(before: Voyage, after: Voyage, today: Day, accepted: Warning) -> Bool {
-  (every call in after.calls {
-    if not call.is_made and is_worse_off(call, before, after, today) {
-      accepted.cuts.any(cut => cut.call == call)
-    }
-  })
-    and if accepted.cuts.is_empty() and before.can_keep_promises(today) {
-      after.can_keep_promises(today)
-    }
 }
 
 spec fn is_cleared(warning: Warning, accepted: Warning) -> Bool {

@@ -40,6 +40,11 @@ pub fn Voyage.price_rate(self) -> Weight { @rates.of(@priced_in) }
 pub fn Voyage.promised_calls(self) -> List<Call> { @calls.filter(call => not call.is_made) }
 
 pub fn Voyage.without_call(self, id: Int) -> Voyage {
+  claim identical(result, Voyage { ..self, calls: result.calls })
+  claim every call: Call {
+    result.calls.has(call) == (@calls.has(call) and call.id != id)
+  }
+
   Voyage { ..self, calls: @calls.filter(call => call.id != id) }
 }
 

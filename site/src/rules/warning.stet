@@ -1,11 +1,13 @@
 // Works out what a change would cost the promised calls and the planned downloads.
 import ./call { Call }
 import ./change { Change }
+import ./change_spec { vouchers_follow }
 import ./message { Message }
 import ./plan { Plan, Purpose, reservations }
 import ./units { Day }
 import ./voyage { Voyage }
-import ./wallet { Voucher, Wallet }
+import ./wallet { Voucher, Wallet, held_on, is_fairly_spent }
+import ./warning_spec { is_honest, is_warned_of, names_ended_payers, prices_missed_call }
 
 // A call that would lose minutes, and how many it would have left.
 pub data Cut { call: Call, lost: Int, left: Int }
@@ -28,8 +30,6 @@ pub fn Warning.is_empty(self) -> Bool {
   @cuts.is_empty() and @stranded.is_empty() and @backdated.is_empty() and @refund is none
 }
 
-pub fn Warning.names(self, call: Call) -> Bool { @cuts.any(cut => cut.call == call) }
-
 // Says that a call is worse off, either in the data that's reserved for it or in the plan. Both
 // count, because a download that was planned earlier takes the reserved data only when it's made.
 pub spec fn is_worse_off(call: Call, before: Voyage, after: Voyage, today: Day) -> Bool {
@@ -46,19 +46,12 @@ spec fn gets_less(call: Call, before: Plan, after: Plan) -> Bool {
 }
 
 pub fn Warning.new(before: Voyage, after: Voyage, today: Day) -> Warning {
-  claim every call in after.calls {
-    if not call.is_made and is_worse_off(call, before, after, today) { result.names(call) }
-  }
-
-  claim every cut in result.cuts { is_worse_off(cut.call, before, after, today) }
-
-  // He's never told that a call keeps a minute that it loses, or that there may be no data for.
+  claim is_warned_of(before, after, today, result)
   claim every cut in result.cuts {
-    gone = cut.call.minutes - cut.left
-    0 < cut.lost <= gone
-      and Plan(after, today).missing_minutes(cut.call.id) <= gone
-      and reservations(after, today).missing_minutes(cut.call.id) <= gone
+    after.calls.has(cut.call) and is_worse_off(cut.call, before, after, today)
   }
+
+  claim every cut in result.cuts { is_honest(cut, after, today) }
 
   (old_plan, new_plan) = (Plan(before, today), Plan(after, today))
   (old_reserve, new_reserve) = (reservations(before, today), reservations(after, today))
@@ -80,10 +73,21 @@ pub fn Warning.new(before: Voyage, after: Voyage, today: Day) -> Warning {
 
 // The whole warning for a change that takes the voyage from `before` to `after`.
 pub fn Warning.of_change(change: Change, before: Voyage, after: Voyage, today: Day) -> Warning {
+  proved require vouchers_follow(change, before, after.vouchers, today)
+  claim is_warned_of(before, after, today, result)
+  claim prices_missed_call(change, before, after, today, result)
+  claim names_ended_payers(change, before, after, today, result)
+  claim every cut in result.cuts { is_honest(cut, after, today) }
+
+  // Nothing more is asked of any other change, or about a voucher that hasn't ended.
+  claim (change is :make_call(made) and not made.is_on_wifi)
+    or result == Warning(before, after, today)
+  claim every it in result.backdated { it.day <= it.voucher.last_day < today }
+
   var warning = Warning(before, after, today)
   :make_call(made) = change else return warning
   if made.is_on_wifi { return warning }
-  warning.backdated = charged(before.vouchers, after.vouchers)
+  warning.backdated = charged(Wallet(before.vouchers).vouchers, after.vouchers, made.day)
     .filter(voucher => voucher.last_day < today)
     .map(voucher => Backdated { voucher, day: made.day })
 
@@ -97,9 +101,16 @@ pub fn Warning.of_change(change: Change, before: Voyage, after: Voyage, today: D
 }
 
 // The vouchers that paid for something. A payment leaves them in the wallet's order.
-fn charged(before: [Voucher], after: [Voucher]) -> List<Voucher> {
+fn charged(before: [Voucher], after: [Voucher], day: Day) -> List<Voucher> {
+  proved require is_fairly_spent(before, after, day)
+  claim every payer in result { day <= payer.last_day }
+  claim every voucher: Voucher {
+    held_on(after, voucher) == held_on(before, voucher)
+      or any payer in result { payer == Voucher { ..voucher, left: payer.left } }
+  }
+
   var payers = List<Voucher>()
-  for at, voucher in Wallet(before).vouchers {
+  for at, voucher in before {
     if after[at].left < voucher.left { payers.push(voucher) }
   }
 
@@ -107,6 +118,11 @@ fn charged(before: [Voucher], after: [Voucher]) -> List<Voucher> {
 }
 
 fn deepest_cuts(calls: [Call], cuts: [Cut]) -> List<Cut> {
+  proved require every cut in cuts { calls.has(cut.call) }
+  claim result.is_empty() == cuts.is_empty()
+  claim every cut in result { cuts.has(cut) }
+  claim every cut in cuts { result.any(it => it.call == cut.call) }
+
   calls.filter_map(call => cuts.filter(cut => cut.call == call).max_by(cut => cut.lost))
 }
 
