@@ -112,11 +112,10 @@ fn save(entry: Entry, accepted: Warning) {
 }
 
 fn accepts(warning: Warning, today: Day) -> Bool {
-  // He's said yes, to a question that names each call that would lose minutes.
+  // He's said yes, to a question that names all that the warning is about.
   claim if result {
     any dialog.confirm(title, detail, _, _, _) returned true {
-      words.warning_title(warning) returned title
-        and every cut in warning.cuts { words.names_cut(detail, cut, today) }
+      words.warning_title(warning) returned title and words.tells_of(detail, warning, today)
     }
   }
 

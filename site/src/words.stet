@@ -4,7 +4,7 @@ import time
 import ./rules/message { Message, Version }
 import ./rules/units { Day }
 import ./rules/wallet { Draw }
-import ./rules/warning { Cut, Refund, Warning }
+import ./rules/warning { Backdated, Cut, Refund, Warning }
 
 // Every size that can be entered is a whole number of tenths of a megabyte, so this is exact.
 pub fn size(kilobytes: Int) -> Text {
@@ -96,12 +96,19 @@ pub fn warning_title(warning: Warning) -> Text {
 }
 
 // The person and the day tell one call from another.
-pub spec fn names_cut(text: Str, cut: Cut, today: Day) -> Bool {
+spec fn names_cut(text: Str, cut: Cut, today: Day) -> Bool {
   text.contains("{cut.call.person} {when(cut.call.day, today)} would lose {cut.lost} min")
 }
 
+// Says that a text has each call, ended voucher and refund that a warning is about.
+pub spec fn tells_of(text: Str, warning: Warning, today: Day) -> Bool {
+  (every cut in warning.cuts { names_cut(text, cut, today) })
+    and (every it in warning.backdated { text.contains(backdating(it)) })
+    and if warning.refund is some(refund) { text.contains(undoing(refund)) }
+}
+
 pub fn warning_detail(warning: Warning, today: Day) -> Text {
-  claim every cut in warning.cuts { names_cut(result, cut, today) }
+  claim tells_of(result, warning, today)
 
   cuts = warning.cuts.map(cut => {
     call = cut.call
@@ -109,16 +116,25 @@ pub fn warning_detail(warning: Warning, today: Day) -> Text {
       + "That leaves {cut.left} of the {call.minutes} min that you promised."
   })
 
-  backdated = warning.backdated.map(it => {
-    "Your voucher {it.voucher.name} has ended, but would pay for this call on {date_with_year(it.day)}."
-  })
-
+  backdated = warning.backdated.map(backdating)
   stranded = warning.stranded.map(it => "There wouldn’t be enough data for “{it.title}”.")
   refund: List<Text> = if warning.refund is some(it) { [undoing(it)] } else { [] }
   (refund + backdated + cuts + stranded).join("\n")
 }
 
+fn backdating(backdated: Backdated) -> Text {
+  claim result.contains(backdated.voucher.name) and result.contains(date_with_year(backdated.day))
+
+  day = date_with_year(backdated.day)
+  "Your voucher {backdated.voucher.name} has ended, but would pay for this call on {day}."
+}
+
 fn undoing(refund: Refund) -> Text {
+  claim result.contains(size(refund.amount)) and match refund.purpose {
+    :download(message, _) => result.contains(message.title)
+    :call(call) => result.contains(call.person)
+  }
+
   what = match refund.purpose {
     :download(message, _) => "download of “{message.title}”"
     :call(call) => "call with {call.person}"

@@ -4,7 +4,7 @@ import ./change_spec {
   calls_follow, is_about, is_as_seen, is_charged, is_owed, is_skip_of, may_refuse, messages_follow,
   settings_follow, vouchers_follow,
 }
-import ./message { Message, Shelf, Status, Version, shelf_for }
+import ./message { Message, Shelf, Status, Version, guess_smaller_size, shelf_for }
 import ./units { Day, Kilobytes, Weight }
 import ./voyage { Route, Voyage }
 import ./wallet { Voucher, Wallet, lasting }
@@ -69,6 +69,12 @@ pub fn apply(voyage: Voyage, change: Change, today: Day) -> Voyage fails Refusal
 
   // A form never overwrites, removes or brings back a record that has changed since it was opened.
   claim if succeeds { is_as_seen(change, voyage) }
+
+  // A guess is never charged. He has to give the size, even if he gives the same one.
+  claim if succeeds and change is :download(id, :smaller) {
+    voyage.messages.first_where(it => it.id == id and is_owed(it)) is some(message)
+      and message.smaller_size != guess_smaller_size(message.kind, message.full_size)
+  }
 
   claim if succeeds { calls_follow(change, voyage.calls, result.calls) }
   claim if succeeds { vouchers_follow(change, voyage, result.vouchers, today) }

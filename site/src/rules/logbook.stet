@@ -4,7 +4,7 @@ import ./change { Change, Refusal, apply }
 import ./change_spec { is_about }
 import ./units { Day }
 import ./voyage { Rates, Voyage }
-import ./warning { Warning }
+import ./warning { Warning, refund_of }
 import ./warning_spec { is_warned_of, names_ended_payers, prices_missed_call }
 
 // Other files can't write `voyage`, so they can only change it through `enter`. The sample voyage
@@ -39,6 +39,10 @@ pub fn Logbook.enter(edit self, entry: Entry, device_day: Day, accepted: Warning
       and apply(old @voyage, change, old @today(device_day)) returns next {
     warning = Warning.of_change(change, old @voyage, next, old @today(device_day))
     succeeds == is_cleared(warning, accepted)
+  }
+
+  claim if entry is :go_back(earlier) {
+    succeeds == is_cleared(Warning.of_undo(old @voyage, earlier, old @today(device_day)), accepted)
   }
 
   today = @today(device_day)
@@ -88,7 +92,9 @@ spec fn is_entered(
       and every call in before.voyage.calls {
         is_about(change, call) or after.voyage.calls.has(call)
       }
-    :go_back(earlier) => passes_gate and after.voyage == earlier
+    :go_back(earlier) => passes_gate
+      and after.voyage == earlier
+      and if refund_of(before.voyage, earlier) is some(refund) { accepted.refund == refund }
     :sail_a_day =>
       after.voyage == before.voyage and (before.sample_day is not none or after.sample_day is none)
     :leave_sample(port, port_day, rates) => before.sample_day is not none

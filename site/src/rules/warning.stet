@@ -128,27 +128,24 @@ fn deepest_cuts(calls: [Call], cuts: [Cut]) -> List<Cut> {
 
 // The whole warning for undoing the one change that led from `earlier` to `now`.
 pub fn Warning.of_undo(now: Voyage, earlier: Voyage, today: Day) -> Warning {
-  var warning = Warning(now, earlier, today)
-  amount = earlier.vouchers.sum(it => it.left) - now.vouchers.sum(it => it.left)
-  if amount > 0 and done_since(earlier, now) is some(purpose) {
-    warning.refund = Refund { purpose, amount }
-  }
-
-  warning
+  Warning { ..Warning(now, earlier, today), refund: refund_of(now, earlier) }
 }
 
-// The download or the call that's been made since `earlier`. Making one leaves it in its place.
-fn done_since(earlier: Voyage, now: Voyage) -> Purpose? {
-  for at, message in now.messages {
-    was_queued = earlier.messages.get(at) is some(was) and was.is_queued()
-    if was_queued and message.status is :downloaded(version, _) {
-      return :download(message, version)
-    }
+// Making a download or a call leaves it where it was in its list.
+pub fn refund_of(now: Voyage, earlier: Voyage) -> Refund? {
+  amount = earlier.vouchers.sum(it => it.left) - now.vouchers.sum(it => it.left)
+  if amount <= 0 { return none }
+  if first_changed(earlier.messages, now.messages) is some(message)
+      and message.status is :downloaded(version, _) {
+    return Refund { purpose: :download(message, version), amount }
   }
 
-  for at, call in now.calls {
-    was_owed = earlier.calls.get(at) is some(was) and not was.is_made
-    if was_owed and call.is_made { return :call(call) }
+  Refund { purpose: :call(try first_changed(earlier.calls, now.calls)), amount }
+}
+
+fn first_changed<T: Equal + Copy>(before: [T], after: [T]) -> T? {
+  for at in 0..min(before.size, after.size) {
+    if after[at] != before[at] { return after[at] }
   }
 
   none

@@ -1,10 +1,11 @@
 // What a warning has to say, before a change goes through.
-import ./change { Change }
+import ./change { Change, apply }
+import ./change_spec { is_charged }
 import ./plan { Plan, reservations }
 import ./units { Day }
-import ./voyage { Voyage }
-import ./wallet { Voucher, held_on }
-import ./warning { Cut, Warning, is_worse_off }
+import ./voyage { Rates, Voyage }
+import ./wallet { Voucher, Wallet, held_on, is_fairly_spent, lasting }
+import ./warning { Cut, Refund, Warning, is_worse_off, refund_of }
 
 // Says that the warning names each call that's worse off. And if the calls could all be made, and
 // it has no cut, then they still can. That part owes nothing to the planner.
@@ -62,4 +63,54 @@ pub spec fn names_ended_payers(
       }
     }
   }
+}
+
+// Says that a refund has the message or the call that a change paid for, and what that cost. It's
+// none for any other change.
+spec fn is_refund_of(refund: Refund?, change: Change, rates: Rates) -> Bool {
+  match change {
+    :download(id, version) => refund is some(it)
+      and it.purpose is :download(message, _)
+      and (message.id, it.amount) == (id, message.size(version))
+    :download_measured(measured) => refund is some(it)
+      and it.purpose is :download(message, _)
+      and (message.id, it.amount) == (measured.seen.id, measured.size)
+    :make_call(made) if not made.is_on_wifi => refund is some(it)
+      and it.purpose is :call(call)
+      and (call.id, it.amount) == (made.call_id, made.minutes * rates.of(call.kind))
+    else => refund is none
+  }
+}
+
+pub proof fn undo_asks_about_each_charge(earlier: Voyage, change: Change, day: Day) {
+  claim if apply(earlier, change, day) returns now {
+    is_refund_of(refund_of(now, earlier), change, now.rates)
+  }
+
+  if apply(earlier, change, day) returns now {
+    prove every amount: Int {
+      every date: Day {
+        if is_charged(earlier.vouchers, now.vouchers, amount, date) {
+          total(now.vouchers) == total(earlier.vouchers) - amount
+        }
+      }
+    } by {
+      a_charge_lowers_the_total(earlier.vouchers, now.vouchers, amount, date)
+    }
+  }
+}
+
+spec fn total(vouchers: [Voucher]) -> Int { vouchers.sum(it => it.left) }
+
+proof fn a_charge_lowers_the_total(before: [Voucher], after: [Voucher], amount: Int, day: Day) {
+  claim if is_charged(before, after, amount, day) { total(after) == total(before) - amount }
+
+  if is_charged(before, after, amount, day) {
+    ended_data_stays(Wallet(before).vouchers, after, day)
+  }
+}
+
+proof fn ended_data_stays(before: [Voucher], after: [Voucher], day: Day) {
+  require is_fairly_spent(before, after, day)
+  claim total(after) - lasting(after, day) == total(before) - lasting(before, day)
 }
