@@ -1,5 +1,6 @@
 // Compares the planner's minutes and the warnings with a slow model, which hands out data a crumb
 // at a time. It's written from README.md, and has to stay clear of the planner and the wallet.
+import ./advice { cost_of_missed }
 import ./change { CallMade, Change, Decision, Measured, apply }
 import ./fixtures {
   Sketch, SmallDay, SmallMinutes, SmallSize, download_of, video, video_call, voucher,
@@ -206,4 +207,18 @@ test "counting a missed call gets the warning that the model gives" (
   for day in 0..=today {
     _ = modeled_change(voyage, :make_call(CallMade { call_id: call.id, minutes, day }), today)
   }
+}
+
+test "a missed call is said to take what the model gives the others without it" (sketch: Sketch) {
+  (voyage, today) = (sketch.voyage(), sketch.today)
+  missed = voyage.calls.first_where(it => not it.is_made and it.day < today) else return
+  without = Voyage { ..voyage, calls: voyage.calls.filter(it => it != missed) }
+  (plan, free_plan) = (Model(voyage, today, true), Model(without, today, true))
+  (reserve, free_reserve) = (Model(voyage, today, false), Model(without, today, false))
+  losses = without.calls
+    .map(call => (call, max(plan.lost(call, free_plan), reserve.lost(call, free_reserve))))
+    .filter(((_, lost)) => lost > 0)
+
+  cost = cost_of_missed(voyage, missed, today) else Warning {}
+  expect cost.cuts.map(cut => (cut.call, cut.lost)) == losses
 }
