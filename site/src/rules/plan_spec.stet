@@ -149,6 +149,7 @@ pub proof fn paying_first_spoils_nothing(
   claim if could_pay(before, needs) { step.missing() == 0 and could_pay(after, needs[1..]) }
 
   if could_pay(before, needs) {
+    // The first need fits in what's on hand, so it's paid in full.
     prove step.need.pieces * step.need.piece_size <= lasting(before, step.need.day)
 
     // If a later date's data was touched, then all that's left lasts until that date, and the rest
