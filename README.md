@@ -12,6 +12,17 @@ browser, and a release opens without a connection once it has loaded.
     stet prove          # proves the claims
     stet release        # writes the site to site/dist
 
+## Open questions for the owner
+
+1. **Should a missed call be warned about when it's counted for the day that was promised?** The
+   ticket asks for the warning on a later day, but also that no other call's data is ever spent
+   without one. A call on its own day can spend that too, if it ran long or its voucher has been
+   emptied since. So he's always warned, even where he had accepted that shortfall when he promised
+   the calls.
+2. **Should moving a missed call to a new day warn too?** Once he edits its day it's no longer
+   missed, so it keeps any data that it took from a later call, and counting it asks nothing. Only
+   the standing notice then names that call.
+
 ## Using it
 
 The first visit shows a sample voyage, which you can sail a day at a time. Press **Start my own**,
@@ -25,7 +36,8 @@ when your provider shows something else.
 ## What the page asks first
 
 These are the owner's answers to what the brief left open. Going back from a question changes
-nothing, and a call or a download on free Wi-Fi raises none of them.
+nothing, and a call or a download on free Wi-Fi raises none of them. A question about an ended voucher
+or about Undo comes in one dialog with any warning for the same change.
 
 1. **A missed call,** which is one that's still owed after its day, keeps its place in line, but is
    priced against the voyage with that call removed. Its row in the plan says what it takes from other
@@ -34,27 +46,30 @@ nothing, and a call or a download on free Wi-Fi raises none of them.
 2. **A call can be counted for any past day.** If a voucher that has ended would pay for any of it,
    he's asked first, with that voucher's name and the day with its year.
 3. **A smaller size is a guess** when it equals the page's own guess, whoever entered it. Its choice
-   and its row in the plan say "about". **Download now** asks for the real size, which can't be above
-   the full size. That's the one that's warned about, charged and kept, and one Undo takes it all back.
+   and its row in the plan say "about". **Download now** asks for the real size, which can't be
+   above the full size. That's the one that's warned about, charged and kept, and one Undo takes it
+   all back.
 4. **Undo** asks before it takes back a download or a call that a voucher paid for, naming the message
    or the person, and the amount. There's no Redo.
-5. **A voucher ends at the device's midnight.** The page has no time zones, so it may count on a voucher
-   for some hours after the provider has ended it, and setting the clock back over midnight revives
-   one. The voucher's form says to enter the day before if the provider's day ends earlier.
+5. **A voucher ends at the device's midnight.** The page has no time zones, so it may count on a
+   voucher for some hours after the provider has ended it, and setting the clock back over midnight
+   revives one. The voucher's form says to enter the day before if the provider's day ends earlier.
 
 ## The rules, and what's proved
 
 The claims are in site/src/rules/, except for those on what the page saves and asks, which are in
-app.stet, ship.stet and words.stet. They say nothing about code that panics.
+app.stet, ship.stet, words.stet and views/call_form.stet. They say nothing about code that panics.
 
 **Data reserved for a promised call is never spent without a warning naming that call.**
 - It's proved that a change is refused if it leaves a call short, with more minutes missing or fewer
   paid for than before, unless a warning that names that call has been accepted. That goes for Undo
   too, and for edits to vouchers, calls and rates.
-- It's proved that calls get their minutes in order of the days for which they were promised, overdue
-  or not, and that one is only short if the data then on hand wouldn't pay for another minute.
 - It's proved that if the vouchers held enough for every call on its date, and no cut is accepted,
   then they still do after the change. This doesn't rely on the planner.
+- It's proved that both of those hold for a missed call that vouchers pay for, when the others are
+  compared with the voyage without it. What its row says is only tested, against a slow model.
+- It's proved that calls get their minutes in order of the days for which they were promised, overdue
+  or not, and that one is only short if the data then on hand wouldn't pay for another minute.
 - It's proved that a call stays as it was, unless he edits, removes or counts that very call, uses
   Undo, or replaces the whole voyage.
 - It's proved that the page only accepts a warning after a yes in its dialog, whose text has the
@@ -73,8 +88,20 @@ app.stet, ship.stet and words.stet. They say nothing about code that panics.
   promised call at its full length, and nothing else. The vouchers that it names for each are the
   ones that pay, with the right amounts. It runs short just when no choice of vouchers would do.
 - It's proved that the calendar is read anew for each change, and that a download on his own voyage
-  is charged on that day. That it's the device's local date is only tested. A call is charged on
-  the day that he gives, and it's only tested that its form starts at today and refuses a later day.
+  is charged on that day. That it's the device's local date is only tested. It's proved that a
+  call's form passes on the day and the minutes that he gives, and that it's charged on that day. It's
+  only tested that the form starts at today and refuses a later day.
+
+**Without his yes, a call isn't charged to an ended voucher, nor a guess charged, nor a charge undone.**
+- It's proved that counting a call takes nothing from a voucher that has ended, unless he's said yes
+  to a question with that voucher's name and the call's day. That the day shows its year is only
+  tested.
+- It's proved that a plain download of a guess is refused, and that one with a size of his is
+  charged and kept at just that size. That the size comes from his form is only tested, as is the
+  word "about".
+- It's proved that undoing a download or a call that vouchers paid for needs a yes, to a question with
+  its message or person and what it cost, and that undoing any other change has no such question. That
+  Undo goes back by just one change is only tested.
 
 **Every message is downloaded, scheduled, waiting or deliberately skipped.**
 - A message's type allows nothing else. It's proved that each is on just the one of the page's three
@@ -99,14 +126,15 @@ app.stet, ship.stet and words.stet. They say nothing about code that panics.
 - An edit, a removal and a start over each carry what he saw when he began it. It's proved that one
   is refused if that has changed since, as in another tab, except that the sample can always be
   erased. That each form passes on what it really showed is only tested.
-- It's proved that a change isn't refused without cause: too little data, a message or a call that's
-  been dealt with already, a record that has changed since he saw it, or a warning that he hasn't
-  accepted.
+- It's proved that a change isn't refused without cause: too little data, a guessed size, a message
+  or a call that's been dealt with already, a record that has changed since he saw it, or a warning
+  that he hasn't accepted.
 
-It's proved that a price in seconds is the size divided by the rate, rounded up. The proofs begin at
-the change that a form or a button asks for, so that it asks for the right one is only tested. So are
-everything that's drawn, the choice of days, a full device, two tabs at once and opening with no
-connection.
+It's proved that a price in seconds is the size divided by the rate, rounded up. It's proved that a
+version that he hasn't chosen is only called too big if today's vouchers hold less, and it's tested
+that it always is then. Except for counting a call, the proofs begin at the change that a form or a
+button asks for, so that it asks for the right one is only tested. So are everything that's drawn,
+the choice of days, a full device, two tabs at once and opening with no connection.
 
 ## Where the brief was silent
 
@@ -124,14 +152,15 @@ connection.
 - Messages that come back are offered, and not scheduled for him. They show in the plan at once, and
   at the top of the page from two days before the expiry. A voucher that outlasts the voyage only
   counts as expiring from then.
-- Putting a downloaded message back in the queue doesn't refund its data. Undo does.
+- Putting a downloaded message back in the queue doesn't refund its data. Undo does, once he's said
+  yes.
 
 ## The code
 
 | In site/src/ | |
 |-|-|
 | rules/ | Plain types and functions, with their claims. Begin with wallet, plan and logbook |
-| rules/*_spec.stet | The words in which the claims on changes and plans are written, and their lemmas |
+| rules/*_spec.stet | The words in which the claims on changes, plans and warnings are written, and their lemmas |
 | ship.stet | The saved state, and the one path by which it changes |
 | views/ | The parts of the page, with their page tests |
 

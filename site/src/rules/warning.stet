@@ -1,4 +1,5 @@
-// Works out what a change would cost the promised calls and the planned downloads.
+// Works out what he has to be told before a change: what it would cost the promised calls and the
+// planned downloads, and whether it charges a voucher that has ended or gives back spent data.
 import ./call { Call }
 import ./change { Change }
 import ./change_spec { vouchers_follow }
