@@ -12,23 +12,13 @@ browser, and a release opens without a connection once it has loaded.
     stet prove          # proves the claims
     stet release        # writes the site to site/dist
 
-## Open questions for the owner
-
-1. **Should a missed call be warned about when it's counted for the day that was promised?** The
-   ticket asks for the warning on a later day, but also that no other call's data is ever spent
-   without one. A call on its own day can spend that too, if it ran long or its voucher has been
-   emptied since. So he's always warned, even where he had accepted that shortfall when he promised
-   the calls.
-2. **Should moving a missed call to a new day warn too?** Once he edits its day it's no longer
-   missed, so it keeps any data that it took from a later call, and counting it asks nothing. Only
-   the standing notice then names that call.
-
 ## Using it
 
 The first visit shows a sample voyage, which you can sail a day at a time. Press **Start my own**,
 and add your vouchers, your promised calls and your messages. For each message, choose **Full
-size**, **Smaller** or **Wait**, or skip it from its menu. On its day, press **Download now** and
-then open it in your chat app. After a call, press **I called**.
+size**, **Smaller** or **Wait**, or skip it from its menu. Or press **Plan for me**, which proposes
+choices for all that are waiting. On a message's day, press **Download now** and then open it in your
+chat app. After a call, press **I called**.
 
 The page only keeps count. It can't fetch a message or read your real balance, so correct a voucher
 when your provider shows something else.
@@ -41,8 +31,8 @@ or about Undo comes in one dialog with any warning for the same change.
 
 1. **A missed call,** which is one that's still owed after its day, keeps its place in line, but is
    priced against the voyage with that call removed. Its row in the plan says what it takes from other
-   calls. Counting it, for whichever day, gives the usual warning for each call that would then have
-   fewer minutes than with it removed.
+   calls. Counting it, for whichever day, or moving it to today or later, gives the usual warning for
+   each other call that would then have fewer minutes than with it removed.
 2. **A call can be counted for any past day.** If a voucher that has ended would pay for any of it,
    he's asked first, with that voucher's name and the day with its year.
 3. **A smaller size is a guess** when it equals the page's own guess, whoever entered it. Its choice
@@ -54,6 +44,44 @@ or about Undo comes in one dialog with any warning for the same change.
 5. **A voucher ends at the device's midnight.** The page has no time zones, so it may count on a
    voucher for some hours after the provider has ended it, and setting the clock back over midnight
    revives one. The voucher's form says to enter the day before if the provider's day ends earlier.
+
+## Plan for me
+
+He can rank each sender First, Usual or Last, whatever the capitals and outer spaces in the name, and
+set an amount to keep past port. Both are saved, can be undone and move no message. What he keeps
+binds only proposals. A voyage that was saved without them has everyone Usual and nothing kept.
+
+A proposal has versions and days for the waiting messages that he hasn't left out. From port day on
+it's empty. It's picked in six passes:
+
+1. First senders' smaller versions.
+2. Usual senders' smaller versions.
+3. Full size instead, for those picked in pass 1.
+4. Full size for those in pass 2.
+5. Last senders' smaller versions.
+6. Full size for those in pass 5.
+
+In each pass senders take turns, with everyone's smallest message and then everyone's second
+smallest. Within a turn the smallest goes first. That's all by the smaller version's size, with ties
+in queue order. A version is passed over unless, along with what's scheduled and picked so far:
+
+- there's data for it today, and it takes no minute from a call and crowds out no download;
+- it doesn't take "Spare, lasts past port" below what he keeps, or any lower if it's below already;
+- for a Last sender, it doesn't lower that figure at all.
+
+Accepting schedules just what's shown, and one Undo takes it all back. If the voyage or the date has
+changed meanwhile, he gets a fresh proposal instead.
+
+**Back from waiting** picks by the same passes, from expiring data alone. Each offer names its sender
+and says "about" for a guess, and a list of more than five is folded. If data would expire within two
+days and nothing comes back, but there's something to propose, the notice offers Plan for me.
+
+Two rules must always hold:
+
+- An accepted proposal never takes a minute from a promised call, leaves a download without data, or
+  dips into what he keeps past port.
+- Before port, a waiting message is only missing from a proposal if he left it out, or even its
+  smaller version didn't fit at its turn.
 
 ## The rules, and what's proved
 
