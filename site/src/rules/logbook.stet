@@ -5,7 +5,7 @@ import ./change_spec { is_about }
 import ./units { Day }
 import ./voyage { Rates, Voyage }
 import ./warning { Warning, refund_of }
-import ./warning_spec { is_warned_of, names_ended_payers, prices_missed_call }
+import ./warning_spec { is_warned_of, names_ended_payers, prices_missed_call, prices_moved_call }
 
 // Other files can't write `voyage`, so they can only change it through `enter`. The sample voyage
 // keeps a date of its own, so that it can be sailed a day at a time.
@@ -88,6 +88,7 @@ spec fn is_entered(
     :change(change) => passes_gate
       and (apply(before.voyage, change, today) returns after.voyage)
       and prices_missed_call(change, before.voyage, after.voyage, today, accepted)
+      and prices_moved_call(change, before.voyage, after.voyage, today, accepted)
       and names_ended_payers(change, before.voyage, after.voyage, today, accepted)
       and every call in before.voyage.calls {
         is_about(change, call) or after.voyage.calls.has(call)

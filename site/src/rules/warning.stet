@@ -8,7 +8,10 @@ import ./plan { Plan, Purpose, reservations }
 import ./units { Day }
 import ./voyage { Voyage }
 import ./wallet { Voucher, Wallet, held_on, is_fairly_spent }
-import ./warning_spec { is_honest, is_warned_of, names_ended_payers, prices_missed_call }
+import ./warning_spec {
+  is_honest, is_warned_of, moves_missed_call, names_ended_payers, prices_missed_call,
+  prices_moved_call,
+}
 
 // A call that would lose minutes, and how many it would have left.
 pub data Cut { call: Call, lost: Int, left: Int }
@@ -77,15 +80,25 @@ pub fn Warning.of_change(change: Change, before: Voyage, after: Voyage, today: D
   proved require vouchers_follow(change, before, after.vouchers, today)
   claim is_warned_of(before, after, today, result)
   claim prices_missed_call(change, before, after, today, result)
+  claim prices_moved_call(change, before, after, today, result)
   claim names_ended_payers(change, before, after, today, result)
   claim every cut in result.cuts { is_honest(cut, after, today) }
 
   // Nothing more is asked of any other change, or about a voucher that hasn't ended.
   claim (change is :make_call(made) and not made.is_on_wifi)
+    or (change is :put_call(moved, _) and moves_missed_call(moved, before, today))
     or result == Warning(before, after, today)
   claim every it in result.backdated { it.day <= it.voucher.last_day < today }
 
   var warning = Warning(before, after, today)
+
+  // Once a missed call has a new day it's no longer missed, so this is the last chance to ask.
+  if change is :put_call(moved, _) and moved.day >= today and has_missed(before, moved.id, today) {
+    without_it = Warning(before.without_call(moved.id), after, today)
+    others = without_it.cuts.filter(cut => cut.call.id != moved.id)
+    warning.cuts = deepest_cuts(after.calls, warning.cuts + others)
+  }
+
   :make_call(made) = change else return warning
   if made.is_on_wifi { return warning }
   warning.backdated = charged(Wallet(before.vouchers).vouchers, after.vouchers, made.day)
@@ -93,12 +106,16 @@ pub fn Warning.of_change(change: Change, before: Voyage, after: Voyage, today: D
     .map(voucher => Backdated { voucher, day: made.day })
 
   // A missed call may hold another's data already, so that counting it seems to cost nothing.
-  if before.calls.any(call => call.id == made.call_id and call.is_missed(today)) {
+  if has_missed(before, made.call_id, today) {
     without_it = Warning(before.without_call(made.call_id), after, today)
     warning.cuts = deepest_cuts(after.calls, warning.cuts + without_it.cuts)
   }
 
   warning
+}
+
+fn has_missed(voyage: Voyage, call_id: Int, today: Day) -> Bool {
+  voyage.calls.any(call => call.id == call_id and call.is_missed(today))
 }
 
 // The vouchers that paid for something. A payment leaves them in the wallet's order.

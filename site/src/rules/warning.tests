@@ -58,7 +58,7 @@ fn Model.lost(self, call: Call, before: Model) -> Int {
   min(had, call.minutes) - (call.minutes - @short(call))
 }
 
-// `baseline` is a second voyage against which the calls' minutes are compared.
+// `baseline` is a second voyage, against which the minutes of the calls that it has are compared.
 fn expect_modeled(warning: Warning, before: Voyage, baseline: Voyage, after: Voyage, today: Day) {
   (old_plan, new_plan) = (Model(before, today, true), Model(after, today, true))
   (old_reserve, new_reserve) = (Model(before, today, false), Model(after, today, false))
@@ -67,10 +67,10 @@ fn expect_modeled(warning: Warning, before: Voyage, baseline: Voyage, after: Voy
   var cuts = List<Cut>()
   for call in after.calls {
     expect plan.missing_minutes(call.id) == new_plan.short(call)
-    lost = max(
-      max(new_plan.lost(call, old_plan), new_reserve.lost(call, old_reserve)),
-      max(new_plan.lost(call, base_plan), new_reserve.lost(call, base_reserve)),
-    )
+    var lost = max(new_plan.lost(call, old_plan), new_reserve.lost(call, old_reserve))
+    if baseline.calls.any(it => it.id == call.id) {
+      lost = max(lost, max(new_plan.lost(call, base_plan), new_reserve.lost(call, base_reserve)))
+    }
 
     if lost > 0 {
       cuts.push(Cut {
@@ -86,11 +86,16 @@ fn expect_modeled(warning: Warning, before: Voyage, baseline: Voyage, after: Voy
     == new_plan.stranded.filter(id => not old_plan.stranded.has(id))
 }
 
-// A missed call is priced against the voyage without it.
+// A missed call that's counted, or moved to today or later, is priced against the voyage without
+// it.
 fn baseline_for(change: Change, voyage: Voyage, today: Day) -> Voyage {
   var baseline = voyage
   if change is :make_call(made) {
     baseline.calls.retain(call => call.id != made.call_id or today <= call.day)
+  }
+
+  if change is :put_call(moved, _) and today <= moved.day {
+    baseline.calls.retain(call => call.id != moved.id or today <= call.day)
   }
 
   baseline
@@ -207,6 +212,12 @@ test "counting a missed call gets the warning that the model gives" (
   for day in 0..=today {
     _ = modeled_change(voyage, :make_call(CallMade { call_id: call.id, minutes, day }), today)
   }
+}
+
+test "moving a missed call gets the warning that the model gives" (sketch: Sketch, day: SmallDay) {
+  (voyage, today) = (sketch.voyage(), sketch.today)
+  call = voyage.calls.first_where(it => not it.is_made and it.day < today) else return
+  _ = modeled_change(voyage, :put_call(Call { ..call, day }, call), today)
 }
 
 test "a missed call is said to take what the model gives the others without it" (sketch: Sketch) {

@@ -1,4 +1,5 @@
 // What a warning has to say, before a change goes through.
+import ./call { Call }
 import ./change { Change, apply }
 import ./change_spec { is_charged }
 import ./plan { Plan, reservations }
@@ -42,6 +43,28 @@ pub spec fn prices_missed_call(
     is_warned_of(before.without_call(made.call_id), after, today, warning)
   } else {
     true
+  }
+}
+
+pub spec fn moves_missed_call(moved: Call, before: Voyage, today: Day) -> Bool {
+  today <= moved.day and before.calls.any(it => it.id == moved.id and not it.is_made and it.day < today)
+}
+
+// Says that if a missed call is moved to today or later, the warning names each other call that's
+// worse off than with it removed.
+pub spec fn prices_moved_call(
+  change: Change,
+  before: Voyage,
+  after: Voyage,
+  today: Day,
+  warning: Warning,
+) -> Bool {
+  :put_call(moved, _) = change else return true
+  if not moves_missed_call(moved, before, today) { return true }
+  every call in after.calls {
+    if call.id != moved.id and not call.is_made and is_worse_off(call, before.without_call(moved.id), after, today) {
+      warning.cuts.any(cut => cut.call == call)
+    }
   }
 }
 

@@ -1,4 +1,4 @@
-// Counting a call late, or for a day that has passed.
+// Counting a call late or for a day that has passed, and moving one that was missed.
 import test_tabs { BrowserTab, css, open_tab, wait }
 import ../helpers {
   at_sea, balances, enter_call, enter_voucher, open_count_form, plan_for, question, voucher_lines,
@@ -161,4 +161,52 @@ test "undoing a call asks, even if the voucher that paid for it has ended" {
   tab.click("Go ahead anyway")
   tab.click("Undo")
   expect question(tab).ends_with("your call with Liza, and counts its 100 MB as unspent.")
+}
+
+fn move_liza(tab: BrowserTab, day: Str) {
+  tab.click("Edit call with Liza")
+  tab.type("Day", day)
+  tab.click("Save call")
+}
+
+test "moving a missed call warns of what another would have had without it" {
+  tab = after_missing_liza("100")
+  saved = tab.stored(:unsent, "logbook")
+  move_liza(tab, each("2027-03-03", "2027-03-04"))
+  expect question(tab)
+    == "Cut your call with Bea short? Your call with Bea on Wed 10 Mar would lose 20 min. "
+      + "That leaves 0 of the 20 min that you promised."
+
+  tab.click("Go back")
+  expect tab.stored(:unsent, "logbook") == saved
+  tab.click("Save call")
+  tab.click("Go ahead anyway")
+  expect not tab.has_text(css("#plan"), "still owed")
+}
+
+test "a missed call that's moved behind another is the only one named" {
+  tab = after_missing_liza("100")
+  move_liza(tab, "2027-03-12")
+  expect question(tab)
+    == "Cut your call with Liza short? Your call with Liza on Fri 12 Mar would lose 20 min. "
+      + "That leaves 0 of the 20 min that you promised."
+}
+
+test "moving a missed call doesn't warn of what it lacked already" {
+  tab = after_missing_liza("100")
+  tab.click("Edit B")
+  tab.type("Data left", "50")
+  tab.click("Save voucher")
+  tab.click("Go ahead anyway")
+  move_liza(tab, "2027-03-04")
+  expect question(tab)
+    == "Cut your call with Bea short? Your call with Bea on Wed 10 Mar would lose 10 min. "
+      + "That leaves 0 of the 20 min that you promised."
+}
+
+test "a missed call is saved with no question if it keeps its day, or there's data for all" {
+  (on_b, day) = each(("100", "2027-03-02"), ("200", "2027-03-04"))
+  tab = after_missing_liza(on_b)
+  move_liza(tab, day)
+  expect question(tab) == "" and not tab.is_visible("Save call")
 }
