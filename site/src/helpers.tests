@@ -93,3 +93,13 @@ pub fn voucher_lines(tab: BrowserTab) -> List<Text> { tab.texts(css("#vouchers b
 pub fn open_count_form(tab: BrowserTab, person: Str) {
   tab.click(css("#calls [aria-label='I called {person}']"))
 }
+
+// A voyage of his own, as the page saved it before it had ranks or an amount to keep.
+pub const saved_without_ranks =
+  `{"voyage":{"port":"Durban","port_day":20892,"rates":{"video":5000,"voice":500},`
+    + `"priced_in":"video","vouchers":[{"id":1,"name":"B","left":300000,"last_day":20897}],`
+    + `"calls":[{"id":1,"person":"Bea","kind":"video","day":20887,"minutes":20,"is_made":false}],`
+    + `"messages":[{"id":1,"sender":"Bea","title":"Recital","kind":"video","full_size":400000,`
+    + `"smaller_size":120000,"status":"waiting"},{"id":2,"sender":"Liza","title":"Roof",`
+    + `"kind":"video","full_size":50000,"smaller_size":45000,`
+    + `"status":{"scheduled":["full",20879]}}]},"sample_day":null}`

@@ -1,7 +1,7 @@
 import test_tabs { BrowserTab, css, open_blank_tab, open_tab, wait }
 import ./helpers {
   balances, choose, download, enter_call, enter_message, enter_voucher, pick_from_menu, question,
-  set_sail, status_of,
+  saved_without_ranks, set_sail, status_of,
 }
 
 with test_tabs
@@ -273,4 +273,13 @@ test "once the page has loaded, it opens and keeps count with no connection" {
   download(tab, "Sunday lunch")
   tab.reload()
   expect balances(tab) == ["3 MB", "200 MB", "250 MB", "300 MB"]
+}
+
+test "a voyage that was saved before there were ranks opens with all that it had" {
+  tab = open_tab("/")
+  tab.store(:unsent, "logbook", saved_without_ranks)
+  tab.reload()
+  expect tab.texts(css("h1")) == ["14 days to Durban"] and balances(tab) == ["300 MB"]
+  expect tab.texts(css("#calls b + small")) == ["Wed 10 Mar · 20 min of video"]
+  expect status_of(tab, "Recital") == "Waiting" and status_of(tab, "Roof") == "Scheduled tomorrow"
 }

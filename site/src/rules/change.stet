@@ -5,7 +5,8 @@ import ./change_spec {
   settings_follow, vouchers_follow,
 }
 import ./message { Message, Shelf, Status, Version, guess_smaller_size, shelf_for }
-import ./units { Day, Kilobytes, Weight }
+import ./sender { Rank, sender_key }
+import ./units { Balance, Day, Kilobytes, Weight }
 import ./voyage { Route, Voyage }
 import ./wallet { Voucher, Wallet, lasting }
 
@@ -23,6 +24,8 @@ pub data Measured { seen: Message, size: Weight } where @size <= @seen.full_size
 pub type Change =
   | set_route(route: Route, seen: Route)
   | price_in(CallKind)
+  | rank(sender: Text, rank: Rank)
+  | keep(amount: Balance, seen: Balance)
   | put_voucher(voucher: Voucher, seen: Voucher?)
   | remove_voucher(seen: Voucher)
   | put_call(call: Call, seen: Call?)
@@ -92,6 +95,10 @@ pub fn apply(voyage: Voyage, change: Change, today: Day) -> Voyage fails Refusal
       next = Voyage { ..voyage, port: route.port, port_day: route.port_day, rates: route.rates }
     }
     :price_in(kind) => next.priced_in = kind
+    :rank(sender, rank) => if voyage.rank_of(sender) != rank {
+      next.ranks[sender_key(sender)] = rank
+    }
+    :keep(amount, _) => next.kept = amount
     :put_voucher(voucher, _) => put_voucher(edit next.vouchers, voucher)
     :remove_voucher(seen) => next.vouchers.retain(voucher => voucher.id != seen.id)
     :put_call(call, _) => put_call(edit next.calls, call)
@@ -113,6 +120,7 @@ pub fn apply(voyage: Voyage, change: Change, today: Day) -> Voyage fails Refusal
 fn is_stale(change: Change, voyage: Voyage) -> Bool {
   match change {
     :set_route(_, seen) => voyage.route() != seen
+    :keep(_, seen) => voyage.kept != seen
     :put_voucher(voucher, seen) => voyage.vouchers.first_where(it => it.id == voucher.id) != seen
     :remove_voucher(seen) => not voyage.vouchers.has(seen)
     :put_call(call, seen) => voyage.calls.first_where(it => it.id == call.id) != seen
@@ -124,6 +132,7 @@ fn is_stale(change: Change, voyage: Voyage) -> Bool {
     :download_measured(measured) =>
       not voyage.messages.any(it => as_entered(it) == as_entered(measured.seen))
     :price_in(_)
+      | :rank(_, _)
       | :make_call(_)
       | :decide(_)
       | :download(_, _)

@@ -72,3 +72,19 @@ test "clearing empties one shelf, and never the queue" {
   expect voyage.after(:clear(:downloaded), 0).messages.map(it => it.id) == [2, 3]
   expect voyage.after(:clear(:queue), 0) == voyage
 }
+
+test "a rank covers each way of writing the name, and moves no message" {
+  voyage = at_sea().after(:rank("LIZA ", :first), 0).after(:rank("Chat", :last), 0)
+  expect ["Liza", " liza", "chat", "Bea"].map(name => voyage.rank_of(name))
+    == [:first, :first, :last, :usual]
+  expect voyage.after(:rank("Liza", :usual), 0).rank_of("Liza") == :usual
+  expect voyage.messages == at_sea().messages
+  expect at_sea().after(:rank("Liza", :usual), 0) == at_sea()
+}
+
+test "what he keeps doesn't stop his own download, and isn't set from a stale form" {
+  voyage = at_sea().after(:keep(340_000, 0), 0)
+  expect voyage == Voyage { ..at_sea(), kept: 340_000 }
+  expect balances(voyage.after(:download(1, :full), 0)) == [(1, 240), (2, 0)]
+  expect voyage.after(:keep(10_000, 0), 0) fails Refusal.changed_since_seen
+}

@@ -3,6 +3,7 @@
 import ./call { Call }
 import ./change { Change }
 import ./message { Message, Status }
+import ./sender { sender_key }
 import ./units { Day }
 import ./voyage { Voyage }
 import ./wallet { Voucher, Wallet, is_fairly_spent, lasting }
@@ -23,6 +24,7 @@ pub spec fn is_as_seen(change: Change, voyage: Voyage) -> Bool {
   match change {
     :set_route(_, seen) =>
       (seen.port, seen.port_day, seen.rates) == (voyage.port, voyage.port_day, voyage.rates)
+    :keep(_, seen) => seen == voyage.kept
     :put_voucher(voucher, seen) => voyage.vouchers.first_where(it => it.id == voucher.id) == seen
     :remove_voucher(seen) => voyage.vouchers.has(seen)
     :put_call(call, seen) => voyage.calls.first_where(it => it.id == call.id) == seen
@@ -95,6 +97,16 @@ pub spec fn settings_follow(change: Change, before: Voyage, after: Voyage) -> Bo
 
   (after.port, after.port_day, after.rates) == route
     and after.priced_in == if change is :price_in(kind) { kind } else { before.priced_in }
+    and after.kept == (if change is :keep(amount, _) { amount } else { before.kept })
+    and ranks_follow(change, before, after)
+}
+
+// A rank goes to every name with that sender's key, and to no other.
+spec fn ranks_follow(change: Change, before: Voyage, after: Voyage) -> Bool {
+  :rank(sender, rank) = change else return after.ranks == before.ranks
+  every name: Text {
+    after.rank_of(name) == if sender_key(name) == sender_key(sender) { rank } else { before.rank_of(name) }
+  }
 }
 
 pub spec fn messages_follow(

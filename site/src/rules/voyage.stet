@@ -2,7 +2,8 @@
 import json { Json }
 import ./call { Call, CallKind }
 import ./message { Message }
-import ./units { Day, Weight }
+import ./sender { Rank, sender_key }
+import ./units { Balance, Day, Weight }
 import ./wallet { Voucher, lasting }
 
 // The data that a minute of each kind of call uses.
@@ -19,6 +20,10 @@ pub data Voyage {
   vouchers: List<Voucher> = [],
   calls: List<Call> = [],
   messages: List<Message> = [],
+  // Each is under its sender's key. A sender who isn't here is Usual.
+  ranks: Map<Text, Rank> = Map(),
+  // What a proposal has to leave of the spare data that lasts past port.
+  kept: Balance = 0,
 }
 
 Voyage is Json
@@ -36,6 +41,8 @@ pub fn Voyage.route(self) -> Route { Route { port: @port, port_day: @port_day, r
 
 // The data in a minute of the kind of call that prices are shown in.
 pub fn Voyage.price_rate(self) -> Weight { @rates.of(@priced_in) }
+
+pub fn Voyage.rank_of(self, sender: Str) -> Rank { @ranks.get(sender_key(sender)) else :usual }
 
 pub fn Voyage.promised_calls(self) -> List<Call> { @calls.filter(call => not call.is_made) }
 
