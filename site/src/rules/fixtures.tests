@@ -2,6 +2,7 @@
 import ./call { Call, CallKind, Minutes }
 import ./change { Change, Measured }
 import ./message { Message, Status, Version }
+import ./sender { Rank }
 import ./units { Day }
 import ./voyage { Rates, Voyage }
 import ./wallet { Voucher }
@@ -27,6 +28,10 @@ pub fn video(id: Int, size: Int, status: Status = :waiting) -> Message {
     smaller_size: megabytes(size) / 5,
     status,
   }
+}
+
+pub fn sent(id: Int, sender: Str, full: Int, smaller: Int) -> Message {
+  Message { ..video(id, full), sender, smaller_size: megabytes(smaller) }
 }
 
 // What Download now asks for, if any guess turns out to be right.
@@ -78,6 +83,46 @@ table status_for(standing: Standing) -> Status {
   :scheduled_smaller(day) => :scheduled(:smaller, day)
   :downloaded             => :downloaded(:full, 0)
   :skipped                => :skipped
+}
+
+type Sender = bea | bea_in_capitals | liza | chat
+type Tens = Int where 0 <= it <= 8
+type FewVouchers = List<(SmallSize, SmallDay)> where it.size <= 3
+type FewCalls = List<(SmallMinutes, SmallDay, Promise)> where it.size <= 3
+type FewMessages = List<(SmallSize, Standing)> where it.size <= 3
+type Waiting = List<(Sender, SmallMinutes, Tens)> where 2 <= it.size <= 9
+
+// A sketch with more waiting than promised, from ranked senders, and with data that lasts past port.
+// Each of `waiting` has its smaller size, and what the full size adds to that.
+pub data Backlog {
+  today: Today,
+  port_day: SmallDay,
+  vouchers: FewVouchers,
+  calls: FewCalls,
+  messages: FewMessages,
+  waiting: Waiting,
+  ranks: (Rank, Rank, Rank),
+  lasting: Tens,
+  kept: Tens,
+}
+
+pub fn Backlog.voyage(self) -> Voyage {
+  sketch = Sketch { today: @today, vouchers: @vouchers, calls: @calls, messages: @messages }
+  var voyage = Voyage { ..sketch.voyage(), port_day: @port_day + 1, kept: megabytes(@kept * 5) }
+  voyage.vouchers.push(voucher(voyage.vouchers.size, @lasting * 10, 9))
+  (voyage.ranks["bea"], voyage.ranks["liza"], voyage.ranks["chat"]) = @ranks
+  for (sender, size, extra) in @waiting {
+    voyage.messages.push(sent(voyage.messages.size, name_of(sender), size * 3 + extra * 2, size * 3))
+  }
+
+  voyage
+}
+
+table name_of(sender: Sender) -> Str {
+  :bea             => "Bea"
+  :bea_in_capitals => " BEA"
+  :liza            => "Liza"
+  :chat            => "Chat"
 }
 
 // What the promised calls need from this date onward.

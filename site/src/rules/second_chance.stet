@@ -1,23 +1,15 @@
 // Brings waiting messages back when there's data that would otherwise expire.
-import ./message { Message, Version }
+import ./passes { Budget, Pick, fills, pick_in_passes }
 import ./plan { Plan }
-import ./units { Day, Kilobytes }
+import ./units { Day }
 import ./voyage { Voyage }
 import ./wallet { Voucher }
 
 // An expiry counts as near from this many days before it.
 pub const days_of_notice = 2
 
-pub data Pick { message: Message, version: Version }
-
 // A waiting message, and the last day on which the expiring data could pay for it.
 pub data Offer { pick: Pick, deadline: Day }
-
-pub fn Pick.size(self) -> Int {
-  claim result == if @version == :full { @message.full_size } else { @message.smaller_size }
-
-  @message.size(@version)
-}
 
 pub fn Offer.is_urgent(self, today: Day) -> Bool { @deadline <= today + days_of_notice }
 
@@ -35,8 +27,6 @@ pub fn expiring(voyage: Voyage, plan: Plan, today: Day) -> List<Voucher> {
   )
 }
 
-// Hearing from everyone comes before quality, so this takes as many smaller versions as it can, and
-// only then spends what's left on full sizes.
 pub fn offers(voyage: Voyage, plan: Plan, today: Day) -> List<Offer> {
   spec budget = expiring(voyage, plan, today).sum(voucher => voucher.left)
   claim fills(result.map(offer => offer.pick), voyage.messages, budget)
@@ -47,9 +37,8 @@ pub fn offers(voyage: Voyage, plan: Plan, today: Day) -> List<Offer> {
   }
 
   unused = expiring(voyage, plan, today)
-  room = unused.sum(voucher => voucher.left)
-  var picks = smaller_versions(voyage.messages, room)
-  upgrade(edit picks, room)
+  room = Budget { expiring: unused.sum(voucher => voucher.left) }
+  picks = pick_in_passes(voyage, voyage.waiting_messages(), room)
 
   var claimed = 0, found = List<Offer>()
   for at, pick in picks {
@@ -62,22 +51,6 @@ pub fn offers(voyage: Voyage, plan: Plan, today: Day) -> List<Offer> {
   found
 }
 
-spec fn total(picks: [Pick]) -> Int { picks.sum(pick => pick.size()) }
-
-// Says that the picks are waiting messages that fit in the budget, and that a waiting message is
-// only left out if there's no room for even its smaller version.
-spec fn fills(picks: [Pick], messages: [Message], budget: Int) -> Bool {
-  total(picks) <= budget
-    and (every pick in picks {
-      pick.message.status == :waiting and messages.has(pick.message)
-    })
-    and every message in messages {
-      message.status != :waiting
-        or picks.any(pick => pick.message == message)
-        or message.smaller_size > budget - total(picks)
-    }
-}
-
 // The date of the first voucher that still has data, once `claimed` has been taken from them.
 fn first_day_of_loss(unused: [Voucher], claimed: Int) -> Day {
   var so_far = 0
@@ -87,37 +60,4 @@ fn first_day_of_loss(unused: [Voucher], claimed: Int) -> Day {
   }
 
   panic("the picks fit in the unused data")
-}
-
-fn smaller_versions(messages: [Message], budget: Kilobytes) -> List<Pick> {
-  claim fills(result, messages, budget)
-
-  waiting = messages.filter(it => it.status == :waiting).sorted_by(it => it.smaller_size)
-  var room = budget, picks = List<Pick>()
-  for at, message in waiting {
-    invariant room == budget - total(picks) and fills(picks, waiting[..at], budget)
-
-    if message.smaller_size > room { continue }
-    room -= message.smaller_size
-    picks.push(Pick { message, version: :smaller })
-  }
-
-  picks
-}
-
-fn upgrade(edit picks: List<Pick>, budget: Kilobytes) {
-  require picks.sum(pick => pick.size()) <= budget
-  claim total(old picks) <= total(picks) <= budget
-  claim picks.map(pick => pick.message) == (old picks).map(pick => pick.message)
-
-  spec before = picks
-  var room = budget - picks.sum(pick => pick.size())
-  for at in 0..picks.size {
-    invariant 0 <= room == budget - total(picks) and total(before) <= total(picks)
-
-    extra = picks[at].message.full_size - picks[at].size()
-    if extra > room { continue }
-    room -= extra
-    picks[at].version = :full
-  }
 }

@@ -46,6 +46,8 @@ pub fn Voyage.rank_of(self, sender: Str) -> Rank { @ranks.get(sender_key(sender)
 
 pub fn Voyage.promised_calls(self) -> List<Call> { @calls.filter(call => not call.is_made) }
 
+pub fn Voyage.waiting_messages(self) -> List<Message> { @messages.filter(it => it.status == :waiting) }
+
 pub fn Voyage.without_call(self, id: Int) -> Voyage {
   claim identical(result, Voyage { ..self, calls: result.calls })
   claim every call: Call {

@@ -1,7 +1,8 @@
 // Waiting messages that have come back, because there's data that would otherwise expire.
 import icons { Icon }
 import ../rules/advice { book }
-import ../rules/second_chance { Offer, Pick }
+import ../rules/passes { Pick }
+import ../rules/second_chance { Offer }
 import ../ship
 import ../words
 

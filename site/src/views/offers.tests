@@ -20,8 +20,10 @@ test "waiting messages come back under the expiry that would pay for them" {
 test "a skipped message doesn't come back" {
   tab = open_tab("/")
   pick_from_menu(tab, "Miggy’s first steps", "Skip it")
+
+  // 282.6 MB would expire, and Kuya Jun's turn comes before Bea's second message.
   expect tab.texts(css(".offer"))
-    == ["Spelling bee practice (full size, 6 MB)", "Recognition Day (smaller, 84 MB)"]
+    == ["Spelling bee practice (smaller, 2 MB)", "Fiesta karaoke (smaller, 280 MB)"]
 }
 
 test "an expiry that's near is announced, and its messages can be scheduled together" {
