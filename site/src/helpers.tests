@@ -1,6 +1,13 @@
 // Page tests start on Monday 1 March, with the sample voyage. It has 750 MB, of which the calls
 // need 345 and the scheduled downloads 47.4, so 357.6 is spare.
+import json
 import test_tabs { BrowserTab, css, in_row, open_tab }
+import ./rules/call { Call }
+import ./rules/logbook { Logbook }
+import ./rules/message { Message }
+import ./rules/units { Day }
+import ./rules/voyage { Voyage }
+import ./rules/wallet { Voucher }
 
 // `choice` is "full", "smaller" or "wait".
 pub fn choose(tab: BrowserTab, title: Str, choice: Str) {
@@ -77,6 +84,21 @@ pub fn at_sea(vouchers: [(Str, Str, Str)]) -> BrowserTab {
   tab = open_tab("/")
   set_sail(tab, "Durban", "2027-03-15")
   for (name, size, last_day) in vouchers { enter_voucher(tab, name, size, last_day) }
+  tab
+}
+
+// A day in March 2027.
+pub fn march(date: Int) -> Day { 20_877 + date }
+
+pub fn until(name: Str, megabytes: Int, date: Int) -> Voucher {
+  Voucher { id: date, name, left: megabytes * 1000, last_day: march(date) }
+}
+
+// The same as `at_sea`, for a voyage that would be slow to type in.
+pub fn opened_on(vouchers: [Voucher], calls: [Call], messages: [Message]) -> BrowserTab {
+  voyage = Voyage { port: "Durban", port_day: march(15), vouchers, calls, messages }
+  tab = open_tab("/")
+  tab.store(:unsent, "logbook", json.encode(Logbook(voyage)))
   tab
 }
 

@@ -6,11 +6,16 @@ import ../rules/second_chance { Offer }
 import ../ship
 import ../words
 
+// A longer list is folded to this many.
+const max_unfolded = 5
+
 // Under an expiry in the plan, however far off that is.
 pub view OfferList(offers: List<Offer>) {
+  var is_open = false
+
   <div class="offers">
     <small>"Back from waiting, to use it up:"</small>
-    for offer in offers key offer.pick.message.id {
+    for offer in shown(offers, @is_open) key offer.pick.message.id {
       <button
         class="offer plain"
         aria-label="Schedule {describe(offer.pick)}"
@@ -20,11 +25,31 @@ pub view OfferList(offers: List<Offer>) {
         <Icon name={icons.plus}/>
       </button>
     }
+    if offers.size > max_unfolded {
+      <div class="row">
+        <FoldButton count={offers.size} is_open={edit @is_open}/>
+        <button class="small" on.click={await schedule(offers)}>
+          "Schedule all {offers.size}"
+        </button>
+      </div>
+    }
   </div>
+}
+
+view FoldButton(count: Int, edit is_open: Bool) {
+  <button class="small" aria-expanded={@is_open} on.click={@is_open = not @is_open}>
+    if @is_open { "Show fewer" } else { "Show all {count}" }
+  </button>
+}
+
+fn shown(offers: [Offer], is_open: Bool) -> List<Offer> {
+  if is_open { offers } else { offers[..min(offers.size, max_unfolded)] }
 }
 
 // At the top of the page, once an expiry is near.
 pub view ExpiryNotice() {
+  var is_open = false
+
   live urgent = ship.offers.filter(offer => offer.is_urgent(ship.today))
   live voucher = ship.unused.first()
 
@@ -35,8 +60,11 @@ pub view ExpiryNotice() {
         <b>
           "{words.size(soonest.left)} of {soonest.name} is lost unless you use it {words.deadline(soonest.last_day, ship.today)}."
         </b>
-        <small>"Back from waiting: {@urgent.map(offer => describe(offer.pick)).join("; ")}."</small>
+        <small>"Back from waiting: {listed(@urgent, @is_open)}."</small>
       </div>
+      if @urgent.size > max_unfolded {
+        <FoldButton count={@urgent.size} is_open={edit @is_open}/>
+      }
       <button class="primary" on.click={await schedule(@urgent)}>
         if @urgent.size == 1 { "Schedule it" } else { "Schedule them" }
       </button>
@@ -44,8 +72,15 @@ pub view ExpiryNotice() {
   }
 }
 
+fn listed(offers: [Offer], is_open: Bool) -> Text {
+  var parts = shown(offers, is_open).map(offer => describe(offer.pick))
+  if parts.size < offers.size { parts.push("and {offers.size - parts.size} more") }
+  parts.join("; ")
+}
+
 fn describe(pick: Pick) -> Text {
-  "{pick.message.title} ({words.version_name(pick.version).lower_ascii()}, {words.size(pick.size())})"
+  (message, version) = (pick.message, words.version_name(pick.version).lower_ascii())
+  "{message.title} from {message.sender} ({version}, {words.size_of(message, pick.version)})"
 }
 
 fn schedule(offers: [Offer]) {

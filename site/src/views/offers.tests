@@ -1,5 +1,6 @@
 import test_tabs { BrowserTab, css, open_tab }
-import ../helpers { enter_voucher, pick_from_menu, plan_for, sail, status_of }
+import ../helpers { enter_voucher, opened_on, pick_from_menu, plan_for, sail, status_of, until }
+import ../rules/fixtures { sent }
 
 with test_tabs
 
@@ -9,10 +10,12 @@ fn offers_on(tab: BrowserTab, day: Str) -> List<Text> {
 
 test "waiting messages come back under the expiry that would pay for them" {
   tab = open_tab("/")
-  expect offers_on(tab, "Thu 4 Mar")
-    == ["Spelling bee practice (full size, 6 MB)", "Miggy’s first steps (full size, 186 MB)"]
-  expect offers_on(tab, "Tue 9 Mar") == ["Recognition Day (smaller, 84 MB)"]
-  tab.click("Schedule Spelling bee practice (full size, 6 MB)")
+  expect offers_on(tab, "Thu 4 Mar") == [
+    "Spelling bee practice from Bea (full size, 6 MB)",
+    "Miggy’s first steps from Liza (full size, 186 MB)",
+  ]
+  expect offers_on(tab, "Tue 9 Mar") == ["Recognition Day from Bea (smaller, about 84 MB)"]
+  tab.click("Schedule Spelling bee practice from Bea (full size, 6 MB)")
   expect status_of(tab, "Spelling bee practice") == "Scheduled on Wed 3 Mar"
   expect plan_for(tab, "Thu 4 Mar")[0] == "53.6 MB would expire unused"
 }
@@ -22,8 +25,10 @@ test "a skipped message doesn't come back" {
   pick_from_menu(tab, "Miggy’s first steps", "Skip it")
 
   // 282.6 MB would expire, and Kuya Jun's turn comes before Bea's second message.
-  expect tab.texts(css(".offer"))
-    == ["Spelling bee practice (smaller, 2 MB)", "Fiesta karaoke (smaller, 280 MB)"]
+  expect tab.texts(css(".offer")) == [
+    "Spelling bee practice from Bea (smaller, about 2 MB)",
+    "Fiesta karaoke from Kuya Jun (smaller, about 280 MB)",
+  ]
 }
 
 test "an expiry that's near is announced, and its messages can be scheduled together" {
@@ -32,7 +37,8 @@ test "an expiry that's near is announced, and its messages can be scheduled toge
   enter_voucher(tab, "Gift", "12.4", "2027-03-01")
   expect tab.texts(css(".notice.expiry .names > *")) == [
     "10 MB of Gift is lost unless you use it today.",
-    "Back from waiting: Spelling bee practice (full size, 6 MB); Miggy’s first steps (full size, 186 MB).",
+    "Back from waiting: Spelling bee practice from Bea (full size, 6 MB); "
+      + "Miggy’s first steps from Liza (full size, 186 MB).",
   ]
   expect status_of(tab, "Miggy’s first steps") == "Back from waiting"
 
@@ -51,7 +57,43 @@ test "the announcement comes two days before the voucher's last day" {
 
 test "an offer of the smaller version schedules just that" {
   tab = open_tab("/")
-  tab.click("Schedule Recognition Day (smaller, 84 MB)")
+  tab.click("Schedule Recognition Day from Bea (smaller, about 84 MB)")
   expect plan_for(tab, "Wed 3 Mar")[..2]
     == ["Recognition Day", "Smaller · about 84 MB from Crew allowance"]
+}
+
+// Messages of 1 MB, 2 MB and so on, which all fit in a voucher that ends tomorrow.
+fn with_notes(count: Int) -> BrowserTab {
+  opened_on([until("A", 100, 2)], [], List.filled_by(count, id => sent(id, "Bea", id + 1, id + 1)))
+}
+
+fn notice_detail(tab: BrowserTab) -> Text { tab.texts(css(".notice.expiry small")).join("") }
+
+test "five offers aren't folded" {
+  tab = with_notes(5)
+  expect offers_on(tab, "Tomorrow").size == 5
+  expect notice_detail(tab).ends_with("; video 4 from Bea (full size, 5 MB).")
+  expect tab.count(css(":is(.offers, .notice) [aria-expanded]")) == 0
+}
+
+test "six offers are folded, and each list can be opened and folded again" {
+  tab = with_notes(6)
+  expect offers_on(tab, "Tomorrow").size == 5
+  expect notice_detail(tab).ends_with("; video 4 from Bea (full size, 5 MB); and 1 more.")
+  expect tab.count(css(":is(.offers, .notice) [aria-expanded]")) == 2
+
+  tab.click(css(".offers button", text: "Show all 6"))
+  expect offers_on(tab, "Tomorrow")[5..] == ["video 5 from Bea (full size, 6 MB)"]
+  tab.click("Show fewer")
+  expect offers_on(tab, "Tomorrow").size == 5
+  tab.click(css(".notice button", text: "Show all 6"))
+  expect notice_detail(tab).ends_with("; video 5 from Bea (full size, 6 MB).")
+}
+
+test "a folded list is scheduled whole, in one change" {
+  tab = with_notes(7)
+  tab.click(each("Schedule all 7", "Schedule them"))
+  expect tab.texts(css(".tally")) == ["0 waiting, 7 scheduled"]
+  tab.click("Undo")
+  expect tab.texts(css(".tally")) == ["7 waiting, 0 scheduled"]
 }
