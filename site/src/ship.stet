@@ -134,6 +134,8 @@ table explain(refusal: Refusal) -> Str {
   :out_of_date        => "That’s been done already."
   :already_started    => "You’ve already started a voyage in another tab."
   :changed_since_seen => "That has changed since you opened it. Open it again to see what’s new."
+  :stale_proposal     => "Nothing was scheduled, since that proposal is out of date."
+  :harmful_proposal   => "Nothing was scheduled, since that would take data that’s spoken for."
 }
 
 pub fn sail_a_day() { save(:sail_a_day, Warning {}) }

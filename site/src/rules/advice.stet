@@ -3,7 +3,7 @@ import ./call { Call }
 import ./change { Choice, Decision, with_decisions }
 import ./message { Message, Version }
 import ./plan { Plan }
-import ./units { Balance, Day, Weight }
+import ./units { Day, Kilobytes, Weight }
 import ./voyage { Voyage }
 import ./wallet { Wallet, lasting }
 import ./warning { Warning }
@@ -12,7 +12,7 @@ import ./warning { Warning }
 pub type Outcome = fits | costs(Warning) | blocked | too_big
 
 // The price of some data, in seconds of calling. It's rounded up, so it's never understated.
-pub fn price_in_seconds(size: Balance, per_minute: Weight) -> Int {
+pub fn price_in_seconds(size: Kilobytes, per_minute: Weight) -> Int {
   claim (result - 1) * per_minute < size * 60 <= result * per_minute
 
   (size * 60).ceil_div(per_minute)

@@ -5,6 +5,7 @@ import ./change_spec {
   settings_follow, vouchers_follow,
 }
 import ./message { Message, Shelf, Status, Version, guess_smaller_size, shelf_for }
+import ./proposal { Proposal }
 import ./sender { Rank, sender_key }
 import ./units { Balance, Day, Kilobytes, Weight }
 import ./voyage { Route, Voyage }
@@ -33,6 +34,7 @@ pub type Change =
   | make_call(CallMade)
   | put_message(message: Message, seen: Message?)
   | decide(List<Decision>)
+  | accept(Proposal)
   | download(id: Int, version: Version)
   | download_measured(Measured)
   | download_on_wifi(ids: List<Int>)
@@ -46,6 +48,8 @@ pub type Refusal =
   | out_of_date
   | already_started
   | changed_since_seen
+  | stale_proposal
+  | harmful_proposal
 
 // Returns the voyage as it would be after the change.
 pub fn apply(voyage: Voyage, change: Change, today: Day) -> Voyage fails Refusal {
@@ -106,6 +110,7 @@ pub fn apply(voyage: Voyage, change: Change, today: Day) -> Voyage fails Refusal
     :make_call(made) => make_call(edit next, made)
     :put_message(message, _) => put_message(edit next.messages, message)
     :decide(decisions) => next = with_decisions(voyage, decisions)
+    :accept(proposal) => next = with_proposal(voyage, proposal, today)
     :download(id, version) => download(edit next, id, version, today)
     :download_measured(measured) => download_measured(edit next, measured, today)
     :download_on_wifi(ids) => next.messages = voyage.messages.map(it => got_on_wifi(it, ids, today))
@@ -135,6 +140,7 @@ fn is_stale(change: Change, voyage: Voyage) -> Bool {
       | :rank(_, _)
       | :make_call(_)
       | :decide(_)
+      | :accept(_)
       | :download(_, _)
       | :download_on_wifi(_)
       | :requeue(_)
@@ -205,6 +211,13 @@ fn put_call(edit calls: List<Call>, call: Call) {
 fn put_message(edit messages: List<Message>, message: Message) {
   at = messages.find_where(it => it.id == message.id) else return messages.push(message)
   messages[at] = Message { ..message, status: messages[at].status }
+}
+
+// A harmful proposal is refused outright, so that no warning can be accepted in its place.
+fn with_proposal(voyage: Voyage, proposal: Proposal, today: Day) -> Voyage {
+  if proposal.seen != voyage or proposal.today != today { fail Refusal.stale_proposal }
+  if not proposal.is_harmless() { fail Refusal.harmful_proposal }
+  proposal.outcome()
 }
 
 pub fn with_decisions(take voyage: Voyage, decisions: [Decision]) -> Voyage {

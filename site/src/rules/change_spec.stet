@@ -153,6 +153,10 @@ spec fn status_after(change: Change, message: Message, today: Day) -> Status {
         none => message.status
       }
     }
+    :accept(proposal) if is_owed(message) => {
+      listed = proposal.downloads.first_where(it => it.pick.message.id == message.id) else return message.status
+      :scheduled(listed.pick.version, listed.day)
+    }
     :download_on_wifi(ids) if is_owed(message) and ids.has(message.id) => :downloaded(:full, today)
     :requeue(id) if id == message.id and not is_owed(message) => :waiting
     else => message.status
@@ -190,6 +194,7 @@ pub spec fn may_refuse(change: Change, voyage: Voyage, today: Day) -> Bool {
         and made.minutes * voyage.rates.of(found.kind) > lasting(voyage.vouchers, made.day)
     }
     :put_call(edited, _) => voyage.calls.any(call => call.id == edited.id and call.is_made)
+    :accept(proposal) => proposal.seen != voyage or proposal.today != today or not proposal.is_harmless()
     else => false
   }
 }

@@ -1,8 +1,9 @@
 // Compares the picks with a slow model, which makes each pass as README.md words it, and plans the
 // whole voyage again for each version that it tries. It has to stay clear of the budget's sums.
 import ./change { Decision, with_decisions }
-import ./fixtures { Backlog, sent, voucher, voyage_of }
+import ./fixtures { Backlog, SmallDay, sent, voucher, voyage_of }
 import ./plan { Plan }
+import ./proposal { propose }
 import ./second_chance { offers }
 import ./units { Day }
 import ./warning { Warning }
@@ -63,6 +64,17 @@ test "what comes back is what the model picks if all that lasts is kept" (backlo
   (voyage, today) = (backlog.voyage(), backlog.today)
   waiting = voyage.messages.filter(it => it.status == :waiting)
   expect offered(voyage, today) == modeled(voyage, waiting, today, Int.max_value())
+}
+
+type LeftOut = List<SmallDay> where it.size <= 2
+
+test "a proposal has what the model picks" (backlog: Backlog, left_out: LeftOut) {
+  (voyage, today) = (backlog.voyage(), backlog.today)
+  ids = left_out.map(id => Int(id))
+  waiting = voyage.messages.filter(it => it.status == :waiting and not ids.has(it.id))
+  picks = propose(voyage, today, ids).downloads.map(it => (it.pick.message.id, it.pick.version))
+  expect picks
+    == modeled(voyage, if today < voyage.port_day { waiting } else { [] }, today, voyage.kept)
 }
 
 test "senders take turns, and a tie goes to the message that was queued first" {
