@@ -146,6 +146,25 @@ dialog.confirm p { white-space: pre-line; }
 
 .form-dialog .remove { margin-inline-end: auto; }
 
+dialog.planner {
+  display: flex;
+  flex-direction: column;
+  width: 36rem;
+  height: 46rem;
+  padding: 0.75rem 1rem;
+}
+
+@media (max-width: 34rem), (max-height: 34rem) {
+  dialog.planner {
+    width: 100%;
+    max-width: none;
+    height: 100dvh;
+    max-height: none;
+    margin: 0;
+    border-radius: 0;
+  }
+}
+
 @media (max-width: 26rem) {
   .rows .emblem { display: none; }
 }

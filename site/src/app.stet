@@ -14,6 +14,7 @@ import ./views/booking { SizeQuestion }
 import ./views/calls { Calls }
 import ./views/notices { Notices }
 import ./views/overview { Overview }
+import ./views/planner { Planner }
 import ./views/queue { Queue }
 import ./views/schedule { Schedule }
 import ./views/vouchers { Vouchers }
@@ -53,6 +54,7 @@ view Page() {
     </main>
     <VoyageEditor/>
     <SizeQuestion/>
+    <Planner/>
     <dialog.ConfirmDialog/>
     <toasts.ToastList/>
     <tooltips.Tooltips delay={100ms}/>

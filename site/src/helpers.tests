@@ -3,6 +3,7 @@
 import json
 import test_tabs { BrowserTab, css, in_row, open_tab }
 import ./rules/call { Call }
+import ./rules/fixtures { sent, video_call }
 import ./rules/logbook { Logbook }
 import ./rules/message { Message }
 import ./rules/units { Day }
@@ -125,3 +126,31 @@ pub const saved_without_ranks =
     + `"smaller_size":120000,"status":"waiting"},{"id":2,"sender":"Liza","title":"Roof",`
     + `"kind":"video","full_size":50000,"smaller_size":45000,`
     + `"status":{"scheduled":["full",20879]}}]},"sample_day":null}`
+
+// The messages of the ticket's cases for Plan for me, in queue order.
+pub fn five_messages() -> List<Message> {
+  [
+    Message { ..sent(1, "Chat", 30, 10), title: "Meme" },
+    Message { ..sent(2, "Chat", 60, 20), title: "Dance" },
+    Message { ..sent(3, "Chat", 90, 40), title: "Karaoke" },
+    Message { ..sent(4, "Bea", 400, 120), title: "Recital" },
+    Message { ..sent(5, "Liza", 50, 45), title: "Roof" },
+  ]
+}
+
+pub fn call_with_bea() -> Call { Call { ..video_call(1, 20, march(10)), person: "Bea" } }
+
+// The call leaves 200 MB spare, which all lasts past port.
+pub fn with_five_waiting() -> BrowserTab {
+  opened_on([until("B", 300, 20)], [call_with_bea()], five_messages())
+}
+
+pub fn plan_for_me(tab: BrowserTab) { tab.click(css("#messages button", text: "Plan for me")) }
+
+// The title and the version of each message in the proposal.
+pub fn proposed(tab: BrowserTab) -> List<Text> {
+  (titles, details) = (tab.texts(css(".proposed b")), tab.texts(css(".proposed small")))
+  List.filled_by(titles.size, at => "{titles[at]}: {details[at].cut_text(" · ").0}")
+}
+
+pub fn totals(tab: BrowserTab) -> List<Text> { tab.texts(css(".totals > *")) }

@@ -25,3 +25,6 @@
   font-size: 0.875rem;
   color: var(--muted-foreground);
 }
+
+#messages > header { flex-wrap: wrap; gap: 0.5rem; }
+#messages > header h2 { flex: 1 0 auto; }

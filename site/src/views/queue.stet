@@ -6,6 +6,7 @@ import ../rules/message { Message, Shelf, on_shelf }
 import ../ship
 import ./message_card { MessageCard }
 import ./message_form { MessageForm }
+import ./planner { PlanButton }
 
 type Editing = nothing | new | existing(Message)
 
@@ -32,6 +33,7 @@ pub view Queue() {
   <section id="messages" aria-labelledby="messages-title">
     <header>
       <h2 id="messages-title">"From home"</h2>
+      <PlanButton/>
       <button on.click={add_message()}><Icon name={icons.plus}/>"Add message"</button>
     </header>
     <tabs.Tabs

@@ -1,0 +1,136 @@
+import test_tabs { BrowserTab, css, open_tab, wait }
+import ../helpers {
+  at_sea, five_messages, opened_on, plan_for_me, proposed, question, status_of, totals, until,
+  with_five_waiting,
+}
+
+with test_tabs
+
+fn statuses(tab: BrowserTab) -> List<Text> { five_messages().map(it => status_of(tab, it.title)) }
+
+fn rows(tab: BrowserTab, list: Str) -> List<Text> { tab.texts(css(".{list} .names > *")) }
+
+const first_proposal: List<Text> = [
+  "Meme: Smaller", "Roof: Full size", "Recital: Smaller", "Dance: Smaller",
+]
+
+test "a proposal is shown in full, accepted with no warning, and undone in one step" {
+  tab = with_five_waiting()
+  plan_for_me(tab)
+  expect rows(tab, "proposed") == [
+    "Meme from Chat", "Smaller · 10 MB · Today",
+    "Roof from Liza", "Full size · 50 MB · Tomorrow",
+    "Recital from Bea", "Smaller · 120 MB · Wed 3 Mar",
+    "Dance from Chat", "Smaller · 20 MB · Thu 4 Mar",
+  ]
+  expect rows(tab, "staying") == ["Karaoke from Chat", "Its smaller version is 40 MB"]
+  expect totals(tab) == ["200 MB in all, or 40 min of video calling", "0 MB would last past port"]
+
+  tab.click("Accept this plan")
+  expect question(tab) == "" and tab.count(css(".planner")) == 0
+  expect statuses(tab) == [
+    "Scheduled today",
+    "Scheduled on Thu 4 Mar",
+    "Waiting",
+    "Scheduled on Wed 3 Mar",
+    "Scheduled tomorrow",
+  ]
+  expect tab.texts(css(".overview .amount")) == ["100 MB", "200 MB", "0 MB", "0 MB"]
+  expect tab.is_visible("All 20 min covered")
+
+  tab.click("Undo")
+  expect statuses(tab) == List.filled(5, "Waiting") and tab.is_disabled("Undo")
+}
+
+test "closing a proposal schedules nothing, and forgets what he left out" {
+  tab = with_five_waiting()
+  saved = tab.stored(:unsent, "logbook")
+  plan_for_me(tab)
+  tab.click("Leave out Roof")
+  if each(true, false) { tab.click("Close") } else { tab.press("escape") }
+  expect tab.count(css(".planner")) == 0 and tab.stored(:unsent, "logbook") == saved
+  plan_for_me(tab)
+  expect proposed(tab) == first_proposal
+}
+
+test "leaving a message out, or putting it back, works the proposal out again" {
+  tab = with_five_waiting()
+  plan_for_me(tab)
+  tab.click("Leave out Recital")
+  expect proposed(tab)
+    == ["Meme: Full size", "Roof: Full size", "Dance: Full size", "Karaoke: Smaller"]
+  expect rows(tab, "staying") == ["Recital from Bea", "You left it out"]
+  expect totals(tab) == ["180 MB in all, or 36 min of video calling", "20 MB would last past port"]
+  tab.click("Put back Recital")
+  expect proposed(tab) == first_proposal
+
+  tab.click("Leave out Recital")
+  tab.click("Accept this plan")
+  expect status_of(tab, "Recital") == "Waiting" and status_of(tab, "Karaoke") != "Waiting"
+}
+
+fn correct_b(tab: BrowserTab, size: Str) {
+  tab.click("Edit B")
+  tab.type("Data left", size)
+  tab.click("Save voucher")
+}
+
+const fresh_notice = "Your voyage or the date has changed, so this is a fresh proposal."
+
+test "another tab's change brings a fresh proposal, which can't be accepted before he's seen it" {
+  tab = with_five_waiting()
+  plan_for_me(tab)
+  expect not tab.is_visible(fresh_notice)
+  correct_b(open_tab("/"), "250")
+  expect tab.is_visible(fresh_notice) and tab.is_disabled("Accept this plan")
+  expect statuses(tab) == List.filled(5, "Waiting")
+  expect proposed(tab)
+    == ["Meme: Full size", "Roof: Full size", "Dance: Smaller", "Karaoke: Smaller"]
+  expect totals(tab) == ["140 MB in all, or 28 min of video calling", "10 MB would last past port"]
+
+  wait(1s)
+  tab.click("Accept this plan")
+  expect tab.texts(css(".overview .amount")) == ["100 MB", "140 MB", "0 MB", "10 MB"]
+}
+
+test "a proposal isn't accepted over a save that this tab hasn't heard of" {
+  (tab, other) = (with_five_waiting(), open_tab("/", browser: "phone"))
+  other.store(:unsent, "logbook", tab.stored(:unsent, "logbook"))
+  plan_for_me(tab)
+  correct_b(other, "900")
+  tab.store(:unsent, "logbook", other.stored(:unsent, "logbook"), is_heard: false)
+  tab.click("Accept this plan")
+  expect tab.is_visible(fresh_notice) and proposed(tab).size == 5
+  expect tab.stored(:unsent, "logbook") == other.stored(:unsent, "logbook")
+}
+
+test "a proposal that's accepted just after midnight is worked out again for the new day" {
+  tab = opened_on([until("A", 30, 1), until("B", 10, 20)], [], five_messages())
+
+  // The page's next look at the calendar after midnight is now some 15 s late.
+  wait(15s)
+  tab.reload()
+  plan_for_me(tab)
+  wait(15h - 14s)
+  expect proposed(tab) == ["Meme: Smaller", "Dance: Smaller"]
+  tab.click("Accept this plan")
+  expect tab.is_visible(fresh_notice) and proposed(tab) == ["Meme: Smaller"]
+  expect statuses(tab) == List.filled(5, "Waiting")
+}
+
+fn why_empty_in(tab: BrowserTab) -> List<Text> {
+  expect not tab.is_visible("Accept this plan")
+  tab.texts(css(".planner .blank"))
+}
+
+test "an empty proposal says so, and why" {
+  empty = at_sea([("B", "300", "2027-03-20")])
+  plan_for_me(empty)
+  expect why_empty_in(empty) == ["There’s nothing to propose. No messages are waiting."]
+
+  tab = opened_on([until("B", 10, 20)], [], five_messages()[..2])
+  plan_for_me(tab)
+  tab.click("Leave out Meme")
+  expect why_empty_in(tab)
+    == ["There’s nothing to propose. Nothing fits in the data that you can spare."]
+}
