@@ -154,3 +154,16 @@ pub fn proposed(tab: BrowserTab) -> List<Text> {
 }
 
 pub fn totals(tab: BrowserTab) -> List<Text> { tab.texts(css(".totals > *")) }
+
+// These two begin and end at the proposal.
+pub fn set_rank(tab: BrowserTab, sender: Str, rank: Str) {
+  tab.click("Ranks and what to keep")
+  tab.click(css("[aria-label='Rank of {sender}'] button", text: rank))
+  tab.click("Proposal")
+}
+
+pub fn set_kept(tab: BrowserTab, amount: Str) {
+  tab.click("Ranks and what to keep")
+  tab.type("Keep past port", amount)
+  tab.click("Proposal")
+}

@@ -14,6 +14,12 @@ pub fn read_weight(typed: Str) -> Weight? {
 
 pub fn read_balance(typed: Str) -> Balance? { Balance.of((try read_bytes(typed)) / 100_000 * 100) }
 
+// It's rounded up, so that he never keeps less than he asked. A blank keeps nothing.
+pub fn read_amount_to_keep(typed: Str) -> Balance? {
+  if typed.is_blank() { return 0 }
+  Balance.of((try read_bytes(typed)).ceil_div(100_000) * 100)
+}
+
 fn read_bytes(typed: Str) -> Int? {
   text = typed.trim().lower_ascii()
   (unit, kilobytes) = suffixes.first_where(((name, _)) => text.ends_with(name)) else ("", 1000)

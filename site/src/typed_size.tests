@@ -20,3 +20,13 @@ test "no text makes it panic" (typed: Text) { _ = read_weight(typed) }
 test "a size reads back as the page writes it" (size: Balance) {
   expect read_balance(words.size(size)) == size / 100 * 100
 }
+
+test read_amount_to_keep {
+  "50"      => 50_000
+  "0"       => 0
+  " "       => 0
+  "0.01 MB" => 100
+  "1.5 GB"  => 1_500_000
+  "-1"      => none
+  "1001 GB" => none
+}

@@ -7,3 +7,4 @@
 .emblem.voice_note { background: var(--tint-4); color: var(--ink-4); }
 .emblem.video { background: var(--tint-6); color: var(--ink-6); }
 .heading .names small { display: flex; flex-wrap: wrap; align-items: center; gap: 0.1rem 0.5rem; }
+.rank { font-weight: 600; }

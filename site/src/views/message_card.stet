@@ -11,13 +11,17 @@ import ./choices { Choices }
 import ./emblems { message_icon }
 
 pub view MessageCard(message: Message, on.correct) {
+  live rank = ship.voyage.rank_of(message.sender)
+
   <li class="message panel">
     <div class="heading">
       <span class="emblem {message.kind.name}"><Icon name={message_icon(message.kind)}/></span>
       <div class="names">
         <h3>{message.title}</h3>
         <small>
-          "{message.kind.label} from {message.sender}" <StatusBadge message={message}/>
+          "{message.kind.label} from {message.sender}"
+          if @rank != :usual { <span class="rank">"Ranked {@rank.label}"</span> }
+          <StatusBadge message={message}/>
         </small>
       </div>
       if message.is_queued() {

@@ -9,7 +9,6 @@ h3 { margin: 1rem 0 0; font: 600 1rem/1.2 var(--font-heading); }
   padding: 0 1rem 0.5rem;
   overflow-y: auto;
   overscroll-behavior: contain;
-  outline: none;
 }
 
 .blank { margin-top: 1rem; }

@@ -1,12 +1,19 @@
 // Plan for me, which shows him a proposal before anything is scheduled.
 import icons { Icon }
 import widgets/dialog
+import widgets/tabs
 import widgets/toasts
 import ../rules/advice { price_in_seconds }
 import ../rules/message { Message }
 import ../rules/proposal { Proposal, Proposed, propose }
 import ../ship
 import ../words
+import ./priorities { Priorities, save_kept }
+
+table Pane   | label: Str {
+  proposal   | "Proposal"
+  priorities | "Ranks and what to keep"
+}
 
 var is_open = false
 
@@ -27,20 +34,40 @@ pub view Planner() {
 // Only the middle scrolls, so that the totals and the buttons are always within reach.
 view PlannerDialog() {
   var left_out: List<Int> = []
+  var pane = Pane.proposal
 
   live proposal = propose(ship.voyage, ship.today, @left_out)
+
+  // He's never shown a proposal that ignores an amount which he's just typed.
+  fn turn_to(pane: Pane) {
+    if @pane == :proposal or await save_kept() { @pane = pane }
+  }
 
   <dialog.AlertDialog class="planner" aria-label="Plan for me" on.close={@is_open = false}>
     <header>
       <h2>"Plan for me"</h2>
       <button class="ghost" on.click={@is_open = false}>"Close"</button>
     </header>
-    <div class="middle" tabindex="-1">
-      <Lists proposal={@proposal} left_out={edit @left_out}/>
+    <tabs.Tabs
+      id="panes"
+      aria-label="Plan for me"
+      items={Pane.all}
+      selected={@pane}
+      on.select={await turn_to(value)}
+    >
+      view label(which) { {which.label} }
+    </tabs.Tabs>
+    <div class="middle" key={@pane}>
+      <tabs.Panel id="panes">
+        match @pane {
+          :proposal => <Lists proposal={@proposal} left_out={edit @left_out}/>
+          :priorities => <Priorities/>
+        }
+      </tabs.Panel>
     </div>
     <footer>
       <Totals proposal={@proposal}/>
-      <Acceptance proposal={@proposal}/>
+      if @pane == :proposal { <Acceptance proposal={@proposal}/> }
     </footer>
   </dialog.AlertDialog>
 }
@@ -128,7 +155,10 @@ view Totals(proposal: Proposal) {
         "or {words.price(@seconds)} of {@voyage.priced_in.name} calling"
       </b>
     }
-    <span>"{words.size(proposal.lasting())} would last past port"</span>
+    <span>
+      "{words.size(proposal.lasting())} would last past port"
+      if @voyage.kept > 0 { ", and you keep {words.size(@voyage.kept)}" }
+    </span>
   </p>
 }
 
