@@ -2,9 +2,11 @@
 import icons { Icon }
 import ../rules/advice { book }
 import ../rules/passes { Pick }
-import ../rules/second_chance { Offer }
+import ../rules/proposal { picks_to_propose }
+import ../rules/second_chance { Offer, days_of_notice }
 import ../ship
 import ../words
+import ./planner { PlanButton }
 
 // A longer list is folded to this many.
 const max_unfolded = 5
@@ -51,23 +53,34 @@ pub view ExpiryNotice() {
   var is_open = false
 
   live urgent = ship.offers.filter(offer => offer.is_urgent(ship.today))
-  live voucher = ship.unused.first()
+  live voucher = ship.unused.first_where(it => it.last_day <= ship.today + days_of_notice)
+  live can_propose = not picks_to_propose(ship.voyage, ship.today, []).is_empty()
 
-  if not @urgent.is_empty() and @voucher is some(soonest) {
+  if @voucher is some(soonest) and (not @urgent.is_empty() or @can_propose) {
     <div class="notice panel expiry" role="status">
       <span class="emblem"><Icon name={icons.hourglass}/></span>
       <div class="names">
         <b>
           "{words.size(soonest.left)} of {soonest.name} is lost unless you use it {words.deadline(soonest.last_day, ship.today)}."
         </b>
-        <small>"Back from waiting: {listed(@urgent, @is_open)}."</small>
+        if @urgent.is_empty() {
+          <small>
+            "No waiting message fits in that alone, but one would with some data that lasts."
+          </small>
+        } else {
+          <small>"Back from waiting: {listed(@urgent, @is_open)}."</small>
+        }
       </div>
       if @urgent.size > max_unfolded {
         <FoldButton count={@urgent.size} is_open={edit @is_open}/>
       }
-      <button class="primary" on.click={await schedule(@urgent)}>
-        if @urgent.size == 1 { "Schedule it" } else { "Schedule them" }
-      </button>
+      if @urgent.is_empty() {
+        <PlanButton class="primary"/>
+      } else {
+        <button class="primary" on.click={await schedule(@urgent)}>
+          if @urgent.size == 1 { "Schedule it" } else { "Schedule them" }
+        </button>
+      }
     </div>
   }
 }

@@ -1,5 +1,8 @@
 import test_tabs { BrowserTab, css, open_tab }
-import ../helpers { enter_voucher, opened_on, pick_from_menu, plan_for, sail, status_of, until }
+import ../helpers {
+  add_video, enter_voucher, opened_on, pick_from_menu, plan_for, plan_for_me, proposed, sail,
+  set_kept, status_of, totals, until,
+}
 import ../rules/fixtures { sent }
 
 with test_tabs
@@ -96,4 +99,42 @@ test "a folded list is scheduled whole, in one change" {
   expect tab.texts(css(".tally")) == ["0 waiting, 7 scheduled"]
   tab.click("Undo")
   expect tab.texts(css(".tally")) == ["7 waiting, 0 scheduled"]
+}
+
+// The video's smaller version is a guess of 160 MB, which is more than would expire.
+fn with_one_large_video(last_date_of_a: Int, kept: Str) -> BrowserTab {
+  tab = opened_on([until("A", 150, last_date_of_a), until("B", 1000, 20)], [], [])
+  add_video(tab, "Wedding", "800")
+  plan_for_me(tab)
+  set_kept(tab, kept)
+  tab.click("Close")
+  tab
+}
+
+test "if nothing comes back, the notice offers a proposal" {
+  tab = with_one_large_video(2, "990")
+  expect tab.count(css(".offer")) == 0
+  expect tab.texts(css(".notice.expiry b"))
+    == ["150 MB of A is lost unless you use it by tomorrow."]
+  tab.click(css(".notice.expiry button", text: "Plan for me"))
+  expect tab.texts(css(".proposed small")) == ["Smaller · about 160 MB · Today"]
+  expect totals(tab) == [
+    "About 160 MB in all, or 32 min of video calling",
+    "990 MB would last past port, and you keep 990 MB",
+  ]
+
+  set_kept(tab, "0")
+  expect proposed(tab) == ["Wedding: Full size"] and totals(tab)[1] == "350 MB would last past port"
+}
+
+test "there's no such notice if there's nothing to propose" {
+  tab = with_one_large_video(2, "995")
+  expect tab.count(css(".notice.expiry")) == 0
+  plan_for_me(tab)
+  expect proposed(tab) == [] and tab.has_text(css(".planner"), "There’s nothing to propose.")
+}
+
+test "a proposal is only offered from two days before the voucher's last day" {
+  (last_date, notices) = each((3, 1), (4, 0))
+  expect with_one_large_video(last_date, "0").count(css(".notice.expiry")) == notices
 }
