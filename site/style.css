@@ -154,6 +154,8 @@ dialog.planner {
   padding: 0.75rem 1rem;
 }
 
+dialog.planner [role="tablist"] { flex: none; margin: 0; }
+
 @media (max-width: 34rem), (max-height: 34rem) {
   dialog.planner {
     width: 100%;

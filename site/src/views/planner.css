@@ -1,17 +1,18 @@
 header { display: flex; align-items: center; justify-content: space-between; gap: 0.75rem; margin: 0; }
 h2 { margin: 0; }
-h3 { margin: 1rem 0 0; font: 600 1rem/1.2 var(--font-heading); }
+h3 { margin: 0; font: 600 1rem/1.2 var(--font-heading); }
+* + h3 { margin-top: 1rem; }
 
 .middle {
   flex: 1;
   min-height: 0;
   margin: 0 -1rem;
-  padding: 0 1rem 0.5rem;
+  padding: 1rem 1rem 0.5rem;
   overflow-y: auto;
   overscroll-behavior: contain;
 }
 
-.blank { margin-top: 1rem; }
+.rows { padding-inline: 0; }
 .rows > li { padding-block: 0.5rem; }
 .rows button { flex: none; min-height: 2.75rem; }
 

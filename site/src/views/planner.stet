@@ -78,7 +78,7 @@ view Lists(proposal: Proposal, edit left_out: List<Int>) {
   if proposal.downloads.is_empty() {
     <p class="blank">"There’s nothing to propose. {why_empty(proposal, @left_out)}"</p>
   } else {
-    <h3>"To download ({proposal.downloads.size})"</h3>
+    <h3>"To download ({proposal.downloads.size} of {proposal.downloads.size + @waiting.size})"</h3>
     <ul class="rows proposed">
       for it in proposal.downloads key it.pick.message.id {
         message = it.pick.message

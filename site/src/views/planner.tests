@@ -3,6 +3,7 @@ import ../helpers {
   at_sea, five_messages, opened_on, plan_for_me, proposed, question, status_of, totals, until,
   with_five_waiting,
 }
+import ../rules/fixtures { sent }
 
 with test_tabs
 
@@ -23,6 +24,7 @@ test "a proposal is shown in full, accepted with no warning, and undone in one s
     "Recital from Bea", "Smaller · 120 MB · Wed 3 Mar",
     "Dance from Chat", "Smaller · 20 MB · Thu 4 Mar",
   ]
+  expect tab.texts(css(".planner h3")) == ["To download (4 of 5)", "Stays waiting (1)"]
   expect rows(tab, "staying") == ["Karaoke from Chat", "Its smaller version is 40 MB"]
   expect totals(tab) == ["200 MB in all, or 40 min of video calling", "0 MB would last past port"]
 
@@ -133,4 +135,27 @@ test "an empty proposal says so, and why" {
   tab.click("Leave out Meme")
   expect why_empty_in(tab)
     == ["There’s nothing to propose. Nothing fits in the data that you can spare."]
+}
+
+test "on a small phone with 40 messages, the ranks, the totals and the buttons stay in view" {
+  set_time_limit(2m)
+  messages = List.filled_by(40, id => sent(id, "{"W".repeat(59)}{id % 7}", 50, 10))
+  tab = opened_on([until("B", 1000, 20)], [], messages)
+  tab.resize(340, 600)
+  plan_for_me(tab)
+  tab.click("Leave out video 39")
+  expect not tab.overflows_horizontally(css(".planner .middle"))
+  for target in ["[role=tablist]", "header button", ".totals", "footer button"] {
+    box = tab.bounding_box(css(".planner {target}"))
+    expect box.x >= 0.0
+      and box.y >= 0.0
+      and box.x + box.width <= 340.0
+      and box.y + box.height <= 600.0
+  }
+
+  tab.click("Ranks and what to keep")
+  expect not tab.overflows_horizontally(css(".planner .middle"))
+  tab.click("Proposal")
+  tab.click("Accept this plan")
+  expect tab.texts(css(".tally")) == ["1 waiting, 39 scheduled"]
 }

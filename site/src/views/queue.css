@@ -28,3 +28,8 @@
 
 #messages > header { flex-wrap: wrap; gap: 0.5rem; }
 #messages > header h2 { flex: 1 0 auto; }
+
+@media (max-width: 28rem) {
+  #messages > header h2 { width: 100%; }
+  #messages > header > :global(button) { flex: 1; }
+}
