@@ -80,6 +80,11 @@ fn ends_the_same(voyage: Voyage, a: Plan, b: Plan) -> Bool {
 
 // Finds a day for each of these, in turn.
 pub fn book(voyage: Voyage, picks: [(Int, Version)], today: Day) -> List<Decision> {
+  claim result.size == picks.size
+  claim every decision in result {
+    decision.choice is :schedule(_, day) and (day == today or today < day < voyage.port_day)
+  }
+
   var booked = voyage, decisions = List<Decision>()
   for (message_id, version) in picks {
     choice = Choice.schedule(version, best_day(booked, message_id, version, today))

@@ -5,7 +5,7 @@ import ./change_spec {
   settings_follow, vouchers_follow,
 }
 import ./message { Message, Shelf, Status, Version, guess_smaller_size, shelf_for }
-import ./proposal { Proposal }
+import ./proposal { Proposal, does_no_harm }
 import ./sender { Rank, sender_key }
 import ./units { Balance, Day, Kilobytes, Weight }
 import ./voyage { Route, Voyage }
@@ -81,6 +81,11 @@ pub fn apply(voyage: Voyage, change: Change, today: Day) -> Voyage fails Refusal
   claim if succeeds and change is :download(id, :smaller) {
     voyage.messages.first_where(it => it.id == id and is_owed(it)) is some(message)
       and message.smaller_size != guess_smaller_size(message.kind, message.full_size)
+  }
+
+  // A proposal is only accepted for the voyage and the date that he saw it for, and does no harm.
+  claim if succeeds and change is :accept(proposal) {
+    proposal.seen == voyage and proposal.today == today and does_no_harm(voyage, result, today)
   }
 
   claim if succeeds { calls_follow(change, voyage.calls, result.calls) }
@@ -215,6 +220,10 @@ fn put_message(edit messages: List<Message>, message: Message) {
 
 // A harmful proposal is refused outright, so that no warning can be accepted in its place.
 fn with_proposal(voyage: Voyage, proposal: Proposal, today: Day) -> Voyage {
+  claim if succeeds {
+    messages_follow(:accept(proposal), voyage.messages, result.messages, today)
+  }
+
   if proposal.seen != voyage or proposal.today != today { fail Refusal.stale_proposal }
   if not proposal.is_harmless() { fail Refusal.harmful_proposal }
   proposal.outcome()

@@ -104,8 +104,10 @@ pub spec fn settings_follow(change: Change, before: Voyage, after: Voyage) -> Bo
 // A rank goes to every name with that sender's key, and to no other.
 spec fn ranks_follow(change: Change, before: Voyage, after: Voyage) -> Bool {
   :rank(sender, rank) = change else return after.ranks == before.ranks
-  every name: Text {
-    after.rank_of(name) == if sender_key(name) == sender_key(sender) { rank } else { before.rank_of(name) }
+  ranked = sender_key(sender)
+  every key: Text {
+    (after.ranks.get(key) else :usual)
+      == if key == ranked { rank } else { before.ranks.get(key) else :usual }
   }
 }
 
@@ -154,7 +156,8 @@ spec fn status_after(change: Change, message: Message, today: Day) -> Status {
       }
     }
     :accept(proposal) if is_owed(message) => {
-      listed = proposal.downloads.first_where(it => it.pick.message.id == message.id) else return message.status
+      listed = proposal.downloads.first_where(it => it.pick.message.id == message.id)
+        else return message.status
       :scheduled(listed.pick.version, listed.day)
     }
     :download_on_wifi(ids) if is_owed(message) and ids.has(message.id) => :downloaded(:full, today)
@@ -194,7 +197,8 @@ pub spec fn may_refuse(change: Change, voyage: Voyage, today: Day) -> Bool {
         and made.minutes * voyage.rates.of(found.kind) > lasting(voyage.vouchers, made.day)
     }
     :put_call(edited, _) => voyage.calls.any(call => call.id == edited.id and call.is_made)
-    :accept(proposal) => proposal.seen != voyage or proposal.today != today or not proposal.is_harmless()
+    :accept(proposal) =>
+      proposal.seen != voyage or proposal.today != today or not proposal.is_harmless()
     else => false
   }
 }

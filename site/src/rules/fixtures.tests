@@ -92,8 +92,8 @@ type FewCalls = List<(SmallMinutes, SmallDay, Promise)> where it.size <= 3
 type FewMessages = List<(SmallSize, Standing)> where it.size <= 3
 type Waiting = List<(Sender, SmallMinutes, Tens)> where 2 <= it.size <= 9
 
-// A sketch with more waiting than promised, from ranked senders, and with data that lasts past port.
-// Each of `waiting` has its smaller size, and what the full size adds to that.
+// A sketch with more waiting than promised, from ranked senders, and with data that lasts past
+// port. Each of `waiting` has its smaller size, and what the full size adds to that.
 pub data Backlog {
   today: Today,
   port_day: SmallDay,
@@ -112,7 +112,9 @@ pub fn Backlog.voyage(self) -> Voyage {
   voyage.vouchers.push(voucher(voyage.vouchers.size, @lasting * 10, 9))
   (voyage.ranks["bea"], voyage.ranks["liza"], voyage.ranks["chat"]) = @ranks
   for (sender, size, extra) in @waiting {
-    voyage.messages.push(sent(voyage.messages.size, name_of(sender), size * 3 + extra * 2, size * 3))
+    voyage.messages.push(
+      sent(voyage.messages.size, name_of(sender), size * 3 + extra * 2, size * 3)
+    )
   }
 
   voyage

@@ -1,6 +1,10 @@
 // The six passes that pick among the waiting messages, for a proposal or to use up expiring data.
 import ./message { Message, Version }
-import ./sender { Rank, sender_key }
+import ./passes_spec {
+  are_picked_fairly, fills, had_its_turn, more_picks_leave_no_room, smaller_total,
+  total_before_last, passes_over_in_turn, total,
+}
+import ./turns { line_up }
 import ./units { Kilobytes }
 import ./voyage { Voyage }
 
@@ -16,64 +20,55 @@ pub fn Pick.size(self) -> Int {
 // the order in which they expire.
 pub data Budget { expiring: Kilobytes, lasting: Kilobytes = 0 }
 
-// A message's `turn` is how many of its sender's go ahead of it.
-data Place { message: Message, rank: Rank, turn: Int }
-
 // `waiting` is in queue order.
 pub fn pick_in_passes(voyage: Voyage, waiting: [Message], budget: Budget) -> List<Pick> {
-  line = line_up(voyage, waiting)
-  ahead = line.filter(it => it.rank != :last).map(it => it.message)
-  behind = line.filter(it => it.rank == :last).map(it => it.message)
+  claim are_picked_fairly(result, voyage, waiting, budget)
+  claim if budget.lasting == 0 { fills(result, waiting, budget.expiring) }
 
-  // First senders are at the head of the line, so this is passes 1 to 4.
-  picks = fill(ahead, budget.expiring + budget.lasting)
-  picks + fill(behind, max(0, budget.expiring - picks.sum(pick => pick.size())))
-}
-
-// Sorts are stable, so ties stay in queue order.
-fn line_up(voyage: Voyage, waiting: [Message]) -> List<Place> {
-  var turns = Map<Text, Int>(), line = List<Place>()
-  for message in waiting.sorted_by(it => it.smaller_size) {
-    edit turn = turns.get_or_insert(sender_key(message.sender), 0)
-    line.push(Place { message, rank: voyage.rank_of(message.sender), turn })
-    turn += 1
-  }
-
-  line.sorted_by(it => (Int(it.rank), it.turn))
+  // First senders are at the head of their line, so this is passes 1 to 4.
+  picks = fill(line_up(voyage, waiting, are_last: false), budget.expiring + budget.lasting)
+  still_expiring = max(0, budget.expiring - picks.sum(pick => pick.size()))
+  for_last = fill(line_up(voyage, waiting, are_last: true), still_expiring)
+  prove every it in picks { voyage.rank_of(it.message.sender) != :last }
+  prove every it in for_last { voyage.rank_of(it.message.sender) == :last }
+  prove total_before_last(picks + for_last, voyage) == total(picks)
+  proof more_picks_leave_no_room(
+    [],
+    picks,
+    for_last,
+    line_up(voyage, waiting, are_last: false),
+    budget.expiring + budget.lasting,
+  )
+  proof more_picks_leave_no_room(
+    picks,
+    for_last,
+    [],
+    line_up(voyage, waiting, are_last: true),
+    still_expiring,
+  )
+  picks + for_last
 }
 
 // Hearing from everyone comes before quality, so this takes the smaller versions that fit, and only
 // then spends what's left on full sizes.
 fn fill(line: [Message], budget: Kilobytes) -> List<Pick> {
+  claim fills(result, line, budget) and passes_over_in_turn(result, line, budget)
+
   var picks = smaller_versions(line, budget)
   upgrade(edit picks, budget)
   picks
 }
 
-spec fn total(picks: [Pick]) -> Int { picks.sum(pick => pick.size()) }
-
-// Says that the picks are waiting messages that fit in the budget, and that a waiting message is
-// only left out if there's no room for even its smaller version.
-pub spec fn fills(picks: [Pick], messages: [Message], budget: Int) -> Bool {
-  total(picks) <= budget
-    and (every pick in picks {
-      pick.message.status == :waiting and messages.has(pick.message)
-    })
-    and every message in messages {
-      message.status != :waiting
-        or picks.any(pick => pick.message == message)
-        or message.smaller_size > budget - total(picks)
-    }
-}
-
 fn smaller_versions(line: [Message], budget: Kilobytes) -> List<Pick> {
-  require line.all(message => message.status == :waiting)
-  claim fills(result, line, budget)
+  claim fills(result, line, budget) and passes_over_in_turn(result, line, budget)
 
   var room = budget, picks = List<Pick>()
   for at, message in line {
     invariant room == budget - total(picks) and fills(picks, line[..at], budget)
+    invariant every i in 0..at { had_its_turn(picks, line, i, budget) }
+    invariant every pick in picks { pick.version == :smaller }
 
+    prove smaller_total(picks, line[..at]) == total(picks)
     if message.smaller_size > room { continue }
     room -= message.smaller_size
     picks.push(Pick { message, version: :smaller })

@@ -5,6 +5,7 @@ import ./fixtures { Backlog, SmallDay, sent, voucher, voyage_of }
 import ./plan { Plan }
 import ./proposal { propose }
 import ./second_chance { offers }
+import ./sender { Rank }
 import ./units { Day }
 import ./warning { Warning }
 

@@ -4,10 +4,12 @@ import ./budget { Split, split_on }
 import ./change { Decision, with_decisions }
 import ./message { Message }
 import ./passes { Budget, Pick, pick_in_passes }
+import ./passes_spec { are_picked_fairly }
 import ./plan { Plan }
 import ./second_chance { expiring }
 import ./units { Day, Kilobytes }
 import ./voyage { Voyage }
+import ./wallet { lasting }
 import ./warning { Warning }
 
 pub data Proposed { pick: Pick, day: Day }
@@ -17,6 +19,10 @@ pub data Proposal { seen: Voyage, today: Day, downloads: List<Proposed> }
 
 // `left_out` has the ids of the messages that he's left out.
 pub fn propose(voyage: Voyage, today: Day, left_out: [Int]) -> Proposal {
+  claim result.seen == voyage and result.today == today
+  claim result.downloads.map(it => it.pick) == picks_to_propose(voyage, today, left_out)
+  claim every it in result.downloads { today <= it.day < voyage.port_day }
+
   picks = picks_to_propose(voyage, today, left_out)
   var downloads = List<Proposed>()
   for at, decision in book(voyage, picks.map(it => (it.message.id, it.version)), today) {
@@ -27,17 +33,36 @@ pub fn propose(voyage: Voyage, today: Day, left_out: [Int]) -> Proposal {
   Proposal { seen: voyage, today, downloads }
 }
 
+pub fn picks_to_propose(voyage: Voyage, today: Day, left_out: [Int]) -> List<Pick> {
+  spec waiting = voyage.messages.filter(it => it.status == :waiting and not left_out.has(it.id))
+  claim if today < voyage.port_day {
+    are_picked_fairly(result, voyage, waiting, budget_for(voyage, today))
+  } else {
+    result.is_empty()
+  }
+
+  if today >= voyage.port_day { return [] }
+  wanted = voyage.waiting_messages().filter(it => not left_out.has(it.id))
+  prove wanted == waiting
+  pick_in_passes(voyage, wanted, budget_for(voyage, today))
+}
+
 // A download today harms nothing just if it fits in what the plan leaves over, and it takes the
 // part that would expire first. So the passes need only these two sums, and no plan for each try.
-pub fn picks_to_propose(voyage: Voyage, today: Day, left_out: [Int]) -> List<Pick> {
-  if today >= voyage.port_day { return [] }
+fn budget_for(voyage: Voyage, today: Day) -> Budget {
+  claim result.expiring
+    == lasting(Plan(voyage, today).left_over.vouchers, today) - lasts_past_port(voyage, today)
+  claim result.lasting == max(0, lasts_past_port(voyage, today) - voyage.kept)
+
   spare = split_today(voyage, today)
-  budget = Budget { expiring: spare.expiring, lasting: max(0, spare.lasting - voyage.kept) }
-  pick_in_passes(voyage, voyage.waiting_messages().filter(it => not left_out.has(it.id)), budget)
+  Budget { expiring: spare.expiring, lasting: max(0, spare.lasting - voyage.kept) }
 }
 
 // The figures at the top of the page.
 fn split_today(voyage: Voyage, today: Day) -> Split {
+  claim result.lasting == lasts_past_port(voyage, today)
+  claim result.expiring + result.lasting == lasting(Plan(voyage, today).left_over.vouchers, today)
+
   plan = Plan(voyage, today)
   split_on(today, plan, expiring(voyage, plan, today))
 }
@@ -59,6 +84,33 @@ pub fn Proposal.still_waiting(self) -> List<Message> { @outcome().waiting_messag
 
 // Plans the whole outcome, days and all, so this doesn't rely on the passes' sums.
 pub fn Proposal.is_harmless(self) -> Bool {
+  claim if result { does_no_harm(@seen, @outcome(), @today) }
+
   Warning(@seen, @outcome(), @today).is_empty()
     and @lasting() >= min(@seen.kept, split_today(@seen, @today).lasting)
+}
+
+// "Spare, lasts past port". A voucher that ends within two days counts as expiring, even after
+// port.
+spec fn lasts_past_port(voyage: Voyage, today: Day) -> Int {
+  Plan(voyage, today).left_over.vouchers.sum(it => {
+    if it.last_day > voyage.port_day and it.last_day > today + 2 { it.left } else { 0 }
+  })
+}
+
+// Says that no promised call loses a minute, no download is newly without data, and nothing is
+// taken from what he keeps.
+pub spec fn does_no_harm(before: Voyage, after: Voyage, today: Day) -> Bool {
+  opaque
+
+  (was, now) = (Plan(before, today), Plan(after, today))
+  (every call in after.calls {
+    call.is_made or now.missing_minutes(call.id) <= was.missing_minutes(call.id)
+  })
+    and (every step in now.steps {
+      if step.need.purpose is :download(message, _) and step.covered == 0 {
+        was.is_stranded(message.id)
+      }
+    })
+    and lasts_past_port(after, today) >= min(before.kept, lasts_past_port(before, today))
 }

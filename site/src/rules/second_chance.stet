@@ -1,5 +1,6 @@
 // Brings waiting messages back when there's data that would otherwise expire.
-import ./passes { Budget, Pick, fills, pick_in_passes }
+import ./passes { Budget, Pick, pick_in_passes }
+import ./passes_spec { fills }
 import ./plan { Plan }
 import ./units { Day }
 import ./voyage { Voyage }
@@ -29,7 +30,8 @@ pub fn expiring(voyage: Voyage, plan: Plan, today: Day) -> List<Voucher> {
 
 pub fn offers(voyage: Voyage, plan: Plan, today: Day) -> List<Offer> {
   spec budget = expiring(voyage, plan, today).sum(voucher => voucher.left)
-  claim fills(result.map(offer => offer.pick), voyage.messages, budget)
+  spec waiting = voyage.messages.filter(it => it.status == :waiting)
+  claim fills(result.map(offer => offer.pick), waiting, budget)
 
   // Each is offered under the date of a voucher that's expiring.
   claim every offer in result {

@@ -47,13 +47,18 @@ pub fn Voyage.rank_of(self, sender: Str) -> Rank { @ranks.get(sender_key(sender)
 // Each sender once, by name, as it's written on the first of their messages.
 pub fn Voyage.senders(self) -> List<Text> {
   var names = Map<Text, Text>()
-  for message in @messages { _ = names.get_or_insert(sender_key(message.sender), message.sender) }
+  for message in @messages {
+    _ = names.get_or_insert(sender_key(message.sender), message.sender)
+  }
+
   names.values().sorted_by(name => sender_key(name))
 }
 
 pub fn Voyage.promised_calls(self) -> List<Call> { @calls.filter(call => not call.is_made) }
 
-pub fn Voyage.waiting_messages(self) -> List<Message> { @messages.filter(it => it.status == :waiting) }
+pub fn Voyage.waiting_messages(self) -> List<Message> {
+  @messages.filter(it => it.status == :waiting)
+}
 
 pub fn Voyage.without_call(self, id: Int) -> Voyage {
   claim identical(result, Voyage { ..self, calls: result.calls })

@@ -47,7 +47,8 @@ pub spec fn prices_missed_call(
 }
 
 pub spec fn moves_missed_call(moved: Call, before: Voyage, today: Day) -> Bool {
-  today <= moved.day and before.calls.any(it => it.id == moved.id and not it.is_made and it.day < today)
+  today <= moved.day
+    and before.calls.any(it => it.id == moved.id and not it.is_made and it.day < today)
 }
 
 // Says that if a missed call is moved to today or later, the warning names each other call that's
@@ -62,7 +63,9 @@ pub spec fn prices_moved_call(
   :put_call(moved, _) = change else return true
   if not moves_missed_call(moved, before, today) { return true }
   every call in after.calls {
-    if call.id != moved.id and not call.is_made and is_worse_off(call, before.without_call(moved.id), after, today) {
+    if call.id != moved.id
+        and not call.is_made
+        and is_worse_off(call, before.without_call(moved.id), after, today) {
       warning.cuts.any(cut => cut.call == call)
     }
   }
