@@ -1,8 +1,7 @@
 // The six passes that pick among the waiting messages, for a proposal or to use up expiring data.
 import ./message { Message, Version }
 import ./passes_spec {
-  are_picked_fairly, fills, had_its_turn, more_picks_leave_no_room, smaller_total,
-  total_before_last, passes_over_in_turn, total,
+  are_picked_fairly, fills, more_picks_leave_no_room, passes_over_in_turn, total, total_before_last,
 }
 import ./turns { line_up }
 import ./units { Kilobytes }
@@ -29,6 +28,8 @@ pub fn pick_in_passes(voyage: Voyage, waiting: [Message], budget: Budget) -> Lis
   picks = fill(line_up(voyage, waiting, are_last: false), budget.expiring + budget.lasting)
   still_expiring = max(0, budget.expiring - picks.sum(pick => pick.size()))
   for_last = fill(line_up(voyage, waiting, are_last: true), still_expiring)
+
+  // The two lists share no sender, so each keeps its own rules once they're joined.
   prove every it in picks { voyage.rank_of(it.message.sender) != :last }
   prove every it in for_last { voyage.rank_of(it.message.sender) == :last }
   prove total_before_last(picks + for_last, voyage) == total(picks)
@@ -65,10 +66,8 @@ fn smaller_versions(line: [Message], budget: Kilobytes) -> List<Pick> {
   var room = budget, picks = List<Pick>()
   for at, message in line {
     invariant room == budget - total(picks) and fills(picks, line[..at], budget)
-    invariant every i in 0..at { had_its_turn(picks, line, i, budget) }
     invariant every pick in picks { pick.version == :smaller }
 
-    prove smaller_total(picks, line[..at]) == total(picks)
     if message.smaller_size > room { continue }
     room -= message.smaller_size
     picks.push(Pick { message, version: :smaller })

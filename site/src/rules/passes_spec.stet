@@ -22,7 +22,7 @@ pub spec fn passes_over_in_turn(picks: [Pick], line: [Message], budget: Int) -> 
   every at in 0..line.size { had_its_turn(picks, line, at, budget) }
 }
 
-pub spec fn had_its_turn(picks: [Pick], line: [Message], at: Int, budget: Int) -> Bool {
+spec fn had_its_turn(picks: [Pick], line: [Message], at: Int, budget: Int) -> Bool {
   require 0 <= at < line.size
 
   picks.any(pick => pick.message == line[at])
@@ -44,7 +44,7 @@ pub spec fn total_before_last(picks: [Pick], voyage: Voyage) -> Int {
   picks.sum(it => if voyage.rank_of(it.message.sender) == :last { 0 } else { it.size() })
 }
 
-pub spec fn smaller_total(picks: [Pick], among: [Message]) -> Int {
+spec fn smaller_total(picks: [Pick], among: [Message]) -> Int {
   picks.map(pick => pick.message).sum(it => if among.has(it) { it.smaller_size } else { 0 })
 }
 

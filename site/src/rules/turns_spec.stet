@@ -65,8 +65,6 @@ proof fn numbers_rise(line: [Place], earlier: Int, later: Int) {
   require 0 <= earlier < later < line.size
   claim sent_by(line[..earlier], line[earlier].sender)
     < sent_by(line[..later], line[earlier].sender)
-
-  prove line[..later] == line[..earlier] + [line[earlier]] + line[earlier + 1..later]
 }
 
 // A sender has just one message for each turn, so those ahead of it are those with lower numbers.
@@ -81,16 +79,8 @@ proof fn sorting_keeps_the_number(line: [Place], sorted: [Place], at: Int) {
   (sender, turn) = (sorted[at].sender, sorted[at].turn)
   numbers_count(line, sender, turn)
   numbers_count(line, sender, turn + 1)
-  prove every it in sorted[at..] {
-    if it.sender == sender { it.turn >= turn }
-  }
-
-  prove every it in sorted[..at] {
-    if it.sender == sender { it.turn <= turn }
-  }
 
   prove below(sorted[at..], sender, turn) == 0
-  prove below(sorted[at..], sender, turn + 1) >= 1
   prove below(sorted[..at], sender, turn + 1) == sent_by(sorted[..at], sender)
   prove below(sorted[..at], sender, turn) == turn
 }
