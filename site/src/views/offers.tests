@@ -120,7 +120,7 @@ test "if nothing comes back, the notice offers a proposal" {
   expect tab.texts(css(".proposed small")) == ["Smaller · about 160 MB · Today"]
   expect totals(tab) == [
     "About 160 MB in all, or 32 min of video calling",
-    "990 MB would last past port, and you keep 990 MB",
+    "990 MB would last past port, and you asked to keep 990 MB",
   ]
 
   set_kept(tab, "0")

@@ -157,7 +157,7 @@ view Totals(proposal: Proposal) {
     }
     <span>
       "{words.size(proposal.lasting())} would last past port"
-      if @voyage.kept > 0 { ", and you keep {words.size(@voyage.kept)}" }
+      if @voyage.kept > 0 { ", and you asked to keep {words.size(@voyage.kept)}" }
     </span>
   </p>
 }

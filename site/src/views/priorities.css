@@ -7,7 +7,7 @@ form {
 }
 
 /* It's level with the field, under the field's label. */
-form button { margin-top: 1.6rem; }
+form button { margin-top: calc(1lh + 0.375rem); }
 form small { grid-column: 1 / -1; }
 
 h3 { margin: 1.25rem 0 0.25rem; font: 600 1rem/1.2 var(--font-heading); }

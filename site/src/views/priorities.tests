@@ -24,14 +24,14 @@ test "a proposal goes by what he keeps and who's First, but his own choice doesn
     == ["Meme: Full size", "Roof: Full size", "Dance: Smaller", "Karaoke: Smaller"]
   expect totals(tab) == [
     "140 MB in all, or 28 min of video calling",
-    "60 MB would last past port, and you keep 50 MB",
+    "60 MB would last past port, and you asked to keep 50 MB",
   ]
 
   set_rank(tab, "Bea", "First")
   expect proposed(tab) == ["Recital: Smaller", "Meme: Smaller", "Dance: Smaller"]
   expect totals(tab) == [
     "150 MB in all, or 30 min of video calling",
-    "50 MB would last past port, and you keep 50 MB",
+    "50 MB would last past port, and you asked to keep 50 MB",
   ]
   expect tab.count(css(".planner .alert")) == 0
 
@@ -132,7 +132,7 @@ test "an amount that can't be read is pointed out before any proposal can be acc
   expect not tab.is_visible("Accept this plan")
   tab.type("Keep past port", "200")
   tab.click("Save amount")
-  expect totals(tab) == ["200 MB would last past port, and you keep 200 MB"]
+  expect totals(tab) == ["200 MB would last past port, and you asked to keep 200 MB"]
 }
 
 test "the amount follows another tab's change, and doesn't put the old one back" {
@@ -143,5 +143,28 @@ test "the amount follows another tab's change, and doesn't put the old one back"
   set_kept(other, "50")
   expect tab.value("Keep past port") == "50 MB"
   tab.click("Proposal")
-  expect totals(tab)[1] == "60 MB would last past port, and you keep 50 MB"
+  expect totals(tab)[1] == "60 MB would last past port, and you asked to keep 50 MB"
+}
+
+test "an amount that he's typed isn't lost if he closes the dialog without saving" {
+  tab = with_five_waiting()
+  plan_for_me(tab)
+  tab.click("Ranks and what to keep")
+  tab.type("Keep past port", "50")
+  tab.click("Close")
+  expect priorities(tab).last() == "50 MB"
+}
+
+test "an amount isn't saved over one that this tab hasn't heard of" {
+  (tab, other) = (with_five_waiting(), open_tab("/", browser: "phone"))
+  other.store(:unsent, "logbook", tab.stored(:unsent, "logbook"))
+  plan_for_me(other)
+  set_kept(other, "50")
+  plan_for_me(tab)
+  tab.click("Ranks and what to keep")
+  tab.store(:unsent, "logbook", other.stored(:unsent, "logbook"), is_heard: false)
+  tab.type("Keep past port", "10")
+  tab.press("enter")
+  expect tab.value("Keep past port") == "50 MB"
+  expect tab.stored(:unsent, "logbook") == other.stored(:unsent, "logbook")
 }
