@@ -95,7 +95,8 @@ app.stet, ship.stet, words.stet and views/call_form.stet. They say nothing about
 - It's proved that if the vouchers held enough for every call on its date, and no cut is accepted,
   then they still do after the change. This doesn't rely on the planner.
 - It's proved that both of those hold for a missed call that vouchers pay for, when the others are
-  compared with the voyage without it. What its row says is only tested, against a slow model.
+  compared with the voyage without it. It's proved that moving one to today or later names each
+  other call that's worse off than without it. What its row says is only tested, against a slow model.
 - It's proved that calls get their minutes in order of the days for which they were promised, overdue
   or not, and that one is only short if the data then on hand wouldn't pay for another minute.
 - It's proved that a call stays as it was, unless he edits, removes or counts that very call, uses
@@ -138,12 +139,34 @@ app.stet, ship.stet, words.stet and views/call_form.stet. They say nothing about
   that. It's also proved that no change removes one that's still to be downloaded. Undoing its
   entry, starting over and leaving the sample are the only ways to do that.
 
+**An accepted proposal never costs a call a minute, a download its data, or him what he keeps.**
+- That's checked at every acceptance, by planning the voyage with the proposal's own days. It's
+  proved that a proposal which would do any of the three is refused, with no way to go ahead anyway.
+  That the page never makes such a proposal is only tested, on generated voyages.
+- It's proved that a proposal is only accepted for the very voyage and date that it was worked out
+  for, and that it then schedules its messages at its versions and days and changes nothing else.
+  That the dialog shows that proposal and its totals, and that one Undo takes it back, is only tested.
+- It's proved that a proposal has only waiting messages that he hasn't left out, for days from today
+  until the day before port, and so none from port day on. That its days let no more expire is only
+  tested.
+
+**Before port, a message is only missing from a proposal if he left it out, or it didn't fit.**
+- The passes count against the spare data: what would expire, and what lasts past port beyond what he
+  keeps. It's proved that the picks fit in that, and in the expiring part alone if any is a Last
+  sender's. It's proved that a message is only passed over if its smaller version wouldn't fit in it
+  beside what was picked before its turn.
+- It's proved that the line is in order of rank, of turn and of size, and that a rank or an amount to
+  keep changes nothing else.
+- That fitting in the spare data is the same as the three conditions under "Plan for me" is only
+  tested, against a slow model that plans the voyage again for each version. So are the ties, and
+  which messages get their full size. Which names count as one sender's is tested by examples.
+
 **Waiting messages come back when data would otherwise expire.**
 - It's proved that the data counted as expiring is what the plan leaves on the vouchers that end by
   port, or within two days. It's proved that the messages which come back are waiting, that together
   they fit in that data, and that one is only left out if even its smaller version wouldn't fit.
 - Which expiry each is offered under is only tested, as is that taking the offers costs no call
-  anything.
+  anything. So are that they follow the six passes, the folding, and when the notice appears.
 
 **Nothing goes around these rules.**
 - The compiler checks that only `save`, in ship.stet, writes to storage. It's proved that `save`
@@ -155,8 +178,8 @@ app.stet, ship.stet, words.stet and views/call_form.stet. They say nothing about
   is refused if that has changed since, as in another tab, except that the sample can always be
   erased. That each form passes on what it really showed is only tested.
 - It's proved that a change isn't refused without cause: too little data, a guessed size, a message
-  or a call that's been dealt with already, a record that has changed since he saw it, or a warning
-  that he hasn't accepted.
+  or a call that's been dealt with already, a record that has changed since he saw it, a proposal
+  that's out of date or fails its check, or a warning that he hasn't accepted.
 
 It's proved that a price in seconds is the size divided by the rate, rounded up. It's proved that a
 version that he hasn't chosen is only called too big if today's vouchers hold less, and it's tested
@@ -180,6 +203,14 @@ the choice of days, a full device, two tabs at once and opening with no connecti
 - Messages that come back are offered, and not scheduled for him. They show in the plan at once, and
   at the top of the page from two days before the expiry. A voucher that outlasts the voyage only
   counts as expiring from then.
+- The ranks and the amount to keep are in the second tab of **Plan for me**, and are saved as he sets
+  them. The amount is rounded up, and a blank keeps nothing.
+- A message that he leaves out doesn't use up its sender's turn. Closing the dialog forgets what he
+  left out.
+- When a change elsewhere or a new day replaces the proposal, a line says so, and it can't be accepted
+  for a second, so that a press meant for the old one doesn't land on it.
+- A proposal counts a guess at its guessed size, and its total then says "about". If the real size is
+  larger, he gets the usual warnings, but none about what he keeps.
 - Putting a downloaded message back in the queue doesn't refund its data. Undo does, once he's said
   yes.
 
@@ -187,12 +218,14 @@ the choice of days, a full device, two tabs at once and opening with no connecti
 
 | In site/src/ | |
 |-|-|
-| rules/ | Plain types and functions, with their claims. Begin with wallet, plan and logbook |
-| rules/*_spec.stet | The words in which the claims on changes, plans and warnings are written, and their lemmas |
+| rules/ | Plain types and functions, with their claims. Begin with wallet, plan and logbook. Plan for me is in turns, passes and proposal |
+| rules/*_spec.stet | The words in which the claims on changes, plans, warnings and picks are written, and their lemmas |
 | ship.stet | The saved state, and the one path by which it changes |
 | views/ | The parts of the page, with their page tests |
 
 It uses Stet's look, icons, dialog, toasts, tabs, menus, tooltips and undo. It leaves out
 extra/data_table, since nothing here is a table: messages are cards of choices, and the plan is a
-timeline. It leaves out extra/sortable, since the order of downloads within a day isn't his to set,
-and a day is easier to pick from a list than to drag to on a phone.
+timeline. A proposal comes closest, but its order is the passes' and not his to sort, and two-line
+rows keep 40 messages shorter on a phone than the table's cards would. It leaves out extra/sortable,
+since the order of downloads within a day isn't his to set, and a day is easier to pick from a list
+than to drag to on a phone.
