@@ -18,7 +18,7 @@ The first visit shows a sample voyage, which you can sail a day at a time. Press
 and add your vouchers, your promised calls and your messages. For each message, choose **Full
 size**, **Smaller** or **Wait**, or skip it from its menu. Or press **Plan for me**, which proposes
 choices for all that are waiting. On a message's day, press **Download now** and then open it in your
-chat app. After a call, press **I called**.
+chat app, or press **Download all** to count all of today's at once. After a call, press **I called**.
 
 The page only keeps count. It can't fetch a message or read your real balance, so correct a voucher
 when your provider shows something else.
@@ -73,8 +73,9 @@ Accepting schedules just what's shown, and one Undo takes it all back. If the vo
 changed meanwhile, he gets a fresh proposal instead.
 
 **Back from waiting** picks by the same passes, from expiring data alone. Each offer names its sender
-and says "about" for a guess, and a list of more than five is folded. If data would expire within two
-days and nothing comes back, but there's something to propose, the notice offers Plan for me.
+and says "about" for a guess, and a list of more than five is folded. It goes on making offers in port.
+If data would expire within two days and nothing comes back, but there's something to propose, the
+notice offers Plan for me.
 
 Two rules must always hold:
 
@@ -82,6 +83,26 @@ Two rules must always hold:
   dips into what he keeps past port.
 - Before port, a waiting message is only missing from a proposal if he left it out, or even its
   smaller version didn't fit at its turn.
+
+## Download all
+
+Today in the plan has a button such as **Download all 3 (100 MB)**. It covers the downloads listed
+there, with those left over from earlier days, except any whose row says that there isn't enough
+data. It only shows when it covers two or more.
+
+It counts each as downloaded today, in the version that's scheduled, and then says how many that was
+and their total. Calls, waiting messages and later days' downloads are left alone. It's one step for
+Undo, whose question names each message and the total.
+
+It asks what **Download now** would. If any size is a guess, the button says "about", and one form
+asks for all the real sizes. If the total takes a call's data, one warning names the call. Going back
+from either counts nothing.
+
+Two rules must always hold:
+
+- The button counts all of its messages or none, and never one twice.
+- It only counts messages that it covered when he pressed it, in the versions that he saw. If one of
+  them has changed since, as in another tab, it counts none and says so.
 
 ## The rules, and what's proved
 
