@@ -130,17 +130,20 @@ fn backdating(backdated: Backdated) -> Text {
 }
 
 fn undoing(refund: Refund) -> Text {
-  claim result.contains(size(refund.amount)) and match refund.purpose {
-    :download(message, _) => result.contains(message.title)
+  claim result.contains(size(refund.amount)) and match refund.purchase {
+    :downloads(messages) => every message in messages { result.contains(message.title) }
     :call(call) => result.contains(call.person)
   }
 
-  what = match refund.purpose {
-    :download(message, _) => "download of “{message.title}”"
-    :call(call) => "call with {call.person}"
+  (what, whose) = match refund.purchase {
+    :downloads([message]) => ("download of “{message.title}”", "its")
+    :downloads(messages) => {
+      ("{messages.size} downloads ({messages.map(it => "“{it.title}”").join(", ")})", "their")
+    }
+    :call(call) => ("call with {call.person}", "its")
   }
 
-  "This takes back your {what}, and counts its {size(refund.amount)} as unspent."
+  "This takes back your {what}, and counts {whose} {size(refund.amount)} as unspent."
 }
 
 // Says in a few words what a warning is about.

@@ -4,7 +4,7 @@ import ./call { Call }
 import ./change { Change }
 import ./change_spec { vouchers_follow }
 import ./message { Message }
-import ./plan { Plan, Purpose, reservations }
+import ./plan { Plan, reservations }
 import ./units { Day }
 import ./voyage { Voyage }
 import ./wallet { Voucher, Wallet, held_on, is_fairly_spent }
@@ -19,8 +19,10 @@ pub data Cut { call: Call, lost: Int, left: Int }
 // A voucher that has ended, and would pay for some of a call that's counted for this earlier day.
 pub data Backdated { voucher: Voucher, day: Day }
 
-// A download or a call that Undo would take back, and the data that the vouchers paid for it.
-pub data Refund { purpose: Purpose, amount: Int }
+pub type Purchase = downloads(List<Message>) | call(Call)
+
+// What Undo would take back, and the data that the vouchers paid for it.
+pub data Refund { purchase: Purchase, amount: Int }
 
 // A stranded message is one that's scheduled, and would no longer have the data.
 pub data Warning {
@@ -153,20 +155,18 @@ pub fn Warning.of_undo(now: Voyage, earlier: Voyage, today: Day) -> Warning {
 pub fn refund_of(now: Voyage, earlier: Voyage) -> Refund? {
   amount = earlier.vouchers.sum(it => it.left) - now.vouchers.sum(it => it.left)
   if amount <= 0 { return none }
-  if first_changed(earlier.messages, now.messages) is some(message)
-      and message.status is :downloaded(version, _) {
-    return Refund { purpose: :download(message, version), amount }
-  }
-
-  Refund { purpose: :call(try first_changed(earlier.calls, now.calls)), amount }
+  messages = changed(earlier.messages, now.messages).filter(it => it.status is :downloaded(_, _))
+  if not messages.is_empty() { return Refund { purchase: :downloads(messages), amount } }
+  Refund { purchase: :call(try changed(earlier.calls, now.calls).first()), amount }
 }
 
-fn first_changed<T: Equal + Copy>(before: [T], after: [T]) -> T? {
+fn changed<T: Equal + Copy>(before: [T], after: [T]) -> List<T> {
+  var items = List<T>()
   for at in 0..min(before.size, after.size) {
-    if after[at] != before[at] { return after[at] }
+    if after[at] != before[at] { items.push(after[at]) }
   }
 
-  none
+  items
 }
 
 fn minutes_lost(call: Call, before: Plan, after: Plan) -> Int {

@@ -119,15 +119,15 @@ fn refund_for(change: Change, next: Voyage) -> Refund? {
   match change {
     :download(id, version) => {
       message = try next.messages.first_where(it => it.id == id)
-      Refund { purpose: :download(message, version), amount: message.size(version) }
+      Refund { purchase: :downloads([message]), amount: message.size(version) }
     }
     :download_measured(measured) => {
       message = try next.messages.first_where(it => it.id == measured.seen.id)
-      Refund { purpose: :download(message, :smaller), amount: measured.size }
+      Refund { purchase: :downloads([message]), amount: measured.size }
     }
     :make_call(made) => {
       call = try next.calls.first_where(it => it.id == made.call_id)
-      Refund { purpose: :call(call), amount: made.minutes * next.rates.of(call.kind) }
+      Refund { purchase: :call(call), amount: made.minutes * next.rates.of(call.kind) }
     }
     else => none
   }

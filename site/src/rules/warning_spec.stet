@@ -96,13 +96,13 @@ pub spec fn names_ended_payers(
 spec fn is_refund_of(refund: Refund?, change: Change, rates: Rates) -> Bool {
   match change {
     :download(id, version) => refund is some(it)
-      and it.purpose is :download(message, _)
+      and it.purchase is :downloads([message])
       and (message.id, it.amount) == (id, message.size(version))
     :download_measured(measured) => refund is some(it)
-      and it.purpose is :download(message, _)
+      and it.purchase is :downloads([message])
       and (message.id, it.amount) == (measured.seen.id, measured.size)
     :make_call(made) if not made.is_on_wifi => refund is some(it)
-      and it.purpose is :call(call)
+      and it.purchase is :call(call)
       and (call.id, it.amount) == (made.call_id, made.minutes * rates.of(call.kind))
     else => refund is none
   }
