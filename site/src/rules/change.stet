@@ -1,8 +1,9 @@
 // Each thing that the seafarer can do to his voyage.
+import ./batch { Batch, Due }
 import ./call { Call, CallKind, Minutes }
 import ./change_spec {
-  calls_follow, is_about, is_as_seen, is_charged, is_owed, is_skip_of, may_refuse, messages_follow,
-  settings_follow, vouchers_follow,
+  calls_follow, is_about, is_as_seen, is_charged, is_owed, is_skip_of, is_still_due, may_refuse,
+  messages_follow, settings_follow, vouchers_follow,
 }
 import ./message { Message, Shelf, Status, Version, guess_smaller_size, shelf_for }
 import ./proposal { Proposal, does_no_harm }
@@ -37,6 +38,7 @@ pub type Change =
   | accept(Proposal)
   | download(id: Int, version: Version)
   | download_measured(Measured)
+  | download_all(Batch)
   | download_on_wifi(ids: List<Int>)
   | requeue(id: Int)
   | clear(Shelf)
@@ -50,6 +52,7 @@ pub type Refusal =
   | changed_since_seen
   | stale_proposal
   | harmful_proposal
+  | stale_batch
 
 // Returns the voyage as it would be after the change.
 pub fn apply(voyage: Voyage, change: Change, today: Day) -> Voyage fails Refusal {
@@ -81,6 +84,22 @@ pub fn apply(voyage: Voyage, change: Change, today: Day) -> Voyage fails Refusal
   claim if succeeds and change is :download(id, :smaller) {
     voyage.messages.first_where(it => it.id == id and is_owed(it)) is some(message)
       and message.smaller_size != guess_smaller_size(message.kind, message.full_size)
+  }
+
+  claim if succeeds and change is :download_all(batch) {
+    every due in batch {
+      due.version == :full
+        or due.real_size is not none
+        or due.seen.smaller_size != guess_smaller_size(due.seen.kind, due.seen.full_size)
+    }
+  }
+
+  // Download all only goes through if each of its messages is still as he saw it, and is due. None
+  // of them is left like that, so no second press can count it again.
+  claim if succeeds and change is :download_all(batch) {
+    every due in batch {
+      is_still_due(due, voyage, today) and not result.messages.has(due.seen)
+    }
   }
 
   // A proposal is only accepted for the voyage and the date that he saw it for, and does no harm.
@@ -118,6 +137,7 @@ pub fn apply(voyage: Voyage, change: Change, today: Day) -> Voyage fails Refusal
     :accept(proposal) => next = with_proposal(voyage, proposal, today)
     :download(id, version) => download(edit next, id, version, today)
     :download_measured(measured) => download_measured(edit next, measured, today)
+    :download_all(batch) => download_all(edit next, batch, today)
     :download_on_wifi(ids) => next.messages = voyage.messages.map(it => got_on_wifi(it, ids, today))
     :requeue(id) => next.messages = voyage.messages.map(it => requeued(it, id))
     :clear(shelf) => next.messages.retain(it => it.is_queued() or shelf_for(it.status) != shelf)
@@ -147,6 +167,7 @@ fn is_stale(change: Change, voyage: Voyage) -> Bool {
       | :decide(_)
       | :accept(_)
       | :download(_, _)
+      | :download_all(_)
       | :download_on_wifi(_)
       | :requeue(_)
       | :clear(_) => false
@@ -182,6 +203,31 @@ fn download_measured(edit voyage: Voyage, measured: Measured, today: Day) {
     ..measured.seen,
     smaller_size: measured.size,
     status: :downloaded(:smaller, today),
+  }
+}
+
+// The charge goes by the voyage's messages and not by the batch's, so none can be paid for twice.
+fn download_all(edit voyage: Voyage, batch: [Due], today: Day) {
+  if not batch.all(due => voyage.messages.has(due.seen) and is_scheduled_by(due, today)) {
+    fail Refusal.stale_batch
+  }
+
+  if batch.any(due => due.is_guess()) { fail Refusal.only_a_guess }
+  cost = voyage.messages.sum(it => batch.first_where(due => due.seen == it)?.size() else 0)
+  charge(edit voyage.vouchers, cost, today)
+  voyage.messages = voyage.messages.map(it => got_in_batch(it, batch, today))
+}
+
+fn is_scheduled_by(due: Due, today: Day) -> Bool {
+  due.seen.status is :scheduled(version, day) and version == due.version and day <= today
+}
+
+fn got_in_batch(message: Message, batch: [Due], today: Day) -> Message {
+  due = batch.first_where(it => it.seen == message) else return message
+  Message {
+    ..message,
+    smaller_size: due.real_size else message.smaller_size,
+    status: :downloaded(due.version, today),
   }
 }
 

@@ -1,5 +1,6 @@
 // What each change may do to the calls, the vouchers and the messages. `apply` is proved to do just
 // this. None of it uses that function's helpers, so a slip in one of those can't be in here too.
+import ./batch { Due }
 import ./call { Call }
 import ./change { Change }
 import ./message { Message, Status }
@@ -74,12 +75,29 @@ pub spec fn vouchers_follow(change: Change, voyage: Voyage, after: [Voucher], to
       message.id == id and is_charged(before, after, message.size(version), today)
     }
     :download_measured(measured) => is_charged(before, after, measured.size, today)
+    :download_all(batch) => is_charged(before, after, cost_of(batch, voyage.messages), today)
     :make_call(made) if not made.is_on_wifi => any call in voyage.calls {
       cost = made.minutes * voyage.rates.of(call.kind)
       call.id == made.call_id and is_charged(before, after, cost, made.day)
     }
     else => after == before
   }
+}
+
+// Each message that's in the batch costs its size once, however often it's listed.
+pub spec fn cost_of(batch: [Due], messages: [Message]) -> Int {
+  messages.sum(message => match batch.first_where(due => due.seen == message) {
+    some(due) => due.real_size else message.size(due.version)
+    none => 0
+  })
+}
+
+// Says that a message is as he saw it, and is scheduled in that version for today or earlier.
+pub spec fn is_still_due(due: Due, voyage: Voyage, today: Day) -> Bool {
+  voyage.messages.has(due.seen)
+    and due.seen.status is :scheduled(version, day)
+    and version == due.version
+    and day <= today
 }
 
 // Says that exactly this amount was taken from the vouchers, by the wallet's rules.
@@ -139,10 +157,17 @@ pub spec fn messages_follow(
         and is_owed(before[at])
         and after == before.with_item_at(at, downloaded)
     }
+    :download_all(batch) => after == before.map(it => after_batch(batch, it, today))
     :clear(:downloaded) => after == before.filter(it => it.status is not :downloaded(_, _))
     :clear(:skipped) => after == before.filter(it => it.status != :skipped)
     else => after == before.map(it => Message { ..it, status: status_after(change, it, today) })
   }
+}
+
+spec fn after_batch(batch: [Due], message: Message, today: Day) -> Message {
+  due = batch.first_where(it => it.seen == message) else return message
+  downloaded = Message { ..message, status: :downloaded(due.version, today) }
+  if due.real_size is some(size) { Message { ..downloaded, smaller_size: size } } else { downloaded }
 }
 
 spec fn status_after(change: Change, message: Message, today: Day) -> Status {
@@ -190,6 +215,11 @@ pub spec fn may_refuse(change: Change, voyage: Voyage, today: Day) -> Bool {
     }
     :download_measured(measured) => measured.size > lasting(voyage.vouchers, today)
       or not voyage.messages.any(it => is_shown_as(it, measured.seen) and is_owed(it))
+    :download_all(batch) => cost_of(batch, voyage.messages) > lasting(voyage.vouchers, today)
+      or any due in batch {
+        not is_still_due(due, voyage, today)
+          or (due.real_size is none and due.seen.is_guess(due.version))
+      }
     :make_call(made) => {
       found =
         voyage.calls.first_where(it => it.id == made.call_id and not it.is_made) else return true

@@ -1,7 +1,8 @@
 // Compares the planner's minutes and the warnings with a slow model, which hands out data a crumb
 // at a time. It's written from README.md, and has to stay clear of the planner and the wallet.
 import ./advice { cost_of_missed }
-import ./change { CallMade, Change, Decision, Measured, apply }
+import ./batch { Batch, Due, due_today }
+import ./change { CallMade, Change, Decision, Measured, Refusal, apply }
 import ./fixtures {
   Sketch, SmallDay, SmallMinutes, SmallSize, download_of, video, video_call, voucher,
 }
@@ -125,6 +126,11 @@ fn refund_for(change: Change, next: Voyage) -> Refund? {
       message = try next.messages.first_where(it => it.id == measured.seen.id)
       Refund { purchase: :downloads([message]), amount: measured.size }
     }
+    :download_all(batch) => {
+      messages = next.messages.filter(it => batch.any(due => due.seen.id == it.id))
+      amount = batch.sum(due => due.real_size else due.seen.size(due.version))
+      Refund { purchase: :downloads(messages), amount }
+    }
     :make_call(made) => {
       call = try next.calls.first_where(it => it.id == made.call_id)
       Refund { purchase: :call(call), amount: made.minutes * next.rates.of(call.kind) }
@@ -146,6 +152,7 @@ type Move =
   | wait(Id)
   | download(Id, Version)
   | download_measured(Id, SmallSize)
+  | download_all(real_size: SmallSize)
   | set_video_rate(SmallMinutes)
 
 type Moves = List<Move> where it.size <= 8
@@ -172,6 +179,12 @@ fn change_for(move: Move, voyage: Voyage, today: Day) -> Change? {
       seen = try voyage.messages.first_where(it => it.id == id)
       :download_measured(Measured { seen, size: min(size * 1000, seen.full_size) })
     }
+    :download_all(size) => :download_all(
+      try Batch.of(due_today(Plan(voyage, today), today).map(due => {
+        if not due.is_guess() { return due }
+        Due { ..due, real_size: min(size * 1000, due.seen.full_size) }
+      }))
+    )
     :set_video_rate(size) => {
       route = voyage.route()
       :set_route(Route { ..route, rates: Rates { video: size * 1000, voice: 2000 } }, route)
@@ -232,4 +245,34 @@ test "a missed call is said to take what the model gives the others without it" 
 
   cost = cost_of_missed(voyage, missed, today) else Warning {}
   expect cost.cuts.map(cut => (cut.call, cut.lost)) == losses
+}
+
+// Few runs of moves have two downloads that are due, so the sketch is given more.
+test "Download all does what Download now would, for each of today's that the model has data for" (
+  sketch: Sketch,
+) {
+  var voyage = sketch.voyage()
+  today = sketch.today
+  for edit message in voyage.messages {
+    if message.status == :skipped { message.status = :scheduled(:smaller, 0) }
+    if message.status is :downloaded(_, _) { message.status = :scheduled(:full, today) }
+  }
+
+  stranded = Model(voyage, today, true).stranded
+  var one_by_one = voyage, batch = List<Due>()
+  for seen in voyage.messages {
+    :scheduled(version, day) = seen.status else continue
+    if day > today or stranded.has(seen.id) { continue }
+    one_by_one = apply(one_by_one, download_of(seen, version), today)
+    batch.push(Due { seen, version })
+  }
+
+  expect due_today(Plan(voyage, today), today) == batch
+  if batch.size < 2 { return }
+  change = Change.download_all(batch.map(due => {
+    if due.is_guess() { Due { ..due, real_size: due.seen.smaller_size } } else { due }
+  }))
+
+  expect modeled_change(voyage, change, today) == one_by_one
+  expect apply(one_by_one, change, today) fails Refusal.stale_batch
 }

@@ -1,10 +1,10 @@
 // What a warning has to say, before a change goes through.
 import ./call { Call }
 import ./change { Change, apply }
-import ./change_spec { is_charged }
+import ./change_spec { cost_of, is_charged }
 import ./plan { Plan, reservations }
 import ./units { Day }
-import ./voyage { Rates, Voyage }
+import ./voyage { Voyage }
 import ./wallet { Voucher, Wallet, held_on, is_fairly_spent, lasting }
 import ./warning { Cut, Refund, Warning, is_worse_off, refund_of }
 
@@ -91,9 +91,9 @@ pub spec fn names_ended_payers(
   }
 }
 
-// Says that a refund has the message or the call that a change paid for, and what that cost. It's
+// Says that a refund has the messages or the call that a change paid for, and what that cost. It's
 // none for any other change.
-spec fn is_refund_of(refund: Refund?, change: Change, rates: Rates) -> Bool {
+spec fn is_refund_of(refund: Refund?, change: Change, earlier: Voyage) -> Bool {
   match change {
     :download(id, version) => refund is some(it)
       and it.purchase is :downloads([message])
@@ -101,16 +101,21 @@ spec fn is_refund_of(refund: Refund?, change: Change, rates: Rates) -> Bool {
     :download_measured(measured) => refund is some(it)
       and it.purchase is :downloads([message])
       and (message.id, it.amount) == (measured.seen.id, measured.size)
+    :download_all(batch) => refund is some(it)
+      and it.purchase is :downloads(messages)
+      and it.amount == cost_of(batch, earlier.messages)
+      and (every due in batch { messages.any(message => message.title == due.seen.title) })
+      and every message in messages { batch.any(due => due.seen.title == message.title) }
     :make_call(made) if not made.is_on_wifi => refund is some(it)
       and it.purchase is :call(call)
-      and (call.id, it.amount) == (made.call_id, made.minutes * rates.of(call.kind))
+      and (call.id, it.amount) == (made.call_id, made.minutes * earlier.rates.of(call.kind))
     else => refund is none
   }
 }
 
 pub proof fn undo_asks_about_each_charge(earlier: Voyage, change: Change, day: Day) {
   claim if apply(earlier, change, day) returns now {
-    is_refund_of(refund_of(now, earlier), change, now.rates)
+    is_refund_of(refund_of(now, earlier), change, earlier)
   }
 
   if apply(earlier, change, day) returns now {
