@@ -7,3 +7,5 @@
   padding-block: 0;
   font-size: 0.875rem;
 }
+
+.download-all { min-height: 2.75rem; height: auto; white-space: normal; }

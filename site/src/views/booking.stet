@@ -1,6 +1,7 @@
 // The controls of a message that's been scheduled.
 import icons { Icon }
 import widgets/toasts
+import ../rules/batch { Batch, total_size }
 import ../rules/change { Change, Decision }
 import ../rules/message { Message, Version }
 import ../rules/units { Day }
@@ -53,7 +54,7 @@ pub view DownloadButton(message: Message, version: Version, ...button) {
       if message.is_guess(version) {
         @measuring = message
       } else {
-        download(:download(message.id, version), message.title, message.size(version))
+        download_one(:download(message.id, version), message.title, message.size(version))
       }
     }
     ...
@@ -63,24 +64,41 @@ pub view DownloadButton(message: Message, version: Version, ...button) {
   </button>
 }
 
+// `batch` is the one that was last drawn, so a press covers just what he saw.
+pub view DownloadAllButton(batch: Batch) {
+  <button class="primary download-all" on.click={download_all(batch)}>
+    <Icon name={icons.download}/>
+    "Download all {batch.size} ({words.size(total_size(batch))})"
+  </button>
+}
+
 // The page draws this once, since a message can have two buttons, and either can go at any time.
 pub view SizeQuestion() {
   if @measuring is some(message) {
     <SizeForm
       message={message}
       key={message.id}
-      on.measure={download(:download_measured(value), message.title, value.size)}
+      on.measure={download_one(:download_measured(value), message.title, value.size)}
       on.close={@measuring = none}
     />
   }
 }
 
-action download(change: Change, title: Text, size: Int) {
+fn download_one(change: Change, title: Str, size: Int) {
+  download(change, "Counted {words.size(size)}. Now open “{title}” in your chat app.")
+}
+
+fn download_all(batch: Batch) {
+  counted = "{batch.size} messages, {words.size(total_size(batch))} in all"
+  download(:download_all(batch), "Counted {counted}. Now open them in your chat app.")
+}
+
+action download(change: Change, report: Text) {
   skip if running
 
   if await ship.make(change) {
     @measuring = none
-    toasts.show("Counted {words.size(size)}. Now open “{title}” in your chat app.", kind: :success)
+    toasts.show(report, kind: :success)
 
     // The next message's button has moved under the pointer, where a double click would hit it.
     await sleep(400ms)

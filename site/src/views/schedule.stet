@@ -2,12 +2,13 @@
 import icons { Icon }
 import ../rules/advice { cost_of_missed, outcome_of }
 import ../rules/agenda { AgendaDay, agenda }
+import ../rules/batch { Batch, due_today }
 import ../rules/call { Call }
 import ../rules/message { Message, Version }
 import ../rules/plan { Step }
 import ../ship
 import ../words
-import ./booking { DownloadButton }
+import ./booking { DownloadAllButton, DownloadButton }
 import ./calls { CallMadeButton }
 import ./emblems { call_icon, message_icon }
 import ./offers { OfferList }
@@ -31,6 +32,9 @@ view DayEntry(entry: AgendaDay) {
       {words.day_name(entry.day, ship.today)}
       if entry.day <= ship.today + 1 { " " <small>{words.date(entry.day)}</small> }
     </h3>
+    if @is_today and Batch.of(due_today(ship.plan, ship.today)) is some(batch) {
+      <DownloadAllButton batch={batch}/>
+    }
     for i, step in entry.steps key i {
       match step.need.purpose {
         :download(message, version) => <DownloadRow

@@ -1,0 +1,199 @@
+import test_tabs { BrowserTab, css, open_tab, wait }
+import ../helpers {
+  balances, call_with_bea, download, march, opened_on, plan_for, question, status_of, until,
+  voucher_lines,
+}
+import ../rules/call { Call }
+import ../rules/fixtures { sent }
+import ../rules/wallet { Voucher }
+
+with test_tabs
+
+// The messages of the ticket's cases for Download all, in queue order.
+fn three_for_today() -> List<Message> {
+  [
+    Message { ..sent(1, "Chat", 30, 10), title: "Meme", status: :scheduled(:full, march(1)) },
+    Message { ..sent(2, "Liza", 50, 45), title: "Roof", status: :scheduled(:full, march(1)) },
+    Message { ..sent(3, "Chat", 60, 20), title: "Dance", status: :scheduled(:smaller, march(1)) },
+    Message {
+      ..sent(4, "Bea", 400, 120),
+      title: "Recital",
+      status: :scheduled(:smaller, march(3)),
+    },
+    Message { ..sent(5, "Chat", 90, 40), title: "Karaoke" },
+  ]
+}
+
+fn a_and_b() -> List<Voucher> { [until("A", 60, 4), until("B", 300, 20)] }
+
+fn with_three_due() -> BrowserTab { opened_on(a_and_b(), [], three_for_today()) }
+
+// He closes the page on 1 March, and next opens it on this date.
+fn reopened_on(date: Int) -> BrowserTab {
+  with_three_due().close()
+  wait(24h * (date - 1))
+  open_tab("/")
+}
+
+fn button_texts(tab: BrowserTab) -> List<Text> { tab.texts(css(".download-all")) }
+
+fn press(tab: BrowserTab) { tab.click(css("[data-day='Today'] .download-all")) }
+
+// The title and the badge of each message that's been downloaded.
+fn downloaded(tab: BrowserTab) -> List<Text> {
+  tab.click(css("#messages [role=tab]:nth-of-type(2)"))
+  lines = tab.texts(css(".message h3")).map(title => "{title}: {status_of(tab, title)}")
+  tab.click(css("#messages [role=tab]:nth-of-type(1)"))
+  lines
+}
+
+fn expect_three_counted(tab: BrowserTab) {
+  expect downloaded(tab) == [
+    "Meme: Full size, downloaded today",
+    "Roof: Full size, downloaded today",
+    "Dance: Smaller, downloaded today",
+  ]
+  expect balances(tab) == ["0 MB", "260 MB"] and button_texts(tab) == []
+  expect status_of(tab, "Recital") == "Scheduled on Wed 3 Mar"
+  expect status_of(tab, "Karaoke") == "Waiting"
+}
+
+test "Download all counts today's downloads, and leaves the other messages alone" {
+  tab = with_three_due()
+  expect button_texts(tab) == ["Download all 3 (100 MB)"]
+  if each(false, true) { tab.double_click("Download all 3 (100 MB)") } else { press(tab) }
+  expect tab.is_visible("Counted 3 messages, 100 MB in all. Now open them in your chat app.")
+  expect_three_counted(tab)
+  tab.reload()
+  expect_three_counted(tab)
+}
+
+test "the button goes once it would cover only one" {
+  tab = with_three_due()
+  download(tab, "Meme")
+  expect button_texts(tab) == ["Download all 2 (70 MB)"]
+  wait(1s)
+  download(tab, "Roof")
+  expect button_texts(tab) == []
+  expect tab.is_visible(css("#plan [aria-label='Download now: Dance']"))
+}
+
+test "downloads left over from earlier days are counted today, from the vouchers that still work" {
+  (date, left) = each((3, "0 MB, 140 MB"), (5, "80 MB"))
+  tab = reopened_on(date)
+  expect button_texts(tab) == ["Download all 4 (220 MB)"]
+  press(tab)
+  expect balances(tab).join(", ") == left
+  expect downloaded(tab) == [
+    "Meme: Full size, downloaded today",
+    "Roof: Full size, downloaded today",
+    "Dance: Smaller, downloaded today",
+    "Recital: Smaller, downloaded today",
+  ]
+}
+
+test "a download that there's no data for isn't covered, and stays scheduled" {
+  tab = opened_on([until("A", 60, 4)], [], three_for_today())
+  expect plan_for(tab, "Today")[3..5] == ["Roof", "There isn’t 50 MB left on this day."]
+  expect button_texts(tab) == ["Download all 2 (50 MB)"]
+  press(tab)
+  expect downloaded(tab)
+    == ["Meme: Full size, downloaded today", "Dance: Smaller, downloaded today"]
+  expect balances(tab) == ["10 MB"] and status_of(tab, "Roof") == "Scheduled today"
+}
+
+test "today's call is still to be made, with all its data" {
+  tab = opened_on(a_and_b(), [Call { ..call_with_bea(), day: march(1) }], three_for_today())
+  expect button_texts(tab) == ["Download all 3 (100 MB)"]
+  press(tab)
+  expect_three_counted(tab)
+  expect plan_for(tab, "Today") == ["Call Bea, 20 min", "100 MB from B"]
+}
+
+test "a download that another tab moves to tomorrow is no longer covered" {
+  (tab, other) = (with_three_due(), open_tab("/"))
+  other.type("Day for Dance", "Tomorrow")
+  expect button_texts(tab) == ["Download all 2 (80 MB)"]
+  press(tab)
+  expect balances(tab) == ["0 MB", "280 MB"] and status_of(tab, "Dance") == "Scheduled tomorrow"
+}
+
+test "one Undo names them all, and then takes them all back" {
+  tab = with_three_due()
+  press(tab)
+  tab.click("Undo")
+  expect question(tab)
+    == "Undo something that used data? This takes back your 3 downloads "
+      + "(“Meme”, “Roof”, “Dance”), and counts their 100 MB as unspent."
+
+  tab.click("Go back")
+  expect_three_counted(tab)
+  tab.click("Undo")
+  tab.click("Go ahead anyway")
+  expect balances(tab) == ["60 MB", "300 MB"] and button_texts(tab) == ["Download all 3 (100 MB)"]
+  expect downloaded(tab) == [] and tab.is_disabled("Undo")
+}
+
+// The call needs 280 MB of B's 300. Meme and Roof leave it that, but Dance doesn't.
+fn with_a_long_call() -> BrowserTab {
+  opened_on(a_and_b(), [Call { ..call_with_bea(), minutes: 56 }], three_for_today())
+}
+
+test "if the total takes a call's data, one warning comes before anything is counted" {
+  tab = with_a_long_call()
+  press(tab)
+  expect question(tab).contains("Your call with Bea on Wed 10 Mar would lose 4 min.")
+  tab.click("Go back")
+  expect balances(tab) == ["60 MB", "300 MB"] and downloaded(tab) == []
+  press(tab)
+  tab.click("Go ahead anyway")
+  expect_three_counted(tab)
+}
+
+const nothing_counted = "Nothing was counted, since today’s downloads have changed."
+
+test "if two tabs both press it, the messages are counted once" {
+  (tab, other) = (with_a_long_call(), open_tab("/"))
+  press(tab)
+  press(other)
+  tab.click("Go ahead anyway")
+  other.click("Go ahead anyway")
+  expect other.is_visible(nothing_counted)
+  expect_three_counted(other)
+}
+
+test "a download that another tab adds while he reads the warning isn't counted" {
+  (tab, other) = (with_a_long_call(), open_tab("/"))
+  press(tab)
+  other.type("Day for Recital", "Today")
+  tab.click("Go ahead anyway")
+  expect downloaded(tab).size == 3 and balances(tab) == ["0 MB", "260 MB"]
+  expect status_of(tab, "Recital") == "Scheduled today"
+}
+
+test "none is counted if one has changed in a save that this tab hasn't heard of" {
+  tab = with_three_due()
+  status = each(`{"scheduled":["full",20878]}`, `{"scheduled":["smaller",20879]}`, `"skipped"`)
+  saved =
+    tab.stored(:unsent, "logbook").map(it => it.replace(`{"scheduled":["smaller",20878]}`, status))
+  tab.store(:unsent, "logbook", saved, is_heard: false)
+  press(tab)
+  expect tab.is_visible(nothing_counted)
+  expect balances(tab) == ["60 MB", "300 MB"] and downloaded(tab) == []
+}
+
+test "a page that still shows yesterday counts what it showed, from today's vouchers" {
+  var messages = three_for_today()
+  messages[3].status = :scheduled(:smaller, march(2))
+  opened_on([until("A", 60, 1), until("B", 300, 20)], [], messages).close()
+
+  // It's opened 10 s before midnight, and only looks at the calendar every 30 s.
+  wait(15h - 10s)
+  tab = open_tab("/")
+  wait(15s)
+  expect button_texts(tab) == ["Download all 3 (100 MB)"]
+  press(tab)
+  expect voucher_lines(tab).has("Ended yesterday, with 60 MB unused")
+    and balances(tab) == ["200 MB"]
+  expect status_of(tab, "Recital") == "Scheduled today"
+}
