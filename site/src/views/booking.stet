@@ -7,13 +7,15 @@ import ../rules/message { Message, Version }
 import ../rules/units { Day }
 import ../ship
 import ../words
-import ./size_form { SizeForm }
+import ./size_form { BatchSizeForm, SizeForm }
 
 // The list of days stops here, so that a far-off port doesn't make it endless.
 const max_days_listed = 60
 
-// The message whose real size he's being asked for.
-var measuring: Message? = none
+// What he's being asked the real size of.
+type Measuring = nothing | one(Message) | all(Batch)
+
+var measuring = Measuring.nothing
 
 pub view Booking(message: Message, version: Version, day: Day) {
   live due = max(day, ship.today)
@@ -52,7 +54,7 @@ pub view DownloadButton(message: Message, version: Version, ...button) {
     aria-label="Download now: {message.title}"
     on.click={
       if message.is_guess(version) {
-        @measuring = message
+        @measuring = :one(message)
       } else {
         download_one(:download(message.id, version), message.title, message.size(version))
       }
@@ -66,20 +68,32 @@ pub view DownloadButton(message: Message, version: Version, ...button) {
 
 // `batch` is the one that was last drawn, so a press covers just what he saw.
 pub view DownloadAllButton(batch: Batch) {
-  <button class="primary download-all" on.click={download_all(batch)}>
+  live has_guess = batch.any(due => due.is_guess())
+  live total = "{if @has_guess { "about " } else { "" }}{words.size(total_size(batch))}"
+
+  <button
+    class="primary download-all"
+    on.click={if @has_guess { @measuring = :all(batch) } else { download_all(batch) }}
+  >
     <Icon name={icons.download}/>
-    "Download all {batch.size} ({words.size(total_size(batch))})"
+    "Download all {batch.size} ({@total})"
   </button>
 }
 
 // The page draws this once, since a message can have two buttons, and either can go at any time.
 pub view SizeQuestion() {
-  if @measuring is some(message) {
-    <SizeForm
+  match @measuring {
+    :nothing => {}
+    :one(message) => <SizeForm
       message={message}
       key={message.id}
       on.measure={download_one(:download_measured(value), message.title, value.size)}
-      on.close={@measuring = none}
+      on.close={@measuring = :nothing}
+    />
+    :all(batch) => <BatchSizeForm
+      batch={batch}
+      on.measure={download_all(value)}
+      on.close={@measuring = :nothing}
     />
   }
 }
@@ -97,7 +111,7 @@ action download(change: Change, report: Text) {
   skip if running
 
   if await ship.make(change) {
-    @measuring = none
+    @measuring = :nothing
     toasts.show(report, kind: :success)
 
     // The next message's button has moved under the pointer, where a double click would hit it.

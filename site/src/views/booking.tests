@@ -1,7 +1,7 @@
 import test_tabs { BrowserTab, css, open_tab, wait }
 import ../helpers {
-  balances, call_with_bea, download, march, opened_on, plan_for, question, status_of, until,
-  voucher_lines,
+  balances, call_with_bea, choice_text, choose, download, march, opened_on, plan_for, question,
+  status_of, until, voucher_lines,
 }
 import ../rules/call { Call }
 import ../rules/fixtures { sent }
@@ -134,7 +134,7 @@ test "one Undo names them all, and then takes them all back" {
   expect downloaded(tab) == [] and tab.is_disabled("Undo")
 }
 
-// The call needs 280 MB of B's 300. Meme and Roof leave it that, but Dance doesn't.
+// The call has 280 MB reserved on B, and today's downloads would leave that with 260.
 fn with_a_long_call() -> BrowserTab {
   opened_on(a_and_b(), [Call { ..call_with_bea(), minutes: 56 }], three_for_today())
 }
@@ -196,4 +196,87 @@ test "a page that still shows yesterday counts what it showed, from today's vouc
   expect voucher_lines(tab).has("Ended yesterday, with 60 MB unused")
     and balances(tab) == ["200 MB"]
   expect status_of(tab, "Recital") == "Scheduled today"
+}
+
+// Meme's smaller version is now a guess of 6 MB, and Dance's is one of 12.
+fn two_guesses() -> List<Message> {
+  var messages = three_for_today()
+  messages[0] = Message {
+    ..messages[0],
+    smaller_size: 6000,
+    status: :scheduled(:smaller, march(1)),
+  }
+
+  messages[2].smaller_size = 12_000
+  messages
+}
+
+fn with_two_guesses() -> BrowserTab {
+  opened_on(a_and_b(), [Call { ..call_with_bea(), minutes: 56 }], two_guesses())
+}
+
+fn give_sizes(tab: BrowserTab, meme: Str, dance: Str) {
+  tab.type("Real size of “Meme”", meme)
+  tab.type("Real size of “Dance”", dance)
+  tab.click("Count all 3")
+}
+
+fn is_as_it_began(tab: BrowserTab) -> Bool {
+  balances(tab) == ["60 MB", "300 MB"] and button_texts(tab) == ["Download all 3 (about 68 MB)"]
+}
+
+test "one form asks for the real size of each guess, and nothing is counted without them all" {
+  tab = with_two_guesses()
+  press(tab)
+  expect tab.count(css(".form-dialog input")) == 2 and is_as_it_began(tab)
+  expect tab.value("Real size of “Meme”") == "6 MB" and tab.value("Real size of “Dance”") == "12 MB"
+  give_sizes(tab, "7", "")
+  expect tab.is_visible("Write a size, such as 12.5 MB or 1 GB.")
+  give_sizes(tab, "31", "12")
+  expect tab.is_visible("The smaller version can’t be larger than the full one, which is 30 MB.")
+  tab.click("Cancel")
+  expect is_as_it_began(tab) and tab.is_disabled("Undo")
+  press(tab)
+  tab.click("Count all 3")
+  expect question(tab) == "" and balances(tab) == ["0 MB", "292 MB"]
+}
+
+test "the real sizes are warned about, charged and kept, and one Undo takes it all back" {
+  tab = with_two_guesses()
+  press(tab)
+  give_sizes(tab, "9", "31")
+
+  // With Recital's 120 MB, these leave the call 150 MB, where the guesses left it 172.
+  expect question(tab).contains("Your call with Bea on Wed 10 Mar would lose 4 min.")
+  tab.click("Go back")
+  expect is_as_it_began(tab)
+  tab.click("Count all 3")
+  tab.click("Go ahead anyway")
+  expect tab.is_visible("Counted 3 messages, 90 MB in all. Now open them in your chat app.")
+  expect balances(tab) == ["0 MB", "270 MB"] and not tab.is_visible("Count all 3")
+  tab.click("Downloaded (3)")
+  tab.click("Put back Dance")
+  tab.click("Queue (3)")
+  expect choice_text(tab, "Dance", "smaller")[0] == "Smaller 31 MB"
+  tab.click("Undo")
+  tab.click("Undo")
+  expect question(tab).ends_with("and counts their 90 MB as unspent.")
+  tab.click("Go ahead anyway")
+  expect is_as_it_began(tab) and tab.is_disabled("Undo")
+}
+
+test "none is counted if the real sizes come to more than there is" {
+  tab = opened_on([until("A", 70, 4)], [], two_guesses())
+  press(tab)
+  give_sizes(tab, "6", "15")
+  expect tab.is_visible("Your vouchers don’t have enough data for that.")
+  expect balances(tab) == ["70 MB"]
+}
+
+test "none is counted if another tab changes a version while he's giving the sizes" {
+  (tab, other) = (with_two_guesses(), open_tab("/"))
+  press(tab)
+  choose(other, "Roof", "smaller")
+  give_sizes(tab, "6", "12")
+  expect tab.is_visible(nothing_counted) and balances(tab) == ["60 MB", "300 MB"]
 }
