@@ -134,8 +134,9 @@ h2 { font-family: var(--font-heading); }
   background: repeating-linear-gradient(135deg, var(--expiring) 0 5px, color-mix(in srgb, var(--expiring) 65%, transparent) 5px 8px);
 }
 
-dialog.confirm p { white-space: pre-line; }
+dialog.confirm p { white-space: pre-line; overflow-wrap: anywhere; }
 .form-dialog form { margin-top: 1rem; }
+.form-dialog label { overflow-wrap: anywhere; }
 
 .form-dialog .pair {
   display: grid;

@@ -8,4 +8,4 @@
   font-size: 0.875rem;
 }
 
-.download-all { min-height: 2.75rem; height: auto; white-space: normal; }
+.download-all { min-height: 2.75rem; height: auto; margin-bottom: 0.25rem; white-space: normal; }

@@ -232,6 +232,7 @@ test "one form asks for the real size of each guess, and nothing is counted with
   expect tab.value("Real size of “Meme”") == "6 MB" and tab.value("Real size of “Dance”") == "12 MB"
   give_sizes(tab, "7", "")
   expect tab.is_visible("Write a size, such as 12.5 MB or 1 GB.")
+  expect tab.is_visible("Nothing is counted until the marked sizes are corrected.")
   give_sizes(tab, "31", "12")
   expect tab.is_visible("The smaller version can’t be larger than the full one, which is 30 MB.")
   tab.click("Cancel")
@@ -279,4 +280,38 @@ test "none is counted if another tab changes a version while he's giving the siz
   choose(other, "Roof", "smaller")
   give_sizes(tab, "6", "12")
   expect tab.is_visible(nothing_counted) and balances(tab) == ["60 MB", "300 MB"]
+}
+
+test "a double click doesn't press the control that takes the button's place" {
+  tab = opened_on(a_and_b(), [Call { ..call_with_bea(), day: march(1) }], three_for_today())
+  tab.resize(1280, 800)
+
+  // I called moves up to the end of the button.
+  tab.point_at(css(".download-all"), tab.bounding_box(css(".download-all")).width - 40.0, 20.0)
+  tab.double_click(css(".download-all"))
+  expect tab.count(css("dialog")) == 0
+  expect_three_counted(tab)
+}
+
+test "on a small phone with 40 guesses, the button is large, and its form and its Undo can be used" {
+  set_time_limit(2m)
+  messages = List.filled_by(40, id => Message {
+    ..sent(id, "Chat", 500, 100),
+    title: "{"W".repeat(58)}{id}",
+    status: :scheduled(:smaller, march(1)),
+  })
+
+  tab = opened_on([until("B", 5000, 20)], [], messages)
+  tab.resize(340, 600)
+  expect button_texts(tab) == ["Download all 40 (about 4,000 MB)"]
+  box = tab.bounding_box(css(".download-all"))
+  expect box.height >= 44.0 and box.width >= 260.0 and not tab.overflows_horizontally(css("html"))
+  tab.tap(css(".download-all"))
+  expect not tab.overflows_horizontally(css(".form-dialog"))
+  tab.click("Count all 40")
+  expect balances(tab) == ["1,000 MB"]
+  tab.click("Undo")
+  expect not tab.overflows_horizontally(css("dialog.confirm"))
+  tab.click("Go ahead anyway")
+  expect balances(tab) == ["5,000 MB"]
 }

@@ -35,9 +35,11 @@ pub view BatchSizeForm(batch: Batch, on.measure: Batch, on.close) {
   var typed = batch.map(due => words.size(due.size()))
   var has_tried = false
 
+  live measured = with_real_sizes(batch, @typed)
+
   fn save() {
     @has_tried = true
-    if with_real_sizes(batch, @typed) is some(measured) { on.measure(measured) }
+    if @measured is some(measured) { on.measure(measured) }
   }
 
   <FormDialog title="How big are the smaller versions?" on.close={on.close()}>
@@ -54,6 +56,10 @@ pub view BatchSizeForm(batch: Batch, on.measure: Batch, on.close) {
             has_tried={@has_tried}
           />
         }
+      }
+      // In a long form, the field that's wrong may be out of sight.
+      if @has_tried and @measured is none {
+        <small class="danger">"Nothing is counted until the marked sizes are corrected."</small>
       }
       <FormButtons submit="Count all {batch.size}" on.cancel={on.close()}></FormButtons>
     </form>
