@@ -136,7 +136,7 @@ table explain(refusal: Refusal) -> Str {
   :changed_since_seen => "That has changed since you opened it. Open it again to see what’s new."
   :stale_proposal     => "Nothing was scheduled, since that proposal is out of date."
   :harmful_proposal   => "Nothing was scheduled, since that would take data that’s spoken for."
-  :stale_batch => "Nothing was counted, since today’s downloads have changed."
+  :stale_batch        => "Nothing was counted, since today’s downloads have changed."
 }
 
 pub fn sail_a_day() { save(:sail_a_day, Warning {}) }

@@ -167,7 +167,11 @@ pub spec fn messages_follow(
 spec fn after_batch(batch: [Due], message: Message, today: Day) -> Message {
   due = batch.first_where(it => it.seen == message) else return message
   downloaded = Message { ..message, status: :downloaded(due.version, today) }
-  if due.real_size is some(size) { Message { ..downloaded, smaller_size: size } } else { downloaded }
+  if due.real_size is some(size) {
+    Message { ..downloaded, smaller_size: size }
+  } else {
+    downloaded
+  }
 }
 
 spec fn status_after(change: Change, message: Message, today: Day) -> Status {

@@ -161,8 +161,31 @@ pub fn refund_of(now: Voyage, earlier: Voyage) -> Refund? {
 }
 
 fn changed<T: Equal + Copy>(before: [T], after: [T]) -> List<T> {
+  spec size = min(before.size, after.size)
+  claim every item in result {
+    any at in 0..size { after[at] == item and before[at] != item }
+  }
+
+  claim every at in 0..size { after[at] == before[at] or result.has(after[at]) }
+  claim every only in 0..size {
+    if (every at in 0..size { (after[at] != before[at]) == (at == only) }) {
+      result == [after[only]]
+    }
+  }
+
   var items = List<T>()
   for at in 0..min(before.size, after.size) {
+    invariant every item in items {
+      any done in 0..at { after[done] == item and before[done] != item }
+    }
+
+    invariant every done in 0..at { after[done] == before[done] or items.has(after[done]) }
+    invariant every only in 0..size {
+      if (every it in 0..size { (after[it] != before[it]) == (it == only) }) {
+        if only < at { items == [after[only]] } else { items.is_empty() }
+      }
+    }
+
     if after[at] != before[at] { items.push(after[at]) }
   }
 

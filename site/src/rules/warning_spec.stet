@@ -1,7 +1,8 @@
 // What a warning has to say, before a change goes through.
+import ./batch { Batch }
 import ./call { Call }
 import ./change { Change, apply }
-import ./change_spec { cost_of, is_charged }
+import ./change_spec { cost_of, is_charged, is_still_due, messages_follow }
 import ./plan { Plan, reservations }
 import ./units { Day }
 import ./voyage { Voyage }
@@ -128,6 +129,31 @@ pub proof fn undo_asks_about_each_charge(earlier: Voyage, change: Change, day: D
     } by {
       a_charge_lowers_the_total(earlier.vouchers, now.vouchers, amount, date)
     }
+
+    if change is :download_all(batch) { a_batch_is_refunded_whole(earlier, batch, now, day) }
+  }
+}
+
+proof fn a_batch_is_refunded_whole(earlier: Voyage, batch: Batch, now: Voyage, day: Day) {
+  require messages_follow(:download_all(batch), earlier.messages, now.messages, day)
+  require every due in batch { is_still_due(due, earlier, day) }
+  require total(now.vouchers) == total(earlier.vouchers) - cost_of(batch, earlier.messages)
+  claim is_refund_of(refund_of(now, earlier), :download_all(batch), earlier)
+
+  (before, after) = (earlier.messages, now.messages)
+  prove before.has(batch[0].seen)
+  prove cost_of(batch, before) > 0
+  prove every at in 0..before.size {
+    after[at].title == before[at].title
+      and if batch.any(due => due.seen == before[at]) {
+        after[at] != before[at] and after[at].status is :downloaded(_, _)
+      } else {
+        after[at] == before[at]
+      }
+  }
+
+  prove every due in batch {
+    any at in 0..before.size { before[at] == due.seen }
   }
 }
 
