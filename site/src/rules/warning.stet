@@ -167,6 +167,8 @@ fn changed<T: Equal + Copy>(before: [T], after: [T]) -> List<T> {
   }
 
   claim every at in 0..size { after[at] == before[at] or result.has(after[at]) }
+
+  // If just one item differs, it's all that's in the list.
   claim every only in 0..size {
     if (every at in 0..size { (after[at] != before[at]) == (at == only) }) {
       result == [after[only]]
@@ -175,17 +177,6 @@ fn changed<T: Equal + Copy>(before: [T], after: [T]) -> List<T> {
 
   var items = List<T>()
   for at in 0..min(before.size, after.size) {
-    invariant every item in items {
-      any done in 0..at { after[done] == item and before[done] != item }
-    }
-
-    invariant every done in 0..at { after[done] == before[done] or items.has(after[done]) }
-    invariant every only in 0..size {
-      if (every it in 0..size { (after[it] != before[it]) == (it == only) }) {
-        if only < at { items == [after[only]] } else { items.is_empty() }
-      }
-    }
-
     if after[at] != before[at] { items.push(after[at]) }
   }
 

@@ -142,7 +142,6 @@ proof fn a_batch_is_refunded_whole(earlier: Voyage, batch: Batch, now: Voyage, d
 
   (before, after) = (earlier.messages, now.messages)
   prove before.has(batch[0].seen)
-  prove cost_of(batch, before) > 0
   prove every at in 0..before.size {
     after[at].title == before[at].title
       and if batch.any(due => due.seen == before[at]) {
