@@ -1,4 +1,4 @@
-import test_tabs { BrowserTab, css, open_tab }
+import test_tabs { BrowserTab, css, open_tab, wait }
 import ../helpers {
   add_video, enter_voucher, opened_on, pick_from_menu, plan_for, plan_for_me, proposed, sail,
   set_kept, status_of, totals, until,
@@ -137,4 +137,12 @@ test "there's no such notice if there's nothing to propose" {
 test "a proposal is only offered from two days before the voucher's last day" {
   (last_date, notices) = each((3, 1), (4, 0))
   expect with_one_large_video(last_date, "0").count(css(".notice.expiry")) == notices
+}
+
+test "messages go on coming back in port" {
+  opened_on([until("B", 300, 16)], [], [sent(1, "Bea", 50, 20)]).close()
+  wait(24h * 14)
+  tab = open_tab("/")
+  expect plan_for(tab, "Today")[0] == "Wi-Fi in Durban"
+  expect offers_on(tab, "Tomorrow") == ["video 1 from Bea (full size, 50 MB)"]
 }
