@@ -146,12 +146,12 @@ app.stet, ship.stet, words.stet and views/call_form.stet. They say nothing about
 - It's proved that counting a call takes nothing from a voucher that has ended, unless he's said yes
   to a question with that voucher's name and the call's day. That the day shows its year is only
   tested.
-- It's proved that a plain download of a guess is refused, and that one with a size of his is
-  charged and kept at just that size. That the size comes from his form is only tested, as is the
-  word "about".
+- It's proved that a plain download of a guess is refused, alone or with others, and that one with a
+  size of his is charged and kept at just that size. That the size comes from his form is only
+  tested, as is the word "about".
 - It's proved that undoing a download or a call that vouchers paid for needs a yes, to a question with
-  its message or person and what it cost, and that undoing any other change has no such question. That
-  Undo goes back by just one change is only tested.
+  each of its messages or its person, and what it cost, and that undoing any other change has no such
+  question. That Undo goes back by just one change is only tested.
 
 **Every message is downloaded, scheduled, waiting or deliberately skipped.**
 - A message's type allows nothing else. It's proved that each is on just the one of the page's three
@@ -182,6 +182,14 @@ app.stet, ship.stet, words.stet and views/call_form.stet. They say nothing about
   tested, against a slow model that plans the voyage again for each version. So are the ties, and
   which messages get their full size. Which names count as one sender's is tested by examples.
 
+**Download all counts all of its messages or none, each once, and only as he saw them.**
+- It's proved that it covers just the plan's downloads for today that there's data for.
+- It's proved that it's refused, and changes nothing, unless each of its messages is still as he saw
+  it, and scheduled in that version for today or earlier. If it goes through, each is downloaded
+  today and charged once, no other message or call changes, and the same press would be refused.
+- That the button shows for two or more and passes on what it showed is only tested, as are the
+  number and the total that he's told. So is that it ends just as Download now on each would.
+
 **Waiting messages come back when data would otherwise expire.**
 - It's proved that the data counted as expiring is what the plan leaves on the vouchers that end by
   port, or within two days. It's proved that the messages which come back are waiting, that together
@@ -200,7 +208,8 @@ app.stet, ship.stet, words.stet and views/call_form.stet. They say nothing about
   erased. That each form passes on what it really showed is only tested.
 - It's proved that a change isn't refused without cause: too little data, a guessed size, a message
   or a call that's been dealt with already, a record that has changed since he saw it, a proposal
-  that's out of date or fails its check, or a warning that he hasn't accepted.
+  that's out of date or fails its check, a message that's no longer due as Download all showed it, or
+  a warning that he hasn't accepted.
 
 It's proved that a price in seconds is the size divided by the rate, rounded up. It's proved that a
 version that he hasn't chosen is only called too big if today's vouchers hold less, and it's tested
@@ -239,7 +248,7 @@ the choice of days, a full device, two tabs at once and opening with no connecti
 
 | In site/src/ | |
 |-|-|
-| rules/ | Plain types and functions, with their claims. Begin with wallet, plan and logbook. Plan for me is in turns, passes and proposal |
+| rules/ | Plain types and functions, with their claims. Begin with wallet, plan and logbook. Plan for me is in turns, passes and proposal, and Download all in batch |
 | rules/*_spec.stet | The words in which the claims on changes, plans, warnings and picks are written, and their lemmas |
 | ship.stet | The saved state, and the one path by which it changes |
 | views/ | The parts of the page, with their page tests |
