@@ -107,80 +107,91 @@ Two rules must always hold:
 ## The rules, and what's proved
 
 The claims are in site/src/rules/, except for those on what the page saves and asks, which are in
-app.stet, ship.stet, words.stet and views/call_form.stet. They say nothing about code that panics.
+app.stet, ship.stet, words.stet and views/call_form.stet. These gaps apply to every rule below:
+
+- The proofs begin at the change that a form or a button asks for. That it asks for the right one,
+  such as for the message that he pressed, is only tested.
+- What's drawn is only tested. That includes the totals at the top, and the note under each choice,
+  such as "From spare data".
+- The proofs cover what a question's text says, and not whether he can see it. A long one opens
+  scrolled to its end, which can hide the name of a call (REVIEWS.md, bug 1).
+- A full device, two tabs at once and opening with no connection are only tested. The proofs say
+  nothing about code that panics.
 
 **Data reserved for a promised call is never spent without a warning naming that call.**
-- It's proved that a change is refused if it leaves a call short, with more minutes missing or fewer
-  paid for than before, unless a warning that names that call has been accepted. That goes for Undo
-  too, and for edits to vouchers, calls and rates.
-- It's proved that if the vouchers held enough for every call on its date, and no cut is accepted,
-  then they still do after the change. This doesn't rely on the planner.
-- It's proved that both of those hold for a missed call that vouchers pay for, when the others are
-  compared with the voyage without it. It's proved that moving one to today or later names each
-  other call that's worse off than without it. What its row says is only tested, against a slow model.
+- It's proved that a change which leaves a call short, or shorter than it was, is refused until he
+  accepts a warning that names the call. That goes for Undo too, and for edits to vouchers, calls and
+  rates.
+- It's proved that if the vouchers held enough for every call on its date, they still do after a
+  change, unless he accepts a cut. This doesn't rely on the planner.
+- It's proved that when he counts a missed call from his vouchers, or moves one to today or later,
+  the warning names each other call that would be better off with it removed. What the missed call's
+  row says is only tested.
 - It's proved that calls get their minutes in order of the days for which they were promised, overdue
   or not, and that one is only short if the data then on hand wouldn't pay for another minute.
 - It's proved that a call stays as it was, unless he edits, removes or counts that very call, uses
   Undo, or replaces the whole voyage.
-- It's proved that the page only accepts a warning after a yes in its dialog, whose text has the
-  person and the minutes lost for each of the warning's calls. The title has the browser's list of
-  those people. It's proved that the minutes said to be left all have data, and that none of them is
-  also counted as lost. How a day is worded, the exact figures, and the warning about a download
-  that's crowded out are only tested. The last two are compared with a slow model.
+- It's proved that a warning is only accepted by a yes in its dialog, whose title names the people and
+  whose text has the minutes that each call loses. It's proved that the minutes which a call is
+  reckoned to keep all have data. That the figures he reads are exact is only tested, as are the
+  wording of a day and the warning about a download that's crowded out.
 - Time passing can make a call short with no change to warn of. A notice then names the call for as
   long as that lasts, which is only tested.
 
 **The voucher that expires soonest is used first, and never after its date.**
-- That's proved for each payment, whether it's real or planned. So is that a download or a call is
-  charged exactly its size, and that no other change takes data, except editing or removing that
-  voucher. Undo brings back the earlier balances.
-- It's proved that the plan counts each scheduled download at the size that he chose, and each
-  promised call at its full length, and nothing else. The vouchers that it names for each are the
-  ones that pay, with the right amounts. It runs short just when no choice of vouchers would do.
-- It's proved that the calendar is read anew for each change, and that a download on his own voyage
-  is charged on that day. That it's the device's local date is only tested. It's proved that a
-  call's form passes on the day and the minutes that he gives, and that it's charged on that day. It's
-  only tested that the form starts at today and refuses a later day.
+- That's proved for each payment, whether it's real or planned.
+- It's proved that a download or a call is charged exactly its size. No other change takes data from
+  a voucher, except editing or removing it. Undo brings back the earlier balances.
+- It's proved that the plan counts each scheduled download at the size that he chose, each promised
+  call at its full length, and nothing else. It names the right vouchers and amounts for each, and
+  only runs short if no choice of vouchers would do.
+- It's proved that a download on his own voyage is charged on the date that's read at that moment.
+  That it's the device's local date is only tested.
+- It's proved that a call is charged for the day and the minutes that he gives in its form. It's only
+  tested that the form starts at today and refuses a later day.
 
 **Without his yes, a call isn't charged to an ended voucher, nor a guess charged, nor a charge undone.**
 - It's proved that counting a call takes nothing from a voucher that has ended, unless he's said yes
   to a question with that voucher's name and the call's day. That the day shows its year is only
   tested.
-- It's proved that a plain download of a guess is refused, alone or with others, and that one with a
-  size of his is charged and kept at just that size. That the size comes from his form is only
-  tested, as is the word "about".
-- It's proved that undoing a download or a call that vouchers paid for needs a yes, to a question with
-  each of its messages or its person, and what it cost, and that undoing any other change has no such
-  question. That Undo goes back by just one change is only tested.
+- It's proved that a guess can't be downloaded, alone or with others, until it's given a real size,
+  and that just that size is then charged and kept. That the size comes from his form is only tested,
+  as is the word "about".
+- It's proved that undoing a download or a call that vouchers paid for needs a yes, to a question that
+  names the messages or the person, and the cost. Undoing any other change has no such question. That
+  Undo goes back by just one change is only tested.
 
 **Every message is downloaded, scheduled, waiting or deliberately skipped.**
-- A message's type allows nothing else. It's proved that each is on just the one of the page's three
-  lists that its status calls for, and that every scheduled one is in the plan, under its day.
+- A message's type allows nothing else. It's proved that each is on the right one of the page's three
+  lists and no other, and that every scheduled one is in the plan, under its day.
 - It's proved that a change only moves the messages that it names, and only skips one if it asks for
-  that. It's also proved that no change removes one that's still to be downloaded. Undoing its
-  entry, starting over and leaving the sample are the only ways to do that.
+  that. It's also proved that one that's still to be downloaded can't be removed, except by Undo,
+  starting over or leaving the sample.
 
 **An accepted proposal never costs a call a minute, a download its data, or him what he keeps.**
-- That's checked at every acceptance, by planning the voyage with the proposal's own days. It's
-  proved that a proposal which would do any of the three is refused, with no way to go ahead anyway.
-  That the page never makes such a proposal is only tested, on generated voyages.
+- That's checked at every acceptance, and it's proved that a proposal which would do any of the three
+  is refused, with no way to go ahead anyway. Finding the downloads that had no data already is only
+  tested. So is that the page never makes a harmful proposal in the first place.
+- The check counts a guess at its guessed size. A larger real size can still take what he keeps, with
+  no warning.
 - It's proved that a proposal is only accepted for the very voyage and date that it was worked out
   for, and that it then schedules its messages at its versions and days and changes nothing else.
   That the dialog shows that proposal and its totals, and that one Undo takes it back, is only tested.
-- It's proved that a proposal has only waiting messages that he hasn't left out, for days from today
-  until the day before port, and so none from port day on. That its days let no more expire is only
-  tested.
+- It's proved that a proposal has only waiting messages that he hasn't left out, on days from today
+  until the day before port. The choice among those days, and that it lets no more data expire, is
+  only tested.
 
 **Before port, a message is only missing from a proposal if he left it out, or it didn't fit.**
-- The passes count against the spare data: what would expire, and what lasts past port beyond what he
-  keeps. It's proved that the picks fit in that, and in the expiring part alone if any is a Last
-  sender's. It's proved that a message is only passed over if its smaller version wouldn't fit in it
-  beside what was picked before its turn.
-- It's proved that the line is in order of rank, of turn and of size, and that a rank or an amount to
-  keep changes nothing else.
-- That fitting in the spare data is the same as the three conditions under "Plan for me" is only
-  tested, against a slow model that plans the voyage again for each version. So are the ties, and
-  which messages get their full size. Which names count as one sender's is tested by examples.
+- A proposal may use the data that would expire, and what lasts past port beyond what he keeps. It's
+  proved that it fits in that, and in the expiring data alone if it has a Last sender's message.
+- It's proved that a message is only passed over if its smaller version wouldn't fit beside the ones
+  that were picked before it.
+- It's proved that the messages are sorted by rank, then by turn and then by size. That they're picked
+  in that order is only tested. So are the ties, which messages get their full size, and which names
+  count as one sender's.
+- It's only tested that fitting in this data is the same as meeting the three conditions under "Plan
+  for me".
+- It's proved that setting a rank or an amount to keep changes nothing else.
 
 **Download all counts all of its messages or none, each once, and only as he saw them.**
 - It's proved that it covers just the plan's downloads for today that there's data for.
@@ -194,28 +205,26 @@ app.stet, ship.stet, words.stet and views/call_form.stet. They say nothing about
 - It's proved that the data counted as expiring is what the plan leaves on the vouchers that end by
   port, or within two days. It's proved that the messages which come back are waiting, that together
   they fit in that data, and that one is only left out if even its smaller version wouldn't fit.
-- Which expiry each is offered under is only tested, as is that taking the offers costs no call
-  anything. So are that they follow the six passes, the folding, and when the notice appears.
+- It's only tested that taking the offers costs no call anything. So are their order, which expiry
+  each is under, the folding, and when the notice appears.
+
+**A message is priced in calling time.**
+- It's proved that a price in seconds is the size divided by the rate, rounded up.
+- It's proved that a version that he hasn't chosen is only called too big if today's vouchers hold
+  less. It's only tested that it's always called that then.
 
 **Nothing goes around these rules.**
-- The compiler checks that only `save`, in ship.stet, writes to storage. It's proved that `save`
-  passes each entry through the logbook's gate. No claim can see inside the storage library, so that
-  its three lines save the gate's answer, and nothing else, is only tested.
+- The compiler checks that only `save`, in ship.stet, writes to storage, and it's proved that `save`
+  puts each change through the checks above. That it then stores their result, and nothing else, is
+  only tested.
 - It's proved that his own voyage is only erased after a yes to starting over, and that Undo only
-  brings back what its history gave. That the history holds the right steps is only tested.
-- An edit, a removal and a start over each carry what he saw when he began it. It's proved that one
-  is refused if that has changed since, as in another tab, except that the sample can always be
-  erased. That each form passes on what it really showed is only tested.
-- It's proved that a change isn't refused without cause: too little data, a guessed size, a message
-  or a call that's been dealt with already, a record that has changed since he saw it, a proposal
-  that's out of date or fails its check, a message that's no longer due as Download all showed it, or
-  a warning that he hasn't accepted.
-
-It's proved that a price in seconds is the size divided by the rate, rounded up. It's proved that a
-version that he hasn't chosen is only called too big if today's vouchers hold less, and it's tested
-that it always is then. Except for counting a call, the proofs begin at the change that a form or a
-button asks for, so that it asks for the right one is only tested. So are everything that's drawn,
-the choice of days, a full device, two tabs at once and opening with no connection.
+  brings back a voyage from its history. That the history holds the right steps is only tested.
+- It's proved that he can't edit or remove a voucher or a call, edit a message or the voyage, or erase
+  his own voyage, if it has changed since he saw it, as in another tab. Counting a call has no such
+  check (REVIEWS.md, bug 2). Nor has **Clear this list**, or **Download now** when it asks for no size.
+- It's proved that a change is only refused for one of these causes: too little data, a guessed size,
+  something that's been dealt with already or has changed since he saw it, a proposal that's out of
+  date or fails its check, or a warning that he hasn't accepted.
 
 ## Where the brief was silent
 
