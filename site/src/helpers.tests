@@ -140,6 +140,8 @@ pub fn five_messages() -> List<Message> {
 
 pub fn call_with_bea() -> Call { Call { ..video_call(1, 20, march(10)), person: "Bea" } }
 
+pub fn call_with_nanay() -> Call { Call { ..call_with_bea(), person: "Nanay" } }
+
 // The call leaves 200 MB spare, which all lasts past port.
 pub fn with_five_waiting() -> BrowserTab {
   opened_on([until("B", 300, 20)], [call_with_bea()], five_messages())
