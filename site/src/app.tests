@@ -1,10 +1,12 @@
 import test_tabs { BrowserTab, css, open_tab }
 import ./helpers {
   balances, call_with_nanay, download, enter_call, enter_message, enter_voucher, march, opened_on,
-  plan_for_me, question, until,
+  open_count_form, plan_for_me, question, until,
 }
-import ./rules/fixtures { sent, video }
-import ./rules/message { Message }
+import ./rules/call { Call }
+import ./rules/fixtures { sent, video, video_call }
+import ./rules/message { Message, Version }
+import ./rules/wallet { Voucher }
 
 with test_tabs
 
@@ -104,4 +106,88 @@ test "Undo's question about 40 downloads opens at its heading" {
   expect_end_within_reach(tab, 640)
   tab.click("Go ahead anyway")
   expect balances(tab) == ["900 MB"]
+}
+
+// Each thing that can make a question long.
+type Topic = cut_calls | crowded_out | ended_vouchers | undone_downloads
+
+// These are as long as a form allows, and have nowhere to break.
+fn long_name(number: Int) -> Text { "{"W".repeat(58)}{number.zero_pad(2)}" }
+
+// Each is 10 MB, and its smaller size is a guess.
+fn downloads(count: Int, version: Version, date: Int) -> List<Message> {
+  List.filled_by(count, id => Message {
+    ..video(id, 10, status: :scheduled(version, march(date))),
+    title: long_name(id),
+  })
+}
+
+// Raises a question that's about `count` calls, downloads or vouchers.
+fn asked_about(topic: Topic, count: Int, width: Int, height: Int) -> BrowserTab {
+  all_of_b = video(count, count * 10, status: :scheduled(:full, march(9)))
+  b = until("B", count * 10, 20)
+  tab = match topic {
+    :cut_calls => {
+      people: List<Text> = ["Nanay", "Tatay", "Liza", "Bea", "Kuya Jun", long_name(0)]
+      calls = List.filled_by(count, id => Call {
+        ..video_call(id, 2, march(10)),
+        person: people[id % people.size],
+      })
+
+      opened_on([b], calls, [all_of_b])
+    }
+    :crowded_out => opened_on([b], [], downloads(count, :full, 2) + [all_of_b])
+    :ended_vouchers => opened_on(
+      List.filled_by(count, id => Voucher { ..until(long_name(id), 10, 0), id }),
+      [video_call(1, count * 2, march(0))],
+      [],
+    )
+    :undone_downloads => opened_on([b], [], downloads(count, :full, 1))
+  }
+
+  tab.resize(width, height)
+  match topic {
+    :cut_calls | :crowded_out => download(tab, all_of_b.title)
+    :ended_vouchers => {
+      open_count_form(tab, "person 1")
+      tab.type("Day", "2027-02-28")
+      tab.click("Count this call")
+    }
+    :undone_downloads => {
+      tab.click(css(".download-all"))
+      tab.click("Undo")
+    }
+  }
+
+  tab
+}
+
+test "every question opens at its start, and its end and its buttons can be reached" {
+  set_time_limit(5m)
+  (width, height) = each((340, 600), (740, 300))
+  tab = asked_about(each(Topic.all), each(2, 30), width, height)
+  expect_start_in_sight(tab, height)
+  expect_end_within_reach(tab, height)
+}
+
+test "a question that's asked anew opens at its start, though he'd read to the end of the last" {
+  set_time_limit(2m)
+  tab = asked_about(:cut_calls, 30, 360, 640)
+  expect_end_within_reach(tab, 640)
+  enter_voucher(open_tab("/"), "Gift", "10", "2027-03-20")
+  tab.click("Go ahead anyway")
+  expect_start_in_sight(tab, 640)
+}
+
+test "a question about real sizes opens with its heading and its first field in sight" {
+  set_time_limit(2m)
+  (width, height) = each((340, 600), (740, 300))
+  tab = opened_on([until("B", 900, 20)], [], downloads(30, :smaller, 1))
+  tab.resize(width, height)
+  if each(false, true) { tab.click(css(".download-all")) } else { download(tab, long_name(0)) }
+  (frame, field) =
+    (tab.bounding_box(css(".form-dialog")), tab.bounding_boxes(css(".form-dialog input"))[0])
+  expect max(0.0, frame.y) <= tab.bounding_box(css(".form-dialog h2")).y
+  expect field.y + field.height <= min(F64(height), frame.y + frame.height)
+  expect not tab.overflows_horizontally(css(".form-dialog"))
 }
