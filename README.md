@@ -29,6 +29,9 @@ These are the owner's answers to what the brief left open. Going back from a que
 nothing, and a call or a download on free Wi-Fi raises none of them. A question about an ended voucher
 or about Undo comes in one dialog with any warning for the same change.
 
+A question opens with its heading and first lines in sight, however long it is, and a warning's
+heading says whose call it would cut. The rest scrolls, and the buttons stay at its foot.
+
 1. **A missed call,** which is one that's still owed after its day, keeps its place in line, but is
    priced against the voyage with that call removed. Its row in the plan says what it takes from other
    calls. Counting it, for whichever day, or moving it to today or later, gives the usual warning for
@@ -113,8 +116,8 @@ app.stet, ship.stet, words.stet and views/call_form.stet. These gaps apply to ev
   such as for the message that he pressed, is only tested.
 - What's drawn is only tested. That includes the totals at the top, and the note under each choice,
   such as "From spare data".
-- The proofs cover what a question's text says, and not whether he can see it. A long one opens
-  scrolled to its end, which can hide the name of a call (REVIEWS.md, bug 1).
+- The proofs cover what a question's text says. That it opens at its heading, and that he can reach
+  the rest, is only tested, in Chromium at the sizes of phones.
 - A full device, two tabs at once and opening with no connection are only tested. The proofs say
   nothing about code that panics.
 

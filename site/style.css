@@ -134,7 +134,19 @@ h2 { font-family: var(--font-heading); }
   background: repeating-linear-gradient(135deg, var(--expiring) 0 5px, color-mix(in srgb, var(--expiring) 65%, transparent) 5px 8px);
 }
 
+dialog h2 { overflow-wrap: anywhere; }
+dialog.confirm { padding-bottom: 0; }
 dialog.confirm p { white-space: pre-line; overflow-wrap: anywhere; }
+
+/* The focus starts on a button. If that were out of sight, the question would open at its end. */
+dialog.confirm .confirm-buttons {
+  position: sticky;
+  bottom: 0;
+  padding-block: 0.75rem;
+  border-top: 1px solid var(--border);
+  background: inherit;
+}
+
 .form-dialog form { margin-top: 1rem; }
 .form-dialog label { overflow-wrap: anywhere; }
 
