@@ -1,4 +1,4 @@
-import test_tabs { BrowserTab, css, open_tab }
+import test_tabs { BrowserTab, css, open_tab, wait }
 import ./helpers {
   balances, call_with_nanay, download, enter_call, enter_message, enter_voucher, march, opened_on,
   open_count_form, plan_for_me, question, until,
@@ -190,4 +190,19 @@ test "a question about real sizes opens with its heading and its first field in 
   expect max(0.0, frame.y) <= tab.bounding_box(css(".form-dialog h2")).y
   expect field.y + field.height <= min(F64(height), frame.y + frame.height)
   expect not tab.overflows_horizontally(css(".form-dialog"))
+}
+
+test "the reports of his last few downloads don't cover a warning" {
+  tab = opened_on([until("B", 130, 20)], [call_with_nanay()], downloads(4, :full, 1))
+  for id in 0..3 {
+    download(tab, long_name(id))
+    wait(500ms)
+  }
+
+  expect tab.texts(css(".toast")).size == 3
+  download(tab, long_name(3))
+  expect question(tab).starts_with("Cut your call with Nanay short?")
+  expect tab.texts(css(".toast")) == []
+  tab.click("Go ahead anyway")
+  expect tab.has_text(css(".toast"), long_name(3))
 }
