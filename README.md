@@ -30,7 +30,8 @@ nothing, and a call or a download on free Wi-Fi raises none of them. A question 
 or about Undo comes in one dialog with any warning for the same change.
 
 A question opens with its heading and first lines in sight, however long it is, and a warning's
-heading says whose call it would cut. The rest scrolls, and the buttons stay at its foot.
+heading says whose call it would cut. The rest scrolls, and the buttons stay at its foot. Toasts are
+hidden until he answers.
 
 1. **A missed call,** which is one that's still owed after its day, keeps its place in line, but is
    priced against the voyage with that call removed. Its row in the plan says what it takes from other

@@ -147,6 +147,9 @@ dialog.confirm .confirm-buttons {
   background: inherit;
 }
 
+/* Toasts are drawn above a dialog, and on a phone a few of them would cover a question. */
+:root:has(dialog.confirm[open]) .toast { display: none; }
+
 .form-dialog form { margin-top: 1rem; }
 .form-dialog label { overflow-wrap: anywhere; }
 
