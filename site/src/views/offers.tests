@@ -1,9 +1,11 @@
 import test_tabs { BrowserTab, css, open_tab, wait }
 import ../helpers {
-  add_video, enter_voucher, opened_on, pick_from_menu, plan_for, plan_for_me, proposed, sail,
-  set_kept, status_of, totals, until,
+  add_video, choose, enter_voucher, march, opened_on, pick_from_menu, plan_for, plan_for_me,
+  proposed, sail, set_kept, status_of, totals, until,
 }
 import ../rules/fixtures { sent }
+import ../rules/message { Message }
+import ../rules/wallet { Voucher }
 
 with test_tabs
 
@@ -145,4 +147,57 @@ test "messages go on coming back in port" {
   tab = open_tab("/")
   expect plan_for(tab, "Today")[0] == "Wi-Fi in Durban"
   expect offers_on(tab, "Tomorrow") == ["video 1 from Bea (full size, 50 MB)"]
+}
+
+// The notice's sentence on each voucher.
+fn losses(tab: BrowserTab) -> List<Text> { tab.texts(css(".notice.expiry b")) }
+
+fn with_recital_waiting(last_date_of_b: Int) -> BrowserTab {
+  vouchers = [until("A", 1, 1), Voucher { ..until("B", 500, last_date_of_b), id: 0 }]
+  opened_on(vouchers, [], [Message { ..sent(1, "Bea", 400, 120), title: "Recital" }])
+}
+
+const loss_of_a = "1 MB of A is lost unless you use it today."
+
+test "the notice names both vouchers that end today, and then what its offer leaves" {
+  tab = with_recital_waiting(1)
+  expect losses(tab) == [loss_of_a, "500 MB of B is lost unless you use it today."]
+  expect notice_detail(tab) == "Back from waiting: Recital from Bea (full size, 400 MB)."
+  tab.click("Schedule it")
+  expect tab.texts(css(".notice.expiry")) == ["101 MB of B is lost unless you use it today."]
+  expect tab.count(css(".notice.expiry button")) == 0
+}
+
+test "the notice names a later voucher from two days before its last day" {
+  expect losses(with_recital_waiting(3))
+    == [loss_of_a, "500 MB of B is lost unless you use it by Wed 3 Mar."]
+  expect losses(with_recital_waiting(4)) == [loss_of_a]
+}
+
+test "with nothing waiting, the notice says what would expire, and moves no download" {
+  clips = List.filled_by(5, at => Message {
+    ..sent(at + 1, "Liza", 50, 20),
+    status: :scheduled(:full, march(at + 1)),
+  })
+
+  tab = opened_on([until("B", 300, 20)], [], clips)
+  enter_voucher(tab, "A", "250", "2027-03-02")
+  expect losses(tab) == ["150 MB of A is lost unless you use it by tomorrow."]
+  expect clips.map(clip => tab.value("Day for {clip.title}"))
+    == List.filled_by(5, at => "{march(at + 1)}")
+  tab.type("Day for video 3", "Tomorrow")
+  expect losses(tab) == ["100 MB of A is lost unless you use it by tomorrow."]
+  tab.type("Day for video 4", "Tomorrow")
+  tab.type("Day for video 5", "Tomorrow")
+  expect tab.count(css(".notice.expiry")) == 0
+}
+
+test "the notice names the data that a missed download can no longer use" {
+  recital = Message { ..sent(1, "Bea", 150, 40), status: :scheduled(:full, march(1)) }
+  opened_on([until("A", 100, 1), until("B", 100, 3)], [], [recital]).close()
+  wait(24h)
+  tab = open_tab("/")
+  expect losses(tab) == ["100 MB of B is lost unless you use it by tomorrow."]
+  choose(tab, recital.title, "smaller")
+  expect losses(tab) == ["60 MB of B is lost unless you use it by tomorrow."]
 }
