@@ -1,9 +1,11 @@
+import json
 import test_tabs { BrowserTab, css, open_tab, wait }
 import ../helpers {
   add_video, choose, enter_voucher, march, opened_on, pick_from_menu, plan_for, plan_for_me,
   proposed, sail, set_kept, status_of, totals, until,
 }
-import ../rules/fixtures { sent }
+import ../rules/fixtures { Backlog, sent }
+import ../rules/logbook { Logbook }
 import ../rules/message { Message }
 import ../rules/wallet { Voucher }
 
@@ -200,4 +202,32 @@ test "the notice names the data that a missed download can no longer use" {
   expect losses(tab) == ["100 MB of B is lost unless you use it by tomorrow."]
   choose(tab, recital.title, "smaller")
   expect losses(tab) == ["60 MB of B is lost unless you use it by tomorrow."]
+}
+
+// The plan's rows for data that expires on a day, in the notice's words.
+fn losses_in_plan(tab: BrowserTab, day: Str, deadline: Str) -> List<Text> {
+  tab.texts(css("[data-day='{day}'] .expiry .names > *")).chunks(2).map(row => {
+    (amount, name) =
+      (row[0].replace(" would expire unused", ""), row[1].replace("Last day of ", ""))
+    "{amount} of {name} is lost unless you use it {deadline}."
+  })
+}
+
+test "the notice has all that the plan shows expiring within two days, whatever is waiting" (
+  backlog: Backlog,
+  has_waiting: Bool,
+) {
+  set_time_limit(2m)
+  var voyage = backlog.voyage()
+  voyage.messages.retain(message => has_waiting or message.status != :waiting)
+  tab = open_tab("/")
+  tab.store(:unsent, "logbook", json.encode(Logbook(voyage, sample_day: backlog.today)))
+  last_day = words.date(backlog.today + 2)
+  expected = losses_in_plan(tab, "Today", "today")
+    + losses_in_plan(tab, "Tomorrow", "by tomorrow")
+    + losses_in_plan(tab, last_day, "by {last_day}")
+
+  expect losses(tab) == expected
+  expect tab.count(css(".notice.expiry")) == min(1, expected.size)
+  if not has_waiting { expect tab.count(css(".notice.expiry button")) == 0 }
 }
