@@ -78,8 +78,6 @@ changed meanwhile, he gets a fresh proposal instead.
 
 **Back from waiting** picks by the same passes, from expiring data alone. Each offer names its sender
 and says "about" for a guess, and a list of more than five is folded. It goes on making offers in port.
-If data would expire within two days and nothing comes back, but there's something to propose, the
-notice offers Plan for me.
 
 Two rules must always hold:
 
@@ -87,6 +85,14 @@ Two rules must always hold:
   dips into what he keeps past port.
 - Before port, a waiting message is only missing from a proposal if he left it out, or even its
   smaller version didn't fit at its turn.
+
+## Data that's about to expire
+
+A notice at the top of the page shows whenever the plan leaves data on a voucher that ends today or in
+the next two days. It names each such voucher, soonest first, with the amount that the plan shows
+expiring and the day to use it by. It offers the messages that come back for that data. If none does,
+but there's something to propose, it offers Plan for me, and otherwise it has no button. It never
+moves a message by itself.
 
 ## Download all
 
@@ -210,7 +216,12 @@ app.stet, ship.stet, words.stet and views/call_form.stet. These gaps apply to ev
   port, or within two days. It's proved that the messages which come back are waiting, that together
   they fit in that data, and that one is only left out if even its smaller version wouldn't fit.
 - It's only tested that taking the offers costs no call anything. So are their order, which expiry
-  each is under, the folding, and when the notice appears.
+  each is under, and the folding.
+
+**Data that would expire within two days is named at the top of the page.**
+- It's proved that the notice's list has just the vouchers that end today or in the next two days with
+  data that the plan leaves, soonest first and with those amounts. That the notice shows that list, and
+  which button it has, is only tested.
 
 **A message is priced in calling time.**
 - It's proved that a price in seconds is the size divided by the rate, rounded up.

@@ -72,6 +72,7 @@ h2 { font-family: var(--font-heading); }
 .notice.short { border-color: var(--destructive); }
 .notice.short .emblem { background: var(--destructive-soft); color: var(--destructive); }
 .notice.expiry { border-color: var(--expiring); }
+.notice.expiry b { display: block; }
 .notice.expiry .emblem { background: var(--expiring); color: #0b2536; }
 
 .panel {

@@ -7,7 +7,7 @@ import ./voyage { Voyage }
 import ./wallet { Voucher }
 
 // An expiry counts as near from this many days before it.
-pub const days_of_notice = 2
+const days_of_notice = 2
 
 // A waiting message, and the last day on which the expiring data could pay for it.
 pub data Offer { pick: Pick, deadline: Day }
@@ -26,6 +26,18 @@ pub fn expiring(voyage: Voyage, plan: Plan, today: Day) -> List<Voucher> {
   plan.left_over.vouchers.filter(
     voucher => voucher.left > 0 and today <= voucher.last_day <= horizon
   )
+}
+
+// The ones that the top of the page has to name, whether or not there's anything to offer.
+pub fn expiring_soon(voyage: Voyage, plan: Plan, today: Day) -> List<Voucher> {
+  claim every voucher: Voucher {
+    is_near = 0 <= voucher.last_day - today <= 2
+    result.has(voucher) == (plan.left_over.vouchers.has(voucher) and voucher.left > 0 and is_near)
+  }
+
+  claim every at in 1..result.size { result[at - 1].last_day <= result[at].last_day }
+
+  expiring(voyage, plan, today).filter(voucher => voucher.last_day <= today + days_of_notice)
 }
 
 pub fn offers(voyage: Voyage, plan: Plan, today: Day) -> List<Offer> {

@@ -3,7 +3,7 @@ import icons { Icon }
 import ../rules/advice { book }
 import ../rules/passes { Pick }
 import ../rules/proposal { picks_to_propose }
-import ../rules/second_chance { Offer, days_of_notice }
+import ../rules/second_chance { Offer, expiring_soon }
 import ../ship
 import ../words
 import ./planner { PlanButton }
@@ -53,33 +53,35 @@ pub view ExpiryNotice() {
   var is_open = false
 
   live urgent = ship.offers.filter(offer => offer.is_urgent(ship.today))
-  live voucher = ship.unused.first_where(it => it.last_day <= ship.today + days_of_notice)
+  live vouchers = expiring_soon(ship.voyage, ship.plan, ship.today)
   live can_propose = not picks_to_propose(ship.voyage, ship.today, []).is_empty()
 
-  if @voucher is some(soonest) and (not @urgent.is_empty() or @can_propose) {
+  if not @vouchers.is_empty() {
     <div class="notice panel expiry" role="status">
       <span class="emblem"><Icon name={icons.hourglass}/></span>
       <div class="names">
-        <b>
-          "{words.size(soonest.left)} of {soonest.name} is lost unless you use it {words.deadline(soonest.last_day, ship.today)}."
-        </b>
-        if @urgent.is_empty() {
+        for voucher in @vouchers {
+          <b>
+            "{words.size(voucher.left)} of {voucher.name} is lost unless you use it {words.deadline(voucher.last_day, ship.today)}."
+          </b>
+        }
+        if not @urgent.is_empty() {
+          <small>"Back from waiting: {listed(@urgent, @is_open)}."</small>
+        } else if @can_propose {
           <small>
             "No waiting message fits in that alone, but one would with some data that lasts."
           </small>
-        } else {
-          <small>"Back from waiting: {listed(@urgent, @is_open)}."</small>
         }
       </div>
       if @urgent.size > max_unfolded {
         <FoldButton count={@urgent.size} is_open={edit @is_open}/>
       }
-      if @urgent.is_empty() {
-        <PlanButton class="primary"/>
-      } else {
+      if not @urgent.is_empty() {
         <button class="primary" on.click={await schedule(@urgent)}>
           if @urgent.size == 1 { "Schedule it" } else { "Schedule them" }
         </button>
+      } else if @can_propose {
+        <PlanButton class="primary"/>
       }
     </div>
   }

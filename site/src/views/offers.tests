@@ -131,9 +131,9 @@ test "if nothing comes back, the notice offers a proposal" {
   expect proposed(tab) == ["Wedding: Full size"] and totals(tab)[1] == "350 MB would last past port"
 }
 
-test "there's no such notice if there's nothing to propose" {
+test "the notice only names the data if there's nothing to propose" {
   tab = with_one_large_video(2, "995")
-  expect tab.count(css(".notice.expiry")) == 0
+  expect tab.texts(css(".notice.expiry")) == ["150 MB of A is lost unless you use it by tomorrow."]
   plan_for_me(tab)
   expect proposed(tab) == [] and tab.has_text(css(".planner"), "There’s nothing to propose.")
 }
