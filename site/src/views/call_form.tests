@@ -1,7 +1,9 @@
-// Counting a call late or for a day that has passed, and moving one that was missed.
+// Counting a call late, for a day that has passed or after a change in another tab, and moving one
+// that was missed.
 import test_tabs { BrowserTab, css, open_tab, wait }
 import ../helpers {
-  at_sea, balances, enter_call, enter_voucher, open_count_form, plan_for, question, voucher_lines,
+  add_video, at_sea, balances, call_with_bea, call_with_nanay, enter_call, enter_voucher, march,
+  open_count_form, opened_on, plan_for, question, until, voucher_lines,
 }
 
 with test_tabs
@@ -209,4 +211,59 @@ test "a missed call is saved with no question if it keeps its day, or there's da
   tab = after_missing_liza(on_b)
   move_liza(tab, day)
   expect question(tab) == "" and not tab.is_visible("Save call")
+}
+
+fn voice_call_today() -> Call { Call { ..call_with_bea(), kind: :voice, day: march(1) } }
+
+const not_counted =
+  "Nothing was counted, since that call or its rate has changed. Open it again to see what’s new."
+
+test "a call that another tab has changed to video isn't counted until he opens it again" {
+  (tab, other) = (opened_on([until("B", 500, 20)], [voice_call_today()], []), open_tab("/"))
+  open_count_form(tab, "Bea")
+  other.click("Edit call with Bea")
+  other.type("Kind", "Video")
+  other.click("Save call")
+  tab.click("Count this call")
+  expect balances(tab) == ["500 MB"] and tab.is_visible(not_counted)
+  tab.click("Cancel")
+  open_count_form(tab, "Bea")
+  expect tab.texts(css(".data-use")) == ["That’s 100 MB, at 5 MB a minute."]
+  tab.click("Count this call")
+  expect balances(tab) == ["400 MB"]
+}
+
+test "a message that another tab adds doesn't stop a call from being counted" {
+  (tab, other) = (opened_on([until("B", 500, 20)], [voice_call_today()], []), open_tab("/"))
+  open_count_form(tab, "Bea")
+  add_video(other, "Recital", "140")
+  tab.click("Count this call")
+  expect balances(tab) == ["490 MB"]
+}
+
+fn set_voice_rate(tab: BrowserTab, rate: Str) {
+  tab.click("Voyage settings")
+  tab.type("Voice, per minute", rate)
+  tab.click("Save voyage")
+}
+
+test "a call isn't counted if its rate changes while he reads the warning" {
+  calls = [voice_call_today(), Call { ..call_with_nanay(), id: 2 }]
+  (tab, other) = (opened_on([until("B", 120, 20)], calls, []), open_tab("/"))
+  open_count_form(tab, "Bea")
+  tab.type("Minutes you talked", "48")
+  tab.click("Count this call")
+  expect question(tab).starts_with("Cut your call with Nanay short?")
+  set_voice_rate(other, "0.4")
+  tab.click("Go ahead anyway")
+  expect balances(tab) == ["120 MB"] and tab.is_visible(not_counted)
+}
+
+test "a rate that changes before he presses is shown in the form, and is the one that's charged" {
+  (tab, other) = (opened_on([until("B", 500, 20)], [voice_call_today()], []), open_tab("/"))
+  open_count_form(tab, "Bea")
+  set_voice_rate(other, "2")
+  expect tab.texts(css(".data-use")) == ["That’s 40 MB, at 2 MB a minute."]
+  tab.click("Count this call")
+  expect balances(tab) == ["460 MB"]
 }
