@@ -16,7 +16,9 @@ import ./wallet { Voucher, Wallet, lasting }
 pub type Choice = wait | skip | schedule(version: Version, day: Day)
 pub data Decision { message_id: Int, choice: Choice }
 
-pub data CallMade { call_id: Int, minutes: Minutes, day: Day, is_on_wifi: Bool = false }
+// `seen` is the call as it was when he opened the form, and `rate` is what the form last said that
+// a minute uses.
+pub data CallMade { seen: Call, rate: Weight, minutes: Minutes, day: Day, is_on_wifi: Bool = false }
 
 // The real size of a smaller version, for a message that had only a guess when he was asked.
 pub data Measured { seen: Message, size: Weight } where @size <= @seen.full_size
@@ -77,7 +79,7 @@ pub fn apply(voyage: Voyage, change: Change, today: Day) -> Voyage fails Refusal
     every call in voyage.calls { is_about(change, call) or result.calls.has(call) }
   }
 
-  // A form never overwrites, removes or brings back a record that has changed since it was opened.
+  // Nothing is overwritten, removed, brought back or counted if it has changed since he saw it.
   claim if succeeds { is_as_seen(change, voyage) }
 
   // A guess is never charged. He has to give the size, even if he gives the same one.
@@ -232,7 +234,7 @@ fn got_in_batch(message: Message, batch: [Due], today: Day) -> Message {
 }
 
 fn make_call(edit voyage: Voyage, made: CallMade) {
-  at = voyage.calls.find_where(it => it.id == made.call_id and not it.is_made)
+  at = voyage.calls.find_where(it => it.id == made.seen.id and not it.is_made)
     else fail Refusal.out_of_date
 
   if not made.is_on_wifi {

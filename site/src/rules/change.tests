@@ -1,4 +1,4 @@
-import ./fixtures { video, video_call, voucher, voyage_of }
+import ./fixtures { call_made, video, video_call, voucher, voyage_of }
 
 fn at_sea() -> Voyage {
   voyage_of(
@@ -40,7 +40,7 @@ test "a download is never charged twice, or for more than there is" {
 }
 
 test "a call is charged for the minutes that it took, on the day that it was made" {
-  made = CallMade { call_id: 1, minutes: 12, day: 3 }
+  made = call_made(at_sea(), video_call(1, 20, 3), 12, 3)
   voyage = at_sea().after(:make_call(made), 6)
   expect balances(voyage) == [(1, 280), (2, 0)]
   expect voyage.promised_calls().is_empty()
@@ -49,9 +49,10 @@ test "a call is charged for the minutes that it took, on the day that it was mad
 }
 
 test "Wi-Fi costs nothing, and leaves a skipped message skipped" {
+  made = call_made(at_sea(), video_call(1, 20, 3), 90, 3)
   voyage = at_sea()
     .after(:download_on_wifi([2, 3]), 14)
-    .after(:make_call(CallMade { call_id: 1, minutes: 90, day: 3, is_on_wifi: true }), 14)
+    .after(:make_call(CallMade { ..made, is_on_wifi: true }), 14)
 
   expect balances(voyage) == [(1, 300), (2, 40)]
   expect voyage.messages.map(it => it.status) == [:waiting, :downloaded(:full, 14), :skipped]

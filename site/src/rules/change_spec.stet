@@ -14,13 +14,13 @@ pub spec fn is_about(change: Change, call: Call) -> Bool {
   match change {
     :put_call(edited, _) => edited.id == call.id
     :cancel_call(seen) => seen.id == call.id
-    :make_call(made) => made.call_id == call.id
+    :make_call(made) => made.seen.id == call.id
     else => false
   }
 }
 
-// Says that the record which a form would replace or remove is still the one that it showed. A
-// message's form doesn't show where the message stands, and leaves that alone.
+// Says that the record which a change would replace, remove or count is still the one that he saw.
+// A message's form doesn't show where the message stands, and leaves that alone.
 pub spec fn is_as_seen(change: Change, voyage: Voyage) -> Bool {
   match change {
     :set_route(_, seen) =>
@@ -30,6 +30,8 @@ pub spec fn is_as_seen(change: Change, voyage: Voyage) -> Bool {
     :remove_voucher(seen) => voyage.vouchers.has(seen)
     :put_call(call, seen) => voyage.calls.first_where(it => it.id == call.id) == seen
     :cancel_call(seen) => voyage.calls.has(seen)
+    :make_call(made) => voyage.calls.has(made.seen)
+      and (made.is_on_wifi or made.rate == voyage.rates.of(made.seen.kind))
     :put_message(message, seen) => match (
       voyage.messages.first_where(it => it.id == message.id),
       seen,
@@ -57,7 +59,7 @@ pub spec fn calls_follow(change: Change, before: [Call], after: [Call]) -> Bool 
     :make_call(made) => after.size == before.size and any at in 0..before.size {
       call = before[at]
       counted = Call { ..call, minutes: made.minutes, day: made.day, is_made: true }
-      call.id == made.call_id and not call.is_made and after == before.with_item_at(at, counted)
+      call == made.seen and not call.is_made and after == before.with_item_at(at, counted)
     }
     else => after == before
   }
@@ -76,10 +78,8 @@ pub spec fn vouchers_follow(change: Change, voyage: Voyage, after: [Voucher], to
     }
     :download_measured(measured) => is_charged(before, after, measured.size, today)
     :download_all(batch) => is_charged(before, after, cost_of(batch, voyage.messages), today)
-    :make_call(made) if not made.is_on_wifi => any call in voyage.calls {
-      cost = made.minutes * voyage.rates.of(call.kind)
-      call.id == made.call_id and is_charged(before, after, cost, made.day)
-    }
+    :make_call(made) if not made.is_on_wifi =>
+      is_charged(before, after, made.minutes * made.rate, made.day)
     else => after == before
   }
 }
@@ -224,12 +224,8 @@ pub spec fn may_refuse(change: Change, voyage: Voyage, today: Day) -> Bool {
         not is_still_due(due, voyage, today)
           or (due.real_size is none and due.seen.is_guess(due.version))
       }
-    :make_call(made) => {
-      found =
-        voyage.calls.first_where(it => it.id == made.call_id and not it.is_made) else return true
-      not made.is_on_wifi
-        and made.minutes * voyage.rates.of(found.kind) > lasting(voyage.vouchers, made.day)
-    }
+    :make_call(made) => made.seen.is_made
+      or (not made.is_on_wifi and made.minutes * made.rate > lasting(voyage.vouchers, made.day))
     :put_call(edited, _) => voyage.calls.any(call => call.id == edited.id and call.is_made)
     :accept(proposal) =>
       proposal.seen != voyage or proposal.today != today or not proposal.is_harmless()

@@ -1,6 +1,6 @@
 // Small voyages for the rules' tests. Sizes here are in megabytes, and a minute of video is 5.
 import ./call { Call, CallKind, Minutes }
-import ./change { Change, Measured }
+import ./change { CallMade, Change, Measured }
 import ./message { Message, Status, Version }
 import ./sender { Rank }
 import ./units { Day }
@@ -38,6 +38,11 @@ pub fn sent(id: Int, sender: Str, full: Int, smaller: Int) -> Message {
 pub fn download_of(message: Message, version: Version) -> Change {
   if not message.is_guess(version) { return :download(message.id, version) }
   :download_measured(Measured { seen: message, size: message.smaller_size })
+}
+
+// What I called asks for, at the rate that its form shows.
+pub fn call_made(voyage: Voyage, seen: Call, minutes: Minutes, day: Day) -> CallMade {
+  CallMade { seen, rate: voyage.rates.of(seen.kind), minutes, day }
 }
 
 // The ship reaches port on day 14.

@@ -1,6 +1,8 @@
 import ./call { Call }
-import ./change { CallMade, Change, Decision, apply }
-import ./fixtures { Sketch, download_of, promised_from, video, video_call, voucher, voyage_of }
+import ./change { Change, Decision, apply }
+import ./fixtures {
+  Sketch, call_made, download_of, promised_from, video, video_call, voucher, voyage_of,
+}
 import ./voyage { Rates, Route }
 
 // The calls need 150 MB of the 200.
@@ -46,7 +48,7 @@ test "there's a warning when a download is scheduled, and again when it takes th
 }
 
 test "a long call, a new call, a dearer rate and a smaller voucher all warn too" {
-  long_call = CallMade { call_id: 1, minutes: 25, day: 0 }
+  long_call = call_made(at_sea().voyage, video_call(1, 10, 3), 25, 0)
   expect at_sea().cuts(:make_call(long_call)) == ["person 2 loses 5, keeps 15"]
   expect at_sea().cuts(:put_call(video_call(3, 12, 1), none)) == ["person 2 loses 2, keeps 18"]
   route = at_sea().voyage.route()

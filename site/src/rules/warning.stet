@@ -108,8 +108,8 @@ pub fn Warning.of_change(change: Change, before: Voyage, after: Voyage, today: D
     .map(voucher => Backdated { voucher, day: made.day })
 
   // A missed call may hold another's data already, so that counting it seems to cost nothing.
-  if has_missed(before, made.call_id, today) {
-    without_it = Warning(before.without_call(made.call_id), after, today)
+  if has_missed(before, made.seen.id, today) {
+    without_it = Warning(before.without_call(made.seen.id), after, today)
     warning.cuts = deepest_cuts(after.calls, warning.cuts + without_it.cuts)
   }
 

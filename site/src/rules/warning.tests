@@ -2,9 +2,9 @@
 // at a time. It's written from README.md, and has to stay clear of the planner and the wallet.
 import ./advice { cost_of_missed }
 import ./batch { Batch, Due, due_today }
-import ./change { CallMade, Change, Decision, Measured, Refusal, apply }
+import ./change { Change, Decision, Measured, Refusal, apply }
 import ./fixtures {
-  Sketch, SmallDay, SmallMinutes, SmallSize, download_of, video, video_call, voucher,
+  Sketch, SmallDay, SmallMinutes, SmallSize, call_made, download_of, video, video_call, voucher,
 }
 import ./message { Version }
 import ./voyage { Rates, Route }
@@ -92,7 +92,7 @@ fn expect_modeled(warning: Warning, before: Voyage, baseline: Voyage, after: Voy
 fn baseline_for(change: Change, voyage: Voyage, today: Day) -> Voyage {
   var baseline = voyage
   if change is :make_call(made) {
-    baseline.calls.retain(call => call.id != made.call_id or today <= call.day)
+    baseline.calls.retain(call => call.id != made.seen.id or today <= call.day)
   }
 
   if change is :put_call(moved, _) and today <= moved.day {
@@ -105,7 +105,7 @@ fn baseline_for(change: Change, voyage: Voyage, today: Day) -> Voyage {
 // The ids of the vouchers that have ended, and would give a crumb to a call that's being counted.
 fn ended_payers(change: Change, voyage: Voyage, today: Day) -> List<Int> {
   :make_call(made) = change else return []
-  call = voyage.calls.first_where(it => it.id == made.call_id) else panic("it was counted")
+  call = voyage.calls.first_where(it => it.id == made.seen.id) else panic("it was counted")
   crumbs = voyage.vouchers
     .filter(it => it.last_day >= made.day)
     .sorted_by(it => it.last_day)
@@ -132,7 +132,7 @@ fn refund_for(change: Change, next: Voyage) -> Refund? {
       Refund { purchase: :downloads(messages), amount }
     }
     :make_call(made) => {
-      call = try next.calls.first_where(it => it.id == made.call_id)
+      call = try next.calls.first_where(it => it.id == made.seen.id)
       Refund { purchase: :call(call), amount: made.minutes * next.rates.of(call.kind) }
     }
     else => none
@@ -157,7 +157,7 @@ type Move =
 
 type Moves = List<Move> where it.size <= 8
 
-// It's none if there's nothing with that id to remove or download.
+// It's none if there's nothing with that id to remove or count.
 fn change_for(move: Move, voyage: Voyage, today: Day) -> Change? {
   match move {
     :put_voucher(id, size, last_day) =>
@@ -166,8 +166,10 @@ fn change_for(move: Move, voyage: Voyage, today: Day) -> Change? {
     :put_call(id, minutes, day) =>
       :put_call(video_call(id, minutes, day), voyage.calls.first_where(it => it.id == id))
     :cancel_call(id) => :cancel_call(try voyage.calls.first_where(it => it.id == id))
-    :make_call(id, minutes, day) =>
-      :make_call(CallMade { call_id: id, minutes, day: min(day, today) })
+    :make_call(id, minutes, day) => {
+      seen = try voyage.calls.first_where(it => it.id == id)
+      :make_call(call_made(voyage, seen, minutes, min(day, today)))
+    }
     :put_message(id, size) =>
       :put_message(video(id, size), voyage.messages.first_where(it => it.id == id))
     :schedule(id, version, day) =>
@@ -223,7 +225,7 @@ test "counting a missed call gets the warning that the model gives" (
   (voyage, today) = (sketch.voyage(), sketch.today)
   call = voyage.calls.first_where(it => not it.is_made and it.day < today) else return
   for day in 0..=today {
-    _ = modeled_change(voyage, :make_call(CallMade { call_id: call.id, minutes, day }), today)
+    _ = modeled_change(voyage, :make_call(call_made(voyage, call, minutes, day)), today)
   }
 }
 

@@ -39,9 +39,9 @@ pub spec fn prices_missed_call(
   warning: Warning,
 ) -> Bool {
   :make_call(made) = change else return true
-  is_missed = before.calls.any(it => it.id == made.call_id and not it.is_made and it.day < today)
+  is_missed = before.calls.any(it => it.id == made.seen.id and not it.is_made and it.day < today)
   if is_missed and not made.is_on_wifi {
-    is_warned_of(before.without_call(made.call_id), after, today, warning)
+    is_warned_of(before.without_call(made.seen.id), after, today, warning)
   } else {
     true
   }
@@ -109,7 +109,7 @@ spec fn is_refund_of(refund: Refund?, change: Change, earlier: Voyage) -> Bool {
       and every message in messages { batch.any(due => due.seen.title == message.title) }
     :make_call(made) if not made.is_on_wifi => refund is some(it)
       and it.purchase is :call(call)
-      and (call.id, it.amount) == (made.call_id, made.minutes * earlier.rates.of(call.kind))
+      and (call.id, it.amount) == (made.seen.id, made.minutes * earlier.rates.of(call.kind))
     else => refund is none
   }
 }

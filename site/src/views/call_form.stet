@@ -79,12 +79,14 @@ pub view CallMadeForm(call: Call, on.close) {
     spec given = (old @minutes, (old @date).map(it => it.day_number()), old @is_on_wifi)
     claim not result or any ship.make(change) returned true {
       change is :make_call(counted)
+        and counted.seen == call
         and (some(counted.minutes), some(counted.day), counted.is_on_wifi) == given
     }
 
     (some(day), some(length)) = (@date, @minutes) else return false
     made = CallMade {
-      call_id: call.id,
+      seen: call,
+      rate: ship.voyage.rates.of(call.kind),
       minutes: length,
       day: day.day_number(),
       is_on_wifi: @is_on_wifi,
