@@ -49,6 +49,15 @@ hidden until he answers.
    voucher for some hours after the provider has ended it, and setting the clock back over midnight
    revives one. The voucher's form says to enter the day before if the provider's day ends earlier.
 
+## If another tab changes something
+
+A call or a download is only counted as he saw it. A change to some other message, call or voucher
+doesn't stop him, beyond the usual warnings.
+
+- **I called** counts nothing if the call has changed at all since he opened the form, and tells him to
+  open it again. The form follows a change of rate until he presses **Count this call**. One that comes
+  after that, as while a question is open, stops the count too, unless the call was on Wi-Fi.
+
 ## Plan for me
 
 He can rank each sender First, Usual or Last, whatever the capitals and outer spaces in the name, and
@@ -211,6 +220,11 @@ app.stet, ship.stet, words.stet and views/call_form.stet. These gaps apply to ev
 - That the button shows for two or more and passes on what it showed is only tested, as are the
   number and the total that he's told. So is that it ends just as Download now on each would.
 
+**A call or a download is only counted as he saw it, and he's told what happened.**
+- It's proved that a call is only counted if it's just as it was when the form opened, and that the
+  vouchers then lose his minutes at the rate that the form gave, which has to be the rate still. That
+  the form gives the rate that it shows is only tested.
+
 **Waiting messages come back when data would otherwise expire.**
 - It's proved that the data counted as expiring is what the plan leaves on the vouchers that end by
   port, or within two days. It's proved that the messages which come back are waiting, that together
@@ -235,8 +249,8 @@ app.stet, ship.stet, words.stet and views/call_form.stet. These gaps apply to ev
 - It's proved that his own voyage is only erased after a yes to starting over, and that Undo only
   brings back a voyage from its history. That the history holds the right steps is only tested.
 - It's proved that he can't edit or remove a voucher or a call, edit a message or the voyage, or erase
-  his own voyage, if it has changed since he saw it, as in another tab. Counting a call has no such
-  check (REVIEWS.md, bug 2). Nor has **Clear this list**, or **Download now** when it asks for no size.
+  his own voyage, if it has changed since he saw it, as in another tab. **Clear this list** has no such
+  check. Nor has **Download now** when it asks for no size.
 - It's proved that a change is only refused for one of these causes: too little data, a guessed size,
   something that's been dealt with already or has changed since he saw it, a proposal that's out of
   date or fails its check, or a warning that he hasn't accepted.

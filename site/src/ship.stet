@@ -137,6 +137,7 @@ table explain(refusal: Refusal) -> Str {
   :stale_proposal     => "Nothing was scheduled, since that proposal is out of date."
   :harmful_proposal   => "Nothing was scheduled, since that would take data that’s spoken for."
   :stale_batch        => "Nothing was counted, since today’s downloads have changed."
+  :stale_call         => "Nothing was counted, since that call or its rate has changed. Open it again to see what’s new."
 }
 
 pub fn sail_a_day() { save(:sail_a_day, Warning {}) }

@@ -55,6 +55,7 @@ pub type Refusal =
   | stale_proposal
   | harmful_proposal
   | stale_batch
+  | stale_call
 
 // Returns the voyage as it would be after the change.
 pub fn apply(voyage: Voyage, change: Change, today: Day) -> Voyage fails Refusal {
@@ -234,19 +235,14 @@ fn got_in_batch(message: Message, batch: [Due], today: Day) -> Message {
 }
 
 fn make_call(edit voyage: Voyage, made: CallMade) {
-  at = voyage.calls.find_where(it => it.id == made.seen.id and not it.is_made)
-    else fail Refusal.out_of_date
-
+  at = voyage.calls.find(made.seen) else fail Refusal.stale_call
+  if made.seen.is_made { fail Refusal.out_of_date }
   if not made.is_on_wifi {
-    charge(edit voyage.vouchers, made.minutes * voyage.rates.of(voyage.calls[at].kind), made.day)
+    if made.rate != voyage.rates.of(made.seen.kind) { fail Refusal.stale_call }
+    charge(edit voyage.vouchers, made.minutes * made.rate, made.day)
   }
 
-  voyage.calls[at] = Call {
-    ..voyage.calls[at],
-    minutes: made.minutes,
-    day: made.day,
-    is_made: true,
-  }
+  voyage.calls[at] = Call { ..made.seen, minutes: made.minutes, day: made.day, is_made: true }
 }
 
 fn put_voucher(edit vouchers: List<Voucher>, voucher: Voucher) {

@@ -1,4 +1,5 @@
 import ./fixtures { call_made, video, video_call, voucher, voyage_of }
+import ./voyage { Rates }
 
 fn at_sea() -> Voyage {
   voyage_of(
@@ -44,8 +45,21 @@ test "a call is charged for the minutes that it took, on the day that it was mad
   voyage = at_sea().after(:make_call(made), 6)
   expect balances(voyage) == [(1, 280), (2, 0)]
   expect voyage.promised_calls().is_empty()
-  expect voyage.after(:make_call(made), 6) fails Refusal.out_of_date
+  expect voyage.after(:make_call(made), 6) fails Refusal.stale_call
+  expect voyage.after(
+    :make_call(CallMade { ..made, seen: voyage.calls[0] }),
+    6,
+  ) fails Refusal.out_of_date
   expect voyage.after(:put_call(video_call(1, 5, 8), voyage.calls[0]), 6) fails Refusal.out_of_date
+}
+
+test "a rate only stops a call that the vouchers would pay for at that rate" {
+  made = call_made(at_sea(), video_call(1, 20, 3), 12, 3)
+  dear_video = Voyage { ..at_sea(), rates: Rates { video: 6000 } }
+  expect dear_video.after(:make_call(made), 3) fails Refusal.stale_call
+  expect dear_video.after(:make_call(CallMade { ..made, is_on_wifi: true }), 3).calls[0].is_made
+  dear_voice = Voyage { ..at_sea(), rates: Rates { voice: 600 } }
+  expect balances(dear_voice.after(:make_call(made), 3)) == [(1, 280), (2, 0)]
 }
 
 test "Wi-Fi costs nothing, and leaves a skipped message skipped" {

@@ -79,7 +79,7 @@ pub view CallMadeForm(call: Call, on.close) {
     spec given = (old @minutes, (old @date).map(it => it.day_number()), old @is_on_wifi)
     claim not result or any ship.make(change) returned true {
       change is :make_call(counted)
-        and counted.seen == call
+        and counted.seen == old call
         and (some(counted.minutes), some(counted.day), counted.is_on_wifi) == given
     }
 
