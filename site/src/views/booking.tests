@@ -1,7 +1,7 @@
 import test_tabs { BrowserTab, css, open_tab, wait }
 import ../helpers {
-  balances, call_with_bea, choice_text, choose, download, march, opened_on, plan_for, question,
-  status_of, until, voucher_lines,
+  balances, call_with_bea, call_with_nanay, choice_text, choose, download, march, opened_on,
+  pick_from_menu, plan_for, question, status_of, until, voucher_lines,
 }
 import ../rules/call { Call }
 import ../rules/fixtures { sent }
@@ -314,4 +314,49 @@ test "on a small phone with 40 guesses, the button is large, and its form and it
   expect not tab.overflows_horizontally(css("dialog.confirm"))
   tab.click("Go ahead anyway")
   expect balances(tab) == ["5,000 MB"]
+}
+
+const not_counted = "Nothing was counted, since that message has changed."
+
+// He has pressed Download now on Recital, and is reading its warning.
+fn warned_about_recital() -> BrowserTab {
+  recital = Message {
+    ..sent(1, "Bea", 140, 30),
+    title: "Recital",
+    status: :scheduled(:full, march(1)),
+  }
+
+  tab = opened_on([until("B", 200, 20)], [call_with_nanay()], [recital])
+  download(tab, "Recital")
+  tab
+}
+
+fn resize_recital(tab: BrowserTab, size: Str) {
+  pick_from_menu(tab, "Recital", "Edit")
+  tab.type("Full size", size)
+  tab.click("Save message")
+  if question(tab) != "" { tab.click("Go ahead anyway") }
+}
+
+test "Download now counts nothing if another tab changes the size or the version under its warning" {
+  (tab, other) = (warned_about_recital(), open_tab("/"))
+  match each("190", "90", "smaller") {
+    "smaller" => choose(other, "Recital", "smaller")
+    size => resize_recital(other, size)
+  }
+
+  tab.click("Go ahead anyway")
+  expect question(tab) == "" and tab.is_visible(not_counted)
+  expect balances(tab) == ["200 MB"] and status_of(tab, "Recital") == "Scheduled today"
+}
+
+test "a new press of Download now warns of the new size, takes it and reports it" {
+  tab = warned_about_recital()
+  resize_recital(open_tab("/"), "190")
+  tab.click("Go ahead anyway")
+  download(tab, "Recital")
+  expect question(tab).contains("Your call with Nanay on Wed 10 Mar would lose 18 min.")
+  tab.click("Go ahead anyway")
+  expect tab.is_visible("Counted 190 MB. Now open “Recital” in your chat app.")
+  expect balances(tab) == ["10 MB"]
 }
