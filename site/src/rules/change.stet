@@ -38,7 +38,7 @@ pub type Change =
   | put_message(message: Message, seen: Message?)
   | decide(List<Decision>)
   | accept(Proposal)
-  | download(id: Int, version: Version)
+  | download(seen: Message, version: Version)
   | download_measured(Measured)
   | download_all(Batch)
   | download_on_wifi(ids: List<Int>)
@@ -84,9 +84,8 @@ pub fn apply(voyage: Voyage, change: Change, today: Day) -> Voyage fails Refusal
   claim if succeeds { is_as_seen(change, voyage) }
 
   // A guess is never charged. He has to give the size, even if he gives the same one.
-  claim if succeeds and change is :download(id, :smaller) {
-    voyage.messages.first_where(it => it.id == id and is_owed(it)) is some(message)
-      and message.smaller_size != guess_smaller_size(message.kind, message.full_size)
+  claim if succeeds and change is :download(seen, :smaller) {
+    seen.smaller_size != guess_smaller_size(seen.kind, seen.full_size)
   }
 
   claim if succeeds and change is :download_all(batch) {
@@ -138,7 +137,7 @@ pub fn apply(voyage: Voyage, change: Change, today: Day) -> Voyage fails Refusal
     :put_message(message, _) => put_message(edit next.messages, message)
     :decide(decisions) => next = with_decisions(voyage, decisions)
     :accept(proposal) => next = with_proposal(voyage, proposal, today)
-    :download(id, version) => download(edit next, id, version, today)
+    :download(seen, version) => download(edit next, seen.id, version, today)
     :download_measured(measured) => download_measured(edit next, measured, today)
     :download_all(batch) => download_all(edit next, batch, today)
     :download_on_wifi(ids) => next.messages = voyage.messages.map(it => got_on_wifi(it, ids, today))

@@ -40,8 +40,13 @@ pub spec fn is_as_seen(change: Change, voyage: Voyage) -> Bool {
       (none, none) => true
       else => false
     }
-    :download_measured(measured) => voyage.messages.any(it => is_shown_as(it, measured.seen))
-    else => true
+    :download(seen, _) => voyage.messages.has(seen)
+    :download_measured(measured) => voyage.messages.has(measured.seen)
+    :download_all(batch) => batch.all(due => voyage.messages.has(due.seen))
+    :accept(proposal) => proposal.seen == voyage
+
+    // Only a change that takes no data from a voucher belongs here.
+    :price_in(_) | :rank(_, _) | :decide(_) | :download_on_wifi(_) | :requeue(_) | :clear(_) => true
   }
 }
 
@@ -73,9 +78,7 @@ pub spec fn vouchers_follow(change: Change, voyage: Voyage, after: [Voucher], to
       and after.filter(it => it.id != voucher.id) == before.filter(it => it.id != voucher.id)
       and after.size == before.size + if before.any(it => it.id == voucher.id) { 0 } else { 1 }
     :remove_voucher(seen) => after == before.filter(it => it.id != seen.id)
-    :download(id, version) => any message in voyage.messages {
-      message.id == id and is_charged(before, after, message.size(version), today)
-    }
+    :download(seen, version) => is_charged(before, after, seen.size(version), today)
     :download_measured(measured) => is_charged(before, after, measured.size, today)
     :download_all(batch) => is_charged(before, after, cost_of(batch, voyage.messages), today)
     :make_call(made) if not made.is_on_wifi =>
@@ -141,10 +144,9 @@ pub spec fn messages_follow(
     } else {
       after == before + [entered]
     }
-    :download(id, version) => any at in 0..before.size {
-      message = before[at]
-      downloaded = Message { ..message, status: :downloaded(version, today) }
-      message.id == id and is_owed(message) and after == before.with_item_at(at, downloaded)
+    :download(seen, version) => any at in 0..before.size {
+      downloaded = Message { ..seen, status: :downloaded(version, today) }
+      before[at] == seen and is_owed(seen) and after == before.with_item_at(at, downloaded)
     }
     :download_measured(measured) => any at in 0..before.size {
       downloaded = Message {
@@ -153,7 +155,7 @@ pub spec fn messages_follow(
         status: :downloaded(:smaller, today),
       }
 
-      is_shown_as(before[at], measured.seen)
+      before[at] == measured.seen
         and is_owed(before[at])
         and after == before.with_item_at(at, downloaded)
     }
@@ -213,12 +215,11 @@ pub spec fn is_skip_of(change: Change, message: Message) -> Bool {
 pub spec fn may_refuse(change: Change, voyage: Voyage, today: Day) -> Bool {
   if not is_as_seen(change, voyage) { return true }
   match change {
-    :download(id, version) => {
-      found = voyage.messages.first_where(it => it.id == id and is_owed(it)) else return true
-      found.is_guess(version) or found.size(version) > lasting(voyage.vouchers, today)
-    }
-    :download_measured(measured) => measured.size > lasting(voyage.vouchers, today)
-      or not voyage.messages.any(it => is_shown_as(it, measured.seen) and is_owed(it))
+    :download(seen, version) => not is_owed(seen)
+      or seen.is_guess(version)
+      or seen.size(version) > lasting(voyage.vouchers, today)
+    :download_measured(measured) =>
+      not is_owed(measured.seen) or measured.size > lasting(voyage.vouchers, today)
     :download_all(batch) => cost_of(batch, voyage.messages) > lasting(voyage.vouchers, today)
       or any due in batch {
         not is_still_due(due, voyage, today)
@@ -227,8 +228,7 @@ pub spec fn may_refuse(change: Change, voyage: Voyage, today: Day) -> Bool {
     :make_call(made) => made.seen.is_made
       or (not made.is_on_wifi and made.minutes * made.rate > lasting(voyage.vouchers, made.day))
     :put_call(edited, _) => voyage.calls.any(call => call.id == edited.id and call.is_made)
-    :accept(proposal) =>
-      proposal.seen != voyage or proposal.today != today or not proposal.is_harmless()
+    :accept(proposal) => proposal.today != today or not proposal.is_harmless()
     else => false
   }
 }

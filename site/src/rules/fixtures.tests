@@ -36,7 +36,7 @@ pub fn sent(id: Int, sender: Str, full: Int, smaller: Int) -> Message {
 
 // What Download now asks for, if any guess turns out to be right.
 pub fn download_of(message: Message, version: Version) -> Change {
-  if not message.is_guess(version) { return :download(message.id, version) }
+  if not message.is_guess(version) { return :download(message, version) }
   :download_measured(Measured { seen: message, size: message.smaller_size })
 }
 

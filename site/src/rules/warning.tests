@@ -118,8 +118,8 @@ fn ended_payers(change: Change, voyage: Voyage, today: Day) -> List<Int> {
 // What undoing a change gives back, by the record that it left in `next`.
 fn refund_for(change: Change, next: Voyage) -> Refund? {
   match change {
-    :download(id, version) => {
-      message = try next.messages.first_where(it => it.id == id)
+    :download(seen, version) => {
+      message = try next.messages.first_where(it => it.id == seen.id)
       Refund { purchase: :downloads([message]), amount: message.size(version) }
     }
     :download_measured(measured) => {

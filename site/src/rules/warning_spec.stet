@@ -96,9 +96,9 @@ pub spec fn names_ended_payers(
 // none for any other change.
 spec fn is_refund_of(refund: Refund?, change: Change, earlier: Voyage) -> Bool {
   match change {
-    :download(id, version) => refund is some(it)
+    :download(seen, version) => refund is some(it)
       and it.purchase is :downloads([message])
-      and (message.id, it.amount) == (id, message.size(version))
+      and (message.id, it.amount) == (seen.id, seen.size(version))
     :download_measured(measured) => refund is some(it)
       and it.purchase is :downloads([message])
       and (message.id, it.amount) == (measured.seen.id, measured.size)
@@ -109,7 +109,7 @@ spec fn is_refund_of(refund: Refund?, change: Change, earlier: Voyage) -> Bool {
       and every message in messages { batch.any(due => due.seen.title == message.title) }
     :make_call(made) if not made.is_on_wifi => refund is some(it)
       and it.purchase is :call(call)
-      and (call.id, it.amount) == (made.seen.id, made.minutes * earlier.rates.of(call.kind))
+      and (call.id, it.amount) == (made.seen.id, made.minutes * made.rate)
     else => refund is none
   }
 }

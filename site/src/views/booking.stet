@@ -56,7 +56,7 @@ pub view DownloadButton(message: Message, version: Version, ...button) {
       if message.is_guess(version) {
         @measuring = :one(message)
       } else {
-        download_one(:download(message.id, version), message.title, message.size(version))
+        download_one(:download(message, version), message.title, message.size(version))
       }
     }
     ...

@@ -1,10 +1,13 @@
+import json
 import test_tabs { BrowserTab, css, open_tab, wait }
 import ../helpers {
   balances, call_with_bea, call_with_nanay, choice_text, choose, download, march, opened_on,
   pick_from_menu, plan_for, question, status_of, until, voucher_lines,
 }
 import ../rules/call { Call }
-import ../rules/fixtures { sent }
+import ../rules/fixtures { sent, video }
+import ../rules/logbook { Logbook }
+import ../rules/voyage { Voyage }
 import ../rules/wallet { Voucher }
 
 with test_tabs
@@ -359,4 +362,74 @@ test "a new press of Download now warns of the new size, takes it and reports it
   tab.click("Go ahead anyway")
   expect tab.is_visible("Counted 190 MB. Now open “Recital” in your chat app.")
   expect balances(tab) == ["10 MB"]
+}
+
+type Route = from_card | from_plan | with_real_size
+
+// What another tab does while he's downloading Recital.
+table Interruption | is_about_recital: Bool {
+  rename           | true
+  resize           | true
+  other_version    | true
+  postpone         | true
+  let_wait         | true
+  skip             | true
+  get_on_wifi      | true
+  skip_other       | false
+  shorten_call     | false
+  rename_voucher   | false
+}
+
+fn interrupt(edit voyage: Voyage, how: Interruption, other_version: Version) {
+  edit recital = voyage.messages[1]
+  match how {
+    :rename => recital.title = "Concert"
+    :resize => recital.full_size += 100
+    :other_version => recital.status = :scheduled(other_version, march(1))
+    :postpone => if recital.status is :scheduled(version, _) {
+      recital.status = :scheduled(version, march(2))
+    }
+    :let_wait => recital.status = :waiting
+    :skip => recital.status = :skipped
+    :get_on_wifi => recital.status = :downloaded(:full, march(1))
+    :skip_other => voyage.messages[0].status = :skipped
+    :shorten_call => voyage.calls[0].minutes = 19
+    :rename_voucher => voyage.vouchers[0].name = "Card"
+  }
+}
+
+test "a download is counted, as reported, just if another tab has left that message alone" {
+  set_time_limit(2m)
+  (route, how, is_heard) = (each(Route.all), each(Interruption.all), each(true, false))
+  (version, other_version): (Version, Version) = if route == :with_real_size {
+    (:smaller, :full)
+  } else {
+    (:full, :smaller)
+  }
+
+  lunch = video(1, 10, status: :scheduled(:full, march(1)))
+  recital = Message { ..video(2, 140, status: :scheduled(version, march(1))), title: "Recital" }
+  tab = opened_on([until("B", 200, 20)], [call_with_nanay()], [lunch, recital])
+  tab.click(
+    css(
+      "{if route == :from_plan { "#plan" } else { "#messages" }} [aria-label='Download now: Recital']"
+    )
+  )
+  if route == :with_real_size {
+    tab.type("Real size", "140")
+    tab.click("Count this download")
+  }
+
+  var voyage = json.decode<Logbook>(tab.stored(:unsent, "logbook") else panic("it's saved")).voyage
+  interrupt(edit voyage, how, other_version)
+  saved = json.encode(Logbook(voyage))
+  tab.store(:unsent, "logbook", saved, is_heard: is_heard)
+  tab.click("Go ahead anyway")
+  if how.is_about_recital {
+    expect tab.is_visible(not_counted) and tab.stored(:unsent, "logbook") == saved
+  } else {
+    if question(tab) != "" { tab.click("Go ahead anyway") }
+    expect tab.is_visible("Counted 140 MB. Now open “Recital” in your chat app.")
+    expect balances(tab) == ["60 MB"]
+  }
 }
