@@ -57,6 +57,8 @@ doesn't stop him, beyond the usual warnings.
 - **I called** counts nothing if the call has changed at all since he opened the form, and tells him to
   open it again. The form follows a change of rate until he presses **Count this call**. One that comes
   after that, as while a question is open, stops the count too, unless the call was on Wi-Fi.
+- **Download now** counts nothing if the message has changed at all since he pressed it, and says so.
+  That includes its version, its day, and its being downloaded or skipped.
 
 ## Plan for me
 
@@ -224,6 +226,9 @@ app.stet, ship.stet, words.stet and views/call_form.stet. These gaps apply to ev
 - It's proved that a call is only counted if it's just as it was when the form opened, and that the
   vouchers then lose his minutes at the rate that the form gave, which has to be the rate still. That
   the form gives the rate that it shows is only tested.
+- It's proved that a download is only counted if its message is just as it was when he pressed, and
+  that the vouchers then lose that message's size, or the real size that he gave. That he's told that
+  amount, or that nothing was counted, is only tested.
 
 **Waiting messages come back when data would otherwise expire.**
 - It's proved that the data counted as expiring is what the plan leaves on the vouchers that end by
@@ -250,7 +255,7 @@ app.stet, ship.stet, words.stet and views/call_form.stet. These gaps apply to ev
   brings back a voyage from its history. That the history holds the right steps is only tested.
 - It's proved that he can't edit or remove a voucher or a call, edit a message or the voyage, or erase
   his own voyage, if it has changed since he saw it, as in another tab. **Clear this list** has no such
-  check. Nor has **Download now** when it asks for no size.
+  check.
 - It's proved that a change is only refused for one of these causes: too little data, a guessed size,
   something that's been dealt with already or has changed since he saw it, a proposal that's out of
   date or fails its check, or a warning that he hasn't accepted.

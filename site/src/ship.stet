@@ -138,6 +138,7 @@ table explain(refusal: Refusal) -> Str {
   :harmful_proposal   => "Nothing was scheduled, since that would take data that’s spoken for."
   :stale_batch        => "Nothing was counted, since today’s downloads have changed."
   :stale_call         => "Nothing was counted, since that call or its rate has changed. Open it again to see what’s new."
+  :stale_download     => "Nothing was counted, since that message has changed."
 }
 
 pub fn sail_a_day() { save(:sail_a_day, Warning {}) }

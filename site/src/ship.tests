@@ -98,7 +98,7 @@ test "a download that two tabs are both warned about is charged once" {
   download(other, "Recognition Day")
   tab.click("Go ahead anyway")
   other.click("Go ahead anyway")
-  expect other.is_visible("That’s been done already.")
+  expect other.is_visible("Nothing was counted, since that message has changed.")
   expect balances(other) == ["0 MB", "30 MB", "300 MB"]
 }
 

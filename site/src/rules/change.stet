@@ -45,7 +45,7 @@ pub type Change =
   | requeue(id: Int)
   | clear(Shelf)
 
-// A change is out of date if it has been made already, as by a second click or in another tab.
+// A change is out of date if its call or message had been dealt with already when he saw it.
 pub type Refusal =
   | not_enough_data
   | only_a_guess
@@ -56,6 +56,7 @@ pub type Refusal =
   | harmful_proposal
   | stale_batch
   | stale_call
+  | stale_download
 
 // Returns the voyage as it would be after the change.
 pub fn apply(voyage: Voyage, change: Change, today: Day) -> Voyage fails Refusal {
@@ -137,7 +138,7 @@ pub fn apply(voyage: Voyage, change: Change, today: Day) -> Voyage fails Refusal
     :put_message(message, _) => put_message(edit next.messages, message)
     :decide(decisions) => next = with_decisions(voyage, decisions)
     :accept(proposal) => next = with_proposal(voyage, proposal, today)
-    :download(seen, version) => download(edit next, seen.id, version, today)
+    :download(seen, version) => download(edit next, seen, version, today)
     :download_measured(measured) => download_measured(edit next, measured, today)
     :download_all(batch) => download_all(edit next, batch, today)
     :download_on_wifi(ids) => next.messages = voyage.messages.map(it => got_on_wifi(it, ids, today))
@@ -148,7 +149,8 @@ pub fn apply(voyage: Voyage, change: Change, today: Day) -> Voyage fails Refusal
   next
 }
 
-// A form holds every field of its record, so saving a stale one would undo another tab's work.
+// A form holds every field of its record, so saving a stale one would undo another tab's work. A
+// call or a download is checked as it's counted, and has a refusal of its own.
 fn is_stale(change: Change, voyage: Voyage) -> Bool {
   match change {
     :set_route(_, seen) => voyage.route() != seen
@@ -161,14 +163,13 @@ fn is_stale(change: Change, voyage: Voyage) -> Bool {
       current = voyage.messages.first_where(it => it.id == message.id)
       current.map(as_entered) != seen.map(as_entered)
     }
-    :download_measured(measured) =>
-      not voyage.messages.any(it => as_entered(it) == as_entered(measured.seen))
     :price_in(_)
       | :rank(_, _)
       | :make_call(_)
       | :decide(_)
       | :accept(_)
       | :download(_, _)
+      | :download_measured(_)
       | :download_all(_)
       | :download_on_wifi(_)
       | :requeue(_)
@@ -188,18 +189,21 @@ fn charge(edit vouchers: List<Voucher>, amount: Kilobytes, day: Day) {
   vouchers = wallet.vouchers
 }
 
-fn download(edit voyage: Voyage, id: Int, version: Version, today: Day) {
-  at = voyage.messages.find_where(it => it.id == id and it.is_queued())
-    else fail Refusal.out_of_date
-  if voyage.messages[at].is_guess(version) { fail Refusal.only_a_guess }
-  charge(edit voyage.vouchers, voyage.messages[at].size(version), today)
+fn find_queued(messages: [Message], seen: Message) -> Int {
+  at = messages.find(seen) else fail Refusal.stale_download
+  if not seen.is_queued() { fail Refusal.out_of_date }
+  at
+}
+
+fn download(edit voyage: Voyage, seen: Message, version: Version, today: Day) {
+  at = find_queued(voyage.messages, seen)
+  if seen.is_guess(version) { fail Refusal.only_a_guess }
+  charge(edit voyage.vouchers, seen.size(version), today)
   voyage.messages[at].status = :downloaded(version, today)
 }
 
 fn download_measured(edit voyage: Voyage, measured: Measured, today: Day) {
-  at = voyage.messages.find_where(
-    it => as_entered(it) == as_entered(measured.seen) and it.is_queued()
-  ) else fail Refusal.out_of_date
+  at = find_queued(voyage.messages, measured.seen)
   charge(edit voyage.vouchers, measured.size, today)
   voyage.messages[at] = Message {
     ..measured.seen,

@@ -29,14 +29,17 @@ test "a guess is never charged, and the size that he gives is charged once and k
   expect balances(voyage) == [(1, 295), (2, 0)]
   expect voyage.messages[0]
     == Message { ..video(1, 100), smaller_size: 45_000, status: :downloaded(:smaller, 0) }
-  expect voyage.after(measured, 0) fails Refusal.changed_since_seen
-  expect at_sea().after(:download(video(1, 100), :full), 0).after(measured, 0) fails Refusal.out_of_date
+  expect voyage.after(measured, 0) fails Refusal.stale_download
+  expect at_sea()
+    .after(:download(video(1, 100), :full), 0)
+    .after(measured, 0) fails Refusal.stale_download
 }
 
 test "a download is never charged twice, or for more than there is" {
   once = at_sea().after(:download(video(1, 100), :full), 0)
   expect once.messages[0].status == :downloaded(:full, 0)
-  expect once.after(:download(video(1, 100), :full), 0) fails Refusal.out_of_date
+  expect once.after(:download(video(1, 100), :full), 0) fails Refusal.stale_download
+  expect once.after(:download(once.messages[0], :full), 0) fails Refusal.out_of_date
   expect once.after(:download(video(2, 500), :full), 0) fails Refusal.not_enough_data
 }
 

@@ -119,6 +119,6 @@ test "a size that has become a guess in a save that this tab hasn't heard of isn
   guessed = tab.stored(:unsent, "logbook").map(it => it.replace(":25000,", ":24000,"))
   tab.store(:unsent, "logbook", guessed, is_heard: false)
   download(tab, "Play")
-  expect tab.is_visible("That size is only a guess. Press Download now again to give the real one.")
+  expect tab.is_visible("Nothing was counted, since that message has changed.")
   expect is_still_a_guess(tab)
 }
