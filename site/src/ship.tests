@@ -1,8 +1,10 @@
 import test_tabs { BrowserTab, css, open_blank_tab, open_tab, wait }
 import ./helpers {
-  balances, choose, download, enter_call, enter_message, enter_voucher, pick_from_menu, question,
-  saved_without_ranks, set_sail, status_of,
+  balances, choose, download, enter_call, enter_message, enter_voucher, opened_on, pick_from_menu,
+  question, saved_without_ranks, set_sail, status_of, until,
 }
+import ./rules/fixtures { sent }
+import ./rules/message { Message }
 
 with test_tabs
 
@@ -65,6 +67,28 @@ test "a yes to undoing a download doesn't undo what another tab has done since" 
   download(other, "The new roof")
   tab.click("Go ahead anyway")
   expect balances(tab) == ["155 MB", "250 MB", "300 MB"]
+}
+
+const nothing_undone = "Nothing was undone, because the voyage changed in another tab."
+
+test "if another tab empties Undo under its question, he's told that nothing was undone" {
+  messages = [
+    Message { ..sent(1, "Bea", 140, 30), title: "Recital" },
+    Message { ..sent(2, "Liza", 10, 3), title: "Lunch" },
+  ]
+
+  (tab, other) = (opened_on([until("B", 200, 20)], [], messages), open_tab("/"))
+  choose(tab, "Recital", "full")
+  download(tab, "Recital")
+  tab.click("Undo")
+  pick_from_menu(other, "Lunch", "Skip it")
+  tab.click("Go ahead anyway")
+  expect tab.is_visible(nothing_undone) and tab.is_disabled("Undo")
+  expect balances(tab) == ["60 MB"]
+  tab.click("Downloaded (1)")
+  expect tab.texts(css(".message h3")) == ["Recital"]
+  tab.click("Skipped (1)")
+  expect tab.texts(css(".message h3")) == ["Lunch"]
 }
 
 test "an undo that would cut a call gives the warning, and can be declined" {
