@@ -91,6 +91,46 @@ test "if another tab empties Undo under its question, he's told that nothing was
   expect tab.texts(css(".message h3")) == ["Lunch"]
 }
 
+type Undone = download | call | choice
+type Elsewhere = nothing | skip | new_voucher | own_download | next_day
+
+// The other browser stands for a tab whose saves this one may or may not hear of.
+test "he's told that a change is undone just if it is, whatever another tab has done" {
+  set_time_limit(2m)
+  (undone, elsewhere, is_heard) = (each(Undone.all), each(Elsewhere.all), each(true, false))
+  (tab, other) = (open_tab("/"), open_tab("/", browser: "phone"))
+  tab.click("voice calls")
+  earlier = tab.stored(:unsent, "logbook")
+  match undone {
+    :download => download(tab, "Sunday lunch")
+    :call => {
+      tab.click("I called Liza")
+      tab.click("Count this call")
+    }
+    :choice => choose(tab, "Miggy’s first steps", "smaller")
+  }
+
+  other.store(:unsent, "logbook", tab.stored(:unsent, "logbook"))
+  match elsewhere {
+    :nothing => {}
+    :skip => pick_from_menu(other, "Fiesta karaoke", "Skip it")
+    :new_voucher => enter_voucher(other, "Gift", "10", "2027-03-09")
+    :own_download => download(other, "The new roof")
+    :next_day => other.click("Sail on a day")
+  }
+
+  // Undoing a choice raises no question, so only a save that's unheard leaves Undo to be pressed.
+  has_question = undone != :choice
+  if has_question { tab.click("Undo") }
+  latest = other.stored(:unsent, "logbook")
+  tab.store(:unsent, "logbook", latest, is_heard: is_heard and has_question)
+  tab.click(if has_question { "Go ahead anyway" } else { "Undo" })
+  is_undone = elsewhere == :nothing
+  expect tab.stored(:unsent, "logbook") == if is_undone { earlier } else { latest }
+  expect tab.is_visible("Your last change is undone.") == is_undone
+  expect tab.is_visible(nothing_undone) == not is_undone
+}
+
 test "an undo that would cut a call gives the warning, and can be declined" {
   tab = open_tab("/")
   choose(tab, "Recognition Day", "full")

@@ -1,5 +1,9 @@
+import json
 import test_tabs { css, open_tab, role }
 import ../helpers { balances, choice_text, download, pick_from_menu, status_of }
+import ../rules/fixtures { video, voyage_of }
+import ../rules/logbook { Logbook }
+import ../rules/message { Status }
 
 with test_tabs
 
@@ -57,4 +61,39 @@ test "clearing the skipped messages leaves those that were downloaded" {
   tab.click("Skipped (1)")
   tab.click("Clear this list")
   expect tab.texts(role(:tab)) == ["Queue (7)", "Downloaded (1)", "Skipped (0)"]
+}
+
+fn saved_with(status: Status) -> Text {
+  json.encode(Logbook(voyage_of([], [], [video(1, 10, status: status)]), sample_day: 0))
+}
+
+test "he's told where a message really is, even if another tab has moved it first" {
+  (button, seen) = each(
+    ("Skip it", Status.waiting),
+    ("I got it on Wi-Fi", Status.waiting),
+    ("Put back", Status.skipped),
+  )
+  actual =
+    each(Status.waiting, Status.scheduled(:full, 1), Status.downloaded(:full, 0), Status.skipped)
+  tab = open_tab("/")
+  tab.store(:unsent, "logbook", saved_with(seen))
+  tab.store(:unsent, "logbook", saved_with(actual), is_heard: false)
+  if button == "Put back" {
+    tab.click("Skipped (1)")
+    tab.click("Put back video 1")
+  } else {
+    pick_from_menu(tab, "video 1", button)
+  }
+
+  place = if tab.is_visible("Downloaded (1)") {
+    "under Downloaded"
+  } else if tab.is_visible("Skipped (1)") {
+    "under Skipped"
+  } else if actual is :scheduled(_, _) {
+    "scheduled"
+  } else {
+    "waiting again"
+  }
+
+  expect tab.has_text(css(".toast"), "“video 1” is {place}.")
 }
