@@ -59,6 +59,8 @@ doesn't stop him, beyond the usual warnings.
   after that, as while a question is open, stops the count too, unless the call was on Wi-Fi.
 - **Download now** counts nothing if the message has changed at all since he pressed it, and says so.
   That includes its version, its day, and its being downloaded or skipped.
+- **Undo** is emptied by any change in another tab. If he's pressed it already, he's told that nothing
+  was undone, and why.
 
 ## Plan for me
 
@@ -229,6 +231,7 @@ app.stet, ship.stet, words.stet and views/call_form.stet. These gaps apply to ev
 - It's proved that a download is only counted if its message is just as it was when he pressed, and
   that the vouchers then lose that message's size, or the real size that he gave. That he's told that
   amount, or that nothing was counted, is only tested.
+- What he's told after Undo, and of where a message has gone, is only tested.
 
 **Waiting messages come back when data would otherwise expire.**
 - It's proved that the data counted as expiring is what the plan leaves on the vouchers that end by

@@ -86,7 +86,9 @@ fn attempt(request: Request, accepted: Warning) -> Warning? {
     :change(change) => :change(change)
     :undo => {
       var earlier = copy before
-      if not steps.undo(edit earlier) { fail Refusal.out_of_date }
+
+      // The button is off when there's nothing to undo, so another tab has emptied the history.
+      if not steps.undo(edit earlier) { fail Refusal.stale_undo }
       :go_back(earlier)
     }
   }
@@ -139,6 +141,7 @@ table explain(refusal: Refusal) -> Str {
   :stale_batch        => "Nothing was counted, since today’s downloads have changed."
   :stale_call         => "Nothing was counted, since that call or its rate has changed. Open it again to see what’s new."
   :stale_download     => "Nothing was counted, since that message has changed."
+  :stale_undo         => "Nothing was undone, because the voyage changed in another tab."
 }
 
 pub fn sail_a_day() { save(:sail_a_day, Warning {}) }

@@ -57,6 +57,7 @@ pub type Refusal =
   | stale_batch
   | stale_call
   | stale_download
+  | stale_undo
 
 // Returns the voyage as it would be after the change.
 pub fn apply(voyage: Voyage, change: Change, today: Day) -> Voyage fails Refusal {

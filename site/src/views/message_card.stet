@@ -3,7 +3,7 @@ import icons { Icon }
 import widgets/menus
 import widgets/toasts
 import ../rules/change { Change, Decision }
-import ../rules/message { Message }
+import ../rules/message { Message, Status }
 import ../ship
 import ../words
 import ./booking { Booking }
@@ -62,25 +62,31 @@ view MoreMenu(message: Message, on.correct) {
   <menus.Menu class="ghost icon" aria-label="More for {message.title}">
     view label() { <Icon name={icons.ellipsis}/> }
     <menus.MenuItem on.click={on.correct()}>"Edit"</menus.MenuItem>
-    <menus.MenuItem
-      on.click={move_out(:download_on_wifi([message.id]), "“{message.title}” is under Downloaded.")}
-    >
+    <menus.MenuItem on.click={move_out(:download_on_wifi([message.id]), message.id)}>
       "I got it on Wi-Fi"
     </menus.MenuItem>
-    <menus.MenuItem on.click={move_out(@skip, "“{message.title}” is under Skipped.")}>
-      "Skip it"
-    </menus.MenuItem>
+    <menus.MenuItem on.click={move_out(@skip, message.id)}>"Skip it"</menus.MenuItem>
   </menus.Menu>
 }
 
 fn put_back(message: Message) {
   refund = if message.status == :skipped { "" } else { " Any data that it used stays spent." }
-  move_out(:requeue(message.id), "“{message.title}” is waiting again.{refund}")
+  move_out(:requeue(message.id), message.id, note: refund)
 }
 
-// The card leaves the list that he's looking at, so this says where it went.
-action move_out(change: Change, notice: Text) {
+// The card leaves the list that he's looking at, so this says where it went. That's read
+// afterward, since another tab may have moved or cleared the message first.
+action move_out(change: Change, id: Int, note: Text = "") {
   queue if running
 
-  if await ship.make(change) { toasts.show(notice) }
+  if not await ship.make(change) { return }
+  message = ship.voyage.messages.first_where(it => it.id == id) else return
+  toasts.show("“{message.title}” is {whereabouts(message.status)}.{note}")
+}
+
+table whereabouts(status: Status) -> Str {
+  :waiting => "waiting again"
+  :scheduled(_, _) => "scheduled"
+  :downloaded(_, _) => "under Downloaded"
+  :skipped => "under Skipped"
 }
