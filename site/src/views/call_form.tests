@@ -247,16 +247,35 @@ fn set_voice_rate(tab: BrowserTab, rate: Str) {
   tab.click("Save voyage")
 }
 
-test "a call isn't counted if its rate changes while he reads the warning" {
+// He has given 48 min for Bea's call, which is 24 MB, and is reading the warning about Nanay's.
+fn warned_about_a_long_call() -> BrowserTab {
   calls = [voice_call_today(), Call { ..call_with_nanay(), id: 2 }]
-  (tab, other) = (opened_on([until("B", 120, 20)], calls, []), open_tab("/"))
+  tab = opened_on([until("B", 120, 20)], calls, [])
   open_count_form(tab, "Bea")
   tab.type("Minutes you talked", "48")
   tab.click("Count this call")
   expect question(tab).starts_with("Cut your call with Nanay short?")
-  set_voice_rate(other, "0.4")
+  tab
+}
+
+fn shorten_call(tab: BrowserTab, person: Str) {
+  tab.click("Edit call with {person}")
+  tab.type("Minutes", "19")
+  tab.click("Save call")
+}
+
+test "a call isn't counted if it or its rate changes while he reads the warning" {
+  (tab, other) = (warned_about_a_long_call(), open_tab("/"))
+  if each(true, false) { set_voice_rate(other, "0.4") } else { shorten_call(other, "Bea") }
   tab.click("Go ahead anyway")
   expect balances(tab) == ["120 MB"] and tab.is_visible(not_counted)
+}
+
+test "a call is still counted if another call changes while he reads the warning" {
+  tab = warned_about_a_long_call()
+  shorten_call(open_tab("/"), "Nanay")
+  tab.click("Go ahead anyway")
+  expect balances(tab) == ["96 MB"]
 }
 
 test "a rate that changes before he presses is shown in the form, and is the one that's charged" {
