@@ -127,6 +127,27 @@ Two rules must always hold:
 - It only counts messages that it covered when he pressed it, in the versions that he saw. If one of
   them has changed since, as in another tab, it counts none and says so.
 
+## Limits, and what he can do by hand
+
+- A guess's real size can use up what he keeps, with no question. He can enter the real size with
+  **Edit** before he plans.
+- Setting the clock back over midnight revives a voucher. He can remove one once it has ended.
+- A scheduled download that has lost its data isn't offered in its smaller version. He can choose
+  **Smaller** or **Wait**.
+- Scheduled downloads aren't offered data that's about to expire. He can move them to an earlier day,
+  or choose **Full size**.
+- A call that comes to more than the vouchers hold can't be counted. He can correct the voucher first,
+  or give fewer minutes.
+- Counting a call that dropped ends the promise, and frees the rest of its data. He can add a call for
+  the minutes that are left.
+- Download all's form names a guess by its title alone. If two share a title, he can rename one, or
+  press **Download now** on each.
+- **Clear this list** doesn't ask, and a reload empties Undo. After that, he has to add the messages
+  again.
+- A call that's been counted can't be edited or removed once Undo is empty. He can correct the voucher.
+- Accepting a proposal for hundreds of messages takes seconds on a slow phone. He can list them a part
+  at a time.
+
 ## The rules, and what's proved
 
 The claims are in site/src/rules/, except for those on what the page saves and asks, which are in
