@@ -30,8 +30,8 @@ nothing, and a call or a download on free Wi-Fi raises none of them. A question 
 or about Undo comes in one dialog with any warning for the same change.
 
 A question opens with its heading and first lines in sight, however long it is, and a warning's
-heading says whose call it would cut. The rest scrolls, and the buttons stay at its foot. Toasts are
-hidden until he answers.
+heading says whose call it would cut. He can scroll to the rest, which includes any names that the
+window can't hold, and the buttons stay at its foot. Toasts are hidden until he answers.
 
 1. **A missed call,** which is one that's still owed after its day, keeps its place in line, but is
    priced against the voyage with that call removed. Its row in the plan says what it takes from other
@@ -54,9 +54,9 @@ hidden until he answers.
 A call or a download is only counted as he saw it. A change to some other message, call or voucher
 doesn't stop him, beyond the usual warnings.
 
-- **I called** counts nothing if the call has changed at all since he opened the form, and tells him to
-  open it again. The form follows a change of rate until he presses **Count this call**. One that comes
-  after that, as while a question is open, stops the count too, unless the call was on Wi-Fi.
+- **I called** counts nothing if the call has changed at all since he opened the form, and tells him
+  to open it again. The form follows a change of rate until he presses **Count this call**. One that
+  comes after that, as while a question is open, stops the count too, unless the call was on Wi-Fi.
 - **Download now** counts nothing if the message has changed at all since he pressed it, and says so.
   That includes its version, its day, and its being downloaded or skipped.
 - **Undo** is emptied by any change in another tab. If he's pressed it already, he's told that nothing
@@ -144,7 +144,8 @@ Two rules must always hold:
   press **Download now** on each.
 - **Clear this list** doesn't ask, and a reload empties Undo. After that, he has to add the messages
   again.
-- A call that's been counted can't be edited or removed once Undo is empty. He can correct the voucher.
+- A call that's been counted can't be edited or removed once Undo is empty. He can correct the
+  voucher.
 - Accepting a proposal for hundreds of messages takes seconds on a slow phone. He can list them a part
   at a time.
 
@@ -247,8 +248,8 @@ app.stet, ship.stet, words.stet and views/call_form.stet. These gaps apply to ev
 
 **A call or a download is only counted as he saw it, and he's told what happened.**
 - It's proved that a call is only counted if it's just as it was when the form opened, and that the
-  vouchers then lose his minutes at the rate that the form gave, which has to be the rate still. That
-  the form gives the rate that it shows is only tested.
+  vouchers then lose his minutes at the rate that the form gave, which has to be the rate still.
+  That the form gives the rate that it shows is only tested.
 - It's proved that a download is only counted if its message is just as it was when he pressed, and
   that the vouchers then lose that message's size, or the real size that he gave. That he's told that
   amount, or that nothing was counted, is only tested.
@@ -262,9 +263,9 @@ app.stet, ship.stet, words.stet and views/call_form.stet. These gaps apply to ev
   each is under, and the folding.
 
 **Data that would expire within two days is named at the top of the page.**
-- It's proved that the notice's list has just the vouchers that end today or in the next two days with
-  data that the plan leaves, soonest first and with those amounts. That the notice shows that list, and
-  which button it has, is only tested.
+- It's proved that the notice's list has just the vouchers that end today or in the next two days
+  with data that the plan leaves, soonest first and with those amounts. That the notice shows that
+  list, and which button it has, is only tested.
 
 **A message is priced in calling time.**
 - It's proved that a price in seconds is the size divided by the rate, rounded up.
@@ -277,9 +278,9 @@ app.stet, ship.stet, words.stet and views/call_form.stet. These gaps apply to ev
   only tested.
 - It's proved that his own voyage is only erased after a yes to starting over, and that Undo only
   brings back a voyage from its history. That the history holds the right steps is only tested.
-- It's proved that he can't edit or remove a voucher or a call, edit a message or the voyage, or erase
-  his own voyage, if it has changed since he saw it, as in another tab. **Clear this list** has no such
-  check.
+- It's proved that he can't edit or remove a voucher or a call, edit a message or the voyage, or
+  erase his own voyage, if it has changed since he saw it, as in another tab. **Clear this list**
+  has no such check.
 - It's proved that a change is only refused for one of these causes: too little data, a guessed size,
   something that's been dealt with already or has changed since he saw it, a proposal that's out of
   date or fails its check, or a warning that he hasn't accepted.
