@@ -85,8 +85,8 @@ action move_out(change: Change, id: Int, note: Text = "") {
 }
 
 table whereabouts(status: Status) -> Str {
-  :waiting => "waiting again"
-  :scheduled(_, _) => "scheduled"
+  :waiting          => "waiting again"
+  :scheduled(_, _)  => "scheduled"
   :downloaded(_, _) => "under Downloaded"
-  :skipped => "under Skipped"
+  :skipped          => "under Skipped"
 }
