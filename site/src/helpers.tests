@@ -5,7 +5,7 @@ import test_tabs { BrowserTab, css, in_row, open_tab }
 import ./rules/call { Call }
 import ./rules/fixtures { sent, video_call }
 import ./rules/logbook { Logbook }
-import ./rules/message { Message }
+import ./rules/message { Message, Status }
 import ./rules/units { Day }
 import ./rules/voyage { Voyage }
 import ./rules/wallet { Voucher }
@@ -141,6 +141,12 @@ pub fn five_messages() -> List<Message> {
 pub fn call_with_bea() -> Call { Call { ..video_call(1, 20, march(10)), person: "Bea" } }
 
 pub fn call_with_nanay() -> Call { Call { ..call_with_bea(), person: "Nanay" } }
+
+// A video from Bea, of 120 MB. A smaller size of 24 MB is the page's guess.
+pub fn with_recital(status: Status, smaller: Int = 30) -> BrowserTab {
+  recital = Message { ..sent(1, "Bea", 120, smaller), title: "Recital", status }
+  opened_on([until("B", 200, 20)], [], [recital])
+}
 
 // The call leaves 200 MB spare, which all lasts past port.
 pub fn with_five_waiting() -> BrowserTab {

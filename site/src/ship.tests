@@ -1,7 +1,7 @@
 import test_tabs { BrowserTab, css, open_blank_tab, open_tab, wait }
 import ./helpers {
   balances, choose, download, enter_call, enter_message, enter_voucher, opened_on, pick_from_menu,
-  question, saved_without_ranks, set_sail, status_of, until,
+  question, saved_without_ranks, set_sail, status_of, until, with_recital,
 }
 import ./rules/fixtures { sent }
 import ./rules/message { Message }
@@ -20,6 +20,22 @@ test "undo takes back one change at a time, and gives the data back" {
   expect status_of(tab, "Miggy’s first steps").starts_with("Scheduled")
   tab.click("Undo")
   expect status_of(tab, "Miggy’s first steps") == "Waiting" and tab.is_disabled("Undo")
+}
+
+test "undo goes back 50 changes, and no further" {
+  set_time_limit(2m)
+  tab = with_recital(:waiting)
+  for at in 0..51 {
+    tab.click(if at % 2 == 0 { "voice calls" } else { "video calls" })
+  }
+
+  for _ in 0..50 {
+    expect tab.is_enabled("Undo")
+    tab.click("Undo")
+  }
+
+  expect tab.is_disabled("Undo")
+  expect tab.texts(css(".pricing [aria-pressed=true]")) == ["voice calls"]
 }
 
 test "undo names the download or the call whose data it would give back, and can be declined" {

@@ -286,3 +286,19 @@ test "a rate that changes before he presses is shown in the form, and is the one
   tab.click("Count this call")
   expect balances(tab) == ["460 MB"]
 }
+
+test "a call that another tab has counted isn't edited or removed by a form that was left open" {
+  call = Call { ..call_with_bea(), day: march(1) }
+  (tab, other) = (opened_on([until("B", 200, 20)], [call], []), open_tab("/"))
+  tab.click("Edit call with Bea")
+  open_count_form(other, "Bea")
+  other.click("Count this call")
+  tab.type("Minutes", "10")
+  for button in ["Save call", "Remove"] {
+    expect tab.texts(css(".toast")) == []
+    tab.click(button)
+    expect tab.is_visible("That has changed since you opened it. Open it again to see what’s new.")
+    expect balances(tab) == ["100 MB"] and tab.is_visible("You talked for 20 min today.")
+    wait(1m)
+  }
+}

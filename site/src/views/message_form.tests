@@ -1,5 +1,7 @@
 import test_tabs { css, open_tab }
-import ../helpers { choice_text, enter_message, pick_from_menu, question, status_of }
+import ../helpers {
+  choice_text, choose, enter_message, pick_from_menu, plan_for, question, status_of, with_recital,
+}
 
 with test_tabs
 
@@ -52,4 +54,24 @@ test "saving a message as it is changes nothing" {
   pick_from_menu(tab, each("Miggy’s first steps", "Kumusta ka na, anak?", "Sunday lunch"), "Edit")
   tab.click("Save message")
   expect not tab.is_visible("Save message") and tab.is_disabled("Undo")
+}
+
+test "a message that another tab schedules while he edits it is saved, and stays scheduled" {
+  (tab, other) = (with_recital(:waiting), open_tab("/"))
+  pick_from_menu(tab, "Recital", "Edit")
+  choose(other, "Recital", "full")
+  tab.type("Full size", "150 MB")
+  tab.click("Save message")
+  expect tab.count(css("dialog")) == 0 and tab.texts(css(".toast")) == []
+  expect status_of(tab, "Recital") == "Scheduled today"
+  expect plan_for(tab, "Today") == ["Recital", "Full size · 150 MB from B"]
+}
+
+test "a guess is blank in the form, and follows the full size" {
+  tab = with_recital(:waiting, smaller: 24)
+  pick_from_menu(tab, "Recital", "Edit")
+  expect tab.value("Smaller version") == ""
+  tab.type("Full size", "150 MB")
+  tab.click("Save message")
+  expect choice_text(tab, "Recital", "smaller")[..2] == ["Smaller about 30 MB", "6 min of calling"]
 }

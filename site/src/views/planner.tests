@@ -1,7 +1,7 @@
 import test_tabs { BrowserTab, css, open_tab, wait }
 import ../helpers {
   at_sea, five_messages, opened_on, plan_for_me, proposed, question, status_of, totals, until,
-  with_five_waiting,
+  with_five_waiting, with_recital,
 }
 import ../rules/fixtures { sent }
 
@@ -135,6 +135,14 @@ test "an empty proposal says so, and why" {
   tab.click("Leave out Meme")
   expect why_empty_in(tab)
     == ["There’s nothing to propose. Nothing fits in the data that you can spare."]
+}
+
+test "a proposal is empty if he leaves every message out" {
+  tab = with_recital(:waiting)
+  plan_for_me(tab)
+  tab.click("Leave out Recital")
+  expect why_empty_in(tab) == ["There’s nothing to propose. You’ve left every message out."]
+  expect totals(tab) == ["200 MB would last past port"]
 }
 
 test "on a small phone with 40 messages, the ranks, the totals and the buttons stay in view" {

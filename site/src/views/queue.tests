@@ -1,6 +1,8 @@
 import json
 import test_tabs { css, open_tab, role }
-import ../helpers { balances, choice_text, download, pick_from_menu, status_of }
+import ../helpers {
+  balances, choice_text, download, march, pick_from_menu, status_of, with_recital,
+}
 import ../rules/fixtures { video, voyage_of }
 import ../rules/logbook { Logbook }
 import ../rules/message { Status }
@@ -96,4 +98,18 @@ test "he's told where a message really is, even if another tab has moved it firs
   }
 
   expect tab.has_text(css(".toast"), "“video 1” is {place}.")
+}
+
+test "putting a message back only says that its data stays spent if it was downloaded" {
+  tab = with_recital(:scheduled(:full, march(1)))
+  download(tab, "Recital")
+  tab.click("Downloaded (1)")
+  tab.click("Put back Recital")
+  expect tab.is_visible("“Recital” is waiting again. Any data that it used stays spent.")
+  expect balances(tab) == ["80 MB"]
+  tab.click("Queue (1)")
+  pick_from_menu(tab, "Recital", "Skip it")
+  tab.click("Skipped (1)")
+  tab.click("Put back Recital")
+  expect tab.is_visible("“Recital” is waiting again.")
 }

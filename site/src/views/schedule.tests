@@ -1,6 +1,7 @@
 import test_tabs { css, open_tab, wait }
 import ../helpers {
-  add_video, at_sea, balances, choose, download, enter_voucher, plan_for, question, status_of,
+  add_video, at_sea, balances, choose, download, enter_voucher, march, plan_for, question,
+  status_of, with_recital,
 }
 
 with test_tabs
@@ -109,4 +110,16 @@ test "a guess is marked as one, whether one voucher pays for it, or two, or none
   tab.click("Remove")
   tab.click("Go ahead anyway")
   expect plan_for(tab, "Today")[1] == "There isn’t about 24 MB left on this day."
+}
+
+test "the list of days and the chart run to port, within their limits" {
+  (port_day, days, last_day, columns) =
+    each(("2027-06-01", 60, "Thu 29 Apr", 21), ("2027-03-03", 2, "Tomorrow", 7))
+  tab = with_recital(:scheduled(:full, march(1)))
+  tab.click("Voyage settings")
+  tab.type("Day you arrive", port_day)
+  tab.click("Save voyage")
+  listed = tab.texts(css("[aria-label='Day for Recital'] option"))
+  expect listed.size == days and listed.first() == "Today" and listed.last() == last_day
+  expect tab.count(css(".waterline li")) == columns
 }

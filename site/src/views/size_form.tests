@@ -1,7 +1,7 @@
 import test_tabs { BrowserTab, css, open_tab, wait }
 import ../helpers {
-  add_video, at_sea, balances, choice_text, choose, download, enter_call, pick_from_menu, plan_for,
-  question, status_of,
+  add_video, at_sea, balances, choice_text, choose, download, enter_call, march, pick_from_menu,
+  plan_for, question, status_of, with_recital,
 }
 
 with test_tabs
@@ -121,4 +121,20 @@ test "a size that has become a guess in a save that this tab hasn't heard of isn
   download(tab, "Play")
   expect tab.is_visible("Nothing was counted, since that message has changed.")
   expect is_still_a_guess(tab)
+}
+
+test "a guess that's down for a later day is counted today, and Undo puts it back on its day" {
+  tab = with_recital(:scheduled(:smaller, march(3)), smaller: 24)
+  download(tab, "Recital")
+  give_size(tab, "30 MB")
+  expect tab.is_visible("Counted 30 MB. Now open “Recital” in your chat app.")
+  expect balances(tab) == ["170 MB"]
+  tab.click("Downloaded (1)")
+  expect status_of(tab, "Recital") == "Smaller, downloaded today"
+  tab.click("Undo")
+  expect question(tab).ends_with("your download of “Recital”, and counts its 30 MB as unspent.")
+  tab.click("Go ahead anyway")
+  tab.click("Queue (1)")
+  expect balances(tab) == ["200 MB"] and status_of(tab, "Recital") == "Scheduled on Wed 3 Mar"
+  expect plan_for(tab, "Wed 3 Mar") == ["Recital", "Smaller · about 24 MB from B"]
 }
