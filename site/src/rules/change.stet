@@ -1,10 +1,10 @@
 // Each thing that the seafarer can do to his voyage.
-import ./batch { Batch, Due }
 import ./call { Call, CallKind, Minutes }
 import ./change_spec {
-  calls_follow, is_about, is_as_seen, is_charged, is_owed, is_skip_of, is_still_due, may_refuse,
-  messages_follow, settings_follow, vouchers_follow,
+  calls_follow, counts_just, has_distinct_ids, is_about, is_as_seen, is_charged, is_owed,
+  is_skip_of, is_still_due, may_refuse, messages_follow, settings_follow, vouchers_follow,
 }
+import ./download { Download, Downloads, is_batch }
 import ./message { Message, Shelf, Status, Version, guess_smaller_size, shelf_for }
 import ./proposal { Proposal, does_no_harm }
 import ./sender { Rank, sender_key }
@@ -19,9 +19,6 @@ pub data Decision { message_id: Int, choice: Choice }
 // `seen` is the call as it was when he opened the form, and `rate` is what the form last said that
 // a minute uses.
 pub data CallMade { seen: Call, rate: Weight, minutes: Minutes, day: Day, is_on_wifi: Bool = false }
-
-// The real size of a smaller version, for a message that had only a guess when he was asked.
-pub data Measured { seen: Message, size: Weight } where @size <= @seen.full_size
 
 // A `put` adds its record, or replaces the one with the same id. `seen` is the record as it was
 // when its form was opened, and is none for a new one.
@@ -38,9 +35,7 @@ pub type Change =
   | put_message(message: Message, seen: Message?)
   | decide(List<Decision>)
   | accept(Proposal)
-  | download(seen: Message, version: Version)
-  | download_measured(Measured)
-  | download_all(Batch)
+  | download(Downloads)
   | download_on_wifi(ids: List<Int>)
   | requeue(id: Int)
   | clear(Shelf)
@@ -86,24 +81,30 @@ pub fn apply(voyage: Voyage, change: Change, today: Day) -> Voyage fails Refusal
   claim if succeeds { is_as_seen(change, voyage) }
 
   // A guess is never charged. He has to give the size, even if he gives the same one.
-  claim if succeeds and change is :download(seen, :smaller) {
-    seen.smaller_size != guess_smaller_size(seen.kind, seen.full_size)
-  }
-
-  claim if succeeds and change is :download_all(batch) {
-    every due in batch {
-      due.version == :full
-        or due.real_size is not none
-        or due.seen.smaller_size != guess_smaller_size(due.seen.kind, due.seen.full_size)
+  claim if succeeds and change is :download(downloads) {
+    every it in downloads {
+      it.version == :full
+        or it.real_size is not none
+        or it.seen.smaller_size != guess_smaller_size(it.seen.kind, it.seen.full_size)
     }
   }
 
-  // Download all only goes through if each of its messages is still as he saw it, and is due. None
-  // of them is left like that, so no second press can count it again.
-  claim if succeeds and change is :download_all(batch) {
-    every due in batch {
-      is_still_due(due, voyage, today) and not result.messages.has(due.seen)
+  // Only a message that's still to be downloaded is counted, and by Download all only if it's due.
+  // None is left as he saw it, so no second press can count it again.
+  claim if succeeds and change is :download(downloads) {
+    every it in downloads {
+      is_owed(it.seen)
+        and (downloads.size == 1 or is_still_due(it, voyage, today))
+        and not result.messages.has(it.seen)
     }
+  }
+
+  // No message ever comes to be listed twice. So Download now moves just one, and is charged just
+  // its size.
+  spec is_listed_once = has_distinct_ids(voyage.messages)
+  claim if succeeds and is_listed_once { has_distinct_ids(result.messages) }
+  claim if succeeds and is_listed_once and change is :download([only]) {
+    counts_just(only, voyage, result, today)
   }
 
   // A proposal is only accepted for the voyage and the date that he saw it for, and does no harm.
@@ -139,9 +140,7 @@ pub fn apply(voyage: Voyage, change: Change, today: Day) -> Voyage fails Refusal
     :put_message(message, _) => put_message(edit next.messages, message)
     :decide(decisions) => next = with_decisions(voyage, decisions)
     :accept(proposal) => next = with_proposal(voyage, proposal, today)
-    :download(seen, version) => download(edit next, seen, version, today)
-    :download_measured(measured) => download_measured(edit next, measured, today)
-    :download_all(batch) => download_all(edit next, batch, today)
+    :download(downloads) => download(edit next, downloads, today)
     :download_on_wifi(ids) => next.messages = voyage.messages.map(it => got_on_wifi(it, ids, today))
     :requeue(id) => next.messages = voyage.messages.map(it => requeued(it, id))
     :clear(shelf) => next.messages.retain(it => it.is_queued() or shelf_for(it.status) != shelf)
@@ -169,9 +168,7 @@ fn is_stale(change: Change, voyage: Voyage) -> Bool {
       | :make_call(_)
       | :decide(_)
       | :accept(_)
-      | :download(_, _)
-      | :download_measured(_)
-      | :download_all(_)
+      | :download(_)
       | :download_on_wifi(_)
       | :requeue(_)
       | :clear(_) => false
@@ -190,52 +187,29 @@ fn charge(edit vouchers: List<Voucher>, amount: Kilobytes, day: Day) {
   vouchers = wallet.vouchers
 }
 
-fn find_queued(messages: [Message], seen: Message) -> Int {
-  at = messages.find(seen) else fail Refusal.stale_download
-  if not seen.is_queued() { fail Refusal.out_of_date }
-  at
-}
-
-fn download(edit voyage: Voyage, seen: Message, version: Version, today: Day) {
-  at = find_queued(voyage.messages, seen)
-  if seen.is_guess(version) { fail Refusal.only_a_guess }
-  charge(edit voyage.vouchers, seen.size(version), today)
-  voyage.messages[at].status = :downloaded(version, today)
-}
-
-fn download_measured(edit voyage: Voyage, measured: Measured, today: Day) {
-  at = find_queued(voyage.messages, measured.seen)
-  charge(edit voyage.vouchers, measured.size, today)
-  voyage.messages[at] = Message {
-    ..measured.seen,
-    smaller_size: measured.size,
-    status: :downloaded(:smaller, today),
+// The charge goes by the voyage's messages and not by his list, so none can be paid for twice.
+fn download(edit voyage: Voyage, downloads: [Download], today: Day) {
+  if not downloads.all(it => voyage.messages.has(it.seen)) {
+    fail if is_batch(downloads) { Refusal.stale_batch } else { Refusal.stale_download }
   }
-}
 
-// The charge goes by the voyage's messages and not by the batch's, so none can be paid for twice.
-fn download_all(edit voyage: Voyage, batch: [Due], today: Day) {
-  if not batch.all(due => voyage.messages.has(due.seen) and is_scheduled_by(due, today)) {
+  if is_batch(downloads) and not downloads.all(it => is_scheduled_by(it, today)) {
     fail Refusal.stale_batch
   }
 
-  if batch.any(due => due.is_guess()) { fail Refusal.only_a_guess }
-  cost = voyage.messages.sum(it => batch.first_where(due => due.seen == it)?.size() else 0)
+  if not downloads.all(it => it.seen.is_queued()) { fail Refusal.out_of_date }
+  if downloads.any(it => it.is_guess()) { fail Refusal.only_a_guess }
+  cost = voyage.messages.sum(message => download_for(message, downloads)?.size() else 0)
   charge(edit voyage.vouchers, cost, today)
-  voyage.messages = voyage.messages.map(it => got_in_batch(it, batch, today))
+  voyage.messages = voyage.messages.map(it => download_for(it, downloads)?.outcome(today) else it)
 }
 
-fn is_scheduled_by(due: Due, today: Day) -> Bool {
-  due.seen.status is :scheduled(version, day) and version == due.version and day <= today
+fn is_scheduled_by(download: Download, today: Day) -> Bool {
+  download.seen.status is :scheduled(version, day) and version == download.version and day <= today
 }
 
-fn got_in_batch(message: Message, batch: [Due], today: Day) -> Message {
-  due = batch.first_where(it => it.seen == message) else return message
-  Message {
-    ..message,
-    smaller_size: due.real_size else message.smaller_size,
-    status: :downloaded(due.version, today),
-  }
+fn download_for(message: Message, downloads: [Download]) -> Download? {
+  downloads.first_where(it => it.seen == message)
 }
 
 fn make_call(edit voyage: Voyage, made: CallMade) {

@@ -1,4 +1,4 @@
-import ./fixtures { call_made, video, video_call, voucher, voyage_of }
+import ./fixtures { call_made, download_now, video, video_call, voucher, voyage_of }
 import ./voyage { Rates }
 
 fn at_sea() -> Voyage {
@@ -17,30 +17,30 @@ fn balances(voyage: Voyage) -> List<(Int, Int)> {
 
 test "a download is charged for its version, to the voucher that expires soonest" {
   known = at_sea().after(:put_message(Message { ..video(1, 100), kind: :photo }, video(1, 100)), 0)
-  expect balances(known.after(:download(known.messages[0], :smaller), 0)) == [(1, 300), (2, 20)]
-  expect balances(at_sea().after(:download(video(1, 100), :full), 4)) == [(1, 240), (2, 0)]
-  expect balances(at_sea().after(:download(video(1, 100), :full), 5)) == [(1, 200), (2, 40)]
+  expect balances(known.after(download_now(known.messages[0], :smaller), 0)) == [(1, 300), (2, 20)]
+  expect balances(at_sea().after(download_now(video(1, 100), :full), 4)) == [(1, 240), (2, 0)]
+  expect balances(at_sea().after(download_now(video(1, 100), :full), 5)) == [(1, 200), (2, 40)]
 }
 
 test "a guess is never charged, and the size that he gives is charged once and kept" {
-  expect at_sea().after(:download(video(1, 100), :smaller), 0) fails Refusal.only_a_guess
-  measured = Change.download_measured(Measured { seen: video(1, 100), size: 45_000 })
+  expect at_sea().after(download_now(video(1, 100), :smaller), 0) fails Refusal.only_a_guess
+  measured = download_now(video(1, 100), :smaller, real_size: 45_000)
   voyage = at_sea().after(measured, 0)
   expect balances(voyage) == [(1, 295), (2, 0)]
   expect voyage.messages[0]
     == Message { ..video(1, 100), smaller_size: 45_000, status: :downloaded(:smaller, 0) }
   expect voyage.after(measured, 0) fails Refusal.stale_download
   expect at_sea()
-    .after(:download(video(1, 100), :full), 0)
+    .after(download_now(video(1, 100), :full), 0)
     .after(measured, 0) fails Refusal.stale_download
 }
 
 test "a download is never charged twice, or for more than there is" {
-  once = at_sea().after(:download(video(1, 100), :full), 0)
+  once = at_sea().after(download_now(video(1, 100), :full), 0)
   expect once.messages[0].status == :downloaded(:full, 0)
-  expect once.after(:download(video(1, 100), :full), 0) fails Refusal.stale_download
-  expect once.after(:download(once.messages[0], :full), 0) fails Refusal.out_of_date
-  expect once.after(:download(video(2, 500), :full), 0) fails Refusal.not_enough_data
+  expect once.after(download_now(video(1, 100), :full), 0) fails Refusal.stale_download
+  expect once.after(download_now(once.messages[0], :full), 0) fails Refusal.out_of_date
+  expect once.after(download_now(video(2, 500), :full), 0) fails Refusal.not_enough_data
 }
 
 test "a call is charged for the minutes that it took, on the day that it was made" {
@@ -77,7 +77,7 @@ test "Wi-Fi costs nothing, and leaves a skipped message skipped" {
 
 test "a late decision or edit doesn't bring back a message that's been downloaded" {
   voyage = at_sea()
-    .after(:download(video(1, 100), :full), 0)
+    .after(download_now(video(1, 100), :full), 0)
     .after(:decide([Decision { message_id: 1, choice: :schedule(:full, 2) }]), 0)
     .after(:put_message(video(1, 90), video(1, 100)), 0)
 
@@ -86,7 +86,7 @@ test "a late decision or edit doesn't bring back a message that's been downloade
 }
 
 test "clearing empties one shelf, and never the queue" {
-  voyage = at_sea().after(:download(video(1, 100), :full), 0)
+  voyage = at_sea().after(download_now(video(1, 100), :full), 0)
   expect voyage.after(:clear(:downloaded), 0).messages.map(it => it.id) == [2, 3]
   expect voyage.after(:clear(:queue), 0) == voyage
 }
@@ -103,6 +103,6 @@ test "a rank covers each way of writing the name, and moves no message" {
 test "what he keeps doesn't stop his own download, and isn't set from a stale form" {
   voyage = at_sea().after(:keep(340_000, 0), 0)
   expect voyage == Voyage { ..at_sea(), kept: 340_000 }
-  expect balances(voyage.after(:download(video(1, 100), :full), 0)) == [(1, 240), (2, 0)]
+  expect balances(voyage.after(download_now(video(1, 100), :full), 0)) == [(1, 240), (2, 0)]
   expect voyage.after(:keep(10_000, 0), 0) fails Refusal.changed_since_seen
 }

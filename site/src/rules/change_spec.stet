@@ -1,8 +1,8 @@
 // What each change may do to the calls, the vouchers and the messages. `apply` is proved to do just
 // this. None of it uses that function's helpers, so a slip in one of those can't be in here too.
-import ./batch { Due }
 import ./call { Call }
 import ./change { Change }
+import ./download { Download }
 import ./message { Message, Status }
 import ./sender { sender_key }
 import ./units { Day }
@@ -40,9 +40,7 @@ pub spec fn is_as_seen(change: Change, voyage: Voyage) -> Bool {
       (none, none) => true
       else => false
     }
-    :download(seen, _) => voyage.messages.has(seen)
-    :download_measured(measured) => voyage.messages.has(measured.seen)
-    :download_all(batch) => batch.all(due => voyage.messages.has(due.seen))
+    :download(downloads) => downloads.all(it => voyage.messages.has(it.seen))
     :accept(proposal) => proposal.seen == voyage
 
     // Only a change that takes no data from a voucher belongs here.
@@ -78,28 +76,41 @@ pub spec fn vouchers_follow(change: Change, voyage: Voyage, after: [Voucher], to
       and after.filter(it => it.id != voucher.id) == before.filter(it => it.id != voucher.id)
       and after.size == before.size + if before.any(it => it.id == voucher.id) { 0 } else { 1 }
     :remove_voucher(seen) => after == before.filter(it => it.id != seen.id)
-    :download(seen, version) => is_charged(before, after, seen.size(version), today)
-    :download_measured(measured) => is_charged(before, after, measured.size, today)
-    :download_all(batch) => is_charged(before, after, cost_of(batch, voyage.messages), today)
+    :download(downloads) => is_charged(before, after, cost_of(downloads, voyage.messages), today)
     :make_call(made) if not made.is_on_wifi =>
       is_charged(before, after, made.minutes * made.rate, made.day)
     else => after == before
   }
 }
 
-// Each message that's in the batch costs its size once, however often it's listed.
-pub spec fn cost_of(batch: [Due], messages: [Message]) -> Int {
-  messages.sum(message => match batch.first_where(due => due.seen == message) {
-    some(due) => due.real_size else message.size(due.version)
+// Each message that he downloads costs its size once, however often he lists it.
+pub spec fn cost_of(downloads: [Download], messages: [Message]) -> Int {
+  messages.sum(message => match downloads.first_where(it => it.seen == message) {
+    some(download) => download.real_size else message.size(download.version)
     none => 0
   })
 }
 
+pub spec fn has_distinct_ids(messages: [Message]) -> Bool {
+  every later in 0..messages.size {
+    every earlier in 0..later { messages[earlier].id != messages[later].id }
+  }
+}
+
+// Says that this one message was downloaded, and that the vouchers lost its size.
+pub spec fn counts_just(only: Download, before: Voyage, after: Voyage, today: Day) -> Bool {
+  size = only.real_size else only.seen.size(only.version)
+  is_charged(before.vouchers, after.vouchers, size, today) and any at in 0..before.messages.size {
+    before.messages[at] == only.seen
+      and after.messages == before.messages.with_item_at(at, as_downloaded(only, today))
+  }
+}
+
 // Says that a message is as he saw it, and is scheduled in that version for today or earlier.
-pub spec fn is_still_due(due: Due, voyage: Voyage, today: Day) -> Bool {
-  voyage.messages.has(due.seen)
-    and due.seen.status is :scheduled(version, day)
-    and version == due.version
+pub spec fn is_still_due(download: Download, voyage: Voyage, today: Day) -> Bool {
+  voyage.messages.has(download.seen)
+    and download.seen.status is :scheduled(version, day)
+    and version == download.version
     and day <= today
 }
 
@@ -144,32 +155,21 @@ pub spec fn messages_follow(
     } else {
       after == before + [entered]
     }
-    :download(seen, version) => any at in 0..before.size {
-      downloaded = Message { ..seen, status: :downloaded(version, today) }
-      before[at] == seen and is_owed(seen) and after == before.with_item_at(at, downloaded)
-    }
-    :download_measured(measured) => any at in 0..before.size {
-      downloaded = Message {
-        ..measured.seen,
-        smaller_size: measured.size,
-        status: :downloaded(:smaller, today),
-      }
-
-      before[at] == measured.seen
-        and is_owed(before[at])
-        and after == before.with_item_at(at, downloaded)
-    }
-    :download_all(batch) => after == before.map(it => after_batch(batch, it, today))
+    :download(downloads) => after == before.map(it => after_downloads(downloads, it, today))
     :clear(:downloaded) => after == before.filter(it => it.status is not :downloaded(_, _))
     :clear(:skipped) => after == before.filter(it => it.status != :skipped)
     else => after == before.map(it => Message { ..it, status: status_after(change, it, today) })
   }
 }
 
-spec fn after_batch(batch: [Due], message: Message, today: Day) -> Message {
-  due = batch.first_where(it => it.seen == message) else return message
-  downloaded = Message { ..message, status: :downloaded(due.version, today) }
-  if due.real_size is some(size) {
+spec fn after_downloads(downloads: [Download], message: Message, today: Day) -> Message {
+  download = downloads.first_where(it => it.seen == message) else return message
+  as_downloaded(download, today)
+}
+
+spec fn as_downloaded(download: Download, today: Day) -> Message {
+  downloaded = Message { ..download.seen, status: :downloaded(download.version, today) }
+  if download.real_size is some(size) {
     Message { ..downloaded, smaller_size: size }
   } else {
     downloaded
@@ -215,15 +215,11 @@ pub spec fn is_skip_of(change: Change, message: Message) -> Bool {
 pub spec fn may_refuse(change: Change, voyage: Voyage, today: Day) -> Bool {
   if not is_as_seen(change, voyage) { return true }
   match change {
-    :download(seen, version) => not is_owed(seen)
-      or seen.is_guess(version)
-      or seen.size(version) > lasting(voyage.vouchers, today)
-    :download_measured(measured) =>
-      not is_owed(measured.seen) or measured.size > lasting(voyage.vouchers, today)
-    :download_all(batch) => cost_of(batch, voyage.messages) > lasting(voyage.vouchers, today)
-      or any due in batch {
-        not is_still_due(due, voyage, today)
-          or (due.real_size is none and due.seen.is_guess(due.version))
+    :download(downloads) => cost_of(downloads, voyage.messages) > lasting(voyage.vouchers, today)
+      or any it in downloads {
+        not is_owed(it.seen)
+          or (downloads.size > 1 and not is_still_due(it, voyage, today))
+          or (it.real_size is none and it.seen.is_guess(it.version))
       }
     :make_call(made) => made.seen.is_made
       or (not made.is_on_wifi and made.minutes * made.rate > lasting(voyage.vouchers, made.day))

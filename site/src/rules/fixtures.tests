@@ -1,9 +1,10 @@
 // Small voyages for the rules' tests. Sizes here are in megabytes, and a minute of video is 5.
 import ./call { Call, CallKind, Minutes }
-import ./change { CallMade, Change, Measured }
+import ./change { CallMade, Change }
+import ./download { Download }
 import ./message { Message, Status, Version }
 import ./sender { Rank }
-import ./units { Day }
+import ./units { Day, Weight }
 import ./voyage { Rates, Voyage }
 import ./wallet { Voucher }
 
@@ -34,10 +35,15 @@ pub fn sent(id: Int, sender: Str, full: Int, smaller: Int) -> Message {
   Message { ..video(id, full), sender, smaller_size: megabytes(smaller) }
 }
 
-// What Download now asks for, if any guess turns out to be right.
+// What Download now asks for.
+pub fn download_now(seen: Message, version: Version, real_size: Weight? = none) -> Change {
+  :download([Download { seen, version, real_size }])
+}
+
+// The same, where any guess turns out to be right.
 pub fn download_of(message: Message, version: Version) -> Change {
-  if not message.is_guess(version) { return :download(message, version) }
-  :download_measured(Measured { seen: message, size: message.smaller_size })
+  real_size = if message.is_guess(version) { some(message.smaller_size) } else { none }
+  download_now(message, version, real_size: real_size)
 }
 
 // What I called asks for, at the rate that its form shows.

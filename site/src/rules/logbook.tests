@@ -1,7 +1,8 @@
 import ./call { Call }
 import ./change { Change, Decision, apply }
 import ./fixtures {
-  Sketch, call_made, download_of, promised_from, video, video_call, voucher, voyage_of,
+  Sketch, call_made, download_now, download_of, promised_from, video, video_call, voucher,
+  voyage_of,
 }
 import ./voyage { Rates, Route }
 
@@ -31,12 +32,12 @@ fn schedule(id: Int, day: Day) -> Change {
 }
 
 test "the last spare megabyte needs no warning, and the next one names the call" {
-  expect at_sea().warning_for(:download(video(1, 50), :full)).is_empty()
-  expect at_sea().cuts(:download(video(2, 51), :full)) == ["person 2 loses 1, keeps 19"]
+  expect at_sea().warning_for(download_now(video(1, 50), :full)).is_empty()
+  expect at_sea().cuts(download_now(video(2, 51), :full)) == ["person 2 loses 1, keeps 19"]
 }
 
 test "every call that loses is named" {
-  expect at_sea().cuts(:download(video(3, 180), :full))
+  expect at_sea().cuts(download_now(video(3, 180), :full))
     == ["person 1 loses 6, keeps 4", "person 2 loses 20, keeps 0"]
 }
 
@@ -44,7 +45,7 @@ test "there's a warning when a download is scheduled, and again when it takes th
   var book = at_sea()
   expect book.cuts(schedule(2, 1)) == ["person 2 loses 1, keeps 19"]
   book.accept(schedule(2, 1))
-  expect book.cuts(:download(book.voyage.messages[1], :full)) == ["person 2 loses 1, keeps 19"]
+  expect book.cuts(download_now(book.voyage.messages[1], :full)) == ["person 2 loses 1, keeps 19"]
 }
 
 test "a long call, a new call, a dearer rate and a smaller voucher all warn too" {
@@ -67,8 +68,8 @@ test "a download that crowds out a later one says so" {
 
 test "accepting one warning doesn't let a worse change through" {
   var book = at_sea()
-  mild = book.warning_for(:download(video(2, 51), :full))
-  expect book.enter(:change(:download(video(3, 180), :full)), 0, mild) fails Warning { .. }
+  mild = book.warning_for(download_now(video(2, 51), :full))
+  expect book.enter(:change(download_now(video(3, 180), :full)), 0, mild) fails Warning { .. }
   expect book == at_sea()
 }
 
@@ -84,7 +85,7 @@ test "downloads that pass with no warning never break a promise" (sketch: Sketch
   var book = Logbook(sketch.voyage())
   if not could_keep_every_promise(book.voyage, sketch.today) { return }
   for message in sketch.voyage().messages {
-    book.enter(:change(:download(message, :full)), sketch.today, Warning {}) catch _ { continue }
+    book.enter(:change(download_now(message, :full)), sketch.today, Warning {}) catch _ { continue }
     expect could_keep_every_promise(book.voyage, sketch.today)
   }
 }
@@ -95,5 +96,5 @@ test "a warning doesn't say that a call loses all its minutes and keeps them too
   calls = [video_call(1, 2, 1), Call { ..video_call(2, 2, 2), kind: :voice }]
   messages = [video(1, 2, status: :scheduled(:full, 1)), video(2, 1)]
   book = Logbook(voyage_of([voucher(1, 11, 12)], calls, messages))
-  expect book.cuts(:download(video(2, 1), :full)) == ["person 2 loses 2, keeps 0"]
+  expect book.cuts(download_now(video(2, 1), :full)) == ["person 2 loses 2, keeps 0"]
 }

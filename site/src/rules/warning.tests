@@ -1,10 +1,11 @@
 // Compares the planner's minutes and the warnings with a slow model, which hands out data a crumb
 // at a time. It's written from README.md, and has to stay clear of the planner and the wallet.
 import ./advice { cost_of_missed }
-import ./batch { Batch, Due, due_today }
-import ./change { Change, Decision, Measured, Refusal, apply }
+import ./change { Change, Decision, Refusal, apply }
+import ./download { Download, Downloads, due_today }
 import ./fixtures {
-  Sketch, SmallDay, SmallMinutes, SmallSize, call_made, download_of, video, video_call, voucher,
+  Sketch, SmallDay, SmallMinutes, SmallSize, call_made, download_now, download_of, video,
+  video_call, voucher,
 }
 import ./message { Version }
 import ./voyage { Rates, Route }
@@ -118,17 +119,9 @@ fn ended_payers(change: Change, voyage: Voyage, today: Day) -> List<Int> {
 // What undoing a change gives back, by the record that it left in `next`.
 fn refund_for(change: Change, next: Voyage) -> Refund? {
   match change {
-    :download(seen, version) => {
-      message = try next.messages.first_where(it => it.id == seen.id)
-      Refund { purchase: :downloads([message]), amount: message.size(version) }
-    }
-    :download_measured(measured) => {
-      message = try next.messages.first_where(it => it.id == measured.seen.id)
-      Refund { purchase: :downloads([message]), amount: measured.size }
-    }
-    :download_all(batch) => {
-      messages = next.messages.filter(it => batch.any(due => due.seen.id == it.id))
-      amount = batch.sum(due => due.real_size else due.seen.size(due.version))
+    :download(downloads) => {
+      messages = next.messages.filter(message => downloads.any(it => it.seen.id == message.id))
+      amount = downloads.sum(it => it.real_size else it.seen.size(it.version))
       Refund { purchase: :downloads(messages), amount }
     }
     :make_call(made) => {
@@ -179,12 +172,12 @@ fn change_for(move: Move, voyage: Voyage, today: Day) -> Change? {
       download_of(try voyage.messages.first_where(it => it.id == id), version)
     :download_measured(id, size) => {
       seen = try voyage.messages.first_where(it => it.id == id)
-      :download_measured(Measured { seen, size: min(size * 1000, seen.full_size) })
+      download_now(seen, :smaller, real_size: min(size * 1000, seen.full_size))
     }
-    :download_all(size) => :download_all(
-      try Batch.of(due_today(Plan(voyage, today), today).map(due => {
+    :download_all(size) => :download(
+      try Downloads.of(due_today(Plan(voyage, today), today).map(due => {
         if not due.is_guess() { return due }
-        Due { ..due, real_size: min(size * 1000, due.seen.full_size) }
+        Download { ..due, real_size: min(size * 1000, due.seen.full_size) }
       }))
     )
     :set_video_rate(size) => {
@@ -261,18 +254,18 @@ test "Download all does what Download now would, for each of today's that the mo
   }
 
   stranded = Model(voyage, today, true).stranded
-  var one_by_one = voyage, batch = List<Due>()
+  var one_by_one = voyage, batch = List<Download>()
   for seen in voyage.messages {
     :scheduled(version, day) = seen.status else continue
     if day > today or stranded.has(seen.id) { continue }
     one_by_one = apply(one_by_one, download_of(seen, version), today)
-    batch.push(Due { seen, version })
+    batch.push(Download { seen, version })
   }
 
   expect due_today(Plan(voyage, today), today) == batch
   if batch.size < 2 { return }
-  change = Change.download_all(batch.map(due => {
-    if due.is_guess() { Due { ..due, real_size: due.seen.smaller_size } } else { due }
+  change = Change.download(batch.map(due => {
+    if due.is_guess() { Download { ..due, real_size: due.seen.smaller_size } } else { due }
   }))
 
   expect modeled_change(voyage, change, today) == one_by_one

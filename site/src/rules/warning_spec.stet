@@ -1,8 +1,9 @@
 // What a warning has to say, before a change goes through.
-import ./batch { Batch }
 import ./call { Call }
 import ./change { Change, apply }
-import ./change_spec { cost_of, is_charged, is_still_due, messages_follow }
+import ./change_spec { cost_of, has_distinct_ids, is_charged, is_owed, messages_follow }
+import ./download { Download, Downloads }
+import ./message { Message }
 import ./plan { Plan, reservations }
 import ./units { Day }
 import ./voyage { Voyage }
@@ -96,22 +97,21 @@ pub spec fn names_ended_payers(
 // none for any other change.
 spec fn is_refund_of(refund: Refund?, change: Change, earlier: Voyage) -> Bool {
   match change {
-    :download(seen, version) => refund is some(it)
-      and it.purchase is :downloads([message])
-      and (message.id, it.amount) == (seen.id, seen.size(version))
-    :download_measured(measured) => refund is some(it)
-      and it.purchase is :downloads([message])
-      and (message.id, it.amount) == (measured.seen.id, measured.size)
-    :download_all(batch) => refund is some(it)
+    :download(downloads) => refund is some(it)
       and it.purchase is :downloads(messages)
-      and it.amount == cost_of(batch, earlier.messages)
-      and (every due in batch { messages.any(message => message.title == due.seen.title) })
-      and every message in messages { batch.any(due => due.seen.title == message.title) }
+      and it.amount == cost_of(downloads, earlier.messages)
+      and (if downloads.size == 1 and has_distinct_ids(earlier.messages) { messages.size == 1 })
+      and (every download in downloads { messages.any(message => is_named(message, download)) })
+      and every message in messages { downloads.any(download => is_named(message, download)) }
     :make_call(made) if not made.is_on_wifi => refund is some(it)
       and it.purchase is :call(call)
       and (call.id, it.amount) == (made.seen.id, made.minutes * made.rate)
     else => refund is none
   }
+}
+
+spec fn is_named(message: Message, download: Download) -> Bool {
+  message.id == download.seen.id and message.title == download.seen.title
 }
 
 pub proof fn undo_asks_about_each_charge(earlier: Voyage, change: Change, day: Day) {
@@ -130,29 +130,34 @@ pub proof fn undo_asks_about_each_charge(earlier: Voyage, change: Change, day: D
       a_charge_lowers_the_total(earlier.vouchers, now.vouchers, amount, date)
     }
 
-    if change is :download_all(batch) { a_batch_is_refunded_whole(earlier, batch, now, day) }
+    if change is :download(downloads) { downloads_are_refunded_whole(earlier, downloads, now, day) }
   }
 }
 
-proof fn a_batch_is_refunded_whole(earlier: Voyage, batch: Batch, now: Voyage, day: Day) {
-  require messages_follow(:download_all(batch), earlier.messages, now.messages, day)
-  require every due in batch { is_still_due(due, earlier, day) }
-  require total(now.vouchers) == total(earlier.vouchers) - cost_of(batch, earlier.messages)
-  claim is_refund_of(refund_of(now, earlier), :download_all(batch), earlier)
+proof fn downloads_are_refunded_whole(
+  earlier: Voyage,
+  downloads: Downloads,
+  now: Voyage,
+  day: Day,
+) {
+  require messages_follow(:download(downloads), earlier.messages, now.messages, day)
+  require every it in downloads { earlier.messages.has(it.seen) and is_owed(it.seen) }
+  require total(now.vouchers) == total(earlier.vouchers) - cost_of(downloads, earlier.messages)
+  claim is_refund_of(refund_of(now, earlier), :download(downloads), earlier)
 
   (before, after) = (earlier.messages, now.messages)
-  prove before.has(batch[0].seen)
+  prove before.has(downloads[0].seen)
   prove every at in 0..before.size {
-    after[at].title == before[at].title
-      and if batch.any(due => due.seen == before[at]) {
+    (after[at].id, after[at].title) == (before[at].id, before[at].title)
+      and if downloads.any(it => it.seen == before[at]) {
         after[at] != before[at] and after[at].status is :downloaded(_, _)
       } else {
         after[at] == before[at]
       }
   }
 
-  prove every due in batch {
-    any at in 0..before.size { before[at] == due.seen }
+  prove every it in downloads {
+    any at in 0..before.size { before[at] == it.seen }
   }
 }
 

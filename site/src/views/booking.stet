@@ -1,21 +1,19 @@
 // The controls of a message that's been scheduled.
 import icons { Icon }
 import widgets/toasts
-import ../rules/batch { Batch, total_size }
-import ../rules/change { Change, Decision }
+import ../rules/change { Decision }
+import ../rules/download { Download, Downloads, total_size }
 import ../rules/message { Message, Version }
 import ../rules/units { Day }
 import ../ship
 import ../words
-import ./size_form { BatchSizeForm, SizeForm }
+import ./size_form { SizeForm }
 
 // The list of days stops here, so that a far-off port doesn't make it endless.
 const max_days_listed = 60
 
-// What he's being asked the real size of.
-type Measuring = nothing | one(Message) | all(Batch)
-
-var measuring = Measuring.nothing
+// The downloads whose real sizes he's being asked for.
+var measuring: Downloads? = none
 
 pub view Booking(message: Message, version: Version, day: Day) {
   live due = max(day, ship.today)
@@ -52,13 +50,7 @@ pub view DownloadButton(message: Message, version: Version, ...button) {
   <button
     class="small"
     aria-label="Download now: {message.title}"
-    on.click={
-      if message.is_guess(version) {
-        @measuring = :one(message)
-      } else {
-        download_one(:download(message, version), message.title, message.size(version))
-      }
-    }
+    on.click={begin([Download { seen: message, version }])}
     ...
   >
     <Icon name={icons.download}/>
@@ -67,54 +59,48 @@ pub view DownloadButton(message: Message, version: Version, ...button) {
 }
 
 // `batch` is the one that was last drawn, so a press covers just what he saw.
-pub view DownloadAllButton(batch: Batch) {
-  live has_guess = batch.any(due => due.is_guess())
+pub view DownloadAllButton(batch: Downloads) {
+  live has_guess = batch.any(it => it.is_guess())
   live total = "{if @has_guess { "about " } else { "" }}{words.size(total_size(batch))}"
 
-  <button
-    class="primary download-all"
-    on.click={if @has_guess { @measuring = :all(batch) } else { download_all(batch) }}
-  >
+  <button class="primary download-all" on.click={begin(batch)}>
     <Icon name={icons.download}/>
     "Download all {batch.size} ({@total})"
   </button>
 }
 
+fn begin(downloads: Downloads) {
+  if downloads.any(it => it.is_guess()) { @measuring = downloads } else { count(downloads) }
+}
+
 // The page draws this once, since a message can have two buttons, and either can go at any time.
 pub view SizeQuestion() {
-  match @measuring {
-    :nothing => {}
-    :one(message) => <SizeForm
-      message={message}
-      key={message.id}
-      on.measure={download_one(:download_measured(value), message.title, value.size)}
-      on.close={@measuring = :nothing}
-    />
-    :all(batch) => <BatchSizeForm
-      batch={batch}
-      on.measure={download_all(value)}
-      on.close={@measuring = :nothing}
+  if @measuring is some(downloads) {
+    <SizeForm
+      downloads={downloads}
+      key={downloads.map(it => it.seen.id)}
+      on.measure={count(value)}
+      on.close={@measuring = none}
     />
   }
 }
 
-fn download_one(change: Change, title: Str, size: Int) {
-  download(change, "Counted {words.size(size)}. Now open “{title}” in your chat app.")
-}
-
-fn download_all(batch: Batch) {
-  counted = "{batch.size} messages, {words.size(total_size(batch))} in all"
-  download(:download_all(batch), "Counted {counted}. Now open them in your chat app.")
-}
-
-action download(change: Change, report: Text) {
+action count(downloads: Downloads) {
   skip if running
 
-  if await ship.make(change) {
-    @measuring = :nothing
-    toasts.show(report, kind: :success)
+  if await ship.make(:download(downloads)) {
+    @measuring = none
+    toasts.show(report(downloads), kind: :success)
 
     // The next message's button has moved under the pointer, where a double click would hit it.
     await sleep(400ms)
+  }
+}
+
+fn report(downloads: Downloads) -> Text {
+  total = words.size(total_size(downloads))
+  match downloads {
+    [only] => "Counted {total}. Now open “{only.seen.title}” in your chat app."
+    else => "Counted {downloads.size} messages, {total} in all. Now open them in your chat app."
   }
 }

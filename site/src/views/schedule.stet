@@ -2,8 +2,8 @@
 import icons { Icon }
 import ../rules/advice { cost_of_missed, outcome_of }
 import ../rules/agenda { AgendaDay, agenda }
-import ../rules/batch { Batch, due_today }
 import ../rules/call { Call }
+import ../rules/download { Downloads, due_today, is_batch }
 import ../rules/message { Message, Version }
 import ../rules/plan { Step }
 import ../ship
@@ -32,8 +32,8 @@ view DayEntry(entry: AgendaDay) {
       {words.day_name(entry.day, ship.today)}
       if entry.day <= ship.today + 1 { " " <small>{words.date(entry.day)}</small> }
     </h3>
-    if @is_today and Batch.of(due_today(ship.plan, ship.today)) is some(batch) {
-      <DownloadAllButton batch={batch}/>
+    if @is_today and Downloads.of(due_today(ship.plan, ship.today)) is some(due) and is_batch(due) {
+      <DownloadAllButton batch={due}/>
     }
     for i, step in entry.steps key i {
       match step.need.purpose {

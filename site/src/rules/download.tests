@@ -18,9 +18,9 @@ fn at_sea() -> Voyage {
   )
 }
 
-fn with_real_size(kilobytes: Weight) -> Batch {
+fn with_real_size(kilobytes: Weight) -> Downloads {
   due_today(Plan(at_sea(), 1), 1).map(due => {
-    if due.is_guess() { Due { ..due, real_size: kilobytes } } else { due }
+    if due.is_guess() { Download { ..due, real_size: kilobytes } } else { due }
   })
 }
 
@@ -31,7 +31,7 @@ test "today's downloads include those left over, but none that there's no data f
 }
 
 test "a batch is charged with its real sizes, to the vouchers that expire soonest" {
-  voyage = apply(at_sea(), :download_all(with_real_size(15_000)), 1)
+  voyage = apply(at_sea(), :download(with_real_size(15_000)), 1)
   expect voyage.vouchers.map(it => (it.id, it.left / 1000)).sorted() == [(1, 5), (2, 0), (3, 500)]
   expect voyage.messages[3].smaller_size == 15_000
   expect voyage.messages.map(it => it.status) == [
@@ -41,13 +41,9 @@ test "a batch is charged with its real sizes, to the vouchers that expire soones
 }
 
 test "a batch is refused if it has a guess, or if the whole of it doesn't fit" {
-  expect apply(
-    at_sea(),
-    :download_all(due_today(Plan(at_sea(), 1), 1)),
-    1,
-  ) fails Refusal.only_a_guess
-  expect apply(at_sea(), :download_all(with_real_size(20_100)), 1) fails Refusal.not_enough_data
-  expect apply(at_sea(), :download_all(with_real_size(8000)), 5) fails Refusal.not_enough_data
+  expect apply(at_sea(), :download(due_today(Plan(at_sea(), 1), 1)), 1) fails Refusal.only_a_guess
+  expect apply(at_sea(), :download(with_real_size(20_100)), 1) fails Refusal.not_enough_data
+  expect apply(at_sea(), :download(with_real_size(8000)), 5) fails Refusal.not_enough_data
 }
 
 test "a batch is refused if one of its messages isn't as he saw it" {
@@ -62,15 +58,15 @@ test "a batch is refused if one of its messages isn't as he saw it" {
     Message { ..seen, full_size: 49_000 },
   )
 
-  expect apply(voyage, :download_all(with_real_size(8000)), 1) fails Refusal.stale_batch
+  expect apply(voyage, :download(with_real_size(8000)), 1) fails Refusal.stale_batch
 }
 
 test "a batch is refused if the clock has been set back to before its day" {
-  expect apply(at_sea(), :download_all(with_real_size(8000)), 0) fails Refusal.stale_batch
+  expect apply(at_sea(), :download(with_real_size(8000)), 0) fails Refusal.stale_batch
 }
 
 test "a message that's in a batch twice is charged once" {
   due = with_real_size(8000)[0]
-  voyage = apply(at_sea(), :download_all([due, due]), 1)
+  voyage = apply(at_sea(), :download([due, due]), 1)
   expect voyage.vouchers.sum(it => it.left) == 570_000
 }
