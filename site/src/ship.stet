@@ -6,7 +6,7 @@ import extra/undo
 import widgets/dialog
 import widgets/toasts
 import ./rules/change { Change, Refusal }
-import ./rules/logbook { Entry, Logbook }
+import ./rules/logbook { AlreadyStarted, Entry, Logbook }
 import ./rules/plan { Plan }
 import ./rules/second_chance
 import ./rules/units { Day }
@@ -16,6 +16,9 @@ import ./sample { sample_logbook }
 import ./words
 
 type Request = change(Change) | undo
+
+// The button is off when there's nothing to undo, so another tab has emptied the history.
+data NothingToUndo {}
 
 var history = undo.History<Voyage>.new(max_steps: 50)
 var device_day = read_calendar()
@@ -59,8 +62,14 @@ pub fn undo_last() {
 }
 
 fn carry_out(request: Request) -> Bool {
-  (await ask_until_done(request)) catch refusal {
-    toasts.show(explain(refusal), kind: :error)
+  (await ask_until_done(request)) catch failure {
+    reason = match failure {
+      Refusal(refusal) => explain(refusal)
+      AlreadyStarted(_) => already_started
+      NothingToUndo(_) => "Nothing was undone, because the voyage changed in another tab."
+    }
+
+    toasts.show(reason, kind: :error)
     false
   }
 }
@@ -86,9 +95,7 @@ fn attempt(request: Request, accepted: Warning) -> Warning? {
     :change(change) => :change(change)
     :undo => {
       var earlier = copy before
-
-      // The button is off when there's nothing to undo, so another tab has emptied the history.
-      if not steps.undo(edit earlier) { fail Refusal.stale_undo }
+      if not steps.undo(edit earlier) { fail NothingToUndo {} }
       :go_back(earlier)
     }
   }
@@ -131,18 +138,18 @@ fn accepts(warning: Warning, today: Day) -> Bool {
 }
 
 table explain(refusal: Refusal) -> Str {
-  :not_enough_data    => "Your vouchers don’t have enough data for that."
-  :only_a_guess       => "That size is only a guess. Press Download now again to give the real one."
-  :out_of_date        => "That’s been done already."
-  :already_started    => "You’ve already started a voyage in another tab."
-  :changed_since_seen => "That has changed since you opened it. Open it again to see what’s new."
-  :stale_proposal     => "Nothing was scheduled, since that proposal is out of date."
-  :harmful_proposal   => "Nothing was scheduled, since that would take data that’s spoken for."
-  :stale_batch        => "Nothing was counted, since today’s downloads have changed."
-  :stale_call         => "Nothing was counted, since that call or its rate has changed. Open it again to see what’s new."
-  :stale_download     => "Nothing was counted, since that message has changed."
-  :stale_undo         => "Nothing was undone, because the voyage changed in another tab."
+  :stale(:record)   => "That has changed since you opened it. Open it again to see what’s new."
+  :stale(:call)     => "Nothing was counted, since that call or its rate has changed. Open it again to see what’s new."
+  :stale(:download) => "Nothing was counted, since that message has changed."
+  :stale(:batch)    => "Nothing was counted, since today’s downloads have changed."
+  :stale(:proposal) => "Nothing was scheduled, since that proposal is out of date."
+  :already_done     => "That’s been done already."
+  :only_a_guess     => "That size is only a guess. Press Download now again to give the real one."
+  :not_enough_data  => "Your vouchers don’t have enough data for that."
+  :harmful_proposal => "Nothing was scheduled, since that would take data that’s spoken for."
 }
+
+const already_started = "You’ve already started a voyage in another tab."
 
 pub fn sail_a_day() { save(:sail_a_day, Warning {}) }
 
@@ -159,7 +166,14 @@ pub fn start_over() -> Bool {
 }
 
 fn begin_anew(entry: Entry) {
-  save(entry, Warning {}) catch Refusal(refusal) { return toasts.show(explain(refusal)) }
+  save(entry, Warning {}) catch failure {
+    match failure {
+      Refusal(refusal) => return toasts.show(explain(refusal))
+      AlreadyStarted(_) => return toasts.show(already_started)
+      Warning(warning) => fail warning
+    }
+  }
+
   @history.clear()
 }
 

@@ -4,10 +4,11 @@ import ./change_spec {
   calls_follow, counts_just, has_distinct_ids, is_about, is_as_seen, is_charged, is_owed,
   is_skip_of, is_still_due, may_refuse, messages_follow, settings_follow, vouchers_follow,
 }
-import ./download { Download, Downloads, is_batch }
+import ./download { Download, Downloads }
 import ./message { Message, Shelf, Status, Version, guess_smaller_size, shelf_for }
 import ./proposal { Proposal, does_no_harm }
 import ./sender { Rank, sender_key }
+import ./staleness { Stale, find_stale }
 import ./units { Balance, Day, Kilobytes, Weight }
 import ./voyage { Route, Voyage }
 import ./wallet { Voucher, Wallet, lasting }
@@ -40,19 +41,8 @@ pub type Change =
   | requeue(id: Int)
   | clear(Shelf)
 
-// A change is out of date if its call or message had been dealt with already when he saw it.
-pub type Refusal =
-  | not_enough_data
-  | only_a_guess
-  | out_of_date
-  | already_started
-  | changed_since_seen
-  | stale_proposal
-  | harmful_proposal
-  | stale_batch
-  | stale_call
-  | stale_download
-  | stale_undo
+// It's already done if its call or message had been dealt with by the time that he saw it.
+pub type Refusal = stale(Stale) | already_done | only_a_guess | not_enough_data | harmful_proposal
 
 // Returns the voyage as it would be after the change.
 pub fn apply(voyage: Voyage, change: Change, today: Day) -> Voyage fails Refusal {
@@ -121,7 +111,7 @@ pub fn apply(voyage: Voyage, change: Change, today: Day) -> Voyage fails Refusal
   claim if succeeds { settings_follow(change, voyage, result) }
   claim if fails { may_refuse(change, voyage, today) }
 
-  if is_stale(change, voyage) { fail Refusal.changed_since_seen }
+  if find_stale(change, voyage, today) is some(stale) { fail Refusal.stale(stale) }
   var next = voyage
   match change {
     :set_route(route, _) => {
@@ -139,7 +129,7 @@ pub fn apply(voyage: Voyage, change: Change, today: Day) -> Voyage fails Refusal
     :make_call(made) => make_call(edit next, made)
     :put_message(message, _) => put_message(edit next.messages, message)
     :decide(decisions) => next = with_decisions(voyage, decisions)
-    :accept(proposal) => next = with_proposal(voyage, proposal, today)
+    :accept(proposal) => next = outcome_if_harmless(proposal)
     :download(downloads) => download(edit next, downloads, today)
     :download_on_wifi(ids) => next.messages = voyage.messages.map(it => got_on_wifi(it, ids, today))
     :requeue(id) => next.messages = voyage.messages.map(it => requeued(it, id))
@@ -148,34 +138,6 @@ pub fn apply(voyage: Voyage, change: Change, today: Day) -> Voyage fails Refusal
 
   next
 }
-
-// A form holds every field of its record, so saving a stale one would undo another tab's work. A
-// call or a download is checked as it's counted, and has a refusal of its own.
-fn is_stale(change: Change, voyage: Voyage) -> Bool {
-  match change {
-    :set_route(_, seen) => voyage.route() != seen
-    :keep(_, seen) => voyage.kept != seen
-    :put_voucher(voucher, seen) => voyage.vouchers.first_where(it => it.id == voucher.id) != seen
-    :remove_voucher(seen) => not voyage.vouchers.has(seen)
-    :put_call(call, seen) => voyage.calls.first_where(it => it.id == call.id) != seen
-    :cancel_call(seen) => not voyage.calls.has(seen)
-    :put_message(message, seen) => {
-      current = voyage.messages.first_where(it => it.id == message.id)
-      current.map(as_entered) != seen.map(as_entered)
-    }
-    :price_in(_)
-      | :rank(_, _)
-      | :make_call(_)
-      | :decide(_)
-      | :accept(_)
-      | :download(_)
-      | :download_on_wifi(_)
-      | :requeue(_)
-      | :clear(_) => false
-  }
-}
-
-fn as_entered(message: Message) -> Message { Message { ..message, status: :waiting } }
 
 fn charge(edit vouchers: List<Voucher>, amount: Kilobytes, day: Day) {
   claim fails == (amount > lasting(old vouchers, day))
@@ -189,23 +151,11 @@ fn charge(edit vouchers: List<Voucher>, amount: Kilobytes, day: Day) {
 
 // The charge goes by the voyage's messages and not by his list, so none can be paid for twice.
 fn download(edit voyage: Voyage, downloads: [Download], today: Day) {
-  if not downloads.all(it => voyage.messages.has(it.seen)) {
-    fail if is_batch(downloads) { Refusal.stale_batch } else { Refusal.stale_download }
-  }
-
-  if is_batch(downloads) and not downloads.all(it => is_scheduled_by(it, today)) {
-    fail Refusal.stale_batch
-  }
-
-  if not downloads.all(it => it.seen.is_queued()) { fail Refusal.out_of_date }
+  if not downloads.all(it => it.seen.is_queued()) { fail Refusal.already_done }
   if downloads.any(it => it.is_guess()) { fail Refusal.only_a_guess }
   cost = voyage.messages.sum(message => download_for(message, downloads)?.size() else 0)
   charge(edit voyage.vouchers, cost, today)
   voyage.messages = voyage.messages.map(it => download_for(it, downloads)?.outcome(today) else it)
-}
-
-fn is_scheduled_by(download: Download, today: Day) -> Bool {
-  download.seen.status is :scheduled(version, day) and version == download.version and day <= today
 }
 
 fn download_for(message: Message, downloads: [Download]) -> Download? {
@@ -213,13 +163,14 @@ fn download_for(message: Message, downloads: [Download]) -> Download? {
 }
 
 fn make_call(edit voyage: Voyage, made: CallMade) {
-  at = voyage.calls.find(made.seen) else fail Refusal.stale_call
-  if made.seen.is_made { fail Refusal.out_of_date }
+  proved require voyage.calls.has(made.seen)
+
+  if made.seen.is_made { fail Refusal.already_done }
   if not made.is_on_wifi {
-    if made.rate != voyage.rates.of(made.seen.kind) { fail Refusal.stale_call }
     charge(edit voyage.vouchers, made.minutes * made.rate, made.day)
   }
 
+  at = voyage.calls.find(made.seen) else panic("the call is as he saw it")
   voyage.calls[at] = Call { ..made.seen, minutes: made.minutes, day: made.day, is_made: true }
 }
 
@@ -230,7 +181,7 @@ fn put_voucher(edit vouchers: List<Voucher>, voucher: Voucher) {
 
 fn put_call(edit calls: List<Call>, call: Call) {
   at = calls.find_where(it => it.id == call.id) else return calls.push(call)
-  if calls[at].is_made { fail Refusal.out_of_date }
+  if calls[at].is_made { fail Refusal.already_done }
   calls[at] = call
 }
 
@@ -241,12 +192,11 @@ fn put_message(edit messages: List<Message>, message: Message) {
 }
 
 // A harmful proposal is refused outright, so that no warning can be accepted in its place.
-fn with_proposal(voyage: Voyage, proposal: Proposal, today: Day) -> Voyage {
+fn outcome_if_harmless(proposal: Proposal) -> Voyage {
   claim if succeeds {
-    messages_follow(:accept(proposal), voyage.messages, result.messages, today)
+    messages_follow(:accept(proposal), proposal.seen.messages, result.messages, proposal.today)
   }
 
-  if proposal.seen != voyage or proposal.today != today { fail Refusal.stale_proposal }
   if not proposal.is_harmless() { fail Refusal.harmful_proposal }
   proposal.outcome()
 }

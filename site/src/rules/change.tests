@@ -29,17 +29,17 @@ test "a guess is never charged, and the size that he gives is charged once and k
   expect balances(voyage) == [(1, 295), (2, 0)]
   expect voyage.messages[0]
     == Message { ..video(1, 100), smaller_size: 45_000, status: :downloaded(:smaller, 0) }
-  expect voyage.after(measured, 0) fails Refusal.stale_download
+  expect voyage.after(measured, 0) fails Refusal.stale(:download)
   expect at_sea()
     .after(download_now(video(1, 100), :full), 0)
-    .after(measured, 0) fails Refusal.stale_download
+    .after(measured, 0) fails Refusal.stale(:download)
 }
 
 test "a download is never charged twice, or for more than there is" {
   once = at_sea().after(download_now(video(1, 100), :full), 0)
   expect once.messages[0].status == :downloaded(:full, 0)
-  expect once.after(download_now(video(1, 100), :full), 0) fails Refusal.stale_download
-  expect once.after(download_now(once.messages[0], :full), 0) fails Refusal.out_of_date
+  expect once.after(download_now(video(1, 100), :full), 0) fails Refusal.stale(:download)
+  expect once.after(download_now(once.messages[0], :full), 0) fails Refusal.already_done
   expect once.after(download_now(video(2, 500), :full), 0) fails Refusal.not_enough_data
 }
 
@@ -48,21 +48,28 @@ test "a call is charged for the minutes that it took, on the day that it was mad
   voyage = at_sea().after(:make_call(made), 6)
   expect balances(voyage) == [(1, 280), (2, 0)]
   expect voyage.promised_calls().is_empty()
-  expect voyage.after(:make_call(made), 6) fails Refusal.stale_call
+  expect voyage.after(:make_call(made), 6) fails Refusal.stale(:call)
   expect voyage.after(
     :make_call(CallMade { ..made, seen: voyage.calls[0] }),
     6,
-  ) fails Refusal.out_of_date
-  expect voyage.after(:put_call(video_call(1, 5, 8), voyage.calls[0]), 6) fails Refusal.out_of_date
+  ) fails Refusal.already_done
+  expect voyage.after(:put_call(video_call(1, 5, 8), voyage.calls[0]), 6) fails Refusal.already_done
 }
 
 test "a rate only stops a call that the vouchers would pay for at that rate" {
   made = call_made(at_sea(), video_call(1, 20, 3), 12, 3)
   dear_video = Voyage { ..at_sea(), rates: Rates { video: 6000 } }
-  expect dear_video.after(:make_call(made), 3) fails Refusal.stale_call
+  expect dear_video.after(:make_call(made), 3) fails Refusal.stale(:call)
   expect dear_video.after(:make_call(CallMade { ..made, is_on_wifi: true }), 3).calls[0].is_made
   dear_voice = Voyage { ..at_sea(), rates: Rates { voice: 600 } }
   expect balances(dear_voice.after(:make_call(made), 3)) == [(1, 280), (2, 0)]
+}
+
+test "a call that he saw as made has been done already, whatever its rate is now" {
+  made = call_made(at_sea(), video_call(1, 20, 3), 12, 3)
+  voyage = Voyage { ..at_sea().after(:make_call(made), 3), rates: Rates { video: 6000 } }
+  again = Change.make_call(CallMade { ..made, seen: voyage.calls[0] })
+  expect voyage.after(again, 3) fails Refusal.already_done
 }
 
 test "Wi-Fi costs nothing, and leaves a skipped message skipped" {
@@ -104,5 +111,5 @@ test "what he keeps doesn't stop his own download, and isn't set from a stale fo
   voyage = at_sea().after(:keep(340_000, 0), 0)
   expect voyage == Voyage { ..at_sea(), kept: 340_000 }
   expect balances(voyage.after(download_now(video(1, 100), :full), 0)) == [(1, 240), (2, 0)]
-  expect voyage.after(:keep(10_000, 0), 0) fails Refusal.changed_since_seen
+  expect voyage.after(:keep(10_000, 0), 0) fails Refusal.stale(:record)
 }

@@ -58,11 +58,11 @@ test "a batch is refused if one of its messages isn't as he saw it" {
     Message { ..seen, full_size: 49_000 },
   )
 
-  expect apply(voyage, :download(with_real_size(8000)), 1) fails Refusal.stale_batch
+  expect apply(voyage, :download(with_real_size(8000)), 1) fails Refusal.stale(:batch)
 }
 
 test "a batch is refused if the clock has been set back to before its day" {
-  expect apply(at_sea(), :download(with_real_size(8000)), 0) fails Refusal.stale_batch
+  expect apply(at_sea(), :download(with_real_size(8000)), 0) fails Refusal.stale(:batch)
 }
 
 test "a message that's in a batch twice is charged once" {

@@ -20,6 +20,9 @@ pub type Entry =
   | leave_sample(port: Text, port_day: Day, rates: Rates)
   | start_over(fresh: Logbook, seen: Logbook)
 
+// He's leaving or erasing the sample, and another tab has begun a voyage of his own in its place.
+pub data AlreadyStarted {}
+
 pub fn Logbook.new(voyage: Voyage, sample_day: Day? = none) -> Logbook {
   Logbook { voyage, sample_day }
 }
@@ -27,7 +30,7 @@ pub fn Logbook.new(voyage: Voyage, sample_day: Day? = none) -> Logbook {
 pub fn Logbook.today(self, device_day: Day) -> Day { @sample_day else device_day }
 
 pub fn Logbook.enter(edit self, entry: Entry, device_day: Day, accepted: Warning)
-    fails Warning | Refusal {
+    fails Warning | Refusal | AlreadyStarted {
   claim if succeeds {
     is_entered(entry, old self, self, device_day, accepted)
   } else {
@@ -54,17 +57,14 @@ pub fn Logbook.enter(edit self, entry: Entry, device_day: Day, accepted: Warning
     :go_back(earlier) => @record(earlier, Warning.of_undo(@voyage, earlier, today), accepted)
     :sail_a_day => if @sample_day is not none { @sample_day = Day.of(today + 1) else today }
     :leave_sample(port, port_day, rates) => {
-      if @sample_day is none { fail Refusal.already_started }
+      if @sample_day is none { fail AlreadyStarted {} }
       (@voyage, @sample_day) = (Voyage { port, port_day, rates }, none)
     }
     :start_over(fresh, seen) => {
       // His yes doesn't cover a voyage that another tab has begun or changed since he was asked.
       if @sample_day is none and self != seen {
-        fail if seen.sample_day is none {
-          Refusal.changed_since_seen
-        } else {
-          Refusal.already_started
-        }
+        if seen.sample_day is not none { fail AlreadyStarted {} }
+        fail Refusal.stale(:record)
       }
 
       self = fresh

@@ -40,9 +40,9 @@ fn at_sea() -> Voyage {
 
 test "a proposal isn't accepted for another voyage or another day, or twice" {
   proposal = propose(at_sea(), 0, [])
-  expect apply(at_sea(), :accept(proposal), 1) fails Refusal.stale_proposal
-  expect apply(Voyage { ..at_sea(), kept: 1 }, :accept(proposal), 0) fails Refusal.stale_proposal
-  expect apply(accepted(proposal), :accept(proposal), 0) fails Refusal.stale_proposal
+  expect apply(at_sea(), :accept(proposal), 1) fails Refusal.stale(:proposal)
+  expect apply(Voyage { ..at_sea(), kept: 1 }, :accept(proposal), 0) fails Refusal.stale(:proposal)
+  expect apply(accepted(proposal), :accept(proposal), 0) fails Refusal.stale(:proposal)
 }
 
 fn made_up(voyage: Voyage, pick: Pick, day: Day) -> Proposal {

@@ -269,5 +269,5 @@ test "Download all does what Download now would, for each of today's that the mo
   }))
 
   expect modeled_change(voyage, change, today) == one_by_one
-  expect apply(one_by_one, change, today) fails Refusal.stale_batch
+  expect apply(one_by_one, change, today) fails Refusal.stale(:batch)
 }
