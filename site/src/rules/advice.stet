@@ -6,7 +6,7 @@ import ./plan { Plan }
 import ./units { Day, Kilobytes, Weight }
 import ./voyage { Voyage }
 import ./wallet { Wallet, lasting }
-import ./warning { Warning }
+import ./warning { Warning, cuts_by }
 
 // A choice is `blocked` if it would fit, but today's other downloads take the data first.
 pub type Outcome = fits | costs(Warning) | blocked | too_big
@@ -44,7 +44,7 @@ pub fn outcome_of(voyage: Voyage, message: Message, version: Version, today: Day
 // What a missed call takes from the other calls, by keeping its place in line.
 pub fn cost_of_missed(voyage: Voyage, call: Call, today: Day) -> Warning? {
   if not call.is_missed(today) { return none }
-  cuts = Warning(voyage.without_call(call.id), voyage, today).cuts.filter(it => it.call != call)
+  cuts = cuts_by(call, voyage, voyage, today)
   if cuts.is_empty() { none } else { Warning { cuts } }
 }
 

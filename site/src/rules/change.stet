@@ -21,6 +21,11 @@ pub data Decision { message_id: Int, choice: Choice }
 // a minute uses.
 pub data CallMade { seen: Call, rate: Weight, minutes: Minutes, day: Day, is_on_wifi: Bool = false }
 
+// The call as it is once it's been counted.
+pub fn CallMade.outcome(self) -> Call {
+  Call { ..@seen, minutes: @minutes, day: @day, is_made: true }
+}
+
 // A `put` adds its record, or replaces the one with the same id. `seen` is the record as it was
 // when its form was opened, and is none for a new one.
 pub type Change =
@@ -171,7 +176,7 @@ fn make_call(edit voyage: Voyage, made: CallMade) {
   }
 
   at = voyage.calls.find(made.seen) else panic("the call is as he saw it")
-  voyage.calls[at] = Call { ..made.seen, minutes: made.minutes, day: made.day, is_made: true }
+  voyage.calls[at] = made.outcome()
 }
 
 fn put_voucher(edit vouchers: List<Voucher>, voucher: Voucher) {

@@ -93,31 +93,35 @@ pub fn Warning.of_change(change: Change, before: Voyage, after: Voyage, today: D
   claim every it in result.backdated { it.day <= it.voucher.last_day < today }
 
   var warning = Warning(before, after, today)
-
-  // Once a missed call has a new day it's no longer missed, so this is the last chance to ask.
-  if change is :put_call(moved, _) and moved.day >= today and has_missed(before, moved.id, today) {
-    without_it = Warning(before.without_call(moved.id), after, today)
-    others = without_it.cuts.filter(cut => cut.call.id != moved.id)
-    warning.cuts = deepest_cuts(after.calls, warning.cuts + others)
+  if missed_call_settled_by(change, before, today) is some(call) {
+    warning.cuts = deepest_cuts(after.calls, warning.cuts + cuts_by(call, before, after, today))
   }
 
-  :make_call(made) = change else return warning
-  if made.is_on_wifi { return warning }
-  warning.backdated = charged(Wallet(before.vouchers).vouchers, after.vouchers, made.day)
-    .filter(voucher => voucher.last_day < today)
-    .map(voucher => Backdated { voucher, day: made.day })
-
-  // A missed call may hold another's data already, so that counting it seems to cost nothing.
-  if has_missed(before, made.seen.id, today) {
-    without_it = Warning(before.without_call(made.seen.id), after, today)
-    warning.cuts = deepest_cuts(after.calls, warning.cuts + without_it.cuts)
+  if change is :make_call(made) and not made.is_on_wifi {
+    warning.backdated = charged(Wallet(before.vouchers).vouchers, after.vouchers, made.day)
+      .filter(voucher => voucher.last_day < today)
+      .map(voucher => Backdated { voucher, day: made.day })
   }
 
   warning
 }
 
-fn has_missed(voyage: Voyage, call_id: Int, today: Day) -> Bool {
-  voyage.calls.any(call => call.id == call_id and call.is_missed(today))
+// The missed call that a change charges, or moves to today or later, as it is afterward. It may
+// hold another's data already, so that the change seems to cost nothing. And it's then no longer
+// missed, so this is the last chance to ask.
+fn missed_call_settled_by(change: Change, before: Voyage, today: Day) -> Call? {
+  settled = match change {
+    :put_call(moved, _) if moved.day >= today => moved
+    :make_call(made) if not made.is_on_wifi => made.outcome()
+    else => return none
+  }
+
+  if before.calls.any(it => it.id == settled.id and it.is_missed(today)) { settled } else { none }
+}
+
+// What the other calls lose in `after`, compared with `before` without this call.
+pub fn cuts_by(call: Call, before: Voyage, after: Voyage, today: Day) -> List<Cut> {
+  Warning(before.without_call(call.id), after, today).cuts.filter(cut => cut.call != call)
 }
 
 // The vouchers that paid for something. A payment leaves them in the wallet's order.
