@@ -2,9 +2,10 @@
 import locale
 import time
 import ./rules/message { Message, Version }
+import ./rules/refund { Refund }
 import ./rules/units { Day }
 import ./rules/wallet { Draw }
-import ./rules/warning { Backdated, Cut, Refund, Warning }
+import ./rules/warning { Backdated, Cut, Warning }
 
 // Every size that can be entered is a whole number of tenths of a megabyte, so this is exact.
 pub fn size(kilobytes: Int) -> Text {

@@ -2,9 +2,10 @@
 import json { Json }
 import ./change { Change, Refusal, apply }
 import ./change_spec { is_about }
+import ./refund { refund_of }
 import ./units { Day }
 import ./voyage { Rates, Voyage }
-import ./warning { Warning, refund_of }
+import ./warning { Warning }
 import ./warning_spec { is_warned_of, names_ended_payers, prices_missed_call, prices_moved_call }
 
 // Other files can't write `voyage`, so they can only change it through `enter`. The sample voyage

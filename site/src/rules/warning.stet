@@ -5,6 +5,7 @@ import ./change { Change }
 import ./change_spec { vouchers_follow }
 import ./message { Message }
 import ./plan { Plan, reservations }
+import ./refund { Refund, refund_of }
 import ./units { Day }
 import ./voyage { Voyage }
 import ./wallet { Voucher, Wallet, held_on, is_fairly_spent }
@@ -18,11 +19,6 @@ pub data Cut { call: Call, lost: Int, left: Int }
 
 // A voucher that has ended, and would pay for some of a call that's counted for this earlier day.
 pub data Backdated { voucher: Voucher, day: Day }
-
-pub type Purchase = downloads(List<Message>) | call(Call)
-
-// What Undo would take back, and the data that the vouchers paid for it.
-pub data Refund { purchase: Purchase, amount: Int }
 
 // A stranded message is one that's scheduled, and would no longer have the data.
 pub data Warning {
@@ -153,38 +149,6 @@ fn deepest_cuts(calls: [Call], cuts: [Cut]) -> List<Cut> {
 // The whole warning for undoing the one change that led from `earlier` to `now`.
 pub fn Warning.of_undo(now: Voyage, earlier: Voyage, today: Day) -> Warning {
   Warning { ..Warning(now, earlier, today), refund: refund_of(now, earlier) }
-}
-
-// Making a download or a call leaves it where it was in its list.
-pub fn refund_of(now: Voyage, earlier: Voyage) -> Refund? {
-  amount = earlier.vouchers.sum(it => it.left) - now.vouchers.sum(it => it.left)
-  if amount <= 0 { return none }
-  messages = changed(earlier.messages, now.messages).filter(it => it.status is :downloaded(_, _))
-  if not messages.is_empty() { return Refund { purchase: :downloads(messages), amount } }
-  Refund { purchase: :call(try changed(earlier.calls, now.calls).first()), amount }
-}
-
-fn changed<T: Equal + Copy>(before: [T], after: [T]) -> List<T> {
-  spec size = min(before.size, after.size)
-  claim every item in result {
-    any at in 0..size { after[at] == item and before[at] != item }
-  }
-
-  claim every at in 0..size { after[at] == before[at] or result.has(after[at]) }
-
-  // If just one item differs, it's all that's in the list.
-  claim every only in 0..size {
-    if (every at in 0..size { (after[at] != before[at]) == (at == only) }) {
-      result == [after[only]]
-    }
-  }
-
-  var items = List<T>()
-  for at in 0..min(before.size, after.size) {
-    if after[at] != before[at] { items.push(after[at]) }
-  }
-
-  items
 }
 
 fn minutes_lost(call: Call, before: Plan, after: Plan) -> Int {
