@@ -36,7 +36,7 @@ pub live voyage = @saved.value.voyage
 pub live is_sample = @saved.value.sample_day is not none
 pub live today = @saved.value.today(@device_day)
 pub live plan = Plan(@voyage, @today)
-pub live unused = second_chance.expiring(@voyage, @plan, @today)
+pub live expiring = second_chance.expiring_vouchers(@voyage, @plan, @today)
 pub live offers = second_chance.offers(@voyage, @plan, @today)
 
 fn read_calendar() -> Day {

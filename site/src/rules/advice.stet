@@ -5,7 +5,7 @@ import ./message { Message, Version }
 import ./plan { Plan }
 import ./units { Day, Kilobytes, Weight }
 import ./voyage { Voyage }
-import ./wallet { Wallet, lasting }
+import ./wallet { Wallet, valid_on }
 import ./warning { Warning, cuts_by }
 
 // A choice is `blocked` if it would fit, but today's other downloads take the data first.
@@ -22,7 +22,7 @@ pub fn price_in_seconds(size: Kilobytes, per_minute: Weight) -> Int {
 // has a day already it's tried today, since no later day can have more data.
 pub fn outcome_of(voyage: Voyage, message: Message, version: Version, today: Day) -> Outcome {
   // He's never told that there's too little data for a choice that today's vouchers could pay for.
-  spec is_held = message.size(version) <= lasting(voyage.vouchers, today)
+  spec is_held = message.size(version) <= valid_on(voyage.vouchers, today)
   claim if result == :too_big and is_held {
     message.status is :scheduled(chosen, _) and chosen == version
   }

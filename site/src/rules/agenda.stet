@@ -1,6 +1,6 @@
 // Lays a plan out by day.
 import ./plan { Plan, Step }
-import ./second_chance { expiring }
+import ./second_chance { expiring_vouchers }
 import ./units { Day }
 import ./voyage { Voyage }
 import ./wallet { Voucher }
@@ -21,21 +21,21 @@ pub fn agenda(voyage: Voyage, plan: Plan, today: Day) -> List<AgendaDay> {
   }
 
   // Each expiry has a day, for its offers to show under.
-  claim every voucher in expiring(voyage, plan, today) {
+  claim every voucher in expiring_vouchers(voyage, plan, today) {
     any entry in result {
       entry.day == voucher.last_day and entry.expiring.has(voucher)
     }
   }
 
-  unused = expiring(voyage, plan, today)
-  landmarks = unused.map(voucher => voucher.last_day) + [today, max(today, voyage.port_day)]
+  expiring = expiring_vouchers(voyage, plan, today)
+  landmarks = expiring.map(voucher => voucher.last_day) + [today, max(today, voyage.port_day)]
   days = Set.of(plan.steps.map(step => step.need.day) + landmarks).keys().sorted()
   prove every step in plan.steps { days.has(step.need.day) }
-  prove every voucher in unused { days.has(voucher.last_day) }
+  prove every voucher in expiring { days.has(voucher.last_day) }
 
   days.map(day => AgendaDay {
     day,
     steps: plan.steps.filter(step => step.need.day == day),
-    expiring: unused.filter(voucher => voucher.last_day == day),
+    expiring: expiring.filter(voucher => voucher.last_day == day),
   })
 }

@@ -11,7 +11,7 @@ import ./sender { Rank, sender_key }
 import ./staleness { Stale, find_stale }
 import ./units { Balance, Day, Kilobytes, Weight }
 import ./voyage { Route, Voyage }
-import ./wallet { Voucher, Wallet, lasting }
+import ./wallet { Voucher, Wallet, valid_on }
 
 // What to do about a message that's still in the queue.
 pub type Choice = wait | skip | schedule(version: Version, day: Day)
@@ -145,7 +145,7 @@ pub fn apply(voyage: Voyage, change: Change, today: Day) -> Voyage fails Refusal
 }
 
 fn charge(edit vouchers: List<Voucher>, amount: Kilobytes, day: Day) {
-  claim fails == (amount > lasting(old vouchers, day))
+  claim fails == (amount > valid_on(old vouchers, day))
   claim if succeeds { is_charged(old vouchers, vouchers, amount, day) }
 
   var wallet = Wallet(vouchers)

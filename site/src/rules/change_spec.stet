@@ -7,7 +7,7 @@ import ./message { Message, Status }
 import ./sender { sender_key }
 import ./units { Day }
 import ./voyage { Voyage }
-import ./wallet { Voucher, Wallet, is_fairly_spent, lasting }
+import ./wallet { Voucher, Wallet, is_fairly_spent, valid_on }
 
 // Says that he's editing, removing or counting this very call.
 pub spec fn is_about(change: Change, call: Call) -> Bool {
@@ -117,7 +117,7 @@ pub spec fn is_still_due(download: Download, voyage: Voyage, today: Day) -> Bool
 // Says that exactly this amount was taken from the vouchers, by the wallet's rules.
 pub spec fn is_charged(before: [Voucher], after: [Voucher], amount: Int, day: Day) -> Bool {
   is_fairly_spent(Wallet(before).vouchers, after, day)
-    and lasting(after, day) == lasting(before, day) - amount
+    and valid_on(after, day) == valid_on(before, day) - amount
 }
 
 pub spec fn settings_follow(change: Change, before: Voyage, after: Voyage) -> Bool {
@@ -215,14 +215,14 @@ pub spec fn is_skip_of(change: Change, message: Message) -> Bool {
 pub spec fn may_refuse(change: Change, voyage: Voyage, today: Day) -> Bool {
   if not is_as_seen(change, voyage) { return true }
   match change {
-    :download(downloads) => cost_of(downloads, voyage.messages) > lasting(voyage.vouchers, today)
+    :download(downloads) => cost_of(downloads, voyage.messages) > valid_on(voyage.vouchers, today)
       or any it in downloads {
         not is_owed(it.seen)
           or (downloads.size > 1 and not is_still_due(it, voyage, today))
           or (it.real_size is none and it.seen.is_guess(it.version))
       }
     :make_call(made) => made.seen.is_made
-      or (not made.is_on_wifi and made.minutes * made.rate > lasting(voyage.vouchers, made.day))
+      or (not made.is_on_wifi and made.minutes * made.rate > valid_on(voyage.vouchers, made.day))
     :put_call(edited, _) => voyage.calls.any(call => call.id == edited.id and call.is_made)
     :accept(proposal) => proposal.today != today or not proposal.is_harmless()
     else => false

@@ -113,14 +113,14 @@ pub data Backlog {
   messages: FewMessages,
   waiting: Waiting,
   ranks: (Rank, Rank, Rank),
-  lasting: Tens,
+  past_port: Tens,
   kept: Tens,
 }
 
 pub fn Backlog.voyage(self) -> Voyage {
   sketch = Sketch { today: @today, vouchers: @vouchers, calls: @calls, messages: @messages }
   var voyage = Voyage { ..sketch.voyage(), port_day: @port_day + 1, kept: megabytes(@kept * 5) }
-  voyage.vouchers.push(voucher(voyage.vouchers.size, @lasting * 10, 9))
+  voyage.vouchers.push(voucher(voyage.vouchers.size, @past_port * 10, 9))
   (voyage.ranks["bea"], voyage.ranks["liza"], voyage.ranks["chat"]) = @ranks
   for (sender, size, extra) in @waiting {
     voyage.messages.push(

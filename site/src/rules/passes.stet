@@ -16,16 +16,16 @@ pub fn Pick.size(self) -> Int {
 }
 
 // The spare data that the picks may use. What's `expiring` goes first, since vouchers are used in
-// the order in which they expire.
-pub data Budget { expiring: Kilobytes, lasting: Kilobytes = 0 }
+// the order in which they expire. `beyond_kept` is what's spare past port, less what he keeps.
+pub data Budget { expiring: Kilobytes, beyond_kept: Kilobytes = 0 }
 
 // `waiting` is in queue order.
 pub fn pick_in_passes(voyage: Voyage, waiting: [Message], budget: Budget) -> List<Pick> {
   claim are_picked_fairly(result, voyage, waiting, budget)
-  claim if budget.lasting == 0 { fills(result, waiting, budget.expiring) }
+  claim if budget.beyond_kept == 0 { fills(result, waiting, budget.expiring) }
 
   // First senders are at the head of their line, so this is passes 1 to 4.
-  picks = fill(line_up(voyage, waiting, are_last: false), budget.expiring + budget.lasting)
+  picks = fill(line_up(voyage, waiting, are_last: false), budget.expiring + budget.beyond_kept)
   still_expiring = max(0, budget.expiring - picks.sum(pick => pick.size()))
   for_last = fill(line_up(voyage, waiting, are_last: true), still_expiring)
 
@@ -38,7 +38,7 @@ pub fn pick_in_passes(voyage: Voyage, waiting: [Message], budget: Budget) -> Lis
     picks,
     for_last,
     line_up(voyage, waiting, are_last: false),
-    budget.expiring + budget.lasting,
+    budget.expiring + budget.beyond_kept,
   )
   proof more_picks_leave_no_room(
     picks,

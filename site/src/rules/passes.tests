@@ -26,7 +26,7 @@ fn in_turns(messages: [Message]) -> List<Message> {
   line
 }
 
-fn lasts_past_port(voyage: Voyage, today: Day) -> Int {
+fn spare_past_port(voyage: Voyage, today: Day) -> Int {
   Plan(voyage, today).left_over.vouchers
     .filter(it => it.last_day > voyage.port_day and it.last_day > today + 2)
     .sum(it => it.left)
@@ -46,7 +46,7 @@ fn modeled(voyage: Voyage, waiting: [Message], today: Day, kept: Int) -> List<(I
       trial = with_decisions(so_far, [
         Decision { message_id: message.id, choice: :schedule(version, today) },
       ])
-      (was, would_be) = (lasts_past_port(so_far, today), lasts_past_port(trial, today))
+      (was, would_be) = (spare_past_port(so_far, today), spare_past_port(trial, today))
       if not Warning(so_far, trial, today).is_empty() { continue }
       if would_be < was and (would_be < kept or rank == :last) { continue }
       so_far = trial

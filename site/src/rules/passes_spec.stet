@@ -57,14 +57,14 @@ pub spec fn are_picked_fairly(
   budget: Budget,
 ) -> Bool {
   (every pick in picks { waiting.has(pick.message) })
-    and total(picks) <= budget.expiring + budget.lasting
+    and total(picks) <= budget.expiring + budget.beyond_kept
     and (every pick in picks {
       if voyage.rank_of(pick.message.sender) == :last { total(picks) <= budget.expiring }
     })
     and passes_over_in_turn(
       picks,
       line_up(voyage, waiting, are_last: false),
-      budget.expiring + budget.lasting,
+      budget.expiring + budget.beyond_kept,
     )
     and passes_over_in_turn(
       picks,

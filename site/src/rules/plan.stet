@@ -9,7 +9,7 @@ import ./plan_spec {
 }
 import ./units { Day, Weight }
 import ./voyage { Voyage }
-import ./wallet { Draw, Wallet, is_fairly_spent, lasting }
+import ./wallet { Draw, Wallet, is_fairly_spent, valid_on }
 
 pub type Purpose = download(Message, Version) | call(Call)
 
@@ -33,7 +33,7 @@ pub fn Plan.new(voyage: Voyage, today: Day) -> Plan {
 
   // What's planned from any date onward fits in the vouchers that last until that date.
   claim every date: Day {
-    paid_from(result.steps, date) <= lasting(voyage.vouchers, date)
+    paid_from(result.steps, date) <= valid_on(voyage.vouchers, date)
   }
 
   claim is_sound(result.steps, voyage.vouchers, result.left_over.vouchers)
@@ -149,7 +149,7 @@ fn pay_in_order(wallet: Wallet, needs: [Need]) -> Plan {
   claim is_sound(result.steps, wallet.vouchers, result.left_over.vouchers)
   claim result.is_whole() == could_pay(wallet.vouchers, needs)
   claim every date: Day {
-    paid_from(result.steps, date) <= lasting(wallet.vouchers, date)
+    paid_from(result.steps, date) <= valid_on(wallet.vouchers, date)
   }
 
   in_order = needs.sorted_by(need => (need.day, need.turn()))
@@ -160,7 +160,7 @@ fn pay_in_order(wallet: Wallet, needs: [Need]) -> Plan {
     // The steps so far account for all that has left the wallet.
     invariant is_sound(steps, wallet.vouchers, left_over.vouchers)
     invariant every date: Day {
-      paid_from(steps, date) + lasting(left_over.vouchers, date) <= lasting(wallet.vouchers, date)
+      paid_from(steps, date) + valid_on(left_over.vouchers, date) <= valid_on(wallet.vouchers, date)
     }
 
     // If everything could be paid for at the start, then all that's still to come can be.
@@ -185,7 +185,8 @@ fn pay(edit wallet: Wallet, need: Need) -> Step {
   claim is_fairly_spent(old wallet.vouchers, wallet.vouchers, need.day)
   claim is_payment(result, old wallet.vouchers, wallet.vouchers)
   claim every date: Day {
-    lasting(wallet.vouchers, date) + paid_from([result], date) <= lasting(old wallet.vouchers, date)
+    valid_on(wallet.vouchers, date) + paid_from([result], date)
+      <= valid_on(old wallet.vouchers, date)
   }
 
   covered = min(need.pieces, wallet.usable_on(need.day) / need.piece_size)

@@ -3,7 +3,7 @@ import ./plan { Need, Step }
 import ./units { Day }
 import ./voyage { Voyage }
 import ./wallet {
-  Voucher, are_drawn, drawn_from, drawn_lasting, held_on, is_taken_soonest_first, lasting,
+  Voucher, are_drawn, drawn_from, drawn_valid_on, held_on, is_taken_soonest_first, valid_on,
 }
 
 // Says that a need is one of the voyage's, with the day and the size that he chose for it.
@@ -46,7 +46,7 @@ pub spec fn needed_from(needs: [Need], date: Day) -> Int {
 // Says that some choice of vouchers would pay for every need in full. By Hall's theorem, that's so
 // just when what's needed from each date onward fits in the vouchers that last until then.
 pub spec fn could_pay(vouchers: [Voucher], needs: [Need]) -> Bool {
-  every date: Day { needed_from(needs, date) <= lasting(vouchers, date) }
+  every date: Day { needed_from(needs, date) <= valid_on(vouchers, date) }
 }
 
 // The data that the plan uses from this date onward.
@@ -70,12 +70,12 @@ spec fn is_true_to(steps: [Step], vouchers: [Voucher], left_over: [Voucher]) -> 
     held_on(left_over, voucher) == held_on(vouchers, voucher) - drawn_by(steps, voucher)
   })
     and every date: Day {
-      lasting(left_over, date) == on_hand_after(steps, vouchers, date)
+      valid_on(left_over, date) == on_hand_after(steps, vouchers, date)
     }
 }
 
 spec fn on_hand_after(steps: [Step], vouchers: [Voucher], date: Day) -> Int {
-  lasting(vouchers, date) - steps.sum(step => drawn_lasting(step.draws, date))
+  valid_on(vouchers, date) - steps.sum(step => drawn_valid_on(step.draws, date))
 }
 
 // Says that a step only draws on a voucher once each valid one that expires sooner is used up.
@@ -116,7 +116,7 @@ pub spec fn is_payment(step: Step, before: [Voucher], after: [Voucher]) -> Bool 
   need = step.need
   is_taken_soonest_first(before, after, step.covered * need.piece_size, need.day)
     and are_drawn(step.draws, before, after, need.day)
-    and (step.covered == need.pieces or lasting(after, need.day) < need.piece_size)
+    and (step.covered == need.pieces or valid_on(after, need.day) < need.piece_size)
 }
 
 pub proof fn a_payment_keeps_it_sound(
@@ -150,7 +150,7 @@ pub proof fn paying_first_spoils_nothing(
 
   if could_pay(before, needs) {
     // The first need fits in what's on hand, so it's paid in full.
-    prove step.need.pieces * step.need.piece_size <= lasting(before, step.need.day)
+    prove step.need.pieces * step.need.piece_size <= valid_on(before, step.need.day)
 
     // If a later date's data was touched, then all that's left lasts until that date, and the rest
     // of the needs fit in that.

@@ -6,10 +6,10 @@ import ./message { Message }
 import ./passes { Budget, Pick, pick_in_passes }
 import ./passes_spec { are_picked_fairly }
 import ./plan { Plan }
-import ./second_chance { expiring }
+import ./second_chance { expiring_vouchers }
 import ./units { Day, Kilobytes }
 import ./voyage { Voyage }
-import ./wallet { lasting }
+import ./wallet { valid_on }
 import ./warning { Warning }
 
 pub data Proposed { pick: Pick, day: Day }
@@ -51,20 +51,21 @@ pub fn picks_to_propose(voyage: Voyage, today: Day, left_out: [Int]) -> List<Pic
 // part that would expire first. So the passes need only these two sums, and no plan for each try.
 fn budget_for(voyage: Voyage, today: Day) -> Budget {
   claim result.expiring
-    == lasting(Plan(voyage, today).left_over.vouchers, today) - lasts_past_port(voyage, today)
-  claim result.lasting == max(0, lasts_past_port(voyage, today) - voyage.kept)
+    == valid_on(Plan(voyage, today).left_over.vouchers, today) - spare_past_port(voyage, today)
+  claim result.beyond_kept == max(0, spare_past_port(voyage, today) - voyage.kept)
 
   spare = split_today(voyage, today)
-  Budget { expiring: spare.expiring, lasting: max(0, spare.lasting - voyage.kept) }
+  Budget { expiring: spare.expiring, beyond_kept: max(0, spare.spare_past_port - voyage.kept) }
 }
 
 // The figures at the top of the page.
 fn split_today(voyage: Voyage, today: Day) -> Split {
-  claim result.lasting == lasts_past_port(voyage, today)
-  claim result.expiring + result.lasting == lasting(Plan(voyage, today).left_over.vouchers, today)
+  claim result.spare_past_port == spare_past_port(voyage, today)
+  claim result.expiring + result.spare_past_port
+    == valid_on(Plan(voyage, today).left_over.vouchers, today)
 
   plan = Plan(voyage, today)
-  split_on(today, plan, expiring(voyage, plan, today))
+  split_on(today, plan, expiring_vouchers(voyage, plan, today))
 }
 
 // The voyage as it would be if he accepted.
@@ -78,7 +79,7 @@ pub fn Proposal.outcome(self) -> Voyage {
 pub fn Proposal.total(self) -> Kilobytes { @downloads.sum(it => it.pick.size()) }
 
 // What "Spare, lasts past port" would come to.
-pub fn Proposal.lasting(self) -> Int { split_today(@outcome(), @today).lasting }
+pub fn Proposal.spare_past_port(self) -> Int { split_today(@outcome(), @today).spare_past_port }
 
 pub fn Proposal.still_waiting(self) -> List<Message> { @outcome().waiting_messages() }
 
@@ -87,12 +88,12 @@ pub fn Proposal.is_harmless(self) -> Bool {
   claim if result { does_no_harm(@seen, @outcome(), @today) }
 
   Warning(@seen, @outcome(), @today).is_empty()
-    and @lasting() >= min(@seen.kept, split_today(@seen, @today).lasting)
+    and @spare_past_port() >= min(@seen.kept, split_today(@seen, @today).spare_past_port)
 }
 
 // "Spare, lasts past port". A voucher that ends within two days counts as expiring, even after
 // port.
-spec fn lasts_past_port(voyage: Voyage, today: Day) -> Int {
+spec fn spare_past_port(voyage: Voyage, today: Day) -> Int {
   Plan(voyage, today).left_over.vouchers.sum(it => {
     if it.last_day > voyage.port_day and it.last_day > today + 2 { it.left } else { 0 }
   })
@@ -112,5 +113,5 @@ pub spec fn does_no_harm(before: Voyage, after: Voyage, today: Day) -> Bool {
         was.is_stranded(message.id)
       }
     })
-    and lasts_past_port(after, today) >= min(before.kept, lasts_past_port(before, today))
+    and spare_past_port(after, today) >= min(before.kept, spare_past_port(before, today))
 }

@@ -6,7 +6,7 @@ import ./message { Message }
 import ./refund { Refund, refund_of }
 import ./units { Day }
 import ./voyage { Voyage }
-import ./wallet { Voucher, Wallet, is_fairly_spent, lasting }
+import ./wallet { Voucher, Wallet, is_fairly_spent, valid_on }
 
 // Says that a refund has the messages or the call that a change paid for, and what that cost. It's
 // none for any other change.
@@ -88,5 +88,5 @@ proof fn a_charge_lowers_the_total(before: [Voucher], after: [Voucher], amount: 
 
 proof fn ended_data_stays(before: [Voucher], after: [Voucher], day: Day) {
   require is_fairly_spent(before, after, day)
-  claim total(after) - lasting(after, day) == total(before) - lasting(before, day)
+  claim total(after) - valid_on(after, day) == total(before) - valid_on(before, day)
 }

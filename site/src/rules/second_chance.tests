@@ -35,8 +35,8 @@ test "data that outlasts the voyage is only offered when its date is near" {
   expect described(voyage, 21) == []
 }
 
-fn unused(voyage: Voyage, today: Day) -> Int {
-  expiring(voyage, Plan(voyage, today), today).sum(it => it.left)
+fn would_expire(voyage: Voyage, today: Day) -> Int {
+  expiring_vouchers(voyage, Plan(voyage, today), today).sum(it => it.left)
 }
 
 test "taking the offers uses only data that would have expired" (sketch: Sketch) {
@@ -44,5 +44,5 @@ test "taking the offers uses only data that would have expired" (sketch: Sketch)
   picks = offers(voyage, Plan(voyage, today), today).map(it => it.pick)
   taken = with_decisions(voyage, book(voyage, picks.map(it => (it.message.id, it.version)), today))
   expect Warning(voyage, taken, today).is_empty()
-  expect unused(taken, today) == unused(voyage, today) - picks.sum(it => it.size())
+  expect would_expire(taken, today) == would_expire(voyage, today) - picks.sum(it => it.size())
 }

@@ -4,7 +4,7 @@ import ./call { Call, CallKind }
 import ./message { Message }
 import ./sender { Rank, sender_key }
 import ./units { Balance, Day, Weight }
-import ./wallet { Voucher, lasting }
+import ./wallet { Voucher, valid_on }
 
 // The data that a minute of each kind of call uses.
 pub data Rates { video: Weight = 5000, voice: Weight = 500 }
@@ -79,5 +79,5 @@ pub spec fn Voyage.promised_from(self, date: Day, today: Day) -> Int {
 
 // Says that there's data for every promised call, in terms that owe nothing to the planner.
 pub spec fn Voyage.can_keep_promises(self, today: Day) -> Bool {
-  every date: Day { @promised_from(date, today) <= lasting(@vouchers, date) }
+  every date: Day { @promised_from(date, today) <= valid_on(@vouchers, date) }
 }

@@ -25,13 +25,13 @@ pub fn Voucher.usable_on(self, day: Day) -> Balance {
   if day <= @last_day { @left } else { 0 }
 }
 
-// The data on the vouchers that last until this date.
-pub spec fn lasting(vouchers: [Voucher], date: Day) -> Int {
+// All the data that's valid on this date, whether it's spare or not.
+pub spec fn valid_on(vouchers: [Voucher], date: Day) -> Int {
   vouchers.sum(voucher => if date <= voucher.last_day { voucher.left } else { 0 })
 }
 
 pub fn Wallet.usable_on(self, day: Day) -> Kilobytes {
-  claim result == lasting(@vouchers, day)
+  claim result == valid_on(@vouchers, day)
 
   @vouchers.sum(voucher => voucher.usable_on(day))
 }
@@ -60,18 +60,18 @@ pub spec fn is_taken_soonest_first(
   day: Day,
 ) -> Bool {
   every date: Day {
-    lasting(after, date)
+    valid_on(after, date)
       == if date <= day {
-        lasting(before, date) - amount
+        valid_on(before, date) - amount
       } else {
-        min(lasting(before, date), lasting(before, day) - amount)
+        min(valid_on(before, date), valid_on(before, day) - amount)
       }
   }
 }
 
 proof fn later_data_is_spent_last(before: [Voucher], after: [Voucher], day: Day, date: Day) {
   require is_fairly_spent(before, after, day), day < date
-  claim lasting(after, date) == min(lasting(before, date), lasting(after, day))
+  claim valid_on(after, date) == min(valid_on(before, date), valid_on(after, day))
 }
 
 // Says that a draw has this voucher's id, name and date.
@@ -85,7 +85,7 @@ pub spec fn drawn_from(draws: [Draw], voucher: Voucher) -> Int {
 }
 
 // What the draws took from the vouchers that last until this date.
-pub spec fn drawn_lasting(draws: [Draw], date: Day) -> Int {
+pub spec fn drawn_valid_on(draws: [Draw], date: Day) -> Int {
   draws.sum(draw => if date <= draw.last_day { draw.amount } else { 0 })
 }
 
@@ -103,7 +103,7 @@ pub spec fn are_drawn(draws: [Draw], before: [Voucher], after: [Voucher], day: D
     drawn_from(draws, voucher) == held_on(before, voucher) - held_on(after, voucher)
   })
     and (every date: Day {
-      drawn_lasting(draws, date) == lasting(before, date) - lasting(after, date)
+      drawn_valid_on(draws, date) == valid_on(before, date) - valid_on(after, date)
     })
     and every draw in draws {
       draw.amount > 0 and every other in after {
@@ -130,7 +130,7 @@ pub fn Wallet.spend(edit self, amount: Kilobytes, day: Day) -> List<Draw> {
     invariant owed <= before[at..].sum(voucher => voucher.usable_on(day))
     invariant draws.sum(draw => draw.amount) == amount - owed
     invariant every date: Day {
-      spent = lasting(before, date) - lasting(@vouchers, date)
+      spent = valid_on(before, date) - valid_on(@vouchers, date)
       if date <= day { spent == amount - owed } else { spent >= 0 }
     }
 
@@ -149,7 +149,7 @@ pub fn Wallet.spend(edit self, amount: Kilobytes, day: Day) -> List<Draw> {
 
   prove every date: Day {
     if day < date {
-      lasting(@vouchers, date) == min(lasting(before, date), lasting(@vouchers, day))
+      valid_on(@vouchers, date) == min(valid_on(before, date), valid_on(@vouchers, day))
     }
   } by {
     later_data_is_spent_last(before, @vouchers, day, date)

@@ -5,7 +5,7 @@ import ../words
 import ./waterline { Waterline }
 
 pub view Overview() {
-  live split = split_on(ship.today, ship.plan, ship.unused)
+  live split = split_on(ship.today, ship.plan, ship.expiring)
 
   <section class="overview dark" aria-label="Overview">
     <div class="inner">
@@ -34,8 +34,8 @@ pub view Overview() {
           <Figure
             fill="fill-spare"
             name="Spare, lasts past port"
-            amount={@split.lasting}
-            note={worth(@split.lasting)}
+            amount={@split.spare_past_port}
+            note={worth(@split.spare_past_port)}
           />
         </dl>
       </div>

@@ -156,7 +156,7 @@ view Totals(proposal: Proposal) {
       </b>
     }
     <span>
-      "{words.size(proposal.lasting())} would last past port"
+      "{words.size(proposal.spare_past_port())} would last past port"
       if @voyage.kept > 0 { ", and you asked to keep {words.size(@voyage.kept)}" }
     </span>
   </p>

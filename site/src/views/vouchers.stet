@@ -39,7 +39,7 @@ pub view Vouchers() {
 
 view VoucherRow(voucher: Voucher) {
   live is_expired = voucher.last_day < ship.today
-  live split = split_of_voucher(voucher.id, ship.plan, ship.unused)
+  live split = split_of_voucher(voucher.id, ship.plan, ship.expiring)
 
   <li class.over={@is_expired}>
     <span class="emblem voucher"><Icon name={icons.ticket}/></span>
@@ -71,7 +71,7 @@ view Shares(split: Split) {
     (split.calls, "for calls"),
     (split.downloads, "for downloads"),
     (split.expiring, "would expire"),
-    (split.lasting, "spare"),
+    (split.spare_past_port, "spare"),
   ]
     .filter(((amount, _)) => amount > 0)
     .map(((amount, use)) => "{words.size(amount)} {use}")
@@ -80,7 +80,7 @@ view Shares(split: Split) {
     <span class="fill-calls" style.flex-grow={split.calls}></span>
     <span class="fill-downloads" style.flex-grow={split.downloads}></span>
     <span class="fill-expiring" style.flex-grow={split.expiring}></span>
-    <span class="fill-spare" style.flex-grow={split.lasting}></span>
+    <span class="fill-spare" style.flex-grow={split.spare_past_port}></span>
   </div>
   <small>{@parts.join(" · ")}</small>
 }

@@ -14,7 +14,7 @@ const max_days_ahead = 20
 
 pub view Waterline() {
   live days_ahead = (ship.voyage.port_day - ship.today).clamp(min_days_ahead, max_days_ahead)
-  live tallest = split_on(ship.today, ship.plan, ship.unused).total()
+  live tallest = split_on(ship.today, ship.plan, ship.expiring).total()
 
   // Tab stops at just one column, and the arrow keys go from there to the others.
   var last_focused: Size = 0
@@ -34,7 +34,7 @@ pub view Waterline() {
         at = day - ship.today
         <Column
           day={day}
-          split={split_on(day, ship.plan, ship.unused)}
+          split={split_on(day, ship.plan, ship.expiring)}
           tallest={@tallest}
           id="waterline-{at}"
           tabindex={if at == @tab_stop { 0 } else { -1 }}
@@ -60,7 +60,7 @@ view Column(day: Day, split: Split, tallest: Int, ...li) {
         }
       </span>
       <div class="water" style.height="{@percent}%">
-        <span class="fill-spare" style.flex-grow={split.lasting}></span>
+        <span class="fill-spare" style.flex-grow={split.spare_past_port}></span>
         <span class="fill-expiring" style.flex-grow={split.expiring}></span>
         <span class="fill-downloads" style.flex-grow={split.downloads}></span>
         <span class="fill-calls" style.flex-grow={split.calls}></span>
