@@ -113,6 +113,9 @@ pub fn add_video(tab: BrowserTab, title: Str, size: Str, smaller: Str = "") {
 // The line under each voucher's name, whether it has ended or not.
 pub fn voucher_lines(tab: BrowserTab) -> List<Text> { tab.texts(css("#vouchers b + small")) }
 
+// What the notice of an expiry says below the vouchers.
+pub fn notice_detail(tab: BrowserTab) -> Text { tab.texts(css(".notice.expiry small")).join("") }
+
 pub fn open_count_form(tab: BrowserTab, person: Str) {
   tab.click(css("#calls [aria-label='I called {person}']"))
 }

@@ -6,6 +6,7 @@ import extra/undo
 import widgets/dialog
 import widgets/toasts
 import ./rules/change { Change, Refusal }
+import ./rules/expiry { expiring_vouchers }
 import ./rules/logbook { AlreadyStarted, Entry, Logbook }
 import ./rules/plan { Plan }
 import ./rules/second_chance
@@ -36,7 +37,7 @@ pub live voyage = @saved.value.voyage
 pub live is_sample = @saved.value.sample_day is not none
 pub live today = @saved.value.today(@device_day)
 pub live plan = Plan(@voyage, @today)
-pub live expiring = second_chance.expiring_vouchers(@voyage, @plan, @today)
+pub live expiring = expiring_vouchers(@voyage, @plan, @today)
 pub live offers = second_chance.offers(@voyage, @plan, @today)
 
 fn read_calendar() -> Day {

@@ -1,6 +1,6 @@
 // Lays a plan out by day.
+import ./expiry { expiring_vouchers }
 import ./plan { Plan, Step }
-import ./second_chance { expiring_vouchers }
 import ./units { Day }
 import ./voyage { Voyage }
 import ./wallet { Voucher }

@@ -1,5 +1,5 @@
+import ./expiry { expiring_vouchers }
 import ./fixtures { Sketch }
-import ./second_chance { expiring_vouchers }
 
 test "all of each voucher is accounted for" (sketch: Sketch) {
   (voyage, today) = (sketch.voyage(), sketch.today)

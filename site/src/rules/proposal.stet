@@ -2,11 +2,11 @@
 import ./advice { book }
 import ./budget { Split, split_on }
 import ./change { Decision, with_decisions }
+import ./expiry { expiring_vouchers }
 import ./message { Message }
 import ./passes { Budget, Pick, pick_in_passes }
 import ./passes_spec { are_picked_fairly }
 import ./plan { Plan }
-import ./second_chance { expiring_vouchers }
 import ./units { Day, Kilobytes }
 import ./voyage { Voyage }
 import ./wallet { valid_on }

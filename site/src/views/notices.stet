@@ -6,8 +6,8 @@ import ../rules/call { Call }
 import ../rules/change { Decision }
 import ../ship
 import ../words
+import ./expiry_notice { ExpiryNotice }
 import ./guidance { NextStep, PortNotice, SampleNotice }
-import ./offers { ExpiryNotice }
 
 pub view Notices() {
   <div class="notices">
