@@ -13,9 +13,17 @@ pub fn size(kilobytes: Int) -> Text {
   if tenths == 0 { "{whole.with_commas()} MB" } else { "{whole.with_commas()}.{tenths} MB" }
 }
 
+pub fn about(figure: Str, is_guess: Bool) -> Text {
+  if is_guess { "about {figure}" } else { figure }
+}
+
 pub fn size_of(message: Message, version: Version) -> Text {
-  figure = size(message.size(version))
-  if message.is_guess(version) { "about {figure}" } else { figure }
+  about(size(message.size(version)), message.is_guess(version))
+}
+
+pub fn capitalized(text: Str) -> Text {
+  first = text.first_bytes(1)
+  first.upper_ascii() + text[first.size..]
 }
 
 // A price is rounded up to whole minutes, unless it's less than one.

@@ -1,6 +1,8 @@
 import ./rules/fixtures { video }
 
 expect size(0) == "0 MB" and size(800) == "0.8 MB" and size(1_400_500) == "1,400.5 MB"
+expect capitalized(about("24 MB", true)) == "About 24 MB"
+expect capitalized(about("24 MB", false)) == "24 MB" and capitalized("") == ""
 expect price(59) == "59 sec" and price(60) == "1 min" and price(61) == "2 min"
 
 // Day 20,827 was Saturday, 9 January 2027.

@@ -4,7 +4,7 @@ import ./change_spec {
   calls_follow, counts_just, has_distinct_ids, is_about, is_as_seen, is_charged, is_owed,
   is_skip_of, is_still_due, may_refuse, messages_follow, settings_follow, vouchers_follow,
 }
-import ./download { Download, Downloads }
+import ./download { Download, Downloads, has_guess }
 import ./message { Message, Shelf, Status, Version, guess_smaller_size, shelf_for }
 import ./proposal { Proposal, does_no_harm }
 import ./sender { Rank, sender_key }
@@ -157,7 +157,7 @@ fn charge(edit vouchers: List<Voucher>, amount: Kilobytes, day: Day) {
 // The charge goes by the voyage's messages and not by his list, so none can be paid for twice.
 fn download(edit voyage: Voyage, downloads: [Download], today: Day) {
   if not downloads.all(it => it.seen.is_queued()) { fail Refusal.already_done }
-  if downloads.any(it => it.is_guess()) { fail Refusal.only_a_guess }
+  if has_guess(downloads) { fail Refusal.only_a_guess }
   cost = voyage.messages.sum(message => download_for(message, downloads)?.size() else 0)
   charge(edit voyage.vouchers, cost, today)
   voyage.messages = voyage.messages.map(it => download_for(it, downloads)?.outcome(today) else it)

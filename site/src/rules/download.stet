@@ -17,6 +17,8 @@ pub fn Download.is_guess(self) -> Bool { @real_size is none and @seen.is_guess(@
 
 pub fn Download.size(self) -> Weight { @real_size else @seen.size(@version) }
 
+pub fn has_guess(downloads: [Download]) -> Bool { downloads.any(it => it.is_guess()) }
+
 pub fn total_size(downloads: [Download]) -> Kilobytes { downloads.sum(it => it.size()) }
 
 // The message as it is once it's been counted.

@@ -101,6 +101,8 @@ pub fn reservations(voyage: Voyage, today: Day) -> Plan {
 }
 
 // A call or a download whose day has passed is still owed, so it's planned for today.
+pub fn due_day(day: Day, today: Day) -> Day { max(day, today) }
+
 fn call_needs(voyage: Voyage, today: Day) -> List<Need> {
   claim every date: Day {
     needed_from(result, date) == voyage.promised_from(date, today)
@@ -108,7 +110,7 @@ fn call_needs(voyage: Voyage, today: Day) -> List<Need> {
 
   voyage.promised_calls().map(call => Need {
     purpose: :call(call),
-    day: max(call.day, today),
+    day: due_day(call.day, today),
     pieces: call.minutes,
     piece_size: voyage.rates.of(call.kind),
   })
@@ -122,7 +124,7 @@ fn download_need(message: Message, today: Day) -> Need? {
   :scheduled(version, day) = message.status else return none
   Need {
     purpose: :download(message, version),
-    day: max(day, today),
+    day: due_day(day, today),
     pieces: 1,
     piece_size: message.size(version),
   }

@@ -2,8 +2,9 @@
 import icons { Icon }
 import widgets/toasts
 import ../rules/change { Decision }
-import ../rules/download { Download, Downloads, total_size }
+import ../rules/download { Download, Downloads, has_guess, total_size }
 import ../rules/message { Message, Version }
+import ../rules/plan { due_day }
 import ../rules/units { Day }
 import ../ship
 import ../words
@@ -16,7 +17,7 @@ const max_days_listed = 60
 var measuring: Downloads? = none
 
 pub view Booking(message: Message, version: Version, day: Day) {
-  live due = max(day, ship.today)
+  live due = due_day(day, ship.today)
 
   <div class="booking">
     <select
@@ -60,8 +61,7 @@ pub view DownloadButton(message: Message, version: Version, ...button) {
 
 // `batch` is the one that was last drawn, so a press covers just what he saw.
 pub view DownloadAllButton(batch: Downloads) {
-  live has_guess = batch.any(it => it.is_guess())
-  live total = "{if @has_guess { "about " } else { "" }}{words.size(total_size(batch))}"
+  live total = words.about(words.size(total_size(batch)), has_guess(batch))
 
   <button class="primary download-all" on.click={begin(batch)}>
     <Icon name={icons.download}/>
@@ -70,7 +70,7 @@ pub view DownloadAllButton(batch: Downloads) {
 }
 
 fn begin(downloads: Downloads) {
-  if downloads.any(it => it.is_guess()) { @measuring = downloads } else { count(downloads) }
+  if has_guess(downloads) { @measuring = downloads } else { count(downloads) }
 }
 
 // The page draws this once, since a message can have two buttons, and either can go at any time.

@@ -4,6 +4,7 @@ import widgets/menus
 import widgets/toasts
 import ../rules/change { Change, Decision }
 import ../rules/message { Message, Status }
+import ../rules/plan { due_day }
 import ../ship
 import ../words
 import ./booking { Booking }
@@ -47,7 +48,7 @@ view StatusBadge(message: Message) {
     :waiting if @is_back => <span class="badge warning">"Back from waiting"</span>
     :waiting => <span class="badge">"Waiting"</span>
     :scheduled(_, day) => <span class="badge primary">
-      "Scheduled {words.when(max(day, ship.today), ship.today)}"
+      "Scheduled {words.when(due_day(day, ship.today), ship.today)}"
     </span>
     :downloaded(version, day) => <span class="badge success">
       "{words.version_name(version)}, downloaded {words.when(day, ship.today)}"

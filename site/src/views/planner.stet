@@ -146,12 +146,13 @@ fn why_empty(proposal: Proposal, left_out: [Int]) -> Text {
 view Totals(proposal: Proposal) {
   live voyage = proposal.seen
   live is_guess = proposal.downloads.any(it => it.pick.message.is_guess(it.pick.version))
+  live total = words.about(words.size(proposal.total()), @is_guess)
   live seconds = price_in_seconds(proposal.total(), @voyage.price_rate())
 
   <p class="totals" role="status">
     if not proposal.downloads.is_empty() {
       <b>
-        "{if @is_guess { "About " } else { "" }}{words.size(proposal.total())} in all, "
+        "{words.capitalized(@total)} in all, "
         "or {words.price(@seconds)} of {@voyage.priced_in.name} calling"
       </b>
     }

@@ -86,10 +86,11 @@ view DownloadRow(step: Step, message: Message, version: Version) {
   </div>
 }
 
+// A guess that several vouchers share is given whole, ahead of their parts.
 fn payment(step: Step, message: Message, version: Version) -> Text {
-  draws = words.draws(step.draws)
-  if not message.is_guess(version) { return draws }
-  if step.draws.size == 1 { "about {draws}" } else { "{words.size_of(message, version)}: {draws}" }
+  (draws, is_guess) = (words.draws(step.draws), message.is_guess(version))
+  if is_guess and step.draws.size > 1 { return "{words.size_of(message, version)}: {draws}" }
+  words.about(draws, is_guess)
 }
 
 view CallRow(step: Step, call: Call) {
@@ -113,7 +114,7 @@ view CallRow(step: Step, call: Call) {
 }
 
 view PortRow() {
-  live waiting = ship.voyage.messages.filter(it => it.status == :waiting)
+  live waiting = ship.voyage.waiting_messages()
 
   <div class="entry port">
     <span class="dot"><Icon name={icons.anchor}/></span>

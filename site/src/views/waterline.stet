@@ -3,6 +3,7 @@ import icons { Icon }
 import time
 import widgets/list_keys
 import ../rules/budget { Split, split_on }
+import ../rules/plan { due_day }
 import ../rules/units { Day }
 import ../ship
 import ../words
@@ -46,7 +47,7 @@ pub view Waterline() {
 }
 
 view Column(day: Day, split: Split, tallest: Int, ...li) {
-  live calls = ship.voyage.promised_calls().filter(call => max(call.day, ship.today) == day)
+  live calls = ship.voyage.promised_calls().filter(call => due_day(call.day, ship.today) == day)
   live description = describe(day, split, @calls.map(call => call.person))
   live percent = if tallest == 0 { 0 } else { split.total() * 100 / tallest }
 
