@@ -10,8 +10,8 @@ import ./rules/voyage { Voyage }
 import ./rules/warning { Warning }
 import ./sample
 import ./ship
-import ./views/booking { SizeQuestion }
 import ./views/calls { Calls }
+import ./views/downloading { SizeQuestion }
 import ./views/notices { Notices }
 import ./views/overview { Overview }
 import ./views/planner { Planner }

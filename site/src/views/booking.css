@@ -7,5 +7,3 @@
   padding-block: 0;
   font-size: 0.875rem;
 }
-
-.download-all { min-height: 2.75rem; height: auto; margin-bottom: 0.25rem; white-space: normal; }

@@ -8,8 +8,8 @@ import ../rules/message { Message, Version }
 import ../rules/plan { Step }
 import ../ship
 import ../words
-import ./booking { DownloadAllButton, DownloadButton }
 import ./calls { CallMadeButton }
+import ./downloading { DownloadAllButton, DownloadButton }
 import ./emblems { call_icon, message_icon }
 import ./offers { OfferList }
 
