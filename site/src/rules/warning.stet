@@ -50,7 +50,9 @@ spec fn gets_less(call: Call, before: Plan, after: Plan) -> Bool {
 pub fn Warning.new(before: Voyage, after: Voyage, today: Day) -> Warning {
   claim is_warned_of(before, after, today, result)
   claim every cut in result.cuts {
-    after.calls.has(cut.call) and is_worse_off(cut.call, before, after, today)
+    after.calls.has(cut.call)
+      and not cut.call.is_made
+      and is_worse_off(cut.call, before, after, today)
   }
 
   claim every cut in result.cuts { is_honest(cut, after, today) }
