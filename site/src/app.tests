@@ -1,7 +1,7 @@
 import test_tabs { BrowserTab, css, open_tab, wait }
 import ./helpers {
-  balances, call_with_nanay, download, enter_call, enter_message, enter_voucher, march, opened_on,
-  open_count_form, plan_for_me, question, until,
+  balances, call_with_nanay, download, enter_call, enter_message, enter_voucher, i_called, march,
+  opened_on, plan_for_me, question, until,
 }
 import ./rules/call { Call }
 import ./rules/fixtures { sent, video, video_call }
@@ -148,11 +148,7 @@ fn asked_about(topic: Topic, count: Int, width: Int, height: Int) -> BrowserTab 
   tab.resize(width, height)
   match topic {
     :cut_calls | :crowded_out => download(tab, all_of_b.title)
-    :ended_vouchers => {
-      open_count_form(tab, "person 1")
-      tab.type("Day", "2027-02-28")
-      tab.click("Count this call")
-    }
+    :ended_vouchers => i_called(tab, "person 1", day: "2027-02-28")
     :undone_downloads => {
       tab.click(css(".download-all"))
       tab.click("Undo")

@@ -1,7 +1,7 @@
 // Page tests start on Monday 1 March, with the sample voyage. It has 750 MB, of which the calls
 // need 345 and the scheduled downloads 47.4, so 357.6 is spare.
 import json
-import test_tabs { BrowserTab, css, in_row, open_tab }
+import test_tabs { BrowserTab, css, in_row, open_tab, wait }
 import ./rules/call { Call }
 import ./rules/fixtures { sent, video_call }
 import ./rules/logbook { Logbook }
@@ -40,6 +40,12 @@ pub fn enter_voucher(tab: BrowserTab, name: Str, size: Str, last_day: Str) {
   tab.type("Name", name)
   tab.type("Data left", size)
   tab.type("Last day it works", last_day)
+  tab.click("Save voucher")
+}
+
+pub fn correct_voucher(tab: BrowserTab, name: Str, size: Str) {
+  tab.click("Edit {name}")
+  tab.type("Data left", size)
   tab.click("Save voucher")
 }
 
@@ -95,12 +101,47 @@ pub fn until(name: Str, megabytes: Int, date: Int) -> Voucher {
   Voucher { id: date, name, left: megabytes * 1000, last_day: march(date) }
 }
 
+// The logbook as it's saved in this tab's browser.
+pub fn stored(tab: BrowserTab) -> Text? { tab.stored(:unsent, "logbook") }
+
+// Saves as another tab would. A tab that's asleep may not hear of it.
+pub fn store(tab: BrowserTab, logbook: Text?, is_heard: Bool = true) {
+  tab.store(:unsent, "logbook", logbook, is_heard: is_heard)
+}
+
+pub fn store_voyage(
+  tab: BrowserTab,
+  voyage: Voyage,
+  sample_day: Day? = none,
+  is_heard: Bool = true,
+) {
+  store(tab, json.encode(Logbook(voyage, sample_day: sample_day)), is_heard: is_heard)
+}
+
 // The same as `at_sea`, for a voyage that would be slow to type in.
 pub fn opened_on(vouchers: [Voucher], calls: [Call], messages: [Message]) -> BrowserTab {
-  voyage = Voyage { port: "Durban", port_day: march(15), vouchers, calls, messages }
   tab = open_tab("/")
-  tab.store(:unsent, "logbook", json.encode(Logbook(voyage)))
+  store_voyage(tab, Voyage { port: "Durban", port_day: march(15), vouchers, calls, messages })
   tab
+}
+
+pub fn reopened_after(tab: BrowserTab, days: Int) -> BrowserTab { reopened(tab, 24h * days) }
+
+// A test's clock starts at 09:00, so this opens the page 10 s before midnight.
+pub fn reopened_before_midnight(tab: BrowserTab) -> BrowserTab { reopened(tab, 15h - 10s) }
+
+// A closed page has no timers to run, which makes the wait quick.
+fn reopened(tab: BrowserTab, closed_for: Duration) -> BrowserTab {
+  tab.close()
+  wait(closed_for)
+  open_tab("/")
+}
+
+// This follows `reopened_before_midnight`. The page only looks at the calendar every 30 s, so for
+// now it's like one that slept through midnight.
+pub fn pass_midnight_unnoticed(tab: BrowserTab) {
+  wait(15s)
+  expect tab.has_text(css(".overview .date"), "Mon 1 Mar ·")
 }
 
 pub fn add_video(tab: BrowserTab, title: Str, size: Str, smaller: Str = "") {
@@ -118,6 +159,21 @@ pub fn notice_detail(tab: BrowserTab) -> Text { tab.texts(css(".notice.expiry sm
 
 pub fn open_count_form(tab: BrowserTab, person: Str) {
   tab.click(css("#calls [aria-label='I called {person}']"))
+}
+
+// Counts a call. The form's own minutes and day stand, unless others are given.
+pub fn i_called(
+  tab: BrowserTab,
+  person: Str,
+  minutes: Str? = none,
+  day: Str? = none,
+  is_on_wifi: Bool = false,
+) {
+  open_count_form(tab, person)
+  if minutes is some(typed) { tab.type("Minutes you talked", typed) }
+  if day is some(typed) { tab.type("Day", typed) }
+  if is_on_wifi { tab.click("It was on free Wi-Fi") }
+  tab.click("Count this call")
 }
 
 // A voyage of his own, as the page saved it before it had ranks or an amount to keep.

@@ -1,7 +1,9 @@
-import test_tabs { BrowserTab, css, open_blank_tab, open_tab, wait }
+import test_tabs { BrowserTab, css, open_blank_tab, open_tab }
 import ./helpers {
-  balances, choose, download, enter_call, enter_message, enter_voucher, opened_on, pick_from_menu,
-  question, saved_without_ranks, set_sail, status_of, until, with_recital,
+  balances, choose, correct_voucher, download, enter_call, enter_message, enter_voucher, i_called,
+  open_count_form, opened_on, pass_midnight_unnoticed, pick_from_menu, question,
+  reopened_before_midnight, saved_without_ranks, set_sail, status_of, store, stored, until,
+  with_recital,
 }
 import ./rules/fixtures { sent }
 import ./rules/message { Message }
@@ -40,9 +42,7 @@ test "undo goes back 50 changes, and no further" {
 
 test "undo names the download or the call whose data it would give back, and can be declined" {
   tab = open_tab("/")
-  tab.click("I called Liza")
-  tab.type("Minutes you talked", "42")
-  tab.click("Count this call")
+  i_called(tab, "Liza", minutes: "42")
   download(tab, "Sunday lunch")
   tab.click("Undo")
   expect question(tab)
@@ -62,12 +62,8 @@ test "undo names the download or the call whose data it would give back, and can
 test "undo doesn't ask about what was on Wi-Fi, or about a voucher that he corrected" {
   tab = open_tab("/")
   pick_from_menu(tab, "Recognition Day", "I got it on Wi-Fi")
-  tab.click("I called Nanay")
-  tab.click("It was on free Wi-Fi")
-  tab.click("Count this call")
-  tab.click("Edit Mission card")
-  tab.type("Data left", "100")
-  tab.click("Save voucher")
+  i_called(tab, "Nanay", is_on_wifi: true)
+  correct_voucher(tab, "Mission card", "100")
   for _ in 0..3 {
     tab.click("Undo")
     expect question(tab) == ""
@@ -116,17 +112,14 @@ test "he's told that a change is undone just if it is, whatever another tab has 
   (undone, elsewhere, is_heard) = (each(Undone.all), each(Elsewhere.all), each(true, false))
   (tab, other) = (open_tab("/"), open_tab("/", browser: "phone"))
   tab.click("voice calls")
-  earlier = tab.stored(:unsent, "logbook")
+  earlier = stored(tab)
   match undone {
     :download => download(tab, "Sunday lunch")
-    :call => {
-      tab.click("I called Liza")
-      tab.click("Count this call")
-    }
+    :call => i_called(tab, "Liza")
     :choice => choose(tab, "Miggy’s first steps", "smaller")
   }
 
-  other.store(:unsent, "logbook", tab.stored(:unsent, "logbook"))
+  store(other, stored(tab))
   match elsewhere {
     :nothing => {}
     :skip => pick_from_menu(other, "Fiesta karaoke", "Skip it")
@@ -138,11 +131,11 @@ test "he's told that a change is undone just if it is, whatever another tab has 
   // Undoing a choice raises no question, so only a save that's unheard leaves Undo to be pressed.
   has_question = undone != :choice
   if has_question { tab.click("Undo") }
-  latest = other.stored(:unsent, "logbook")
-  tab.store(:unsent, "logbook", latest, is_heard: is_heard and has_question)
+  latest = stored(other)
+  store(tab, latest, is_heard: is_heard and has_question)
   tab.click(if has_question { "Go ahead anyway" } else { "Undo" })
   is_undone = elsewhere == :nothing
-  expect tab.stored(:unsent, "logbook") == if is_undone { earlier } else { latest }
+  expect stored(tab) == if is_undone { earlier } else { latest }
   expect tab.is_visible("Your last change is undone.") == is_undone
   expect tab.is_visible(nothing_undone) == not is_undone
 }
@@ -186,7 +179,7 @@ test "a change is made to what's saved, even if this tab hasn't heard of it" {
   (tab, other) = (open_tab("/"), open_tab("/", browser: "phone"))
   enter_voucher(other, "Gift", "10", "2027-03-02")
   choose(tab, "Fiesta karaoke", "smaller")
-  tab.store(:unsent, "logbook", other.stored(:unsent, "logbook"), is_heard: false)
+  store(tab, stored(other), is_heard: false)
   download(tab, "Sunday lunch")
   expect balances(tab) == ["3 MB", "200 MB", "250 MB", "300 MB"]
   tab.click("Undo")
@@ -196,14 +189,14 @@ test "a change is made to what's saved, even if this tab hasn't heard of it" {
 
 test "he's told if what was saved can't be read" {
   tab = open_tab("/")
-  tab.store(:unsent, "logbook", "\{broken")
+  store(tab, "\{broken")
   tab.reload()
   expect tab.is_visible("Your saved voyage couldn’t be read, so this is the sample.")
 }
 
 test "starting anew keeps a copy of what couldn't be read" {
   tab = open_tab("/")
-  tab.store(:unsent, "logbook", "\{broken")
+  store(tab, "\{broken")
   tab.reload()
   set_sail(tab, "Durban", "2027-03-11")
   expect tab.texts(css("h1")) == ["10 days to Durban"]
@@ -240,7 +233,7 @@ test "undo doesn't erase a save that this tab hasn't heard of" {
   (tab, other) = (open_tab("/"), open_tab("/", browser: "phone"))
   enter_voucher(other, "Gift", "10", "2027-03-02")
   choose(tab, "Fiesta karaoke", "smaller")
-  tab.store(:unsent, "logbook", other.stored(:unsent, "logbook"), is_heard: false)
+  store(tab, stored(other), is_heard: false)
   tab.click("Undo")
   expect balances(tab) == ["10 MB", "200 MB", "250 MB", "300 MB"] and tab.is_disabled("Undo")
 }
@@ -266,7 +259,7 @@ test "starting over can't be undone into a mix of two voyages" {
 test "a stale Sail on a day doesn't move the date of a voyage that another tab has begun" {
   (tab, other) = (open_tab("/"), open_tab("/", browser: "phone"))
   set_sail(other, "Durban", "2027-03-11")
-  tab.store(:unsent, "logbook", other.stored(:unsent, "logbook"), is_heard: false)
+  store(tab, stored(other), is_heard: false)
   tab.click("Sail on a day")
   expect tab.texts(css("h1")) == ["10 days to Durban"]
 }
@@ -280,23 +273,12 @@ fn on_a_last_day() -> BrowserTab {
   tab.click("Add message")
   enter_message(tab, "Harvest", "25")
   choose(tab, "Harvest", "full")
-
-  // The page looks at the calendar every 30 s from when it loads, so its next look after midnight
-  // is now some 15 s late.
-  wait(15s)
-  tab.reload()
-  tab
-}
-
-// Until that look, it's like a page that slept through midnight.
-fn wait_until_just_after_midnight(tab: BrowserTab) {
-  wait(15h - 14s)
-  expect tab.texts(css("h1")) == ["10 days to Durban"]
+  reopened_before_midnight(tab)
 }
 
 test "a page that still shows yesterday doesn't charge the voucher that ended then" {
   tab = on_a_last_day()
-  wait_until_just_after_midnight(tab)
+  pass_midnight_unnoticed(tab)
   download(tab, "Harvest")
   expect tab.is_visible("Ended yesterday, with 100 MB unused")
   expect balances(tab) == ["35 MB"]
@@ -305,7 +287,7 @@ test "a page that still shows yesterday doesn't charge the voucher that ended th
 test "a page that still shows yesterday warns of what a download takes from a call today" {
   tab = on_a_last_day()
   enter_call(tab, "Nanay", "2027-03-05", "12")
-  wait_until_just_after_midnight(tab)
+  pass_midnight_unnoticed(tab)
   download(tab, "Harvest")
   expect question(tab).contains("Your call with Nanay on Fri 5 Mar would lose 5 min.")
 }
@@ -319,7 +301,7 @@ test "a warning that's accepted after midnight is worked out again for the new d
   tab.click("Go ahead anyway")
   download(tab, "Harvest")
   expect question(tab).contains("would lose 2 min")
-  wait_until_just_after_midnight(tab)
+  pass_midnight_unnoticed(tab)
   tab.click("Go ahead anyway")
   expect tab.is_visible("Your vouchers don’t have enough data for that.")
   expect balances(tab) == ["60 MB"]
@@ -328,8 +310,8 @@ test "a warning that's accepted after midnight is worked out again for the new d
 test "a call that's counted on a page that still shows yesterday is dated today" {
   tab = on_a_last_day()
   enter_call(tab, "Nanay", "2027-03-02", "4")
-  wait_until_just_after_midnight(tab)
-  tab.click(css("#calls [aria-label='I called Nanay']"))
+  pass_midnight_unnoticed(tab)
+  open_count_form(tab, "Nanay")
   expect tab.value("Day") == "2027-03-02"
   tab.click("Count this call")
   expect tab.is_visible("Ended yesterday, with 100 MB unused")
@@ -339,8 +321,8 @@ test "a call that's counted on a page that still shows yesterday is dated today"
 test "a call's form that's left open over midnight asks about the voucher that ended then" {
   tab = on_a_last_day()
   enter_call(tab, "Nanay", "2027-03-01", "4")
-  tab.click(css("#calls [aria-label='I called Nanay']"))
-  wait_until_just_after_midnight(tab)
+  open_count_form(tab, "Nanay")
+  pass_midnight_unnoticed(tab)
   tab.click("Count this call")
   expect question(tab).contains("Ending has ended, but would pay for this call on Mon 1 Mar 2027.")
 }
@@ -357,7 +339,7 @@ test "once the page has loaded, it opens and keeps count with no connection" {
 
 test "a voyage that was saved before there were ranks opens with all that it had" {
   tab = open_tab("/")
-  tab.store(:unsent, "logbook", saved_without_ranks)
+  store(tab, saved_without_ranks)
   tab.reload()
   expect tab.texts(css("h1")) == ["14 days to Durban"] and balances(tab) == ["300 MB"]
   expect tab.texts(css("#calls b + small")) == ["Wed 10 Mar · 20 min of video"]

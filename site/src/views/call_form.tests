@@ -2,8 +2,9 @@
 // that was missed.
 import test_tabs { BrowserTab, css, open_tab, wait }
 import ../helpers {
-  add_video, at_sea, balances, call_with_bea, call_with_nanay, enter_call, enter_voucher, march,
-  open_count_form, opened_on, plan_for, question, until, voucher_lines,
+  add_video, at_sea, balances, call_with_bea, call_with_nanay, correct_voucher, enter_call,
+  enter_voucher, i_called, march, open_count_form, opened_on, plan_for, question, reopened_after,
+  stored, until, voucher_lines,
 }
 
 with test_tabs
@@ -14,14 +15,7 @@ fn after_missing_liza(on_b: Str) -> BrowserTab {
   tab = at_sea([("A", "100", "2027-03-02"), ("B", on_b, "2027-03-20")])
   enter_call(tab, "Liza", "2027-03-02", "20")
   enter_call(tab, "Bea", "2027-03-10", "20")
-  two_days_on(tab)
-}
-
-// A closed page has no timers to run, which makes the wait quick.
-fn two_days_on(tab: BrowserTab) -> BrowserTab {
-  tab.close()
-  wait(48h)
-  open_tab("/")
+  reopened_after(tab, 2)
 }
 
 test "a missed call that's counted for today is charged today, and not on the day promised" {
@@ -29,19 +23,11 @@ test "a missed call that's counted for today is charged today, and not on the da
   expect plan_for(tab, "Today")
     == ["Call Liza, 20 min", "100 MB from B", "It was promised for Tue 2 Mar, and is still owed."]
 
-  open_count_form(tab, "Liza")
-  tab.click("Count this call")
+  i_called(tab, "Liza")
   expect question(tab) == ""
   expect voucher_lines(tab)
     == ["Ended yesterday, with 100 MB unused", "200 MB left · ends on Sat 20 Mar"]
   expect tab.is_visible("You talked for 20 min today.")
-}
-
-fn count_liza(tab: BrowserTab, minutes: Str, day: Str) {
-  open_count_form(tab, "Liza")
-  tab.type("Minutes you talked", minutes)
-  tab.type("Day", day)
-  tab.click("Count this call")
 }
 
 test "a missed call's row says what it takes from other calls, but not what it lacks itself" {
@@ -52,9 +38,7 @@ test "a missed call's row says what it takes from other calls, but not what it l
   )
 
   tab = after_missing_liza("300")
-  tab.click("Edit B")
-  tab.type("Data left", on_b)
-  tab.click("Save voucher")
+  correct_voucher(tab, "B", on_b)
   tab.click("Go ahead anyway")
   expect tab.texts(css("[data-day='Today'] .problem")).join(" ") == problems
 }
@@ -63,7 +47,7 @@ test "counting a missed call warns of what another would have had without it" {
   (minutes, left, on_b) = each((20, 0, "0 MB"), (8, 12, "60 MB"))
   tab = after_missing_liza("100")
   expect plan_for(tab, "Today").has("Takes 20 min from Bea")
-  count_liza(tab, "{minutes}", "2027-03-03")
+  i_called(tab, "Liza", minutes: "{minutes}", day: "2027-03-03")
   expect question(tab)
     == "Cut your call with Bea short? Your call with Bea on Wed 10 Mar would lose {minutes} min. "
       + "That leaves {left} of the 20 min that you promised."
@@ -77,26 +61,21 @@ test "counting a missed call warns of what another would have had without it" {
 
 test "a missed call that was on free Wi-Fi raises no question, whatever its day" {
   tab = after_missing_liza("100")
-  open_count_form(tab, "Liza")
-  tab.type("Day", each("2027-03-03", "2027-03-02"))
-  tab.click("It was on free Wi-Fi")
-  tab.click("Count this call")
+  i_called(tab, "Liza", day: each("2027-03-03", "2027-03-02"), is_on_wifi: true)
   expect question(tab) == "" and balances(tab) == ["100 MB"]
   expect tab.is_visible("All 20 min covered")
 }
 
 test "a call that was made on its day, but ran into another's data, names that call" {
   tab = after_missing_liza("100")
-  count_liza(tab, "30", "2027-03-02")
+  i_called(tab, "Liza", minutes: "30", day: "2027-03-02")
   expect question(tab).contains("Bea on Wed 10 Mar would lose 10 min. That leaves 10 of the 20")
 }
 
 test "a call that was made as promised names the call that pays, if its own voucher can't" {
   tab = after_missing_liza("100")
-  tab.click("Edit A")
-  tab.type("Data left", "0")
-  tab.click("Save voucher")
-  count_liza(tab, "20", "2027-03-02")
+  correct_voucher(tab, "A", "0")
+  i_called(tab, "Liza", minutes: "20", day: "2027-03-02")
   expect question(tab).contains("Bea on Wed 10 Mar would lose 20 min. That leaves 0 of the 20")
 }
 
@@ -106,13 +85,13 @@ test "a call isn't priced against the others on its own day" {
   enter_call(tab, "Bea", "2027-03-10", "20")
   tab.click("Go ahead anyway")
   expect plan_for(tab, "Today") == ["Call Liza, 20 min", "100 MB from B"]
-  count_liza(tab, "20", "2027-03-01")
+  i_called(tab, "Liza", minutes: "20", day: "2027-03-01")
   expect question(tab) == "" and balances(tab) == ["0 MB"]
 }
 
 test "a call that's counted late asks before it charges the voucher that has ended since" {
   tab = after_missing_liza("100")
-  count_liza(tab, "20", "2027-03-02")
+  i_called(tab, "Liza", minutes: "20", day: "2027-03-02")
   expect question(tab)
     == "Charge a voucher that has ended? "
       + "Your voucher A has ended, but would pay for this call on Tue 2 Mar 2027."
@@ -126,13 +105,13 @@ test "a call that's counted late asks before it charges the voucher that has end
 test "a slip in the year is shown to him, and costs nothing once it's corrected" {
   first = at_sea([("A", "100", "2027-03-02"), ("B", "200", "2027-03-20")])
   enter_call(first, "Liza", "2027-03-03", "20")
-  tab = two_days_on(first)
-  saved = tab.stored(:unsent, "logbook")
-  count_liza(tab, "20", "2026-03-03")
+  tab = reopened_after(first, 2)
+  saved = stored(tab)
+  i_called(tab, "Liza", minutes: "20", day: "2026-03-03")
   expect question(tab)
     .ends_with("Your voucher A has ended, but would pay for this call on Tue 3 Mar 2026.")
   tab.click("Go back")
-  expect tab.stored(:unsent, "logbook") == saved
+  expect stored(tab) == saved
 
   tab.type("Day", "2027-03-03")
   tab.click("Count this call")
@@ -146,7 +125,7 @@ test "one question names each ended voucher that would pay, and no other, with a
   enter_voucher(tab, "Empty", "0", "2027-03-01")
   enter_voucher(tab, "Gift", "10", "2027-03-01")
   enter_voucher(tab, "Old", "500", "2027-02-28")
-  count_liza(tab, "30", "2027-03-01")
+  i_called(tab, "Liza", minutes: "30", day: "2027-03-01")
   expect question(tab)
     == [
       "Cut your call with Bea short?",
@@ -159,7 +138,7 @@ test "one question names each ended voucher that would pay, and no other, with a
 
 test "undoing a call asks, even if the voucher that paid for it has ended" {
   tab = after_missing_liza("300")
-  count_liza(tab, "20", "2027-03-02")
+  i_called(tab, "Liza", minutes: "20", day: "2027-03-02")
   tab.click("Go ahead anyway")
   tab.click("Undo")
   expect question(tab).ends_with("your call with Liza, and counts its 100 MB as unspent.")
@@ -173,14 +152,14 @@ fn move_liza(tab: BrowserTab, day: Str) {
 
 test "moving a missed call warns of what another would have had without it" {
   tab = after_missing_liza("100")
-  saved = tab.stored(:unsent, "logbook")
+  saved = stored(tab)
   move_liza(tab, each("2027-03-03", "2027-03-04"))
   expect question(tab)
     == "Cut your call with Bea short? Your call with Bea on Wed 10 Mar would lose 20 min. "
       + "That leaves 0 of the 20 min that you promised."
 
   tab.click("Go back")
-  expect tab.stored(:unsent, "logbook") == saved
+  expect stored(tab) == saved
   tab.click("Save call")
   tab.click("Go ahead anyway")
   expect not tab.has_text(css("#plan"), "still owed")
@@ -196,9 +175,7 @@ test "a missed call that's moved behind another is the only one named" {
 
 test "moving a missed call doesn't warn of what it lacked already" {
   tab = after_missing_liza("100")
-  tab.click("Edit B")
-  tab.type("Data left", "50")
-  tab.click("Save voucher")
+  correct_voucher(tab, "B", "50")
   tab.click("Go ahead anyway")
   move_liza(tab, "2027-03-04")
   expect question(tab)
@@ -251,9 +228,7 @@ fn set_voice_rate(tab: BrowserTab, rate: Str) {
 fn warned_about_a_long_call() -> BrowserTab {
   calls = [voice_call_today(), Call { ..call_with_nanay(), id: 2 }]
   tab = opened_on([until("B", 120, 20)], calls, [])
-  open_count_form(tab, "Bea")
-  tab.type("Minutes you talked", "48")
-  tab.click("Count this call")
+  i_called(tab, "Bea", minutes: "48")
   expect question(tab).starts_with("Cut your call with Nanay short?")
   tab
 }
@@ -291,8 +266,7 @@ test "a call that another tab has counted isn't edited or removed by a form that
   call = Call { ..call_with_bea(), day: march(1) }
   (tab, other) = (opened_on([until("B", 200, 20)], [call], []), open_tab("/"))
   tab.click("Edit call with Bea")
-  open_count_form(other, "Bea")
-  other.click("Count this call")
+  i_called(other, "Bea")
   tab.type("Minutes", "10")
   for button in ["Save call", "Remove"] {
     expect tab.texts(css(".toast")) == []

@@ -1,5 +1,7 @@
 import test_tabs { css, in_row, open_tab }
-import ../helpers { balances, enter_call, plan_for, question, sail }
+import ../helpers {
+  balances, correct_voucher, enter_call, i_called, plan_for, question, sail, stored,
+}
 
 with test_tabs
 
@@ -43,18 +45,14 @@ test "changing a call to voice frees its data, and so does removing it" {
 
 test "a call that was made is charged for its real length" {
   tab = open_tab("/")
-  tab.click("I called Liza")
-  tab.type("Minutes you talked", "42")
-  tab.click("Count this call")
+  i_called(tab, "Liza", minutes: "42")
   expect balances(tab) == ["0 MB", "240 MB", "300 MB"]
   expect tab.is_visible("You talked for 42 min today.")
 }
 
 test "a call that ran long warns about the next, and one on Wi-Fi costs nothing" {
   tab = open_tab("/")
-  tab.click("I called Liza")
-  tab.type("Minutes you talked", "151")
-  tab.click("Count this call")
+  i_called(tab, "Liza", minutes: "151")
   expect tab.is_visible("Your vouchers don’t have enough data for that.")
   tab.type("Minutes you talked", "110")
   tab.click("Count this call")
@@ -90,17 +88,15 @@ test "removing, editing or counting a call leaves another with the same person" 
 test "saving a call as it is changes nothing, even once it's overdue" {
   tab = open_tab("/")
   sail(tab, each(1, 7))
-  saved = tab.stored(:unsent, "logbook")
+  saved = stored(tab)
   tab.click("Edit call with Nanay")
   tab.click("Save call")
-  expect not tab.is_visible("Save call") and tab.stored(:unsent, "logbook") == saved
+  expect not tab.is_visible("Save call") and stored(tab) == saved
 }
 
 test "a call can't be counted for a day to come, which would pass over the soonest voucher" {
   tab = open_tab("/")
-  tab.click("I called Nanay")
-  tab.type("Day", "2027-03-07")
-  tab.click("Count this call")
+  i_called(tab, "Nanay", day: "2027-03-07")
   expect balances(tab) == ["200 MB", "250 MB", "300 MB"]
   tab.type("Day", "2027-03-01")
   tab.click("Count this call")
@@ -111,23 +107,17 @@ test "a call that's overdue keeps its data from a later one that was entered fir
   tab = open_tab("/")
   enter_call(tab, "Tatay", "2027-03-11", "60")
   tab.click("Go ahead anyway")
-  for person in ["Liza", "Nanay"] {
-    tab.click("I called {person}")
-    tab.click("Count this call")
-  }
+  for person in ["Liza", "Nanay"] { i_called(tab, person) }
 
   // Tatay's call needs all of the last voucher, so Bea's on the next day has nothing.
   sail(tab, 11)
-  tab.click(css("#calls [aria-label='I called Bea']"))
-  tab.click("Count this call")
+  i_called(tab, "Bea")
   expect question(tab).contains("Your call with Tatay yesterday would lose 45 min.")
 }
 
 test "a call that's short already isn't moved off its data with no warning" {
   tab = open_tab("/")
-  tab.click("Edit Slop chest card")
-  tab.type("Data left", "160")
-  tab.click("Save voucher")
+  correct_voucher(tab, "Slop chest card", "160")
   tab.click("Go ahead anyway")
   expect tab.texts(css("#calls .problem")) == ["Data for only 32 of 45 min"]
 

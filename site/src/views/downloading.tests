@@ -2,7 +2,8 @@ import json
 import test_tabs { BrowserTab, css, open_tab, wait }
 import ../helpers {
   balances, call_with_bea, call_with_nanay, choice_text, choose, download, march, opened_on,
-  pick_from_menu, plan_for, question, status_of, until, voucher_lines,
+  pass_midnight_unnoticed, pick_from_menu, plan_for, question, reopened_after,
+  reopened_before_midnight, status_of, store, store_voyage, stored, until, voucher_lines,
 }
 import ../rules/call { Call }
 import ../rules/fixtures { sent, video }
@@ -30,13 +31,6 @@ fn three_for_today() -> List<Message> {
 fn a_and_b() -> List<Voucher> { [until("A", 60, 4), until("B", 300, 20)] }
 
 fn with_three_due() -> BrowserTab { opened_on(a_and_b(), [], three_for_today()) }
-
-// He closes the page on 1 March, and next opens it on this date.
-fn reopened_on(date: Int) -> BrowserTab {
-  with_three_due().close()
-  wait(24h * (date - 1))
-  open_tab("/")
-}
 
 fn button_texts(tab: BrowserTab) -> List<Text> { tab.texts(css(".download-all")) }
 
@@ -83,7 +77,7 @@ test "the button goes once it would cover only one" {
 
 test "downloads left over from earlier days are counted today, from the vouchers that still work" {
   (date, left) = each((3, "0 MB, 140 MB"), (5, "80 MB"))
-  tab = reopened_on(date)
+  tab = reopened_after(with_three_due(), date - 1)
   expect button_texts(tab) == ["Download all 4 (220 MB)"]
   press(tab)
   expect balances(tab).join(", ") == left
@@ -177,9 +171,8 @@ test "a download that another tab adds while he reads the warning isn't counted"
 test "none is counted if one has changed in a save that this tab hasn't heard of" {
   tab = with_three_due()
   status = each(`{"scheduled":["full",20878]}`, `{"scheduled":["smaller",20879]}`, `"skipped"`)
-  saved =
-    tab.stored(:unsent, "logbook").map(it => it.replace(`{"scheduled":["smaller",20878]}`, status))
-  tab.store(:unsent, "logbook", saved, is_heard: false)
+  saved = stored(tab).map(it => it.replace(`{"scheduled":["smaller",20878]}`, status))
+  store(tab, saved, is_heard: false)
   press(tab)
   expect tab.is_visible(nothing_counted)
   expect balances(tab) == ["60 MB", "300 MB"] and downloaded(tab) == []
@@ -188,12 +181,8 @@ test "none is counted if one has changed in a save that this tab hasn't heard of
 test "a page that still shows yesterday counts what it showed, from today's vouchers" {
   var messages = three_for_today()
   messages[3].status = :scheduled(:smaller, march(2))
-  opened_on([until("A", 60, 1), until("B", 300, 20)], [], messages).close()
-
-  // It's opened 10 s before midnight, and only looks at the calendar every 30 s.
-  wait(15h - 10s)
-  tab = open_tab("/")
-  wait(15s)
+  tab = reopened_before_midnight(opened_on([until("A", 60, 1), until("B", 300, 20)], [], messages))
+  pass_midnight_unnoticed(tab)
   expect button_texts(tab) == ["Download all 3 (100 MB)"]
   press(tab)
   expect voucher_lines(tab).has("Ended yesterday, with 60 MB unused")
@@ -420,13 +409,13 @@ test "a download is counted, as reported, just if another tab has left that mess
     tab.click("Count this download")
   }
 
-  var voyage = json.decode<Logbook>(tab.stored(:unsent, "logbook") else panic("it's saved")).voyage
+  var voyage = json.decode<Logbook>(stored(tab) else panic("it's saved")).voyage
   interrupt(edit voyage, how, other_version)
-  saved = json.encode(Logbook(voyage))
-  tab.store(:unsent, "logbook", saved, is_heard: is_heard)
+  store_voyage(tab, voyage, is_heard: is_heard)
+  saved = stored(tab)
   tab.click("Go ahead anyway")
   if how.is_about_recital {
-    expect tab.is_visible(not_counted) and tab.stored(:unsent, "logbook") == saved
+    expect tab.is_visible(not_counted) and stored(tab) == saved
   } else {
     if question(tab) != "" { tab.click("Go ahead anyway") }
     expect tab.is_visible("Counted 140 MB. Now open “Recital” in your chat app.")

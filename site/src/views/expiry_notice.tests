@@ -1,11 +1,9 @@
-import json
-import test_tabs { BrowserTab, css, open_tab, wait }
+import test_tabs { BrowserTab, css, open_tab }
 import ../helpers {
-  add_video, choose, enter_voucher, march, notice_detail, opened_on, plan_for_me, proposed, sail,
-  set_kept, status_of, totals, until,
+  add_video, choose, enter_voucher, march, notice_detail, opened_on, plan_for_me, proposed,
+  reopened_after, sail, set_kept, status_of, store_voyage, totals, until,
 }
 import ../rules/fixtures { Backlog, sent }
-import ../rules/logbook { Logbook }
 import ../rules/message { Message }
 import ../rules/wallet { Voucher }
 
@@ -118,9 +116,7 @@ test "with nothing waiting, the notice says what would expire, and moves no down
 
 test "the notice names the data that a missed download can no longer use" {
   recital = Message { ..sent(1, "Bea", 150, 40), status: :scheduled(:full, march(1)) }
-  opened_on([until("A", 100, 1), until("B", 100, 3)], [], [recital]).close()
-  wait(24h)
-  tab = open_tab("/")
+  tab = reopened_after(opened_on([until("A", 100, 1), until("B", 100, 3)], [], [recital]), 1)
   expect losses(tab) == ["100 MB of B is lost unless you use it by tomorrow."]
   choose(tab, recital.title, "smaller")
   expect losses(tab) == ["60 MB of B is lost unless you use it by tomorrow."]
@@ -143,7 +139,7 @@ test "the notice has all that the plan shows expiring within two days, whatever 
   var voyage = backlog.voyage()
   voyage.messages.retain(message => has_waiting or message.status != :waiting)
   tab = open_tab("/")
-  tab.store(:unsent, "logbook", json.encode(Logbook(voyage, sample_day: backlog.today)))
+  store_voyage(tab, voyage, sample_day: backlog.today)
   last_day = words.date(backlog.today + 2)
   expected = losses_in_plan(tab, "Today", "today")
     + losses_in_plan(tab, "Tomorrow", "by tomorrow")

@@ -1,5 +1,5 @@
 import test_tabs { BrowserTab, open_tab }
-import ../helpers { pick_from_menu, question, set_sail }
+import ../helpers { pick_from_menu, question, set_sail, stored }
 
 with test_tabs
 
@@ -32,11 +32,11 @@ test "a form that was left open is saved just if its own record hasn't changed s
   (tab, other) = (open_tab("/"), open_tab("/"))
   open_form(tab, form)
   edit_in(other, other_form, "4")
-  saved = tab.stored(:unsent, "logbook")
+  saved = stored(tab)
   tab.type(form.field, "3")
   tab.click(form.button)
   is_stale = form == other_form
-  expect (tab.stored(:unsent, "logbook") == saved) == is_stale
+  expect (stored(tab) == saved) == is_stale
   expect tab.is_visible(form.button) == is_stale
 }
 
@@ -45,9 +45,9 @@ test "a form that was left open doesn't remove a record that has changed since" 
   (tab, other) = (open_tab("/"), open_tab("/"))
   open_form(tab, form)
   edit_in(other, form, "4")
-  saved = tab.stored(:unsent, "logbook")
+  saved = stored(tab)
   tab.click("Remove")
-  expect tab.stored(:unsent, "logbook") == saved and question(tab) == ""
+  expect stored(tab) == saved and question(tab) == ""
 }
 
 test "a form that was left open on the sample puts nothing into his own voyage" {
@@ -55,7 +55,7 @@ test "a form that was left open on the sample puts nothing into his own voyage" 
   (tab, other) = (open_tab("/"), open_tab("/"))
   open_form(tab, form)
   set_sail(other, "Durban", "2027-03-11")
-  saved = tab.stored(:unsent, "logbook")
+  saved = stored(tab)
   tab.click(form.button)
-  expect tab.stored(:unsent, "logbook") == saved and question(tab) == ""
+  expect stored(tab) == saved and question(tab) == ""
 }

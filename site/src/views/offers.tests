@@ -1,5 +1,7 @@
-import test_tabs { BrowserTab, css, open_tab, wait }
-import ../helpers { notice_detail, opened_on, pick_from_menu, plan_for, status_of, until }
+import test_tabs { BrowserTab, css, open_tab }
+import ../helpers {
+  notice_detail, opened_on, pick_from_menu, plan_for, reopened_after, status_of, until,
+}
 import ../rules/fixtures { sent }
 
 with test_tabs
@@ -73,9 +75,7 @@ test "a folded list is scheduled whole, in one change" {
 }
 
 test "messages go on coming back in port" {
-  opened_on([until("B", 300, 16)], [], [sent(1, "Bea", 50, 20)]).close()
-  wait(24h * 14)
-  tab = open_tab("/")
+  tab = reopened_after(opened_on([until("B", 300, 16)], [], [sent(1, "Bea", 50, 20)]), 14)
   expect plan_for(tab, "Today")[0] == "Wi-Fi in Durban"
   expect offers_on(tab, "Tomorrow") == ["video 1 from Bea (full size, 50 MB)"]
 }

@@ -1,7 +1,8 @@
 import test_tabs { BrowserTab, css, open_tab, wait }
 import ../helpers {
-  at_sea, five_messages, opened_on, plan_for_me, proposed, question, status_of, totals, until,
-  with_five_waiting, with_recital,
+  at_sea, correct_voucher, five_messages, opened_on, pass_midnight_unnoticed, plan_for_me, proposed,
+  question, reopened_before_midnight, status_of, store, stored, totals, until, with_five_waiting,
+  with_recital,
 }
 import ../rules/fixtures { sent }
 
@@ -46,11 +47,11 @@ test "a proposal is shown in full, accepted with no warning, and undone in one s
 
 test "closing a proposal schedules nothing, and forgets what he left out" {
   tab = with_five_waiting()
-  saved = tab.stored(:unsent, "logbook")
+  saved = stored(tab)
   plan_for_me(tab)
   tab.click("Leave out Roof")
   if each(true, false) { tab.click("Close") } else { tab.press("escape") }
-  expect tab.count(css(".planner")) == 0 and tab.stored(:unsent, "logbook") == saved
+  expect tab.count(css(".planner")) == 0 and stored(tab) == saved
   plan_for_me(tab)
   expect proposed(tab) == first_proposal
 }
@@ -71,19 +72,13 @@ test "leaving a message out, or putting it back, works the proposal out again" {
   expect status_of(tab, "Recital") == "Waiting" and status_of(tab, "Karaoke") != "Waiting"
 }
 
-fn correct_b(tab: BrowserTab, size: Str) {
-  tab.click("Edit B")
-  tab.type("Data left", size)
-  tab.click("Save voucher")
-}
-
 const fresh_notice = "Your voyage or the date has changed, so this is a fresh proposal."
 
 test "another tab's change brings a fresh proposal, which can't be accepted before he's seen it" {
   tab = with_five_waiting()
   plan_for_me(tab)
   expect not tab.is_visible(fresh_notice)
-  correct_b(open_tab("/"), "250")
+  correct_voucher(open_tab("/"), "B", "250")
   expect tab.is_visible(fresh_notice) and tab.is_disabled("Accept this plan")
   expect statuses(tab) == List.filled(5, "Waiting")
   expect proposed(tab)
@@ -97,23 +92,20 @@ test "another tab's change brings a fresh proposal, which can't be accepted befo
 
 test "a proposal isn't accepted over a save that this tab hasn't heard of" {
   (tab, other) = (with_five_waiting(), open_tab("/", browser: "phone"))
-  other.store(:unsent, "logbook", tab.stored(:unsent, "logbook"))
+  store(other, stored(tab))
   plan_for_me(tab)
-  correct_b(other, "900")
-  tab.store(:unsent, "logbook", other.stored(:unsent, "logbook"), is_heard: false)
+  correct_voucher(other, "B", "900")
+  store(tab, stored(other), is_heard: false)
   tab.click("Accept this plan")
   expect tab.is_visible(fresh_notice) and proposed(tab).size == 5
-  expect tab.stored(:unsent, "logbook") == other.stored(:unsent, "logbook")
+  expect stored(tab) == stored(other)
 }
 
 test "a proposal that's accepted just after midnight is worked out again for the new day" {
-  tab = opened_on([until("A", 30, 1), until("B", 10, 20)], [], five_messages())
-
-  // The page's next look at the calendar after midnight is now some 15 s late.
-  wait(15s)
-  tab.reload()
+  vouchers = [until("A", 30, 1), until("B", 10, 20)]
+  tab = reopened_before_midnight(opened_on(vouchers, [], five_messages()))
   plan_for_me(tab)
-  wait(15h - 14s)
+  pass_midnight_unnoticed(tab)
   expect proposed(tab) == ["Meme: Smaller", "Dance: Smaller"]
   tab.click("Accept this plan")
   expect tab.is_visible(fresh_notice) and proposed(tab) == ["Meme: Smaller"]

@@ -1,8 +1,8 @@
-import test_tabs { BrowserTab, css, open_tab, role, wait }
+import test_tabs { BrowserTab, css, open_tab, role }
 import ../helpers {
   call_with_bea, choice_text, choose, five_messages, march, opened_on, plan_for, plan_for_me,
-  proposed, question, saved_without_ranks, set_kept, set_rank, status_of, totals, until,
-  with_five_waiting,
+  proposed, question, reopened_after, saved_without_ranks, set_kept, set_rank, status_of, store,
+  stored, totals, until, with_five_waiting,
 }
 
 with test_tabs
@@ -83,7 +83,7 @@ test "expiring data is proposed even if a call is short, and less lasts than he 
 
 test "an older voyage opens with everyone Usual, and keeps the ranks and the amount that he sets" {
   tab = open_tab("/")
-  tab.store(:unsent, "logbook", saved_without_ranks)
+  store(tab, saved_without_ranks)
   tab.reload()
   expect priorities(tab) == ["Bea", "Usual", "Liza", "Usual", "0 MB"]
   plan_for_me(tab)
@@ -100,9 +100,7 @@ test "an older voyage opens with everyone Usual, and keeps the ranks and the amo
   expect priorities(tab) == ["Bea", "First", "Liza", "Usual", "50 MB"]
   expect tab.texts(css(".message .rank")) == ["Ranked First", "Ranked First"]
 
-  tab.close()
-  wait(24h * 14)
-  in_port = open_tab("/")
+  in_port = reopened_after(tab, 14)
   plan_for_me(in_port)
   expect in_port.texts(css(".planner .blank"))
     == ["There’s nothing to propose. You’re in port, so look for Wi-Fi."]
@@ -157,14 +155,14 @@ test "an amount that he's typed isn't lost if he closes the dialog without savin
 
 test "an amount isn't saved over one that this tab hasn't heard of" {
   (tab, other) = (with_five_waiting(), open_tab("/", browser: "phone"))
-  other.store(:unsent, "logbook", tab.stored(:unsent, "logbook"))
+  store(other, stored(tab))
   plan_for_me(other)
   set_kept(other, "50")
   plan_for_me(tab)
   tab.click("Ranks and what to keep")
-  tab.store(:unsent, "logbook", other.stored(:unsent, "logbook"), is_heard: false)
+  store(tab, stored(other), is_heard: false)
   tab.type("Keep past port", "10")
   tab.press("enter")
   expect tab.value("Keep past port") == "50 MB"
-  expect tab.stored(:unsent, "logbook") == other.stored(:unsent, "logbook")
+  expect stored(tab) == stored(other)
 }

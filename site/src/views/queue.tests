@@ -1,10 +1,8 @@
-import json
-import test_tabs { css, open_tab, role }
+import test_tabs { BrowserTab, css, open_tab, role }
 import ../helpers {
-  balances, choice_text, download, march, pick_from_menu, status_of, with_recital,
+  balances, choice_text, download, march, pick_from_menu, status_of, store_voyage, with_recital,
 }
 import ../rules/fixtures { video, voyage_of }
-import ../rules/logbook { Logbook }
 import ../rules/message { Status }
 
 with test_tabs
@@ -65,8 +63,9 @@ test "clearing the skipped messages leaves those that were downloaded" {
   expect tab.texts(role(:tab)) == ["Queue (7)", "Downloaded (1)", "Skipped (0)"]
 }
 
-fn saved_with(status: Status) -> Text {
-  json.encode(Logbook(voyage_of([], [], [video(1, 10, status: status)]), sample_day: 0))
+fn store_video(tab: BrowserTab, status: Status, is_heard: Bool) {
+  voyage = voyage_of([], [], [video(1, 10, status: status)])
+  store_voyage(tab, voyage, sample_day: 0, is_heard: is_heard)
 }
 
 test "he's told where a message really is, even if another tab has moved it first" {
@@ -78,8 +77,8 @@ test "he's told where a message really is, even if another tab has moved it firs
   actual =
     each(Status.waiting, Status.scheduled(:full, 1), Status.downloaded(:full, 0), Status.skipped)
   tab = open_tab("/")
-  tab.store(:unsent, "logbook", saved_with(seen))
-  tab.store(:unsent, "logbook", saved_with(actual), is_heard: false)
+  store_video(tab, seen, true)
+  store_video(tab, actual, false)
   if button == "Put back" {
     tab.click("Skipped (1)")
     tab.click("Put back video 1")

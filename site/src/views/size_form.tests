@@ -1,7 +1,7 @@
 import test_tabs { BrowserTab, css, open_tab, wait }
 import ../helpers {
   add_video, at_sea, balances, choice_text, choose, download, enter_call, march, pick_from_menu,
-  plan_for, question, status_of, with_recital,
+  plan_for, question, status_of, store, stored, with_recital,
 }
 
 with test_tabs
@@ -116,8 +116,8 @@ test "a size that two tabs both ask for is charged once" {
 
 test "a size that has become a guess in a save that this tab hasn't heard of isn't charged" {
   tab = with_play(smaller: "25")
-  guessed = tab.stored(:unsent, "logbook").map(it => it.replace(":25000,", ":24000,"))
-  tab.store(:unsent, "logbook", guessed, is_heard: false)
+  guessed = stored(tab).map(it => it.replace(":25000,", ":24000,"))
+  store(tab, guessed, is_heard: false)
   download(tab, "Play")
   expect tab.is_visible("Nothing was counted, since that message has changed.")
   expect is_still_a_guess(tab)

@@ -1,5 +1,5 @@
 import test_tabs { css, open_tab }
-import ../helpers { balances, download, enter_voucher, plan_for, question }
+import ../helpers { balances, correct_voucher, download, enter_voucher, plan_for, question, stored }
 
 with test_tabs
 
@@ -46,9 +46,7 @@ test "a form with a mistake stays open, and saves nothing" {
 
 test "lowering or removing a call's voucher gives a warning, and going back keeps the form" {
   tab = open_tab("/")
-  tab.click("Edit Slop chest card")
-  tab.type("Data left", "200")
-  tab.click("Save voucher")
+  correct_voucher(tab, "Slop chest card", "200")
   expect question(tab).contains("Bea on Fri 12 Mar would lose 5 min")
   tab.click("Go back")
   expect tab.value("Data left").starts_with("200")
@@ -83,11 +81,11 @@ test "a voucher's bar is drawn to scale" {
 test "saving a voucher as it is changes nothing" {
   tab = open_tab("/")
   download(tab, "Kumusta ka na, anak?")
-  saved = tab.stored(:unsent, "logbook")
+  saved = stored(tab)
   tab.click("Edit Crew allowance")
   expect tab.value("Last day it works") == "2027-03-04" and tab.value("Data left") == "197.6 MB"
   tab.click("Save voucher")
-  expect not tab.is_visible("Save voucher") and tab.stored(:unsent, "logbook") == saved
+  expect not tab.is_visible("Save voucher") and stored(tab) == saved
 }
 
 test "a form that was left open doesn't put back the data that another tab has spent" {
