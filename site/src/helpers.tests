@@ -10,6 +10,15 @@ import ./rules/units { Day }
 import ./rules/voyage { Voyage }
 import ./rules/wallet { Voucher }
 
+// What he's told if something has changed since he saw it.
+pub const stale_record = "That has changed since you opened it. Open it again to see what’s new."
+
+pub const stale_call =
+  "Nothing was counted, since that call or its rate has changed. Open it again to see what’s new."
+
+pub const stale_download = "Nothing was counted, since that message has changed."
+pub const stale_batch = "Nothing was counted, since today’s downloads have changed."
+
 // `choice` is "full", "smaller" or "wait".
 pub fn choose(tab: BrowserTab, title: Str, choice: Str) {
   tab.click(css("[aria-label='What to do with {title}'] .{choice}"))
@@ -186,7 +195,7 @@ pub const saved_without_ranks =
     + `"kind":"video","full_size":50000,"smaller_size":45000,`
     + `"status":{"scheduled":["full",20879]}}]},"sample_day":null}`
 
-// The messages of the ticket's cases for Plan for me, in queue order.
+// They're all waiting, and Chat has three of them, so that taking turns matters.
 pub fn five_messages() -> List<Message> {
   [
     Message { ..sent(1, "Chat", 30, 10), title: "Meme" },

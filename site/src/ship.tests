@@ -2,8 +2,8 @@ import test_tabs { BrowserTab, css, open_blank_tab, open_tab }
 import ./helpers {
   balances, choose, correct_voucher, download, enter_call, enter_message, enter_voucher, i_called,
   open_count_form, opened_on, pass_midnight_unnoticed, pick_from_menu, question,
-  reopened_before_midnight, saved_without_ranks, set_sail, status_of, store, stored, until,
-  with_recital,
+  reopened_before_midnight, saved_without_ranks, set_sail, stale_download, status_of, store, stored,
+  until, with_recital,
 }
 import ./rules/fixtures { sent }
 import ./rules/message { Message }
@@ -171,7 +171,7 @@ test "a download that two tabs are both warned about is charged once" {
   download(other, "Recognition Day")
   tab.click("Go ahead anyway")
   other.click("Go ahead anyway")
-  expect other.is_visible("Nothing was counted, since that message has changed.")
+  expect other.is_visible(stale_download)
   expect balances(other) == ["0 MB", "30 MB", "300 MB"]
 }
 

@@ -4,7 +4,7 @@ import test_tabs { BrowserTab, css, open_tab, wait }
 import ../helpers {
   add_video, at_sea, balances, call_with_bea, call_with_nanay, correct_voucher, enter_call,
   enter_voucher, i_called, march, open_count_form, opened_on, plan_for, question, reopened_after,
-  stored, until, voucher_lines,
+  stale_call, stale_record, stored, until, voucher_lines,
 }
 
 with test_tabs
@@ -192,9 +192,6 @@ test "a missed call is saved with no question if it keeps its day, or there's da
 
 fn voice_call_today() -> Call { Call { ..call_with_bea(), kind: :voice, day: march(1) } }
 
-const not_counted =
-  "Nothing was counted, since that call or its rate has changed. Open it again to see what’s new."
-
 test "a call that another tab has changed to video isn't counted until he opens it again" {
   (tab, other) = (opened_on([until("B", 500, 20)], [voice_call_today()], []), open_tab("/"))
   open_count_form(tab, "Bea")
@@ -202,7 +199,7 @@ test "a call that another tab has changed to video isn't counted until he opens 
   other.type("Kind", "Video")
   other.click("Save call")
   tab.click("Count this call")
-  expect balances(tab) == ["500 MB"] and tab.is_visible(not_counted)
+  expect balances(tab) == ["500 MB"] and tab.is_visible(stale_call)
   tab.click("Cancel")
   open_count_form(tab, "Bea")
   expect tab.texts(css(".data-use")) == ["That’s 100 MB, at 5 MB a minute."]
@@ -243,7 +240,7 @@ test "a call isn't counted if it or its rate changes while he reads the warning"
   (tab, other) = (warned_about_a_long_call(), open_tab("/"))
   if each(true, false) { set_voice_rate(other, "0.4") } else { shorten_call(other, "Bea") }
   tab.click("Go ahead anyway")
-  expect balances(tab) == ["120 MB"] and tab.is_visible(not_counted)
+  expect balances(tab) == ["120 MB"] and tab.is_visible(stale_call)
 }
 
 test "a call is still counted if another call changes while he reads the warning" {
@@ -271,7 +268,7 @@ test "a call that another tab has counted isn't edited or removed by a form that
   for button in ["Save call", "Remove"] {
     expect tab.texts(css(".toast")) == []
     tab.click(button)
-    expect tab.is_visible("That has changed since you opened it. Open it again to see what’s new.")
+    expect tab.is_visible(stale_record)
     expect balances(tab) == ["100 MB"] and tab.is_visible("You talked for 20 min today.")
     wait(1m)
   }

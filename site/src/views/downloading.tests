@@ -3,7 +3,8 @@ import test_tabs { BrowserTab, css, open_tab, wait }
 import ../helpers {
   balances, call_with_bea, call_with_nanay, choice_text, choose, download, march, opened_on,
   pass_midnight_unnoticed, pick_from_menu, plan_for, question, reopened_after,
-  reopened_before_midnight, status_of, store, store_voyage, stored, until, voucher_lines,
+  reopened_before_midnight, stale_batch, stale_download, status_of, store, store_voyage, stored,
+  until, voucher_lines,
 }
 import ../rules/call { Call }
 import ../rules/fixtures { sent, video }
@@ -13,8 +14,9 @@ import ../rules/wallet { Voucher }
 
 with test_tabs
 
-// The messages of the ticket's cases for Download all, in queue order.
-fn three_for_today() -> List<Message> {
+// The first three are down for today, and come to 100 MB. Recital is for 3 March, and Karaoke
+// waits.
+fn five_with_three_due() -> List<Message> {
   [
     Message { ..sent(1, "Chat", 30, 10), title: "Meme", status: :scheduled(:full, march(1)) },
     Message { ..sent(2, "Liza", 50, 45), title: "Roof", status: :scheduled(:full, march(1)) },
@@ -30,7 +32,7 @@ fn three_for_today() -> List<Message> {
 
 fn a_and_b() -> List<Voucher> { [until("A", 60, 4), until("B", 300, 20)] }
 
-fn with_three_due() -> BrowserTab { opened_on(a_and_b(), [], three_for_today()) }
+fn with_three_due() -> BrowserTab { opened_on(a_and_b(), [], five_with_three_due()) }
 
 fn button_texts(tab: BrowserTab) -> List<Text> { tab.texts(css(".download-all")) }
 
@@ -90,7 +92,7 @@ test "downloads left over from earlier days are counted today, from the vouchers
 }
 
 test "a download that there's no data for isn't covered, and stays scheduled" {
-  tab = opened_on([until("A", 60, 4)], [], three_for_today())
+  tab = opened_on([until("A", 60, 4)], [], five_with_three_due())
   expect plan_for(tab, "Today")[3..5] == ["Roof", "There isn’t 50 MB left on this day."]
   expect button_texts(tab) == ["Download all 2 (50 MB)"]
   press(tab)
@@ -100,7 +102,7 @@ test "a download that there's no data for isn't covered, and stays scheduled" {
 }
 
 test "today's call is still to be made, with all its data" {
-  tab = opened_on(a_and_b(), [Call { ..call_with_bea(), day: march(1) }], three_for_today())
+  tab = opened_on(a_and_b(), [Call { ..call_with_bea(), day: march(1) }], five_with_three_due())
   expect button_texts(tab) == ["Download all 3 (100 MB)"]
   press(tab)
   expect_three_counted(tab)
@@ -133,7 +135,7 @@ test "one Undo names them all, and then takes them all back" {
 
 // The call has 280 MB reserved on B, and today's downloads would leave that with 260.
 fn with_a_long_call() -> BrowserTab {
-  opened_on(a_and_b(), [Call { ..call_with_bea(), minutes: 56 }], three_for_today())
+  opened_on(a_and_b(), [Call { ..call_with_bea(), minutes: 56 }], five_with_three_due())
 }
 
 test "if the total takes a call's data, one warning comes before anything is counted" {
@@ -147,15 +149,13 @@ test "if the total takes a call's data, one warning comes before anything is cou
   expect_three_counted(tab)
 }
 
-const nothing_counted = "Nothing was counted, since today’s downloads have changed."
-
 test "if two tabs both press it, the messages are counted once" {
   (tab, other) = (with_a_long_call(), open_tab("/"))
   press(tab)
   press(other)
   tab.click("Go ahead anyway")
   other.click("Go ahead anyway")
-  expect other.is_visible(nothing_counted)
+  expect other.is_visible(stale_batch)
   expect_three_counted(other)
 }
 
@@ -174,12 +174,12 @@ test "none is counted if one has changed in a save that this tab hasn't heard of
   saved = stored(tab).map(it => it.replace(`{"scheduled":["smaller",20878]}`, status))
   store(tab, saved, is_heard: false)
   press(tab)
-  expect tab.is_visible(nothing_counted)
+  expect tab.is_visible(stale_batch)
   expect balances(tab) == ["60 MB", "300 MB"] and downloaded(tab) == []
 }
 
 test "a page that still shows yesterday counts what it showed, from today's vouchers" {
-  var messages = three_for_today()
+  var messages = five_with_three_due()
   messages[3].status = :scheduled(:smaller, march(2))
   tab = reopened_before_midnight(opened_on([until("A", 60, 1), until("B", 300, 20)], [], messages))
   pass_midnight_unnoticed(tab)
@@ -192,7 +192,7 @@ test "a page that still shows yesterday counts what it showed, from today's vouc
 
 // Meme's smaller version is now a guess of 6 MB, and Dance's is one of 12.
 fn two_guesses() -> List<Message> {
-  var messages = three_for_today()
+  var messages = five_with_three_due()
   messages[0] = Message {
     ..messages[0],
     smaller_size: 6000,
@@ -271,11 +271,11 @@ test "none is counted if another tab changes a version while he's giving the siz
   press(tab)
   choose(other, "Roof", "smaller")
   give_sizes(tab, "6", "12")
-  expect tab.is_visible(nothing_counted) and balances(tab) == ["60 MB", "300 MB"]
+  expect tab.is_visible(stale_batch) and balances(tab) == ["60 MB", "300 MB"]
 }
 
 test "a double click doesn't press the control that takes the button's place" {
-  tab = opened_on(a_and_b(), [Call { ..call_with_bea(), day: march(1) }], three_for_today())
+  tab = opened_on(a_and_b(), [Call { ..call_with_bea(), day: march(1) }], five_with_three_due())
   tab.resize(1280, 800)
 
   // I called moves up to the end of the button.
@@ -308,8 +308,6 @@ test "on a small phone with 40 guesses, the button is large, and its form and it
   expect balances(tab) == ["5,000 MB"]
 }
 
-const not_counted = "Nothing was counted, since that message has changed."
-
 // He has pressed Download now on Recital, and is reading its warning.
 fn warned_about_recital() -> BrowserTab {
   recital = Message {
@@ -338,7 +336,7 @@ test "Download now counts nothing if another tab changes the size or the version
   }
 
   tab.click("Go ahead anyway")
-  expect question(tab) == "" and tab.is_visible(not_counted)
+  expect question(tab) == "" and tab.is_visible(stale_download)
   expect balances(tab) == ["200 MB"] and status_of(tab, "Recital") == "Scheduled today"
 }
 
@@ -415,7 +413,7 @@ test "a download is counted, as reported, just if another tab has left that mess
   saved = stored(tab)
   tab.click("Go ahead anyway")
   if how.is_about_recital {
-    expect tab.is_visible(not_counted) and stored(tab) == saved
+    expect tab.is_visible(stale_download) and stored(tab) == saved
   } else {
     if question(tab) != "" { tab.click("Go ahead anyway") }
     expect tab.is_visible("Counted 140 MB. Now open “Recital” in your chat app.")

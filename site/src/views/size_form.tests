@@ -1,7 +1,7 @@
 import test_tabs { BrowserTab, css, open_tab, wait }
 import ../helpers {
   add_video, at_sea, balances, choice_text, choose, download, enter_call, march, pick_from_menu,
-  plan_for, question, status_of, store, stored, with_recital,
+  plan_for, question, stale_download, status_of, store, stored, with_recital,
 }
 
 with test_tabs
@@ -119,7 +119,7 @@ test "a size that has become a guess in a save that this tab hasn't heard of isn
   guessed = stored(tab).map(it => it.replace(":25000,", ":24000,"))
   store(tab, guessed, is_heard: false)
   download(tab, "Play")
-  expect tab.is_visible("Nothing was counted, since that message has changed.")
+  expect tab.is_visible(stale_download)
   expect is_still_a_guess(tab)
 }
 

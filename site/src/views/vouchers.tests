@@ -1,5 +1,7 @@
 import test_tabs { css, open_tab }
-import ../helpers { balances, correct_voucher, download, enter_voucher, plan_for, question, stored }
+import ../helpers {
+  balances, correct_voucher, download, enter_voucher, plan_for, question, stale_record, stored,
+}
 
 with test_tabs
 
@@ -95,7 +97,7 @@ test "a form that was left open doesn't put back the data that another tab has s
   tab.type("Name", "Crew card")
   tab.click("Save voucher")
   expect balances(other) == ["162 MB", "250 MB", "300 MB"]
-  expect tab.is_visible("That has changed since you opened it. Open it again to see what’s new.")
+  expect tab.is_visible(stale_record)
 
   tab.click("Cancel")
   tab.click("Edit Crew allowance")
